@@ -1,0 +1,89 @@
+// The long run: how fast a population grows once its ages have settled, and what each age adds.
+import ./life_table { LifeTable, Rates, is_sustained, replaces_itself }
+
+// No life table grows faster, since a female has at most 500 daughters a year.
+const fastest_growth = 512.0
+const halvings = 56
+
+// What the population is multiplied by each year, which ecologists call lambda. It's the rate at
+// which an egg is worth exactly one egg, and so solves the Euler-Lotka equation.
+pub fn growth_factor(life: LifeTable) -> F64 {
+  // Rounding never makes this disagree with the verdict on whether the population declines.
+  claim (result >= 1.0) == is_sustained(life)
+
+  if replaces_itself(life) { solve(life, 1.0, fastest_growth) } else { solve(life, 0.0, 1.0) }
+}
+
+fn solve(life: LifeTable, from: F64, below: F64) -> F64 {
+  require from < below
+  claim from <= result < below
+
+  var low = from, high = below
+  for _ in 0..halvings {
+    invariant from <= low < high <= below
+
+    middle = (low + high) / 2.0
+    if not (low < middle < high) { break }
+    if worth_at(life, middle)[0] >= 1.0 { low = middle } else { high = middle }
+  }
+
+  low
+}
+
+// The daughters that a female of each age has this season and later. Those in later years count
+// for less in a population that's growing by `factor`, and for more in one that's shrinking.
+fn worth_at(life: LifeTable, factor: F64) -> List<F64> {
+  var worth = life.map(rates => rates.daughters())
+  for age in reverse 0..life.size - 1 {
+    // With a tiny factor the next age's worth can be infinite, and zero times that isn't a number.
+    if life[age].survival > 0 {
+      worth[age] += life[age].survival_share() * worth[age + 1] / factor
+    }
+  }
+
+  worth
+}
+
+// How many females there are of each age for each female egg, once the ages have settled.
+pub fn settled_ages(life: LifeTable, factor: F64) -> List<F64> {
+  var counts: List<F64> = [1.0]
+  for age in 1..life.size {
+    counts.push(counts[age - 1] * life[age - 1].survival_share() / factor)
+  }
+
+  counts
+}
+
+pub data Contribution {
+  // This age's share of the growth rate's response to survival, which is called its elasticity.
+  // The shares add up to 1.
+  share: F64,
+  // How many eggs it takes to add as much to the future as one turtle of this age does. That's
+  // called her reproductive value. It's 0 at an age that no egg reaches.
+  worth: F64,
+}
+
+// Returns a contribution for each age, or none if no turtle lives to lay an egg.
+pub fn contributions(life: LifeTable) -> List<Contribution>? {
+  factor = growth_factor(life)
+  if factor == 0.0 { return none }
+  (counts, worth) = (settled_ages(life, factor), worth_at(life, factor))
+
+  // Surviving an age matters as much as the turtles who come through it are worth.
+  at_stake = List.filled_by(life.size, age => {
+    if age + 1 < life.size and counts[age + 1] > 0.0 {
+      counts[age + 1] * worth[age + 1]
+    } else {
+      0.0
+    }
+  })
+
+  total = at_stake.sum()
+  List.filled_by(life.size, age => Contribution {
+    share: at_stake[age] / total,
+    worth: if counts[age] > 0.0 { worth[age] } else { 0.0 },
+  })
+}
+
+// The years that a population takes to halve if it's shrinking, or to double if it's growing.
+pub fn years_to_halve_or_double(factor: F64) -> F64 { (2.0).ln() / factor.ln().abs() }
