@@ -76,6 +76,28 @@ pub fn replaces_itself(life: LifeTable) -> Bool {
   laid >= cohort * eggs_per_daughter * thousandths_per_egg
 }
 
+pub spec fn is_no_worse(better: [Rates], worse: [Rates]) -> Bool {
+  better.size == worse.size and every age in 0..worse.size {
+    better[age].survival >= worse[age].survival and better[age].eggs >= worse[age].eggs
+  }
+}
+
+// Higher survival or more eggs can't turn a steady population into a declining one.
+pub proof fn better_odds_never_hurt(better: [Rates], worse: [Rates]) {
+  require is_no_worse(better, worse)
+  claim if is_sustained(worse) { is_sustained(better) }
+
+  better_odds_lay_more(better, worse, worse.size)
+}
+
+proof fn better_odds_lay_more(better: [Rates], worse: [Rates], age: Size) {
+  require is_no_worse(better, worse), age <= worse.size
+  claim alive_at(better, age) >= alive_at(worse, age)
+  claim laid_before(better, age) >= laid_before(worse, age)
+
+  if age > 0 { better_odds_lay_more(better, worse, age - 1) }
+}
+
 pub fn Rates.survival_share(self) -> F64 { F64(@survival) / F64(certain) }
 pub fn Rates.eggs_a_year(self) -> F64 { F64(@eggs) / F64(thousandths_per_egg) }
 pub fn Rates.daughters(self) -> F64 { @eggs_a_year() / F64(eggs_per_daughter) }

@@ -1,0 +1,190 @@
+// A protection prevents a share of the deaths in a range of ages. This works out what a plan of
+// them does, and how much each has to prevent to halt a decline.
+import json { Json }
+import ./curve { Age }
+import ./life_table {
+  Chance, LifeTable, Rates, certain, is_no_worse, is_sustained, replaces_itself,
+}
+
+pub type Percent = Int where 0 <= it <= 100, "Enter a whole number from 0 to 100."
+
+// `effort` is the share of deaths that the team plans to prevent, and `maximum` the most it could.
+pub data Protection {
+  key id: Size,
+  name: Text,
+  youngest: Age,
+  oldest: Age,
+  maximum: Percent,
+  effort: Percent = 0,
+} where youngest <= oldest and effort <= maximum
+
+pub Protection is Json
+
+// What a protection has to do for the population to hold steady.
+pub type Need = nothing | at_least(Percent) | insufficient
+
+// Deaths are rounded down to a millionth.
+fn Protection.improved(self, survival: Chance, age: Int) -> Chance {
+  claim if @youngest <= age <= @oldest { result >= survival } else { result == survival }
+
+  if age < @youngest or age > @oldest { return survival }
+  certain - (certain - survival) * (100 - @effort) / 100
+}
+
+// Where protections overlap, each prevents its share of the deaths that the earlier ones left.
+spec fn survival_under(plan: [Protection], count: Int, survival: Chance, age: Int) -> Chance {
+  require 0 <= count <= plan.size
+  decreases count
+  claim result >= survival
+
+  if count == 0 { return survival }
+  plan[count - 1].improved(survival_under(plan, count - 1, survival, age), age)
+}
+
+fn planned_survival(plan: [Protection], unprotected: Chance, age: Int) -> Chance {
+  claim result == survival_under(plan, plan.size, unprotected, age)
+
+  var survival = unprotected
+  for protection in plan { survival = protection.improved(survival, age) }
+  survival
+}
+
+// The life table once the plan is in force.
+pub fn protected(life: LifeTable, plan: [Protection]) -> LifeTable {
+  // A plan never lowers survival, and never changes the eggs.
+  claim is_no_worse(result, life)
+  claim every age in 0..life.size { result[age].eggs == life[age].eggs }
+
+  List.filled_by(life.size, age => {
+    Rates { ..life[age], survival: planned_survival(plan, life[age].survival, age) }
+  })
+}
+
+pub fn with_effort(plan: [Protection], index: Size, effort: Percent) -> List<Protection> {
+  require index < plan.size, effort <= plan[index].maximum
+
+  List.filled_by(plan.size, i => if i == index {
+    Protection { ..plan[i], effort }
+  } else {
+    plan[i]
+  })
+}
+
+// Says whether the population holds steady when one of the plan's protections has this effort.
+fn is_enough(life: LifeTable, plan: [Protection], index: Size, effort: Percent) -> Bool {
+  require index < plan.size, effort <= plan[index].maximum
+
+  replaces_itself(protected(life, with_effort(plan, index, effort)))
+}
+
+// What one protection needs, while the rest of the plan stays as it is.
+pub fn need_within(life: LifeTable, plan: [Protection], index: Size) -> Need {
+  require index < plan.size
+
+  // Of the efforts up to its maximum, those that halt the decline are just those that meet the
+  // need.
+  claim every effort: Percent {
+    if effort <= plan[index].maximum {
+      is_enough(life, plan, index, effort) == result.is_met_by(effort)
+    }
+  }
+
+  claim if result is :at_least(least) { 0 < least <= plan[index].maximum }
+
+  prove every less: Percent {
+    every more: Percent {
+      if less <= more <= plan[index].maximum and is_enough(life, plan, index, less) {
+        is_enough(life, plan, index, more)
+      }
+    }
+  } by {
+    more_effort_never_hurts(life, plan, index, less, more)
+  }
+
+  if is_enough(life, plan, index, 0) { return :nothing }
+  var too_little: Percent = 0, enough = plan[index].maximum
+  if not is_enough(life, plan, index, enough) { return :insufficient }
+
+  while enough - too_little > 1 {
+    invariant too_little < enough <= plan[index].maximum
+    invariant is_enough(life, plan, index, enough) and not is_enough(life, plan, index, too_little)
+
+    middle = (too_little + enough) / 2
+    if is_enough(life, plan, index, middle) { enough = middle } else { too_little = middle }
+  }
+
+  :at_least(enough)
+}
+
+pub fn Need.is_met_by(self, effort: Percent) -> Bool {
+  match self {
+    :nothing => true
+    :at_least(least) => effort >= least
+    :insufficient => false
+  }
+}
+
+// What a protection needs with no help from any other.
+pub fn need_alone(life: LifeTable, protection: Protection) -> Need {
+  // It's insufficient exactly when the population still declines at its maximum.
+  claim (result is :insufficient)
+    == not is_sustained(protected(life, [Protection { ..protection, effort: protection.maximum }]))
+  claim (result is :nothing) == is_sustained(life)
+  claim if result is :at_least(least) {
+    0 < least <= protection.maximum
+      and is_sustained(protected(life, [Protection { ..protection, effort: least }]))
+      and not is_sustained(protected(life, [Protection { ..protection, effort: least - 1 }]))
+  }
+
+  prove protected(life, with_effort([protection], 0, 0)) == life
+  prove every effort: Percent {
+    if effort <= protection.maximum {
+      with_effort([protection], 0, effort) == [Protection { ..protection, effort }]
+    }
+  }
+
+  need_within(life, [protection], 0)
+}
+
+proof fn more_effort_never_hurts(
+  life: LifeTable,
+  plan: [Protection],
+  index: Size,
+  less: Percent,
+  more: Percent,
+) {
+  require index < plan.size, less <= more <= plan[index].maximum
+  claim if is_enough(life, plan, index, less) { is_enough(life, plan, index, more) }
+
+  (weaker, stronger) = (with_effort(plan, index, less), with_effort(plan, index, more))
+  prove every age in 0..life.size {
+    survival_under(weaker, plan.size, life[age].survival, age)
+      <= survival_under(stronger, plan.size, life[age].survival, age)
+  } by {
+    stronger_plan_saves_more(weaker, stronger, plan.size, life[age].survival, age)
+  }
+
+  life_table.better_odds_never_hurt(protected(life, stronger), protected(life, weaker))
+}
+
+proof fn stronger_plan_saves_more(
+  weaker: [Protection],
+  stronger: [Protection],
+  count: Size,
+  survival: Chance,
+  age: Int,
+) {
+  require count <= weaker.size, weaker.size == stronger.size
+  require every i in 0..weaker.size {
+    weaker[i].youngest == stronger[i].youngest
+      and weaker[i].oldest == stronger[i].oldest
+      and weaker[i].effort <= stronger[i].effort
+  }
+
+  claim survival_under(weaker, count, survival, age)
+    <= survival_under(stronger, count, survival, age)
+
+  if count > 0 {
+    stronger_plan_saves_more(weaker, stronger, count - 1, survival, age)
+  }
+}

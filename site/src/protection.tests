@@ -1,0 +1,48 @@
+import ./helpers { life_of }
+
+fn covering(youngest: Age, oldest: Age, maximum: Percent = 100, effort: Percent = 0) -> Protection {
+  Protection { id: 0, name: "", youngest, oldest, maximum, effort }
+}
+
+fn survival_in_percent(life: LifeTable) -> List<Int> { life.map(rates => rates.survival / 10_000) }
+
+// An egg has to have a chance of 1 in 5 to reach age 2, and has 1 in 10.
+fn declining() -> LifeTable { life_of([(20, 0), (50, 0), (0, 10)]) }
+
+test "a protection prevents its share of the deaths, at its ages and no others" {
+  life = life_of([(20, 0), (60, 0), (80, 0), (40, 0)])
+  expect survival_in_percent(protected(life, [covering(1, 2, effort: 25)])) == [20, 70, 85, 40]
+}
+
+test "overlapping protections can't save the same turtle twice" {
+  plan = [covering(0, 1, effort: 50), covering(0, 0, effort: 50)]
+  expect survival_in_percent(protected(declining(), plan)) == [80, 75, 0]
+}
+
+test "the need is the least effort that halts the decline" {
+  // The eggs' survival has to go from 20% to 40%, which is a quarter of their deaths.
+  expect need_alone(declining(), covering(0, 0)) == :at_least(25)
+  expect need_alone(declining(), covering(1, 1)) == :at_least(100)
+}
+
+test "a protection is insufficient if its maximum is one point short" {
+  expect need_alone(declining(), covering(0, 0, maximum: 25)) == :at_least(25)
+  expect need_alone(declining(), covering(0, 0, maximum: 24)) == :insufficient
+  expect need_alone(declining(), covering(0, 0, maximum: 0)) == :insufficient
+}
+
+test "protecting ages after the last eggs is insufficient" {
+  expect need_alone(declining(), covering(2, 150)) == :insufficient
+}
+
+test "a steady population needs nothing" {
+  expect need_alone(life_of([(40, 0), (50, 0), (0, 10)]), covering(0, 0, maximum: 0)) == :nothing
+}
+
+test "two protections that are insufficient alone can be enough together" {
+  plan = [covering(0, 0, maximum: 20), covering(1, 1, maximum: 60, effort: 60)]
+  expect plan.all(protection => need_alone(declining(), protection) == :insufficient)
+
+  // With 80% surviving age 1, the eggs need 25%, so 6.25% of their deaths have to be prevented.
+  expect need_within(declining(), plan, 0) == :at_least(7)
+}
