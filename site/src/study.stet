@@ -1,0 +1,82 @@
+// A study is all that a team can change about one species.
+import json { Json }
+import ./curve { Curve, Estimate }
+import ./growth { growth_factor, settled_ages }
+import ./life_table { LifeTable, Rates, better_odds_never_hurt, is_no_worse, is_sustained }
+import ./population { Population, count_from }
+import ./protection { Protection }
+import ./species { Adults, Species }
+
+// Each protection has a color of its own, which goes by its id.
+pub const max_protections = 6
+
+pub data Study {
+  species: Species,
+  survival: Curve,
+  breeding: Curve,
+  adults_today: Adults,
+  plan: List<Protection>,
+}
+  where survival.first_age() == 0
+    and survival.last_age() == species.oldest
+    and breeding.first_age() == 1
+    and breeding.last_age() == species.oldest
+    and fits(plan, species)
+
+pub Study is Json
+
+fn fits(plan: [Protection], species: Species) -> Bool {
+  plan.all(protection => protection.id < max_protections and protection.oldest <= species.oldest)
+    and every later in 0..plan.size {
+      every earlier in 0..later { plan[earlier].id != plan[later].id }
+    }
+}
+
+pub fn Study.new(species: Species) -> Study {
+  Study {
+    species,
+    survival: species.survival(),
+    breeding: species.breeding(),
+    adults_today: species.adults,
+    plan: species.protections(),
+  }
+}
+
+// The life table with no protections, when every age is at its low, best or high estimate.
+pub fn Study.life(self, estimate: Estimate) -> LifeTable {
+  claim result.size == @species.oldest + 1
+
+  List.filled_by(@species.oldest + 1, age => Rates {
+    survival: @survival.height(age, estimate),
+    eggs: if age == 0 { 0 } else { @breeding.height(age, estimate) },
+  })
+}
+
+// A lower estimate never gives a happier verdict than a higher one.
+pub proof fn verdicts_stay_in_order(study: Study) {
+  claim if is_sustained(study.life(:low)) { is_sustained(study.life(:best)) }
+  claim if is_sustained(study.life(:best)) { is_sustained(study.life(:high)) }
+
+  (low, best, high) = (study.life(:low), study.life(:best), study.life(:high))
+  prove every age in 0..best.size {
+    low[age].survival <= best[age].survival <= high[age].survival
+      and low[age].eggs <= best[age].eggs <= high[age].eggs
+  } by {
+    curve.estimates_stay_in_order(study.survival, age)
+    curve.estimates_stay_in_order(study.breeding, age)
+  }
+
+  better_odds_never_hurt(best, low)
+  better_odds_never_hurt(high, best)
+}
+
+// Today's females have the mix of ages that the species' own curves settle into. Pulling a curve
+// changes their future, and not who is alive now.
+pub fn Study.today(self) -> Population {
+  life = Study(@species).life(:best)
+  mix = settled_ages(life, growth_factor(life))
+  scale = F64(@adults_today) / @adults_in(mix)
+  mix.map(count => count * scale)
+}
+
+pub fn Study.adults_in(self, females: [F64]) -> F64 { count_from(females, @species.adult_age) }

@@ -1,0 +1,61 @@
+import ./population { next_year }
+import ./protection { Need, need_alone }
+
+// The expected numbers in this file come from a separate calculation, in floating point.
+
+fn yearly_changes(species: Species) -> List<Text> {
+  Estimate.all.map(
+    estimate => ((growth_factor(Study(species).life(estimate)) - 1.0) * 100.0).to_fixed(2)
+  )
+}
+
+test "each species' growth at its low, best and high estimates" {
+  expect yearly_changes(:loggerhead) == ["-6.75", "-3.58", "-0.48"]
+  expect yearly_changes(:green) == ["-4.15", "-1.29", "1.44"]
+  expect yearly_changes(:ridley) == ["-7.07", "-2.01", "2.94"]
+  expect yearly_changes(:leatherback) == ["-13.82", "-9.60", "-5.52"]
+}
+
+fn needs(species: Species) -> List<Need> {
+  study = Study(species)
+  study.plan.map(protection => need_alone(study.life(:best), protection))
+}
+
+test "each species has a different answer" {
+  expect needs(:loggerhead) == [:insufficient, :at_least(57), :at_least(28)]
+  expect needs(:green) == [:at_least(12), :insufficient, :insufficient]
+  expect needs(:ridley) == [:at_least(11), :at_least(29), :at_least(10)]
+  expect needs(:leatherback) == [:insufficient, :insufficient, :insufficient]
+}
+
+test "today's population has the adults that were counted, and its ages have settled" (
+  species: Species,
+  adults_today: Adults,
+) {
+  study = Study { ..Study(species), adults_today }
+  expect (study.adults_in(study.today()) / F64(adults_today) - 1.0).abs() < 1e-9
+
+  life = study.life(:best)
+  for age, count in next_year(study.today(), life) {
+    expect (count / study.today()[age] - growth_factor(life)).abs() < 1e-9
+  }
+}
+
+test "a study reads back from JSON" (species: Species) {
+  expect json.try_decode<Study>(json.encode(Study(species))) == Study(species)
+}
+
+test "a study that breaks a rule isn't read" {
+  (from, to) = each(
+    (`"low":400`, `"low":451`),
+    (`"high":500`, `"high":1001`),
+    (`"age":8`, `"age":16`),
+    (`"age":54`, `"age":60`),
+    (`"id":1`, `"id":0`),
+    (`"id":2`, `"id":6`),
+    (`"effort":0`, `"effort":91`),
+    (`"oldest":54`, `"oldest":55`),
+    ("loggerhead", "green"),
+  )
+  expect json.try_decode<Study>(json.encode(Study(:loggerhead)).replace(from, to)) is none
+}
