@@ -1,6 +1,13 @@
+import test_tabs { BrowserTab, css }
 import ./life_table { LifeTable, Rates }
 
 // Builds a life table from each age's survival, in percent, and its eggs.
 pub fn life_of(rows: [(Int, Int)]) -> LifeTable {
   rows.map(((percent, eggs)) => Rates { survival: percent * 10_000, eggs: eggs * 1000 })
+}
+
+// The text of the one element that a selector matches.
+pub fn text_of(tab: BrowserTab, selector: Str) -> Text {
+  [text] = tab.texts(css(selector)) else panic("{selector} doesn't match just one element")
+  text
 }

@@ -1,0 +1,58 @@
+// Numbers and findings, put into words.
+import ./forecast { Forecast, trend }
+import ./growth { years_to_halve_or_double }
+
+// A small change gets a second decimal, and keeps its sign even if it rounds to nothing.
+pub fn yearly_change(factor: F64) -> Text {
+  percent = (factor - 1.0).abs() * 100.0
+  sign = if factor >= 1.0 { "+" } else { "−" }
+  "{sign}{percent.to_fixed(if percent < 0.1 { 2 } else { 1 })}%"
+}
+
+expect yearly_change(0.9642) == "−3.6%" and yearly_change(1.25) == "+25.0%"
+expect yearly_change(1.0003) == "+0.03%" and yearly_change(0.99999) == "−0.00%"
+
+// A count of turtles, rounded so as not to look more exact than it is.
+pub fn count(turtles: F64) -> Text {
+  if turtles >= 1e12 { return "over a trillion" }
+  if turtles >= 999.5e6 { return "{three_figures(turtles / 1e9)} billion" }
+  if turtles >= 999.5e3 { return "{three_figures(turtles / 1e6)} million" }
+  unit = if turtles < 1000.0 { 1.0 } else { (10.0).pow(turtles.log10().floor() - 2.0) }
+  ((turtles / unit).round() * unit).round().to_int_clamped().with_commas()
+}
+
+fn three_figures(number: F64) -> Text {
+  number.to_fixed(if number < 9.995 { 2 } else if number < 99.95 { 1 } else { 0 })
+}
+
+expect count(0.2) == "0" and count(646.4) == "646" and count(12_345.0) == "12,300"
+expect count(999_600.0) == "1.00 million" and count(25.44e9) == "25.4 billion"
+expect count(1e200) == "over a trillion"
+
+pub fn pace(factor: F64) -> Text {
+  match trend(factor) {
+    :doomed => "No hatchling lives to lay an egg."
+    :declining => "The population halves {interval(factor)}."
+    :steady => "Each generation just replaces itself."
+    :recovering => "The population doubles {interval(factor)}."
+  }
+}
+
+fn interval(factor: F64) -> Text {
+  years = years_to_halve_or_double(factor)
+  if years > 1000.0 { return "in over 1,000 years" }
+  if years < 1.0 { return "in under a year" }
+  "in {years.round().to_int_clamped().with_noun("year", "years")}"
+}
+
+expect pace(0.9) == "The population halves in 7 years."
+expect pace(3.0) == "The population doubles in under a year."
+expect pace(0.99999999) == "The population halves in over 1,000 years."
+
+// How far the verdict depends on which estimate is right.
+pub fn confidence(outlook: Forecast) -> Str {
+  if outlook.high.factor < 1.0 { return "It declines even on the high estimates." }
+  if outlook.best.factor < 1.0 { return "On the high estimates it wouldn’t decline." }
+  if outlook.low.factor < 1.0 { return "On the low estimates it would still decline." }
+  "It holds even on the low estimates."
+}
