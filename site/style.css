@@ -35,3 +35,6 @@ h1, h2 { font-weight: 600; letter-spacing: -0.01em }
 }
 
 .hint { color: var(--muted-foreground); font-size: 0.85rem }
+
+h3 { font-family: var(--font-sans); font-size: 0.95rem; font-weight: 600 }
+h3 small { color: var(--muted-foreground); font-size: 0.8rem; font-weight: 400 }

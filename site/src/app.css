@@ -21,3 +21,4 @@ aside {
 }
 
 .sea { background: linear-gradient(var(--deep-sea), var(--shallows)); color: var(--foam) }
+.years { display: grid; gap: 0.5rem; padding: 0.8rem 1.25rem }

@@ -1,4 +1,5 @@
 import site
+import ./projection { Projection }
 import ./species { Species, story }
 import ./verdict { Verdict }
 import ./workbench
@@ -18,6 +19,7 @@ view Page() {
     <main>
       <aside aria-label="Outlook">
         <div class="sea"><Verdict/></div>
+        <div class="years"><Projection/></div>
       </aside>
     </main>
   </div>

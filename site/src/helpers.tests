@@ -11,3 +11,12 @@ pub fn text_of(tab: BrowserTab, selector: Str) -> Text {
   [text] = tab.texts(css(selector)) else panic("{selector} doesn't match just one element")
   text
 }
+
+// How far up its plot each corner of a path is, in percent.
+pub fn heights(tab: BrowserTab, selector: Str) -> List<Text> {
+  path = tab.attribute(css(selector), "d") else panic("{selector} isn't a path")
+  path.replace("Z", "").words().list().map(corner => {
+    down = corner.cut(',').1?.to_float() else panic("{corner} isn't a corner")
+    (100.0 - down).to_fixed(1)
+  })
+}
