@@ -22,7 +22,9 @@
 
 body { background: var(--sand) }
 
-h1, h2 { font-weight: 600; letter-spacing: -0.01em }
+h1, h2, h3, p { margin: 0 }
+h1, h2 { font-family: var(--font-heading); font-weight: 600; letter-spacing: -0.01em }
+h2 { font-size: 1.3rem; line-height: 1.2 }
 
 .panel {
   display: grid;

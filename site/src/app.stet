@@ -1,4 +1,5 @@
 import site
+import ./curve_editor { CurveEditor }
 import ./projection { Projection }
 import ./species { Species, story }
 import ./verdict { Verdict }
@@ -8,19 +9,21 @@ import ./workbench
 const config = site.Config { base: "./" }
 
 view Page() {
-  <div class="page">
+  <div class="page" on.keydown.escape={workbench.drop_draft()}>
     <header>
       <h1>"Survival Curves for Turtles"</h1>
       <p class="lede">
         "Guard the nests, or keep adults out of nets? Pull the curves, and see what would save them."
       </p>
+      <SpeciesPicker/>
     </header>
-    <SpeciesPicker/>
-    <main>
-      <aside aria-label="Outlook">
-        <div class="sea"><Verdict/></div>
-        <div class="years"><Projection/></div>
-      </aside>
+    <aside aria-label="Outlook">
+      <div class="sea"><Verdict/></div>
+      <div class="years"><Projection/></div>
+    </aside>
+    <main key={workbench.species}>
+      <CurveEditor kind={:survival}/>
+      <CurveEditor kind={:breeding}/>
     </main>
   </div>
 }

@@ -1,10 +1,11 @@
 // A curve gives a low, a best and a high estimate at every age, by straight lines between points.
 import json { Json }
 
+pub const max_age = 150
 pub const max_level = 1000
 pub const steps_per_level = 1000
 
-pub type Age = Int where 0 <= it <= 150
+pub type Age = Int where 0 <= it <= max_age
 
 // A point's height: tenths of a percent on a survival curve, and eggs on a breeding curve.
 pub type Level = Int where 0 <= it <= max_level

@@ -20,3 +20,8 @@ pub fn heights(tab: BrowserTab, selector: Str) -> List<Text> {
     (100.0 - down).to_fixed(1)
   })
 }
+
+// What a curve's handle says that its level is.
+pub fn level_of(tab: BrowserTab, handle: Str) -> Text {
+  tab.attribute(handle, "aria-valuetext") else panic("{handle} isn't a handle")
+}

@@ -42,6 +42,22 @@ pub fn Study.new(species: Species) -> Study {
   }
 }
 
+pub type CurveKind = survival | breeding
+
+pub fn Study.curve(self, kind: CurveKind) -> Curve {
+  match kind {
+    :survival => @survival
+    :breeding => @breeding
+  }
+}
+
+pub fn Study.with_curve(self, kind: CurveKind, changed: Curve) -> Study {
+  match kind {
+    :survival => Study { ..self, survival: changed }
+    :breeding => Study { ..self, breeding: changed }
+  }
+}
+
 // The life table with no protections, when every age is at its low, best or high estimate.
 pub fn Study.life(self, estimate: Estimate) -> LifeTable {
   claim result.size == @species.oldest + 1

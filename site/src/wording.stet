@@ -1,6 +1,8 @@
 // Numbers and findings, put into words.
+import ./curve { Level }
 import ./forecast { Forecast, trend }
 import ./growth { years_to_halve_or_double }
+import ./study { CurveKind }
 
 // A small change gets a second decimal, and keeps its sign even if it rounds to nothing.
 pub fn yearly_change(factor: F64) -> Text {
@@ -55,4 +57,15 @@ pub fn confidence(outlook: Forecast) -> Str {
   if outlook.best.factor < 1.0 { return "On the high estimates it wouldn’t decline." }
   if outlook.low.factor < 1.0 { return "On the low estimates it would still decline." }
   "It holds even on the low estimates."
+}
+
+pub fn age_name(age: Int) -> Text {
+  if age == 0 { "egg" } else { "age {age}" }
+}
+
+pub fn level_name(kind: CurveKind, level: Level) -> Text {
+  match kind {
+    :survival => "{level / 10}.{level % 10}%"
+    :breeding => level.with_noun("egg", "eggs")
+  }
 }

@@ -1,0 +1,47 @@
+section { gap: 0.5rem; padding-bottom: 0.6rem }
+.survival { --tone: var(--survival); --plot-height: clamp(12rem, 27vh, 20rem) }
+.breeding { --tone: var(--eggs); --plot-height: clamp(8rem, 17vh, 13rem) }
+
+header { display: flex; flex-wrap: wrap; align-items: center; justify-content: space-between; gap: 0.5rem 1rem }
+hgroup { display: grid; gap: 0 }
+section :global(.plot) { color: var(--tone) }
+
+.point { --size: 24px; position: absolute; inset-block: 0 }
+
+.handle {
+  position: absolute;
+  display: grid;
+  width: var(--size);
+  height: var(--size);
+  border-radius: 50%;
+  translate: -50%;
+  cursor: ns-resize;
+  touch-action: none;
+  justify-content: center;
+}
+
+.handle::before { content: ""; transition: scale 120ms }
+.handle:is(:hover, :focus-visible, :active)::before { scale: 1.3 }
+
+.best { z-index: 1; bottom: calc(var(--at) - var(--size) / 2); align-content: center; cursor: grab }
+.best:active { cursor: grabbing }
+
+.best::before {
+  width: 14px;
+  height: 14px;
+  border: 3px solid var(--tone);
+  border-radius: 50%;
+  background: var(--paper);
+}
+
+/* The arrows stand clear of the circle, so that each can be grabbed however close the estimates are. */
+.high { bottom: max(var(--at), var(--best) + var(--size) / 2 - 2px); align-content: end }
+.low { bottom: calc(min(var(--at), var(--best) - var(--size) / 2 + 2px) - var(--size)); align-content: start }
+
+:is(.high, .low)::before { width: 12px; height: 8px; background: var(--tone); opacity: 0.7 }
+.high::before { clip-path: polygon(50% 0, 100% 100%, 0 100%) }
+.low::before { clip-path: polygon(0 0, 100% 0, 50% 100%) }
+
+@media (pointer: coarse) {
+  .point { --size: 30px }
+}

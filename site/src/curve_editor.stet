@@ -1,0 +1,149 @@
+// A curve, with a handle to pull for each estimate of each point.
+import ./age_axis
+import ./chart { Chart, Drawing, Ribbon }
+import ./curve { Curve, Estimate, Point, max_level }
+import ./drag { Drag, Gearing }
+import ./plot { Scale, Spot, short }
+import ./study { CurveKind, Study }
+import ./wording { age_name, level_name }
+import ./workbench
+
+table heading(kind: CurveKind) -> (Str, Str) {
+  :survival => ("Survival", "The chance of living another year")
+  :breeding => ("Offspring", "Eggs per female in an average year")
+}
+
+pub view CurveEditor(kind: CurveKind) {
+  var drag: Drag? = none
+
+  live curve = workbench.study.curve(kind)
+  live oldest = workbench.species.oldest
+
+  // The scale goes by the kept curve, so that it holds still under a drag.
+  live scale = scale_for(kind, workbench.kept.curve(kind))
+  live top = @scale.top().to_int_clamped(0, max_level)
+
+  fn moved(index: Size, point: Point) -> Study {
+    workbench.study.with_curve(kind, @curve.with_point(index, point))
+  }
+
+  fn grab(index: Size, estimate: Estimate, press: PointerEvent) {
+    if press.button != 0 or workbench.is_drafting { return }
+    (youngest, eldest) = @curve.room_for(index)
+    @drag = Drag {
+      pointer: press.id,
+      index,
+      estimate,
+      from: @curve.points[index],
+      x: press.client_x,
+      y: press.client_y,
+      can_go_sideways: estimate == :best and youngest < eldest,
+    }
+
+    workbench.try_out(workbench.study)
+  }
+
+  fn follow(move: PointerEvent) {
+    var held = @drag else return
+    if held.pointer != move.id or not workbench.is_drafting { return }
+    gearing = Gearing {
+      pixels_per_year: move.width * age_axis.year_width(@oldest) / 100.0,
+      pixels_per_level: move.height / @scale.top(),
+      top: @top,
+    }
+
+    workbench.try_out(moved(held.index, held.follow(move.client_x, move.client_y, gearing)))
+    @drag = held
+  }
+
+  fn release(pointer: Int, is_kept: Bool) {
+    if @drag?.pointer != pointer { return }
+    @drag = none
+    if is_kept { workbench.keep_draft() } else { workbench.drop_draft() }
+  }
+
+  fn nudge(index: Size, estimate: Estimate, key: KeyEvent) {
+    point = nudged(@curve.points[index], estimate, kind, key) else return
+    key.prevent_default()
+    workbench.keep(moved(index, point))
+  }
+
+  <section class="panel {kind.name}" id={kind.name}>
+    <header>
+      <hgroup><h2>{heading(kind).0}</h2><p class="hint">{heading(kind).1}</p></hgroup>
+    </header>
+    <Chart
+      across={age_axis.ticks(@oldest)}
+      up={@scale.ticks(level => if kind == :survival {
+        "{short(level / 10.0)}%"
+      } else {
+        short(level)
+      })}
+      on.pointermove={follow(event)}
+      on.pointerup={release(event.id, true)}
+      on.pointercancel={release(event.id, false)}
+    >
+      <Drawing label="{heading(kind).0} by age">
+        <Ribbon
+          low={spots(@curve, :low, @scale)}
+          best={spots(@curve, :best, @scale)}
+          high={spots(@curve, :high, @scale)}
+        />
+      </Drawing>
+      for index, point in @curve.points key index {
+        <div
+          class="point"
+          style.left="{age_axis.across(point.age, @oldest)}%"
+          style.--best="{@scale.up(F64(point.best))}%"
+        >
+          for estimate in [Estimate.best, Estimate.high, Estimate.low] {
+            // At zero, the low estimate has nowhere to go, and its handle would cover the axis.
+            if estimate == :low and point.best == 0 { continue }
+            <div
+              class="handle {estimate.name}"
+              role="slider"
+              tabindex="0"
+              aria-label="{heading(kind).0}, {age_name(point.age)}, {estimate.name} estimate"
+              aria-orientation="vertical"
+              aria-valuemin="0"
+              aria-valuemax={max_level}
+              aria-valuenow={point.level(estimate)}
+              aria-valuetext={level_name(kind, point.level(estimate))}
+              style.--at="{@scale.up(F64(point.level(estimate)))}%"
+              on.pointerdown={grab(index, estimate, event)}
+              on.pointermove={}
+              on.keydown={nudge(index, estimate, event)}
+            ></div>
+          }
+        </div>
+      }
+    </Chart>
+  </section>
+}
+
+// The breeding chart always has room above its highest point, so that it can be pulled higher.
+fn scale_for(kind: CurveKind, curve: Curve) -> Scale {
+  if kind == :survival { return Scale { step: 250.0, steps: 4 } }
+  highest = curve.points.map(point => point.high).max() else 0
+  Scale.reaching((F64(highest) * 1.15).clamp(50.0, F64(max_level)))
+}
+
+fn spots(curve: Curve, estimate: Estimate, scale: Scale) -> List<Spot> {
+  curve.points.map(point => Spot {
+    across: age_axis.across(point.age, curve.last_age()),
+    up: scale.up(F64(point.level(estimate))),
+  })
+}
+
+// Where an arrow key takes a point. It's none for any other key.
+fn nudged(point: Point, estimate: Estimate, kind: CurveKind, key: KeyEvent) -> Point? {
+  if key.ctrl or key.alt or key.meta { return none }
+  step = (if kind == :survival { 5 } else { 1 }) * (if key.shift { 10 } else { 1 })
+  match key.key {
+    "ArrowUp" => point.pulled(estimate, min(point.level(estimate) + step, max_level))
+    "ArrowDown" => point.pulled(estimate, max(point.level(estimate) - step, 0))
+    "ArrowLeft" => Point { ..point, age: max(point.age - 1, 0) }
+    "ArrowRight" => Point { ..point, age: point.age + 1 }
+    else => none
+  }
+}
