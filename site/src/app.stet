@@ -1,4 +1,5 @@
 import site
+import widgets/tooltips
 import ./curve_editor { CurveEditor }
 import ./projection { Projection }
 import ./species { Species, story }
@@ -25,6 +26,7 @@ view Page() {
       <CurveEditor kind={:survival}/>
       <CurveEditor kind={:breeding}/>
     </main>
+    <tooltips.Tooltips/>
   </div>
 }
 

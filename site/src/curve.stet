@@ -89,13 +89,17 @@ proof fn lines_stay_in_order(left: Point, right: Point, age: Int) {
   claim between(left, right, age, :best) <= between(left, right, age, :high)
 }
 
-// The youngest and oldest ages that a point can move to. The ends of a curve stay where they are,
-// and so does age 1, so that a change to the eggs' survival is a change to theirs alone.
-pub fn Curve.room_for(self, index: Size) -> (Age, Age) {
+// The ends of a curve can't be moved sideways or removed. Nor can the point at age 1, so that a
+// change to the eggs' survival is a change to theirs alone.
+pub fn Curve.is_pinned(self, index: Size) -> Bool {
+  index == 0 or index == @points.size - 1 or @points[index].age == 1
+}
+
+// The youngest and oldest ages that a point can move to.
+fn Curve.room_for(self, index: Size) -> (Age, Age) {
   require index < @points.size
 
-  age = @points[index].age
-  if index == 0 or index == @points.size - 1 or age == 1 { return (age, age) }
+  if @is_pinned(index) { return (@points[index].age, @points[index].age) }
   (max(@points[index - 1].age + 1, 2), @points[index + 1].age - 1)
 }
 
@@ -109,6 +113,33 @@ pub fn Curve.with_point(self, index: Size, point: Point) -> Curve {
   (youngest, oldest) = @room_for(index)
   var points = @points
   points[index] = Point { ..point, age: point.age.clamp(youngest, oldest) }
+  Curve { points }
+}
+
+// The point that Add would put halfway to the next one, if there's a year to spare between them.
+pub fn Curve.point_after(self, index: Size) -> Point? {
+  require index < @points.size
+
+  age = (@points[index].age + (try @points.get(index + 1)).age) / 2
+  if age == @points[index].age { return none }
+  (low, best, high) = (@height(age, :low), @height(age, :best), @height(age, :high))
+  Point { age, low: nearest_level(low), best: nearest_level(best), high: nearest_level(high) }
+}
+
+fn nearest_level(height: Height) -> Level { (height + steps_per_level / 2) / steps_per_level }
+
+pub fn Curve.split_after(self, index: Size) -> Curve {
+  var points = @points
+  if @point_after(index) is some(point) { points.insert(index + 1, point) }
+  Curve { points }
+}
+
+pub fn Curve.without(self, index: Size) -> Curve {
+  require index < @points.size
+  claim result.first_age() == @first_age() and result.last_age() == @last_age()
+
+  var points = @points
+  if not @is_pinned(index) { _ = points.remove(index) }
   Curve { points }
 }
 

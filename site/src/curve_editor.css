@@ -6,7 +6,7 @@ header { display: flex; flex-wrap: wrap; align-items: center; justify-content: s
 hgroup { display: grid; gap: 0 }
 section :global(.plot) { color: var(--tone) }
 
-.point { --size: 24px; position: absolute; inset-block: 0 }
+.point { --size: 24px; position: absolute; inset-block: 0; border-left: 1px solid transparent }
 
 .handle {
   position: absolute;
@@ -33,6 +33,9 @@ section :global(.plot) { color: var(--tone) }
   border-radius: 50%;
   background: var(--paper);
 }
+
+.selected { border-left: 1px dashed color-mix(in srgb, var(--tone) 55%, transparent) }
+.selected .best::before { background: var(--tone) }
 
 /* The arrows stand clear of the circle, so that each can be grabbed however close the estimates are. */
 .high { bottom: max(var(--at), var(--best) + var(--size) / 2 - 2px); align-content: end }

@@ -4,6 +4,7 @@ import ./chart { Chart, Drawing, Ribbon }
 import ./curve { Curve, Estimate, Point, max_level }
 import ./drag { Drag, Gearing }
 import ./plot { Scale, Spot, short }
+import ./point_fields { PointFields }
 import ./study { CurveKind, Study }
 import ./wording { age_name, level_name }
 import ./workbench
@@ -15,8 +16,12 @@ table heading(kind: CurveKind) -> (Str, Str) {
 
 pub view CurveEditor(kind: CurveKind) {
   var drag: Drag? = none
+  var chosen: Size = if kind == :survival { 0 } else { 2 }
 
   live curve = workbench.study.curve(kind)
+
+  // Undo can take away the point that was chosen.
+  live selected: Size = min(@chosen, @curve.points.size - 1)
   live oldest = workbench.species.oldest
 
   // The scale goes by the kept curve, so that it holds still under a drag.
@@ -29,7 +34,7 @@ pub view CurveEditor(kind: CurveKind) {
 
   fn grab(index: Size, estimate: Estimate, press: PointerEvent) {
     if press.button != 0 or workbench.is_drafting { return }
-    (youngest, eldest) = @curve.room_for(index)
+    @chosen = index
     @drag = Drag {
       pointer: press.id,
       index,
@@ -37,7 +42,7 @@ pub view CurveEditor(kind: CurveKind) {
       from: @curve.points[index],
       x: press.client_x,
       y: press.client_y,
-      can_go_sideways: estimate == :best and youngest < eldest,
+      can_go_sideways: estimate == :best and not @curve.is_pinned(index),
     }
 
     workbench.try_out(workbench.study)
@@ -71,6 +76,14 @@ pub view CurveEditor(kind: CurveKind) {
   <section class="panel {kind.name}" id={kind.name}>
     <header>
       <hgroup><h2>{heading(kind).0}</h2><p class="hint">{heading(kind).1}</p></hgroup>
+      <PointFields
+        kind={kind}
+        title={heading(kind).0}
+        curve={@curve}
+        index={@selected}
+        on.change={workbench.keep(workbench.study.with_curve(kind, value))}
+        on.select={@chosen = value}
+      />
     </header>
     <Chart
       across={age_axis.ticks(@oldest)}
@@ -93,6 +106,7 @@ pub view CurveEditor(kind: CurveKind) {
       for index, point in @curve.points key index {
         <div
           class="point"
+          class.selected={index == @selected}
           style.left="{age_axis.across(point.age, @oldest)}%"
           style.--best="{@scale.up(F64(point.best))}%"
         >
@@ -102,7 +116,7 @@ pub view CurveEditor(kind: CurveKind) {
             <div
               class="handle {estimate.name}"
               role="slider"
-              tabindex="0"
+              tabindex={if estimate == :best or index == @selected { 0 } else { -1 }}
               aria-label="{heading(kind).0}, {age_name(point.age)}, {estimate.name} estimate"
               aria-orientation="vertical"
               aria-valuemin="0"
@@ -110,6 +124,7 @@ pub view CurveEditor(kind: CurveKind) {
               aria-valuenow={point.level(estimate)}
               aria-valuetext={level_name(kind, point.level(estimate))}
               style.--at="{@scale.up(F64(point.level(estimate)))}%"
+              on.focus={@chosen = index}
               on.pointerdown={grab(index, estimate, event)}
               on.pointermove={}
               on.keydown={nudge(index, estimate, event)}

@@ -25,3 +25,8 @@ pub fn heights(tab: BrowserTab, selector: Str) -> List<Text> {
 pub fn level_of(tab: BrowserTab, handle: Str) -> Text {
   tab.attribute(handle, "aria-valuetext") else panic("{handle} isn't a handle")
 }
+
+pub fn enter(tab: BrowserTab, field: Str, text: Str) {
+  tab.type(field, text)
+  tab.press("enter")
+}

@@ -1,0 +1,59 @@
+import test_tabs { BrowserTab, css, open_tab }
+import ./helpers { enter, heights, level_of }
+
+with test_tabs
+
+fn survival_fields(tab: BrowserTab) -> List<Text> {
+  labels = ["Survival point’s age", "Low % surviving", "Best % surviving", "High % surviving"]
+  labels.map(label => tab.value(label))
+}
+
+test "the fields show the point whose handle has the focus" {
+  tab = open_tab("/")
+  expect survival_fields(tab) == ["0", "40.0", "45.0", "50.0"]
+  tab.focus("Survival, age 8, high estimate")
+  expect survival_fields(tab) == ["8", "73.5", "75.0", "76.5"]
+}
+
+test "typing an estimate leaves the others alone, unless it passes them" {
+  tab = open_tab("/")
+  enter(tab, "Best % surviving", "47.5")
+  expect survival_fields(tab) == ["0", "40.0", "47.5", "50.0"]
+  enter(tab, "Low % surviving", "60")
+  expect survival_fields(tab) == ["0", "60", "60.0", "60.0"]
+}
+
+test "what isn't a percentage changes nothing" {
+  tab = open_tab("/")
+  enter(tab, "Best % surviving", each("100.1", "-1", "lots", ""))
+  expect level_of(tab, "Survival, egg, best estimate") == "45.0%"
+}
+
+test "a typed age stops short of the next point" {
+  tab = open_tab("/")
+  enter(tab, "Offspring point’s age", "999")
+  expect tab.value("Offspring point’s age") == "39"
+}
+
+test "the offspring chart grows to hold a typed number" {
+  tab = open_tab("/")
+  enter(tab, "High number of eggs", "1000")
+  expect tab.texts(css("#breeding .up-label")).last() == "1k"
+  expect heights(tab, "#breeding .line") == ["0.0", "0.0", "14.0", "17.0", "16.0"]
+}
+
+test "a new point lies on the curve, and can be removed again" {
+  tab = open_tab("/")
+  tab.focus("Survival, age 8, best estimate")
+  tab.click("Add a point to Survival")
+  expect survival_fields(tab) == ["12", "75.5", "77.0", "78.5"]
+  tab.click("Remove this point from Survival")
+  expect tab.count(css("#survival .point")) == 7 and tab.value("Survival point’s age") == "16"
+}
+
+test "the egg's point can't be moved sideways, removed or split from age 1" {
+  tab = open_tab("/")
+  expect tab.is_disabled("Survival point’s age")
+  expect tab.is_disabled("Remove this point from Survival")
+  expect tab.is_disabled("Add a point to Survival")
+}
