@@ -40,3 +40,11 @@ h2 { font-size: 1.3rem; line-height: 1.2 }
 
 h3 { font-family: var(--font-sans); font-size: 0.95rem; font-weight: 600 }
 h3 small { color: var(--muted-foreground); font-size: 0.8rem; font-weight: 400 }
+
+/* A protection's color goes by its id. */
+.ink-0 { --ink: light-dark(#b0690c, #f0b454) }
+.ink-1 { --ink: light-dark(#2160b8, #7fb4ff) }
+.ink-2 { --ink: light-dark(#3d7d2c, #8fd477) }
+.ink-3 { --ink: light-dark(#8a45b5, #cfa0f0) }
+.ink-4 { --ink: light-dark(#c03474, #f590bd) }
+.ink-5 { --ink: light-dark(#55606a, #b4c0c8) }

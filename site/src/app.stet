@@ -2,6 +2,7 @@ import site
 import widgets/tooltips
 import ./curve_editor { CurveEditor }
 import ./projection { Projection }
+import ./protections { Protections }
 import ./species { Species, story }
 import ./verdict { Verdict }
 import ./workbench
@@ -25,6 +26,7 @@ view Page() {
     <main key={workbench.species}>
       <CurveEditor kind={:survival}/>
       <CurveEditor kind={:breeding}/>
+      <Protections/>
     </main>
     <tooltips.Tooltips/>
   </div>

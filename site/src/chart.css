@@ -35,3 +35,5 @@ svg {
   stroke-linejoin: round;
   vector-effect: non-scaling-stroke;
 }
+
+.dashes { stroke-width: 2; stroke-dasharray: 5 4 }

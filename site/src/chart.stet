@@ -25,9 +25,11 @@ pub view Drawing(label: Str, children: view()) {
 }
 
 // A best estimate, in a band from the low estimate to the high one.
-pub view Ribbon(low: [Spot], best: [Spot], high: [Spot], ...g) {
-  <g ...>
-    <path class="band" d={band(low, high)}/>
-    <path class="line" d={line(best)}/>
-  </g>
+pub view Ribbon(low: [Spot], best: [Spot], high: [Spot]) {
+  <path class="band" d={band(low, high)}/>
+  <path class="line" d={line(best)}/>
+}
+
+pub view Dashes(spots: [Spot]) {
+  <path class="line dashes" d={line(spots)}/>
 }

@@ -1,6 +1,6 @@
 // The number of adults over the next century, with and without the plan.
-import ./chart { Chart, Drawing, Ribbon }
-import ./forecast { Forecast, Future, horizon }
+import ./chart { Chart, Dashes, Drawing, Ribbon }
+import ./forecast { Future, horizon }
 import ./plot { Scale, Spot, Tick, short }
 import ./workbench
 
@@ -20,21 +20,19 @@ pub view Projection() {
     </header>
     <Chart across={year_ticks()} up={@scale.ticks(short)}>
       <Drawing label="Adult females over the next {horizon} years">
-        <g class="unprotected"><Futures outlook={workbench.unprotected}/></g>
         if workbench.has_plan {
-          <g class="protected"><Futures outlook={workbench.planned}/></g>
+          <g class="unprotected"><Dashes spots={spots(workbench.unprotected.best, @scale)}/></g>
         }
+        <g class={if workbench.has_plan { "protected" } else { "unprotected" }}>
+          <Ribbon
+            low={spots(workbench.planned.low, @scale)}
+            best={spots(workbench.planned.best, @scale)}
+            high={spots(workbench.planned.high, @scale)}
+          />
+        </g>
       </Drawing>
     </Chart>
   </section>
-}
-
-view Futures(outlook: Forecast) {
-  <Ribbon
-    low={spots(outlook.low, @scale)}
-    best={spots(outlook.best, @scale)}
-    high={spots(outlook.high, @scale)}
-  />
 }
 
 fn spots(future: Future, scale: Scale) -> List<Spot> {

@@ -58,6 +58,11 @@ pub fn Study.with_curve(self, kind: CurveKind, changed: Curve) -> Study {
   }
 }
 
+// Replaces the protection that has the same id.
+pub fn Study.with_protection(self, changed: Protection) -> Study {
+  Study { ..self, plan: @plan.map(other => if other.id == changed.id { changed } else { other }) }
+}
+
 // The life table with no protections, when every age is at its low, best or high estimate.
 pub fn Study.life(self, estimate: Estimate) -> LifeTable {
   claim result.size == @species.oldest + 1

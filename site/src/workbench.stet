@@ -1,4 +1,5 @@
 // The study that's open, and what follows from it.
+import ./assessment { assess }
 import ./forecast { Forecast }
 import ./species { Species }
 import ./study { Study }
@@ -16,6 +17,7 @@ pub live is_drafting = @draft is not none
 pub live has_plan = @study.plan.any(protection => protection.effort > 0)
 pub live unprotected = Forecast(@study, [])
 pub live planned = if @has_plan { Forecast(@study, @study.plan) } else { @unprotected }
+pub live assessments = assess(@study)
 
 pub fn choose(chosen: Species) {
   drop_draft()

@@ -1,0 +1,46 @@
+// What the assessments of the protections come to, in words.
+import ./assessment { Assessment }
+import ./protection { Need, Protection }
+import ./wording { yearly_change }
+
+pub fn title(protection: Protection) -> Text {
+  if protection.name.is_blank() { "Protection {protection.id + 1}" } else { protection.name.trim() }
+}
+
+pub fn ages_covered(protection: Protection) -> Text {
+  match (protection.youngest, protection.oldest) {
+    (0, 0) => "eggs and hatchlings"
+    (0, oldest) => "eggs to age {oldest}"
+    (youngest, oldest) if youngest == oldest => "age {oldest}"
+    (youngest, oldest) => "ages {youngest}–{oldest}"
+  }
+}
+
+pub fn headline(need: Need) -> Text {
+  match need {
+    :nothing => "No decline to halt"
+    :at_least(least) => "Halts the decline at {least}%"
+    :insufficient => "Insufficient on its own"
+  }
+}
+
+pub fn explanation(found: Assessment) -> Text {
+  (maximum, change) = (found.protection.maximum, yearly_change(found.factor_at_maximum))
+  match found.best {
+    :nothing => "At its {maximum}% maximum, growth is {change} a year."
+    :at_least(least) => "It has to prevent {least}% of the deaths at these ages."
+    :insufficient => "Even at its {maximum}% maximum, growth is {change} a year."
+  }
+}
+
+pub fn on_other_estimates(found: Assessment) -> Text {
+  "Low estimates: {briefly(found.low)}. High estimates: {briefly(found.high)}."
+}
+
+fn briefly(need: Need) -> Text {
+  match need {
+    :nothing => "not needed"
+    :at_least(least) => "needs {least}%"
+    :insufficient => "insufficient"
+  }
+}

@@ -1,0 +1,70 @@
+// One protection: what it needs, and how much of it is planned.
+import ./assessment { Assessment }
+import ./findings { ages_covered, explanation, headline, on_other_estimates, title }
+import ./protection { Protection }
+import ./study { Study }
+import ./workbench
+
+pub view ProtectionCard(found: Assessment) {
+  live protection = found.protection
+  live name = title(@protection)
+
+  fn with_effort(effort: Int) -> Study {
+    workbench.study.with_protection(Protection {
+      ..@protection,
+      effort: effort.clamp(0, @protection.maximum),
+    })
+  }
+
+  <li class="ink-{@protection.id}" id="protection-{@protection.id}">
+    <div class="about">
+      <h3>"{@name} " <small>{ages_covered(@protection)}</small></h3>
+      <p class="finding" class.insufficient={found.best == :insufficient}>{headline(found.best)}</p>
+      <p class="hint explanation">{explanation(found)}</p>
+      <p class="hint estimates">{on_other_estimates(found)}</p>
+    </div>
+    <div class="plan">
+      <div class="caption">
+        <p class="effort">"Prevent " <strong>"{@protection.effort}%"</strong> " of deaths"</p>
+        <small class="hint">"at most {@protection.maximum}%"</small>
+      </div>
+      <div class="track" style.--maximum={@protection.maximum} style.--effort={@protection.effort}>
+        <input
+          type="range"
+          aria-label="Deaths prevented by {@name}"
+          aria-valuetext="{@protection.effort}%"
+          min="0"
+          max={@protection.maximum}
+          value={Int(@protection.effort)}
+          on.input={workbench.try_out(with_effort(value))}
+          on.change={workbench.keep(with_effort(value))}
+          on.pointerup={workbench.keep_draft()}
+          on.pointercancel={workbench.drop_draft()}
+        />
+        if found.with_others is :at_least(least) {
+          <span class="mark" style.--least={least}></span>
+        }
+      </div>
+      <div class="shortcuts">
+        if found.with_others is :at_least(least) {
+          <button
+            class="small"
+            aria-label="Just enough: {least}% for {@name}"
+            on.click={workbench.keep(with_effort(least))}
+          >
+            "Just enough: {least}%"
+          </button>
+        }
+        if found.with_others != found.best {
+          <small class="hint help">
+            if found.with_others == :nothing {
+              "The rest of your plan is enough."
+            } else {
+              "with the rest of your plan"
+            }
+          </small>
+        }
+      </div>
+    </div>
+  </li>
+}

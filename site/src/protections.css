@@ -1,0 +1,1 @@
+ul { display: grid; margin: 0; padding: 0; list-style: none }

@@ -1,0 +1,70 @@
+import test_tabs { BrowserTab, css, open_tab }
+import ./helpers { enter, heights, text_of }
+
+with test_tabs
+
+const nests = "Deaths prevented by Guard the nests"
+const nets = "Deaths prevented by Keep adults out of nets"
+
+fn findings(tab: BrowserTab) -> List<Text> { tab.texts(css(".finding")) }
+
+test "each protection says what it needs, on each estimate" {
+  tab = open_tab("/")
+  expect tab.texts(css("#protections h3 small"))
+    == ["eggs and hatchlings", "ages 22–54", "ages 8–21"]
+  expect findings(tab)
+    == ["Insufficient on its own", "Halts the decline at 57%", "Halts the decline at 28%"]
+  expect text_of(tab, "#protection-0 .explanation")
+    == "Even at its 90% maximum, growth is −1.1% a year."
+  expect tab.texts(css(".estimates")) == [
+    "Low estimates: insufficient. High estimates: needs 16%.",
+    "Low estimates: needs 89%. High estimates: needs 10%.",
+    "Low estimates: insufficient. High estimates: needs 5%.",
+  ]
+}
+
+test "just enough halts the decline, and one point less doesn't" {
+  tab = open_tab("/")
+  tab.click("Just enough: 57% for Keep adults out of nets")
+  expect text_of(tab, "#trend") == "Holding steady" and text_of(tab, "#rate") == "+0.05%"
+  expect text_of(tab, "#protection-0 .help") == "The rest of your plan is enough."
+  tab.type(nets, "56")
+  expect text_of(tab, "#trend") == "Declining" and text_of(tab, "#rate") == "−0.01%"
+}
+
+test "a plan lowers what the other protections need, but not what they need on their own" {
+  tab = open_tab("/")
+  tab.type(nests, "90")
+  expect text_of(tab, "#rate") == "−1.1%"
+  expect tab.texts(css(".shortcuts button")) == ["Just enough: 20%", "Just enough: 9%"]
+  expect findings(tab)
+    == ["Insufficient on its own", "Halts the decline at 57%", "Halts the decline at 28%"]
+}
+
+test "leatherbacks need two protections at once" {
+  tab = open_tab("/")
+  tab.click("Leatherback")
+  expect findings(tab) == List.filled(3, Text("Insufficient on its own"))
+  tab.type(nests, "25")
+  tab.click("Just enough: 60% for Keep adults out of nets")
+  expect text_of(tab, "#trend") == "Holding steady"
+}
+
+test "a population that isn't declining needs nothing" {
+  tab = open_tab("/")
+  tab.click("Green")
+  enter(tab, "Best % surviving", "50")
+  expect findings(tab) == List.filled(3, Text("No decline to halt"))
+  expect tab.count(css(".shortcuts button")) == 0
+}
+
+test "the projection shows the plan beside doing nothing" {
+  tab = open_tab("/")
+  tab.type(nets, "90")
+  expect text_of(tab, "#trend") == "Recovering"
+  expect tab.texts(css("#range dd")) == ["+0.10%", "+4.8%"]
+
+  // In year 50 there are 19,187 adults or 646, on a scale of 20,000.
+  expect heights(tab, "#projection .protected .line")[50] == "95.9"
+  expect heights(tab, "#projection .unprotected .line")[50] == "3.2"
+}
