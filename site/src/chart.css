@@ -37,3 +37,13 @@ svg {
 }
 
 .dashes { stroke-width: 2; stroke-dasharray: 5 4 }
+
+.dot {
+  position: absolute;
+  width: 11px;
+  height: 11px;
+  border: 2px solid var(--paper);
+  border-radius: 50%;
+  background: currentColor;
+  translate: -50% 50%;
+}

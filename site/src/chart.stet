@@ -27,9 +27,17 @@ pub view Drawing(label: Str, children: view()) {
 // A best estimate, in a band from the low estimate to the high one.
 pub view Ribbon(low: [Spot], best: [Spot], high: [Spot]) {
   <path class="band" d={band(low, high)}/>
-  <path class="line" d={line(best)}/>
+  <Line spots={best}/>
+}
+
+pub view Line(spots: [Spot]) {
+  <path class="line" d={line(spots)}/>
 }
 
 pub view Dashes(spots: [Spot]) {
   <path class="line dashes" d={line(spots)}/>
+}
+
+pub view Dot(spot: Spot, ...span) {
+  <span class="dot" style.left="{spot.across}%" style.bottom="{spot.up}%" ...></span>
 }

@@ -5,6 +5,7 @@ section { gap: 0.5rem; padding-bottom: 0.6rem }
 header { display: flex; flex-wrap: wrap; align-items: center; justify-content: space-between; gap: 0.5rem 1rem }
 hgroup { display: grid; gap: 0 }
 section :global(.plot) { color: var(--tone) }
+.planned { color: var(--protected) }
 
 .point { --size: 24px; position: absolute; inset-block: 0; border-left: 1px solid transparent }
 

@@ -1,10 +1,11 @@
 // A curve, with a handle to pull for each estimate of each point.
 import ./age_axis
-import ./chart { Chart, Drawing, Ribbon }
+import ./chart { Chart, Dashes, Drawing, Ribbon }
 import ./curve { Curve, Estimate, Point, max_level }
 import ./drag { Drag, Gearing }
 import ./plot { Scale, Spot, short }
 import ./point_fields { PointFields }
+import ./protection { protected }
 import ./study { CurveKind, Study }
 import ./wording { age_name, level_name }
 import ./workbench
@@ -75,7 +76,15 @@ pub view CurveEditor(kind: CurveKind) {
 
   <section class="panel {kind.name}" id={kind.name}>
     <header>
-      <hgroup><h2>{heading(kind).0}</h2><p class="hint">{heading(kind).1}</p></hgroup>
+      <hgroup>
+        <h2>{heading(kind).0}</h2>
+        <p class="hint">
+          {heading(kind).1}
+          if kind == :survival and workbench.has_plan {
+            <span class="planned">", dashed with your plan"</span>
+          }
+        </p>
+      </hgroup>
       <PointFields
         kind={kind}
         title={heading(kind).0}
@@ -102,6 +111,9 @@ pub view CurveEditor(kind: CurveKind) {
           best={spots(@curve, :best, @scale)}
           high={spots(@curve, :high, @scale)}
         />
+        if kind == :survival and workbench.has_plan {
+          <g class="planned"><Dashes spots={planned_survival(workbench.study)}/></g>
+        }
       </Drawing>
       for index, point in @curve.points key index {
         <div
@@ -138,7 +150,7 @@ pub view CurveEditor(kind: CurveKind) {
 
 // The breeding chart always has room above its highest point, so that it can be pulled higher.
 fn scale_for(kind: CurveKind, curve: Curve) -> Scale {
-  if kind == :survival { return Scale { step: 250.0, steps: 4 } }
+  if kind == :survival { return Scale { step: 250.0, last: 4 } }
   highest = curve.points.map(point => point.high).max() else 0
   Scale.reaching((F64(highest) * 1.15).clamp(50.0, F64(max_level)))
 }
@@ -147,6 +159,14 @@ fn spots(curve: Curve, estimate: Estimate, scale: Scale) -> List<Spot> {
   curve.points.map(point => Spot {
     across: age_axis.across(point.age, curve.last_age()),
     up: scale.up(F64(point.level(estimate))),
+  })
+}
+
+fn planned_survival(study: Study) -> List<Spot> {
+  life = protected(study.life(:best), study.plan)
+  List.filled_by(life.size, age => Spot {
+    across: age_axis.across(age, study.species.oldest),
+    up: life[age].survival_share() * 100.0,
   })
 }
 

@@ -26,28 +26,37 @@ test "a path measures down from the top, and a band goes back along its upper li
   expect band(lower, upper) == "M100.00,-900.00 0.00,70.00 0.00,90.00 100.00,80.00Z"
 }
 
-// An axis that runs from zero in round steps.
-pub data Scale { step: F64, steps: Int }
+// An axis in round steps, which runs from `first` of them to `last`.
+pub data Scale { step: F64, first: Int = 0, last: Int }
 
-// The scale of at most five steps that just reaches `largest`.
-pub fn Scale.reaching(largest: F64) -> Scale {
-  require largest > 0.0
+// The scale of about five steps that just holds both numbers.
+pub fn Scale.spanning(smallest: F64, largest: F64) -> Scale {
+  require smallest < largest
 
-  magnitude = (10.0).pow((largest / 5.0).log10().floor())
-  multiple = [1.0, 2.0, 5.0].first_where(it => it * magnitude * 5.0 >= largest) else 10.0
+  span = largest - smallest
+  magnitude = (10.0).pow((span / 5.0).log10().floor())
+  multiple = [1.0, 2.0, 5.0].first_where(it => it * magnitude * 5.0 >= span) else 10.0
   step = multiple * magnitude
-  Scale { step, steps: (largest / step).ceil().to_int_clamped() }
+  (first, last) = ((smallest / step).floor(), (largest / step).ceil())
+  Scale { step, first: first.to_int_clamped(), last: last.to_int_clamped() }
 }
 
-expect Scale.reaching(4400.0) == Scale { step: 1000.0, steps: 5 }
-expect Scale.reaching(5001.0) == Scale { step: 2000.0, steps: 3 }
-expect Scale.reaching(230.0) == Scale { step: 50.0, steps: 5 }
+pub fn Scale.reaching(largest: F64) -> Scale { Scale.spanning(0.0, largest) }
 
-pub fn Scale.top(self) -> F64 { @step * F64(@steps) }
-pub fn Scale.up(self, value: F64) -> F64 { value / @top() * 100.0 }
+expect Scale.reaching(4400.0) == Scale { step: 1000.0, last: 5 }
+expect Scale.reaching(5001.0) == Scale { step: 2000.0, last: 3 }
+expect Scale.reaching(230.0) == Scale { step: 50.0, last: 5 }
+expect Scale.spanning(-3.6, 2.5) == Scale { step: 2.0, first: -2, last: 2 }
+
+pub fn Scale.top(self) -> F64 { @step * F64(@last) }
+
+pub fn Scale.up(self, value: F64) -> F64 {
+  (value / @step - F64(@first)) / F64(@last - @first) * 100.0
+}
 
 pub fn Scale.ticks(self, label: fn(F64) -> Text) -> List<Tick> {
-  List.filled_by(@steps + 1, i => Tick { label: label(@step * F64(i)), at: @up(@step * F64(i)) })
+  values = List.filled_by(@last - @first + 1, i => @step * F64(@first + i))
+  values.map(value => Tick { label: label(value), at: @up(value) })
 }
 
 // A round number, as short as it can be for an axis.

@@ -1,4 +1,5 @@
 // The proposed protections, side by side.
+import ./comparison { Comparison }
 import ./protection_card { ProtectionCard }
 import ./workbench
 
@@ -12,6 +13,7 @@ pub view Protections() {
         </p>
       </hgroup>
     </header>
+    <Comparison/>
     <ul>
       for found in workbench.assessments key found.protection.id {
         <ProtectionCard found={found}/>

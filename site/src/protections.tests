@@ -10,7 +10,7 @@ fn findings(tab: BrowserTab) -> List<Text> { tab.texts(css(".finding")) }
 
 test "each protection says what it needs, on each estimate" {
   tab = open_tab("/")
-  expect tab.texts(css("#protections h3 small"))
+  expect tab.texts(css("#protections li h3 small"))
     == ["eggs and hatchlings", "ages 22–54", "ages 8–21"]
   expect findings(tab)
     == ["Insufficient on its own", "Halts the decline at 57%", "Halts the decline at 28%"]
@@ -67,4 +67,23 @@ test "the projection shows the plan beside doing nothing" {
   // In year 50 there are 19,187 adults or 646, on a scale of 20,000.
   expect heights(tab, "#projection .protected .line")[50] == "95.9"
   expect heights(tab, "#projection .unprotected .line")[50] == "3.2"
+}
+
+test "the comparison runs each protection from doing nothing to its maximum" {
+  tab = open_tab("/")
+  expect tab.texts(css("#comparison .up-label")) == ["−4%", "−2%", "0%", "+2%", "+4%"]
+  expect tab.texts(css(".crossing")) == ["57%", "28%"]
+
+  // Growth of −3.58% is 5.2% of the way up. The lines end at −1.12%, +2.46% and +0.90%.
+  // The last of those is 61.25% of the way up, once its path has rounded it.
+  traces = [0, 1, 2].map(id => heights(tab, "#comparison .ink-{id} .line"))
+  expect traces.map(line => line.first()) == ["5.2", "5.2", "5.2"]
+  expect traces.map(line => line.last()) == ["36.0", "80.7", "61.3"]
+}
+
+test "the survival chart shows what the plan does, at just the ages that it covers" {
+  tab = open_tab("/")
+  tab.type(nets, "50")
+  planned = heights(tab, "#survival .dashes")
+  expect [planned[0], planned[20], planned[24], planned[54]] == ["45.0", "80.0", "90.5", "90.0"]
 }
