@@ -7,12 +7,12 @@ pub fn title(protection: Protection) -> Text {
   if protection.name.is_blank() { "Protection {protection.id + 1}" } else { protection.name.trim() }
 }
 
-pub fn ages_covered(protection: Protection) -> Text {
-  match (protection.youngest, protection.oldest) {
+pub fn ages_covered(youngest: Int, oldest: Int) -> Text {
+  match (youngest, oldest) {
     (0, 0) => "eggs and hatchlings"
-    (0, oldest) => "eggs to age {oldest}"
-    (youngest, oldest) if youngest == oldest => "age {oldest}"
-    (youngest, oldest) => "ages {youngest}–{oldest}"
+    (0, _) => "eggs to age {oldest}"
+    _ if youngest == oldest => "age {oldest}"
+    else => "ages {youngest}–{oldest}"
   }
 }
 

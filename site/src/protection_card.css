@@ -9,6 +9,8 @@ li {
 
 .about { display: grid; align-content: start; justify-items: start; gap: 0.1rem }
 
+.heading { display: flex; align-items: center; gap: 0.25rem }
+.heading button { flex: none; margin-block: -0.3rem }
 h3 { overflow-wrap: anywhere }
 
 h3::before {

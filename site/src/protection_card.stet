@@ -1,11 +1,12 @@
 // One protection: what it needs, and how much of it is planned.
+import icons { Icon }
 import ./assessment { Assessment }
 import ./findings { ages_covered, explanation, headline, on_other_estimates, title }
 import ./protection { Protection }
 import ./study { Study }
 import ./workbench
 
-pub view ProtectionCard(found: Assessment) {
+pub view ProtectionCard(found: Assessment, on.open) {
   live protection = found.protection
   live name = title(@protection)
 
@@ -18,7 +19,17 @@ pub view ProtectionCard(found: Assessment) {
 
   <li class="ink-{@protection.id}" id="protection-{@protection.id}">
     <div class="about">
-      <h3>"{@name} " <small>{ages_covered(@protection)}</small></h3>
+      <div class="heading">
+        <h3>"{@name} " <small>{ages_covered(@protection.youngest, @protection.oldest)}</small></h3>
+        <button
+          class="icon ghost small"
+          aria-label="Edit {@name}"
+          data-tip="Edit"
+          on.click={on.open()}
+        >
+          <Icon name={icons.pencil}/>
+        </button>
+      </div>
       <p class="finding" class.insufficient={found.best == :insufficient}>{headline(found.best)}</p>
       <p class="hint explanation">{explanation(found)}</p>
       <p class="hint estimates">{on_other_estimates(found)}</p>

@@ -58,9 +58,30 @@ pub fn Study.with_curve(self, kind: CurveKind, changed: Curve) -> Study {
   }
 }
 
-// Replaces the protection that has the same id.
+// Replaces the protection that has the same id, or adds this one if none has.
 pub fn Study.with_protection(self, changed: Protection) -> Study {
-  Study { ..self, plan: @plan.map(other => if other.id == changed.id { changed } else { other }) }
+  var plan = @plan
+  if plan.find_where(other => other.id == changed.id) is some(index) {
+    plan[index] = changed
+  } else {
+    plan.push(changed)
+  }
+
+  Study { ..self, plan }
+}
+
+pub fn Study.without_protection(self, id: Size) -> Study {
+  Study { ..self, plan: @plan.filter(protection => protection.id != id) }
+}
+
+// A protection for the team to fill in, or none if the plan is full.
+pub fn Study.blank_protection(self) -> Protection? {
+  for id in 0..max_protections {
+    if @plan.any(protection => protection.id == id) { continue }
+    return Protection { id, name: "", youngest: 1, oldest: @species.oldest, maximum: 25 }
+  }
+
+  none
 }
 
 // The life table with no protections, when every age is at its low, best or high estimate.

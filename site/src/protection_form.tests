@@ -1,0 +1,67 @@
+import test_tabs { BrowserTab, css, open_tab, role }
+import ./helpers { text_of }
+
+with test_tabs
+
+fn propose(tab: BrowserTab, name: Str) {
+  tab.click("Propose a protection")
+  tab.type("Name", name)
+  tab.click("Save")
+}
+
+test "a proposed protection is assessed like the others" {
+  tab = open_tab("/")
+  tab.click("Propose a protection")
+  tab.type("Name", " Slow the boats ")
+  tab.type("Youngest age", "5")
+  tab.type("Oldest age", "30")
+  tab.type(css("dialog [inputmode=numeric]"), "50")
+  expect text_of(tab, "#covered") == "Protects ages 5–30"
+  tab.click("Save")
+  expect text_of(tab, "#protection-3 h3") == "Slow the boats ages 5–30"
+  expect text_of(tab, "#protection-3 .finding") == "Halts the decline at 18%"
+}
+
+test "lowering a maximum below the need makes it insufficient, and lowers the effort too" {
+  tab = open_tab("/")
+  tab.click("Just enough: 57% for Keep adults out of nets")
+  tab.click("Edit Keep adults out of nets")
+  tab.type(css("dialog [inputmode=numeric]"), "56")
+  tab.click("Save")
+  expect text_of(tab, "#protection-1 .finding") == "Insufficient on its own"
+  expect text_of(tab, "#protection-1 .effort") == "Prevent 56% of deaths"
+  expect text_of(tab, "#trend") == "Declining"
+}
+
+test "a form with no name or a bad maximum isn't saved, and Cancel adds nothing" {
+  (name, maximum) = each(("", "50"), ("Boats", ""), ("Boats", "101"), ("Boats", "half"))
+  tab = open_tab("/")
+  tab.click("Propose a protection")
+  tab.type("Name", name)
+  tab.type(css("dialog [inputmode=numeric]"), maximum)
+  tab.click("Save")
+  expect tab.count(role(:dialog)) == 1
+  tab.click("Cancel")
+  expect tab.count(role(:dialog)) == 0 and tab.count(css(".finding")) == 3
+}
+
+test "there's room for six protections, and removing one makes room again" {
+  tab = open_tab("/")
+  for name in ["Boats", "Lights", "Plastic"] { propose(tab, name) }
+  expect tab.is_disabled("Propose a protection")
+  tab.click("Edit Guard the nests")
+  tab.click("Remove")
+  propose(tab, "Foxes")
+  expect tab.texts(css("#protections li h3")).map(heading => Text(heading.cut(' ').0))
+    == ["Keep", "Protect", "Boats", "Lights", "Plastic", "Foxes"]
+}
+
+test "with every protection removed, the page says so" {
+  tab = open_tab("/")
+  for name in ["Guard the nests", "Keep adults out of nets", "Protect feeding grounds"] {
+    tab.click("Edit {name}")
+    tab.click("Remove")
+  }
+
+  expect tab.is_visible("There are no protections to compare. Propose one below.")
+}
