@@ -12,8 +12,6 @@ header { display: grid; grid-area: header; gap: 0.25rem }
 h1 { font-size: clamp(1.6rem, 3vw, 2.2rem); line-height: 1.15 }
 .lede { color: var(--muted-foreground) }
 
-.species { display: flex; flex-wrap: wrap; align-items: center; gap: 0.4rem 1rem; margin-top: 0.4rem }
-
 main { display: grid; grid-area: main; gap: 0.9rem; min-width: 0 }
 
 /* The outlook stays in view, so that every change shows its effect at once. */

@@ -1,23 +1,43 @@
 import site
+import widgets/shortcuts { Command }
 import widgets/tooltips
 import ./curve_editor { CurveEditor }
 import ./projection { Projection }
 import ./protections { Protections }
-import ./species { Species, story }
+import ./toolbar { Toolbar }
 import ./verdict { Verdict }
 import ./workbench
 
 // The page works from any folder of a site.
 const config = site.Config { base: "./" }
 
+type Shortcut = undo | redo
+
+const commands: List<Command<Shortcut>> = [
+  Command { id: :undo, label: "Undo", keys: "mod+z" },
+  Command { id: :redo, label: "Redo", keys: "mod+shift+z" },
+  Command { id: :redo, label: "Redo", keys: "mod+y" },
+]
+
 view Page() {
-  <div class="page" on.keydown.escape={workbench.drop_draft()}>
+  var listener = shortcuts.Listener()
+
+  fn hear(key: KeyEvent) {
+    if key.key == "Escape" { workbench.drop_draft() }
+    shortcut = @listener.press(key, commands) else return
+    match shortcut {
+      :undo => workbench.undo_change()
+      :redo => workbench.redo_change()
+    }
+  }
+
+  <div class="page" on.keydown={hear(event)}>
     <header>
       <h1>"Survival Curves for Turtles"</h1>
       <p class="lede">
         "Guard the nests, or keep adults out of nets? Pull the curves, and see what would save them."
       </p>
-      <SpeciesPicker/>
+      <Toolbar/>
     </header>
     <aside aria-label="Outlook">
       <div class="sea"><Verdict/></div>
@@ -29,18 +49,5 @@ view Page() {
       <Protections/>
     </main>
     <tooltips.Tooltips/>
-  </div>
-}
-
-view SpeciesPicker() {
-  <div class="species">
-    <div class="segmented" role="group" aria-label="Species">
-      for choice in Species.all {
-        <button aria-pressed={choice == workbench.species} on.click={workbench.choose(choice)}>
-          {choice.label}
-        </button>
-      }
-    </div>
-    <p class="hint">{story(workbench.species)}</p>
   </div>
 }

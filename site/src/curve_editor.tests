@@ -105,3 +105,24 @@ test "each species keeps its own changes" {
   tab.click("Loggerhead")
   expect level_of(tab, egg) == "45.5%"
 }
+
+test "a whole drag is one step to undo, and a click is none" {
+  tab = open_tab("/")
+  tab.click(egg)
+  expect tab.is_disabled("Undo")
+  pull(tab, "#survival", egg, 0.0, 20.0)
+  tab.point_at(css("#survival .plot"), 20.0, -40.0)
+  tab.pointer_up()
+  tab.click("Undo")
+  expect level_of(tab, egg) == "45.0%" and tab.is_disabled("Undo")
+}
+
+test "Undo in the middle of a drag takes back just that drag" {
+  tab = open_tab("/")
+  tab.press_in(egg, "up")
+  pull(tab, "#survival", egg, 0.0, 20.0)
+  tab.press("ctrl+z")
+  tab.point_at(css("#survival .plot"), 20.0, -40.0)
+  tab.pointer_up()
+  expect level_of(tab, egg) == "45.5%"
+}

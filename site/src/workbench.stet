@@ -1,18 +1,34 @@
-// The study that's open, and what follows from it.
+// The study that's open, its history, and what follows from it.
+import json { Json }
+import storage
+import extra/undo
 import ./assessment { assess }
 import ./forecast { Forecast }
 import ./species { Species }
 import ./study { Study }
 
-pub var species = Species.loggerhead
-var studies = Map<Species, Study>()
+// The studies that someone has changed, with at most one for each species.
+data Shelf { studies: List<Study> = [] }
+Shelf is Json
+
+// Undo would erase what another tab has saved, so its change starts the history afresh.
+live shelf = storage.slot("turtle-studies", Shelf {}, on.outside_change: forget_history())
+
+// Each tab has its own species, so that two can be compared side by side.
+live open_species = storage.slot("turtle-species", Species.loggerhead, area: :session)
+
+var histories = Map<Species, undo.History<Study>>()
 
 // A gesture, such as a drag, shows its changes in a draft, which is kept only if it finishes.
 var draft: Study? = none
 
-pub live kept = @studies.get(@species) else Study(@species)
+pub live species = @open_species.value
+pub live kept = @shelf.value.studies.first_where(it => it.species == @species) else Study(@species)
 pub live study = @draft else @kept
 pub live is_drafting = @draft is not none
+pub live is_changed = @kept != Study(@species)
+pub live can_undo = @histories.get(@species)?.can_undo() else false
+pub live can_redo = @histories.get(@species)?.can_redo() else false
 
 pub live has_plan = @study.plan.any(protection => protection.effort > 0)
 pub live unprotected = Forecast(@study, [])
@@ -21,14 +37,47 @@ pub live assessments = assess(@study)
 
 pub fn choose(chosen: Species) {
   drop_draft()
-  @species = chosen
+  @open_species.set(chosen)
 }
 
+// Saves a change to the open study, as one step to undo.
 pub fn keep(changed: Study) {
-  @studies[changed.species] = changed
+  before = copy @kept
+  if changed != before {
+    @histories.get_or_insert(before.species, undo.History<Study>.new()).record(before)
+    save(changed)
+  }
+
   drop_draft()
 }
 
 pub fn try_out(changed: Study) { @draft = changed }
 pub fn keep_draft() { keep(@study) }
 pub fn drop_draft() { @draft = none }
+
+pub fn undo_change() {
+  // In the middle of a gesture, the change to take back is the gesture itself.
+  if @is_drafting { return drop_draft() }
+  var restored = copy @kept
+  if edit @histories.get(restored.species) is some(history) { history.undo(edit restored) }
+  if restored != @kept { save(restored) }
+}
+
+pub fn redo_change() {
+  drop_draft()
+  var restored = copy @kept
+  if edit @histories.get(restored.species) is some(history) { history.redo(edit restored) }
+  if restored != @kept { save(restored) }
+}
+
+fn save(changed: Study) {
+  @shelf.change(it => {
+    it.studies.retain(other => other.species != changed.species)
+    it.studies.push(changed)
+  })
+}
+
+fn forget_history() {
+  @histories.clear()
+  drop_draft()
+}

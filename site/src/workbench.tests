@@ -1,0 +1,88 @@
+import test_tabs { open_tab }
+import ./helpers { level_of, text_of }
+
+with test_tabs
+
+const egg = "Survival, egg, best estimate"
+const nets = "Deaths prevented by Keep adults out of nets"
+
+test "the species, its curves and its plan outlast a reload" {
+  tab = open_tab("/")
+  tab.click("Green")
+  tab.press_in(egg, "up")
+  tab.type(nets, "30")
+  tab.reload()
+  expect level_of(tab, egg) == "13.5%" and tab.value(nets) == "30"
+}
+
+test "Undo and Redo go through the changes, by button or by key" {
+  tab = open_tab("/")
+  tab.press_in(egg, "up")
+  tab.type(nets, "30")
+  tab.click("Undo")
+  expect level_of(tab, egg) == "45.5%" and tab.value(nets) == "0"
+  tab.press("ctrl+z")
+  expect level_of(tab, egg) == "45.0%" and tab.is_disabled("Undo")
+  tab.press("ctrl+shift+z")
+  tab.click("Redo")
+  expect level_of(tab, egg) == "45.5%" and tab.value(nets) == "30" and tab.is_disabled("Redo")
+}
+
+test "each species has its own history" {
+  tab = open_tab("/")
+  tab.press_in(egg, "up")
+  tab.click("Green")
+  expect tab.is_disabled("Undo")
+  tab.click("Loggerhead")
+  tab.click("Undo")
+  expect level_of(tab, egg) == "45.0%"
+}
+
+test "Reset can be undone" {
+  tab = open_tab("/")
+  expect tab.is_disabled("Reset")
+  tab.press_in(egg, "up")
+  tab.click("Reset")
+  expect level_of(tab, egg) == "45.0%"
+  tab.click("Undo")
+  expect level_of(tab, egg) == "45.5%"
+}
+
+test "undoing a new point leaves a point selected" {
+  tab = open_tab("/")
+  tab.focus("Survival, age 38, best estimate")
+  tab.click("Add a point to Survival")
+  tab.focus("Survival, age 54, best estimate")
+  tab.click("Undo")
+  expect tab.value("Survival point’s age") == "54"
+}
+
+test "two tabs keep each other's work, and Undo can't erase the other's" {
+  (first, second) = (open_tab("/"), open_tab("/"))
+  first.press_in(egg, "up")
+  second.type(nets, "30")
+  expect level_of(second, egg) == "45.5%" and first.value(nets) == "30"
+  expect first.is_disabled("Undo")
+
+  second.click("Green")
+  second.press_in(egg, "down")
+  expect level_of(first, egg) == "45.5%"
+}
+
+test "damaged storage gives the first numbers" {
+  tab = open_tab("/")
+  tab.press_in(egg, "up")
+  saved = tab.stored(:local, "turtle-studies") else panic("nothing was saved")
+  tab.store(:local, "turtle-studies", saved.replace(`"best":455`, `"best":4550`))
+  tab.reload()
+  expect level_of(tab, egg) == "45.0%" and text_of(tab, "#rate") == "−3.6%"
+}
+
+test "the page still works when nothing can be saved" {
+  tab = open_tab("/")
+  tab.set_storage_full(true)
+  tab.click("Green")
+  tab.press_in(egg, "up")
+  tab.press_in(egg, "up")
+  expect level_of(tab, egg) == "14.0%"
+}
