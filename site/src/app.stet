@@ -1,6 +1,7 @@
 import site
 import widgets/shortcuts { Command }
 import widgets/tooltips
+import ./age_classes { AgeClasses }
 import ./curve_editor { CurveEditor }
 import ./projection { Projection }
 import ./protections { Protections }
@@ -41,7 +42,7 @@ view Page() {
     </header>
     <aside aria-label="Outlook">
       <div class="sea"><Verdict/></div>
-      <div class="years"><Projection/></div>
+      <div class="years"><Projection/><AgeClasses/></div>
     </aside>
     <main key={workbench.species}>
       <CurveEditor kind={:survival}/>

@@ -24,6 +24,7 @@ svg {
   height: 100%;
   overflow: visible;
   clip-path: inset(-2px);
+  pointer-events: none;
 }
 
 .band { fill: currentColor; opacity: 0.17 }

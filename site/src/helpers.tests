@@ -30,3 +30,11 @@ pub fn enter(tab: BrowserTab, field: Str, text: Str) {
   tab.type(field, text)
   tab.press("enter")
 }
+
+// The tooltip of one age's bar, and how tall that bar is.
+pub fn bar_at(tab: BrowserTab, chart: Str, age: Int) -> (Text, Text) {
+  bar = css("{chart} .bar:nth-child({age + 1})")
+  style = tab.attribute(bar, "style") else panic("the bar has no style")
+  height = style.cut_text("--height:").1 else panic("the bar has no height")
+  (tab.attribute(bar, "data-tip") else "", height.cut('%').0.trim())
+}

@@ -59,11 +59,35 @@ pub fn Scale.ticks(self, label: fn(F64) -> Text) -> List<Tick> {
   values.map(value => Tick { label: label(value), at: @up(value) })
 }
 
+// An axis that runs from ten to the power of `first`, to ten to the power of `last`.
+pub data LogScale { first: Int, last: Int } where first < last
+
+// Whatever is too small for the scale lies along its bottom.
+pub fn LogScale.up(self, value: F64) -> F64 {
+  max(value.log10() - F64(@first), 0.0) / F64(@last - @first) * 100.0
+}
+
+expect [0.0, 0.5, 100.0, 1e4].map(value => LogScale { first: 0, last: 4 }.up(value))
+  == [0.0, 0.0, 50.0, 100.0]
+
+// There are at most four ticks, which count down from the top.
+pub fn LogScale.ticks(self, label: fn(F64) -> Text) -> List<Tick> {
+  stride = (@last - @first) / 4 + 1
+  values = List.filled_by((@last - @first) / stride + 1, i => (10.0).powi(@last - i * stride))
+  values.map(value => Tick { label: label(value), at: @up(value) })
+}
+
 // A round number, as short as it can be for an axis.
 pub fn short(number: F64) -> Text {
-  if number >= 1e6 { return "{(number / 1e6).round_to(2)}M".replace(".0M", "M") }
-  if number >= 1e3 { return "{(number / 1e3).round_to(2)}k".replace(".0k", "k") }
-  text = "{number.round_to(3)}"
+  for (size, letter) in [(1e9, "B"), (1e6, "M"), (1e3, "k")] {
+    if number >= size { return "{without_zeros(number / size)}{letter}" }
+  }
+
+  without_zeros(number)
+}
+
+fn without_zeros(number: F64) -> Text {
+  text = "{number.round_to(4)}"
   text.strip_suffix(".0") else text
 }
 

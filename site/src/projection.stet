@@ -2,6 +2,9 @@
 import ./chart { Chart, Dashes, Drawing, Ribbon }
 import ./forecast { Future, horizon }
 import ./plot { Scale, Spot, Tick, short }
+import ./study { Study }
+import ./timeline { Timeline }
+import ./wording { count, year_name }
 import ./workbench
 
 // A boom runs off the top of the chart, so that today's number can still be seen.
@@ -16,7 +19,16 @@ live scale = {
 pub view Projection() {
   <section id="projection">
     <header>
-      <h3>"Adult females " <small>"aged {workbench.species.adult_age} and over"</small></h3>
+      <h3>"Adult females " <small>"aged {workbench.species.adult_age}+"</small></h3>
+      <label>
+        "Today"
+        <input
+          aria-label="Adult females today"
+          inputmode="numeric"
+          value={workbench.study.adults_today}
+          on.change={workbench.keep(Study { ..workbench.study, adults_today: value })}
+        />
+      </label>
     </header>
     <Chart across={year_ticks()} up={@scale.ticks(short)}>
       <Drawing label="Adult females over the next {horizon} years">
@@ -31,9 +43,33 @@ pub view Projection() {
           />
         </g>
       </Drawing>
+      <div class="now" style.left="{across(timeline.year)}%"></div>
     </Chart>
+    <Timeline/>
+    <Readout/>
   </section>
 }
+
+// The numbers where the marked year crosses the chart. Their colors are the chart's legend.
+view Readout() {
+  live planned = workbench.planned
+  live range = "{adults_then(@planned.low)} to {adults_then(@planned.high)}"
+
+  <p id="readout">
+    if workbench.has_plan {
+      <span class="protected"><strong>{adults_then(@planned.best)}</strong> " with your plan"</span>
+      " {year_name(timeline.year)} ({@range}), "
+      <span class="unprotected">
+        <strong>{adults_then(workbench.unprotected.best)}</strong> " without"
+      </span>
+    } else {
+      <strong class="unprotected">{adults_then(@planned.best)}</strong>
+      " {year_name(timeline.year)}, or {@range} on the low and high estimates"
+    }
+  </p>
+}
+
+fn adults_then(future: Future) -> Text { count(future.adults[timeline.year]) }
 
 fn spots(future: Future, scale: Scale) -> List<Spot> {
   List.filled_by(future.adults.size, year => {

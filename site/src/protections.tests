@@ -64,7 +64,7 @@ test "the projection shows the plan beside doing nothing" {
   expect text_of(tab, "#trend") == "Recovering"
   expect tab.texts(css("#range dd")) == ["+0.10%", "+4.8%"]
 
-  // In year 50 there are 19,187 adults or 646, on a scale of 20,000.
+  // In year 50 there are 19,187 adults or 645, on a scale of 20,000.
   expect heights(tab, "#projection .protected .line")[50] == "95.9"
   expect heights(tab, "#projection .unprotected .line")[50] == "3.2"
 }

@@ -63,6 +63,14 @@ pub fn age_name(age: Int) -> Text {
   if age == 0 { "egg" } else { "age {age}" }
 }
 
+pub fn age_heading(age: Int) -> Text {
+  if age == 0 { "Eggs" } else { "Age {age}" }
+}
+
+pub fn year_name(year: Int) -> Text {
+  if year == 0 { "today" } else { "in {year.with_noun("year", "years")}" }
+}
+
 pub fn level_name(kind: CurveKind, level: Level) -> Text {
   match kind {
     :survival => "{level / 10}.{level % 10}%"
