@@ -3,6 +3,7 @@ import widgets/shortcuts { Command }
 import widgets/tooltips
 import ./age_classes { AgeClasses }
 import ./curve_editor { CurveEditor }
+import ./importance { Importance }
 import ./projection { Projection }
 import ./protections { Protections }
 import ./toolbar { Toolbar }
@@ -48,6 +49,7 @@ view Page() {
       <CurveEditor kind={:survival}/>
       <CurveEditor kind={:breeding}/>
       <Protections/>
+      <Importance/>
     </main>
     <tooltips.Tooltips/>
   </div>

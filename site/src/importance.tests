@@ -1,0 +1,35 @@
+import test_tabs { css, open_tab }
+import ./helpers { bar_at, enter, text_of }
+
+with test_tabs
+
+test "the shares of growth, by stage and by age" {
+  tab = open_tab("/")
+  expect tab.texts(css("#importance dt")) == ["Eggs and hatchlings", "Young, 1–21", "Adults, 22–54"]
+  expect tab.texts(css("#importance dd")) == ["3.4%", "70.4%", "26.3%"]
+  expect text_of(tab, "#importance .top dt") == "Young, 1–21"
+
+  // The scale goes up to 4%.
+  expect bar_at(tab, "#importance", 30) == ("Age 30: 1.2%", "29.8")
+}
+
+test "the gain from preventing a tenth of the deaths" {
+  tab = open_tab("/")
+  tab.click("Gain from protecting")
+  expect tab.texts(css("#importance dd")) == ["+0.37 points", "+2.17 points", "+0.59 points"]
+  expect bar_at(tab, "#importance", 30).0 == "Age 30: +0.025 points"
+}
+
+test "what one turtle is worth in eggs" {
+  tab = open_tab("/")
+  tab.click("Worth of one turtle")
+  expect tab.texts(css("#importance dd")) == ["1 egg", "up to 266 eggs", "up to 544 eggs"]
+  expect text_of(tab, "#importance .top dt") == "Adults, 22–54"
+  expect bar_at(tab, "#importance", 30).0 == "Age 30: 524 eggs"
+}
+
+test "when nothing lives to breed, the page says so in place of a chart" {
+  tab = open_tab("/")
+  enter(tab, "Best % surviving", "0")
+  expect tab.count(css("#importance .bar")) == 0 and tab.count(css("#importance .empty")) == 1
+}

@@ -1,0 +1,63 @@
+// Three ways to ask how much each age matters.
+import ./assessment { factor_alone }
+import ./curve { Age }
+import ./growth { contributions, growth_factor }
+import ./life_table { LifeTable }
+import ./protection { Protection }
+import ./species { Species }
+
+pub table Measure | label: Str {
+  share | "Share of growth"
+  gain  | "Gain from protecting"
+  worth | "Worth of one turtle"
+}
+
+// The gain is that from preventing this percentage of the deaths.
+pub const trial_effort = 10
+
+pub data Stage { key name: Text, youngest: Age, oldest: Age }
+
+pub fn stages(species: Species) -> List<Stage> {
+  [
+    Stage { name: "Eggs and hatchlings", youngest: 0, oldest: 0 },
+    Stage { name: "Young, 1–{species.adult_age - 1}", youngest: 1, oldest: species.adult_age - 1 },
+    Stage {
+      name: "Adults, {species.adult_age}–{species.oldest}",
+      youngest: species.adult_age,
+      oldest: species.oldest,
+    },
+  ]
+}
+
+// A share is in percent, a gain is in percentage points of yearly growth, and a worth is in eggs.
+pub data Readings { by_age: List<F64>, by_stage: List<F64> }
+
+// A stage's share and gain are for all its ages together, and its worth is that of its best age.
+// There are no readings if no turtle lives to lay an egg.
+pub fn Measure.read(self, life: LifeTable, groups: [Stage]) -> Readings? {
+  ages = try contributions(life)
+  match self {
+    :share => {
+      shares = ages.map(age => age.share * 100.0)
+      Readings { by_age: shares, by_stage: groups.map(stage => stage.slice(shares).sum()) }
+    }
+    :gain => {
+      factor = growth_factor(life)
+      Readings {
+        by_age: List.filled_by(life.size, age => gain(life, factor, age, age)),
+        by_stage: groups.map(stage => gain(life, factor, stage.youngest, stage.oldest)),
+      }
+    }
+    :worth => {
+      worths = ages.map(age => age.worth)
+      Readings { by_age: worths, by_stage: groups.map(stage => stage.slice(worths).max() else 0.0) }
+    }
+  }
+}
+
+fn Stage.slice(self, by_age: [F64]) -> [F64] { by_age[@youngest..@oldest + 1] }
+
+fn gain(life: LifeTable, factor: F64, youngest: Age, oldest: Age) -> F64 {
+  trial = Protection { id: 0, name: "", youngest, oldest, maximum: trial_effort }
+  (factor_alone(life, trial, trial_effort) - factor) * 100.0
+}
