@@ -48,3 +48,6 @@ h3 small { color: var(--muted-foreground); font-size: 0.8rem; font-weight: 400 }
 .ink-3 { --ink: light-dark(#8a45b5, #cfa0f0) }
 .ink-4 { --ink: light-dark(#c03474, #f590bd) }
 .ink-5 { --ink: light-dark(#55606a, #b4c0c8) }
+
+details.panel { display: block }
+details.panel > summary { padding: 0; font-family: var(--font-heading); font-size: 1.15rem; font-weight: 600 }

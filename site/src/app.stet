@@ -4,8 +4,10 @@ import widgets/tooltips
 import ./age_classes { AgeClasses }
 import ./curve_editor { CurveEditor }
 import ./importance { Importance }
+import ./numbers { Numbers }
 import ./projection { Projection }
 import ./protections { Protections }
+import ./survivors { Survivors }
 import ./toolbar { Toolbar }
 import ./verdict { Verdict }
 import ./workbench
@@ -50,6 +52,8 @@ view Page() {
       <CurveEditor kind={:breeding}/>
       <Protections/>
       <Importance/>
+      <Survivors/>
+      <Numbers/>
     </main>
     <tooltips.Tooltips/>
   </div>

@@ -31,6 +31,14 @@ expect count(0.2) == "0" and count(646.4) == "646" and count(12_345.0) == "12,30
 expect count(999_600.0) == "1.00 million" and count(25.44e9) == "25.4 billion"
 expect count(1e200) == "over a trillion"
 
+// Survivors are counted from a billion eggs, so a smaller share than that comes here as zero.
+pub fn one_in(share: F64) -> Text {
+  if share == 0.0 { return "less than 1 in a billion" }
+  if share >= 0.1 { "{(share * 100.0).to_fixed(1)}%" } else { "1 in {count(1.0 / share)}" }
+}
+
+expect [0.7, 0.001, 0.0].map(one_in) == ["70.0%", "1 in 1,000", "less than 1 in a billion"]
+
 pub fn pace(factor: F64) -> Text {
   match trend(factor) {
     :doomed => "No hatchling lives to lay an egg."

@@ -1,0 +1,26 @@
+import test_tabs { css, open_tab }
+
+with test_tabs
+
+test "the life table has a row for each age" {
+  tab = open_tab("/")
+  tab.click("The life table")
+  cells = tab.texts(css("#numbers tbody td"))
+  expect cells[..12]
+    == ["0", "45.0%", "100.0%", "0", "3.4%", "1", "1", "70.0%", "45.0%", "0", "3.4%", "2"]
+}
+
+test "the download has every age, and nobody survives the last" {
+  tab = open_tab("/")
+  tab.click("The life table")
+  tab.click("Download CSV")
+  [file] = tab.downloads() else panic("there should be one download")
+  lines = file.text().lines()
+  expect file.name == "loggerhead-life-table.csv" and lines.size == 56
+  expect lines[0]
+    == "age,survival_percent,surviving_from_birth,eggs_per_female,growth_share_percent,worth_in_eggs"
+
+  // Of a billion eggs, rounded down to whole turtles each year, 264,097 reach age 30.
+  expect lines[31] == "30,81.8571,0.000264097,146.923,1.1913,523.82"
+  expect lines[55].starts_with("54,0,")
+}

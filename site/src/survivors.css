@@ -1,0 +1,2 @@
+.natural, strong { color: var(--survival) }
+.planned { color: var(--protected) }

@@ -1,0 +1,63 @@
+// The share of eggs that's still alive at each age.
+import ./age_axis
+import ./chart { Chart, Dashes, Drawing, Ribbon }
+import ./life_table { LifeTable, cohort, survivorship }
+import ./plot { LogScale, Spot, short }
+import ./protection { protected }
+import ./wording { one_in }
+import ./workbench
+
+const scale = LogScale { first: -6, last: 0 }
+
+live best = workbench.study.life(:best)
+live planned = protected(@best, workbench.study.plan)
+
+pub view Survivors() {
+  live adult_age = workbench.species.adult_age
+
+  <section class="panel" id="survivors">
+    <hgroup>
+      <h2>"From egg to old age"</h2>
+      <p class="hint">
+        "The share surviving from birth. However you pull the curves, it can only fall or stay level."
+      </p>
+    </hgroup>
+    <p id="odds">
+      "An egg’s chance of reaching adulthood, at {@adult_age}, is "
+      <strong>{one_in(shares(@best)[@adult_age])}</strong>
+      if workbench.has_plan {
+        ", or "
+        <strong class="planned">{one_in(shares(@planned)[@adult_age])}</strong>
+        " with your plan"
+      }
+      "."
+    </p>
+    <Chart across={age_axis.ticks(workbench.species.oldest)} up={scale.ticks(axis_label)}>
+      <Drawing label="The share surviving from birth, by age">
+        <g class="natural">
+          <Ribbon
+            low={spots(workbench.study.life(:low))}
+            best={spots(@best)}
+            high={spots(workbench.study.life(:high))}
+          />
+        </g>
+        if workbench.has_plan { <g class="planned"><Dashes spots={spots(@planned)}/></g> }
+      </Drawing>
+    </Chart>
+  </section>
+}
+
+fn shares(life: LifeTable) -> List<F64> {
+  survivorship(life).map(alive => F64(alive) / F64(cohort))
+}
+
+fn spots(life: LifeTable) -> List<Spot> {
+  alive = shares(life)
+  List.filled_by(life.size, age => {
+    Spot { across: age_axis.across(age, life.size - 1), up: scale.up(alive[age]) }
+  })
+}
+
+fn axis_label(share: F64) -> Text {
+  if share == 1.0 { "All" } else { "1/{short(1.0 / share)}" }
+}

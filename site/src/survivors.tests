@@ -1,0 +1,36 @@
+import test_tabs { open_tab }
+import ./helpers { enter, heights, text_of }
+
+with test_tabs
+
+test "the curve and the odds of reaching adulthood" {
+  tab = open_tab("/")
+  expect text_of(tab, "#odds") == "An egg’s chance of reaching adulthood, at 22, is 1 in 714."
+  line = heights(tab, "#survivors .natural .line")
+  expect [line[0], line[1], line[22], line[54]] == ["100.0", "94.2", "52.4", "5.5"]
+
+  // The band goes back from age 54 on the high estimates, and then forward on the low ones.
+  band = heights(tab, "#survivors .band")
+  expect [band[54 - 1], band[55 + 1]] == ["95.0", "93.4"]
+}
+
+test "a plan raises the odds" {
+  tab = open_tab("/")
+  tab.type("Deaths prevented by Guard the nests", "90")
+  expect text_of(tab, "#odds")
+    == "An egg’s chance of reaching adulthood, at 22, is 1 in 714, or 1 in 340 with your plan."
+  expect heights(tab, "#survivors .dashes")[22] == "57.8"
+}
+
+test "the line never rises, even where yearly survival does" {
+  tab = open_tab("/")
+  enter(tab, "Best % surviving", each("0", "0.1", "100"))
+  for age in [8, 16] {
+    tab.focus("Survival, age {age}, best estimate")
+    enter(tab, "Best % surviving", "100")
+  }
+
+  line =
+    heights(tab, "#survivors .line").map(height => height.to_float() else panic("not a height"))
+  for age in 1..line.size { expect line[age] <= line[age - 1] }
+}
