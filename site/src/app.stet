@@ -7,6 +7,7 @@ import ./importance { Importance }
 import ./numbers { Numbers }
 import ./projection { Projection }
 import ./protections { Protections }
+import ./school { School }
 import ./survivors { Survivors }
 import ./toolbar { Toolbar }
 import ./verdict { Verdict }
@@ -44,7 +45,7 @@ view Page() {
       <Toolbar/>
     </header>
     <aside aria-label="Outlook">
-      <div class="sea"><Verdict/></div>
+      <div class="sea"><Verdict/><School/></div>
       <div class="years"><Projection/><AgeClasses/></div>
     </aside>
     <main key={workbench.species}>

@@ -1,0 +1,22 @@
+import test_tabs { css, open_tab }
+import ./helpers { text_of }
+
+with test_tabs
+
+test "the school has as many turtles as its caption says" {
+  tab = open_tab("/")
+  tab.type("Years from today", "50")
+
+  // That's 645 adults of 4,000.
+  expect text_of(tab, "#school figcaption") == "Adults in 50 years: 3 for every 20 today"
+  expect tab.count(css(".turtle.alive")) == 3
+  tab.type("Years from today", "0")
+  expect tab.count(css(".turtle.alive")) == 20
+}
+
+test "a boom fills the school, and its caption says that there are more" {
+  tab = open_tab("/")
+  tab.type("Deaths prevented by Keep adults out of nets", "90")
+  expect text_of(tab, "#school figcaption") == "Adults in 20 years: over 40 for every 20 today"
+  expect tab.count(css(".turtle.alive")) == 40
+}
