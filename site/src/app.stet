@@ -1,5 +1,6 @@
 import site
 import widgets/shortcuts { Command }
+import widgets/toasts
 import widgets/tooltips
 import ./age_classes { AgeClasses }
 import ./curve_editor { CurveEditor }
@@ -57,5 +58,6 @@ view Page() {
       <Numbers/>
     </main>
     <tooltips.Tooltips/>
+    <toasts.ToastList/>
   </div>
 }

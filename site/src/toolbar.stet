@@ -1,5 +1,6 @@
 // The choice of species, and the buttons that act on the whole study.
 import icons { Icon }
+import ./sharing { Sharing }
 import ./species { Species, story }
 import ./study { Study }
 import ./workbench
@@ -40,6 +41,7 @@ pub view Toolbar() {
       >
         "Reset"
       </button>
+      <Sharing/>
     </div>
     <p class="hint">
       "{story(workbench.species)} These numbers are illustrative, so put in your own."

@@ -1,0 +1,69 @@
+// Copies a link to the open study, and opens the study in a link that someone has followed.
+import browser
+import icons { Icon }
+import router
+import widgets/dialog
+import widgets/toasts
+import ./link { from_fragment, link_prefix, to_fragment }
+import ./study { Study }
+import ./workbench
+
+const damaged = "That link is damaged, so its study couldn’t be opened."
+
+pub view Sharing() {
+  // A link's study, while the person decides whether it may replace their own. This doesn't use
+  // `dialog.confirm`, which declines its question as the link arrives in an open page.
+  var offered: Study? = none
+
+  task open_link {
+    restart on router.fragment()
+
+    if not router.fragment().starts_with(link_prefix) { return }
+    if from_fragment(router.fragment()) is some(shared) {
+      workbench.choose(shared.species)
+      if workbench.is_changed and workbench.kept != shared {
+        @offered = shared
+      } else {
+        open(shared)
+      }
+    } else {
+      toasts.show(damaged, kind: :error, duration: 0s)
+    }
+
+    // Otherwise a reload would bring the link's study back over any later changes.
+    router.replace("./")
+  }
+
+  fn open(shared: Study) {
+    workbench.choose(shared.species)
+    workbench.keep(shared)
+    @offered = none
+  }
+
+  <button class="ghost" on.click={copy_link()}><Icon name={icons.link}/>"Copy link"</button>
+  if @offered is some(shared) {
+    <dialog.AlertDialog
+      class="confirm"
+      aria-label="Open the shared study?"
+      on.close={@offered = none}
+    >
+      <h2>"Open the shared study?"</h2>
+      <p>"It will replace your own changes to the {shared.species.label} study."</p>
+      <div class="confirm-buttons">
+        <button on.click={@offered = none}>"Keep mine"</button>
+        <button class="primary" on.click={open(shared)}>"Open it"</button>
+      </div>
+    </dialog.AlertDialog>
+  }
+}
+
+action copy_link() {
+  skip if running
+
+  (address, _) = browser.window.location.href.cut('#')
+  if await Clipboard.write("{address}#{to_fragment(workbench.study)}") {
+    toasts.show("Copied a link to these curves and this plan.", kind: :success)
+  } else {
+    toasts.show("This browser wouldn’t copy the link.", kind: :error)
+  }
+}
