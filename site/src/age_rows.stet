@@ -13,6 +13,7 @@ pub data AgeRow {
   growth_share_percent: F64?,
   worth_in_eggs: F64?,
 }
+
 pub AgeRow is fields.Fields
 AgeRow is csv.Csv
 
@@ -21,7 +22,11 @@ pub fn rows_of(life: LifeTable) -> List<AgeRow> {
   List.filled_by(life.size, age => AgeRow {
     age,
     // No turtle outlives the oldest class, whatever its curve says there.
-    survival_percent: if age + 1 < life.size { (life[age].survival_share() * 100.0).round_to(4) } else { 0.0 },
+    survival_percent: if age + 1 < life.size {
+      (life[age].survival_share() * 100.0).round_to(4)
+    } else {
+      0.0
+    },
     surviving_from_birth: F64(alive[age]) / F64(cohort),
     eggs_per_female: life[age].eggs_a_year(),
     growth_share_percent: found.map(ages => (ages[age].share * 100.0).round_to(4)),

@@ -2,16 +2,14 @@ import site
 import widgets/shortcuts { Command }
 import widgets/toasts
 import widgets/tooltips
-import ./age_classes { AgeClasses }
 import ./curve_editor { CurveEditor }
 import ./importance { Importance }
+import ./method { Method }
 import ./numbers { Numbers }
-import ./projection { Projection }
+import ./outlook { Outlook }
 import ./protections { Protections }
-import ./school { School }
 import ./survivors { Survivors }
 import ./toolbar { Toolbar }
-import ./verdict { Verdict }
 import ./workbench
 
 // The page works from any folder of a site.
@@ -45,10 +43,7 @@ view Page() {
       </p>
       <Toolbar/>
     </header>
-    <aside aria-label="Outlook">
-      <div class="sea"><Verdict/><School/></div>
-      <div class="years"><Projection/><AgeClasses/></div>
-    </aside>
+    <Outlook/>
     <main key={workbench.species}>
       <CurveEditor kind={:survival}/>
       <CurveEditor kind={:breeding}/>
@@ -56,6 +51,7 @@ view Page() {
       <Importance/>
       <Survivors/>
       <Numbers/>
+      <Method/>
     </main>
     <tooltips.Tooltips/>
     <toasts.ToastList/>

@@ -1,5 +1,5 @@
 import test_tabs { css, open_tab }
-import ./helpers { text_of }
+import ./helpers { enter, text_of }
 
 with test_tabs
 
@@ -20,4 +20,17 @@ test "each species has its own verdict" {
   expect text_of(tab, "#rate") == "−1.3%"
   expect text_of(tab, "#pace")
     == "The population halves in 53 years. On the high estimates it wouldn’t decline."
+}
+
+test "the summary says which protections are enough, and leads to them" {
+  tab = open_tab("/")
+  expect text_of(tab, "#summary") == "2 of the 3 protections can each halt the decline alone."
+  tab.click("Leatherback")
+  expect text_of(tab, "#summary") == "No protection can halt the decline on its own."
+  tab.click("Green")
+  expect text_of(tab, "#summary") == "Only “Guard the nests” can halt the decline on its own."
+  enter(tab, "Best % surviving", "50")
+  expect text_of(tab, "#summary") == "There’s no decline to halt."
+  tab.click("Compare")
+  expect tab.is_focused(css("#protections"))
 }

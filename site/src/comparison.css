@@ -22,3 +22,15 @@ figcaption { margin: 0; text-align: center }
   font-weight: 600;
   translate: -50% 50%;
 }
+
+.legend { display: flex; flex-wrap: wrap; gap: 0 1rem; margin: 0; padding: 0; font-size: 0.8rem; list-style: none }
+.legend li { min-width: 0; margin: 0; overflow-wrap: anywhere }
+
+.legend li::before {
+  content: "";
+  display: inline-block;
+  width: 1rem;
+  margin-right: 0.35rem;
+  border-top: 3px solid var(--ink);
+  vertical-align: 0.25em;
+}

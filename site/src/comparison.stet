@@ -20,6 +20,11 @@ live scale = {
 pub view Comparison() {
   <figure id="comparison">
     <h3>"Yearly growth " <small>"with one protection alone, on the best estimates"</small></h3>
+    <ul class="legend">
+      for protection in workbench.study.plan {
+        <li class="ink-{protection.id}">{title(protection)}</li>
+      }
+    </ul>
     <Chart across={effort_ticks()} up={@scale.ticks(signed)}>
       <div class="decline" style.height="{@scale.up(0.0)}%"><span>"Declining"</span></div>
       <Drawing label="Yearly growth against the share of deaths prevented">

@@ -1,10 +1,11 @@
-section { gap: 0.5rem; padding-bottom: 0.6rem }
-.survival { --tone: var(--survival); --plot-height: clamp(12rem, 27vh, 20rem) }
+section { gap: 0.35rem; padding-block: 0.75rem 0.6rem }
+.survival { --tone: var(--survival); --plot-height: clamp(12rem, 25vh, 20rem) }
 .breeding { --tone: var(--eggs); --plot-height: clamp(8rem, 17vh, 13rem) }
 
 header { display: flex; flex-wrap: wrap; align-items: center; justify-content: space-between; gap: 0.5rem 1rem }
 hgroup { display: grid; gap: 0 }
 section :global(.plot) { color: var(--tone) }
+.guide { font-size: 0.78rem; text-align: center }
 .planned { color: var(--protected) }
 
 .point { --size: 24px; position: absolute; inset-block: 0; border-left: 1px solid transparent }

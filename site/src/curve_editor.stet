@@ -145,6 +145,11 @@ pub view CurveEditor(kind: CurveKind) {
         </div>
       }
     </Chart>
+    if kind == :survival {
+      <p class="hint guide">
+        "Drag ● for the best estimate, ▲ for the high and ▼ for the low. Drag ● sideways to change its age."
+      </p>
+    }
   </section>
 }
 

@@ -44,3 +44,16 @@ fn briefly(need: Need) -> Text {
     :insufficient => "insufficient"
   }
 }
+
+// The short answer, on the best estimates.
+pub fn summary(assessments: [Assessment]) -> Text {
+  if assessments.is_empty() { return "No protection has been proposed." }
+  if assessments.any(found => found.best == :nothing) { return "There’s no decline to halt." }
+
+  able = assessments.filter(found => found.best != :insufficient)
+  match able {
+    [] => "No protection can halt the decline on its own."
+    [only] => "Only “{title(only.protection)}” can halt the decline on its own."
+    else => "{able.size} of the {assessments.size} protections can each halt the decline alone."
+  }
+}

@@ -7,9 +7,9 @@ import ./protection { Protection }
 import ./species { Species }
 
 pub table Measure | label: Str {
-  share | "Share of growth"
-  gain  | "Gain from protecting"
-  worth | "Worth of one turtle"
+  share           | "Share of growth"
+  gain            | "Gain from protecting"
+  worth           | "Worth of one turtle"
 }
 
 // The gain is that from preventing this percentage of the deaths.

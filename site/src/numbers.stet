@@ -20,11 +20,11 @@ pub view Numbers() {
 view LifeTableView() {
   live rows = rows_of(workbench.study.life(:best))
   live columns = [
-    data_table.column("age", "Age", numeric: true),
+    data_table.column("age", "Age", width: 64, numeric: true),
     data_table.column("survival_percent", "Survival", numeric: true),
     data_table.column("surviving_from_birth", "From birth", numeric: true),
     data_table.column("eggs_per_female", "Eggs", numeric: true),
-    data_table.column("growth_share_percent", "Share of growth", numeric: true),
+    data_table.column("growth_share_percent", "Growth share", numeric: true),
     data_table.column("worth_in_eggs", "Worth in eggs", numeric: true),
   ]
   live table = data_table.table(@rows, row => "{row.age}", @columns, is_paged: false)

@@ -7,13 +7,16 @@ import ./protection { protected }
 import ./wording { one_in }
 import ./workbench
 
-const scale = LogScale { first: -6, last: 0 }
+// The scale reaches down to the last turtle of the billion eggs that are followed.
+const scale = LogScale { first: -9, last: 0 }
 
 live best = workbench.study.life(:best)
 live planned = protected(@best, workbench.study.plan)
 
 pub view Survivors() {
   live adult_age = workbench.species.adult_age
+  live odds = one_in(shares(@best)[@adult_age])
+  live planned_odds = one_in(shares(@planned)[@adult_age])
 
   <section class="panel" id="survivors">
     <hgroup>
@@ -24,10 +27,10 @@ pub view Survivors() {
     </hgroup>
     <p id="odds">
       "An egg’s chance of reaching adulthood, at {@adult_age}, is "
-      <strong>{one_in(shares(@best)[@adult_age])}</strong>
-      if workbench.has_plan {
+      <strong>{@odds}</strong>
+      if @planned_odds != @odds {
         ", or "
-        <strong class="planned">{one_in(shares(@planned)[@adult_age])}</strong>
+        <strong class="planned">{@planned_odds}</strong>
         " with your plan"
       }
       "."

@@ -7,11 +7,13 @@ test "the curve and the odds of reaching adulthood" {
   tab = open_tab("/")
   expect text_of(tab, "#odds") == "An egg’s chance of reaching adulthood, at 22, is 1 in 714."
   line = heights(tab, "#survivors .natural .line")
-  expect [line[0], line[1], line[22], line[54]] == ["100.0", "94.2", "52.4", "5.5"]
+
+  // The path rounds age 1 to 96.15% of the way up.
+  expect [line[0], line[1], line[22], line[54]] == ["100.0", "96.2", "68.3", "37.0"]
 
   // The band goes back from age 54 on the high estimates, and then forward on the low ones.
   band = heights(tab, "#survivors .band")
-  expect [band[54 - 1], band[55 + 1]] == ["95.0", "93.4"]
+  expect [band[54 - 1], band[55 + 1]] == ["96.7", "95.6"]
 }
 
 test "a plan raises the odds" {
@@ -19,7 +21,7 @@ test "a plan raises the odds" {
   tab.type("Deaths prevented by Guard the nests", "90")
   expect text_of(tab, "#odds")
     == "An egg’s chance of reaching adulthood, at 22, is 1 in 714, or 1 in 340 with your plan."
-  expect heights(tab, "#survivors .dashes")[22] == "57.8"
+  expect heights(tab, "#survivors .dashes")[22] == "71.9"
 }
 
 test "the line never rises, even where yearly survival does" {

@@ -1,0 +1,29 @@
+// What the model assumes, for anyone who means to rely on it.
+
+pub view Method() {
+  <details class="panel">
+    <summary>"How the model works"</summary>
+    <ul>
+      <li>
+        <strong>"Each year, "</strong>
+        "the females of each age either die or move up one class, and then the survivors lay. Half the eggs are female, and no turtle outlives the end of the curves. Survival at “Egg” covers the nest and the first year at sea."
+      </li>
+      <li>
+        <strong>"The long-run growth rate "</strong>
+        "is the one that the population settles into, which is the leading eigenvalue of its Leslie matrix. The first decades can look quite different, since today’s eggs take years to grow up. An age’s share of growth is its elasticity, and a turtle’s worth is her reproductive value."
+      </li>
+      <li>
+        <strong>"The low and high estimates "</strong>
+        "put every age at its low or its high at once. They’re the worst and the best case, and not a confidence interval."
+      </li>
+      <li>
+        <strong>"A protection "</strong>
+        "prevents a share of all the deaths at its ages, from today onward. Where two overlap, the second prevents its share of the deaths that the first left. What one needs is rounded up to a whole percent."
+      </li>
+      <li>
+        <strong>"Today’s turtles "</strong>
+        "have the mix of ages that the species’ first curves settle into. Those curves are made up to resemble each species, and aren’t field data. The model has no crowding, bad years or costs."
+      </li>
+    </ul>
+  </details>
+}
