@@ -1,6 +1,6 @@
 @import "stet/look";
 
-@palette { color: #0b7a75; gray: warm }
+@palette { color: #0b7a75 }
 
 :root {
   --font-heading: "Iowan Old Style", "Palatino Linotype", Palatino, Georgia, "Liberation Serif", serif;
@@ -28,6 +28,7 @@ h2 { font-size: 1.3rem; line-height: 1.2 }
 
 .panel {
   display: grid;
+  grid-template-columns: minmax(0, 1fr);
   gap: 0.75rem;
   min-width: 0;
   padding: 1rem 1.25rem;
@@ -51,3 +52,7 @@ h3 small { color: var(--muted-foreground); font-size: 0.8rem; font-weight: 400 }
 
 details.panel { display: block }
 details.panel > summary { padding: 0; font-family: var(--font-heading); font-size: 1.15rem; font-weight: 600 }
+
+@media (width < 30rem) {
+  .panel { padding-inline: 0.8rem }
+}

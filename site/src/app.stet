@@ -10,6 +10,7 @@ import ./outlook { Outlook }
 import ./protections { Protections }
 import ./survivors { Survivors }
 import ./toolbar { Toolbar }
+import ./verdict { VerdictBar }
 import ./workbench
 
 // The page works from any folder of a site.
@@ -45,14 +46,19 @@ view Page() {
     </header>
     <Outlook/>
     <main key={workbench.species}>
-      <CurveEditor kind={:survival}/>
-      <CurveEditor kind={:breeding}/>
-      <Protections/>
-      <Importance/>
-      <Survivors/>
-      <Numbers/>
-      <Method/>
+      <div class="curves">
+        <CurveEditor kind={:survival}/>
+        <CurveEditor kind={:breeding}/>
+      </div>
+      <div class="results">
+        <Protections/>
+        <Importance/>
+        <Survivors/>
+        <Numbers/>
+        <Method/>
+      </div>
     </main>
+    <VerdictBar/>
     <tooltips.Tooltips/>
     <toasts.ToastList/>
   </div>

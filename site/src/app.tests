@@ -34,3 +34,20 @@ test "the summary says which protections are enough, and leads to them" {
   tab.click("Compare")
   expect tab.is_focused(css("#protections"))
 }
+
+test "the page fits a phone, where the verdict stays in sight" {
+  tab = open_tab("/")
+  expect not tab.is_visible(css("#verdict-bar"))
+  tab.resize(360, 740)
+  tab.click("Just enough: 57% for Keep adults out of nets")
+  tab.click("The life table")
+  expect not tab.overflows_horizontally(css("html"))
+  expect tab.texts(css("#verdict-bar span")) == ["Holding steady with your plan", "+0.05% a year"]
+  bar = tab.bounding_box(css("#verdict-bar"))
+  expect bar.y + bar.height == 740.0
+}
+
+test "nothing that's clicked or typed breaks the page" {
+  set_time_limit(120s)
+  open_tab("/").run_random_steps(120)
+}

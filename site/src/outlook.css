@@ -18,10 +18,15 @@ aside {
   align-items: center;
   justify-content: space-between;
   gap: 0.75rem;
-  padding: 0.6rem 1.25rem;
-  border-top: 1px solid var(--rule);
+  padding: 0.45rem 1.25rem;
+  border-bottom: 1px solid var(--rule);
   font-size: 0.85rem;
 }
 
 .summary p { min-width: 0; overflow-wrap: anywhere }
 .summary button { flex: none }
+
+@media (width < 60rem) {
+  aside { position: static; max-height: none }
+  .years { padding-inline: 0.8rem }
+}

@@ -9,11 +9,11 @@ import ./workbench
 pub view Outlook() {
   <aside aria-label="Outlook">
     <div class="sea"><Verdict/><School/></div>
-    <div class="years"><Projection/><AgeClasses/></div>
     <div class="summary">
       <p id="summary">{summary(workbench.assessments)}</p>
       <button class="small primary" on.click={show_protections()}>"Compare"</button>
     </div>
+    <div class="years"><Projection/><AgeClasses/></div>
   </aside>
 }
 

@@ -62,5 +62,5 @@ fn spots(life: LifeTable) -> List<Spot> {
 }
 
 fn axis_label(share: F64) -> Text {
-  if share == 1.0 { "All" } else { "1/{short(1.0 / share)}" }
+  if share == 1.0 { "All" } else { "1/{short((1.0 / share).round())}" }
 }

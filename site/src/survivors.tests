@@ -1,4 +1,4 @@
-import test_tabs { open_tab }
+import test_tabs { css, open_tab }
 import ./helpers { enter, heights, text_of }
 
 with test_tabs
@@ -6,6 +6,7 @@ with test_tabs
 test "the curve and the odds of reaching adulthood" {
   tab = open_tab("/")
   expect text_of(tab, "#odds") == "An egg’s chance of reaching adulthood, at 22, is 1 in 714."
+  expect tab.texts(css("#survivors .up-label")) == ["All", "1/1k", "1/1M", "1/1B"]
   line = heights(tab, "#survivors .natural .line")
 
   // The path rounds age 1 to 96.15% of the way up.
