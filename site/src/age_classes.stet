@@ -19,7 +19,6 @@ live scale = {
 live bars = List.filled_by(timeline.females.size, age => Bar {
   height: @scale.up(timeline.females[age]),
   tip: "{age_heading(age)}: {count(timeline.females[age])}",
-  is_marked: age == timeline.year,
 })
 
 live outline = List.filled_by(@today.size, age => Spot {
@@ -31,7 +30,11 @@ pub view AgeClasses() {
   <section id="age-classes">
     <h3>"Females by age " <small>"{year_name(timeline.year)}, with today dashed"</small></h3>
     <Chart across={age_axis.ticks(workbench.species.oldest)} up={@scale.ticks(short)}>
-      <AgeBars bars={@bars} label="Females of each age {year_name(timeline.year)}"/>
+      <AgeBars
+        bars={@bars}
+        marked={timeline.year}
+        label="Females of each age {year_name(timeline.year)}"
+      />
       <Drawing label="Females of each age today">
         <g class="today"><Dashes spots={@outline}/></g>
       </Drawing>

@@ -24,24 +24,32 @@ fn solve(life: LifeTable, from: F64, below: F64) -> F64 {
 
     middle = (low + high) / 2.0
     if not (low < middle < high) { break }
-    if worth_at(life, middle)[0] >= 1.0 { low = middle } else { high = middle }
+    if worth_of_egg(life, middle) >= 1.0 { low = middle } else { high = middle }
   }
 
   low
 }
 
-// The daughters that a female of each age has this season and later. Those in later years count
-// for less in a population that's growing by `factor`, and for more in one that's shrinking.
-fn worth_at(life: LifeTable, factor: F64) -> List<F64> {
-  var worth = life.map(rates => rates.daughters())
-  for age in reverse 0..life.size - 1 {
-    // With a tiny factor the next age's worth can be infinite, and zero times that isn't a number.
-    if life[age].survival > 0 {
-      worth[age] += life[age].survival_share() * worth[age + 1] / factor
-    }
-  }
+// The daughters that a female has this season and later, given what she'd be worth a year older.
+// Later ones count for less in a population that's growing by `factor`, and for more in one that's
+// shrinking.
+fn worth_given(rates: Rates, a_year_older: F64, factor: F64) -> F64 {
+  // With a tiny factor the next age's worth can be infinite, and zero times that isn't a number.
+  if rates.survival == 0 { return rates.daughters() }
+  rates.daughters() + rates.survival_share() * a_year_older / factor
+}
 
+// A drag runs this thousands of times a frame, so it doesn't build the list that the next one does.
+fn worth_of_egg(life: LifeTable, factor: F64) -> F64 {
+  var worth = 0.0
+  for age in reverse 0..life.size { worth = worth_given(life[age], worth, factor) }
   worth
+}
+
+fn worth_by_age(life: LifeTable, factor: F64) -> List<F64> {
+  var worth = List.filled(life.size + 1, 0.0)
+  for age in reverse 0..life.size { worth[age] = worth_given(life[age], worth[age + 1], factor) }
+  worth[..life.size]
 }
 
 // How many females there are of each age for each female egg, once the ages have settled.
@@ -67,7 +75,7 @@ pub data Contribution {
 pub fn contributions(life: LifeTable) -> List<Contribution>? {
   factor = growth_factor(life)
   if factor == 0.0 { return none }
-  (counts, worth) = (settled_ages(life, factor), worth_at(life, factor))
+  (counts, worth) = (settled_ages(life, factor), worth_by_age(life, factor))
 
   // Surviving an age matters as much as the turtles who come through it are worth.
   at_stake = List.filled_by(life.size, age => {

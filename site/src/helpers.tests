@@ -33,8 +33,6 @@ pub fn enter(tab: BrowserTab, field: Str, text: Str) {
 
 // The tooltip of one age's bar, and how tall that bar is.
 pub fn bar_at(tab: BrowserTab, chart: Str, age: Int) -> (Text, Text) {
-  bar = css("{chart} .bar:nth-child({age + 1})")
-  style = tab.attribute(bar, "style") else panic("the bar has no style")
-  height = style.cut_text("--height:").1 else panic("the bar has no height")
-  (tab.attribute(bar, "data-tip") else "", height.cut('%').0.trim())
+  tip = tab.attribute(css("{chart} .column:nth-child({age + 1})"), "data-tip")
+  (tip else panic("the bar has no tooltip"), heights(tab, "{chart} .bars")[age * 4 + 1])
 }

@@ -44,7 +44,6 @@ view Breakdown(measure: Measure, readings: Readings) {
   live bars = List.filled_by(readings.by_age.size, age => Bar {
     height: @scale.up(readings.by_age[age]),
     tip: "{age_heading(age)}: {reading(measure, readings.by_age[age])}",
-    is_marked: age == 0,
   })
 
   live top_stage = readings.by_stage.max()
@@ -55,7 +54,7 @@ view Breakdown(measure: Measure, readings: Readings) {
       across={age_axis.ticks(workbench.species.oldest)}
       up={@scale.ticks(value => if measure == :share { "{short(value)}%" } else { short(value) })}
     >
-      <AgeBars bars={@bars} label="{measure.label}, by age"/>
+      <AgeBars bars={@bars} marked={0} label="{measure.label}, by age"/>
     </Chart>
     <dl>
       for i, stage in stages(workbench.species) {

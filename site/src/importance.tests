@@ -31,5 +31,5 @@ test "what one turtle is worth in eggs" {
 test "when nothing lives to breed, the page says so in place of a chart" {
   tab = open_tab("/")
   enter(tab, "Best % surviving", "0")
-  expect tab.count(css("#importance .bar")) == 0 and tab.count(css("#importance .empty")) == 1
+  expect tab.count(css("#importance .bars")) == 0 and tab.count(css("#importance .empty")) == 1
 }

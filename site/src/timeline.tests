@@ -1,4 +1,4 @@
-import test_tabs { css, open_tab, wait }
+import test_tabs { BrowserTab, css, open_tab, wait }
 import ./helpers { bar_at, enter, text_of }
 
 with test_tabs
@@ -29,18 +29,24 @@ test "a count that isn't one changes nothing" {
   expect tab.is_disabled("Undo")
 }
 
+fn marked_age(tab: BrowserTab) -> Int? {
+  bars = try tab.attribute(css("#age-classes .bars"), "d")
+  marked = try tab.attribute(css("#age-classes .marked"), "d")
+  bars.cut_text(marked).0.bytes.count(byte => byte == 'M')
+}
+
 test "today's eggs advance one class a year, until they're past the oldest" {
   tab = open_tab("/")
   tab.type(years, "0")
-  expect tab.attribute(css("#age-classes .marked"), "data-tip") == "Eggs: 201,000"
+  expect marked_age(tab) == 0 and bar_at(tab, "#age-classes", 0).0 == "Eggs: 201,000"
   tab.type(years, "1")
-  expect tab.attribute(css("#age-classes .marked"), "data-tip") == "Age 1: 90,400"
+  expect marked_age(tab) == 1 and bar_at(tab, "#age-classes", 1).0 == "Age 1: 90,400"
   tab.type(years, "20")
   expect text_of(tab, "#cohort") == "Of today’s 201,000 female eggs, 438 reach age 20."
 
   // The scale runs from 1 to a million, and 438 is 10 to the power of 2.64.
   expect tab.texts(css("#age-classes .up-label")) == ["1M", "10k", "100", "1"]
-  expect bar_at(tab, "#age-classes", 20) == ("Age 20: 438", "44")
+  expect bar_at(tab, "#age-classes", 20) == ("Age 20: 438", "44.0") and marked_age(tab) == 20
   tab.type(years, "55")
   expect tab.count(css("#age-classes .marked")) == 0
   expect text_of(tab, "#cohort") == "None of today’s 201,000 female eggs is alive now."

@@ -26,7 +26,9 @@ pub view VerdictBar() {
   live factor = workbench.planned.best.factor
 
   <p class="bar {trend(@factor).name}" id="verdict-bar" aria-hidden="true">
-    <span><b>{trend(@factor).label}</b> if workbench.has_plan { " with your plan" }</span>
+    <span>
+      <b>{trend(@factor).label}</b> if workbench.has_plan { " with your plan" }
+    </span>
     <span><strong>{yearly_change(@factor)}</strong> " a year"</span>
   </p>
 }
