@@ -51,3 +51,18 @@ test "nothing that's clicked or typed breaks the page" {
   set_time_limit(120s)
   open_tab("/").run_random_steps(120)
 }
+
+test "the wildest boom is still drawn and put into words" {
+  tab = open_tab("/")
+  enter(tab, "Best % surviving", "100")
+  tab.focus("Offspring, age 1, best estimate")
+  enter(tab, "Best number of eggs", "1000")
+  enter(tab, "Adult females today", "10000000")
+  tab.type("Years from today", "100")
+  expect text_of(tab, "#trend") == "Recovering"
+  expect text_of(tab, "#readout").starts_with("over a trillion in 100 years")
+  for measure in ["Gain from protecting", "Worth of one turtle"] {
+    tab.click(measure)
+    expect not tab.screen().contains("NaN") and tab.count(css("#importance .bars")) == 1
+  }
+}

@@ -27,6 +27,11 @@ pub type Need = nothing | at_least(Percent) | insufficient
 fn Protection.improved(self, survival: Chance, age: Int) -> Chance {
   claim if @youngest <= age <= @oldest { result >= survival } else { result == survival }
 
+  // At its ages, it saves its share of those who would have died, and no more.
+  claim if @youngest <= age <= @oldest {
+    0 <= (result - survival) * 100 - (certain - survival) * @effort < 100
+  }
+
   if age < @youngest or age > @oldest { return survival }
   certain - (certain - survival) * (100 - @effort) / 100
 }
@@ -54,6 +59,9 @@ pub fn protected(life: LifeTable, plan: [Protection]) -> LifeTable {
   // A plan never lowers survival, and never changes the eggs.
   claim is_no_worse(result, life)
   claim every age in 0..life.size { result[age].eggs == life[age].eggs }
+  claim every age in 0..life.size {
+    result[age].survival == survival_under(plan, plan.size, life[age].survival, age)
+  }
 
   List.filled_by(life.size, age => {
     Rates { ..life[age], survival: planned_survival(plan, life[age].survival, age) }
