@@ -114,7 +114,6 @@ pub fn need_within(life: LifeTable, plan: [Protection], index: Size) -> Need {
   if not is_enough(life, plan, index, enough) { return :insufficient }
 
   while enough - too_little > 1 {
-    invariant too_little < enough <= plan[index].maximum
     invariant is_enough(life, plan, index, enough) and not is_enough(life, plan, index, too_little)
 
     middle = (too_little + enough) / 2

@@ -104,6 +104,7 @@ pub proof fn verdicts_stay_in_order(study: Study) {
     low[age].survival <= best[age].survival <= high[age].survival
       and low[age].eggs <= best[age].eggs <= high[age].eggs
   } by {
+    // The life table is read from both curves, and each keeps its estimates in order.
     curve.estimates_stay_in_order(study.survival, age)
     curve.estimates_stay_in_order(study.breeding, age)
   }
