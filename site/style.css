@@ -13,7 +13,7 @@
   --shallows: #0d6068;
   --foam: #e9f7f2;
 
-  /* Each of these means one thing, on every chart. */
+  /* The charts' colors. */
   --survival: light-dark(#0b7a75, #4fd1c0);
   --eggs: light-dark(#b0690c, #f0b454);
   --unprotected: light-dark(#c2492f, #f58a70);
@@ -51,7 +51,12 @@ h3 small { color: var(--muted-foreground); font-size: 0.8rem; font-weight: 400 }
 .ink-5 { --ink: light-dark(#55606a, #b4c0c8) }
 
 details.panel { display: block }
-details.panel > summary { padding: 0; font-family: var(--font-heading); font-size: 1.15rem; font-weight: 600 }
+details.panel > summary {
+  padding: 0;
+  font-family: var(--font-heading);
+  font-size: 1.15rem;
+  font-weight: 600;
+}
 
 @media (width < 30rem) {
   .panel { padding-inline: 0.8rem }

@@ -27,6 +27,8 @@ test "the summary says which protections are enough, and leads to them" {
   expect text_of(tab, "#summary") == "2 of the 3 protections can each halt the decline alone."
   tab.click("Leatherback")
   expect text_of(tab, "#summary") == "No protection can halt the decline on its own."
+  tab.click("Kemp’s ridley")
+  expect text_of(tab, "#summary") == "Any one of the protections can halt the decline alone."
   tab.click("Green")
   expect text_of(tab, "#summary") == "Only “Guard the nests” can halt the decline on its own."
   enter(tab, "Best % surviving", "50")

@@ -1,7 +1,12 @@
 .chart { padding: 0.5rem 0.6rem 1.5rem 2.6rem }
 
 /* Containment lets the browser lay out one plot without the rest of the page. */
-.plot { position: relative; height: var(--plot-height, 10rem); contain: layout size; user-select: none }
+.plot {
+  position: relative;
+  height: var(--plot-height, 10rem);
+  contain: layout size;
+  user-select: none;
+}
 
 .grid-line { position: absolute; inset-inline: 0; border-top: 1px solid var(--rule) }
 

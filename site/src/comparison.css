@@ -10,7 +10,13 @@ figcaption { margin: 0; text-align: center }
   background: color-mix(in srgb, var(--unprotected) 7%, transparent);
 }
 
-.decline span { position: absolute; right: 0.4rem; bottom: 0.15rem; color: var(--unprotected); font-size: 0.72rem }
+.decline span {
+  position: absolute;
+  right: 0.4rem;
+  bottom: 0.15rem;
+  color: var(--unprotected);
+  font-size: 0.72rem;
+}
 
 .crossing {
   position: absolute;
@@ -23,7 +29,16 @@ figcaption { margin: 0; text-align: center }
   translate: -50% 50%;
 }
 
-.legend { display: flex; flex-wrap: wrap; gap: 0 1rem; margin: 0; padding: 0; font-size: 0.8rem; list-style: none }
+.legend {
+  display: flex;
+  flex-wrap: wrap;
+  gap: 0 1rem;
+  margin: 0;
+  padding: 0;
+  font-size: 0.8rem;
+  list-style: none;
+}
+
 .legend li { min-width: 0; margin: 0; overflow-wrap: anywhere }
 
 .legend li::before {

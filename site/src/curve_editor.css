@@ -2,7 +2,14 @@ section { gap: 0.35rem; padding-block: 0.75rem 0.6rem }
 .survival { --tone: var(--survival); --plot-height: clamp(12rem, 25vh, 20rem) }
 .breeding { --tone: var(--eggs); --plot-height: clamp(8rem, 17vh, 13rem) }
 
-header { display: flex; flex-wrap: wrap; align-items: center; justify-content: space-between; gap: 0.5rem 1rem }
+header {
+  display: flex;
+  flex-wrap: wrap;
+  align-items: center;
+  justify-content: space-between;
+  gap: 0.5rem 1rem;
+}
+
 hgroup { display: grid; gap: 0 }
 section :global(.plot) { color: var(--tone) }
 .guide { font-size: 0.78rem; text-align: center }
@@ -41,7 +48,10 @@ section :global(.plot) { color: var(--tone) }
 
 /* The arrows stand clear of the circle, so that each can be grabbed however close the estimates are. */
 .high { bottom: max(var(--at), var(--best) + var(--size) / 2 - 2px); align-content: end }
-.low { bottom: calc(min(var(--at), var(--best) - var(--size) / 2 + 2px) - var(--size)); align-content: start }
+.low {
+  bottom: calc(min(var(--at), var(--best) - var(--size) / 2 + 2px) - var(--size));
+  align-content: start;
+}
 
 :is(.high, .low)::before { width: 12px; height: 8px; background: var(--tone); opacity: 0.7 }
 .high::before { clip-path: polygon(50% 0, 100% 100%, 0 100%) }

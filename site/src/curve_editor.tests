@@ -126,3 +126,15 @@ test "Undo in the middle of a drag takes back just that drag" {
   tab.pointer_up()
   expect level_of(tab, egg) == "45.5%"
 }
+
+test "a point's handle sits on its curve, above its age" {
+  tab = open_tab("/")
+  plot = tab.bounding_box(css("#breeding .plot"))
+  handle = tab.bounding_box("Offspring, age 40, best estimate")
+  label = tab.bounding_box(css("#breeding .across-label", text: "40"))
+  expect (handle.x + handle.width / 2.0 - label.x - label.width / 2.0).abs() <= 1.5
+  expect (handle.y + handle.height / 2.0 - plot.y - plot.height * 0.32).abs() <= 1.5
+
+  // Age 40 is 39 of 53 years along from 11% to 98.5%, and 170 eggs is 32% down from 250.
+  expect (tab.attribute(css("#breeding .line"), "d") else "").contains(" 75.39,32.00 ")
+}

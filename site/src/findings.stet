@@ -54,6 +54,7 @@ pub fn summary(assessments: [Assessment]) -> Text {
   match able {
     [] => "No protection can halt the decline on its own."
     [only] => "Only “{title(only.protection)}” can halt the decline on its own."
+    _ if able.size == assessments.size => "Any one of the protections can halt the decline alone."
     else => "{able.size} of the {assessments.size} protections can each halt the decline alone."
   }
 }

@@ -5,7 +5,15 @@ section { --plot-height: clamp(5rem, 45vh - 14rem, 13rem); display: grid; gap: 0
 
 header { display: flex; align-items: center; justify-content: space-between; gap: 0.5rem }
 
-label { display: flex; align-items: center; gap: 0.4rem; color: var(--muted-foreground); font-size: 0.8rem; font-weight: 400 }
+label {
+  display: flex;
+  align-items: center;
+  gap: 0.4rem;
+  color: var(--muted-foreground);
+  font-size: 0.8rem;
+  font-weight: 400;
+}
+
 input { width: 5.5rem; min-height: 1.75rem; padding: 0.1rem 0.45rem; font-size: 0.9rem }
 input:invalid { border-color: var(--destructive) }
 

@@ -44,6 +44,7 @@ h3::before {
 /* Every track stands for 0 to 100%. The slider covers what's possible, and the rest is hatched. */
 .track {
   --thumb: 18px;
+  --tint: color-mix(in srgb, var(--ink) 25%, var(--paper));
   --percent: calc((100% - var(--thumb)) / 100);
   --reach: calc(var(--thumb) + var(--maximum) * var(--percent));
   --filled: calc(var(--thumb) / 2 + var(--effort) * var(--percent));
@@ -57,7 +58,7 @@ h3::before {
   inset: 10px 0;
   border-radius: 4px;
   background:
-    linear-gradient(to right, var(--ink) var(--filled), color-mix(in srgb, var(--ink) 25%, var(--paper)) 0 var(--reach), transparent 0),
+    linear-gradient(to right, var(--ink) var(--filled), var(--tint) 0 var(--reach), transparent 0),
     repeating-linear-gradient(135deg, var(--rule) 0 2px, transparent 0 5px);
 }
 

@@ -65,3 +65,14 @@ test "with every protection removed, the page says so" {
 
   expect tab.is_visible("There are no protections to compare. Propose one below.")
 }
+
+test "undoing a lower maximum puts the slider back above it" {
+  tab = open_tab("/")
+  tab.type("Deaths prevented by Guard the nests", "80")
+  tab.click("Edit Guard the nests")
+  tab.type(css("dialog [inputmode=numeric]"), "0")
+  tab.click("Save")
+  expect tab.value("Deaths prevented by Guard the nests") == "0"
+  tab.click("Undo")
+  expect tab.value("Deaths prevented by Guard the nests") == "80"
+}

@@ -1,5 +1,5 @@
 import test_tabs { BrowserTab, css, open_tab, wait }
-import ./helpers { bar_at, enter, text_of }
+import ./helpers { bar_at, enter, heights, text_of }
 
 with test_tabs
 
@@ -80,4 +80,14 @@ test "moving the slider stops the years from playing" {
   tab.type(years, "70")
   wait(1s)
   expect tab.value(years) == "70" and tab.is_visible("Play the years")
+}
+
+test "the marker follows the year, and the dashes stay at today's numbers" {
+  tab = open_tab("/")
+  tab.type(years, "75")
+  plot = tab.bounding_box(css("#projection .plot"))
+  expect (tab.bounding_box(css(".now")).x - plot.x - plot.width * 0.75).abs() <= 1.0
+
+  // Today's 201,000 eggs are 10 to the power of 5.30, on a scale that ends at 6.
+  expect heights(tab, "#age-classes .dashes")[0] == "88.4"
 }
