@@ -35,6 +35,7 @@ test "a drag moves a point with its estimates, and the verdict follows before it
   tab = open_tab("/")
   pull(tab, "#survival", egg, 0.0, 80.0)
   expect level_of(tab, egg) == "100.0%" and text_of(tab, "#rate") == "−0.9%"
+  expect text_of(tab, "#protection-1 .finding") == "Halts the decline at 17%"
   tab.pointer_up()
   tab.hover("Green")
   expect level_of(tab, egg) == "100.0%"

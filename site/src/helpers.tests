@@ -36,3 +36,11 @@ pub fn bar_at(tab: BrowserTab, chart: Str, age: Int) -> (Text, Text) {
   tip = tab.attribute(css("{chart} .column:nth-child({age + 1})"), "data-tip")
   (tip else panic("the bar has no tooltip"), heights(tab, "{chart} .bars")[age * 4 + 1])
 }
+
+// Gives the loggerheads a plan that halts their decline, with some of each protection.
+pub fn make_plan(tab: BrowserTab) {
+  tab.type("Deaths prevented by Guard the nests", "40")
+  tab.type("Deaths prevented by Keep adults out of nets", "30")
+  tab.type("Deaths prevented by Protect feeding grounds", "10")
+  expect text_of(tab, "#trend") == "Recovering"
+}

@@ -1,5 +1,5 @@
 import test_tabs { css, open_tab }
-import ./helpers { bar_at, enter, text_of }
+import ./helpers { bar_at, enter, heights, make_plan, text_of }
 
 with test_tabs
 
@@ -32,4 +32,19 @@ test "when nothing lives to breed, the page says so in place of a chart" {
   tab = open_tab("/")
   enter(tab, "Best % surviving", "0")
   expect tab.count(css("#importance .bars")) == 0 and tab.count(css("#importance .empty")) == 1
+}
+
+test "a plan changes none of the measures" {
+  tab = open_tab("/")
+  tab.click(each("Share of growth", "Gain from protecting", "Worth of one turtle"))
+  (by_stage, by_age) = (tab.texts(css("#importance dd")), heights(tab, "#importance .bars"))
+  make_plan(tab)
+  expect tab.texts(css("#importance dd")) == by_stage
+  expect heights(tab, "#importance .bars") == by_age
+}
+
+test "the shares follow the curves" {
+  tab = open_tab("/")
+  enter(tab, "Best % surviving", "20")
+  expect tab.texts(css("#importance dd")) == ["3.2%", "67.9%", "28.9%"]
 }

@@ -1,4 +1,5 @@
 import test_tabs { css, open_tab }
+import ./helpers { enter, make_plan }
 
 with test_tabs
 
@@ -23,4 +24,24 @@ test "the download has every age, and nobody survives the last" {
   // Of a billion eggs, rounded down to whole turtles each year, 264,097 reach age 30.
   expect lines[31] == "30,81.8571,0.000264097,146.923,1.1913,523.82"
   expect lines[55].starts_with("54,0,")
+}
+
+test "a plan changes neither the life table nor its download" {
+  tab = open_tab("/")
+  tab.click("The life table")
+  cells = tab.texts(css("#numbers tbody td"))
+  tab.click("Download CSV")
+  make_plan(tab)
+  expect tab.texts(css("#numbers tbody td")) == cells
+  tab.click("Download CSV")
+  [without_plan, with_plan] = tab.downloads() else panic("there should be two downloads")
+  expect with_plan.text() == without_plan.text()
+}
+
+test "the life table follows the curves" {
+  tab = open_tab("/")
+  tab.click("The life table")
+  enter(tab, "Best % surviving", "20")
+  expect tab.texts(css("#numbers tbody td"))[..12]
+    == ["0", "20.0%", "100.0%", "0", "3.2%", "1", "1", "70.0%", "20.0%", "0", "3.2%", "5"]
 }

@@ -16,3 +16,13 @@ test "the chart follows the adults from today, between their low and high estima
   expect [band[50], band[151]] == ["55.0", "2.8"]
   expect tab.count(css("#projection .protected")) == 0
 }
+
+test "with a plan, the band is the plan's" {
+  tab = open_tab("/")
+  tab.type("Deaths prevented by Keep adults out of nets", "30")
+
+  // In year 50 there are 6,400 adults on the high estimates and 451 on the low, on a scale of
+  // 5,000.
+  band = heights(tab, "#projection .protected .band")
+  expect [band[50], band[151]] == ["128.0", "9.0"]
+}

@@ -1,5 +1,5 @@
 import test_tabs { BrowserTab, css, open_tab }
-import ./helpers { enter, heights, text_of }
+import ./helpers { enter, heights, make_plan, text_of }
 
 with test_tabs
 
@@ -41,6 +41,20 @@ test "a plan lowers what the other protections need, but not what they need on t
     == ["Insufficient on its own", "Halts the decline at 57%", "Halts the decline at 28%"]
 }
 
+test "what's said of each protection on its own is the same with a plan as without" {
+  tab = open_tab("/")
+  if each(false, true) { make_plan(tab) }
+  expect text_of(tab, "#summary") == "2 of the 3 protections can each halt the decline alone."
+  expect tab.texts(css(".finding.insufficient")) == ["Insufficient on its own"]
+  expect tab.texts(css(".explanation")) == [
+    "Even at its 90% maximum, growth is −1.1% a year.",
+    "It has to prevent 57% of the deaths at these ages.",
+    "It has to prevent 28% of the deaths at these ages.",
+  ]
+  expect text_of(tab, "#protection-1 .estimates")
+    == "Low estimates: needs 89%. High estimates: needs 10%."
+}
+
 test "leatherbacks need two protections at once" {
   tab = open_tab("/")
   tab.click("Leatherback")
@@ -56,6 +70,7 @@ test "a population that isn't declining needs nothing" {
   enter(tab, "Best % surviving", "50")
   expect findings(tab) == List.filled(3, Text("No decline to halt"))
   expect tab.count(css(".shortcuts button")) == 0
+  expect text_of(tab, "#protection-0 .explanation") == "At its 60% maximum, growth is +3.1% a year."
 }
 
 test "the projection shows the plan beside doing nothing" {
@@ -69,8 +84,9 @@ test "the projection shows the plan beside doing nothing" {
   expect heights(tab, "#projection .unprotected .line")[50] == "3.2"
 }
 
-test "the comparison runs each protection from doing nothing to its maximum" {
+test "the comparison runs each protection from doing nothing to its maximum, whatever the plan" {
   tab = open_tab("/")
+  if each(false, true) { make_plan(tab) }
   expect tab.texts(css("#comparison .up-label")) == ["−4%", "−2%", "0%", "+2%", "+4%"]
   expect tab.texts(css(".crossing")) == ["57%", "28%"]
 
@@ -79,6 +95,8 @@ test "the comparison runs each protection from doing nothing to its maximum" {
   traces = [0, 1, 2].map(id => heights(tab, "#comparison .ink-{id} .line"))
   expect traces.map(line => line.first()) == ["5.2", "5.2", "5.2"]
   expect traces.map(line => line.last()) == ["36.0", "80.7", "61.3"]
+  expect tab.attribute(css("#comparison .ink-1 .dot"), "data-tip")
+    == "Keep adults out of nets: +2.5% a year at its maximum"
 }
 
 test "the survival chart shows what the plan does, at just the ages that it covers" {

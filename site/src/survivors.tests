@@ -1,5 +1,5 @@
 import test_tabs { css, open_tab }
-import ./helpers { enter, heights, text_of }
+import ./helpers { enter, heights, make_plan, text_of }
 
 with test_tabs
 
@@ -23,6 +23,14 @@ test "a plan raises the odds" {
   expect text_of(tab, "#odds")
     == "An egg’s chance of reaching adulthood, at 22, is 1 in 714, or 1 in 340 with your plan."
   expect heights(tab, "#survivors .dashes")[22] == "71.9"
+}
+
+test "a plan leaves the unprotected line and its band where they were" {
+  tab = open_tab("/")
+  path = each("#survivors .natural .line", "#survivors .natural .band")
+  without_plan = heights(tab, path)
+  make_plan(tab)
+  expect heights(tab, path) == without_plan
 }
 
 test "the line never rises, even where yearly survival does" {

@@ -1,0 +1,43 @@
+import test_tabs { css, open_tab }
+import ./helpers { text_of }
+
+with test_tabs
+
+const nets = "Deaths prevented by Keep adults out of nets"
+
+test "with a plan, the pace and the sentence about the other estimates are the plan's" {
+  (effort, low, high, time, doubt) = each(
+    ("9", "−6.2%", "−0.02%", "halves in 22 years", "It declines even on the high estimates."),
+    ("10", "−6.1%", "+0.04%", "halves in 23 years", "On the high estimates it wouldn’t decline."),
+    (
+      "88",
+      "−0.07%",
+      "+4.6%",
+      "doubles in 30 years",
+      "On the low estimates it would still decline.",
+    ),
+    ("89", "+0.01%", "+4.7%", "doubles in 29 years", "It holds even on the low estimates."),
+  )
+  tab = open_tab("/")
+  tab.type(nets, effort)
+  expect tab.texts(css("#range dd")) == [low, high]
+  expect text_of(tab, "#pace") == "The population {time}. {doubt}"
+}
+
+test "the sentence turns from the high estimates to the low just as the decline is halted" {
+  tab = open_tab("/")
+  tab.type(nets, "56")
+  expect text_of(tab, "#pace")
+    == "The population halves in over 1,000 years. On the high estimates it wouldn’t decline."
+  tab.type(nets, "57")
+  expect text_of(tab, "#pace")
+    == "Each generation just replaces itself. On the low estimates it would still decline."
+}
+
+test "the smallest effort counts as a plan" {
+  tab = open_tab("/")
+  expect text_of(tab, ".premise") == "With no protection, in the long run"
+  tab.type(nets, "1")
+  expect text_of(tab, ".premise") == "With your plan, in the long run"
+  expect text_of(tab, "#rate") == "−3.5%"
+}
