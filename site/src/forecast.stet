@@ -1,7 +1,8 @@
 // What becomes of a study's population under a plan.
 import ./curve { Estimate }
 import ./growth { growth_factor }
-import ./population { Population, project }
+import ./life_table { LifeTable, is_sustained }
+import ./population { Population, is_projection, project }
 import ./protection { Protection, protected }
 import ./study { Study }
 
@@ -14,7 +15,22 @@ pub data Future { factor: F64, females: List<Population>, adults: List<F64> }
 
 pub data Forecast { low: Future, best: Future, high: Future }
 
+// This future starts from the study's population today, and each year follows from the one before
+// by this life table. Its adults and its growth go with them.
+spec fn Future.follows(self, study: Study, life: LifeTable) -> Bool {
+  is_projection(@females, study.today(), life, horizon)
+    and @adults.size == horizon + 1
+    and (every year in 0..=horizon { identical(@adults[year], study.adults_in(@females[year])) })
+    and identical(@factor, growth_factor(life))
+    and (@factor >= 1.0) == is_sustained(life)
+}
+
 pub fn Forecast.new(study: Study, plan: [Protection]) -> Forecast {
+  // Each future steps its own estimate, under the plan.
+  claim result.low.follows(study, protected(study.life(:low), plan))
+  claim result.best.follows(study, protected(study.life(:best), plan))
+  claim result.high.follows(study, protected(study.life(:high), plan))
+
   Forecast {
     low: future(study, plan, :low),
     best: future(study, plan, :best),
@@ -23,6 +39,8 @@ pub fn Forecast.new(study: Study, plan: [Protection]) -> Forecast {
 }
 
 fn future(study: Study, plan: [Protection], estimate: Estimate) -> Future {
+  claim result.follows(study, protected(study.life(estimate), plan))
+
   life = protected(study.life(estimate), plan)
   females = project(study.today(), life, horizon)
   adults = females.map(year => study.adults_in(year))

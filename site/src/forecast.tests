@@ -1,7 +1,7 @@
 import ./assessment { assess }
 import ./curve { Level, Point }
 import ./measures { Measure, stages }
-import ./protection { with_effort }
+import ./protection { Percent, with_effort }
 import ./species { Species }
 import ./study { CurveKind }
 
@@ -60,4 +60,49 @@ test "the forecast stops declining at just the effort that's said to be enough" 
 
 fn factor_with(study: Study, index: Size, effort: Int) -> F64 {
   future(study, with_effort(study.plan, index, effort), :best).factor
+}
+
+// Gives each of the study's three protections a percentage of its maximum.
+fn with_efforts(study: Study, shares: (Percent, Percent, Percent)) -> Study {
+  var plan = study.plan
+  for index, share in [shares.0, shares.1, shares.2] {
+    plan = with_effort(plan, index, plan[index].maximum * share / 100)
+  }
+
+  Study { ..study, plan }
+}
+
+// The textbook's Leslie matrix. Its first row lays the eggs, and the others move the survivors up.
+fn leslie_matrix(life: LifeTable) -> List<List<F64>> {
+  var matrix = List.filled(life.size, List.filled(life.size, 0.0))
+  for age in 1..life.size {
+    survival = F64(life[age - 1].survival) / 1e6
+    matrix[age][age - 1] = survival
+    matrix[0][age - 1] = survival * F64(life[age].eggs) / 2000.0
+  }
+
+  matrix
+}
+
+fn times(matrix: [List<F64>], females: [F64]) -> List<F64> {
+  matrix.map(row => List.filled_by(females.size, age => row[age] * females[age]).sum())
+}
+
+test "every year of a forecast is the Leslie matrix times the year before" (
+  species: Species,
+  pulls: List<Pull>,
+  shares: (Percent, Percent, Percent),
+  estimate: Estimate,
+) {
+  set_time_limit(120s)
+  study = with_efforts(pulled(species, pulls), shares)
+  matrix = leslie_matrix(protected(study.life(estimate), study.plan))
+  found = future(study, study.plan, estimate)
+  var females = study.today()
+  for year in 0..=100 {
+    adults = females[species.adult_age..].sum()
+    expect (found.females[year][0] - females[0]).abs() <= females[0] * 1e-9
+    expect (found.adults[year] - adults).abs() <= adults * 1e-9
+    females = times(matrix, females)
+  }
 }

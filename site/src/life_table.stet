@@ -98,6 +98,11 @@ proof fn better_odds_lay_more(better: [Rates], worse: [Rates], age: Size) {
   if age > 0 { better_odds_lay_more(better, worse, age - 1) }
 }
 
-pub fn Rates.survival_share(self) -> F64 { F64(@survival) / F64(certain) }
+pub fn Rates.survival_share(self) -> F64 {
+  claim identical(result, F64(@survival) / 1_000_000.0)
+
+  F64(@survival) / F64(certain)
+}
+
 pub fn Rates.eggs_a_year(self) -> F64 { F64(@eggs) / F64(thousandths_per_egg) }
 pub fn Rates.daughters(self) -> F64 { @eggs_a_year() / F64(eggs_per_daughter) }

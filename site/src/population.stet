@@ -35,9 +35,23 @@ fn daughters_laid(females: [F64], life: [Rates]) -> F64 {
   daughters
 }
 
+// The history starts today, and each of its years is one step on from the year before.
+pub spec fn is_projection(
+  history: [Population],
+  today: Population,
+  life: LifeTable,
+  years: Size,
+) -> Bool {
+  history.size == years + 1
+    and identical(history[0], today)
+    and (every females in history { females.size == life.size })
+    and every year in 0..years { identical(history[year + 1], next_year(history[year], life)) }
+}
+
 // Returns the population today, and after each year up to `years`.
 pub fn project(today: Population, life: LifeTable, years: Size) -> List<Population> {
   require today.size == life.size
+  claim is_projection(result, today, life, years)
   claim result.size == years + 1 and identical(result[0], today)
   claim every year in 0..=years { result[year].size == life.size }
   claim every year in 0..years {

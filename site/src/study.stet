@@ -116,10 +116,16 @@ pub proof fn verdicts_stay_in_order(study: Study) {
 // Today's females have the mix of ages that the species' own curves settle into. Pulling a curve
 // changes their future, and not who is alive now.
 pub fn Study.today(self) -> Population {
+  claim result.size == @species.oldest + 1
+
   life = Study(@species).life(:best)
   mix = settled_ages(life, growth_factor(life))
   scale = F64(@adults_today) / @adults_in(mix)
   mix.map(count => count * scale)
 }
 
-pub fn Study.adults_in(self, females: [F64]) -> F64 { count_from(females, @species.adult_age) }
+pub fn Study.adults_in(self, females: [F64]) -> F64 {
+  claim identical(result, females[@species.adult_age..].sum())
+
+  count_from(females, @species.adult_age)
+}

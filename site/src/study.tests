@@ -41,6 +41,14 @@ test "today's population has the adults that were counted, and its ages have set
   }
 }
 
+test "neither the curves nor the plan change who is alive today" {
+  study = Study(each(Species.all))
+  flat = curve.curve_of([(0, 500, 600, 700), (study.species.oldest, 500, 600, 700)])
+  fertile = curve.curve_of([(1, 5, 6, 7), (study.species.oldest, 5, 6, 7)])
+  plan = study.plan.map(protection => Protection { ..protection, effort: protection.maximum })
+  expect Study { ..study, survival: flat, breeding: fertile, plan }.today() == study.today()
+}
+
 test "a study reads back from JSON" (species: Species) {
   expect json.try_decode<Study>(json.encode(Study(species))) == Study(species)
 }
