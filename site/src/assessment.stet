@@ -1,7 +1,7 @@
 // How each of a study's protections measures up.
 import ./growth { growth_factor }
-import ./life_table { LifeTable }
-import ./protection { Need, Percent, Protection, need_alone, need_within, protected }
+import ./life_table { LifeTable, is_sustained }
+import ./protection { Need, Percent, Protection, need_alone, need_within, protected, with_effort }
 import ./study { Study }
 
 pub data Assessment {
@@ -25,6 +25,34 @@ pub fn assess(study: Study) -> List<Assessment> {
       and result[i].low == need_alone(study.life(:low), protection)
       and result[i].best == need_alone(study.life(:best), protection)
       and result[i].high == need_alone(study.life(:high), protection)
+  }
+
+  // "Just enough" is just enough. With the other efforts as planned, those of this protection that
+  // halt the decline on the best estimates are exactly those that meet its need.
+  claim every i, protection in study.plan {
+    every effort: Percent {
+      if effort <= protection.maximum {
+        result[i].with_others.is_met_by(effort)
+          == is_sustained(protected(study.life(:best), with_effort(study.plan, i, effort)))
+      }
+    }
+  }
+
+  // It never asks for more than the protection can do.
+  claim every i, protection in study.plan {
+    if result[i].with_others is :at_least(least) { 0 < least <= protection.maximum }
+  }
+
+  // The growth at its maximum owes nothing to the rest of the plan.
+  claim every i, protection in study.plan {
+    identical(result[i].factor_at_maximum, growth_factor(protected(study.life(:best), [
+      Protection { ..protection, effort: protection.maximum },
+    ])))
+  }
+
+  // A card never says "insufficient" beside a growth that would be enough, or the reverse.
+  claim every found in result {
+    (found.best is :insufficient) == not (found.factor_at_maximum >= 1.0)
   }
 
   (low, best, high) = (study.life(:low), study.life(:best), study.life(:high))

@@ -70,6 +70,8 @@ pub fn protected(life: LifeTable, plan: [Protection]) -> LifeTable {
 
 pub fn with_effort(plan: [Protection], index: Size, effort: Percent) -> List<Protection> {
   require index < plan.size, effort <= plan[index].maximum
+  claim result.size == plan.size and result[index] == Protection { ..plan[index], effort }
+  claim every i in 0..plan.size { i == index or result[i] == plan[i] }
 
   List.filled_by(plan.size, i => if i == index {
     Protection { ..plan[i], effort }

@@ -58,8 +58,26 @@ pub fn Study.with_curve(self, kind: CurveKind, changed: Curve) -> Study {
   }
 }
 
+spec fn Study.differs_only_in_plan(self, other: Study) -> Bool {
+  @species == other.species
+    and @survival == other.survival
+    and @breeding == other.breeding
+    and @adults_today == other.adults_today
+}
+
 // Replaces the protection that has the same id, or adds this one if none has.
 pub fn Study.with_protection(self, changed: Protection) -> Study {
+  claim result.differs_only_in_plan(self)
+  claim every i, other in @plan {
+    result.plan.get(i) == some(if other.id == changed.id { changed } else { other })
+  }
+
+  claim if @plan.any(other => other.id == changed.id) {
+    result.plan.size == @plan.size
+  } else {
+    result.plan == @plan + [changed]
+  }
+
   var plan = @plan
   if plan.find_where(other => other.id == changed.id) is some(index) {
     plan[index] = changed
@@ -71,6 +89,9 @@ pub fn Study.with_protection(self, changed: Protection) -> Study {
 }
 
 pub fn Study.without_protection(self, id: Size) -> Study {
+  claim result.differs_only_in_plan(self)
+  claim result.plan == @plan.filter(protection => protection.id != id)
+
   Study { ..self, plan: @plan.filter(protection => protection.id != id) }
 }
 
