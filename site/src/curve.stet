@@ -23,6 +23,10 @@ pub data Point { age: Age, low: Level, best: Level, high: Level } where low <= b
 pub Point is Json
 
 pub fn Point.level(self, estimate: Estimate) -> Level {
+  claim if estimate == :low { result == @low }
+  claim if estimate == :best { result == @best }
+  claim if estimate == :high { result == @high }
+
   match estimate {
     :low => @low
     :best => @best
@@ -59,8 +63,33 @@ pub Curve is Json
 pub fn Curve.first_age(self) -> Age { @points[0].age }
 pub fn Curve.last_age(self) -> Age { @points[@points.size - 1].age }
 
+// At this age, the straight line from left to right is at this height, or less than a step above
+// it.
+spec fn is_on_line(
+  height: Height,
+  left: Point,
+  right: Point,
+  age: Int,
+  estimate: Estimate,
+) -> Bool {
+  (from, to) = (left.level(estimate) * steps_per_level, right.level(estimate) * steps_per_level)
+  years = right.age - left.age
+  0 <= (to - from) * (age - left.age) - (height - from) * years < years
+}
+
 // The curve is flat before its first point and after its last.
 pub fn Curve.height(self, age: Int, estimate: Estimate) -> Height {
+  // It passes through each point, and is straight from each to the next.
+  claim every point in @points {
+    if point.age == age { result == point.level(estimate) * steps_per_level }
+  }
+
+  claim every i in 1..@points.size {
+    if @points[i - 1].age <= age < @points[i].age {
+      is_on_line(result, @points[i - 1], @points[i], age, estimate)
+    }
+  }
+
   next = @points.find_where(point => point.age > age)
     else return @points[@points.size - 1].level(estimate) * steps_per_level
   if next == 0 { return @points[0].level(estimate) * steps_per_level }
@@ -129,6 +158,8 @@ pub fn Curve.point_after(self, index: Size) -> Point? {
 fn nearest_level(height: Height) -> Level { (height + steps_per_level / 2) / steps_per_level }
 
 pub fn Curve.split_after(self, index: Size) -> Curve {
+  claim result.first_age() == @first_age() and result.last_age() == @last_age()
+
   var points = @points
   if @point_after(index) is some(point) { points.insert(index + 1, point) }
   Curve { points }

@@ -107,7 +107,9 @@ pub fn Study.blank_protection(self) -> Protection? {
 
 // The life table with no protections, when every age is at its low, best or high estimate.
 pub fn Study.life(self, estimate: Estimate) -> LifeTable {
-  claim result.size == @species.oldest + 1
+  claim result.size == @species.oldest + 1 and result[0].eggs == 0
+  claim every age in 0..result.size { result[age].survival == @survival.height(age, estimate) }
+  claim every age in 1..result.size { result[age].eggs == @breeding.height(age, estimate) }
 
   List.filled_by(@species.oldest + 1, age => Rates {
     survival: @survival.height(age, estimate),
