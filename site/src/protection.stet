@@ -37,7 +37,7 @@ fn Protection.improved(self, survival: Chance, age: Int) -> Chance {
 }
 
 // Where protections overlap, each prevents its share of the deaths that the earlier ones left.
-spec fn survival_under(plan: [Protection], count: Int, survival: Chance, age: Int) -> Chance {
+pub spec fn survival_under(plan: [Protection], count: Int, survival: Chance, age: Int) -> Chance {
   require 0 <= count <= plan.size
   decreases count
   claim result >= survival

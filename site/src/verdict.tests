@@ -1,5 +1,5 @@
 import test_tabs { css, open_tab }
-import ./helpers { text_of }
+import ./helpers { enter, text_of }
 
 with test_tabs
 
@@ -40,4 +40,13 @@ test "the smallest effort counts as a plan" {
   tab.type(nets, "1")
   expect text_of(tab, ".premise") == "With your plan, in the long run"
   expect text_of(tab, "#rate") == "−3.5%"
+}
+
+test "a near tie that counts as a decline is called one by the verdict and the card alike" {
+  // With nothing rounded, this leaves 1.000016 female eggs for each one.
+  tab = open_tab("/")
+  enter(tab, "Best % surviving", "50.2")
+  tab.type("Deaths prevented by Protect feeding grounds", "25")
+  expect text_of(tab, "#trend") == "Declining" and text_of(tab, "#rate") == "−0.00%"
+  expect text_of(tab, "#protection-2 .finding") == "Halts the decline at 26%"
 }

@@ -1,0 +1,161 @@
+// How far rounding can move the verdict on a life table and a plan. The page rounds the deaths that
+// a plan leaves down to a millionth, and its billion eggs down to whole turtles. This works out the
+// same answer in exact fractions, and bounds the difference. None of it runs.
+import ./life_table {
+  Chance, Eggs, LifeTable, alive_at, certain, cohort, is_sustained, laid_before,
+}
+import ./protection { Protection, protected, survival_under }
+
+part proofs/rounding
+
+spec fn power(base: Int, times: Int) -> Int {
+  require base > 0, times >= 0
+  decreases times
+  claim result > 0
+
+  if times == 0 { 1 } else { power(base, times - 1) * base }
+}
+
+// The denominator of a chance that this many protections have each taken a percentage of.
+spec fn whole(count: Size) -> Int {
+  claim result > 0
+
+  certain * power(100, count)
+}
+
+// The chance of dying that the plan's first `count` protections leave, out of `whole(count)`.
+spec fn exact_deaths(plan: [Protection], count: Size, survival: Chance, age: Int) -> Int {
+  require count <= plan.size
+  decreases count
+  claim 0 <= result <= whole(count)
+
+  if count == 0 { return certain - survival }
+  last = plan[count - 1]
+  percent_left = if last.youngest <= age <= last.oldest { 100 - last.effort } else { 100 }
+  exact_deaths(plan, count - 1, survival, age) * percent_left
+}
+
+// The chance of living from this age to the next, out of `whole(plan.size)`.
+spec fn exact_survival(life: LifeTable, plan: [Protection], age: Size) -> Int {
+  require age < life.size
+  claim result >= 0
+
+  whole(plan.size) - exact_deaths(plan, plan.size, life[age].survival, age)
+}
+
+spec fn denominator(plan: [Protection], age: Size) -> Int { power(whole(plan.size), age) }
+
+// An egg's chance of living to this age, out of `denominator(plan, age)`.
+spec fn exact_alive(life: LifeTable, plan: [Protection], age: Size) -> Int {
+  require age <= life.size
+  decreases age
+  claim result >= 0
+
+  if age == 0 {
+    1
+  } else {
+    exact_alive(life, plan, age - 1) * exact_survival(life, plan, age - 1)
+  }
+}
+
+// The thousandths of an egg that she can expect to lay before this age, over the same denominator.
+spec fn exact_laid(life: LifeTable, plan: [Protection], age: Size) -> Int {
+  require age <= life.size
+  decreases age
+
+  if age == 0 { return 0 }
+  last_year = exact_alive(life, plan, age - 1) * life[age - 1].eggs
+  (exact_laid(life, plan, age - 1) + last_year) * whole(plan.size)
+}
+
+// With nothing rounded, a billion female eggs leave at least this many in the next generation.
+pub spec fn leaves_at_least(life: LifeTable, plan: [Protection], daughters: Int) -> Bool {
+  opaque
+
+  // It takes two eggs, which is 2,000 thousandths, to make a daughter.
+  1_000_000_000 * exact_laid(life, plan, life.size)
+    >= daughters * 2000 * denominator(plan, life.size)
+}
+
+// A case worked by hand, to check the definitions. Two protections leave 0.9 × 0.5 × 0.8 of the
+// eggs to die, so 64% live to lay 5 eggs, which makes 1.6 daughters for each.
+proof fn a_worked_case(life: LifeTable, first: Protection, second: Protection) {
+  require life.size == 2, life[0].survival == 100_000, life[0].eggs == 0, life[1].eggs == 5000
+  require first.youngest == 0, first.effort == 50, second.youngest == 0, second.effort == 20
+  claim leaves_at_least(life, [first, second], 1_600_000_000)
+  claim not leaves_at_least(life, [first, second], 1_600_000_001)
+
+  plan = [first, second]
+  prove whole(2) == 10_000_000_000
+  prove exact_deaths(plan, 1, 100_000, 0) == 45_000_000
+  prove exact_alive(life, plan, 1) == 6_400_000_000
+  prove exact_laid(life, plan, 1) == 0
+  prove denominator(plan, 1) == whole(2)
+}
+
+// A decline may really be growth, but only by the daughters of one turtle for each year of age.
+pub proof fn a_decline_is_nearly_exact(
+  life: LifeTable,
+  plan: [Protection],
+  most_eggs: Eggs,
+  margin: Int,
+) {
+  require every rates in life { rates.eggs <= most_eggs }
+  require margin * 4000 >= most_eggs * life.size * (life.size - 1)
+  require not is_sustained(protected(life, plan))
+  claim not leaves_at_least(life, plan, 1_000_000_000 + margin)
+
+  rounded = protected(life, plan)
+  few_eggs_are_lost(life, plan, rounded, most_eggs, life.size)
+  scaled(
+    2 * laid_before(rounded, life.size) + most_eggs * life.size * (life.size - 1) + 1,
+    (cohort + margin) * 4000,
+    denominator(plan, life.size),
+  )
+}
+
+// A halted decline may really go on, but only by a ten-thousandth for each year of age, and only
+// under a plan.
+pub proof fn a_halt_is_nearly_exact(life: LifeTable, plan: [Protection], margin: Int) {
+  require margin >= if plan.is_empty() { 0 } else { 100_000 * (life.size - 1) }
+  require is_sustained(protected(life, plan))
+  claim leaves_at_least(life, plan, 1_000_000_000 - margin)
+
+  rounded = protected(life, plan)
+  kept = surely_kept(plan, life.size - 1)
+  few_eggs_are_gained(life, plan, rounded, life.size)
+  scaled(cohort * 2000, laid_before(rounded, life.size), kept)
+  scaled(
+    (cohort - margin) * 2000 * 10_000,
+    laid_before(rounded, life.size) * kept,
+    denominator(plan, life.size),
+  )
+}
+
+// What a verdict says about the exact answer, for any of the species. Where there's said to be a
+// decline, each female egg leaves under 1.00125. Where there isn't, it leaves at least 0.993, or at
+// least 1 with no plan.
+pub spec fn is_nearly_exact(is_halted: Bool, life: LifeTable, plan: [Protection]) -> Bool {
+  if not is_halted { return not leaves_at_least(life, plan, 1_001_250_000) }
+  leaves_at_least(life, plan, if plan.is_empty() { 1_000_000_000 } else { 993_000_000 })
+}
+
+pub proof fn the_verdict_is_nearly_exact(life: LifeTable, plan: [Protection]) {
+  require life.size <= 71
+  claim is_nearly_exact(is_sustained(protected(life, plan)), life, plan)
+
+  if is_sustained(protected(life, plan)) {
+    a_halt_is_nearly_exact(life, plan, if plan.is_empty() { 0 } else { 7_000_000 })
+  } else {
+    a_decline_is_nearly_exact(life, plan, 1_000_000, 1_250_000)
+  }
+}
+
+// If no female lays more than 210 eggs a year, a decline leaves under 1.00027.
+pub proof fn fewer_eggs_leave_less_doubt(life: LifeTable, plan: [Protection]) {
+  require life.size <= 71, every rates in life { rates.eggs <= 210_000 }
+  require not is_sustained(protected(life, plan))
+  claim not leaves_at_least(life, plan, 1_000_270_000)
+
+  a_decline_is_nearly_exact(life, plan, 210_000, 270_000)
+}

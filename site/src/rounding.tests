@@ -1,0 +1,27 @@
+import ./life_table { Rates, replaces_itself }
+
+// The female eggs that each one leaves, in floating point, with a share of all deaths prevented.
+fn daughters_per_egg(life: LifeTable, prevented: F64 = 0.0) -> F64 {
+  var alive = 1.0, daughters = 0.0
+  for rates in life {
+    daughters += alive * F64(rates.eggs) / 2000.0
+    alive *= 1.0 - (1.0 - F64(rates.survival) / 1e6) * (1.0 - prevented)
+  }
+
+  daughters
+}
+
+test "a life table can come close to the bound of 1.00125, and still count as a decline" {
+  // Few turtles hatch, each lays many eggs, and every year rounds nearly a whole one away.
+  life: LifeTable =
+    [Rates { survival: 29, eggs: 0 }] + List.filled(70, Rates { survival: 999_999, eggs: 986_395 })
+  expect not replaces_itself(life) and daughters_per_egg(life).to_fixed(5) == "1.00116"
+}
+
+test "under a plan, a near tie can count as halted" {
+  // The eggs' survival is rounded up from 10,098.01 millionths to 10,099.
+  life: LifeTable = [Rates { survival: 99, eggs: 0 }, Rates { survival: 0, eggs: 198_040 }]
+  plan = [Protection { id: 0, name: "", youngest: 0, oldest: 1, maximum: 1, effort: 1 }]
+  expect replaces_itself(protected(life, plan))
+  expect daughters_per_egg(life, prevented: 0.01).to_fixed(4) == "0.9999"
+}
