@@ -2,6 +2,7 @@
 import ./growth { growth_factor }
 import ./life_table { LifeTable, is_sustained }
 import ./protection { Need, Percent, Protection, need_alone, need_within, protected, with_effort }
+import ./rounding { is_nearly_exact, the_verdict_is_nearly_exact }
 import ./study { Study }
 
 pub data Assessment {
@@ -53,6 +54,19 @@ pub fn assess(study: Study) -> List<Assessment> {
   // A card never says "insufficient" beside a growth that would be enough, or the reverse.
   claim every found in result {
     (found.best is :insufficient) == not (found.factor_at_maximum >= 1.0)
+  }
+
+  // "Insufficient" is the exact answer too, but for a near tie.
+  claim every i, protection in study.plan {
+    fullest = [Protection { ..protection, effort: protection.maximum }]
+    is_nearly_exact(result[i].low != :insufficient, study.life(:low), fullest)
+      and is_nearly_exact(result[i].best != :insufficient, study.life(:best), fullest)
+      and is_nearly_exact(result[i].high != :insufficient, study.life(:high), fullest)
+  } by {
+    at_maximum = [Protection { ..protection, effort: protection.maximum }]
+    the_verdict_is_nearly_exact(study.life(:low), at_maximum)
+    the_verdict_is_nearly_exact(study.life(:best), at_maximum)
+    the_verdict_is_nearly_exact(study.life(:high), at_maximum)
   }
 
   (low, best, high) = (study.life(:low), study.life(:best), study.life(:high))

@@ -4,6 +4,7 @@ import ./growth { growth_factor }
 import ./life_table { LifeTable, is_sustained }
 import ./population { Population, is_projection, project }
 import ./protection { Protection, protected }
+import ./rounding { is_nearly_exact, the_verdict_is_nearly_exact }
 import ./study { Study }
 
 pub const horizon = 100
@@ -40,6 +41,9 @@ pub fn Forecast.new(study: Study, plan: [Protection]) -> Forecast {
 
 fn future(study: Study, plan: [Protection], estimate: Estimate) -> Future {
   claim result.follows(study, protected(study.life(estimate), plan))
+  claim is_nearly_exact(result.factor >= 1.0, study.life(estimate), plan) by {
+    the_verdict_is_nearly_exact(study.life(estimate), plan)
+  }
 
   life = protected(study.life(estimate), plan)
   females = project(study.today(), life, horizon)
