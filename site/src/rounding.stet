@@ -79,7 +79,7 @@ pub spec fn leaves_at_least(life: LifeTable, plan: [Protection], daughters: Int)
 
 // A case worked by hand, to check the definitions. Two protections leave 0.9 × 0.5 × 0.8 of the
 // eggs to die, so 64% live to lay 5 eggs, which makes 1.6 daughters for each.
-proof fn a_worked_case(life: LifeTable, first: Protection, second: Protection) {
+pub proof fn a_worked_case(life: LifeTable, first: Protection, second: Protection) {
   require life.size == 2, life[0].survival == 100_000, life[0].eggs == 0, life[1].eggs == 5000
   require first.youngest == 0, first.effort == 50, second.youngest == 0, second.effort == 20
   claim leaves_at_least(life, [first, second], 1_600_000_000)
