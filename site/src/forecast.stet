@@ -1,11 +1,11 @@
 // What becomes of a study's population under a plan.
 import ./curve { Estimate }
 import ./growth { growth_factor }
-import ./life_table { LifeTable, is_sustained }
+import ./life_table { LifeTable, better_odds_never_hurt, is_sustained }
 import ./population { Population, is_projection, project }
 import ./protection { Protection, protected }
 import ./rounding { is_nearly_exact, the_verdict_is_nearly_exact }
-import ./study { Study }
+import ./study { Study, verdicts_stay_in_order }
 
 pub const horizon = 100
 
@@ -32,6 +32,11 @@ pub fn Forecast.new(study: Study, plan: [Protection]) -> Forecast {
   claim result.best.follows(study, protected(study.life(:best), plan))
   claim result.high.follows(study, protected(study.life(:high), plan))
 
+  // A lower estimate never gives a happier verdict.
+  claim if result.low.factor >= 1.0 { result.best.factor >= 1.0 }
+  claim if result.best.factor >= 1.0 { result.high.factor >= 1.0 }
+
+  proof verdicts_stay_in_order(study, plan)
   Forecast {
     low: future(study, plan, :low),
     best: future(study, plan, :best),
@@ -43,6 +48,11 @@ fn future(study: Study, plan: [Protection], estimate: Estimate) -> Future {
   claim result.follows(study, protected(study.life(estimate), plan))
   claim is_nearly_exact(result.factor >= 1.0, study.life(estimate), plan) by {
     the_verdict_is_nearly_exact(study.life(estimate), plan)
+  }
+
+  // No plan makes a steady population decline.
+  claim if is_sustained(study.life(estimate)) { result.factor >= 1.0 } by {
+    better_odds_never_hurt(protected(study.life(estimate), plan), study.life(estimate))
   }
 
   life = protected(study.life(estimate), plan)

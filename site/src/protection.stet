@@ -155,6 +155,46 @@ pub fn need_alone(life: LifeTable, protection: Protection) -> Need {
   need_within(life, [protection], 0)
 }
 
+// The page skips a plan whose efforts are all 0.
+pub proof fn an_idle_plan_changes_nothing(life: LifeTable, plan: [Protection]) {
+  require every protection in plan { protection.effort == 0 }
+  claim protected(life, plan) == life
+
+  prove every age in 0..life.size {
+    survival_under(plan, plan.size, life[age].survival, age) == life[age].survival
+  }
+}
+
+// No plan makes a worse life table come out ahead of a better one.
+pub proof fn a_plan_keeps_the_order(better: LifeTable, worse: LifeTable, plan: [Protection]) {
+  require is_no_worse(better, worse)
+  claim if is_sustained(protected(worse, plan)) { is_sustained(protected(better, plan)) }
+
+  prove every age in 0..worse.size {
+    survival_under(plan, plan.size, worse[age].survival, age)
+      <= survival_under(plan, plan.size, better[age].survival, age)
+  } by {
+    higher_survival_stays_higher(plan, plan.size, worse[age].survival, better[age].survival, age)
+  }
+
+  life_table.better_odds_never_hurt(protected(better, plan), protected(worse, plan))
+}
+
+proof fn higher_survival_stays_higher(
+  plan: [Protection],
+  count: Size,
+  lower: Chance,
+  higher: Chance,
+  age: Size,
+) {
+  require count <= plan.size, lower <= higher
+  claim survival_under(plan, count, lower, age) <= survival_under(plan, count, higher, age)
+
+  if count > 0 {
+    higher_survival_stays_higher(plan, count - 1, lower, higher, age)
+  }
+}
+
 proof fn more_effort_never_hurts(
   life: LifeTable,
   plan: [Protection],

@@ -4,7 +4,7 @@ import ./curve { Curve, Estimate }
 import ./growth { growth_factor, settled_ages }
 import ./life_table { LifeTable, Rates, better_odds_never_hurt, is_no_worse, is_sustained }
 import ./population { Population, count_from }
-import ./protection { Protection }
+import ./protection { Protection, a_plan_keeps_the_order, protected }
 import ./species { Adults, Species }
 
 // Each protection has a color of its own, which goes by its id.
@@ -117,10 +117,17 @@ pub fn Study.life(self, estimate: Estimate) -> LifeTable {
   })
 }
 
-// A lower estimate never gives a happier verdict than a higher one.
-pub proof fn verdicts_stay_in_order(study: Study) {
+// A lower estimate never gives a happier verdict than a higher one, with or without a plan.
+pub proof fn verdicts_stay_in_order(study: Study, plan: [Protection]) {
   claim if is_sustained(study.life(:low)) { is_sustained(study.life(:best)) }
   claim if is_sustained(study.life(:best)) { is_sustained(study.life(:high)) }
+  claim if is_sustained(protected(study.life(:low), plan)) {
+    is_sustained(protected(study.life(:best), plan))
+  }
+
+  claim if is_sustained(protected(study.life(:best), plan)) {
+    is_sustained(protected(study.life(:high), plan))
+  }
 
   (low, best, high) = (study.life(:low), study.life(:best), study.life(:high))
   prove every age in 0..best.size {
@@ -134,6 +141,8 @@ pub proof fn verdicts_stay_in_order(study: Study) {
 
   better_odds_never_hurt(best, low)
   better_odds_never_hurt(high, best)
+  a_plan_keeps_the_order(best, low, plan)
+  a_plan_keeps_the_order(high, best, plan)
 }
 
 // Today's females have the mix of ages that the species' own curves settle into. Pulling a curve
