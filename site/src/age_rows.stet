@@ -2,7 +2,7 @@
 import csv
 import fields
 import ./growth { contributions }
-import ./life_table { LifeTable, cohort, survivorship }
+import ./life_table { LifeTable, shares_from_birth }
 
 // The last two columns are none if no turtle lives to lay an egg.
 pub data AgeRow {
@@ -18,7 +18,12 @@ pub AgeRow is fields.Fields
 AgeRow is csv.Csv
 
 pub fn rows_of(life: LifeTable) -> List<AgeRow> {
-  (alive, found) = (survivorship(life), contributions(life))
+  claim result.size == life.size
+  claim every age, row in result {
+    row.age == age and identical(row.surviving_from_birth, shares_from_birth(life)[age])
+  }
+
+  (alive, found) = (shares_from_birth(life), contributions(life))
   List.filled_by(life.size, age => AgeRow {
     age,
     // No turtle outlives the oldest class, whatever its curve says there.
@@ -27,7 +32,7 @@ pub fn rows_of(life: LifeTable) -> List<AgeRow> {
     } else {
       0.0
     },
-    surviving_from_birth: F64(alive[age]) / F64(cohort),
+    surviving_from_birth: alive[age],
     eggs_per_female: life[age].eggs_a_year(),
     growth_share_percent: found.map(ages => (ages[age].share * 100.0).round_to(4)),
     worth_in_eggs: found.map(ages => ages[age].worth.round_to(2)),

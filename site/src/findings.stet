@@ -17,6 +17,8 @@ pub fn ages_covered(youngest: Int, oldest: Int) -> Text {
 }
 
 pub fn headline(need: Need) -> Text {
+  claim (result == "Insufficient on its own") == (need is :insufficient)
+
   match need {
     :nothing => "No decline to halt"
     :at_least(least) => "Halts the decline at {least}%"

@@ -67,6 +67,15 @@ pub fn survivorship(life: LifeTable) -> List<Survivors> {
   counts
 }
 
+// The survivors as the chart and the life table give them, as shares of the eggs.
+pub fn shares_from_birth(life: LifeTable) -> List<F64> {
+  claim result.size == life.size and result[0] == 1.0
+  claim every age in 0..life.size { identical(result[age], F64(alive_at(life, age)) / 1e9) }
+  claim every age in 1..life.size { 0.0 <= result[age] <= result[age - 1] }
+
+  survivorship(life).map(alive => F64(alive) / F64(cohort))
+}
+
 // Says whether the population holds steady or grows in the long run.
 pub fn replaces_itself(life: LifeTable) -> Bool {
   claim result == is_sustained(life)

@@ -1,7 +1,7 @@
 // The share of eggs that's still alive at each age.
 import ./age_axis
 import ./chart { Chart, Dashes, Drawing, Ribbon }
-import ./life_table { LifeTable, cohort, survivorship }
+import ./life_table { LifeTable, shares_from_birth }
 import ./plot { LogScale, Spot, short }
 import ./protection { protected }
 import ./wording { one_in }
@@ -15,8 +15,8 @@ live planned = protected(@best, workbench.study.plan)
 
 pub view Survivors() {
   live adult_age = workbench.species.adult_age
-  live odds = one_in(shares(@best)[@adult_age])
-  live planned_odds = one_in(shares(@planned)[@adult_age])
+  live odds = one_in(shares_from_birth(@best)[@adult_age])
+  live planned_odds = one_in(shares_from_birth(@planned)[@adult_age])
 
   <section class="panel" id="survivors">
     <hgroup>
@@ -50,12 +50,8 @@ pub view Survivors() {
   </section>
 }
 
-fn shares(life: LifeTable) -> List<F64> {
-  survivorship(life).map(alive => F64(alive) / F64(cohort))
-}
-
 fn spots(life: LifeTable) -> List<Spot> {
-  alive = shares(life)
+  alive = shares_from_birth(life)
   List.filled_by(life.size, age => {
     Spot { across: age_axis.across(age, life.size - 1), up: scale.up(alive[age]) }
   })
