@@ -37,36 +37,66 @@ The brief left these open, so they're choices.
 - A protection prevents a whole percentage of all the deaths in a range of ages, up to its own
   maximum. Overlapping protections multiply, so no turtle is saved twice.
 - A decline is halted when a generation replaces itself. That's judged by following a billion eggs,
-  rounded down to whole turtles each year, so a near tie can count as a decline.
+  rounded down to whole turtles each year, so a near tie can count as a decline. That never happens
+  if each female egg leaves 1.00125 or more. See [How near a tie](#how-near-a-tie).
 - The low and high results put every age at its low or its high at once.
 - Today's turtles have the mix of ages that the species' first curves settle into, scaled to the
   number of adults that you enter. There's no crowding, chance or cost.
 
 ## The rules, and how they're checked
 
-These are proved, for every input.
+These are proved, for every input. It isn't proved that the code never panics.
 
 | Rule | Claims on |
 |-|-|
-| The share surviving from birth never rises with age. | `survivorship` |
-| Survivors advance exactly one age class a year: each class is last year's class below it, times that age's survival. The oldest go nowhere. | `next_year`, `project` |
-| A protection is judged insufficient on its own exactly when the population still declines at its maximum. Otherwise its need is the least whole percentage that halts the decline, or nothing if there's no decline. | `need_alone`, `assess` |
-| Alongside the rest of a plan, the efforts that halt the decline are just those at or above the need. | `need_within` |
-| A protection saves its share of the deaths at its ages, to a millionth, and changes nothing else. No plan lowers survival. | `improved`, `protected` |
+| The share surviving from birth never rises with age, in the numbers that the chart and the life table are given. | `survivorship`, `shares_from_birth`, `rows_of` |
+| Survivors advance exactly one age class a year: each class is last year's class below it, times that age's survival. | `next_year`, `project` |
+| A protection is judged insufficient on its own exactly when the population still declines at its maximum, and only that need is worded "Insufficient on its own". Otherwise its need is the least whole percentage that halts the decline, or nothing if there's no decline. | `need_alone`, `assess`, `headline` |
+| "Just enough" is the least effort that halts the decline on the best estimates, with the rest of the plan as it stands. It's never above the maximum. | `need_within`, `assess` |
+| The growth at a protection's maximum is for that protection alone, on the best estimates. It's a decline exactly when the protection is insufficient. | `assess` |
+| The low, best and high forecasts each start from today's population, and step their own estimate under the plan that they're given. Their adults and growth rates go with them. | `Forecast.new`, `future` |
+| A life table is read from its own estimate of each curve, and a curve goes through its points in straight lines. | `Study.life`, `Curve.height` |
+| A protection saves its share of the deaths at its ages, to a millionth, and changes nothing else. No plan lowers survival or starts a decline, and one with no effort changes nothing. | `improved`, `protected`, `future`, `an_idle_plan_changes_nothing` |
+| Adding, changing or removing a protection leaves the rest of the study as it was. | `with_protection`, `without_protection` |
 | The growth rate is below zero exactly when a generation doesn't replace itself, and such a rate is never classed as steady or recovering. | `growth_factor`, `trend` |
-| The low, best and high curves never cross, and a lower one never gives a happier verdict. | `estimates_stay_in_order`, `verdicts_stay_in_order` |
+| The low, best and high curves never cross, and a lower one never halts a decline that a higher one doesn't, with or without a plan. | `estimates_stay_in_order`, `verdicts_stay_in_order`, `Forecast.new` |
+| Rounding only changes a verdict within the bounds below. | rounding.stet, `future`, `assess` |
+
+### How near a tie
+
+Above, a decline is as the page judges it, with rounding. rounding.stet works out the female eggs
+that each one leaves in exact fractions, where 1 is a tie, and proves this for any curves and plan.
+
+| The page says | The exact number is |
+|-|-|
+| Declining, or insufficient | under 1.00125 |
+| The same, where no female lays over 210 eggs a year, as on all the first curves | under 1.00027 |
+| Not declining, with no plan | at least 1 |
+| Not declining, with a plan | at least 0.993 |
+
+Each year rounds away less than one turtle, which gives the first two. One test has a life table that
+leaves 1.00116 and counts as a decline. The last is because a protection's deaths are rounded down to
+a millionth. It's a looser bound, and the worst case in the tests leaves 0.9999.
+
+These proofs start from the life table. Between a curve's points, that table has already rounded
+survival down to a millionth, and eggs down to a thousandth. The bounds don't include that.
+
+### Checked as it runs
 
 A study's own shape is checked whenever one is made or read, from storage or a link: its points are
 in order and span the species' life, and no effort is above its maximum.
 
-These are only tested.
+### Only tested
 
-- The size of the growth rate, the eggs laid each year, and each age's share and worth. They're
-  compared with cases worked by hand, and on generated life tables with stepping forward 400 years.
-- The straight lines between a curve's points, and today's mix of ages.
-- Everything that the page shows and says, including which result goes with which label. Page tests
-  read the figures and the drawings back, and most of their expected numbers came from a separate
-  calculation.
+- The size of the growth rate, and each age's share, gain and worth. They're compared with cases
+  worked separately, and all but the gain with generated life tables that are stepped forward 400
+  years or nudged.
+- The eggs laid each year. Generated forecasts are compared with a plain Leslie matrix.
+- Today's mix of ages, and that neither the curves nor the plan change it.
+- Everything else that the page shows and says, including which result goes with which label. Page
+  tests read the figures and the drawings back, and most of their expected numbers came from a
+  separate calculation. They check that the verdict and the projection follow the plan, and that the
+  life table, the ages that matter and each protection's own findings don't.
 - Dragging, typing, Undo, saving, two tabs at once, links, and the fit on a phone.
 
 ## The code
@@ -74,7 +104,8 @@ These are only tested.
 It's all in site/src, where a view's styles and a file's tests are beside it.
 
 - **The rules** have no vars or views: life_table, population, growth, curve, protection, species,
-  study, forecast, assessment and measures.
+  study, forecast, assessment and measures. rounding only has proofs, and its lemmas are in
+  proofs/rounding.
 - **The state** is in workbench, apart from the chosen year, which is in timeline.
 - **The views** start at app. Their charts share chart, plot and age_axis, and their words are
   mostly in wording and findings.
