@@ -63,6 +63,7 @@ pub fn assess(study: Study) -> List<Assessment> {
       and is_nearly_exact(result[i].best != :insufficient, study.life(:best), fullest)
       and is_nearly_exact(result[i].high != :insufficient, study.life(:high), fullest)
   } by {
+    // The same bound applies to each estimate's life table.
     at_maximum = [Protection { ..protection, effort: protection.maximum }]
     the_verdict_is_nearly_exact(study.life(:low), at_maximum)
     the_verdict_is_nearly_exact(study.life(:best), at_maximum)

@@ -106,16 +106,6 @@ fn between(left: Point, right: Point, age: Int, estimate: Estimate) -> Height {
 // The estimates never cross, even between points.
 pub proof fn estimates_stay_in_order(curve: Curve, age: Int) {
   claim curve.height(age, :low) <= curve.height(age, :best) <= curve.height(age, :high)
-
-  if curve.points.find_where(point => point.age > age) is some(next) and next > 0 {
-    lines_stay_in_order(curve.points[next - 1], curve.points[next], age)
-  }
-}
-
-proof fn lines_stay_in_order(left: Point, right: Point, age: Int) {
-  require left.age <= age < right.age
-  claim between(left, right, age, :low) <= between(left, right, age, :best)
-  claim between(left, right, age, :best) <= between(left, right, age, :high)
 }
 
 // The ends of a curve can't be moved sideways or removed. Nor can the point at age 1, so that a

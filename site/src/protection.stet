@@ -146,11 +146,6 @@ pub fn need_alone(life: LifeTable, protection: Protection) -> Need {
   }
 
   prove protected(life, with_effort([protection], 0, 0)) == life
-  prove every effort: Percent {
-    if effort <= protection.maximum {
-      with_effort([protection], 0, effort) == [Protection { ..protection, effort }]
-    }
-  }
 
   need_within(life, [protection], 0)
 }

@@ -86,11 +86,8 @@ pub proof fn a_worked_case(life: LifeTable, first: Protection, second: Protectio
   claim not leaves_at_least(life, [first, second], 1_600_000_001)
 
   plan = [first, second]
-  prove whole(2) == 10_000_000_000
-  prove exact_deaths(plan, 1, 100_000, 0) == 45_000_000
   prove exact_alive(life, plan, 1) == 6_400_000_000
   prove exact_laid(life, plan, 1) == 0
-  prove denominator(plan, 1) == whole(2)
 }
 
 // A decline may really be growth, but only by the daughters of one turtle for each year of age.
@@ -125,11 +122,6 @@ pub proof fn a_halt_is_nearly_exact(life: LifeTable, plan: [Protection], margin:
   kept = surely_kept(plan, life.size - 1)
   few_eggs_are_gained(life, plan, rounded, life.size)
   scaled(cohort * 2000, laid_before(rounded, life.size), kept)
-  scaled(
-    (cohort - margin) * 2000 * 10_000,
-    laid_before(rounded, life.size) * kept,
-    denominator(plan, life.size),
-  )
 }
 
 // What a verdict says about the exact answer, for any of the species. Where there's said to be a

@@ -139,6 +139,7 @@ pub proof fn verdicts_stay_in_order(study: Study, plan: [Protection]) {
     curve.estimates_stay_in_order(study.breeding, age)
   }
 
+  // Each estimate is compared with the next, first with no plan and then under it.
   better_odds_never_hurt(best, low)
   better_odds_never_hurt(high, best)
   a_plan_keeps_the_order(best, low, plan)

@@ -45,15 +45,7 @@ proof fn one_protection(from: Chance, to: Chance, effort: Int, deaths: Int, scal
   spec exact = certain * scale * 100 - deaths * (100 - effort)
   claim exact <= to * scale * 100 and to * scale * 100 * 9999 <= exact * 10_000
 
-  if effort == 0 {
-    prove to == from
-  } else {
-    unrounded = from * 100 + (certain - from) * effort
-    scaled(certain * scale - deaths, from * scale, 100 - effort)
-    scaled(unrounded, to * 100, scale)
-    scaled(from * scale * 9999, (certain * scale - deaths) * 10_000, 100 - effort)
-    scaled(to * 100, unrounded + 100 * effort, scale)
-  }
+  if effort != 0 { scaled(certain * scale - deaths, from * scale, 100 - effort) }
 }
 
 // Each year loses less than one turtle to rounding.
@@ -93,8 +85,6 @@ proof fn one_year_loses(
   spec next = alive * survival / certain
   claim exact * chance <= (next + lost + 1) * (over * (certain * scale))
 
-  scaled(exact, (alive + lost) * over, chance)
-  scaled(chance, survival * scale, (alive + lost) * over)
   scaled((alive + lost) * survival, (next + lost + 1) * certain, over * scale)
 }
 
@@ -115,8 +105,6 @@ proof fn few_eggs_are_lost(
     (eggs, over) = (life[last].eggs, denominator(plan, last))
     few_eggs_are_lost(life, plan, rounded, most_eggs, last)
     few_turtles_are_lost(life, plan, rounded, last)
-    scaled(cohort * exact_alive(life, plan, last), (alive_at(rounded, last) + last) * over, eggs)
-    scaled(eggs, most_eggs, last)
     limit = 2 * laid_before(rounded, age) + most_eggs * age * last
     scaled(
       2 * laid_before(rounded, last)
@@ -183,9 +171,7 @@ proof fn one_year_gains(
   claim next * (kept - gain) * (over * (certain * scale)) <= 10_000 * exact * chance
 
   scaled(next * certain, alive * survival, (kept - gain) * over * scale)
-  scaled((kept - gain) * 10_000, kept * (10_000 - gain), alive * survival * over * scale)
   scaled(survival * scale * (10_000 - gain), chance * 10_000, alive * kept * over)
-  scaled(alive * kept * over, 10_000 * exact, chance)
 }
 
 proof fn few_eggs_are_gained(life: LifeTable, plan: [Protection], rounded: LifeTable, age: Size) {
@@ -202,7 +188,6 @@ proof fn few_eggs_are_gained(life: LifeTable, plan: [Protection], rounded: LifeT
     few_turtles_are_gained(life, plan, rounded, last)
     scaled(kept, surely_kept(plan, last), alive * over)
     scaled(alive * kept * over, 10_000 * cohort * exact_alive(life, plan, last), eggs)
-    scaled(laid_before(rounded, age), laid_before(rounded, last) + alive * eggs, kept * over)
     scaled(
       laid_before(rounded, age) * kept * over,
       10_000 * cohort * (exact_laid(life, plan, last) + exact_alive(life, plan, last) * eggs),
