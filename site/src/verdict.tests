@@ -50,3 +50,27 @@ test "a near tie that counts as a decline is called one by the verdict and the c
   expect text_of(tab, "#trend") == "Declining" and text_of(tab, "#rate") == "−0.00%"
   expect text_of(tab, "#protection-2 .finding") == "Halts the decline at 26%"
 }
+
+test "a protection that falls just short at its maximum is insufficient" {
+  // With nothing rounded, preventing 3% of the deaths leaves 0.99999 female eggs for each one.
+  tab = open_tab("/")
+  for (point, percent) in [("egg", "72.9"), ("age 1", "2.3"), ("age 8", "0.4")] {
+    tab.focus("Survival, {point}, best estimate")
+    enter(tab, "Best % surviving", percent)
+  }
+
+  enter(tab, "Survival point’s age", "9")
+  for (from, to) in [("21", "2"), ("27", "3")] {
+    tab.focus("Offspring, age {from}, best estimate")
+    enter(tab, "Offspring point’s age", to)
+  }
+
+  enter(tab, "Best number of eggs", "1000")
+  tab.click("Propose a protection")
+  tab.type("Name", "Boats")
+  tab.type(css("dialog [inputmode=numeric]"), "3")
+  tab.click("Save")
+  tab.type("Deaths prevented by Boats", "3")
+  expect text_of(tab, "#protection-3 .finding") == "Insufficient on its own"
+  expect text_of(tab, "#trend") == "Declining" and text_of(tab, "#rate") == "−0.00%"
+}
