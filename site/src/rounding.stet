@@ -125,11 +125,10 @@ pub proof fn a_halt_is_nearly_exact(life: LifeTable, plan: [Protection], margin:
 }
 
 // What a verdict says about the exact answer, for any of the species. Where there's said to be a
-// decline, each female egg leaves under 1.00125. Where there isn't, it leaves at least 0.993, or at
-// least 1 with no plan.
+// decline, each female egg leaves under 1.00125. Where there isn't, it leaves at least 1.
 pub spec fn is_nearly_exact(is_halted: Bool, life: LifeTable, plan: [Protection]) -> Bool {
   if not is_halted { return not leaves_at_least(life, plan, 1_001_250_000) }
-  leaves_at_least(life, plan, if plan.is_empty() { 1_000_000_000 } else { 993_000_000 })
+  leaves_at_least(life, plan, 1_000_000_000)
 }
 
 pub proof fn the_verdict_is_nearly_exact(life: LifeTable, plan: [Protection]) {
