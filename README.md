@@ -60,23 +60,22 @@ These are proved, for every input. It isn't proved that the code never panics.
 | Adding, changing or removing a protection leaves the rest of the study as it was. | `with_protection`, `without_protection` |
 | The growth rate is below zero exactly when a generation doesn't replace itself, and such a rate is never classed as steady or recovering. | `growth_factor`, `trend` |
 | The low, best and high curves never cross, and a lower one never halts a decline that a higher one doesn't, with or without a plan. | `estimates_stay_in_order`, `verdicts_stay_in_order`, `Forecast.new` |
-| Rounding only changes a verdict within the bounds below. | rounding.stet, `future`, `assess` |
+| Rounding never makes a decline look halted, and only does the reverse within the bounds below. | rounding.stet, `future`, `assess` |
 
 ### How near a tie
 
 Above, a decline is as the page judges it, with rounding. rounding.stet works out the female eggs
 that each one leaves in exact fractions, where 1 is a tie, and proves this for any curves and plan.
 
-| The page says | The exact number is |
-|-|-|
-| Declining, or insufficient | under 1.00125 |
-| The same, where no female lays over 210 eggs a year, as on all the first curves | under 1.00027 |
-| Not declining, with no plan | at least 1 |
-| Not declining, with a plan | at least 0.993 |
+| The page says | The exact number is | If no female lays over 210 eggs a year, as on the first curves |
+|-|-|-|
+| Not declining, or that a protection halts the decline | at least 1 | at least 1 |
+| Declining, with no plan | under 1.00125 | under 1.00027 |
+| Declining with a plan, or insufficient | under 1.0084 | under 1.0074 |
 
-Each year rounds away less than one turtle, which gives the first two. One test has a life table that
-leaves 1.00116 and counts as a decline. The last is because a protection's deaths are rounded down to
-a millionth. It's a looser bound, and the worst case in the tests leaves 0.9999.
+Each year rounds away less than one turtle, which gives the second row. One test has a life table
+that leaves 1.00116 and counts as a decline. The last row adds that the turtles a protection saves
+are rounded down to a millionth. It's a loose bound, which assumes the worst at every age.
 
 These proofs start from the life table. Between a curve's points, that table has already rounded
 survival down to a millionth, and eggs down to a thousandth. The bounds don't include that.

@@ -23,17 +23,17 @@ pub Protection is Json
 // What a protection has to do for the population to hold steady.
 pub type Need = nothing | at_least(Percent) | insufficient
 
-// Deaths are rounded down to a millionth.
+// Those who are saved are rounded down to a millionth, so that rounding never halts a decline.
 fn Protection.improved(self, survival: Chance, age: Int) -> Chance {
   claim if @youngest <= age <= @oldest { result >= survival } else { result == survival }
 
   // At its ages, it saves its share of those who would have died, and no more.
   claim if @youngest <= age <= @oldest {
-    0 <= (result - survival) * 100 - (certain - survival) * @effort < 100
+    0 <= (certain - survival) * @effort - (result - survival) * 100 < 100
   }
 
   if age < @youngest or age > @oldest { return survival }
-  certain - (certain - survival) * (100 - @effort) / 100
+  survival + (certain - survival) * @effort / 100
 }
 
 // Where protections overlap, each prevents its share of the deaths that the earlier ones left.

@@ -1,6 +1,6 @@
-// How far rounding can move the verdict on a life table and a plan. The page rounds the deaths that
-// a plan leaves down to a millionth, and its billion eggs down to whole turtles. This works out the
-// same answer in exact fractions, and bounds the difference. None of it runs.
+// How far rounding can move the verdict on a life table and a plan. The page rounds the turtles
+// that a plan saves down to a millionth, and its billion eggs down to whole turtles. This works out
+// the same answer in exact fractions, and bounds the difference. None of it runs.
 import ./life_table {
   Chance, Eggs, LifeTable, alive_at, certain, cohort, is_sustained, laid_before,
 }
@@ -90,45 +90,53 @@ pub proof fn a_worked_case(life: LifeTable, first: Protection, second: Protectio
   prove exact_laid(life, plan, 1) == 0
 }
 
-// A decline may really be growth, but only by the daughters of one turtle for each year of age.
+// A decline may really be growth, but only by the daughters of one turtle for each year of age, and
+// under a plan by a ten-thousandth for each year as well.
 pub proof fn a_decline_is_nearly_exact(
   life: LifeTable,
   plan: [Protection],
   most_eggs: Eggs,
-  margin: Int,
+  daughters: Int,
 ) {
   require every rates in life { rates.eggs <= most_eggs }
-  require margin * 4000 >= most_eggs * life.size * (life.size - 1)
+  require daughters * 4000 * surely_kept(plan, life.size - 1)
+    >= 10_000 * (cohort * 4000 + most_eggs * life.size * (life.size - 1))
   require not is_sustained(protected(life, plan))
-  claim not leaves_at_least(life, plan, 1_000_000_000 + margin)
-
-  rounded = protected(life, plan)
-  few_eggs_are_lost(life, plan, rounded, most_eggs, life.size)
-  scaled(
-    2 * laid_before(rounded, life.size) + most_eggs * life.size * (life.size - 1) + 1,
-    (cohort + margin) * 4000,
-    denominator(plan, life.size),
-  )
-}
-
-// A halted decline may really go on, but only by a ten-thousandth for each year of age, and only
-// under a plan.
-pub proof fn a_halt_is_nearly_exact(life: LifeTable, plan: [Protection], margin: Int) {
-  require margin >= if plan.is_empty() { 0 } else { 100_000 * (life.size - 1) }
-  require is_sustained(protected(life, plan))
-  claim leaves_at_least(life, plan, 1_000_000_000 - margin)
+  claim not leaves_at_least(life, plan, daughters)
 
   rounded = protected(life, plan)
   kept = surely_kept(plan, life.size - 1)
-  few_eggs_are_gained(life, plan, rounded, life.size)
-  scaled(cohort * 2000, laid_before(rounded, life.size), kept)
+  few_eggs_are_lost(life, plan, rounded, most_eggs, life.size)
+  scaled(
+    10_000 * (2 * laid_before(rounded, life.size) + most_eggs * life.size * (life.size - 1)) + 1,
+    daughters * 4000 * kept,
+    denominator(plan, life.size),
+  )
+  if leaves_at_least(life, plan, daughters) {
+    scaled(
+      daughters * 2000 * denominator(plan, life.size),
+      cohort * exact_laid(life, plan, life.size),
+      kept,
+    )
+  }
 }
 
-// What a verdict says about the exact answer, for any of the species. Where there's said to be a
-// decline, each female egg leaves under 1.00125. Where there isn't, it leaves at least 1.
+// A decline that's said to be halted really is.
+pub proof fn a_halt_is_exact(life: LifeTable, plan: [Protection]) {
+  require is_sustained(protected(life, plan))
+  claim leaves_at_least(life, plan, 1_000_000_000)
+
+  rounded = protected(life, plan)
+  no_eggs_are_gained(life, plan, rounded, life.size)
+  scaled(cohort * 2000, laid_before(rounded, life.size), denominator(plan, life.size))
+}
+
+// What a verdict says about the exact answer, for any of the species. Where there's said to be no
+// decline, each female egg leaves at least 1. Where there is, it leaves under 1.0084, or under
+// 1.00125 with no plan.
 pub spec fn is_nearly_exact(is_halted: Bool, life: LifeTable, plan: [Protection]) -> Bool {
-  if not is_halted { return not leaves_at_least(life, plan, 1_001_250_000) }
-  leaves_at_least(life, plan, 1_000_000_000)
+  if is_halted { return leaves_at_least(life, plan, 1_000_000_000) }
+  not leaves_at_least(life, plan, if plan.is_empty() { 1_001_250_000 } else { 1_008_400_000 })
 }
 
 pub proof fn the_verdict_is_nearly_exact(life: LifeTable, plan: [Protection]) {
@@ -136,17 +144,21 @@ pub proof fn the_verdict_is_nearly_exact(life: LifeTable, plan: [Protection]) {
   claim is_nearly_exact(is_sustained(protected(life, plan)), life, plan)
 
   if is_sustained(protected(life, plan)) {
-    a_halt_is_nearly_exact(life, plan, if plan.is_empty() { 0 } else { 7_000_000 })
+    a_halt_is_exact(life, plan)
   } else {
-    a_decline_is_nearly_exact(life, plan, 1_000_000, 1_250_000)
+    daughters = if plan.is_empty() { 1_001_250_000 } else { 1_008_400_000 }
+    a_decline_is_nearly_exact(life, plan, 1_000_000, daughters)
   }
 }
 
-// If no female lays more than 210 eggs a year, a decline leaves under 1.00027.
+// If no female lays more than 210 eggs a year, a decline leaves under 1.0074, or under 1.00027 with
+// no plan.
 pub proof fn fewer_eggs_leave_less_doubt(life: LifeTable, plan: [Protection]) {
   require life.size <= 71, every rates in life { rates.eggs <= 210_000 }
   require not is_sustained(protected(life, plan))
-  claim not leaves_at_least(life, plan, 1_000_270_000)
 
-  a_decline_is_nearly_exact(life, plan, 210_000, 270_000)
+  spec daughters = if plan.is_empty() { 1_000_270_000 } else { 1_007_400_000 }
+  claim not leaves_at_least(life, plan, daughters)
+
+  a_decline_is_nearly_exact(life, plan, 210_000, daughters)
 }

@@ -18,10 +18,10 @@ test "a life table can come close to the bound of 1.00125, and still count as a 
   expect not replaces_itself(life) and daughters_per_egg(life).to_fixed(5) == "1.00116"
 }
 
-test "under a plan, a near tie can count as halted" {
-  // The eggs' survival is rounded up from 10,098.01 millionths to 10,099.
+test "under a plan, a near tie that falls short still counts as a decline" {
+  // The eggs' survival is 10,098.01 millionths, and 10,099 would be enough.
   life: LifeTable = [Rates { survival: 99, eggs: 0 }, Rates { survival: 0, eggs: 198_040 }]
   plan = [Protection { id: 0, name: "", youngest: 0, oldest: 1, maximum: 1, effort: 1 }]
-  expect replaces_itself(protected(life, plan))
+  expect not replaces_itself(protected(life, plan))
   expect daughters_per_egg(life, prevented: 0.01).to_fixed(4) == "0.9999"
 }
