@@ -37,8 +37,8 @@ The brief left these open, so they're choices.
 - A protection prevents a whole percentage of all the deaths in a range of ages, up to its own
   maximum. Overlapping protections multiply, so no turtle is saved twice.
 - A decline is halted when a generation replaces itself. That's judged by following a billion eggs,
-  rounded down to whole turtles each year, so a near tie can count as a decline. That never happens
-  if each female egg leaves 1.00125 or more. See [How near a tie](#how-near-a-tie).
+  rounded down to whole turtles each year, so a near tie can count as a decline, but a decline never
+  counts as halted. See [How near a tie](#how-near-a-tie).
 - The low and high results put every age at its low or its high at once.
 - Today's turtles have the mix of ages that the species' first curves settle into, scaled to the
   number of adults that you enter. There's no crowding, chance or cost.
@@ -78,7 +78,8 @@ that leaves 1.00116 and counts as a decline. The last row adds that the turtles 
 are rounded down to a millionth. It's a loose bound, which assumes the worst at every age.
 
 These proofs start from the life table. Between a curve's points, that table has already rounded
-survival down to a millionth, and eggs down to a thousandth. The bounds don't include that.
+survival down to a millionth, and eggs down to a thousandth. That too can only err toward a
+decline, but the bounds don't include it. One test has curves that leave 1.0023 and count as one.
 
 ### Checked as it runs
 

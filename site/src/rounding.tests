@@ -1,4 +1,6 @@
+import ./curve { curve_of }
 import ./life_table { Rates, replaces_itself }
+import ./study { Study }
 
 // The female eggs that each one leaves, in floating point, with a share of all deaths prevented.
 fn daughters_per_egg(life: LifeTable, prevented: F64 = 0.0) -> F64 {
@@ -24,4 +26,14 @@ test "under a plan, a near tie that falls short still counts as a decline" {
   plan = [Protection { id: 0, name: "", youngest: 0, oldest: 1, maximum: 1, effort: 1 }]
   expect not replaces_itself(protected(life, plan))
   expect daughters_per_egg(life, prevented: 0.01).to_fixed(4) == "0.9999"
+}
+
+test "a life table's own rounding can turn a wider margin into a decline" {
+  // The eggs rise by a fifty-third each year, which the table rounds down to a thousandth.
+  survival = curve_of([(0, 984, 984, 984), (1, 910, 910, 910), (54, 910, 910, 910)])
+  breeding = curve_of([(1, 0, 0, 0), (54, 1, 1, 1)])
+  expect not replaces_itself(Study { ..Study(:loggerhead), survival, breeding }.life(:best))
+
+  eggs = List.filled_by(54, years => 0.984 * (0.91).powi(years) * F64(years) / 53.0)
+  expect (eggs.sum() / 2.0).to_fixed(4) == "1.0023"
 }
