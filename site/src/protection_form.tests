@@ -76,3 +76,12 @@ test "undoing a lower maximum puts the slider back above it" {
   tab.click("Undo")
   expect tab.value("Deaths prevented by Guard the nests") == "80"
 }
+
+test "two tabs that propose at the same time each keep their protection" {
+  (first, second) = (open_tab("/"), open_tab("/"))
+  first.click("Propose a protection")
+  first.type("Name", "Boats")
+  propose(second, "Lights")
+  first.click("Save")
+  expect second.texts(css("#protections li h3"))[3..] == ["Lights ages 1–54", "Boats ages 1–54"]
+}
