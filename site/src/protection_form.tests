@@ -85,3 +85,74 @@ test "two tabs that propose at the same time each keep their protection" {
   first.click("Save")
   expect second.texts(css("#protections li h3"))[3..] == ["Lights ages 1–54", "Boats ages 1–54"]
 }
+
+const nests = "Guard the nests"
+
+// Each card's name and ages, with its effort and its maximum.
+fn cards(tab: BrowserTab) -> List<Text> {
+  plans = tab.texts(css("#protections li .caption"))
+  headings = tab.texts(css("#protections li h3"))
+  List.filled_by(headings.size, i => "{headings[i]}: {plans[i]}")
+}
+
+type Meddling = proposes | slides | edits | removes | replaces
+
+fn meddle(tab: BrowserTab, meddling: Meddling) {
+  match meddling {
+    :proposes => propose(tab, "Lights")
+    :slides => tab.type("Deaths prevented by {nests}", "40")
+    :edits => {
+      tab.click("Edit {nests}")
+      tab.type("Oldest age", "3")
+      tab.click("Save")
+    }
+    :removes | :replaces => {
+      tab.click("Edit {nests}")
+      tab.click("Remove")
+      if meddling == :replaces { propose(tab, "Lights") }
+    }
+  }
+}
+
+test "whatever another tab does while a form is open, saving it keeps the work of both" {
+  set_time_limit(120s)
+  (first, second) = (open_tab("/"), open_tab("/"))
+  opener = each("Propose a protection", "Edit {nests}")
+  first.click(opener)
+  first.type("Name", "Boats")
+  meddling = each(Meddling.all)
+  meddle(second, meddling)
+  before = cards(second)
+  first.click("Save")
+
+  after = cards(second)
+  if opener == "Edit {nests}" and meddling is :proposes | :slides {
+    expect after == before.map(card => card.replace(nests, "Boats"))
+  } else {
+    // There's no protection here that the form was opened on, so it adds one.
+    expect after.size == before.size + 1 and after[..before.size] == before
+    expect after[before.size].starts_with("Boats")
+  }
+}
+
+test "a form can't remove a protection that another tab has changed or put in its place" {
+  (first, second) = (open_tab("/"), open_tab("/"))
+  first.click("Edit {nests}")
+  expect first.is_visible("Remove")
+  meddle(second, each(Meddling.edits, Meddling.replaces))
+  expect not first.is_visible("Remove")
+}
+
+test "if another tab fills the plan, a form says so and keeps what was typed" {
+  (first, second) = (open_tab("/"), open_tab("/"))
+  first.click("Propose a protection")
+  first.type("Name", "Boats")
+  for name in ["Lights", "Plastic", "Foxes"] { propose(second, name) }
+  expect first.is_disabled("Save")
+  expect text_of(first, "dialog [role=alert]")
+    == "Another tab has filled the plan. Remove a protection there to save this one."
+  meddle(second, :removes)
+  first.click("Save")
+  expect cards(second).map(card => Text(card.cut(' ').0))
+    == ["Keep", "Protect", "Lights", "Plastic", "Foxes", "Boats"]
+}
