@@ -19,6 +19,7 @@ It's written in Stet, whose pages are experimental. It has only been tried in Ch
    turtle is worth in eggs. The life table can be downloaded as CSV.
 
 Changes are saved in the browser, and can be undone until you reload or another tab makes one.
+If another tab edits or removes a protection while its form is open, saving the form adds a new one.
 **Copy link** shares the curves and the plan.
 
     stet run --watch    # serves it at http://127.0.0.1:8080

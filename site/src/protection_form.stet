@@ -9,19 +9,25 @@ pub view ProtectionForm(protection: Protection, on.close) {
   var name: Text = protection.name
   var ages = Range { low: protection.youngest, high: protection.oldest }
   var maximum: Percent? = protection.maximum
+  var was_in_plan = workbench.study.plan.has(protection)
 
-  live is_new = workbench.study.plan.all(other => other.id != protection.id)
+  // Another tab may change the plan while the form is open. If it changes this protection, the
+  // form adds a new one, so that neither tab's work is lost.
+  live edited = if @was_in_plan { workbench.study.latest(protection) } else { none }
+  live place: Protection? = @edited else workbench.study.blank_protection()
+  live is_new = @edited is none
   live heading = if @is_new { "Propose a protection" } else { "Edit the protection" }
 
   fn save() {
     limit = @maximum else return
+    current = @place else return
     workbench.keep(workbench.study.with_protection(Protection {
-      id: protection.id,
+      id: current.id,
       name: @name.trim(),
       youngest: @ages.low,
       oldest: @ages.high,
       maximum: limit,
-      effort: min(protection.effort, limit),
+      effort: min(current.effort, limit),
     }))
 
     on.close()
@@ -54,12 +60,17 @@ pub view ProtectionForm(protection: Protection, on.close) {
         <input required inputmode="numeric" value={edit @maximum}/>
         <small>"The most that it could prevent, of all the deaths at those ages."</small>
       </label>
+      if @place is none {
+        <p role="alert">
+          "Another tab has filled the plan. Remove a protection there to save this one."
+        </p>
+      }
       <footer>
         if not @is_new {
           <button type="button" class="ghost danger" on.click={remove()}>"Remove"</button>
         }
         <button type="button" on.click={on.close()}>"Cancel"</button>
-        <button class="primary">"Save"</button>
+        <button class="primary" disabled={@place is none}>"Save"</button>
       </footer>
     </form>
   </dialog.Dialog>

@@ -95,6 +95,12 @@ pub fn Study.without_protection(self, id: Size) -> Study {
   Study { ..self, plan: @plan.filter(protection => protection.id != id) }
 }
 
+// This protection with the effort that it has now, or none if it has been edited or removed. Its id
+// isn't enough to go by, since a new protection can take the id of one that was removed.
+pub fn Study.latest(self, known: Protection) -> Protection? {
+  @plan.first_where(it => Protection { ..it, effort: 0 } == Protection { ..known, effort: 0 })
+}
+
 // A protection for the team to fill in, or none if the plan is full.
 pub fn Study.blank_protection(self) -> Protection? {
   for id in 0..max_protections {
