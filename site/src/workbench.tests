@@ -69,6 +69,17 @@ test "two tabs keep each other's work, and Undo can't erase the other's" {
   expect level_of(first, egg) == "45.5%"
 }
 
+test "Reset can still be undone after another tab changes a different species" {
+  (first, second) = (open_tab("/"), open_tab("/"))
+  first.press_in(egg, "up")
+  first.click("Reset")
+  second.click("Green")
+  second.press_in(egg, "up")
+  expect first.is_enabled("Undo")
+  first.click("Undo")
+  expect level_of(first, egg) == "45.5%" and level_of(second, egg) == "13.5%"
+}
+
 test "damaged storage gives the first numbers" {
   tab = open_tab("/")
   tab.press_in(egg, "up")
