@@ -1,5 +1,6 @@
+import random
 import test_tabs { open_tab }
-import ./helpers { level_of, text_of }
+import ./helpers { enter, level_of, text_of }
 
 with test_tabs
 
@@ -78,6 +79,53 @@ test "Reset can still be undone after another tab changes a different species" {
   expect first.is_enabled("Undo")
   first.click("Undo")
   expect level_of(first, egg) == "45.5%" and level_of(second, egg) == "13.5%"
+}
+
+type Move = change | undo | redo | switch
+data Steps { back: List<Text> = [], forward: List<Text> = [] }
+
+test "each tab can undo and redo its own changes to a species, until another tab changes that one" {
+  set_time_limit(120s)
+
+  // A page is slow to open, so this plays a few long games in place of many short ones.
+  var dice = random.new(each(1, 2, 3, 4))
+  (tabs, names) = ([open_tab("/"), open_tab("/")], ["Loggerhead", "Green"])
+  var adults: List<Text> = ["4000", "9000"], shown = [0, 0]
+  var steps = List.filled(2, List.filled(2, Steps {}))
+  for number in 0..50 {
+    (who, move) = (dice.below(2), Move.all[dice.below(4)])
+    (tab, which) = (tabs[who], shown[who])
+    before = copy adults[which]
+    edit own = steps[who][which]
+    match move {
+      :change => {
+        adults[which] = "{number + 1}"
+        own = Steps { back: own.back + [before] }
+        enter(tab, "Adult females today", adults[which])
+      }
+      :undo => {
+        adults[which] = own.back.pop() else continue
+        own.forward.push(before)
+        tab.click("Undo")
+      }
+      :redo => {
+        adults[which] = own.forward.pop() else continue
+        own.back.push(before)
+        tab.click("Redo")
+      }
+      :switch => {
+        shown[who] = 1 - which
+        tab.click(names[shown[who]])
+      }
+    }
+
+    if move != :switch { steps[1 - who][which] = Steps {} }
+    for i, seen in tabs {
+      expect seen.value("Adult females today") == adults[shown[i]]
+      expect seen.is_disabled("Undo") == steps[i][shown[i]].back.is_empty()
+      expect seen.is_disabled("Redo") == steps[i][shown[i]].forward.is_empty()
+    }
+  }
 }
 
 test "damaged storage gives the first numbers" {
