@@ -18,9 +18,9 @@ It's written in Stet, whose pages are experimental. It has only been tried in Ch
 5. **See which ages matter,** by their share of growth, the gain from protecting them, or what one
    turtle is worth in eggs. The life table can be downloaded as CSV.
 
-Changes are saved in the browser, and can be undone until you reload or another tab makes one.
-If another tab edits or removes a protection while its form is open, saving the form adds a new one.
-**Copy link** shares the curves and the plan.
+Changes are saved in the browser, and can be undone until you reload or another tab changes that
+species. If another tab edits or removes a protection while its form is open, saving the form adds a
+new one. **Copy link** shares the curves and the plan.
 
     stet run --watch    # serves it at http://127.0.0.1:8080
     stet test           # runs the tests, some of them in Chromium

@@ -11,19 +11,23 @@ import ./study { Study }
 data Shelf { studies: List<Study> = [] }
 Shelf is Json
 
-// Undo would erase what another tab has saved, so its change starts the history afresh.
-live shelf = storage.slot("turtle-studies", Shelf {}, on.outside_change: forget_history())
+fn Shelf.study_of(self, wanted: Species) -> Study {
+  @studies.first_where(it => it.species == wanted) else Study(wanted)
+}
+
+live shelf = storage.slot("turtle-studies", Shelf {}, on.outside_change: forget_stale_histories())
 
 // Each tab has its own species, so that two can be compared side by side.
 live open_species = storage.slot("turtle-species", Species.loggerhead, area: :session)
 
 var histories = Map<Species, undo.History<Study>>()
+var last_saved_here = Map<Species, Study>()
 
 // A gesture, such as a drag, shows its changes in a draft, which is kept only if it finishes.
 var draft: Study? = none
 
 pub live species = @open_species.value
-pub live kept = @shelf.value.studies.first_where(it => it.species == @species) else Study(@species)
+pub live kept = @shelf.value.study_of(@species)
 pub live study = @draft else @kept
 pub live is_drafting = @draft is not none
 pub live is_changed = @kept != Study(@species)
@@ -71,13 +75,18 @@ pub fn redo_change() {
 }
 
 fn save(changed: Study) {
+  @last_saved_here[changed.species] = changed
   @shelf.change(it => {
     it.studies.retain(other => other.species != changed.species)
     it.studies.push(changed)
   })
 }
 
-fn forget_history() {
-  @histories.clear()
+// Undo would erase what another tab has saved, so its change starts that species' history afresh.
+fn forget_stale_histories() {
+  for saved_species, saved in @last_saved_here {
+    if saved != @shelf.value.study_of(saved_species) { _ = @histories.swap_remove(saved_species) }
+  }
+
   drop_draft()
 }
