@@ -1,4 +1,4 @@
-import test_tabs { BrowserTab, css, open_tab }
+import test_tabs { BrowserTab, css, open_blank_tab, open_tab }
 import ./helpers { enter, heights, level_of }
 
 with test_tabs
@@ -56,4 +56,20 @@ test "the egg's point can't be moved sideways, removed or split from age 1" {
   expect tab.is_disabled("Survival point’s age")
   expect tab.is_disabled("Remove this point from Survival")
   expect tab.is_disabled("Add a point to Survival")
+}
+
+fn open_touch_screen() -> BrowserTab {
+  tab = open_blank_tab()
+  tab.add_touch_screen()
+  tab.visit("/")
+  tab
+}
+
+test "a typed number stays with its own point when a finger taps another" {
+  tab = open_touch_screen()
+  tab.tap("Offspring, age 21, best estimate")
+  tab.type("Best number of eggs", "47")
+  tab.tap("Offspring, age 1, best estimate")
+  expect level_of(tab, "Offspring, age 1, best estimate") == "0 eggs"
+  expect level_of(tab, "Offspring, age 21, best estimate") == "47 eggs"
 }
