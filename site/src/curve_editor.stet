@@ -1,4 +1,5 @@
 // A curve, with a handle to pull for each estimate of each point.
+import browser
 import ./age_axis
 import ./chart { Chart, Dashes, Drawing, Ribbon }
 import ./curve { Curve, Estimate, Point, max_level }
@@ -35,6 +36,7 @@ pub view CurveEditor(kind: CurveKind) {
 
   fn grab(index: Size, estimate: Estimate, press: PointerEvent) {
     if press.button != 0 or workbench.is_drafting { return }
+    if press.touch or press.pen { await finish_typing() }
     @chosen = index
     @drag = Drag {
       pointer: press.id,
@@ -137,7 +139,7 @@ pub view CurveEditor(kind: CurveKind) {
               aria-valuetext={level_name(kind, point.level(estimate))}
               style.--at="{@scale.up(F64(point.level(estimate)))}%"
               on.focus={@chosen = index}
-              on.pointerdown={grab(index, estimate, event)}
+              on.pointerdown={await grab(index, estimate, event)}
               on.pointermove={}
               on.keydown={nudge(index, estimate, event)}
             ></div>
@@ -151,6 +153,13 @@ pub view CurveEditor(kind: CurveKind) {
       </p>
     }
   </section>
+}
+
+// Unlike a mouse, a finger leaves the focus in a field as it lands. What's typed there has to be
+// entered while the fields still show its own point.
+fn finish_typing() {
+  if browser.document.active_element is some(focused) { focused.blur() }
+  await next_draw()
 }
 
 // The breeding chart always has room above its highest point, so that it can be pulled higher.
