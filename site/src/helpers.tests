@@ -31,6 +31,16 @@ pub fn enter(tab: BrowserTab, field: Str, text: Str) {
   tab.press("enter")
 }
 
+// Presses a key until the target has the focus, which is all that someone with no pointer can do.
+pub fn press_until(tab: BrowserTab, key: Str, target: Str) {
+  for _ in 0..100 {
+    if tab.is_focused(target) { return }
+    tab.press(key)
+  }
+
+  panic("{key} never reaches {target}")
+}
+
 // The tooltip of one age's bar, and how tall that bar is.
 pub fn bar_at(tab: BrowserTab, chart: Str, age: Int) -> (Text, Text) {
   tip = tab.attribute(css("{chart} .column:nth-child({age + 1})"), "data-tip")

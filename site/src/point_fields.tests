@@ -1,5 +1,5 @@
 import test_tabs { BrowserTab, css, open_blank_tab, open_tab }
-import ./helpers { enter, heights, level_of }
+import ./helpers { enter, heights, level_of, press_until }
 
 with test_tabs
 
@@ -110,4 +110,13 @@ test "going straight from a field to any handle is the same as pressing Enter fi
   }
 
   expect outcomes[1] == outcomes[0]
+}
+
+test "a point can be removed with the keyboard alone" {
+  tab = open_tab("/")
+  press_until(tab, "tab", "Survival, age 8, best estimate")
+  tab.press("enter")
+  press_until(tab, "tab", "Remove this point from Survival")
+  tab.press("enter")
+  expect heights(tab, "#survival .line") == ["45.0", "70.0", "79.0", "81.0", "83.0", "80.0"]
 }
