@@ -1,5 +1,6 @@
 import test_tabs { BrowserTab, css, open_blank_tab, open_tab }
 import ./helpers { enter, heights, level_of, press_until }
+import ./wording { age_name }
 
 with test_tabs
 
@@ -119,4 +120,23 @@ test "a point can be removed with the keyboard alone" {
   press_until(tab, "tab", "Remove this point from Survival")
   tab.press("enter")
   expect heights(tab, "#survival .line") == ["45.0", "70.0", "79.0", "81.0", "83.0", "80.0"]
+}
+
+test "the keyboard can go from any handle to its number, and its point stays selected" {
+  set_time_limit(120s)
+  (title, unit, ages) = each(
+    ("Survival", "% surviving", [0, 1, 8, 16, 24, 38, 54][..]),
+    ("Offspring", "number of eggs", [27, 40, 54][..]),
+  )
+  tab = open_tab("/")
+  for age in ages {
+    for estimate in [Estimate.best, Estimate.high, Estimate.low] {
+      handle = "{title}, {age_name(age)}, {estimate.name} estimate"
+      field = "{estimate.label} {unit}"
+      press_until(tab, "tab", handle)
+      tab.press("enter")
+      expect tab.is_focused(field) and tab.value("{title} point’s age") == "{age}"
+      expect level_of(tab, handle).starts_with(tab.value(field))
+    }
+  }
 }
