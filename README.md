@@ -11,7 +11,8 @@ It's written in Stet, whose pages are experimental. It has only been tried in Ch
 1. **Pick a species.** There are four. Their numbers are illustrative, and aren't field data.
 2. **Pull the curves** for survival and offspring. A circle is the best estimate, and the arrows are
    the high and the low. A circle also moves sideways. You can use the arrow keys, type a point's
-   numbers, and add or remove points. Escape abandons a drag.
+   numbers, and add or remove points. Enter goes from a handle to its number, and Escape abandons
+   its drag.
 3. **Watch the outlook.** Play the years to follow today's eggs up through the age classes.
 4. **Compare the protections.** Each says what share of deaths it has to prevent, on all three
    estimates. Slide several to make a plan, or propose your own, up to six in all.

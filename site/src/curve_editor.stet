@@ -5,7 +5,7 @@ import ./chart { Chart, Dashes, Drawing, Ribbon }
 import ./curve { Curve, Estimate, Point, max_level }
 import ./drag { Drag, Gearing }
 import ./plot { Scale, Spot, short }
-import ./point_fields { PointFields }
+import ./point_fields { PointFields, field_id }
 import ./protection { protected }
 import ./study { CurveKind, Study }
 import ./wording { age_name, level_name }
@@ -142,6 +142,8 @@ pub view CurveEditor(kind: CurveKind) {
               on.pointerdown={await grab(index, estimate, event)}
               on.pointermove={}
               on.keydown={nudge(index, estimate, event)}
+              // Tabbing back to the fields would select every point on the way.
+              on.keydown.enter.prevent={Window.focus(field_id(kind, estimate))}
             ></div>
           }
         </div>
@@ -149,7 +151,7 @@ pub view CurveEditor(kind: CurveKind) {
     </Chart>
     if kind == :survival {
       <p class="hint guide">
-        "Drag ● for the best estimate, ▲ for the high and ▼ for the low. Drag ● sideways to change its age."
+        "Drag ● for the best estimate, ▲ for the high and ▼ for the low. Drag ● sideways to change its age. Press Enter on one to type it."
       </p>
     }
   </section>

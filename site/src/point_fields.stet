@@ -7,6 +7,10 @@ type Tenths = Decimal(1)
 type TypedPercent = Tenths where 0.0 <= it <= 100.0, "Enter a percentage from 0 to 100."
 type TypedEggs = Int where 0 <= it <= 1000, "Enter a whole number of eggs, up to 1,000."
 
+pub fn field_id(kind: CurveKind, estimate: Estimate) -> HtmlName {
+  "field-{kind.name}-{estimate.name}"
+}
+
 pub view PointFields(
   kind: CurveKind,
   title: Str,
@@ -48,6 +52,7 @@ pub view PointFields(
             percent: TypedPercent = Tenths.units(@point.level(estimate))
             "{estimate.label} %"
             <input
+              id={field_id(kind, estimate)}
               aria-label="{estimate.label} % surviving"
               inputmode="decimal"
               value={percent}
@@ -58,6 +63,7 @@ pub view PointFields(
             eggs: TypedEggs = @point.level(estimate)
             {estimate.label}
             <input
+              id={field_id(kind, estimate)}
               aria-label="{estimate.label} number of eggs"
               inputmode="numeric"
               value={eggs}
