@@ -1,5 +1,5 @@
-import test_tabs { css, open_tab }
-import ./helpers { bar_at, enter, heights, make_plan, text_of }
+import test_tabs { css, open_tab, role, wait }
+import ./helpers { bar_at, enter, heights, make_plan, press_until, text_of }
 
 with test_tabs
 
@@ -47,4 +47,13 @@ test "the shares follow the curves" {
   tab = open_tab("/")
   enter(tab, "Best % surviving", "20")
   expect tab.texts(css("#importance dd")) == ["3.2%", "67.9%", "28.9%"]
+}
+
+test "the gain at one age can be read with the keyboard alone" {
+  tab = open_tab("/")
+  tab.press_in("Share of growth", "right")
+  press_until(tab, "tab", css("#importance .column:first-child"))
+  for _ in 0..30 { tab.press("right") }
+  wait(1s)
+  expect tab.texts(role(:tooltip)) == ["Age 30: +0.025 points"]
 }
