@@ -17,7 +17,8 @@ It's written in Stet, whose pages are experimental. It has only been tried in Ch
 4. **Compare the protections.** Each says what share of deaths it has to prevent, on all three
    estimates. Slide several to make a plan, or propose your own, up to six in all.
 5. **See which ages matter,** by their share of growth, the gain from protecting them, or what one
-   turtle is worth in eggs. The life table can be downloaded as CSV.
+   turtle is worth in eggs. Point at a bar for its number, or tab to the chart and use the arrow
+   keys. The life table can be downloaded as CSV.
 
 Changes are saved in the browser, and can be undone until you reload or another tab changes that
 species. If another tab edits or removes a protection while its form is open, saving the form adds a

@@ -3,21 +3,21 @@ import ./helpers { bar_at, press_until }
 
 with test_tabs
 
-test "the arrow keys show each bar's tooltip, and stop at the ends" {
+test "the arrow keys show each bar's tooltip, and go round at the ends" {
   set_time_limit(120s)
   chart = each("#importance", "#age-classes")
   tab = open_tab("/")
   tab.click("Kemp’s ridley")
   press_until(tab, "tab", css("{chart} .column:first-child"))
-  tab.press("left")
-  for age in 0..=37 {
+  for age in 0..=36 {
     wait(1s)
-    expect tab.texts(role(:tooltip)) == [bar_at(tab, chart, min(age, 36)).0]
+    expect tab.texts(role(:tooltip)) == [bar_at(tab, chart, age).0]
     tab.press("right")
   }
 
+  expect tab.is_focused(css("{chart} .column:first-child"))
   tab.press("left")
-  expect tab.is_focused(css("{chart} .column:nth-child(36)"))
+  expect tab.is_focused(css("{chart} .column:last-child"))
 }
 
 test "a chart is one stop for Tab, even when its last bar goes with the species" {

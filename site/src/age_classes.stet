@@ -31,6 +31,7 @@ pub view AgeClasses() {
     <h3>"Females by age " <small>"{year_name(timeline.year)}, with today dashed"</small></h3>
     <Chart across={age_axis.ticks(workbench.species.oldest)} up={@scale.ticks(short)}>
       <AgeBars
+        id="females"
         bars={@bars}
         marked={timeline.year}
         label="Females of each age {year_name(timeline.year)}"

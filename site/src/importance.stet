@@ -54,7 +54,7 @@ view Breakdown(measure: Measure, readings: Readings) {
       across={age_axis.ticks(workbench.species.oldest)}
       up={@scale.ticks(value => if measure == :share { "{short(value)}%" } else { short(value) })}
     >
-      <AgeBars bars={@bars} marked={0} label="{measure.label}, by age"/>
+      <AgeBars id="reading" bars={@bars} marked={0} label="{measure.label}, by age"/>
     </Chart>
     <dl>
       for i, stage in stages(workbench.species) {
