@@ -57,3 +57,13 @@ test "the gain at one age can be read with the keyboard alone" {
   wait(1s)
   expect tab.texts(role(:tooltip)) == ["Age 30: +0.025 points"]
 }
+
+test "when every nest is lost, the gain is all in protecting the eggs" {
+  tab = open_tab("/")
+  enter(tab, "Best % surviving", "0")
+  tab.click("Gain from protecting")
+
+  // Saving a tenth of the eggs takes growth from −100% to −8.17%.
+  expect tab.texts(css("#importance dd")) == ["+91.83 points", "+0.000 points", "+0.000 points"]
+  expect text_of(tab, "#importance .top dt") == "Eggs and hatchlings"
+}
