@@ -92,8 +92,7 @@ in order and span the species' life, and no effort is above its maximum.
 ### Only tested
 
 - The size of the growth rate, and each age's share, gain and worth. They're compared with cases
-  worked separately, and all but the gain with generated life tables that are stepped forward 400
-  years or nudged.
+  worked separately, and with generated life tables that are stepped forward 400 years or nudged.
 - The eggs laid each year. Generated forecasts are compared with a plain Leslie matrix.
 - Today's mix of ages, and that neither the curves nor the plan change it.
 - Everything else that the page shows and says, including which result goes with which label. Page

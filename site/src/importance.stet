@@ -32,7 +32,7 @@ pub view Importance() {
         <Breakdown measure={@measure} readings={readings}/>
       } else {
         <p class="empty">
-          "No hatchling lives to lay an egg, so no age adds anything. Raise a curve."
+          "No hatchling lives to lay an egg, so there’s nothing to measure. Raise a curve."
         </p>
       }
     </tabs.Panel>

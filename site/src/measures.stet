@@ -33,23 +33,21 @@ pub fn stages(species: Species) -> List<Stage> {
 pub data Readings { by_age: List<F64>, by_stage: List<F64> }
 
 // A stage's share and gain are for all its ages together, and its worth is that of its best age.
-// There are no readings if no turtle lives to lay an egg.
+// There are no readings if no turtle lives to lay an egg, but for a gain that would let one.
 pub fn Measure.read(self, life: LifeTable, groups: [Stage]) -> Readings? {
-  ages = try contributions(life)
   match self {
     :share => {
-      shares = ages.map(age => age.share * 100.0)
+      shares = (try contributions(life)).map(age => age.share * 100.0)
       Readings { by_age: shares, by_stage: groups.map(stage => stage.slice(shares).sum()) }
     }
     :gain => {
       factor = growth_factor(life)
-      Readings {
-        by_age: List.filled_by(life.size, age => gain(life, factor, age, age)),
-        by_stage: groups.map(stage => gain(life, factor, stage.youngest, stage.oldest)),
-      }
+      by_stage = groups.map(stage => gain(life, factor, stage.youngest, stage.oldest))
+      if factor == 0.0 and by_stage.all(points => points == 0.0) { return none }
+      Readings { by_age: List.filled_by(life.size, age => gain(life, factor, age, age)), by_stage }
     }
     :worth => {
-      worths = ages.map(age => age.worth)
+      worths = (try contributions(life)).map(age => age.worth)
       Readings { by_age: worths, by_stage: groups.map(stage => stage.slice(worths).max() else 0.0) }
     }
   }
