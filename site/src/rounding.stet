@@ -112,13 +112,6 @@ pub proof fn a_decline_is_nearly_exact(
     daughters * 4000 * kept,
     denominator(plan, life.size),
   )
-  if leaves_at_least(life, plan, daughters) {
-    scaled(
-      daughters * 2000 * denominator(plan, life.size),
-      cohort * exact_laid(life, plan, life.size),
-      kept,
-    )
-  }
 }
 
 // A decline that's said to be halted really is.

@@ -45,10 +45,7 @@ proof fn one_protection(from: Chance, to: Chance, effort: Int, deaths: Int, scal
   spec exact = certain * scale * 100 - deaths * (100 - effort)
   claim to * scale * 100 <= exact and exact * 9999 <= to * scale * 100 * 10_000
 
-  if effort != 0 {
-    scaled(from * scale, certain * scale - deaths, 100 - effort)
-    scaled((certain * scale - deaths) * 9999, from * scale * 10_000, 100 - effort)
-  }
+  if effort != 0 { scaled(from * scale, certain * scale - deaths, 100 - effort) }
 }
 
 // Of 10,000 turtles that should reach this age, how many surely aren't lost to a plan's rounding.
@@ -100,8 +97,6 @@ proof fn one_year_loses(
   claim exact * chance * (kept - loss) <= 10_000 * (next + lost + 1) * (over * (certain * scale))
 
   scaled((kept - loss) * 10_000, kept * (10_000 - loss), exact * chance)
-  scaled(chance * (10_000 - loss), survival * scale * 10_000, exact * kept)
-  scaled(exact * kept, 10_000 * (alive + lost) * over, survival * scale)
   scaled((alive + lost) * survival, (next + lost + 1) * certain, over * scale)
 }
 
@@ -126,7 +121,6 @@ proof fn few_eggs_are_lost(
     few_eggs_are_lost(life, plan, rounded, most_eggs, last)
     few_turtles_are_lost(life, plan, rounded, last)
     scaled(kept, surely_kept(plan, last), cohort * exact)
-    scaled(cohort * exact * kept, 10_000 * (alive + last) * over, eggs)
     scaled(
       2 * laid_before(rounded, last) + most_eggs * last * (last - 1) + 2 * (alive + last) * eggs,
       limit,
@@ -174,7 +168,6 @@ proof fn no_year_gains(
   claim next * (over * (certain * scale)) <= exact * chance
 
   scaled(next * certain, alive * survival, over * scale)
-  scaled(survival * scale, chance, alive * over)
 }
 
 proof fn no_eggs_are_gained(life: LifeTable, plan: [Protection], rounded: LifeTable, age: Size) {
@@ -187,10 +180,5 @@ proof fn no_eggs_are_gained(life: LifeTable, plan: [Protection], rounded: LifeTa
     no_eggs_are_gained(life, plan, rounded, last)
     no_turtles_are_gained(life, plan, rounded, last)
     scaled(alive * over, cohort * exact_alive(life, plan, last), eggs)
-    scaled(
-      laid_before(rounded, age) * over,
-      cohort * (exact_laid(life, plan, last) + exact_alive(life, plan, last) * eggs),
-      whole(plan.size),
-    )
   }
 }
