@@ -6,6 +6,16 @@ each protection would have to do to halt the decline. It runs in the browser, wi
 
 It's written in Stet, whose pages are experimental. It has only been tried in Chromium.
 
+## Open questions
+
+- **Is it all right for a near tie to count as a decline?** A protection that only just halts one
+  can be called insufficient. Exact fractions would settle every tie, but would slow a drag. See
+  [How near a tie](#how-near-a-tie).
+- **What is a turtle worth at an age that no egg reaches?** The page says 0 eggs, though some of
+  today's turtles are that old and still lay. It could give the worth of what they'll lay.
+- **Should the page say when its saved studies can't be read?** If one of them has been damaged,
+  all four species silently go back to their first numbers. It could warn, and keep the others.
+
 ## Using it
 
 1. **Pick a species.** There are four. Their numbers are illustrative, and aren't field data.
@@ -99,7 +109,8 @@ in order and span the species' life, and no effort is above its maximum.
   tests read the figures and the drawings back, and most of their expected numbers came from a
   separate calculation. They check that the verdict and the projection follow the plan, and that the
   life table, the ages that matter and each protection's own findings don't.
-- Dragging, typing, Undo, saving, two tabs at once, links, and the fit on a phone.
+- Dragging, typing, touch, the keyboard, Undo, saving, two tabs at once, links, and the fit on a
+  phone.
 
 ## The code
 
