@@ -95,14 +95,38 @@ test "every year of a forecast is the Leslie matrix times the year before" (
   estimate: Estimate,
 ) {
   set_time_limit(120s)
-  study = with_efforts(pulled(species, pulls), shares)
+  expect_leslie_years(with_efforts(pulled(species, pulls), shares), estimate)
+}
+
+test "a forecast follows the Leslie matrix down to numbers too small to hold" {
+  // Each year leaves one egg for every 2,000 of the year before.
+  study = pulled(:green, [
+    Pull { kind: :breeding, place: 3, estimate: :best, level: 0, age: 0 },
+    Pull { kind: :survival, place: 0, estimate: :high, level: 0, age: 0 },
+    Pull { kind: :breeding, place: 2, estimate: :high, level: 0, age: 0 },
+    Pull { kind: :survival, place: 0, estimate: :best, level: 1, age: 0 },
+    Pull { kind: :breeding, place: 6, estimate: :high, level: 0, age: 4 },
+    Pull { kind: :breeding, place: 4, estimate: :best, level: 0, age: 0 },
+    Pull { kind: :breeding, place: 0, estimate: :best, level: 1, age: 0 },
+    Pull { kind: :survival, place: 1, estimate: :high, level: 0, age: 0 },
+  ])
+
+  expect_leslie_years(study, :low)
+}
+
+// A float loses its digits as it nears 1e-308, so there the two sums can differ by any share.
+fn agrees(found: F64, expected: F64) -> Bool {
+  (found - expected).abs() <= max(expected * 1e-9, 1e-308)
+}
+
+fn expect_leslie_years(study: Study, estimate: Estimate) {
   matrix = leslie_matrix(protected(study.life(estimate), study.plan))
   found = future(study, study.plan, estimate)
   var females = study.today()
   for year in 0..=100 {
-    adults = females[species.adult_age..].sum()
-    expect (found.females[year][0] - females[0]).abs() <= females[0] * 1e-9
-    expect (found.adults[year] - adults).abs() <= adults * 1e-9
+    adults = females[study.species.adult_age..].sum()
+    expect agrees(found.females[year][0], females[0])
+    expect agrees(found.adults[year], adults)
     females = times(matrix, females)
   }
 }
