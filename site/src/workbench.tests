@@ -1,5 +1,5 @@
 import random
-import test_tabs { open_tab }
+import test_tabs { BrowserTab, css, open_tab, wait }
 import ./helpers { enter, level_of, text_of }
 
 with test_tabs
@@ -135,6 +135,70 @@ test "damaged storage gives the first numbers" {
   tab.store(:local, "turtle-studies", saved.replace(`"best":455`, `"best":4550`))
   tab.reload()
   expect level_of(tab, egg) == "45.0%" and text_of(tab, "#rate") == "−3.6%"
+}
+
+const adults_field = "Adult females today"
+
+fn messages(tab: BrowserTab) -> List<Text> {
+  tab.texts(css("[data-kind=error]")).map(text => Text(text.replace("×", "").trim()))
+}
+
+// Saves a loggerhead study and a green one, and then gives the greens' eggs a survival of 135%.
+fn damage_the_greens(tab: BrowserTab, is_heard: Bool) {
+  enter(tab, adults_field, "1,234")
+  tab.click("Green")
+  enter(tab, "Best % surviving", "13.5")
+  saved = tab.stored(:local, "turtle-studies") else panic("nothing was saved")
+  tab.store(
+    :local,
+    "turtle-studies",
+    saved.replace(`"best":135`, `"best":1350`),
+    is_heard: is_heard,
+  )
+}
+
+const greens_unread = "A saved study couldn’t be read (Green), so it’s back to its first numbers."
+
+test "a damaged study is named, and the others open as saved and outlast the next save" {
+  tab = open_tab("/")
+  damage_the_greens(tab, is_heard: false)
+  tab.reload()
+  expect level_of(tab, egg) == "13.0%"
+  tab.click("Loggerhead")
+  expect tab.value(adults_field) == "1234"
+  expect messages(tab) == [greens_unread]
+
+  tab.click("Leatherback")
+  enter(tab, adults_field, "77")
+  tab.reload()
+  expect tab.value(adults_field) == "77" and messages(tab).is_empty()
+  tab.click("Loggerhead")
+  expect tab.value(adults_field) == "1234"
+}
+
+test "the message shows once, even in an open page, and stays until it's dismissed" {
+  tab = open_tab("/")
+  damage_the_greens(tab, is_heard: true)
+  tab.click("Loggerhead")
+  enter(tab, adults_field, "77")
+  wait(1h)
+  expect messages(tab) == [greens_unread]
+  tab.click("Dismiss")
+  enter(tab, adults_field, "78")
+  expect messages(tab).is_empty()
+}
+
+test "when nothing saved can be read, the message names no species, and a first visit has none" {
+  tab = open_tab("/")
+  expect messages(tab).is_empty()
+  enter(tab, adults_field, "1234")
+  tab.store(:local, "turtle-studies", "turtle", is_heard: false)
+  tab.reload()
+  expect messages(tab) == ["A saved study couldn’t be read, so it’s back to its first numbers."]
+  for species in Species.all {
+    tab.click(species.label)
+    expect tab.is_disabled("Reset")
+  }
 }
 
 test "the page still works when nothing can be saved" {
