@@ -1,21 +1,18 @@
 // The study that's open, its history, and what follows from it.
-import json { Json }
 import storage
 import extra/undo
 import ./assessment { assess }
 import ./forecast { Forecast }
+import ./shelf { Shelf, read_shelf }
 import ./species { Species }
 import ./study { Study }
 
-// The studies that someone has changed, with at most one for each species.
-data Shelf { studies: List<Study> = [] }
-Shelf is Json
-
-fn Shelf.study_of(self, wanted: Species) -> Study {
-  @studies.first_where(it => it.species == wanted) else Study(wanted)
-}
-
-live shelf = storage.slot("turtle-studies", Shelf {}, on.outside_change: forget_stale_histories())
+live shelf = storage.slot(
+  "turtle-studies",
+  Shelf {},
+  from_text: read_shelf,
+  on.outside_change: forget_stale_histories(),
+)
 
 // Each tab has its own species, so that two can be compared side by side.
 live open_species = storage.slot("turtle-species", Species.loggerhead, area: :session)

@@ -1,0 +1,61 @@
+import ./species { Adults }
+import ./protection { Protection }
+
+// The pieces that JSON is made of, which do the most harm in the wrong place.
+const marks: List<Text> = ["\{", "}", "[", "]", `"`, `\`, ",", ":", "7", "é", `"species":"green"`]
+
+type Mark = Int where 0 <= it <= 10
+
+fn spelled(chosen: [Mark]) -> Text { chosen.map(mark => marks[mark]).join("") }
+
+// A changed study of each species, whose first protection has this name.
+fn all_studies(adults_today: Adults = 77, name: Str = "Boats") -> List<Study> {
+  Species.all.map(species => {
+    study = Study { ..Study(species), adults_today }
+    study.with_protection(Protection { ..study.plan[0], name })
+  })
+}
+
+// Replaces `length` bytes at `place`, which is taken round the text if it's past the end.
+data Splice { place: u16, length: u8, inserted: List<Mark> }
+
+fn Splice.applied_to(self, text: Str) -> Text {
+  from = Int(@place) % text.size
+  to = min(from + Int(@length), text.size)
+  concat([text.bytes[..from], spelled(@inserted), text.bytes[to..]]).utf8_lossy()
+}
+
+test "whatever is done to the text of some studies, the others are read as they were saved" (
+  adults: Adults,
+  name: List<Mark>,
+  splices: [Splice?; 4],
+) {
+  studies = all_studies(adults, spelled(name))
+  var text = json.encode(Shelf { studies })
+  for i, study in studies {
+    saved = json.encode(study)
+    if splices[i] is some(splice) { text = text.replace(saved, splice.applied_to(saved)) }
+  }
+
+  shelf = read_shelf(text)
+  for i, study in studies {
+    if splices[i] is none { expect shelf.study_of(study.species) == study }
+  }
+}
+
+test "wherever the text is damaged or cut short, every study that's still whole in it is read" (
+  splice: Splice,
+  is_cut_short: Bool,
+) {
+  saved = json.encode(Shelf { studies: all_studies() })
+  text = if is_cut_short {
+    Text(saved.first_bytes(Int(splice.place) % saved.size))
+  } else {
+    splice.applied_to(saved)
+  }
+
+  shelf = read_shelf(text)
+  for study in all_studies() {
+    if text.contains(json.encode(study)) { expect shelf.study_of(study.species) == study }
+  }
+}
