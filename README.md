@@ -13,8 +13,6 @@ It's written in Stet, whose pages are experimental. It has only been tried in Ch
   [How near a tie](#how-near-a-tie).
 - **What is a turtle worth at an age that no egg reaches?** The page says 0 eggs, though some of
   today's turtles are that old and still lay. It could give the worth of what they'll lay.
-- **Should the page say when its saved studies can't be read?** If one of them has been damaged,
-  all four species silently go back to their first numbers. It could warn, and keep the others.
 
 ## Using it
 
@@ -33,6 +31,10 @@ It's written in Stet, whose pages are experimental. It has only been tried in Ch
 Changes are saved in the browser, and can be undone until you reload or another tab changes that
 species. If another tab edits or removes a protection while its form is open, saving the form adds a
 new one. **Copy link** shares the curves and the plan.
+
+A saved study that can be read is never lost because another can't. A damaged one goes back to its
+first numbers, and a message says so until it's dismissed, with its species where that can be told.
+The next save drops what was damaged.
 
     stet run --watch    # serves it at http://127.0.0.1:8080
     stet test           # runs the tests, some of them in Chromium
@@ -109,6 +111,8 @@ in order and span the species' life, and no effort is above its maximum.
   tests read the figures and the drawings back, and most of their expected numbers came from a
   separate calculation. They check that the verdict and the projection follow the plan, and that the
   life table, the ages that matter and each protection's own findings don't.
+- Reading the saved studies. Their text is damaged at random, and each study that's still whole in
+  it has to be read.
 - Dragging, typing, touch, the keyboard, Undo, saving, two tabs at once, links, and the fit on a
   phone.
 
@@ -117,7 +121,7 @@ in order and span the species' life, and no effort is above its maximum.
 It's all in site/src, where a view's styles and a file's tests are beside it.
 
 - **The rules** have no vars or views: life_table, population, growth, curve, protection, species,
-  study, forecast, assessment and measures. rounding only has proofs, and its lemmas are in
+  study, shelf, forecast, assessment and measures. rounding only has proofs, and its lemmas are in
   proofs/rounding.
 - **The state** is in workbench, apart from the chosen year, which is in timeline.
 - **The views** start at app. Their charts share chart, plot and age_axis, and their words are

@@ -41,6 +41,9 @@ test "whatever is done to the text of some studies, the others are read as they 
   for i, study in studies {
     if splices[i] is none { expect shelf.study_of(study.species) == study }
   }
+
+  // No study is lost without a word.
+  if shelf.studies.size < 4 { expect shelf.damage is not none }
 }
 
 test "wherever the text is damaged or cut short, every study that's still whole in it is read" (
@@ -58,4 +61,33 @@ test "wherever the text is damaged or cut short, every study that's still whole 
   for study in all_studies() {
     if text.contains(json.encode(study)) { expect shelf.study_of(study.species) == study }
   }
+}
+
+test "an undamaged shelf reads back, however it's spaced" (name: List<Mark>) {
+  shelf = Shelf { studies: all_studies(name: spelled(name))[..each(0..=4)] }
+  expect read_shelf(json.encode(shelf)) == shelf
+  expect read_shelf(json.pretty(json.encode(shelf))) == shelf
+}
+
+fn damage_after(edits: [(Str, Str)]) -> Damage? {
+  var text = json.encode(Shelf { studies: all_studies(name: `"species":"ridley"`) })
+  for (from, to) in edits { text = text.replace(from, to) }
+  read_shelf(text).damage
+}
+
+test "the damaged studies are counted, and named where their species can be told" {
+  greens = (`"best":130,"high":160`, `"best":1x`)
+  leatherbacks = (`"best":90,`, `"best":9000,`)
+  expect damage_after([greens]) == Damage { count: 1, species: [:green] }
+  expect damage_after([greens, leatherbacks])
+    == Damage { count: 2, species: [:green, :leatherback] }
+  expect damage_after([greens, ("ridley\",", "ridly\",")]) == Damage { count: 2, species: [:green] }
+
+  // The greens' own study is whole, so one that only says it's theirs isn't named.
+  expect damage_after([("loggerhead", "green")]) == Damage { count: 1, species: [] }
+}
+
+test "text with no study in it is damage to no species" {
+  text = each("turtle", "", "null", `{}`, `{"studies":7}`, `{"studies":[7]}`, `{"turtles":[]}`)
+  expect read_shelf(text) == Shelf { damage: Damage { count: 1, species: [] } }
 }

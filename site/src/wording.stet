@@ -2,6 +2,7 @@
 import ./curve { Level }
 import ./forecast { Forecast, trend }
 import ./growth { years_to_halve_or_double }
+import ./shelf { Damage }
 import ./study { CurveKind }
 
 // A small change gets a second decimal, and keeps its sign even if it rounds to nothing.
@@ -85,3 +86,16 @@ pub fn level_name(kind: CurveKind, level: Level) -> Text {
     :breeding => level.with_noun("egg", "eggs")
   }
 }
+
+pub fn unread_studies(damage: Damage) -> Text {
+  names = damage.species.map(species => Text(species.label)).join(", ")
+  which = if names.is_empty() { "" } else { " ({names})" }
+  if damage.count == 1 {
+    "A saved study couldn’t be read{which}, so it’s back to its first numbers."
+  } else {
+    "{damage.count} saved studies couldn’t be read{which}, so they’re back to their first numbers."
+  }
+}
+
+expect unread_studies(Damage { count: 3, species: [:green, :ridley] })
+  == "3 saved studies couldn’t be read (Green, Kemp’s ridley), so they’re back to their first numbers."

@@ -1,11 +1,13 @@
 // The study that's open, its history, and what follows from it.
 import storage
 import extra/undo
+import widgets/toasts
 import ./assessment { assess }
 import ./forecast { Forecast }
 import ./shelf { Shelf, read_shelf }
 import ./species { Species }
 import ./study { Study }
+import ./wording { unread_studies }
 
 live shelf = storage.slot(
   "turtle-studies",
@@ -35,6 +37,13 @@ pub live has_plan = @study.plan.any(protection => protection.effort > 0)
 pub live unprotected = Forecast(@study, [])
 pub live planned = if @has_plan { Forecast(@study, @study.plan) } else { @unprotected }
 pub live assessments = assess(@study)
+
+task report_damage {
+  restart on @shelf.value.damage
+
+  damage = @shelf.value.damage else return
+  toasts.show(unread_studies(damage), kind: :error, duration: 0s)
+}
 
 pub fn choose(chosen: Species) {
   drop_draft()
@@ -76,6 +85,7 @@ fn save(changed: Study) {
   @shelf.change(it => {
     it.studies.retain(other => other.species != changed.species)
     it.studies.push(changed)
+    it.damage = none
   })
 }
 
