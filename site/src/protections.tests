@@ -105,3 +105,35 @@ test "the survival chart shows what the plan does, at just the ages that it cove
   planned = heights(tab, "#survival .dashes")
   expect [planned[0], planned[20], planned[24], planned[54]] == ["45.0", "80.0", "90.5", "90.0"]
 }
+
+// Where a slider's thumb is at this effort, in pixels from its left. The thumb is 18 wide.
+fn thumb_at(tab: BrowserTab, slider: Str, effort: Int) -> F64 {
+  maximum = tab.attribute(slider, "max")?.to_float() else panic("{slider} has no maximum")
+  9.0 + (tab.bounding_box(slider).width - 18.0) * F64(effort) / maximum
+}
+
+// Presses the nets' slider at 0% and drags it to this effort, without letting go.
+fn slide_nets(tab: BrowserTab, effort: Int) {
+  tab.hover(nets)
+  tab.point_at(nets, thumb_at(tab, nets, 0), 14.0)
+  tab.pointer_down()
+  tab.point_at(nets, thumb_at(tab, nets, effort), 14.0)
+  expect tab.value(nets) == "{effort}"
+}
+
+test "Escape abandons a slider's drag, and the next drag is kept" {
+  tab = open_tab("/")
+  slide_nets(tab, 45)
+  tab.press("escape")
+  tab.point_at(nets, thumb_at(tab, nets, 45) + 4.0, 14.0)
+  tab.pointer_up()
+  expect tab.value(nets) == "0" and text_of(tab, "#protection-1 .effort") == "Prevent 0% of deaths"
+  expect text_of(tab, "#rate") == "−3.6%" and tab.is_disabled("Undo")
+  tab.reload()
+  expect tab.value(nets) == "0"
+
+  slide_nets(tab, 57)
+  tab.pointer_up()
+  tab.reload()
+  expect tab.value(nets) == "57" and text_of(tab, "#rate") == "+0.05%"
+}
