@@ -1,0 +1,142 @@
+import test_tabs { BrowserTab, css, open_blank_tab }
+import ./helpers { enter, text_of }
+
+with test_tabs
+
+// Something that's dragged: where it's pressed, and two places in `frame` that it can be taken to.
+data Grip { name: Text, frame: Text, first: (F64, F64), second: (F64, F64) }
+
+fn handle() -> Grip {
+  Grip {
+    name: "Survival, egg, best estimate",
+    frame: css("#survival .plot"),
+    first: (20.0, 40.0),
+    second: (20.0, 10.0),
+  }
+}
+
+fn slider(protection: Str = "Keep adults out of nets") -> Grip {
+  name = "Deaths prevented by {protection}"
+  Grip { name, frame: name, first: (80.0, 14.0), second: (120.0, 14.0) }
+}
+
+type Pointer = mouse | finger(Int)
+
+fn press(tab: BrowserTab, pointer: Pointer, grip: Grip) {
+  match pointer {
+    :mouse => {
+      tab.point_at(grip.name, 10.0, 12.0)
+      tab.pointer_down()
+    }
+    :finger(finger) => tab.finger_down(grip.name, 10.0, 12.0, finger: finger)
+  }
+}
+
+fn move(tab: BrowserTab, pointer: Pointer, grip: Grip, to: (F64, F64)) {
+  match pointer {
+    :mouse => tab.point_at(grip.frame, to.0, to.1)
+    :finger(finger) => tab.finger_move(grip.frame, to.0, to.1, finger: finger)
+  }
+}
+
+fn let_go(tab: BrowserTab, pointer: Pointer) {
+  match pointer {
+    :mouse => tab.pointer_up()
+    :finger(finger) => tab.finger_up(finger: finger)
+  }
+}
+
+// The window is tall enough for the curves and the sliders at once.
+fn open_page() -> BrowserTab {
+  tab = open_blank_tab()
+  tab.add_touch_screen()
+  tab.resize(1280, 2000)
+  tab.visit("/")
+  tab
+}
+
+// All that the page shows, with what it has saved.
+fn state_of(tab: BrowserTab) -> (Text, Text?) {
+  (tab.screen(), tab.stored(:local, "turtle-studies"))
+}
+
+type Way = escape | escape_at_once | undo | other_tab
+
+test "whatever is dragged, and however it's abandoned, the rest of that drag changes nothing" {
+  set_time_limit(120s)
+  (grip, pointer) = (each(handle(), slider()), each(Pointer.mouse, Pointer.finger(1)))
+  tab = open_page()
+  enter(tab, "Adult females today", "1234")
+  saved = tab.stored(:local, "turtle-studies") else panic("nothing was saved")
+  before = state_of(tab)
+  for way in Way.all {
+    press(tab, pointer, grip)
+    if way != :escape_at_once {
+      move(tab, pointer, grip, grip.first)
+      expect text_of(tab, "#rate") != "−3.6%"
+    }
+
+    match way {
+      :escape | :escape_at_once => tab.press("escape")
+      :undo => tab.press("ctrl+z")
+      :other_tab => tab.store(:local, "turtle-studies", saved.replace("1234", "4321"))
+    }
+
+    abandoned = state_of(tab)
+    if way != :other_tab { expect abandoned == before }
+    move(tab, pointer, grip, grip.second)
+    expect state_of(tab) == abandoned
+    let_go(tab, pointer)
+    expect state_of(tab) == abandoned and text_of(tab, "#rate") == "−3.6%"
+  }
+
+  // The next drag works.
+  press(tab, pointer, grip)
+  move(tab, pointer, grip, grip.first)
+  let_go(tab, pointer)
+  tab.reload()
+  expect text_of(tab, "#rate") != "−3.6%"
+}
+
+test "a touch that's interrupted changes nothing" {
+  (tab, grip) = (open_page(), each(handle(), slider()))
+  before = state_of(tab)
+  press(tab, :finger(1), grip)
+  move(tab, :finger(1), grip, grip.first)
+  expect state_of(tab) != before
+  tab.cancel_touch()
+  expect state_of(tab) == before
+}
+
+test "an abandoned drag doesn't come back to life, or end, with another pointer's" {
+  set_time_limit(120s)
+  (first, second) =
+    each((handle(), slider()), (slider(), handle()), (slider(), slider("Guard the nests")))
+  tab = open_page()
+  before = state_of(tab)
+  press(tab, :mouse, first)
+  move(tab, :mouse, first, first.first)
+  tab.press("escape")
+  press(tab, :finger(1), second)
+  move(tab, :finger(1), second, second.first)
+  dragging = state_of(tab)
+  expect dragging != before
+
+  move(tab, :mouse, first, first.second)
+  let_go(tab, :mouse)
+  expect state_of(tab) == dragging
+  tab.cancel_touch()
+  expect state_of(tab) == before
+}
+
+test "a slider's whole drag is one step to undo, wherever it's let go" {
+  (tab, pointer) = (open_page(), each(Pointer.mouse, Pointer.finger(1)))
+  press(tab, pointer, slider())
+  for to in [(80.0, 14.0), (120.0, 14.0), (600.0, 60.0)] { move(tab, pointer, slider(), to) }
+  let_go(tab, pointer)
+  tab.press_in(slider().name, "left")
+  tab.click("Undo")
+  expect tab.value(slider().name) == "90"
+  tab.click("Undo")
+  expect tab.value(slider().name) == "0" and tab.is_disabled("Undo")
+}
