@@ -19,14 +19,16 @@ It's written in Stet, whose pages are experimental. It has only been tried in Ch
 1. **Pick a species.** There are four. Their numbers are illustrative, and aren't field data.
 2. **Pull the curves** for survival and offspring. A circle is the best estimate, and the arrows are
    the high and the low. A circle also moves sideways. You can use the arrow keys, type a point's
-   numbers, and add or remove points. Enter goes from a handle to its number, and Escape abandons
-   its drag.
+   numbers, and add or remove points. Enter goes from a handle to its number.
 3. **Watch the outlook.** Play the years to follow today's eggs up through the age classes.
 4. **Compare the protections.** Each says what share of deaths it has to prevent, on all three
    estimates. Slide several to make a plan, or propose your own, up to six in all.
 5. **See which ages matter,** by their share of growth, the gain from protecting them, or what one
    turtle is worth in eggs. Point at a bar for its number, or tab to the chart and use the arrow
    keys. The life table can be downloaded as CSV.
+
+Escape abandons a drag, of a handle or of a protection's slider, and so does Undo or another tab's
+save. A drag that was abandoned changes nothing, and leaves no step to undo.
 
 Changes are saved in the browser, and can be undone until you reload or another tab changes that
 species. If another tab edits or removes a protection while its form is open, saving the form adds a

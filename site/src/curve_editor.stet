@@ -48,7 +48,7 @@ pub view CurveEditor(kind: CurveKind) {
       can_go_sideways: estimate == :best and not @curve.is_pinned(index),
     }
 
-    workbench.try_out(workbench.study)
+    workbench.begin_drag(press.id)
   }
 
   fn follow(move: PointerEvent) {
@@ -60,14 +60,15 @@ pub view CurveEditor(kind: CurveKind) {
       top: @top,
     }
 
-    workbench.try_out(moved(held.index, held.follow(move.client_x, move.client_y, gearing)))
+    point = held.follow(move.client_x, move.client_y, gearing)
+    workbench.try_out(move.id, moved(held.index, point))
     @drag = held
   }
 
   fn release(pointer: Int, is_kept: Bool) {
     if @drag?.pointer != pointer { return }
     @drag = none
-    if is_kept { workbench.keep_draft() } else { workbench.drop_draft() }
+    workbench.end_drag(pointer, is_kept)
   }
 
   fn nudge(index: Size, estimate: Estimate, key: KeyEvent) {

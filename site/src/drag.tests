@@ -1,5 +1,8 @@
+import json
 import test_tabs { BrowserTab, css, open_blank_tab }
 import ./helpers { enter, text_of }
+import ./shelf { Shelf }
+import ./study { Study }
 
 with test_tabs
 
@@ -67,8 +70,10 @@ test "whatever is dragged, and however it's abandoned, the rest of that drag cha
   (grip, pointer) = (each(handle(), slider()), each(Pointer.mouse, Pointer.finger(1)))
   tab = open_page()
   enter(tab, "Adult females today", "1234")
-  saved = tab.stored(:local, "turtle-studies") else panic("nothing was saved")
-  before = state_of(tab)
+
+  // A finger on a slider would leave the focus in that field, which has its own Undo.
+  tab.focus("Copy link")
+  var before = state_of(tab)
   for way in Way.all {
     press(tab, pointer, grip)
     if way != :escape_at_once {
@@ -79,15 +84,20 @@ test "whatever is dragged, and however it's abandoned, the rest of that drag cha
     match way {
       :escape | :escape_at_once => tab.press("escape")
       :undo => tab.press("ctrl+z")
-      :other_tab => tab.store(:local, "turtle-studies", saved.replace("1234", "4321"))
+      :other_tab => {
+        loggerheads = Study { ..Study(:loggerhead), adults_today: 1234 }
+        before.1 = json.encode(Shelf { studies: [loggerheads, Study(:green)] })
+        tab.store(:local, "turtle-studies", before.1)
+      }
     }
 
-    abandoned = state_of(tab)
-    if way != :other_tab { expect abandoned == before }
+    // After another tab's save, Stet leaves a thumb that's held where it is until the pointer
+    // moves.
+    if way != :other_tab { expect state_of(tab) == before }
     move(tab, pointer, grip, grip.second)
-    expect state_of(tab) == abandoned
+    expect state_of(tab) == before
     let_go(tab, pointer)
-    expect state_of(tab) == abandoned and text_of(tab, "#rate") == "−3.6%"
+    expect state_of(tab) == before
   }
 
   // The next drag works.

@@ -7,6 +7,10 @@ import ./study { Study }
 import ./workbench
 
 pub view ProtectionCard(found: Assessment, on.open) {
+  // The pointer that's down on the slider. The browser goes on sliding it until that's let go, even
+  // if the drag has been abandoned.
+  var held_by: Int? = none
+
   live protection = found.protection
   live name = title(@protection)
 
@@ -15,6 +19,23 @@ pub view ProtectionCard(found: Assessment, on.open) {
       ..@protection,
       effort: effort.clamp(0, @protection.maximum),
     })
+  }
+
+  fn grab(press: PointerEvent) {
+    if press.button != 0 or @held_by is not none { return }
+    @held_by = press.id
+    workbench.begin_drag(press.id)
+  }
+
+  fn slide(effort: Int) {
+    pointer = @held_by else return workbench.keep(with_effort(effort))
+    workbench.try_out(pointer, with_effort(effort))
+  }
+
+  fn release(pointer: Int, is_kept: Bool) {
+    if @held_by != pointer { return }
+    @held_by = none
+    workbench.end_drag(pointer, is_kept)
   }
 
   <li class="ink-{@protection.id}" id="protection-{@protection.id}">
@@ -47,10 +68,10 @@ pub view ProtectionCard(found: Assessment, on.open) {
           min="0"
           max={@protection.maximum}
           value={Int(@protection.effort)}
-          on.input={workbench.try_out(with_effort(value))}
-          on.change={workbench.keep(with_effort(value))}
-          on.pointerup={workbench.keep_draft()}
-          on.pointercancel={workbench.drop_draft()}
+          on.pointerdown={grab(event)}
+          on.input={slide(value)}
+          on.pointerup={release(event.id, true)}
+          on.pointercancel={release(event.id, false)}
         />
         if found.with_others is :at_least(least) {
           <span class="mark" style.--least={least}></span>

@@ -22,12 +22,14 @@ live open_species = storage.slot("turtle-species", Species.loggerhead, area: :se
 var histories = Map<Species, undo.History<Study>>()
 var last_saved_here = Map<Species, Study>()
 
-// A gesture, such as a drag, shows its changes in a draft, which is kept only if it finishes.
-var draft: Study? = none
+// A drag shows its changes in a draft, which is kept only if it finishes. Only the pointer that
+// began a draft can change it or keep it, so once it's dropped, the rest of that drag does nothing.
+data Draft { pointer: Int, study: Study }
+var draft: Draft? = none
 
 pub live species = @open_species.value
 pub live kept = @shelf.value.study_of(@species)
-pub live study = @draft else @kept
+pub live study = @draft?.study else @kept
 pub live is_drafting = @draft is not none
 pub live is_changed = @kept != Study(@species)
 pub live can_undo = @histories.get(@species)?.can_undo() else false
@@ -61,12 +63,23 @@ pub fn keep(changed: Study) {
   drop_draft()
 }
 
-pub fn try_out(changed: Study) { @draft = changed }
-pub fn keep_draft() { keep(@study) }
+pub fn begin_drag(pointer: Int) {
+  if not @is_drafting { @draft = Draft { pointer, study: @kept } }
+}
+
+pub fn try_out(pointer: Int, changed: Study) {
+  if @draft?.pointer == pointer { @draft = Draft { pointer, study: changed } }
+}
+
+pub fn end_drag(pointer: Int, is_kept: Bool) {
+  if @draft?.pointer != pointer { return }
+  if is_kept { keep(@study) } else { drop_draft() }
+}
+
 pub fn drop_draft() { @draft = none }
 
 pub fn undo_change() {
-  // In the middle of a gesture, the change to take back is the gesture itself.
+  // In the middle of a drag, the change to take back is the drag itself.
   if @is_drafting { return drop_draft() }
   var restored = copy @kept
   if edit @histories.get(restored.species) is some(history) { history.undo(edit restored) }
