@@ -67,3 +67,19 @@ test "when every nest is lost, the gain is all in protecting the eggs" {
   expect tab.texts(css("#importance dd")) == ["+91.83 points", "+0.000 points", "+0.000 points"]
   expect text_of(tab, "#importance .top dt") == "Eggs and hatchlings"
 }
+
+test "a turtle at an age that no egg reaches is worth what she'll lay" {
+  tab = open_tab("/")
+  tab.focus("Survival, age 38, best estimate")
+  enter(tab, "Best % surviving", "0")
+  expect text_of(tab, "#rate") == "−6.0%"
+  expect bar_at(tab, "#importance", 50) == ("Age 50: 0.0%", "0.0")
+
+  tab.click("Worth of one turtle")
+  expect [38, 39, 50, 54].map(age => bar_at(tab, "#importance", age).0)
+    == ["Age 38: 83 eggs", "Age 39: 89 eggs", "Age 50: 216 eggs", "Age 54: 80 eggs"]
+  expect tab.texts(css("#importance dd")).last() == "up to 216 eggs"
+
+  // The scale goes up to 250 eggs.
+  expect bar_at(tab, "#importance", 50).1 == "86.5"
+}

@@ -45,3 +45,14 @@ test "the life table follows the curves" {
   expect tab.texts(css("#numbers tbody td"))[..12]
     == ["0", "20.0%", "100.0%", "0", "3.2%", "1", "1", "70.0%", "20.0%", "0", "3.2%", "5"]
 }
+
+test "an age that no egg reaches has its worth in the table and the download, but no share" {
+  tab = open_tab("/")
+  tab.focus("Survival, age 38, best estimate")
+  enter(tab, "Best % surviving", "0")
+  tab.click("The life table")
+  expect tab.texts(css("#numbers tbody tr", showing: "216"))
+    .has("50 60.0% less than 1 in a billion 163 0.0% 216")
+  tab.click("Download CSV")
+  expect tab.downloads()[0].text().lines()[51] == "50,60,0,162.857,0,216.14"
+}
