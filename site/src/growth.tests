@@ -98,3 +98,29 @@ test "an age's share is how the factor responds to a nudge in its survival" (
     expect (found.share - response).abs() < 1e-3
   }
 }
+
+type Quarters = Int where 0 <= it <= 4
+type Brood = Int where 0 <= it <= 40
+
+test "at every age, reached or not, a turtle is worth the daughters that she can expect" (
+  rows: [(Quarters, Brood); 6],
+) {
+  life =
+    life_of(List.filled_by(6, age => (rows[age].0 * 25, if age == 0 { 0 } else { rows[age].1 })))
+  factor = growth_factor(life)
+  ages = contributions(life) else {
+    for age, alive in life_table.survivorship(life) { expect alive * life[age].eggs == 0 }
+    return
+  }
+
+  for age, found in ages {
+    // This follows one turtle forward. Each year counts for less as the population grows.
+    var alive = 1.0, daughters = 0.0
+    for years, rates in life[age..] {
+      daughters += alive * F64(rates.eggs) / 2000.0 / factor.powi(years)
+      alive *= F64(rows[age + years].0) / 4.0
+    }
+
+    expect (found.worth - daughters).abs() <= daughters * 1e-9
+  }
+}
