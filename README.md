@@ -11,8 +11,6 @@ It's written in Stet, whose pages are experimental. It has only been tried in Ch
 - **Is it all right for a near tie to count as a decline?** A protection that only just halts one
   can be called insufficient. Exact fractions would settle every tie, but would slow a drag. See
   [How near a tie](#how-near-a-tie).
-- **What is a turtle worth at an age that no egg reaches?** The page says 0 eggs, though some of
-  today's turtles are that old and still lay. It could give the worth of what they'll lay.
 
 ## Using it
 
@@ -56,6 +54,8 @@ The brief left these open, so they're choices.
 - A decline is halted when a generation replaces itself. That's judged by following a billion eggs,
   rounded down to whole turtles each year, so a near tie can count as a decline, but a decline never
   counts as halted. See [How near a tie](#how-near-a-tie).
+- A turtle's worth is that of what she'll lay, whether or not an egg reaches her age. If no
+  hatchling lives to lay, there's nothing to measure it by.
 - The low and high results put every age at its low or its high at once.
 - Today's turtles have the mix of ages that the species' first curves settle into, scaled to the
   number of adults that you enter. There's no crowding, chance or cost.
@@ -106,7 +106,7 @@ in order and span the species' life, and no effort is above its maximum.
 ### Only tested
 
 - The size of the growth rate, and each age's share, gain and worth. They're compared with cases
-  worked separately, and with generated life tables that are stepped forward 400 years or nudged.
+  worked separately, and with generated life tables that are stepped forward or nudged.
 - The eggs laid each year. Generated forecasts are compared with a plain Leslie matrix.
 - Today's mix of ages, and that neither the curves nor the plan change it.
 - Everything else that the page shows and says, including which result goes with which label. Page

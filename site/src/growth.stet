@@ -67,7 +67,8 @@ pub data Contribution {
   // The shares add up to 1.
   share: F64,
   // How many eggs it takes to add as much to the future as one turtle of this age does. That's
-  // called her reproductive value. It's 0 at an age that no egg reaches.
+  // called her reproductive value. It goes by what she'll lay, whether or not an egg reaches her
+  // age, and where none does it can be vast.
   worth: F64,
 }
 
@@ -87,10 +88,7 @@ pub fn contributions(life: LifeTable) -> List<Contribution>? {
   })
 
   total = at_stake.sum()
-  List.filled_by(life.size, age => Contribution {
-    share: at_stake[age] / total,
-    worth: if counts[age] > 0.0 { worth[age] } else { 0.0 },
-  })
+  List.filled_by(life.size, age => Contribution { share: at_stake[age] / total, worth: worth[age] })
 }
 
 // The years that a population takes to halve if it's shrinking, or to double if it's growing.

@@ -35,11 +35,11 @@ test "each age's share and worth, worked by hand" {
   expect ages.map(age => age.worth.to_fixed(3)) == ["1.000", "10.000", "10.000"]
 }
 
-test "ages that no egg reaches contribute nothing, however fertile they are" {
+test "ages that no egg reaches have no share of growth, however much they're worth" {
   life = life_of([(1, 0), (0, 1)] + List.filled(198, (100, 1000)))
   ages = contributions(life) else panic("it breeds")
   expect is_close(ages[0].share, 1.0)
-  expect ages[2..].all(age => age.share == 0.0 and age.worth == 0.0)
+  expect ages[2..].all(age => age.share == 0.0 and age.worth >= 500.0)
 }
 
 type Percent = Int where 20 <= it <= 99
