@@ -55,7 +55,7 @@ The brief left these open, so they're choices.
   rounded down to whole turtles each year, so a near tie can count as a decline, but a decline never
   counts as halted. See [How near a tie](#how-near-a-tie).
 - A turtle's worth is that of what she'll lay, whether or not an egg reaches her age. If no
-  hatchling lives to lay, there's nothing to measure it by.
+  hatchling lives to lay, there's nothing to measure it by. Its chart stops at a trillion eggs.
 - The low and high results put every age at its low or its high at once.
 - Today's turtles have the mix of ages that the species' first curves settle into, scaled to the
   number of adults that you enter. There's no crowding, chance or cost.

@@ -33,6 +33,17 @@ svg {
   pointer-events: none;
 }
 
+.off-the-top {
+  position: absolute;
+  top: -0.9rem;
+  color: var(--foreground);
+  font-size: 0.72rem;
+  line-height: 0.8rem;
+  pointer-events: none;
+}
+
+.off-the-top span { background: var(--paper) }
+
 .band { fill: currentColor; opacity: 0.17 }
 
 .line {

@@ -17,6 +17,12 @@ pub view Chart(across: [Tick], up: [Tick], children: view(), ...div) {
   </div>
 }
 
+// Words along the top of the plot, for what's been cut off there. They take up no room, so that
+// nothing moves under a drag when they appear.
+pub view OffTheTop(words: Str) {
+  <p class="off-the-top"><span>{words}</span></p>
+}
+
 // A layer of paths that stretches to fill the plot.
 pub view Drawing(label: Str, children: view()) {
   <svg viewBox="0 0 100 100" preserveAspectRatio="none" role="img" aria-label={label}>

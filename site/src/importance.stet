@@ -2,10 +2,10 @@
 import widgets/tabs
 import ./age_axis
 import ./age_bars { AgeBars, Bar }
-import ./chart { Chart }
+import ./chart { Chart, OffTheTop }
 import ./measures { Measure, Readings, stages, trial_effort }
 import ./plot { Scale, short }
-import ./wording { age_heading, count }
+import ./wording { age_heading, count, trillion }
 import ./workbench
 
 pub view Importance() {
@@ -40,7 +40,9 @@ pub view Importance() {
 }
 
 view Breakdown(measure: Measure, readings: Readings) {
-  live scale = Scale.reaching(max(readings.by_age.max() else 0.0, 0.001))
+  // A worth can have hundreds of digits, so the scale stops where the words do.
+  live tallest = readings.by_age.max() else 0.0
+  live scale = Scale.reaching(@tallest.clamp(0.001, trillion))
   live bars = List.filled_by(readings.by_age.size, age => Bar {
     height: @scale.up(readings.by_age[age]),
     tip: "{age_heading(age)}: {reading(measure, readings.by_age[age])}",
@@ -55,13 +57,18 @@ view Breakdown(measure: Measure, readings: Readings) {
       up={@scale.ticks(value => if measure == :share { "{short(value)}%" } else { short(value) })}
     >
       <AgeBars id="reading" bars={@bars} marked={0} label="{measure.label}, by age"/>
+      if @tallest > trillion {
+        <OffTheTop words="Bars of over a trillion eggs run off the top."/>
+      }
     </Chart>
     <dl>
       for i, stage in stages(workbench.species) {
         <div class.top={readings.by_stage[i] == @top_stage}>
           <dt>{stage.name}</dt>
           <dd>
-            if measure == :worth and stage.oldest > 0 { <small>"up to "</small> }
+            if measure == :worth and stage.oldest > 0 and readings.by_stage[i] < trillion {
+              <small>"up to "</small>
+            }
             {reading(measure, readings.by_stage[i])}
           </dd>
         </div>

@@ -1,5 +1,8 @@
 import test_tabs { css, open_tab, role, wait }
+import ./curve { Level, curve_of }
 import ./helpers { bar_at, enter, heights, make_plan, press_until, text_of }
+import ./link { to_fragment }
+import ./study { Study }
 
 with test_tabs
 
@@ -26,6 +29,7 @@ test "what one turtle is worth in eggs" {
   expect tab.texts(css("#importance dd")) == ["1 egg", "up to 266 eggs", "up to 544 eggs"]
   expect text_of(tab, "#importance .top dt") == "Adults, 22–54"
   expect bar_at(tab, "#importance", 30).0 == "Age 30: 524 eggs"
+  expect tab.count(css("#importance .off-the-top")) == 0
 }
 
 test "when nothing lives to breed, the page says so in place of a chart" {
@@ -82,4 +86,42 @@ test "a turtle at an age that no egg reaches is worth what she'll lay" {
 
   // The scale goes up to 250 eggs.
   expect bar_at(tab, "#importance", 50).1 == "86.5"
+}
+
+// A link to greens whose three estimates are alike, from each point's age and level.
+fn greens_with(survival: [(Int, Level)], breeding: [(Int, Level)]) -> Text {
+  [lives, lays] = [survival, breeding].map(points => {
+    curve_of(points.map(((age, level)) => (age, level, level, level)))
+  }) else panic("there are two curves")
+
+  "/#{to_fragment(Study { ..Study(:green), survival: lives, breeding: lays })}"
+}
+
+test "a worth too vast to write out is put into words, on a chart whose labels fit" {
+  tab = open_tab(greens_with([(0, 1), (1, 0), (2, 1000), (70, 1000)], [(1, 1), (70, 1000)]))
+  tab.resize(each(1280, 360), 800)
+  tab.click("Worth of one turtle")
+  expect bar_at(tab, "#importance", 2) == ("Age 2: over a trillion eggs", "1000.0")
+  expect bar_at(tab, "#importance", 70).0 == "Age 70: 500 eggs"
+  expect tab.texts(css("#importance dd"))
+    == ["1 egg", "over a trillion eggs", "over a trillion eggs"]
+  expect tab.texts(css("#importance .up-label")) == ["0", "200B", "400B", "600B", "800B", "1T"]
+  expect text_of(tab, "#importance .off-the-top") == "Bars of over a trillion eggs run off the top."
+
+  chart = tab.bounding_box(css("#importance .chart"))
+  expect tab.bounding_boxes(css("#importance .up-label")).all(label => label.x >= chart.x)
+  expect not tab.overflows_horizontally(css("html"))
+}
+
+test "the vastest worth that curves can give is still a number in the download" {
+  // The population shrinks some 12,000 times a year, and each year to wait multiplies a worth by
+  // that.
+  tab = open_tab(
+    greens_with([(0, 1), (1, 1), (2, 0), (3, 1000), (70, 1000)], [(1, 0), (69, 1), (70, 1000)])
+  )
+  tab.click("The life table")
+  tab.click("Download CSV")
+  worth =
+    tab.downloads()[0].text().lines()[4].cut_last(',').1?.to_float() else panic("it's a number")
+  expect 1e275 < worth < 1e277
 }

@@ -79,7 +79,7 @@ pub fn LogScale.ticks(self, label: fn(F64) -> Text) -> List<Tick> {
 
 // A round number, as short as it can be for an axis.
 pub fn short(number: F64) -> Text {
-  for (size, letter) in [(1e9, "B"), (1e6, "M"), (1e3, "k")] {
+  for (size, letter) in [(1e12, "T"), (1e9, "B"), (1e6, "M"), (1e3, "k")] {
     if number >= size { return "{without_zeros(number / size)}{letter}" }
   }
 
@@ -91,5 +91,5 @@ fn without_zeros(number: F64) -> Text {
   text.strip_suffix(".0") else text
 }
 
-expect [0.0, 0.1 * 3.0, 50.0, 1500.0, 20_000.0, 3e6].map(short)
-  == ["0", "0.3", "50", "1.5k", "20k", "3M"]
+expect [0.0, 0.1 * 3.0, 50.0, 1500.0, 20_000.0, 3e6, 1e12].map(short)
+  == ["0", "0.3", "50", "1.5k", "20k", "3M", "1T"]

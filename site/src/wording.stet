@@ -15,9 +15,12 @@ pub fn yearly_change(factor: F64) -> Text {
 expect yearly_change(0.9642) == "−3.6%" and yearly_change(1.25) == "+25.0%"
 expect yearly_change(1.0003) == "+0.03%" and yearly_change(0.99999) == "−0.00%"
 
+// From here up, a count is only said to be over this.
+pub const trillion = 1e12
+
 // A count of turtles, rounded so as not to look more exact than it is.
 pub fn count(turtles: F64) -> Text {
-  if turtles >= 1e12 { return "over a trillion" }
+  if turtles >= trillion { return "over a trillion" }
   if turtles >= 999.5e6 { return "{three_figures(turtles / 1e9)} billion" }
   if turtles >= 999.5e3 { return "{three_figures(turtles / 1e6)} million" }
   unit = if turtles < 1000.0 { 1.0 } else { (10.0).pow(turtles.log10().floor() - 2.0) }
