@@ -37,3 +37,13 @@ test "a life table's own rounding can turn a wider margin into a decline" {
   eggs = List.filled_by(54, years => 0.984 * (0.91).powi(years) * F64(years) / 53.0)
   expect (eggs.sum() / 2.0).to_fixed(4) == "1.0023"
 }
+
+test "a protection that leaves more than 1.00125 isn't called insufficient" {
+  // It saves 1% at two ages that almost nobody survives, where its rounding counts the most.
+  young = [1, 1, 295_000].map(survival => Rates { survival, eggs: 0 })
+  life: LifeTable = young + List.filled(68, Rates { survival: 999_999, eggs: 998_142 })
+  nests = Protection { id: 0, name: "", youngest: 0, oldest: 1, maximum: 1 }
+
+  // In exact fractions, that leaves 1.0013 female eggs for each.
+  expect protection.need_alone(life, nests) == :at_least(1)
+}
