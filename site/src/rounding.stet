@@ -125,11 +125,11 @@ pub proof fn a_halt_is_exact(life: LifeTable, plan: [Protection]) {
 }
 
 // What a verdict says about the exact answer, for any of the species. Where there's said to be no
-// decline, each female egg leaves at least 1. Where there is, it leaves under 1.0084, or under
-// 1.00125 with no plan.
+// decline, each female egg leaves at least 1. Where there is, it leaves under 1.00125, with a
+// plan or without.
 pub spec fn is_nearly_exact(is_halted: Bool, life: LifeTable, plan: [Protection]) -> Bool {
   if is_halted { return leaves_at_least(life, plan, 1_000_000_000) }
-  not leaves_at_least(life, plan, if plan.is_empty() { 1_001_250_000 } else { 1_008_400_000 })
+  not leaves_at_least(life, plan, 1_001_250_000)
 }
 
 pub proof fn the_verdict_is_nearly_exact(life: LifeTable, plan: [Protection]) {
@@ -139,19 +139,15 @@ pub proof fn the_verdict_is_nearly_exact(life: LifeTable, plan: [Protection]) {
   if is_sustained(protected(life, plan)) {
     a_halt_is_exact(life, plan)
   } else {
-    daughters = if plan.is_empty() { 1_001_250_000 } else { 1_008_400_000 }
-    a_decline_is_nearly_exact(life, plan, 1_000_000, daughters)
+    a_decline_is_nearly_exact(life, plan, 1_000_000, 1_001_250_000)
   }
 }
 
-// If no female lays more than 210 eggs a year, a decline leaves under 1.0074, or under 1.00027 with
-// no plan.
+// If no female lays more than 210 eggs a year, a decline leaves under 1.00027.
 pub proof fn fewer_eggs_leave_less_doubt(life: LifeTable, plan: [Protection]) {
   require life.size <= 71, every rates in life { rates.eggs <= 210_000 }
   require not is_sustained(protected(life, plan))
+  claim not leaves_at_least(life, plan, 1_000_270_000)
 
-  spec daughters = if plan.is_empty() { 1_000_270_000 } else { 1_007_400_000 }
-  claim not leaves_at_least(life, plan, daughters)
-
-  a_decline_is_nearly_exact(life, plan, 210_000, daughters)
+  a_decline_is_nearly_exact(life, plan, 210_000, 1_000_270_000)
 }
