@@ -6,12 +6,6 @@ each protection would have to do to halt the decline. It runs in the browser, wi
 
 It's written in Stet, whose pages are experimental. It has only been tried in Chromium.
 
-## Open questions
-
-- **Is it all right for a near tie to count as a decline?** A protection that only just halts one
-  can be called insufficient. Exact fractions would settle every tie, but would slow a drag. See
-  [How near a tie](#how-near-a-tie).
-
 ## Using it
 
 1. **Pick a species.** There are four. Their numbers are illustrative, and aren't field data.
@@ -73,7 +67,7 @@ These are proved, for every input. It isn't proved that the code never panics.
 | The growth at a protection's maximum is for that protection alone, on the best estimates. It's a decline exactly when the protection is insufficient. | `assess` |
 | The low, best and high forecasts each start from today's population, and step their own estimate under the plan that they're given. Their adults and growth rates go with them. | `Forecast.new`, `future` |
 | A life table is read from its own estimate of each curve, and a curve goes through its points in straight lines. | `Study.life`, `Curve.height` |
-| A protection saves its share of the deaths at its ages, to a millionth, and changes nothing else. No plan lowers survival or starts a decline, and one with no effort changes nothing. | `improved`, `protected`, `future`, `an_idle_plan_changes_nothing` |
+| A protection saves its share of the deaths at its ages, to a billionth, and changes nothing else. No plan lowers survival or starts a decline, and one with no effort changes nothing. | `improved`, `protected`, `future`, `an_idle_plan_changes_nothing` |
 | Adding, changing or removing a protection leaves the rest of the study as it was. | `with_protection`, `without_protection` |
 | The growth rate is below zero exactly when a generation doesn't replace itself, and such a rate is never classed as steady or recovering. | `growth_factor`, `trend` |
 | The low, best and high curves never cross, and a lower one never halts a decline that a higher one doesn't, with or without a plan. | `estimates_stay_in_order`, `verdicts_stay_in_order`, `Forecast.new` |
@@ -87,12 +81,11 @@ that each one leaves in exact fractions, where 1 is a tie, and proves this for a
 | The page says | The exact number is | If no female lays over 210 eggs a year, as on the first curves |
 |-|-|-|
 | Not declining, or that a protection halts the decline | at least 1 | at least 1 |
-| Declining, with no plan | under 1.00125 | under 1.00027 |
-| Declining with a plan, or insufficient | under 1.0084 | under 1.0074 |
+| Declining, with a plan or without, or insufficient | under 1.00125 | under 1.00027 |
 
 Each year rounds away less than one turtle, which gives the second row. One test has a life table
-that leaves 1.00116 and counts as a decline. The last row adds that the turtles a protection saves
-are rounded down to a millionth. It's a loose bound, which assumes the worst at every age.
+that leaves 1.00116 and counts as a decline. The turtles that a protection saves are rounded down to
+a billionth, which fits within the same bounds, so a plan doesn't widen them.
 
 These proofs start from the life table. Between a curve's points, that table has already rounded
 survival down to a millionth, and eggs down to a thousandth. That too can only err toward a

@@ -76,7 +76,7 @@ fn with_efforts(study: Study, shares: (Percent, Percent, Percent)) -> Study {
 fn leslie_matrix(life: LifeTable) -> List<List<F64>> {
   var matrix = List.filled(life.size, List.filled(life.size, 0.0))
   for age in 1..life.size {
-    survival = F64(life[age - 1].survival) / 1e6
+    survival = F64(life[age - 1].survival) / 1e9
     matrix[age][age - 1] = survival
     matrix[0][age - 1] = survival * F64(life[age].eggs) / 2000.0
   }

@@ -1,11 +1,11 @@
 // A life table gives a turtle's odds at each age, and says whether a generation replaces itself.
 // It's all in whole numbers, so that the verdicts which rest on it can be proved.
 
-pub const certain = 1_000_000
+pub const certain = 1_000_000_000
 pub const thousandths_per_egg = 1000
 pub const cohort = 1_000_000_000
 
-// A chance, in millionths.
+// A chance, in billionths. That's fine enough for a plan's rounding to count for next to nothing.
 pub type Chance = Int where 0 <= it <= certain
 
 // What a female lays in an average year, in thousandths of an egg.
@@ -108,7 +108,7 @@ proof fn better_odds_lay_more(better: [Rates], worse: [Rates], age: Size) {
 }
 
 pub fn Rates.survival_share(self) -> F64 {
-  claim identical(result, F64(@survival) / 1_000_000.0)
+  claim identical(result, F64(@survival) / 1e9)
 
   F64(@survival) / F64(certain)
 }

@@ -23,7 +23,7 @@ pub Protection is Json
 // What a protection has to do for the population to hold steady.
 pub type Need = nothing | at_least(Percent) | insufficient
 
-// Those who are saved are rounded down to a millionth, so that rounding never halts a decline.
+// Those who are saved are rounded down to a billionth, so that rounding never halts a decline.
 fn Protection.improved(self, survival: Chance, age: Int) -> Chance {
   claim if @youngest <= age <= @oldest { result >= survival } else { result == survival }
 

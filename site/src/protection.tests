@@ -4,7 +4,9 @@ fn covering(youngest: Age, oldest: Age, maximum: Percent = 100, effort: Percent 
   Protection { id: 0, name: "", youngest, oldest, maximum, effort }
 }
 
-fn survival_in_percent(life: LifeTable) -> List<Int> { life.map(rates => rates.survival / 10_000) }
+fn survival_in_percent(life: LifeTable) -> List<Int> {
+  life.map(rates => rates.survival / 10_000_000)
+}
 
 // An egg has to have a chance of 1 in 5 to reach age 2, and has 1 in 10.
 fn declining() -> LifeTable { life_of([(20, 0), (50, 0), (0, 10)]) }

@@ -1,5 +1,5 @@
 // How far rounding can move the verdict on a life table and a plan. The page rounds the turtles
-// that a plan saves down to a millionth, and its billion eggs down to whole turtles. This works out
+// that a plan saves down to a billionth, and its billion eggs down to whole turtles. This works out
 // the same answer in exact fractions, and bounds the difference. None of it runs.
 import ./life_table {
   Chance, Eggs, LifeTable, alive_at, certain, cohort, is_sustained, laid_before,
@@ -80,18 +80,18 @@ pub spec fn leaves_at_least(life: LifeTable, plan: [Protection], daughters: Int)
 // A case worked by hand, to check the definitions. Two protections leave 0.9 × 0.5 × 0.8 of the
 // eggs to die, so 64% live to lay 5 eggs, which makes 1.6 daughters for each.
 pub proof fn a_worked_case(life: LifeTable, first: Protection, second: Protection) {
-  require life.size == 2, life[0].survival == 100_000, life[0].eggs == 0, life[1].eggs == 5000
+  require life.size == 2, life[0].survival == 100_000_000, life[0].eggs == 0, life[1].eggs == 5000
   require first.youngest == 0, first.effort == 50, second.youngest == 0, second.effort == 20
   claim leaves_at_least(life, [first, second], 1_600_000_000)
   claim not leaves_at_least(life, [first, second], 1_600_000_001)
 
   plan = [first, second]
-  prove exact_alive(life, plan, 1) == 6_400_000_000
+  prove exact_alive(life, plan, 1) == 6_400_000_000_000
   prove exact_laid(life, plan, 1) == 0
 }
 
 // A decline may really be growth, but only by the daughters of one turtle for each year of age, and
-// under a plan by a ten-thousandth for each year as well.
+// under a plan by a ten-millionth for each year as well.
 pub proof fn a_decline_is_nearly_exact(
   life: LifeTable,
   plan: [Protection],
@@ -100,7 +100,7 @@ pub proof fn a_decline_is_nearly_exact(
 ) {
   require every rates in life { rates.eggs <= most_eggs }
   require daughters * 4000 * surely_kept(plan, life.size - 1)
-    >= 10_000 * (cohort * 4000 + most_eggs * life.size * (life.size - 1))
+    >= 10_000_000 * (cohort * 4000 + most_eggs * life.size * (life.size - 1))
   require not is_sustained(protected(life, plan))
   claim not leaves_at_least(life, plan, daughters)
 
@@ -108,7 +108,8 @@ pub proof fn a_decline_is_nearly_exact(
   kept = surely_kept(plan, life.size - 1)
   few_eggs_are_lost(life, plan, rounded, most_eggs, life.size)
   scaled(
-    10_000 * (2 * laid_before(rounded, life.size) + most_eggs * life.size * (life.size - 1)) + 1,
+    10_000_000 * (2 * laid_before(rounded, life.size) + most_eggs * life.size * (life.size - 1))
+      + 1,
     daughters * 4000 * kept,
     denominator(plan, life.size),
   )

@@ -10,6 +10,9 @@ import ./species { Adults, Species }
 // Each protection has a color of its own, which goes by its id.
 pub const max_protections = 6
 
+// A survival curve's height is in millionths, and a life table's chances are in billionths.
+const billionths_per_step = 1000
+
 pub data Study {
   species: Species,
   survival: Curve,
@@ -114,11 +117,14 @@ pub fn Study.blank_protection(self) -> Protection? {
 // The life table with no protections, when every age is at its low, best or high estimate.
 pub fn Study.life(self, estimate: Estimate) -> LifeTable {
   claim result.size == @species.oldest + 1 and result[0].eggs == 0
-  claim every age in 0..result.size { result[age].survival == @survival.height(age, estimate) }
+  claim every age in 0..result.size {
+    result[age].survival == @survival.height(age, estimate) * 1000
+  }
+
   claim every age in 1..result.size { result[age].eggs == @breeding.height(age, estimate) }
 
   List.filled_by(@species.oldest + 1, age => Rates {
-    survival: @survival.height(age, estimate),
+    survival: @survival.height(age, estimate) * billionths_per_step,
     eggs: if age == 0 { 0 } else { @breeding.height(age, estimate) },
   })
 }

@@ -14,14 +14,14 @@ spec fn is_rounded_from(rounded: LifeTable, life: LifeTable, plan: [Protection])
   }
 }
 
-// Rounding the saved turtles down can only lower survival, and by at most a ten-thousandth of
-// itself. That's because a protection that rounds off a millionth has also made it at least 1%.
+// Rounding the saved turtles down can only lower survival, and by at most a ten-millionth of
+// itself. That's because a protection that rounds off a billionth has also made it at least 1%.
 proof fn survival_is_rounded_down(plan: [Protection], count: Size, survival: Chance, age: Size) {
   require count <= plan.size
 
   spec exact = whole(count) - exact_deaths(plan, count, survival, age)
   spec rounded = survival_under(plan, count, survival, age) * power(100, count)
-  claim rounded <= exact and exact * 9999 <= rounded * 10_000
+  claim rounded <= exact and exact * 9_999_999 <= rounded * 10_000_000
 
   if count > 0 {
     survival_is_rounded_down(plan, count - 1, survival, age)
@@ -40,24 +40,25 @@ proof fn one_protection(from: Chance, to: Chance, effort: Int, deaths: Int, scal
   require 0 <= effort <= 100, scale > 0
   require 0 <= (certain - from) * effort - (to - from) * 100 < 100
   require from * scale <= certain * scale - deaths
-  require (certain * scale - deaths) * 9999 <= from * scale * 10_000
+  require (certain * scale - deaths) * 9_999_999 <= from * scale * 10_000_000
 
   spec exact = certain * scale * 100 - deaths * (100 - effort)
-  claim to * scale * 100 <= exact and exact * 9999 <= to * scale * 100 * 10_000
+  claim to * scale * 100 <= exact and exact * 9_999_999 <= to * scale * 100 * 10_000_000
 
   if effort != 0 { scaled(from * scale, certain * scale - deaths, 100 - effort) }
 }
 
-// Of 10,000 turtles that should reach this age, how many surely aren't lost to a plan's rounding.
+// Of ten million turtles that should reach this age, how many surely aren't lost to a plan's
+// rounding.
 spec fn surely_kept(plan: [Protection], age: Int) -> Int {
-  if plan.is_empty() { 10_000 } else { 10_000 - age }
+  if plan.is_empty() { 10_000_000 } else { 10_000_000 - age }
 }
 
 // Apart from those, each year loses less than one turtle to rounding.
 proof fn few_turtles_are_lost(life: LifeTable, plan: [Protection], rounded: LifeTable, age: Size) {
   require is_rounded_from(rounded, life, plan), age <= life.size
   claim cohort * exact_alive(life, plan, age) * surely_kept(plan, age)
-    <= 10_000 * (alive_at(rounded, age) + age) * denominator(plan, age)
+    <= 10_000_000 * (alive_at(rounded, age) + age) * denominator(plan, age)
 
   if age > 0 {
     last = age - 1
@@ -89,14 +90,15 @@ proof fn one_year_loses(
   scale: Int,
 ) {
   require alive >= 0, lost >= 0, exact >= 0, over > 0, chance >= 0, scale > 0
-  require 0 <= loss <= kept <= 10_000
-  require exact * kept <= 10_000 * (alive + lost) * over
-  require chance * (10_000 - loss) <= survival * scale * 10_000
+  require 0 <= loss <= kept <= 10_000_000
+  require exact * kept <= 10_000_000 * (alive + lost) * over
+  require chance * (10_000_000 - loss) <= survival * scale * 10_000_000
 
   spec next = alive * survival / certain
-  claim exact * chance * (kept - loss) <= 10_000 * (next + lost + 1) * (over * (certain * scale))
+  claim exact * chance * (kept - loss)
+    <= 10_000_000 * (next + lost + 1) * (over * (certain * scale))
 
-  scaled((kept - loss) * 10_000, kept * (10_000 - loss), exact * chance)
+  scaled((kept - loss) * 10_000_000, kept * (10_000_000 - loss), exact * chance)
   scaled((alive + lost) * survival, (next + lost + 1) * certain, over * scale)
 }
 
@@ -112,7 +114,8 @@ proof fn few_eggs_are_lost(
 
   spec kept = surely_kept(plan, life.size - 1)
   spec limit = 2 * laid_before(rounded, age) + most_eggs * age * (age - 1)
-  claim 2 * cohort * exact_laid(life, plan, age) * kept <= 10_000 * limit * denominator(plan, age)
+  claim 2 * cohort * exact_laid(life, plan, age) * kept
+    <= 10_000_000 * limit * denominator(plan, age)
 
   if age > 0 {
     last = age - 1
@@ -128,7 +131,7 @@ proof fn few_eggs_are_lost(
     )
     scaled(
       2 * cohort * (exact_laid(life, plan, last) + exact * eggs) * kept,
-      10_000 * limit * over,
+      10_000_000 * limit * over,
       whole(plan.size),
     )
   }
