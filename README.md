@@ -67,6 +67,8 @@ These are proved, for every input. It isn't proved that the code never panics.
 | The growth at a protection's maximum is for that protection alone, on the best estimates. It's a decline exactly when the protection is insufficient. | `assess` |
 | The low, best and high forecasts each start from today's population, and step their own estimate under the plan that they're given. Their adults and growth rates go with them. | `Forecast.new`, `future` |
 | A life table is read from its own estimate of each curve, and a curve goes through its points in straight lines. | `Study.life`, `Curve.height` |
+| A moved point takes the levels that it's given, and the nearest age that its neighbors allow, past age 1. The ends and age 1 keep their ages. One estimate pushes the others only to stay in order, but pulling the best carries them. | `with_point`, `is_pinned`, `with_level`, `pulled` |
+| An added point is halfway to the next, rounded down, at the curve's nearest levels. Adding or removing changes just that point, and does nothing only if there's no year to spare, or the point is an end or at age 1. | `point_after`, `split_after`, `without` |
 | A protection saves its share of the deaths at its ages, to a billionth, and changes nothing else. No plan lowers survival or starts a decline, and one with no effort changes nothing. | `improved`, `protected`, `future`, `an_idle_plan_changes_nothing` |
 | Adding, changing or removing a protection leaves the rest of the study as it was. | `with_protection`, `without_protection` |
 | The growth rate is below zero exactly when a generation doesn't replace itself, and such a rate is never classed as steady or recovering. | `growth_factor`, `trend` |

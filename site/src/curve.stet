@@ -38,6 +38,15 @@ pub fn Point.level(self, estimate: Estimate) -> Level {
 pub fn Point.with_level(self, estimate: Estimate, level: Level) -> Point {
   claim result.level(estimate) == level and result.age == @age
 
+  // Another estimate stays as it was, unless this one has passed it and taken it along.
+  claim every other: Estimate {
+    was = @level(other)
+    is_passed = if Int(other) < Int(estimate) { level < was } else { level > was }
+    if other != estimate {
+      result.level(other) == (if is_passed { level } else { was })
+    }
+  }
+
   (below, above) = (min(@low, level), max(@high, level))
   match estimate {
     :low => Point { age: @age, low: level, best: max(@best, level), high: above }
@@ -49,6 +58,13 @@ pub fn Point.with_level(self, estimate: Estimate, level: Level) -> Point {
 // Moves one estimate as its handle does. The best estimate carries the other two with it.
 pub fn Point.pulled(self, estimate: Estimate, level: Level) -> Point {
   claim result.level(estimate) == level and result.age == @age
+  claim if estimate != :best { result == @with_level(estimate, level) }
+
+  // Each keeps its distance from the best estimate, as far as there's room.
+  claim if estimate == :best {
+    level - result.low == min(@best - @low, level)
+      and result.high - level == min(@high - @best, max_level - level)
+  }
 
   if estimate != :best { return @with_level(estimate, level) }
   rise = level - @best
@@ -111,6 +127,9 @@ pub proof fn estimates_stay_in_order(curve: Curve, age: Int) {
 // The ends of a curve can't be moved sideways or removed. Nor can the point at age 1, so that a
 // change to the eggs' survival is a change to theirs alone.
 pub fn Curve.is_pinned(self, index: Size) -> Bool {
+  require index < @points.size
+  claim result == [@first_age(), 1, @last_age()].has(@points[index].age)
+
   index == 0 or index == @points.size - 1 or @points[index].age == 1
 }
 
@@ -129,26 +148,85 @@ pub fn Curve.with_point(self, index: Size, point: Point) -> Curve {
   claim result.first_age() == @first_age() and result.last_age() == @last_age()
   claim every i in 0..@points.size { i == index or result.points[i] == @points[i] }
 
+  // It takes the levels that it's given, and a pinned point keeps its age.
+  claim result.points[index] == Point { ..point, age: result.points[index].age }
+  claim if @is_pinned(index) { result.points[index].age == @points[index].age }
+
+  // Any other goes as near to the given age as it can, between its neighbors and past age 1.
+  claim if not @is_pinned(index) {
+    reached = result.points[index].age
+    reached > 1 and every age in @points[index - 1].age + 1..@points[index + 1].age {
+      age <= 1 or (reached - point.age).abs() <= (age - point.age).abs()
+    }
+  }
+
   (youngest, oldest) = @room_for(index)
   var points = @points
   points[index] = Point { ..point, age: point.age.clamp(youngest, oldest) }
   Curve { points }
 }
 
+// No level is nearer than this point's to the straight line from left to right. A tie goes up.
+spec fn is_nearest_to_line(point: Point, left: Point, right: Point, estimate: Estimate) -> Bool {
+  (from, to, years) = (left.level(estimate), right.level(estimate), right.age - left.age)
+  above = (point.level(estimate) - from) * years - (to - from) * (point.age - left.age)
+  -years < 2 * above <= years
+}
+
 // The point that Add would put halfway to the next one, if there's a year to spare between them.
 pub fn Curve.point_after(self, index: Size) -> Point? {
   require index < @points.size
+  claim (result is none)
+    == (index + 1 == @points.size or @points[index + 1].age == @points[index].age + 1)
+
+  // It's halfway, or half a year short of that, and it takes the curve's nearest levels there.
+  claim if result is some(added) {
+    (left, right) = (@points[index], @points[index + 1])
+    0 <= (right.age - added.age) - (added.age - left.age) <= 1
+      and every estimate: Estimate { is_nearest_to_line(added, left, right, estimate) }
+  }
 
   age = (@points[index].age + (try @points.get(index + 1)).age) / 2
   if age == @points[index].age { return none }
   (low, best, high) = (@height(age, :low), @height(age, :best), @height(age, :high))
-  Point { age, low: nearest_level(low), best: nearest_level(best), high: nearest_level(high) }
+  added = Point {
+    age,
+    low: nearest_level(low),
+    best: nearest_level(best),
+    high: nearest_level(high),
+  }
+
+  proof rounding_twice_is_nearest(added, @points[index], @points[index + 1], :low, low)
+  proof rounding_twice_is_nearest(added, @points[index], @points[index + 1], :best, best)
+  proof rounding_twice_is_nearest(added, @points[index], @points[index + 1], :high, high)
+  added
 }
 
 fn nearest_level(height: Height) -> Level { (height + steps_per_level / 2) / steps_per_level }
 
+// A height has been rounded down already, but never past the middle of two levels.
+proof fn rounding_twice_is_nearest(
+  point: Point,
+  left: Point,
+  right: Point,
+  estimate: Estimate,
+  height: Height,
+) {
+  require is_on_line(height, left, right, point.age, estimate)
+  require point.level(estimate) == nearest_level(height)
+  claim is_nearest_to_line(point, left, right, estimate)
+}
+
 pub fn Curve.split_after(self, index: Size) -> Curve {
+  require index < @points.size
   claim result.first_age() == @first_age() and result.last_age() == @last_age()
+
+  // It adds that one point, if there's room for it, and the others stay as they were.
+  claim if @point_after(index) is some(added) {
+    result.points == @points[..index + 1] + [added] + @points[index + 1..]
+  } else {
+    result == self
+  }
 
   var points = @points
   if @point_after(index) is some(point) { points.insert(index + 1, point) }
@@ -158,6 +236,13 @@ pub fn Curve.split_after(self, index: Size) -> Curve {
 pub fn Curve.without(self, index: Size) -> Curve {
   require index < @points.size
   claim result.first_age() == @first_age() and result.last_age() == @last_age()
+
+  // It removes that one point, unless it's pinned, and the others stay as they were.
+  claim if @is_pinned(index) {
+    result == self
+  } else {
+    result.points == @points[..index] + @points[index + 1..]
+  }
 
   var points = @points
   if not @is_pinned(index) { _ = points.remove(index) }

@@ -52,6 +52,19 @@ test "a new point lies on the curve, and can be removed again" {
   expect tab.count(css("#survival .point")) == 7 and tab.value("Survival point’s age") == "16"
 }
 
+test "a new point takes the curve's nearest levels, and removing it gives the first curve back" {
+  tab = open_tab("/")
+  before = heights(tab, "#survival .line")
+  tab.focus("Survival, age 1, best estimate")
+  tab.click("Add a point to Survival")
+
+  // The low estimate is 69.79% there.
+  expect survival_fields(tab) == ["4", "69.8", "72.1", "74.5"]
+  expect heights(tab, "#survival .line") == before[..2] + [Text("72.1")] + before[2..]
+  tab.click("Remove this point from Survival")
+  expect heights(tab, "#survival .line") == before and tab.is_disabled("Reset")
+}
+
 test "the egg's point can't be moved sideways, removed or split from age 1" {
   tab = open_tab("/")
   expect tab.is_disabled("Survival point’s age")
