@@ -1,6 +1,11 @@
 .fields { display: flex; align-items: end; gap: 0.35rem }
 
-label { gap: 0; color: var(--muted-foreground); font-size: 0.72rem; font-weight: 400 }
+.fields :global(label) {
+  gap: 0;
+  color: var(--muted-foreground);
+  font-size: 0.72rem;
+  font-weight: 400;
+}
 
 input {
   width: 3.6rem;

@@ -1,11 +1,21 @@
 // The selected point of a curve, as numbers to type.
 import icons { Icon }
 import ./curve { Curve, Estimate, Level, Point, max_age }
+import ./number_label { NumberLabel }
 import ./study { CurveKind }
 
 type Tenths = Decimal(1)
-type TypedPercent = Tenths where 0.0 <= it <= 100.0, "Enter a percentage from 0 to 100."
-type TypedEggs = Int where 0 <= it <= 1000, "Enter a whole number of eggs, up to 1,000."
+type TypedPercent = Tenths where 0.0 <= it <= 100.0
+type TypedEggs = Int where 0 <= it <= 1000
+
+fn accepted_age(curve: Curve) -> Text {
+  "Enter a whole number from 2 to {curve.last_age() - 1}. A point stops short of its neighbors."
+}
+
+table accepted_level(kind: CurveKind) -> Str {
+  :survival => "Enter a percentage from 0 to 100, with one decimal place at most."
+  :breeding => "Enter a whole number of eggs from 0 to 1,000."
+}
 
 pub fn field_id(kind: CurveKind, estimate: Estimate) -> HtmlName {
   "field-{kind.name}-{estimate.name}"
@@ -35,7 +45,7 @@ pub view PointFields(
   }
 
   <div class="fields" role="group" aria-label="Selected {kind.name} point">
-    <label>
+    <NumberLabel accepts={accepted_age(curve)}>
       "Age"
       <input
         aria-label="{title} point’s age"
@@ -44,9 +54,9 @@ pub view PointFields(
         value={Int(@point.age)}
         on.change={set_age(value)}
       />
-    </label>
+    </NumberLabel>
     for estimate in Estimate.all {
-      <label>
+      <NumberLabel accepts={accepted_level(kind)}>
         match kind {
           :survival => {
             percent: TypedPercent = Tenths.units(@point.level(estimate))
@@ -71,7 +81,7 @@ pub view PointFields(
             />
           }
         }
-      </label>
+      </NumberLabel>
     }
     <button
       class="icon ghost small"

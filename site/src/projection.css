@@ -5,7 +5,7 @@ section { --plot-height: clamp(5rem, 45vh - 14rem, 13rem); display: grid; gap: 0
 
 header { display: flex; align-items: center; justify-content: space-between; gap: 0.5rem }
 
-label {
+header :global(label) {
   display: flex;
   align-items: center;
   gap: 0.4rem;

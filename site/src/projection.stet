@@ -1,6 +1,7 @@
 // The number of adults over the next century, with and without the plan.
 import ./chart { Chart, Dashes, Drawing, Ribbon }
 import ./forecast { Future, horizon }
+import ./number_label { NumberLabel }
 import ./plot { Scale, Spot, Tick, short }
 import ./study { Study }
 import ./timeline { Timeline }
@@ -20,7 +21,7 @@ pub view Projection() {
   <section id="projection">
     <header>
       <h3>"Adult females " <small>"aged {workbench.species.adult_age}+"</small></h3>
-      <label>
+      <NumberLabel accepts="Enter a whole number from 1 to 10,000,000.">
         "Today"
         <input
           aria-label="Adult females today"
@@ -28,7 +29,7 @@ pub view Projection() {
           value={workbench.study.adults_today}
           on.change={workbench.keep(Study { ..workbench.study, adults_today: value })}
         />
-      </label>
+      </NumberLabel>
     </header>
     <Chart across={year_ticks()} up={@scale.ticks(short)}>
       <Drawing label="Adult females over the next {horizon} years">

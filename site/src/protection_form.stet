@@ -2,6 +2,7 @@
 import widgets/dialog
 import widgets/range_slider { Range, Slider }
 import ./findings { ages_covered }
+import ./number_label { NumberLabel }
 import ./protection { Percent, Protection }
 import ./workbench
 
@@ -55,11 +56,13 @@ pub view ProtectionForm(protection: Protection, on.close) {
           value={edit @ages}
         />
       </div>
-      <label>
+      <NumberLabel accepts="Enter a whole number from 0 to 100.">
         "Maximum, in percent"
         <input required inputmode="numeric" value={edit @maximum}/>
-        <small>"The most that it could prevent, of all the deaths at those ages."</small>
-      </label>
+        <small>
+          "The most that it could prevent, of all the deaths at those ages. It’s a whole number from 0 to 100."
+        </small>
+      </NumberLabel>
       if @place is none {
         <p role="alert">
           "Another tab has filled the plan. Remove a protection there to save this one."
