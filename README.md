@@ -12,7 +12,8 @@ It's written in Stet, whose pages are experimental. It has only been tried in Ch
 2. **Pull the curves** for survival and offspring. A circle is the best estimate, and the arrows are
    the high and the low. A circle also moves sideways. You can use the arrow keys, type a point's
    numbers, and add or remove points. Enter goes from a handle to its number.
-3. **Watch the outlook.** Play the years to follow today's eggs up through the age classes.
+3. **Watch the outlook.** Play the years to follow today's eggs up through the age classes. The
+   adults' chart says when a line or the band runs off its top.
 4. **Compare the protections.** Each says what share of deaths it has to prevent, on all three
    estimates. Slide several to make a plan, or propose your own, up to six in all.
 5. **See which ages matter,** by their share of growth, the gain from protecting them, or what one

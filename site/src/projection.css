@@ -3,7 +3,14 @@ section { --plot-height: clamp(5rem, 45vh - 14rem, 13rem); display: grid; gap: 0
 .unprotected { color: var(--unprotected) }
 .protected { color: var(--protected) }
 
-header { display: flex; align-items: center; justify-content: space-between; gap: 0.5rem }
+/* The margin leaves room for the words along the top of the chart. */
+header {
+  display: flex;
+  align-items: center;
+  justify-content: space-between;
+  gap: 0.5rem;
+  margin-bottom: 0.35rem;
+}
 
 header :global(label) {
   display: flex;

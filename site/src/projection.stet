@@ -1,5 +1,5 @@
 // The number of adults over the next century, with and without the plan.
-import ./chart { Chart, Dashes, Drawing, Ribbon }
+import ./chart { Chart, Dashes, Drawing, OffTheTop, Ribbon }
 import ./forecast { Future, horizon }
 import ./number_label { NumberLabel }
 import ./plot { Scale, Spot, Tick, short }
@@ -15,6 +15,26 @@ live scale = {
   today = F64(workbench.study.adults_today)
   peak = workbench.planned.best.adults.max() else today
   Scale.reaching(peak.clamp(today * 1.2, today * tallest_multiple))
+}
+
+fn runs_off(future: Future) -> Bool { future.adults.any(adults => adults > @scale.top()) }
+
+// A higher estimate never has fewer adults, so it's off the top whenever a lower one is.
+table off_the_top(high: Bool, best: Bool, low: Bool) -> Str? {
+  _    | _    | true => "All three estimates run off the top."
+  _    | true | _    => "The best and high estimates run off the top."
+  true | _    | _    => "The high estimate runs off the top."
+  _    | _    | _    => none
+}
+
+live cut_off: Text? = {
+  planned = workbench.planned
+  words = try off_the_top(runs_off(planned.high), runs_off(planned.best), runs_off(planned.low))
+  if workbench.has_plan and runs_off(workbench.unprotected.best) {
+    "{words} So does the dashed line."
+  } else {
+    Text(words)
+  }
 }
 
 pub view Projection() {
@@ -45,6 +65,7 @@ pub view Projection() {
         </g>
       </Drawing>
       <div class="now" style.left="{across(timeline.year)}%"></div>
+      if @cut_off is some(words) { <OffTheTop words={words}/> }
     </Chart>
     <Timeline/>
     <Readout/>

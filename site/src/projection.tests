@@ -1,5 +1,5 @@
-import test_tabs { css, open_tab }
-import ./helpers { heights }
+import test_tabs { BrowserTab, css, open_tab }
+import ./helpers { enter, heights }
 
 with test_tabs
 
@@ -25,4 +25,55 @@ test "with a plan, the band is the plan's" {
   // 5,000.
   band = heights(tab, "#projection .protected .band")
   expect [band[50], band[151]] == ["128.0", "9.0"]
+}
+
+fn warnings(tab: BrowserTab) -> List<Text> { tab.texts(css("#projection .off-the-top")) }
+
+test "the chart says when the high estimate runs off its top" {
+  tab = open_tab("/")
+  tab.click("Leatherback")
+  expect warnings(tab).is_empty()
+  tab.type("Deaths prevented by Guard the nests", "25")
+  tab.type("Deaths prevented by Keep adults out of nets", "60")
+  expect warnings(tab) == ["The high estimate runs off the top."]
+}
+
+fn is_over_the_top(drawn: [Text]) -> Bool {
+  drawn.any(height => (height.to_float() else panic("{height} is no height")) > 100.0)
+}
+
+test "the chart names just the lines that are drawn past its top" {
+  (egg, nets, expected) = each(
+    ("13", "0", "The high estimate runs off the top."),
+    ("50", "40", "The best and high estimates run off the top."),
+    ("80", "40", "The best and high estimates run off the top. So does the dashed line."),
+    ("100", "0", "The best and high estimates run off the top."),
+    ("100", "40", "All three estimates run off the top. So does the dashed line."),
+  )
+  tab = open_tab("/")
+  tab.click("Green")
+  enter(tab, if egg == "100" { "Low % surviving" } else { "Best % surviving" }, egg)
+  tab.type("Deaths prevented by Keep adults out of nets", nets)
+  expect warnings(tab) == [Text(expected)]
+
+  band = heights(tab, "#projection .band")
+  expect is_over_the_top(band[..101])
+  expect is_over_the_top(band[101..]) == expected.starts_with("All")
+  expect is_over_the_top(heights(tab, "#projection .line:not(.dashes)"))
+    == not expected.starts_with("The high")
+  if nets != "0" {
+    expect is_over_the_top(heights(tab, "#projection .dashes")) == expected.contains("dashed")
+  }
+}
+
+test "on a phone, the longest of those words fit, and move nothing" {
+  tab = open_tab("/")
+  tab.resize(360, 740)
+  height = tab.bounding_box(css("#projection")).height
+  tab.click("Green")
+  enter(tab, "Best % surviving", "80")
+  tab.type("Deaths prevented by Keep adults out of nets", "40")
+  words = tab.bounding_box(css("#projection .off-the-top span"))
+  expect not words.overlaps(tab.bounding_box("Adult females today"))
+  expect words.x + words.width <= 360.0 and tab.bounding_box(css("#projection")).height == height
 }
