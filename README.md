@@ -71,7 +71,7 @@ These are proved, for every input. It isn't proved that the code never panics.
 | The low, best and high forecasts each start from today's population, and step their own estimate under the plan that they're given. Their adults and growth rates go with them. | `Forecast.new`, `future` |
 | A life table is read from its own estimate of each curve, and a curve goes through its points in straight lines. | `Study.life`, `Curve.height` |
 | A moved point takes the levels that it's given, and the nearest age that its neighbors allow, past age 1. The ends and age 1 keep their ages. One estimate pushes the others only to stay in order, but pulling the best carries them. | `with_point`, `is_pinned`, `with_level`, `pulled` |
-| An added point is halfway to the next, rounded down, at the curve's nearest levels. Adding or removing changes just that point, and does nothing only if there's no year to spare, or the point is an end or at age 1. | `point_after`, `split_after`, `without` |
+| Add puts a point halfway to the next one, rounded down, at the curve's nearest levels, whenever there's a year to spare. Remove takes a point away unless it's an end or at age 1. Neither changes any other point. | `point_after`, `split_after`, `without` |
 | A protection saves its share of the deaths at its ages, to a billionth, and changes nothing else. No plan lowers survival or starts a decline, and one with no effort changes nothing. | `improved`, `protected`, `future`, `an_idle_plan_changes_nothing` |
 | Adding, changing or removing a protection leaves the rest of the study as it was. | `with_protection`, `without_protection` |
 | The growth rate is below zero exactly when a generation doesn't replace itself, and such a rate is never classed as steady or recovering. | `growth_factor`, `trend` |
@@ -114,7 +114,7 @@ in order and span the species' life, and no effort is above its maximum.
 - Reading the saved studies. Their text is damaged at random, and each study that's still whole in
   it has to be read.
 - Dragging, typing, touch, the keyboard, Undo, saving, two tabs at once, links, and the fit on a
-  phone.
+  phone. No test can read the browser's bubble on a refused maximum, so that was checked by hand.
 
 ## The code
 
@@ -125,7 +125,7 @@ It's all in site/src, where a view's styles and a file's tests are beside it.
   proofs/rounding.
 - **The state** is in workbench, apart from the chosen year, which is in timeline.
 - **The views** start at app. Their charts share chart, plot and age_axis, and their words are
-  mostly in wording and findings.
+  mostly in wording and findings. A number field goes in a `NumberLabel`, which words its refusal.
 
 It uses Stet's look, data_table, undo, dialog, tabs, toasts, tooltips, shortcuts, range_slider and
 icons. Stet has no part for charts, so those are drawn here. Two parts were left where they might
