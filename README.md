@@ -125,7 +125,7 @@ It's all in site/src, where a view's styles and a file's tests are beside it.
   proofs/rounding.
 - **The state** is in workbench, apart from the chosen year, which is in timeline.
 - **The views** start at app. Their charts share chart, plot and age_axis, and their words are
-  mostly in wording and findings. A number field goes in a `NumberLabel`, which words its refusal.
+  mostly in wording and findings. number_label words a number field's refusal.
 
 It uses Stet's look, data_table, undo, dialog, tabs, toasts, tooltips, shortcuts, range_slider and
 icons. Stet has no part for charts, so those are drawn here. Two parts were left where they might

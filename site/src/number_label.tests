@@ -43,6 +43,13 @@ test "every field on the page says what it accepts, and a refusal changes nothin
   }
 }
 
+test "a refusal is explained when a handle is clicked next" {
+  tab = open_tab("/")
+  tab.type("Best % surviving", "9.55")
+  tab.click("Survival, egg, high estimate")
+  expect notices(tab) == ["Best % surviving: {percentage} Dismiss"]
+}
+
 test "a refused entry can be put right" {
   tab = open_tab("/")
   enter(tab, adults, "10,000,001")

@@ -1,10 +1,13 @@
 // A dialog in which to propose a protection, or to change or remove one.
+import browser
 import widgets/dialog
 import widgets/range_slider { Range, Slider }
 import ./findings { ages_covered }
-import ./number_label { NumberLabel }
+import ./number_label { explain_refusal }
 import ./protection { Percent, Protection }
 import ./workbench
+
+const accepted_maximum = "Enter a whole number from 0 to 100."
 
 pub view ProtectionForm(protection: Protection, on.close) {
   var name: Text = protection.name
@@ -56,13 +59,18 @@ pub view ProtectionForm(protection: Protection, on.close) {
           value={edit @ages}
         />
       </div>
-      <NumberLabel accepts="Enter a whole number from 0 to 100.">
+      <label>
         "Maximum, in percent"
-        <input required inputmode="numeric" value={edit @maximum}/>
+        <input
+          required
+          inputmode="numeric"
+          value={edit @maximum}
+          on.invalid={explain_refusal(browser.event_of(event.handle), accepted_maximum)}
+        />
         <small>
           "The most that it could prevent, of all the deaths at those ages. It’s a whole number from 0 to 100."
         </small>
-      </NumberLabel>
+      </label>
       if @place is none {
         <p role="alert">
           "Another tab has filled the plan. Remove a protection there to save this one."
