@@ -150,3 +150,14 @@ test "a slider's whole drag is one step to undo, wherever it's let go" {
   tab.click("Undo")
   expect tab.value(slider().name) == "0" and tab.is_disabled("Undo")
 }
+
+test "a number that's still being typed and a slider's drag are both kept" {
+  (tab, pointer) = (open_page(), each(Pointer.mouse, Pointer.finger(1)))
+  tab.type("Adult females today", "1234")
+  press(tab, pointer, slider())
+  for to in [(80.0, 14.0), (600.0, 14.0)] { move(tab, pointer, slider(), to) }
+  let_go(tab, pointer)
+  tab.focus("Copy link")
+  tab.reload()
+  expect tab.value("Adult females today") == "1234" and tab.value(slider().name) == "90"
+}
