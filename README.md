@@ -8,12 +8,14 @@ It's written in Stet, whose pages are experimental. It has only been tried in Ch
 
 ## Using it
 
-1. **Pick a species.** There are four. Their numbers are illustrative, and aren't field data.
+1. **Pick a species.** There are four. Their numbers are illustrative, and aren't field data. Or
+   make [a population of your own](#your-own-population).
 2. **Pull the curves** for survival and offspring. A circle is the best estimate, and the arrows are
    the high and the low. A circle also moves sideways. You can use the arrow keys, type a point's
    numbers, and add or remove points. Enter goes from a handle to its number.
 3. **Watch the outlook.** Play the years to follow today's eggs up through the age classes. The
-   adults' chart says when a line or the band runs off its top.
+   adults' chart says when a line or the band runs off its top. **Settle today's ages** takes
+   today's mix of ages afresh from the present curves, and the page says which mix is in use.
 4. **Compare the protections.** Each says what share of deaths it has to prevent, on all three
    estimates. Slide several to make a plan, or propose your own, up to six in all.
 5. **See which ages matter,** by their share of growth, the gain from protecting them, or what one
@@ -26,24 +28,63 @@ Escape abandons a drag, of a handle or of a protection's slider, and so does Und
 save. A drag that was abandoned changes nothing, and leaves no step to undo.
 
 Changes are saved in the browser, and can be undone until you reload or another tab changes that
-species. If another tab edits or removes a protection while its form is open, saving the form adds a
-new one. **Copy link** shares the curves and the plan.
+study. If another tab edits or removes a protection while its form is open, saving the form adds a
+new one. **Copy link** shares the curves, today's ages and the plan.
 
-A saved study that can be read is never lost because another can't. A damaged one goes back to its
-first numbers, and a message says so until it's dismissed, with its species where that can be told.
-The next save drops what was damaged.
+A saved study that can be read is never lost because another can't. A damaged species goes back to
+its first numbers, and a damaged population is gone. A message says so until it's dismissed, with
+the name where that can be told. The next save drops what was damaged.
 
     stet run --watch    # serves it at http://127.0.0.1:8080
     stet test           # runs the tests, some of them in Chromium
     stet prove          # proves the claims
     stet release        # writes the site to site/dist
 
+## Your own population
+
+**New population** asks for a name, the adult age, the adult females today and a table. All but the
+name start from the open study. There may be twelve. A name has 1 to 40 characters, trimmed, and
+differs from every other population's and species', ignoring case and whether an apostrophe is
+curly. A population starts with protections for eggs, adults and the ages between, each up to 50%.
+
+    age,survival_percent,survival_low,survival_high,eggs,eggs_low,eggs_high
+    0,20,15,25,,,
+    1,70,,,0,,
+    24,,,,0,,
+    25,88,86,90,100,80,120
+    80,88,86,90,100,80,120
+
+- The table is separated by tabs or commas. Its header names age, survival_percent and eggs, and
+  any of the other four, once each, in any order or case. Blank lines and spaces round cells are
+  ignored. A row has a cell for each column, but between tabs its last blank ones may be left off.
+- Ages are whole, and rise from 0 to the oldest, which is from 5 to 100. The adult age is from 2 to
+  the oldest.
+- A row gives a point to each curve whose best cell is filled, and those are all the points.
+  Survival needs ages 0, 1 and the oldest. Eggs need 1 and the oldest, and at age 0 are blank or 0.
+- Survival is 0 to 100, with one decimal at most and an optional % sign. Eggs are whole, 0 to 1,000.
+  A blank low or high equals the best. One without a best, or on its wrong side, is refused.
+- No number is rounded or repaired. A refusal keeps the form as typed, and names the first bad line
+  and column. Lines are counted as they're typed, blank ones too.
+
+**Edit** reopens the form, and saving is one step to undo. It settles today's ages only if the
+table's numbers changed, and refuses an adult age that leaves no adults today. A protection that
+reached the oldest age still does, and the others keep their ages, cut short at the oldest. If one
+would start past it, the save is refused. **Delete** asks first, and can't be undone. Any tab that
+shows the population goes to the loggerheads.
+
+A refused or untouched form changes nothing. If another tab changes the population while its form is
+open, saving changes only what was changed in the form, and if another tab deletes it, saving is
+refused. So is an Undo or Redo that would bring back a name that another population has taken.
+
+A link carries the whole population. Opening it adds it, asks before replacing a different one of
+that name, or says that there's no room.
+
 ## The model
 
 The brief left these open, so they're choices.
 
 - It's a Leslie model of females, counted just after nesting. Half of all eggs are female. Age 0
-  covers the nest and the first year. Nobody outlives the species' oldest age, which is fixed.
+  covers the nest and the first year. Nobody outlives the oldest age.
 - The survival curve that you drag is the chance of living one more year, so it may rise with age.
   The share surviving from birth is worked out from it, and has its own chart.
 - A protection prevents a whole percentage of all the deaths in a range of ages, up to its own
@@ -54,8 +95,13 @@ The brief left these open, so they're choices.
 - A turtle's worth is that of what she'll lay, whether or not an egg reaches her age. If no
   hatchling lives to lay, there's nothing to measure it by. Its chart stops at a trillion eggs.
 - The low and high results put every age at its low or its high at once.
-- Today's turtles have the mix of ages that the species' first curves settle into, scaled to the
-  number of adults that you enter. There's no crowding, chance or cost.
+- Today's turtles have the mix of ages that some best estimates settle into with no plan, scaled to
+  the number of adults that you enter. Those are a species' first curves or a population's table,
+  until you settle them afresh. Pulling a curve changes only the future, and Reset restores a
+  species' first mix. Just after settling, the adults change by the growth rate every year.
+- Settling is refused if no hatchling lives to lay or to be an adult, and so is a new or changed
+  table.
+- There's no crowding, chance or cost.
 
 ## The rules, and how they're checked
 
@@ -87,6 +133,8 @@ that each one leaves in exact fractions, where 1 is a tie, and proves this for a
 |-|-|-|
 | Not declining, or that a protection halts the decline | at least 1 | at least 1 |
 | Declining, with a plan or without, or insufficient | under 1.00125 | under 1.00027 |
+
+Past an oldest age of 70, the second row's bounds are 1.0026 and 1.00055.
 
 Each year rounds away less than one turtle, which gives the second row. One test has a life table
 that leaves 1.00116 and counts as a decline. The turtles that a protection saves are rounded down to
