@@ -80,7 +80,8 @@ pub fn contributions(life: LifeTable) -> List<Contribution>? {
 
   // Surviving an age matters as much as the turtles who come through it are worth.
   at_stake = List.filled_by(life.size, age => {
-    if age + 1 < life.size and counts[age + 1] > 0.0 {
+    // Either can be infinite where the other is zero.
+    if age + 1 < life.size and counts[age + 1] > 0.0 and worth[age + 1] > 0.0 {
       counts[age + 1] * worth[age + 1]
     } else {
       0.0

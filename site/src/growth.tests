@@ -124,3 +124,10 @@ test "at every age, reached or not, a turtle is worth the daughters that she can
     expect (found.worth - daughters).abs() <= daughters * 1e-9
   }
 }
+
+test "ages past the last laying have no share, though a century of them outnumbers any float" {
+  // Each age has 2,000 times as many turtles as the one before.
+  life = [Rates { survival: 1_000_000, eggs: 0 }] + life_of([(100, 1)] + List.filled(99, (100, 0)))
+  ages = contributions(life) else panic("it breeds")
+  expect is_close(ages[0].share, 1.0) and ages[1..].all(age => age.share == 0.0)
+}

@@ -125,30 +125,35 @@ pub proof fn a_halt_is_exact(life: LifeTable, plan: [Protection]) {
   scaled(cohort * 2000, laid_before(rounded, life.size), denominator(plan, life.size))
 }
 
-// What a verdict says about the exact answer, for any of the species. Where there's said to be no
-// decline, each female egg leaves at least 1. Where there is, it leaves under 1.00125, with a
-// plan or without.
+// What a verdict says about the exact answer, for any study. Where there's said to be no decline,
+// each female egg leaves at least 1. Where there is, it leaves under 1.00125, with a plan or
+// without, or under 1.0026 if the oldest age is past 70.
 pub spec fn is_nearly_exact(is_halted: Bool, life: LifeTable, plan: [Protection]) -> Bool {
   if is_halted { return leaves_at_least(life, plan, 1_000_000_000) }
-  not leaves_at_least(life, plan, 1_001_250_000)
+  not leaves_at_least(life, plan, if life.size <= 71 { 1_001_250_000 } else { 1_002_600_000 })
 }
 
 pub proof fn the_verdict_is_nearly_exact(life: LifeTable, plan: [Protection]) {
-  require life.size <= 71
+  require life.size <= 101
   claim is_nearly_exact(is_sustained(protected(life, plan)), life, plan)
 
   if is_sustained(protected(life, plan)) {
     a_halt_is_exact(life, plan)
-  } else {
+  } else if life.size <= 71 {
     a_decline_is_nearly_exact(life, plan, 1_000_000, 1_001_250_000)
+  } else {
+    a_decline_is_nearly_exact(life, plan, 1_000_000, 1_002_600_000)
   }
 }
 
-// If no female lays more than 210 eggs a year, a decline leaves under 1.00027.
+// If no female lays more than 210 eggs a year, a decline leaves under 1.00027, or under 1.00055
+// if the oldest age is past 70.
 pub proof fn fewer_eggs_leave_less_doubt(life: LifeTable, plan: [Protection]) {
-  require life.size <= 71, every rates in life { rates.eggs <= 210_000 }
+  require life.size <= 101, every rates in life { rates.eggs <= 210_000 }
   require not is_sustained(protected(life, plan))
-  claim not leaves_at_least(life, plan, 1_000_270_000)
 
-  a_decline_is_nearly_exact(life, plan, 210_000, 1_000_270_000)
+  spec bound = if life.size <= 71 { 1_000_270_000 } else { 1_000_550_000 }
+  claim not leaves_at_least(life, plan, bound)
+
+  a_decline_is_nearly_exact(life, plan, 210_000, bound)
 }

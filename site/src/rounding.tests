@@ -20,6 +20,12 @@ test "a life table can come close to the bound of 1.00125, and still count as a 
   expect not replaces_itself(life) and daughters_per_egg(life).to_fixed(5) == "1.00116"
 }
 
+test "with an oldest age of 100, a decline can come close to the bound of 1.0026" {
+  life: LifeTable = [Rates { survival: 21_000, eggs: 0 }]
+    + List.filled(100, Rates { survival: 999_999_000, eggs: 954_631 })
+  expect not replaces_itself(life) and daughters_per_egg(life).to_fixed(4) == "1.0023"
+}
+
 test "under a plan, a near tie that falls short still counts as a decline" {
   // The eggs' survival is 10,098.01 millionths, and 10,099 would be enough.
   life: LifeTable = [Rates { survival: 99_000, eggs: 0 }, Rates { survival: 0, eggs: 198_040 }]
