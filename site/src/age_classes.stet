@@ -12,7 +12,9 @@ live today = workbench.planned.best.females[0]
 // The scale holds every year but those of a boom, so that it stays still while the years play.
 live scale = {
   peak = workbench.planned.best.females.map(year => year[0]).max() else 0.0
-  top = min(peak, @today[0] * 100.0).log10().ceil()
+  // In a steep decline, the old can outnumber the eggs.
+  largest = @today.max() else 0.0
+  top = peak.clamp(largest, largest * 100.0).log10().ceil()
   LogScale { first: 0, last: top.to_int_clamped(1, 12) }
 }
 

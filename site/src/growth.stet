@@ -53,13 +53,28 @@ fn worth_by_age(life: LifeTable, factor: F64) -> List<F64> {
 }
 
 // How many females there are of each age for each female egg, once the ages have settled.
-pub fn settled_ages(life: LifeTable, factor: F64) -> List<F64> {
+fn settled_ages(life: LifeTable, factor: F64) -> List<F64> {
   var counts: List<F64> = [1.0]
   for age in 1..life.size {
     counts.push(counts[age - 1] * life[age - 1].survival_share() / factor)
   }
 
   counts
+}
+
+// The same ages, as shares of the largest class. Over a long life the classes can differ by more
+// than a float holds, so this goes by their logarithms. Some turtle has to live to lay.
+pub fn settled_mix(life: LifeTable) -> List<F64> {
+  claim result.size == life.size
+
+  factor = growth_factor(life)
+  var logs: List<F64> = [0.0], largest = 0.0
+  for age in 1..life.size {
+    logs.push(logs[age - 1] + (life[age - 1].survival_share() / factor).ln())
+    largest = max(largest, logs[age])
+  }
+
+  logs.map(log => (log - largest).exp())
 }
 
 pub data Contribution {

@@ -54,3 +54,19 @@ pub fn make_plan(tab: BrowserTab) {
   tab.type("Deaths prevented by Protect feeding grounds", "10")
   expect text_of(tab, "#trend") == "Recovering"
 }
+
+pub fn messages(tab: BrowserTab) -> List<Text> {
+  tab.texts(css("[data-kind=error]")).map(text => Text(text.replace("×", "").trim()))
+}
+
+// The growth rate, and the adults in 20 years, on the best estimates.
+pub fn outlook_of(tab: BrowserTab) -> List<Text> {
+  [text_of(tab, "#rate"), text_of(tab, "#readout strong")]
+}
+
+pub fn eggs_today(tab: BrowserTab) -> Text { text_of(tab, "#cohort").words().list()[2] }
+
+pub fn copy_link(tab: BrowserTab) -> Text {
+  tab.click("Copy link")
+  "/#{tab.copied()?.cut('#').1 else panic("no link was copied")}"
+}

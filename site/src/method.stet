@@ -22,7 +22,7 @@ pub view Method() {
       </li>
       <li>
         <strong>"Today’s turtles "</strong>
-        "have the mix of ages that the species’ first curves settle into. Those curves are made up to resemble each species, and aren’t field data. The model has no crowding, bad years or costs."
+        "have the mix of ages that the species’ first curves settle into, until you settle them afresh. Those first curves are made up to resemble each species, and aren’t field data. The model has no crowding, bad years or costs."
       </li>
     </ul>
   </details>

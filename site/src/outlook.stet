@@ -3,6 +3,7 @@ import ./age_classes { AgeClasses }
 import ./findings { summary }
 import ./projection { Projection }
 import ./school { School }
+import ./todays_ages { TodaysAges }
 import ./verdict { Verdict }
 import ./workbench
 
@@ -13,7 +14,7 @@ pub view Outlook() {
       <p id="summary">{summary(workbench.assessments)}</p>
       <button class="small primary" on.click={show_protections()}>"Compare"</button>
     </div>
-    <div class="years"><Projection/><AgeClasses/></div>
+    <div class="years"><Projection/><TodaysAges/><AgeClasses/></div>
   </aside>
 }
 

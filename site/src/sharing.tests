@@ -12,8 +12,7 @@ fn shared_link() -> Text {
   tab.click("Green")
   tab.press_in(egg, "up")
   tab.type(nets, "30")
-  tab.click("Copy link")
-  "/#{tab.copied()?.cut('#').1 else panic("no link was copied")}"
+  helpers.copy_link(tab)
 }
 
 test "a link opens the same species, curves and plan elsewhere" {

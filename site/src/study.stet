@@ -1,8 +1,9 @@
 // A study is all that a team can change about one species.
 import json { Json }
 import ./curve { Curve, Estimate }
-import ./growth { growth_factor, settled_ages }
-import ./life_table { LifeTable, Rates, better_odds_never_hurt, is_no_worse, is_sustained }
+import ./curves { Curves }
+import ./growth { settled_mix }
+import ./life_table { LifeTable, better_odds_never_hurt, is_no_worse, is_sustained }
 import ./population { Population, count_from }
 import ./protection { Protection, a_plan_keeps_the_order, protected }
 import ./species { Adults, Species }
@@ -10,21 +11,21 @@ import ./species { Adults, Species }
 // Each protection has a color of its own, which goes by its id.
 pub const max_protections = 6
 
-// A survival curve's height is in millionths, and a life table's chances are in billionths.
-const billionths_per_step = 1000
-
 pub data Study {
   species: Species,
   survival: Curve,
   breeding: Curve,
   adults_today: Adults,
   plan: List<Protection>,
+  // The curves that today's ages were settled from, or none for the species' first.
+  settled_from: Curves? = none,
 }
   where survival.first_age() == 0
     and survival.last_age() == species.oldest
     and breeding.first_age() == 1
     and breeding.last_age() == species.oldest
     and fits(plan, species)
+    and has_adults(settled_from, species)
 
 pub Study is Json
 
@@ -33,6 +34,11 @@ fn fits(plan: [Protection], species: Species) -> Bool {
     and every later in 0..plan.size {
       every earlier in 0..later { plan[earlier].id != plan[later].id }
     }
+}
+
+fn has_adults(settled_from: Curves?, species: Species) -> Bool {
+  past = settled_from else return true
+  past.oldest() == species.oldest and past.why_unsettled(species.adult_age) is none
 }
 
 pub fn Study.new(species: Species) -> Study {
@@ -45,6 +51,8 @@ pub fn Study.new(species: Species) -> Study {
   }
 }
 
+pub fn Study.curves(self) -> Curves { Curves { survival: @survival, breeding: @breeding } }
+
 pub type CurveKind = survival | breeding
 
 pub fn Study.curve(self, kind: CurveKind) -> Curve {
@@ -55,6 +63,9 @@ pub fn Study.curve(self, kind: CurveKind) -> Curve {
 }
 
 pub fn Study.with_curve(self, kind: CurveKind, changed: Curve) -> Study {
+  // Pulling a curve changes only the future.
+  claim identical(result.today(), @today())
+
   match kind {
     :survival => Study { ..self, survival: changed }
     :breeding => Study { ..self, breeding: changed }
@@ -66,6 +77,7 @@ spec fn Study.differs_only_in_plan(self, other: Study) -> Bool {
     and @survival == other.survival
     and @breeding == other.breeding
     and @adults_today == other.adults_today
+    and @settled_from == other.settled_from
 }
 
 // Replaces the protection that has the same id, or adds this one if none has.
@@ -123,10 +135,7 @@ pub fn Study.life(self, estimate: Estimate) -> LifeTable {
 
   claim every age in 1..result.size { result[age].eggs == @breeding.height(age, estimate) }
 
-  List.filled_by(@species.oldest + 1, age => Rates {
-    survival: @survival.height(age, estimate) * billionths_per_step,
-    eggs: if age == 0 { 0 } else { @breeding.height(age, estimate) },
-  })
+  @curves().life(estimate)
 }
 
 // A lower estimate never gives a happier verdict than a higher one, with or without a plan.
@@ -158,13 +167,35 @@ pub proof fn verdicts_stay_in_order(study: Study, plan: [Protection]) {
   a_plan_keeps_the_order(high, best, plan)
 }
 
-// Today's females have the mix of ages that the species' own curves settle into. Pulling a curve
-// changes their future, and not who is alive now.
+// The life table whose settled mix of ages is today's.
+fn Study.past_life(self) -> LifeTable { (@settled_from else Study(@species).curves()).life(:best) }
+
+// Where today's mix of ages comes from.
+pub type MixSource = first_curves | present_curves | earlier_curves
+
+pub fn Study.mix_source(self) -> MixSource {
+  if @settled_from is none { return :first_curves }
+  if @past_life() == @life(:best) { :present_curves } else { :earlier_curves }
+}
+
+// Takes today's mix of ages afresh from the present curves, or fails with the reason that it can't.
+pub fn Study.settled(self) -> Study {
+  claim if succeeds {
+    result.past_life() == @life(:best)
+      and result == Study { ..self, settled_from: result.settled_from }
+  }
+
+  claim fails == (@curves().why_unsettled(@species.adult_age) is not none)
+
+  if @curves().why_unsettled(@species.adult_age) is some(reason) { fail reason }
+  if @past_life() == @life(:best) { self } else { Study { ..self, settled_from: @curves() } }
+}
+
+// Pulling a curve changes the future of today's females, and not who is alive now.
 pub fn Study.today(self) -> Population {
   claim result.size == @species.oldest + 1
 
-  life = Study(@species).life(:best)
-  mix = settled_ages(life, growth_factor(life))
+  mix = settled_mix(@past_life())
   scale = F64(@adults_today) / @adults_in(mix)
   mix.map(count => count * scale)
 }

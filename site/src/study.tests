@@ -1,3 +1,4 @@
+import ./growth { growth_factor }
 import ./population { next_year }
 import ./protection { Need, need_alone }
 

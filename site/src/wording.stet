@@ -1,5 +1,6 @@
 // Numbers and findings, put into words.
 import ./curve { Level }
+import ./curves { Unsettled }
 import ./forecast { Forecast, trend }
 import ./growth { years_to_halve_or_double }
 import ./shelf { Damage }
@@ -69,6 +70,12 @@ pub fn confidence(outlook: Forecast) -> Str {
   if outlook.best.factor < 1.0 { return "On the high estimates it wouldn’t decline." }
   if outlook.low.factor < 1.0 { return "On the low estimates it would still decline." }
   "It holds even on the low estimates."
+}
+
+pub table why_unsettled(reason: Unsettled) -> Str {
+  :none_lays => "On the best estimates, no hatchling lives to lay an egg."
+  :no_adults => "On the best estimates, no hatchling lives to be an adult."
+  :too_few_adults => "On the best estimates, adults would be under 1 in 10³⁰ of the turtles."
 }
 
 pub fn age_name(age: Int) -> Text {

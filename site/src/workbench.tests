@@ -1,6 +1,6 @@
 import random
-import test_tabs { BrowserTab, css, open_tab, wait }
-import ./helpers { enter, level_of, text_of }
+import test_tabs { BrowserTab, open_tab, wait }
+import ./helpers { enter, level_of, messages, text_of }
 
 with test_tabs
 
@@ -138,10 +138,6 @@ test "damaged storage gives the first numbers" {
 }
 
 const adults_field = "Adult females today"
-
-fn messages(tab: BrowserTab) -> List<Text> {
-  tab.texts(css("[data-kind=error]")).map(text => Text(text.replace("×", "").trim()))
-}
 
 // Saves a loggerhead study and a green one, and then gives the greens' eggs a survival of 135%.
 fn damage_the_greens(tab: BrowserTab, is_heard: Bool) {

@@ -1,0 +1,54 @@
+// The two curves of one life, and the mix of ages that they settle into.
+import json { Json }
+import ./curve { Age, Curve, Estimate }
+import ./growth { growth_factor, settled_mix }
+import ./life_table { LifeTable, Rates }
+import ./population { count_from }
+
+// A survival curve's height is in millionths, and a life table's chances are in billionths.
+const billionths_per_step = 1000
+
+// Any fewer adults than this share of the females, and a century's boom could overflow a float.
+const least_adult_share = 1e-30
+
+pub data Curves { survival: Curve, breeding: Curve }
+  where survival.first_age() == 0
+    and breeding.first_age() == 1
+    and breeding.last_age() == survival.last_age()
+
+// They're saved only as the source of today's ages. Damaged studies are counted by "survival".
+pub Curves is Json {
+  survival as "past_survival"
+  breeding as "past_breeding"
+}
+
+pub fn Curves.oldest(self) -> Age { @survival.last_age() }
+
+pub fn Curves.life(self, estimate: Estimate) -> LifeTable {
+  claim result.size == @oldest() + 1 and result[0].eggs == 0
+  claim every age in 0..result.size {
+    result[age].survival == @survival.height(age, estimate) * 1000
+  }
+
+  claim every age in 1..result.size { result[age].eggs == @breeding.height(age, estimate) }
+
+  List.filled_by(@oldest() + 1, age => Rates {
+    survival: @survival.height(age, estimate) * billionths_per_step,
+    eggs: if age == 0 { 0 } else { @breeding.height(age, estimate) },
+  })
+}
+
+// Why some curves give no mix of ages that could be scaled to a number of adults.
+pub type Unsettled = none_lays | no_adults | too_few_adults
+
+// It's none if the best estimates settle into a mix that has adults.
+pub fn Curves.why_unsettled(self, adult_age: Age) -> Unsettled? {
+  require adult_age <= @oldest()
+
+  life = @life(:best)
+  if growth_factor(life) == 0.0 { return :none_lays }
+  if life[..adult_age].any(rates => rates.survival == 0) { return :no_adults }
+  mix = settled_mix(life)
+  if count_from(mix, adult_age) < mix.sum() * least_adult_share { return :too_few_adults }
+  none
+}
