@@ -70,3 +70,13 @@ pub fn copy_link(tab: BrowserTab) -> Text {
   tab.click("Copy link")
   "/#{tab.copied()?.cut('#').1 else panic("no link was copied")}"
 }
+
+pub const north_beach = """
+  age,survival_percent,survival_low,survival_high,eggs,eggs_low,eggs_high
+  0,20,15,25,,,
+  1,70,,,0,,
+  10,80,78,82,,,
+  24,,,,0,,
+  25,88,86,90,100,80,120
+  80,88,86,90,100,80,120
+  """

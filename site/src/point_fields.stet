@@ -3,6 +3,7 @@ import icons { Icon }
 import ./curve { Curve, Estimate, Level, Point, max_age }
 import ./number_label { NumberLabel }
 import ./study { CurveKind }
+import ./wording { accepted_level }
 
 type Tenths = Decimal(1)
 type TypedPercent = Tenths where 0.0 <= it <= 100.0
@@ -10,11 +11,6 @@ type TypedEggs = Int where 0 <= it <= 1000
 
 fn accepted_age(curve: Curve) -> Text {
   "Enter a whole number from 2 to {curve.last_age() - 1}. A point stops short of its neighbors."
-}
-
-table accepted_level(kind: CurveKind) -> Str {
-  :survival => "Enter a percentage from 0 to 100, with one decimal place at most."
-  :breeding => "Enter a whole number of eggs from 0 to 1,000."
 }
 
 pub fn field_id(kind: CurveKind, estimate: Estimate) -> HtmlName {

@@ -97,6 +97,11 @@ pub fn level_name(kind: CurveKind, level: Level) -> Text {
   }
 }
 
+pub table accepted_level(kind: CurveKind) -> Str {
+  :survival => "Enter a percentage from 0 to 100, with one decimal place at most."
+  :breeding => "Enter a whole number of eggs from 0 to 1,000."
+}
+
 pub fn unread_studies(damage: Damage) -> Text {
   names = damage.species.map(species => Text(species.label)).join(", ")
   which = if names.is_empty() { "" } else { " ({names})" }
