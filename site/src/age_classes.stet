@@ -12,6 +12,7 @@ live today = workbench.planned.best.females[0]
 // The scale holds every year but those of a boom, so that it stays still while the years play.
 live scale = {
   peak = workbench.planned.best.females.map(year => year[0]).max() else 0.0
+
   // In a steep decline, the old can outnumber the eggs.
   largest = @today.max() else 0.0
   top = peak.clamp(largest, largest * 100.0).log10().ceil()
@@ -31,7 +32,7 @@ live outline = List.filled_by(@today.size, age => Spot {
 pub view AgeClasses() {
   <section id="age-classes">
     <h3>"Females by age " <small>"{year_name(timeline.year)}, with today dashed"</small></h3>
-    <Chart across={age_axis.ticks(workbench.species.oldest)} up={@scale.ticks(short)}>
+    <Chart across={age_axis.ticks(workbench.subject.oldest())} up={@scale.ticks(short)}>
       <AgeBars
         id="females"
         bars={@bars}

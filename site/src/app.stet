@@ -45,7 +45,7 @@ view Page() {
       <Toolbar/>
     </header>
     <Outlook/>
-    <main key={workbench.species}>
+    <main key={workbench.open_key}>
       <div class="curves">
         <CurveEditor kind={:survival}/>
         <CurveEditor kind={:breeding}/>

@@ -24,7 +24,7 @@ pub view CurveEditor(kind: CurveKind) {
 
   // Undo can take away the point that was chosen.
   live selected: Size = min(@chosen, @curve.points.size - 1)
-  live oldest = workbench.species.oldest
+  live oldest = workbench.subject.oldest()
 
   // The scale goes by the kept curve, so that it holds still under a drag.
   live scale = scale_for(kind, workbench.kept.curve(kind))
@@ -182,7 +182,7 @@ fn spots(curve: Curve, estimate: Estimate, scale: Scale) -> List<Spot> {
 fn planned_survival(study: Study) -> List<Spot> {
   life = protected(study.life(:best), study.plan)
   List.filled_by(life.size, age => Spot {
-    across: age_axis.across(age, study.species.oldest),
+    across: age_axis.across(age, study.subject().oldest()),
     up: life[age].survival_share() * 100.0,
   })
 }

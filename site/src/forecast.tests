@@ -35,7 +35,7 @@ test "however the curves are pulled, every figure is a number and the estimates 
   expect outlook.low.factor <= outlook.best.factor <= outlook.high.factor
   expect outlook.high.adults.all(adults => adults.is_finite() and adults >= 0.0)
   for measure in [Measure.share, Measure.worth] {
-    readings = measure.read(study.life(:best), stages(species)) else continue
+    readings = measure.read(study.life(:best), stages(study.subject())) else continue
     expect readings.by_age.all(value => value.is_finite() and value >= 0.0)
     if measure == :share { expect (readings.by_stage.sum() - 100.0).abs() < 1e-6 }
   }
@@ -124,7 +124,7 @@ fn expect_leslie_years(study: Study, estimate: Estimate) {
   found = future(study, study.plan, estimate)
   var females = study.today()
   for year in 0..=100 {
-    adults = females[study.species.adult_age..].sum()
+    adults = females[study.subject().adult_age()..].sum()
     expect agrees(found.females[year][0], females[0])
     expect agrees(found.adults[year], adults)
     females = times(matrix, females)

@@ -11,7 +11,7 @@ import ./workbench
 pub view Importance() {
   var measure = Measure.share
 
-  live readings = @measure.read(workbench.study.life(:best), stages(workbench.species))
+  live readings = @measure.read(workbench.study.life(:best), stages(workbench.subject))
 
   <section class="panel" id="importance">
     <hgroup>
@@ -53,7 +53,7 @@ view Breakdown(measure: Measure, readings: Readings) {
   <div class="breakdown">
     <p class="meaning">{meaning(measure)}</p>
     <Chart
-      across={age_axis.ticks(workbench.species.oldest)}
+      across={age_axis.ticks(workbench.subject.oldest())}
       up={@scale.ticks(value => if measure == :share { "{short(value)}%" } else { short(value) })}
     >
       <AgeBars id="reading" bars={@bars} marked={0} label="{measure.label}, by age"/>
@@ -62,7 +62,7 @@ view Breakdown(measure: Measure, readings: Readings) {
       }
     </Chart>
     <dl>
-      for i, stage in stages(workbench.species) {
+      for i, stage in stages(workbench.subject) {
         <div class.top={readings.by_stage[i] == @top_stage}>
           <dt>{stage.name}</dt>
           <dd>

@@ -4,7 +4,7 @@ import ./curve { Age }
 import ./growth { contributions, growth_factor }
 import ./life_table { LifeTable }
 import ./protection { Protection }
-import ./species { Species }
+import ./subject { Subject }
 
 pub table Measure | label: Str {
   share           | "Share of growth"
@@ -17,16 +17,18 @@ pub const trial_effort = 10
 
 pub data Stage { key name: Text, youngest: Age, oldest: Age }
 
-pub fn stages(species: Species) -> List<Stage> {
+pub fn stages(subject: Subject) -> List<Stage> {
+  (adult_age, oldest) = (subject.adult_age(), subject.oldest())
   [
     Stage { name: "Eggs and hatchlings", youngest: 0, oldest: 0 },
-    Stage { name: "Young, 1–{species.adult_age - 1}", youngest: 1, oldest: species.adult_age - 1 },
-    Stage {
-      name: "Adults, {species.adult_age}–{species.oldest}",
-      youngest: species.adult_age,
-      oldest: species.oldest,
-    },
+    stage_of("Young", 1, adult_age - 1),
+    stage_of("Adults", adult_age, oldest),
   ]
+}
+
+fn stage_of(name: Str, youngest: Age, oldest: Age) -> Stage {
+  ages = if youngest == oldest { "age {oldest}" } else { "{youngest}–{oldest}" }
+  Stage { name: "{name}, {ages}", youngest, oldest }
 }
 
 // A share is in percent, a gain is in percentage points of yearly growth, and a worth is in eggs.

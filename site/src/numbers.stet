@@ -30,7 +30,12 @@ view LifeTableView() {
   live table = data_table.table(@rows, row => "{row.age}", @columns, is_paged: false)
 
   fn download() {
-    Files.download(File([as_csv(@rows)], "{workbench.species.name}-life-table.csv"))
+    name = match workbench.subject {
+      :species(species) => Text(species.name)
+      :own(population) => population.name
+    }
+
+    Files.download(File([as_csv(@rows)], "{name}-life-table.csv"))
   }
 
   <div class="caption">

@@ -4,10 +4,8 @@ import ./curve { Age, Curve, Estimate, Level, Point, max_level }
 import ./curves { Curves }
 import ./refusal { Refusal }
 import ./study { CurveKind }
+import ./subject { longest_life, shortest_life }
 import ./wording { accepted_level }
-
-pub const shortest_life = 5
-pub const longest_life = 100
 
 type Column = age | survival_percent | survival_low | survival_high | eggs | eggs_low | eggs_high
 

@@ -40,7 +40,7 @@ live cut_off: Text? = {
 pub view Projection() {
   <section id="projection">
     <header>
-      <h3>"Adult females " <small>"aged {workbench.species.adult_age}+"</small></h3>
+      <h3>"Adult females " <small>"aged {workbench.subject.adult_age()}+"</small></h3>
       <NumberLabel accepts="Enter a whole number from 1 to 10,000,000.">
         "Today"
         <input

@@ -55,7 +55,7 @@ pub view ProtectionForm(protection: Protection, on.close) {
           aria-label="Ages"
           low_label="Youngest age"
           high_label="Oldest age"
-          max={workbench.species.oldest}
+          max={workbench.subject.oldest()}
           value={edit @ages}
         />
       </div>

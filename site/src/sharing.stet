@@ -20,7 +20,7 @@ pub view Sharing() {
 
     if not router.fragment().starts_with(link_prefix) { return }
     if from_fragment(router.fragment()) is some(shared) {
-      workbench.choose(shared.species)
+      workbench.choose(shared.key())
       if workbench.is_changed and workbench.kept != shared {
         @offered = shared
       } else {
@@ -35,7 +35,7 @@ pub view Sharing() {
   }
 
   fn open(shared: Study) {
-    workbench.choose(shared.species)
+    workbench.choose(shared.key())
     workbench.keep(shared)
     @offered = none
   }
@@ -48,7 +48,7 @@ pub view Sharing() {
       on.close={@offered = none}
     >
       <h2>"Open the shared study?"</h2>
-      <p>"It will replace your own changes to the {shared.species.label} study."</p>
+      <p>"It will replace your own changes to the {shared.subject().label()} study."</p>
       <div class="confirm-buttons">
         <button on.click={@offered = none}>"Keep mine"</button>
         <button class="primary" on.click={open(shared)}>"Open it"</button>

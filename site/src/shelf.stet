@@ -2,6 +2,7 @@
 import json { Json }
 import ./species { Species }
 import ./study { Study }
+import ./subject { Key }
 
 // How many saved studies couldn't be read, and the species of those where that can be told.
 pub data Damage { count: Int, species: List<Species> }
@@ -14,8 +15,11 @@ pub Shelf is Json {
   skip damage
 }
 
-pub fn Shelf.study_of(self, wanted: Species) -> Study {
-  @studies.first_where(it => it.species == wanted) else Study(wanted)
+// It's none for a population that isn't there.
+pub fn Shelf.study_of(self, key: Key) -> Study? {
+  if @studies.first_where(it => it.key() == key) is some(saved) { return saved }
+  :species(species) = key else return none
+  Study(species)
 }
 
 pub fn read_shelf(text: Str) -> Shelf {

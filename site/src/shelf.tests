@@ -39,7 +39,7 @@ test "whatever is done to the text of some studies, the others are read as they 
 
   shelf = read_shelf(text)
   for i, study in studies {
-    if splices[i] is none { expect shelf.study_of(study.species) == study }
+    if splices[i] is none { expect shelf.study_of(study.key()) == study }
   }
 
   // No study is lost without a word.
@@ -59,7 +59,7 @@ test "wherever the text is damaged or cut short, every study that's still whole 
 
   shelf = read_shelf(text)
   for study in all_studies() {
-    if text.contains(json.encode(study)) { expect shelf.study_of(study.species) == study }
+    if text.contains(json.encode(study)) { expect shelf.study_of(study.key()) == study }
   }
 }
 

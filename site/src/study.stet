@@ -1,4 +1,4 @@
-// A study is all that a team can change about one species.
+// A study is all that a team can change about one species or population.
 import json { Json }
 import ./curve { Curve, Estimate }
 import ./curves { Curves }
@@ -7,38 +7,47 @@ import ./life_table { LifeTable, better_odds_never_hurt, is_no_worse, is_sustain
 import ./population { Population, count_from }
 import ./protection { Protection, a_plan_keeps_the_order, protected }
 import ./species { Adults, Species }
+import ./subject { Key, OwnPopulation, Subject }
 
 // Each protection has a color of its own, which goes by its id.
 pub const max_protections = 6
 
 pub data Study {
-  species: Species,
+  // It has just one of these two, which `subject` gives.
+  species: Species? = none,
+  own: OwnPopulation? = none,
   survival: Curve,
   breeding: Curve,
   adults_today: Adults,
   plan: List<Protection>,
-  // The curves that today's ages were settled from, or none for the species' first.
+  // The curves that today's ages were settled from, or none for a species' first.
   settled_from: Curves? = none,
 }
-  where survival.first_age() == 0
-    and survival.last_age() == species.oldest
+  where (species is none) != (own is none)
+    and survival.first_age() == 0
+    and survival.last_age() == subject_of(species, own).oldest()
     and breeding.first_age() == 1
-    and breeding.last_age() == species.oldest
-    and fits(plan, species)
-    and has_adults(settled_from, species)
+    and breeding.last_age() == subject_of(species, own).oldest()
+    and fits(plan, subject_of(species, own))
+    and has_adults(settled_from, subject_of(species, own))
 
 pub Study is Json
 
-fn fits(plan: [Protection], species: Species) -> Bool {
-  plan.all(protection => protection.id < max_protections and protection.oldest <= species.oldest)
+fn subject_of(species: Species?, own: OwnPopulation?) -> Subject {
+  if own is some(population) { return :own(population) }
+  :species(species else panic("a study is of a species or a population"))
+}
+
+fn fits(plan: [Protection], subject: Subject) -> Bool {
+  plan.all(protection => protection.id < max_protections and protection.oldest <= subject.oldest())
     and every later in 0..plan.size {
       every earlier in 0..later { plan[earlier].id != plan[later].id }
     }
 }
 
-fn has_adults(settled_from: Curves?, species: Species) -> Bool {
-  past = settled_from else return true
-  past.oldest() == species.oldest and past.why_unsettled(species.adult_age) is none
+fn has_adults(settled_from: Curves?, subject: Subject) -> Bool {
+  past = settled_from else return subject is :species(_)
+  past.oldest() == subject.oldest() and past.why_unsettled(subject.adult_age()) is none
 }
 
 pub fn Study.new(species: Species) -> Study {
@@ -50,6 +59,9 @@ pub fn Study.new(species: Species) -> Study {
     plan: species.protections(),
   }
 }
+
+pub fn Study.subject(self) -> Subject { subject_of(@species, @own) }
+pub fn Study.key(self) -> Key { @subject().key() }
 
 pub fn Study.curves(self) -> Curves { Curves { survival: @survival, breeding: @breeding } }
 
@@ -73,7 +85,7 @@ pub fn Study.with_curve(self, kind: CurveKind, changed: Curve) -> Study {
 }
 
 spec fn Study.differs_only_in_plan(self, other: Study) -> Bool {
-  @species == other.species
+  @subject() == other.subject()
     and @survival == other.survival
     and @breeding == other.breeding
     and @adults_today == other.adults_today
@@ -120,7 +132,7 @@ pub fn Study.latest(self, known: Protection) -> Protection? {
 pub fn Study.blank_protection(self) -> Protection? {
   for id in 0..max_protections {
     if @plan.any(protection => protection.id == id) { continue }
-    return Protection { id, name: "", youngest: 1, oldest: @species.oldest, maximum: 25 }
+    return Protection { id, name: "", youngest: 1, oldest: @subject().oldest(), maximum: 25 }
   }
 
   none
@@ -128,7 +140,7 @@ pub fn Study.blank_protection(self) -> Protection? {
 
 // The life table with no protections, when every age is at its low, best or high estimate.
 pub fn Study.life(self, estimate: Estimate) -> LifeTable {
-  claim result.size == @species.oldest + 1 and result[0].eggs == 0
+  claim result.size == @subject().oldest() + 1 and result[0].eggs == 0
   claim every age in 0..result.size {
     result[age].survival == @survival.height(age, estimate) * 1000
   }
@@ -168,7 +180,10 @@ pub proof fn verdicts_stay_in_order(study: Study, plan: [Protection]) {
 }
 
 // The life table whose settled mix of ages is today's.
-fn Study.past_life(self) -> LifeTable { (@settled_from else Study(@species).curves()).life(:best) }
+fn Study.past_life(self) -> LifeTable {
+  if @settled_from is some(past) { return past.life(:best) }
+  Study(@species else panic("a population's ages are always settled")).life(:best)
+}
 
 // Where today's mix of ages comes from.
 pub type MixSource = first_curves | present_curves | earlier_curves
@@ -185,15 +200,15 @@ pub fn Study.settled(self) -> Study {
       and result == Study { ..self, settled_from: result.settled_from }
   }
 
-  claim fails == (@curves().why_unsettled(@species.adult_age) is not none)
+  claim fails == (@curves().why_unsettled(@subject().adult_age()) is not none)
 
-  if @curves().why_unsettled(@species.adult_age) is some(reason) { fail reason }
+  if @curves().why_unsettled(@subject().adult_age()) is some(reason) { fail reason }
   if @past_life() == @life(:best) { self } else { Study { ..self, settled_from: @curves() } }
 }
 
 // Pulling a curve changes the future of today's females, and not who is alive now.
 pub fn Study.today(self) -> Population {
-  claim result.size == @species.oldest + 1
+  claim result.size == @subject().oldest() + 1
 
   mix = settled_mix(@past_life())
   scale = F64(@adults_today) / @adults_in(mix)
@@ -201,7 +216,7 @@ pub fn Study.today(self) -> Population {
 }
 
 pub fn Study.adults_in(self, females: [F64]) -> F64 {
-  claim identical(result, females[@species.adult_age..].sum())
+  claim identical(result, females[@subject().adult_age()..].sum())
 
-  count_from(females, @species.adult_age)
+  count_from(females, @subject().adult_age())
 }

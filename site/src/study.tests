@@ -44,8 +44,8 @@ test "today's population has the adults that were counted, and its ages have set
 
 test "neither the curves nor the plan change who is alive today" {
   study = Study(each(Species.all))
-  flat = curve.curve_of([(0, 500, 600, 700), (study.species.oldest, 500, 600, 700)])
-  fertile = curve.curve_of([(1, 5, 6, 7), (study.species.oldest, 5, 6, 7)])
+  flat = curve.curve_of([(0, 500, 600, 700), (study.subject().oldest(), 500, 600, 700)])
+  fertile = curve.curve_of([(1, 5, 6, 7), (study.subject().oldest(), 5, 6, 7)])
   plan = study.plan.map(protection => Protection { ..protection, effort: protection.maximum })
   expect Study { ..study, survival: flat, breeding: fertile, plan }.today() == study.today()
 }
@@ -67,4 +67,15 @@ test "a study that breaks a rule isn't read" {
     ("loggerhead", "green"),
   )
   expect json.try_decode<Study>(json.encode(Study(:loggerhead)).replace(from, to)) is none
+}
+
+test "a study that was saved before there were populations reads as it did" {
+  saved = """
+    \{"species":"ridley","survival":\{"points":[\{"age":0,"low":1,"best":2,"high":3},
+    \{"age":36,"low":4,"best":5,"high":6}]},"breeding":\{"points":[\{"age":1,"low":0,"best":0,"high":0},
+    \{"age":36,"low":7,"best":8,"high":9}]},"adults_today":5500,"plan":[]}
+    """
+  study = json.decode<Study>(saved)
+  expect study.subject() == :species(:ridley) and study.today() == Study(:ridley).today()
+  expect json.encode(study) == saved.replace("\n", "")
 }

@@ -14,7 +14,7 @@ live best = workbench.study.life(:best)
 live planned = protected(@best, workbench.study.plan)
 
 pub view Survivors() {
-  live adult_age = workbench.species.adult_age
+  live adult_age = workbench.subject.adult_age()
   live odds = one_in(shares_from_birth(@best)[@adult_age])
   live planned_odds = one_in(shares_from_birth(@planned)[@adult_age])
 
@@ -35,7 +35,7 @@ pub view Survivors() {
       }
       "."
     </p>
-    <Chart across={age_axis.ticks(workbench.species.oldest)} up={scale.ticks(axis_label)}>
+    <Chart across={age_axis.ticks(workbench.subject.oldest())} up={scale.ticks(axis_label)}>
       <Drawing label="The share surviving from birth, by age">
         <g class="natural">
           <Ribbon

@@ -3,15 +3,14 @@ import icons { Icon }
 import ./sharing { Sharing }
 import ./species { Species, story }
 import ./study { Study }
+import ./subject { Subject }
 import ./workbench
 
 pub view Toolbar() {
   <div class="toolbar">
     <div class="segmented" role="group" aria-label="Species">
       for choice in Species.all {
-        <button aria-pressed={choice == workbench.species} on.click={workbench.choose(choice)}>
-          {choice.label}
-        </button>
+        <Choice subject={:species(choice)}/>
       }
     </div>
     <div class="actions">
@@ -33,18 +32,31 @@ pub view Toolbar() {
       >
         <Icon name={icons.redo_2}/>
       </button>
-      <button
-        class="ghost"
-        data-tip="Go back to this species’ first numbers"
-        disabled={not workbench.is_changed}
-        on.click={workbench.keep(Study(workbench.species))}
-      >
-        "Reset"
-      </button>
+      if workbench.subject is :species(species) {
+        <button
+          class="ghost"
+          data-tip="Go back to this species’ first numbers"
+          disabled={not workbench.is_changed}
+          on.click={workbench.keep(Study(species))}
+        >
+          "Reset"
+        </button>
+      }
       <Sharing/>
     </div>
     <p class="hint">
-      "{story(workbench.species)} These numbers are illustrative, so put in your own."
+      if workbench.subject is :species(species) {
+        "{story(species)} These numbers are illustrative, so put in your own."
+      }
     </p>
   </div>
+}
+
+view Choice(subject: Subject) {
+  <button
+    aria-pressed={subject.key() == workbench.open_key}
+    on.click={workbench.choose(subject.key())}
+  >
+    {subject.label()}
+  </button>
 }

@@ -73,8 +73,8 @@ pub fn confidence(outlook: Forecast) -> Str {
 }
 
 pub table why_unsettled(reason: Unsettled) -> Str {
-  :none_lays => "On the best estimates, no hatchling lives to lay an egg."
-  :no_adults => "On the best estimates, no hatchling lives to be an adult."
+  :none_lays      => "On the best estimates, no hatchling lives to lay an egg."
+  :no_adults      => "On the best estimates, no hatchling lives to be an adult."
   :too_few_adults => "On the best estimates, adults would be under 1 in 10³⁰ of the turtles."
 }
 

@@ -7,6 +7,7 @@ import ./forecast { Forecast }
 import ./shelf { Shelf, read_shelf }
 import ./species { Species }
 import ./study { Study }
+import ./subject { Key, PopulationId }
 import ./wording { unread_studies }
 
 live shelf = storage.slot(
@@ -16,24 +17,36 @@ live shelf = storage.slot(
   on.outside_change: forget_stale_histories(),
 )
 
-// Each tab has its own species, so that two can be compared side by side.
+// Each tab has its own study open, so that two can be compared side by side.
 live open_species = storage.slot("turtle-species", Species.loggerhead, area: :session)
+live open_population = storage.slot<PopulationId?>("turtle-population", none, area: :session)
 
-var histories = Map<Species, undo.History<Study>>()
-var last_saved_here = Map<Species, Study>()
+live chosen_key: Key = if @open_population.value is some(id) {
+  :own(id)
+} else {
+  :species(@open_species.value)
+}
+
+var histories = Map<Key, undo.History<Study>>()
+var last_saved_here = Map<Key, Study>()
 
 // A drag shows its changes in a draft, which is kept only if it finishes. Only the pointer that
 // began a draft can change it or keep it, so once it's dropped, the rest of that drag does nothing.
 data Draft { pointer: Int, study: Study }
 var draft: Draft? = none
 
-pub live species = @open_species.value
-pub live kept = @shelf.value.study_of(@species)
+// A population that has gone gives way to the loggerheads.
+pub live kept = @shelf.value.study_of(@chosen_key)
+  else @shelf.value.study_of(:species(:loggerhead))
+  else panic("every species has a study")
+
+pub live subject = @kept.subject()
+pub live open_key = @subject.key()
 pub live study = @draft?.study else @kept
 pub live is_drafting = @draft is not none
-pub live is_changed = @kept != Study(@species)
-pub live can_undo = @histories.get(@species)?.can_undo() else false
-pub live can_redo = @histories.get(@species)?.can_redo() else false
+pub live is_changed = @subject is :species(species) and @kept != Study(species)
+pub live can_undo = @histories.get(@open_key)?.can_undo() else false
+pub live can_redo = @histories.get(@open_key)?.can_redo() else false
 
 pub live has_plan = @study.plan.any(protection => protection.effort > 0)
 pub live unprotected = Forecast(@study, [])
@@ -47,16 +60,22 @@ task report_damage {
   toasts.show(unread_studies(damage), kind: :error, duration: 0s)
 }
 
-pub fn choose(chosen: Species) {
+pub fn choose(chosen: Key) {
   drop_draft()
-  @open_species.set(chosen)
+  match chosen {
+    :species(species) => {
+      @open_species.set(species)
+      @open_population.set(none)
+    }
+    :own(id) => @open_population.set(id)
+  }
 }
 
 // Saves a change to the open study, as one step to undo.
 pub fn keep(changed: Study) {
   before = copy @kept
   if changed != before {
-    @histories.get_or_insert(before.species, undo.History<Study>.new()).record(before)
+    @histories.get_or_insert(before.key(), undo.History<Study>.new()).record(before)
     save(changed)
   }
 
@@ -82,30 +101,30 @@ pub fn undo_change() {
   // In the middle of a drag, the change to take back is the drag itself.
   if @is_drafting { return drop_draft() }
   var restored = copy @kept
-  if edit @histories.get(restored.species) is some(history) { history.undo(edit restored) }
+  if edit @histories.get(restored.key()) is some(history) { history.undo(edit restored) }
   if restored != @kept { save(restored) }
 }
 
 pub fn redo_change() {
   drop_draft()
   var restored = copy @kept
-  if edit @histories.get(restored.species) is some(history) { history.redo(edit restored) }
+  if edit @histories.get(restored.key()) is some(history) { history.redo(edit restored) }
   if restored != @kept { save(restored) }
 }
 
 fn save(changed: Study) {
-  @last_saved_here[changed.species] = changed
+  @last_saved_here[changed.key()] = changed
   @shelf.change(it => {
-    it.studies.retain(other => other.species != changed.species)
+    it.studies.retain(other => other.key() != changed.key())
     it.studies.push(changed)
     it.damage = none
   })
 }
 
-// Undo would erase what another tab has saved, so its change starts that species' history afresh.
+// Undo would erase what another tab has saved, so its change starts that study's history afresh.
 fn forget_stale_histories() {
-  for saved_species, saved in @last_saved_here {
-    if saved != @shelf.value.study_of(saved_species) { _ = @histories.swap_remove(saved_species) }
+  for saved_key, saved in @last_saved_here {
+    if saved != @shelf.value.study_of(saved_key) { _ = @histories.swap_remove(saved_key) }
   }
 
   drop_draft()
