@@ -67,7 +67,9 @@ fn settled_ages(life: LifeTable, factor: F64) -> List<F64> {
 pub fn settled_mix(life: LifeTable) -> List<F64> {
   claim result.size == life.size
 
-  factor = growth_factor(life)
+  // Unlike `growth_factor`, this doesn't count a near tie as a decline, which would leave a ripple.
+  is_growing = worth_of_egg(life, 1.0) >= 1.0
+  factor = if is_growing { solve(life, 1.0, fastest_growth) } else { solve(life, 0.0, 1.0) }
   var logs: List<F64> = [0.0], largest = 0.0
   for age in 1..life.size {
     logs.push(logs[age - 1] + (life[age - 1].survival_share() / factor).ln())

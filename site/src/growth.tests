@@ -131,3 +131,13 @@ test "ages past the last laying have no share, though a century of them outnumbe
   ages = contributions(life) else panic("it breeds")
   expect is_close(ages[0].share, 1.0) and ages[1..].all(age => age.share == 0.0)
 }
+
+test "the mix has settled even in a near tie that counts as a decline" {
+  life: LifeTable = [Rates { survival: 21_000, eggs: 0 }]
+    + List.filled(100, Rates { survival: 999_999_000, eggs: 954_631 })
+  mix = settled_mix(life)
+  expect growth_factor(life) < 1.0
+  for age, count in population.next_year(mix, life) {
+    expect (count / mix[age]).to_fixed(6) == "1.000046"
+  }
+}

@@ -1,5 +1,7 @@
 import test_tabs { BrowserTab, css }
+import ./details { Entries }
 import ./life_table { LifeTable, Rates }
+import ./study { Study }
 
 // Builds a life table from each age's survival, in percent, and its eggs.
 pub fn life_of(rows: [(Int, Int)]) -> LifeTable {
@@ -80,3 +82,12 @@ pub const north_beach = """
   25,88,86,90,100,80,120
   80,88,86,90,100,80,120
   """
+
+pub fn north_entries() -> Entries {
+  Entries { name: "North beach", adult_age: "25", adults_today: "600", table: north_beach }
+}
+
+// North beach's study, under any name.
+pub fn own_study(id: Int, name: Str) -> Study {
+  Entries { ..north_entries(), name }.read().new_study(id)
+}

@@ -1,13 +1,16 @@
 // The saved studies, and how they're read back.
 import json { Json }
+import ./refusal { Refusal }
 import ./species { Species }
 import ./study { Study }
-import ./subject { Key }
+import ./subject { Key, OwnPopulation, name_key }
+
+pub const max_populations = 12
 
 // How many saved studies couldn't be read, and the species of those where that can be told.
 pub data Damage { count: Int, species: List<Species> }
 
-// The studies that someone has changed, with at most one for each species.
+// The populations, oldest first, and the species that someone has changed. Each has one study.
 pub data Shelf { studies: List<Study> = [], damage: Damage? = none }
 
 pub Shelf is Json {
@@ -20,6 +23,50 @@ pub fn Shelf.study_of(self, key: Key) -> Study? {
   if @studies.first_where(it => it.key() == key) is some(saved) { return saved }
   :species(species) = key else return none
   Study(species)
+}
+
+pub fn Shelf.populations(self) -> List<OwnPopulation> { @studies.filter_map(study => study.own) }
+
+// The study of the population that has this name, ignoring case.
+pub fn Shelf.named(self, name: Str) -> Study? { @studies.first_where(it => is_named(it, name)) }
+
+fn is_named(study: Study, name: Str) -> Bool {
+  study.own is some(population) and name_key(population.name) == name_key(name)
+}
+
+fn name_is_taken(name: Str) -> Refusal {
+  Refusal { reason: "Another population is called “{name}”." }
+}
+
+// Adds a new population's study, or fails with a Refusal.
+pub fn Shelf.add(edit self, study: Study) {
+  name = study.subject().label()
+  if @named(name) is some(other) { fail name_is_taken(other.subject().label()) }
+  if @studies.count(it => it.own is not none) >= max_populations {
+    fail Refusal {
+      reason: "There’s no room for “{name}”. You can keep {max_populations} populations, so delete one first.",
+    }
+  }
+
+  @studies.push(study)
+}
+
+// Saves a change to a study, or fails with a Refusal. It never brings back a deleted population.
+pub fn Shelf.update(edit self, changed: Study) {
+  index = @studies.find_where(it => it.key() == changed.key()) else {
+    if changed.own is not none { fail deleted_elsewhere() }
+    return @studies.push(changed)
+  }
+
+  if changed.own is some(population) and not is_named(@studies[index], population.name) {
+    if @named(population.name) is some(other) { fail name_is_taken(other.subject().label()) }
+  }
+
+  @studies[index] = changed
+}
+
+pub fn deleted_elsewhere() -> Refusal {
+  Refusal { reason: "Another tab has deleted this population." }
 }
 
 pub fn read_shelf(text: Str) -> Shelf {

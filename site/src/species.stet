@@ -62,28 +62,32 @@ pub fn Species.breeding(self) -> Curve {
 
 pub fn Species.protections(self) -> List<Protection> {
   match self {
-    :loggerhead => [guard_nests(90), @clear_nets(90), @close_feeding_grounds(8, 35)]
-    :green => [guard_nests(60), @clear_nets(40), @close_feeding_grounds(5, 10)]
-    :ridley => [guard_nests(50), @clear_nets(70), @close_feeding_grounds(2, 30)]
-    :leatherback => [guard_nests(25), @clear_nets(60), @close_feeding_grounds(5, 25)]
+    :loggerhead => usual_protections(8, @adult_age, @oldest, nests: 90, nets: 90, grounds: 35)
+    :green => usual_protections(5, @adult_age, @oldest, nests: 60, nets: 40, grounds: 10)
+    :ridley => usual_protections(2, @adult_age, @oldest, nests: 50, nets: 70, grounds: 30)
+    :leatherback => usual_protections(5, @adult_age, @oldest, nests: 25, nets: 60, grounds: 25)
   }
 }
 
-fn guard_nests(maximum: Percent) -> Protection {
-  Protection { id: 0, name: "Guard the nests", youngest: 0, oldest: 0, maximum }
-}
-
-fn Species.clear_nets(self, maximum: Percent) -> Protection {
-  Protection {
-    id: 1,
-    name: "Keep adults out of nets",
-    youngest: @adult_age,
-    oldest: @oldest,
-    maximum,
-  }
-}
-
-// The young reach the coastal feeding grounds at the age `youngest`, and stay until they're adults.
-fn Species.close_feeding_grounds(self, youngest: Age, maximum: Percent) -> Protection {
-  Protection { id: 2, name: "Protect feeding grounds", youngest, oldest: @adult_age - 1, maximum }
+// The young reach the coastal feeding grounds at `coastal_age`, and stay until they're adults. The
+// last three are the protections' maximums.
+pub fn usual_protections(
+  coastal_age: Age,
+  adult_age: Age,
+  oldest: Age,
+  nests: Percent = 50,
+  nets: Percent = 50,
+  grounds: Percent = 50,
+) -> List<Protection> {
+  [
+    Protection { id: 0, name: "Guard the nests", youngest: 0, oldest: 0, maximum: nests },
+    Protection { id: 1, name: "Keep adults out of nets", youngest: adult_age, oldest, maximum: nets },
+    Protection {
+      id: 2,
+      name: "Protect feeding grounds",
+      youngest: coastal_age,
+      oldest: adult_age - 1,
+      maximum: grounds,
+    },
+  ]
 }

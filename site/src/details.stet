@@ -1,0 +1,81 @@
+// What the population form holds, and the study that comes of it. What can't be accepted fails with
+// a Refusal.
+import unicode
+import ./curve { Age }
+import ./curves { Curves }
+import ./pasted_table { read_table, read_whole, write_table }
+import ./refusal { Refusal }
+import ./species { Adults, usual_protections }
+import ./study { Study }
+import ./subject { OwnPopulation, PopulationId, name_problem }
+import ./wording { why_unsettled }
+
+pub data Details { name: Text, adult_age: Age, adults_today: Adults, curves: Curves }
+
+// The same, as they're typed.
+pub data Entries { name: Text, adult_age: Text, adults_today: Text, table: Text }
+
+pub fn details_of(study: Study) -> Details {
+  Details {
+    name: study.subject().label(),
+    adult_age: study.subject().adult_age(),
+    adults_today: study.adults_today,
+    curves: study.curves(),
+  }
+}
+
+pub fn Details.entries(self) -> Entries {
+  Entries {
+    name: @name,
+    adult_age: "{@adult_age}",
+    adults_today: "{@adults_today}",
+    table: write_table(@curves),
+  }
+}
+
+pub fn Entries.read(self) -> Details {
+  name = unicode.trim(@name)
+  if name_problem(name) is some(reason) { fail Refusal { reason } }
+  curves = read_table(@table)
+  adult_age = read_age(@adult_age) else fail wrong_adult_age(curves)
+  adults_today = read_adults(@adults_today)
+    else fail Refusal { reason: "Adult females today: Enter a whole number from 1 to 10,000,000." }
+
+  Details { name, adult_age, adults_today, curves }
+}
+
+fn read_age(typed: Str) -> Age? { Age.of(try read_whole(unicode.trim(typed))) }
+fn read_adults(typed: Str) -> Adults? { Adults.of(try read_whole(unicode.trim(typed))) }
+
+fn wrong_adult_age(curves: Curves) -> Refusal {
+  Refusal { reason: "Adult age: Enter a whole number from 2 to the oldest age, {curves.oldest()}." }
+}
+
+fn Details.population(self, id: PopulationId) -> OwnPopulation {
+  if not (2 <= @adult_age <= @curves.oldest()) { fail wrong_adult_age(@curves) }
+  OwnPopulation { id, name: @name, adult_age: @adult_age, oldest: @curves.oldest() }
+}
+
+fn Details.settled_curves(self) -> Curves {
+  if @curves.why_unsettled(@adult_age) is some(reason) {
+    fail Refusal { reason: why_unsettled(reason) }
+  }
+
+  @curves
+}
+
+pub fn Details.new_study(self, id: PopulationId) -> Study {
+  claim if succeeds {
+    details_of(result) == self and result.key() == :own(id) and result.settled_from == @curves
+  }
+
+  own = @population(id)
+  Study {
+    own,
+    survival: @curves.survival,
+    breeding: @curves.breeding,
+    adults_today: @adults_today,
+    plan: usual_protections(1, own.adult_age, own.oldest),
+    settled_from: @settled_curves(),
+  }
+}
