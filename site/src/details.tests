@@ -2,7 +2,6 @@ import ./curve { Level }
 import ./forecast { Forecast }
 import ./helpers { north_entries }
 import ./measures { Measure, stages }
-import ./protection { Protection }
 
 fn refusal_of(entries: Entries) -> Text {
   _ = entries.read().new_study(1) catch refused { return refused.reason }

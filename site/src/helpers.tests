@@ -1,6 +1,8 @@
-import test_tabs { BrowserTab, css }
+import json
+import test_tabs { BrowserTab, css, open_tab }
 import ./details { Entries }
 import ./life_table { LifeTable, Rates }
+import ./shelf { Shelf }
 import ./study { Study }
 
 // Builds a life table from each age's survival, in percent, and its eggs.
@@ -90,4 +92,42 @@ pub fn north_entries() -> Entries {
 // North beach's study, under any name.
 pub fn own_study(id: Int, name: Str) -> Study {
   Entries { ..north_entries(), name }.read().new_study(id)
+}
+
+// Saves the population form, once these of its fields have been typed in.
+pub fn save_form(tab: BrowserTab, fields: [(Str, Str)]) {
+  for (field, text) in fields { tab.type(form_field(field), text) }
+  tab.click("Save")
+}
+
+// The page behind the form has a field for the adults too.
+pub fn form_field(label: Str) -> Text {
+  if label == "Adult females today" { css("dialog .facts label:last-child input") } else { label }
+}
+
+pub fn add_population(tab: BrowserTab, entries: Entries) {
+  tab.click("New population")
+  save_form(tab, [
+    ("Name", entries.name),
+    ("Adult age", entries.adult_age),
+    ("Adult females today", entries.adults_today),
+    ("Table", entries.table),
+  ])
+}
+
+pub fn open_north_beach() -> BrowserTab {
+  tab = open_tab("/")
+  add_population(tab, north_entries())
+  tab
+}
+
+// The names of the populations, which come after the four species.
+pub fn population_names(tab: BrowserTab) -> List<Text> { tab.texts(css(".segmented button"))[4..] }
+
+pub fn open_name(tab: BrowserTab) -> Text { text_of(tab, ".segmented [aria-pressed=true]") }
+
+// Saves this many populations as another tab would, in place of all that's saved.
+pub fn store_beaches(tab: BrowserTab, count: Int) {
+  studies = List.filled_by(count, id => own_study(id, "Beach {id}"))
+  tab.store(:local, "turtle-studies", json.encode(Shelf { studies }))
 }

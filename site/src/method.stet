@@ -1,4 +1,5 @@
 // What the model assumes, for anyone who means to rely on it.
+import ./workbench
 
 pub view Method() {
   <details class="panel">
@@ -22,7 +23,12 @@ pub view Method() {
       </li>
       <li>
         <strong>"Today’s turtles "</strong>
-        "have the mix of ages that the species’ first curves settle into, until you settle them afresh. Those first curves are made up to resemble each species, and aren’t field data. The model has no crowding, bad years or costs."
+        if workbench.subject is :species(_) {
+          "have the mix of ages that the species’ first curves settle into, until you settle them afresh. Those first curves are made up to resemble each species, and aren’t field data."
+        } else {
+          "have the mix of ages that your table’s best estimates settle into, until you settle them afresh."
+        }
+        " The model has no crowding, bad years or costs."
       </li>
     </ul>
   </details>

@@ -1,54 +1,66 @@
-// The choice of species, and the buttons that act on the whole study.
+// The choice of species or population, and the buttons that act on the whole study.
 import icons { Icon }
+import ./population_form { PopulationForm }
 import ./sharing { Sharing }
+import ./shelf { max_populations }
 import ./species { Species, story }
 import ./study { Study }
 import ./subject { Subject }
 import ./workbench
 
 pub view Toolbar() {
+  var copied: Study? = none
+
+  live is_full = workbench.populations.size >= max_populations
+
   <div class="toolbar">
-    <div class="segmented" role="group" aria-label="Species">
-      for choice in Species.all {
-        <Choice subject={:species(choice)}/>
-      }
+    <div class="choices">
+      <div class="segmented" role="group" aria-label="Species and populations">
+        for species in Species.all { <Choice subject={:species(species)}/> }
+        for index, population in workbench.populations key index {
+          <Choice subject={:own(population)}/>
+        }
+      </div>
+      <button class="ghost" disabled={@is_full} on.click={@copied = workbench.kept}>
+        <Icon name={icons.plus}/>"New population"
+      </button>
+      if @is_full { <small class="muted">"You can keep up to {max_populations}."</small> }
     </div>
-    <div class="actions">
-      <button
-        class="icon ghost"
-        aria-label="Undo"
-        data-tip="Undo"
-        disabled={not workbench.can_undo}
-        on.click={workbench.undo_change()}
-      >
-        <Icon name={icons.undo_2}/>
-      </button>
-      <button
-        class="icon ghost"
-        aria-label="Redo"
-        data-tip="Redo"
-        disabled={not workbench.can_redo}
-        on.click={workbench.redo_change()}
-      >
-        <Icon name={icons.redo_2}/>
-      </button>
-      if workbench.subject is :species(species) {
+    <div class="open">
+      <p class="hint">{introduction(workbench.subject)}</p>
+      <div class="actions">
         <button
-          class="ghost"
-          data-tip="Go back to this species’ first numbers"
-          disabled={not workbench.is_changed}
-          on.click={workbench.keep(Study(species))}
+          class="icon ghost"
+          aria-label="Undo"
+          data-tip="Undo"
+          disabled={not workbench.can_undo}
+          on.click={workbench.undo_change()}
         >
-          "Reset"
+          <Icon name={icons.undo_2}/>
         </button>
-      }
-      <Sharing/>
+        <button
+          class="icon ghost"
+          aria-label="Redo"
+          data-tip="Redo"
+          disabled={not workbench.can_redo}
+          on.click={workbench.redo_change()}
+        >
+          <Icon name={icons.redo_2}/>
+        </button>
+        if workbench.subject is :species(species) {
+          <button
+            class="ghost"
+            data-tip="Go back to this species’ first numbers"
+            disabled={not workbench.is_changed}
+            on.click={workbench.keep(Study(species))}
+          >
+            "Reset"
+          </button>
+        }
+        <Sharing/>
+      </div>
     </div>
-    <p class="hint">
-      if workbench.subject is :species(species) {
-        "{story(species)} These numbers are illustrative, so put in your own."
-      }
-    </p>
+    if @copied is some(from) { <PopulationForm from={from} on.close={@copied = none}/> }
   </div>
 }
 
@@ -59,4 +71,11 @@ view Choice(subject: Subject) {
   >
     {subject.label()}
   </button>
+}
+
+fn introduction(subject: Subject) -> Text {
+  match subject {
+    :species(species) => "{story(species)} These numbers are illustrative, so put in your own."
+    :own(it) => "Your own population, whose adults start at age {it.adult_age}. The oldest age is {it.oldest}."
+  }
 }

@@ -3,12 +3,16 @@ import storage
 import extra/undo
 import widgets/toasts
 import ./assessment { assess }
+import ./details { Details }
 import ./forecast { Forecast }
-import ./shelf { Shelf, read_shelf }
+import ./shelf { Shelf, deleted_elsewhere, read_shelf }
 import ./species { Species }
 import ./study { Study }
 import ./subject { Key, PopulationId }
 import ./wording { unread_studies }
+
+// An id is drawn from so many that no two tabs, and no deleted population, will share one.
+const population_ids = 1_000_000_000_000_000
 
 live shelf = storage.slot(
   "turtle-studies",
@@ -40,6 +44,7 @@ pub live kept = @shelf.value.study_of(@chosen_key)
   else @shelf.value.study_of(:species(:loggerhead))
   else panic("every species has a study")
 
+pub live populations = @shelf.value.populations()
 pub live subject = @kept.subject()
 pub live open_key = @subject.key()
 pub live study = @draft?.study else @kept
@@ -71,15 +76,28 @@ pub fn choose(chosen: Key) {
   }
 }
 
-// Saves a change to the open study, as one step to undo.
-pub fn keep(changed: Study) {
-  before = copy @kept
-  if changed != before {
-    @histories.get_or_insert(before.key(), undo.History<Study>.new()).record(before)
-    save(changed)
-  }
+// Saves a new population and opens it, or fails with a Refusal.
+pub fn add_population(details: Details) {
+  added = details.new_study(Random.below(population_ids))
+  @shelf.change(it => {
+    it.add(added)
+    it.damage = none
+  })
 
+  choose(added.key())
+}
+
+// Saves a change to a study as one step to undo, or says why it can't.
+pub fn keep(changed: Study) {
+  _ = try_keep(changed) catch refused { toasts.show(refused.reason, kind: :error) }
+}
+
+fn try_keep(changed: Study) {
   drop_draft()
+  before = @shelf.value.study_of(changed.key()) else fail deleted_elsewhere()
+  if changed == before { return }
+  save(changed)
+  @histories.get_or_insert(before.key(), undo.History<Study>.new()).record(before)
 }
 
 pub fn begin_drag(pointer: Int) {
@@ -100,25 +118,48 @@ pub fn drop_draft() { @draft = none }
 pub fn undo_change() {
   // In the middle of a drag, the change to take back is the drag itself.
   if @is_drafting { return drop_draft() }
-  var restored = copy @kept
-  if edit @histories.get(restored.key()) is some(history) { history.undo(edit restored) }
-  if restored != @kept { save(restored) }
+  retrace(:back)
 }
 
 pub fn redo_change() {
   drop_draft()
+  retrace(:forward)
+}
+
+type Direction = back | forward
+
+fn retrace(direction: Direction) {
   var restored = copy @kept
-  if edit @histories.get(restored.key()) is some(history) { history.redo(edit restored) }
-  if restored != @kept { save(restored) }
+  if edit @histories.get(restored.key()) is some(history) {
+    step(edit history, direction, edit restored)
+  }
+
+  if restored == @kept { return }
+
+  // The step may bring back a name that another population has taken since. It then stays to be
+  // made.
+  _ = save(restored) catch refused {
+    toasts.show("That step can’t be taken. {refused.reason}", kind: :error)
+    if edit @histories.get(restored.key()) is some(history) {
+      step(edit history, if direction == :back { :forward } else { :back }, edit restored)
+    }
+  }
+}
+
+fn step(edit history: undo.History<Study>, direction: Direction, edit value: Study) {
+  match direction {
+    :back => history.undo(edit value)
+    :forward => history.redo(edit value)
+  }
 }
 
 fn save(changed: Study) {
-  @last_saved_here[changed.key()] = changed
   @shelf.change(it => {
-    it.studies.retain(other => other.key() != changed.key())
-    it.studies.push(changed)
+    it.update(changed)
     it.damage = none
   })
+
+  @last_saved_here[changed.key()] = changed
 }
 
 // Undo would erase what another tab has saved, so its change starts that study's history afresh.
