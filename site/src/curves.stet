@@ -8,8 +8,8 @@ import ./population { count_from }
 // A survival curve's height is in millionths, and a life table's chances are in billionths.
 const billionths_per_step = 1000
 
-// Any fewer adults than this share of the females, and a century's boom could overflow a float.
-const least_adult_share = 1e-30
+// With a smaller share of adults than this, a float couldn't hold the number of today's young.
+const least_adult_share = 1e-290
 
 pub data Curves { survival: Curve, breeding: Curve }
   where survival.first_age() == 0

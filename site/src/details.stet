@@ -3,7 +3,9 @@
 import unicode
 import ./curve { Age }
 import ./curves { Curves }
+import ./findings { title }
 import ./pasted_table { read_table, read_whole, write_table }
+import ./protection { Protection }
 import ./refusal { Refusal }
 import ./species { Adults, usual_protections }
 import ./study { Study }
@@ -78,4 +80,54 @@ pub fn Details.new_study(self, id: PopulationId) -> Study {
     plan: usual_protections(1, own.adult_age, own.oldest),
     settled_from: @settled_curves(),
   }
+}
+
+// Another tab may have changed the population since its form opened on `first`. What the form
+// hasn't changed stays as that tab left it.
+pub fn Details.merged(self, first: Details, latest: Details) -> Details {
+  claim if self == first { result == latest }
+  claim if latest == first { result == self }
+
+  Details {
+    name: if @name == first.name { latest.name } else { @name },
+    adult_age: if @adult_age == first.adult_age { latest.adult_age } else { @adult_age },
+    adults_today: if @adults_today == first.adults_today {
+      latest.adults_today
+    } else {
+      @adults_today
+    },
+    curves: if @curves == first.curves { latest.curves } else { @curves },
+  }
+}
+
+// A population's study, once it has been edited to have these details.
+pub fn Details.applied_to(self, study: Study) -> Study {
+  before = study.own else panic("only a population can be edited")
+  own = @population(before.id)
+  settled_from = if @curves == study.curves() { study.past_curves() } else { @settled_curves() }
+  if settled_from.why_unsettled(@adult_age) is not none {
+    fail Refusal {
+      reason: "An adult age of {@adult_age} leaves no adults today, since none of today’s turtles is that old.",
+    }
+  }
+
+  if study.plan.first_where(protection => protection.youngest > own.oldest) is some(stranded) {
+    fail Refusal {
+      reason: "“{title(stranded)}” starts at age {stranded.youngest}, which is past the oldest age, {own.oldest}. Change or remove that protection first.",
+    }
+  }
+
+  Study {
+    own,
+    survival: @curves.survival,
+    breeding: @curves.breeding,
+    adults_today: @adults_today,
+    plan: study.plan.map(protection => refitted(protection, before.oldest, own.oldest)),
+    settled_from,
+  }
+}
+
+fn refitted(protection: Protection, oldest_was: Age, oldest: Age) -> Protection {
+  reaches_the_end = protection.oldest == oldest_was or protection.oldest > oldest
+  if reaches_the_end { Protection { ..protection, oldest } } else { protection }
 }

@@ -5,6 +5,10 @@ import ./life_table { LifeTable, Rates }
 // These are expected numbers, so they needn't be whole.
 pub type Population = List<F64>
 
+// A century's boom can outgrow a float, and infinity times a zero rate isn't a number. So eggs are
+// counted up to this many, whose survivors are still shown as "over a trillion".
+pub const most_eggs_counted = 1e300
+
 pub fn next_year(females: Population, life: LifeTable) -> Population {
   require females.size == life.size
   claim result.size == females.size
@@ -23,7 +27,7 @@ pub fn next_year(females: Population, life: LifeTable) -> Population {
     if age == 0 { 0.0 } else { survivors(females[age - 1], life[age - 1]) }
   })
 
-  next[0] = daughters_laid(next, life)
+  next[0] = min(daughters_laid(next, life), most_eggs_counted)
   next
 }
 

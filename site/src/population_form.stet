@@ -1,18 +1,31 @@
-// A dialog in which to enter a new population.
+// A dialog in which to enter a new population, or to edit one.
 import widgets/dialog
 import ./details { Entries, details_of }
 import ./study { Study }
 import ./workbench
 
-// `from` is the study that was open as the form was.
-pub view PopulationForm(from: Study, on.close) {
-  var typed = Entries { ..details_of(from).entries(), name: "" }
+// `from` is the study that was open as the form was. A new population starts from it too.
+pub view PopulationForm(from: Study, is_new: Bool, on.close) {
+  var typed = Entries {
+    ..details_of(from).entries(),
+    name: if is_new { "" } else { from.subject().label() },
+  }
+
   var refusal: Text? = none
 
-  live heading = "New population"
+  live heading = if is_new { "New population" } else { "Edit the population" }
+
+  fn submit() {
+    details = @typed.read()
+    if is_new {
+      workbench.add_population(details)
+    } else {
+      workbench.edit_population(from, details)
+    }
+  }
 
   fn save() {
-    _ = workbench.add_population(@typed.read()) catch refused {
+    _ = submit() catch refused {
       @refusal = refused.reason
       Window.scroll_to("refusal")
       return

@@ -1,7 +1,7 @@
 import test_tabs { BrowserTab, css, open_tab, role }
 import ./helpers {
-  add_population, eggs_today, form_field, north_beach, north_entries, open_name, open_north_beach,
-  outlook_of, population_names, save_form, store_beaches, text_of,
+  add_population, eggs_today, enter, form_field, messages, north_beach, north_entries, open_name,
+  open_north_beach, outlook_of, population_names, save_form, store_beaches, text_of,
 }
 
 with test_tabs
@@ -101,4 +101,118 @@ test "two tabs can each add a population, and keep each other's changes to one" 
   second.type("Deaths prevented by Guard the nests", "30")
   expect second.value("Best % surviving") == "20.5"
   expect first.value("Deaths prevented by Guard the nests") == "30" and first.is_disabled("Undo")
+}
+
+fn edit_population(tab: BrowserTab, fields: [(Str, Str)]) {
+  tab.click("Edit")
+  save_form(tab, fields)
+}
+
+test "renaming leaves today's ages, and an untouched form leaves even Redo" {
+  tab = open_north_beach()
+  enter(tab, "Best % surviving", "10")
+  expect outlook_of(tab) == ["−4.6%", "347"]
+  edit_population(tab, [("Name", "North cove")])
+  expect open_name(tab) == "North cove" and outlook_of(tab) == ["−4.6%", "347"]
+  tab.click("Settle today’s ages")
+  expect outlook_of(tab) == ["−4.6%", "234"]
+  tab.click("Undo")
+  expect outlook_of(tab) == ["−4.6%", "347"]
+  edit_population(tab, [])
+  tab.click("Redo")
+  expect outlook_of(tab) == ["−4.6%", "234"]
+}
+
+test "a table that's only respelled doesn't settle today's ages, and one that's changed does" {
+  tab = open_north_beach()
+  enter(tab, "Best % surviving", "10")
+  tab.click("Edit")
+  table = tab.value("Table")
+  expect table == north_beach.replace("0,20,15,25", "0,10,,25")
+  save_form(tab, [("Table", reversed_with_tabs(table.replace("0,10,,", "0,10.0%,10,")))])
+  expect outlook_of(tab) == ["−4.6%", "347"]
+  edit_population(tab, [("Table", table.replace("0,10,,", "0,10,9,"))])
+  expect outlook_of(tab) == ["−4.6%", "234"]
+}
+
+test "a refused edit says what's wrong, keeps the form as typed, and changes nothing" {
+  set_time_limit(120s)
+  edits: List<(Text, Text, Text)> = [
+    ("Table", north_beach.replace("10,80,", "10,80.25,"), "Line 4, survival_percent:"),
+    ("Table", north_beach.replace("10,80,78", "10,80,81"), "Line 4, survival_low:"),
+    ("Table", north_beach.replace("24,", "10,"), "Line 5, age:"),
+    ("Table", north_beach.replace("\n80,", "\n101,"), "Line 7, age:"),
+    ("Table", north_beach.replace("survival_low", "survival_lo"), "“survival_lo”"),
+    ("Table", north_beach.replace("1,70,,,0,,\n", ""), "needs a row for age 1"),
+    ("Table", north_beach.replace("100,80,120", "0,0,0"), "no hatchling lives to lay"),
+    ("Adult age", "81", "from 2 to the oldest age, 80"),
+    ("Name", " green ", "“Green” is a species’ name"),
+  ]
+
+  tab = open_north_beach()
+  saved = tab.stored(:local, "turtle-studies")
+  for (field, text, reason) in edits {
+    edit_population(tab, [(field, text)])
+    expect text_of(tab, "#refusal").contains(reason) and tab.value(field) == text
+    tab.click("Cancel")
+    expect tab.stored(:local, "turtle-studies") == saved and tab.is_disabled("Undo")
+  }
+}
+
+test "a shorter life is refused while a protection starts past it, and is one step to undo" {
+  shorter = north_beach.replace("\n80,", "\n40,")
+  tab = open_north_beach()
+  tab.click("Propose a protection")
+  save_form(tab, [("Name", "Boats"), ("Youngest age", "50"), ("Oldest age", "60")])
+  edit_population(tab, [("Table", shorter)])
+  expect text_of(tab, "#refusal").starts_with("“Boats” starts at age 50")
+  tab.click("Cancel")
+
+  tab.click("Edit Boats")
+  tab.click("Remove")
+  edit_population(tab, [("Table", shorter)])
+  expect outlook_of(tab) == ["−3.4%", "300"]
+    and text_of(tab, "#protection-1 h3 small") == "ages 25–40"
+  tab.click("Undo")
+  expect outlook_of(tab) == ["−2.7%", "347"]
+    and text_of(tab, "#protection-1 h3 small") == "ages 25–80"
+}
+
+test "an open form doesn't take back what another tab saves meanwhile" {
+  is_renamed = each(false, true)
+  (first, second) = (open_north_beach(), open_tab("/"))
+  first.click("Edit")
+  second.click("North beach")
+  enter(second, "Best % surviving", "10")
+  enter(second, "Adult females today", "1200")
+  if is_renamed { first.type("Name", "North cove") }
+  first.click("Save")
+  expect open_name(second) == (if is_renamed { "North cove" } else { "North beach" })
+  expect outlook_of(first) == ["−4.6%", "694"] and outlook_of(second) == ["−4.6%", "694"]
+}
+
+test "a protection's open form is cut short with a life that another tab shortens" {
+  (first, second) = (open_north_beach(), open_tab("/"))
+  first.click("Propose a protection")
+  second.click("North beach")
+  edit_population(second, [("Table", north_beach.replace("\n80,", "\n40,"))])
+  expect text_of(first, "#covered") == "Protects ages 1–40"
+  save_form(first, [("Name", "Boats")])
+  expect text_of(second, "#protection-3 h3") == "Boats ages 1–40"
+}
+
+test "Undo can't bring back a name while another population has it" {
+  tab = open_north_beach()
+  edit_population(tab, [("Name", "Cove")])
+  add_population(tab, north_entries())
+  tab.click("Cove")
+  tab.click("Undo")
+  expect messages(tab) == ["That step can’t be taken. Another population is called “North beach”."]
+  expect population_names(tab) == ["Cove", "North beach"] and tab.is_disabled("Redo")
+
+  tab.click("North beach")
+  edit_population(tab, [("Name", "Bay")])
+  tab.click("Cove")
+  tab.click("Undo")
+  expect population_names(tab) == ["North beach", "Bay"]
 }

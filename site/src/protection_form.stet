@@ -22,6 +22,14 @@ pub view ProtectionForm(protection: Protection, on.close) {
   live is_new = @edited is none
   live heading = if @is_new { "Propose a protection" } else { "Edit the protection" }
 
+  // Another tab may also shorten a population's life.
+  task stay_within_life {
+    restart on workbench.subject.oldest()
+
+    oldest = workbench.subject.oldest()
+    @ages = Range { low: min(@ages.low, oldest), high: min(@ages.high, oldest) }
+  }
+
   fn save() {
     limit = @maximum else return
     current = @place else return

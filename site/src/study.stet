@@ -179,11 +179,12 @@ pub proof fn verdicts_stay_in_order(study: Study, plan: [Protection]) {
   a_plan_keeps_the_order(high, best, plan)
 }
 
-// The life table whose settled mix of ages is today's.
-fn Study.past_life(self) -> LifeTable {
-  if @settled_from is some(past) { return past.life(:best) }
-  Study(@species else panic("a population's ages are always settled")).life(:best)
+// The curves whose settled mix of ages is today's.
+pub fn Study.past_curves(self) -> Curves {
+  @settled_from else Study(@species else panic("a population's ages are always settled")).curves()
 }
+
+fn Study.past_life(self) -> LifeTable { @past_curves().life(:best) }
 
 // Where today's mix of ages comes from.
 pub type MixSource = first_curves | present_curves | earlier_curves

@@ -8,10 +8,14 @@ import ./study { Study }
 import ./subject { Subject }
 import ./workbench
 
+data OpenForm { from: Study, is_new: Bool }
+
 pub view Toolbar() {
-  var copied: Study? = none
+  var form: OpenForm? = none
 
   live is_full = workbench.populations.size >= max_populations
+
+  fn open_form(is_new: Bool) { @form = OpenForm { from: workbench.kept, is_new } }
 
   <div class="toolbar">
     <div class="choices">
@@ -21,7 +25,7 @@ pub view Toolbar() {
           <Choice subject={:own(population)}/>
         }
       </div>
-      <button class="ghost" disabled={@is_full} on.click={@copied = workbench.kept}>
+      <button class="ghost" disabled={@is_full} on.click={open_form(is_new: true)}>
         <Icon name={icons.plus}/>"New population"
       </button>
       if @is_full { <small class="muted">"You can keep up to {max_populations}."</small> }
@@ -56,11 +60,15 @@ pub view Toolbar() {
           >
             "Reset"
           </button>
+        } else {
+          <button class="ghost" on.click={open_form(is_new: false)}>"Edit"</button>
         }
         <Sharing/>
       </div>
     </div>
-    if @copied is some(from) { <PopulationForm from={from} on.close={@copied = none}/> }
+    if @form is some(form) {
+      <PopulationForm from={form.from} is_new={form.is_new} on.close={@form = none}/>
+    }
   </div>
 }
 

@@ -75,7 +75,7 @@ pub fn confidence(outlook: Forecast) -> Str {
 pub table why_unsettled(reason: Unsettled) -> Str {
   :none_lays      => "On the best estimates, no hatchling lives to lay an egg."
   :no_adults      => "On the best estimates, no hatchling lives to be an adult."
-  :too_few_adults => "On the best estimates, adults would be under 1 in 10³⁰ of the turtles."
+  :too_few_adults => "On the best estimates, too few hatchlings live to be adults: under 1 turtle in 10²⁹⁰."
 }
 
 pub fn age_name(age: Int) -> Text {

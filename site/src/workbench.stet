@@ -3,7 +3,7 @@ import storage
 import extra/undo
 import widgets/toasts
 import ./assessment { assess }
-import ./details { Details }
+import ./details { Details, details_of }
 import ./forecast { Forecast }
 import ./shelf { Shelf, deleted_elsewhere, read_shelf }
 import ./species { Species }
@@ -85,6 +85,12 @@ pub fn add_population(details: Details) {
   })
 
   choose(added.key())
+}
+
+// Saves the edits that a form has made since it opened on `first`, or fails with a Refusal.
+pub fn edit_population(first: Study, details: Details) {
+  latest = @shelf.value.study_of(first.key()) else fail deleted_elsewhere()
+  try_keep(details.merged(details_of(first), details_of(latest)).applied_to(latest))
 }
 
 // Saves a change to a study as one step to undo, or says why it can't.
