@@ -3,7 +3,7 @@ import json { Json }
 import ./refusal { Refusal }
 import ./species { Species }
 import ./study { Study }
-import ./subject { Key, OwnPopulation, name_key }
+import ./subject { Key, OwnPopulation, PopulationId, name_key }
 
 pub const max_populations = 12
 
@@ -64,6 +64,8 @@ pub fn Shelf.update(edit self, changed: Study) {
 
   @studies[index] = changed
 }
+
+pub fn Shelf.remove(edit self, id: PopulationId) { @studies.retain(it => it.key() != :own(id)) }
 
 pub fn deleted_elsewhere() -> Refusal {
   Refusal { reason: "Another tab has deleted this population." }

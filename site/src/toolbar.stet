@@ -1,11 +1,12 @@
 // The choice of species or population, and the buttons that act on the whole study.
 import icons { Icon }
+import widgets/dialog
 import ./population_form { PopulationForm }
 import ./sharing { Sharing }
 import ./shelf { max_populations }
 import ./species { Species, story }
 import ./study { Study }
-import ./subject { Subject }
+import ./subject { OwnPopulation, Subject }
 import ./workbench
 
 data OpenForm { from: Study, is_new: Bool }
@@ -28,7 +29,9 @@ pub view Toolbar() {
       <button class="ghost" disabled={@is_full} on.click={open_form(is_new: true)}>
         <Icon name={icons.plus}/>"New population"
       </button>
-      if @is_full { <small class="muted">"You can keep up to {max_populations}."</small> }
+      if @is_full {
+        <small class="muted">"You can keep up to {max_populations}."</small>
+      }
     </div>
     <div class="open">
       <p class="hint">{introduction(workbench.subject)}</p>
@@ -51,17 +54,21 @@ pub view Toolbar() {
         >
           <Icon name={icons.redo_2}/>
         </button>
-        if workbench.subject is :species(species) {
-          <button
-            class="ghost"
-            data-tip="Go back to this species’ first numbers"
-            disabled={not workbench.is_changed}
-            on.click={workbench.keep(Study(species))}
-          >
-            "Reset"
-          </button>
-        } else {
-          <button class="ghost" on.click={open_form(is_new: false)}>"Edit"</button>
+        match workbench.subject {
+          :species(species) => {
+            <button
+              class="ghost"
+              data-tip="Go back to this species’ first numbers"
+              disabled={not workbench.is_changed}
+              on.click={workbench.keep(Study(species))}
+            >
+              "Reset"
+            </button>
+          }
+          :own(population) => {
+            <button class="ghost" on.click={open_form(is_new: false)}>"Edit"</button>
+            <DeleteButton key={population.id} population={population}/>
+          }
         }
         <Sharing/>
       </div>
@@ -79,6 +86,29 @@ view Choice(subject: Subject) {
   >
     {subject.label()}
   </button>
+}
+
+// The question goes with the button, if another tab deletes the population first.
+view DeleteButton(population: OwnPopulation) {
+  var is_asking = false
+
+  <button class="ghost" on.click={@is_asking = true}>"Delete"</button>
+  if @is_asking {
+    <dialog.AlertDialog
+      class="confirm"
+      aria-label="Delete the population?"
+      on.close={@is_asking = false}
+    >
+      <h2>"Delete “{population.name}”?"</h2>
+      <p>"Its curves and its plan will go, and this can’t be undone."</p>
+      <div class="confirm-buttons">
+        <button on.click={@is_asking = false}>"Keep it"</button>
+        <button class="danger" on.click={workbench.delete_population(population.id)}>
+          "Delete it"
+        </button>
+      </div>
+    </dialog.AlertDialog>
+  }
 }
 
 fn introduction(subject: Subject) -> Text {

@@ -93,6 +93,15 @@ pub fn edit_population(first: Study, details: Details) {
   try_keep(details.merged(details_of(first), details_of(latest)).applied_to(latest))
 }
 
+pub fn delete_population(id: PopulationId) {
+  drop_draft()
+  _ = @histories.swap_remove(:own(id))
+  @shelf.change(it => {
+    it.remove(id)
+    it.damage = none
+  })
+}
+
 // Saves a change to a study as one step to undo, or says why it can't.
 pub fn keep(changed: Study) {
   _ = try_keep(changed) catch refused { toasts.show(refused.reason, kind: :error) }
