@@ -7,8 +7,9 @@ import ./subject { Key, OwnPopulation, PopulationId, name_key }
 
 pub const max_populations = 12
 
-// How many saved studies couldn't be read, and the species of those where that can be told.
-pub data Damage { count: Int, species: List<Species> }
+// The saved studies that couldn't be read. `populations` of them were of populations, and `count`
+// weren't. Each kind is named where that can be told.
+pub data Damage { count: Int, species: List<Species>, populations: Int = 0, names: List<Text> = [] }
 
 // The populations, oldest first, and the species that someone has changed. Each has one study.
 pub data Shelf { studies: List<Study> = [], damage: Damage? = none }
@@ -86,12 +87,12 @@ fn salvage(text: Str) -> Shelf {
       studies.push(study)
       at += object.size
     } else {
-      if not text[at].is_space() { unread.push(text[at]) }
+      unread.push(text[at])
       at += 1
     }
   }
 
-  Shelf { studies, damage: damage_in(unread, studies) }
+  Shelf { studies, damage: damage_in(unread.utf8_lossy(), studies) }
 }
 
 // The text from a brace at `start` to the one that closes it.
@@ -114,14 +115,34 @@ fn object_at(text: Str, start: Size) -> Str? {
   none
 }
 
-// `unread` is what's left of the text, without its spaces, once `studies` have been taken out.
-fn damage_in(unread: [u8], studies: [Study]) -> Damage? {
-  if unread.replace(",", "") == json.encode(Shelf {}).bytes { return none }
+// `unread` is what's left of the text once `studies` have been taken out.
+fn damage_in(unread: Str, studies: [Study]) -> Damage? {
+  packed = unread.words().list().join("")
+  if packed.replace(",", "") == json.encode(Shelf {}) { return none }
   species = Species.all.filter(it => {
-    unread.contains("\"species\":\"{it.name}\"") and not studies.any(study => study.species == it)
+    packed.contains("\"species\":\"{it.name}\"") and not studies.any(study => study.species == it)
   })
 
-  // A study whose species is lost may still be counted by its curve.
-  curves = unread.utf8_lossy().split_text(`"survival":`).list().size - 1
-  Damage { count: max(max(curves, species.size), 1), species }
+  // A study whose name is lost may still be counted by its other fields.
+  names = what_follows(unread, `"population":`).filter_map(rest => string_at(rest.trim()))
+  populations = max(what_follows(packed, `"adult_age":`).size, names.size)
+  count = max(what_follows(packed, `"survival":`).size - populations, species.size)
+  Damage {
+    count: if populations == 0 { max(count, 1) } else { count },
+    species,
+    populations,
+    names,
+  }
+}
+
+// The text after each place where a field is named.
+fn what_follows(text: Str, field: Str) -> List<Str> { text.split_text(field).list()[1..] }
+
+// The JSON string that some text starts with.
+fn string_at(text: Str) -> Text? {
+  for at in 1..text.size {
+    if text[at] == '"' and json.unquote(text[..at + 1]) is some(string) { return string }
+  }
+
+  none
 }

@@ -1,6 +1,7 @@
 import ./helpers { own_study }
 import ./species { Adults }
 import ./protection { Protection }
+import ./curve
 
 // The pieces that JSON is made of, which do the most harm in the wrong place.
 const marks: List<Text> = ["\{", "}", "[", "]", `"`, `\`, ",", ":", "7", "é", `"species":"green"`]
@@ -113,4 +114,50 @@ test "a late save doesn't bring back a population that has been deleted" {
   var shelf = Shelf {}
   expect shelf.update(own_study(1, "Cove")) fails Refusal { .. }
   expect shelf.studies.is_empty()
+}
+
+// Populations on either side of a species whose ages have been settled.
+fn mixed_studies(name: Str) -> List<Study> {
+  green = Study(:green).with_curve(:breeding, curve.curve_of([(1, 0, 0, 0), (70, 9, 9, 9)]))
+  [own_study(1, name), green.settled(), own_study(2, "South beach")]
+}
+
+test "whatever is done to the text of some populations, the others are read as they were saved" (
+  name: [Mark; 2],
+  splices: [Splice?; 3],
+) {
+  set_time_limit(120s)
+  studies = mixed_studies(spelled(name))
+  var text = json.encode(Shelf { studies })
+  for i, study in studies {
+    saved = json.encode(study)
+    if splices[i] is some(splice) { text = text.replace(saved, splice.applied_to(saved)) }
+  }
+
+  shelf = read_shelf(text)
+  for i, study in studies {
+    if splices[i] is none { expect shelf.study_of(study.key()) == study }
+  }
+
+  if shelf.studies.size < 3 { expect shelf.damage is not none }
+}
+
+test "a damaged population is counted, and named if its name can be read" {
+  name = `St  "Anne", \ é`
+  saved = json.encode(Shelf { studies: mixed_studies(name) })
+  (from, to, expected) = each(
+    (
+      `"id":2,"pop`,
+      `"id":x,"pop`,
+      Damage { count: 0, species: [], populations: 1, names: ["South beach"] },
+    ),
+    (`"South beach"`, `7`, Damage { count: 0, species: [], populations: 1 }),
+    (`"best":130`, `"best":1300`, Damage { count: 1, species: [:green] }),
+    (
+      `"best":200`,
+      `"best":`,
+      Damage { count: 0, species: [], populations: 2, names: [name, "South beach"] },
+    ),
+  )
+  expect read_shelf(saved.replace(from, to)).damage == expected
 }

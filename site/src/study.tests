@@ -1,4 +1,5 @@
 import ./growth { growth_factor }
+import ./helpers
 import ./population { next_year }
 import ./protection { Need, need_alone }
 
@@ -78,4 +79,24 @@ test "a study that was saved before there were populations reads as it did" {
   study = json.decode<Study>(saved)
   expect study.subject() == :species(:ridley) and study.today() == Study(:ridley).today()
   expect json.encode(study) == saved.replace("\n", "")
+}
+
+test "a population that breaks a rule isn't read" {
+  (from, to) = each(
+    (`"Cove"`, `"green"`),
+    (`"Cove"`, `"Cove "`),
+    (`"adult_age":25`, `"adult_age":1`),
+    (`"adult_age":25`, `"adult_age":81`),
+    (`"adult_age":25,"oldest":80`, `"adult_age":25,"oldest":81`),
+    (`"own"`, `"species":"green","own"`),
+    (`"own"`, `"other"`),
+    (`"settled_from"`, `"other"`),
+    (
+      `"past_survival":{"points":[{"age":0,"low":150,"best":200`,
+      `"past_survival":{"points":[{"age":0,"low":0,"best":0`,
+    ),
+  )
+  saved = json.encode(helpers.own_study(1, "Cove"))
+  expect json.try_decode<Study>(saved) is not none
+  expect json.try_decode<Study>(saved.replace(from, to)) is none
 }

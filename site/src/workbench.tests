@@ -1,6 +1,9 @@
 import random
 import test_tabs { BrowserTab, open_tab, wait }
-import ./helpers { enter, level_of, messages, text_of }
+import ./helpers {
+  enter, level_of, messages, open_name, open_north_beach, outlook_of, population_names, save_form,
+  text_of,
+}
 
 with test_tabs
 
@@ -197,6 +200,22 @@ test "when nothing saved can be read, the message names no species, and a first 
   }
 }
 
+test "a damaged population is named and gone, and the others are as saved" {
+  tab = open_north_beach()
+  tab.click("New population")
+  save_form(tab, [("Name", "South beach")])
+  expect outlook_of(tab) == ["−2.7%", "347"]
+  saved = tab.stored(:local, "turtle-studies") else panic("nothing was saved")
+  (north, some(south)) = saved.cut_text("South beach") else panic("South beach wasn't saved")
+  damaged = "{north}South beach{south.replace(`"best":200`, `"best":2000`)}"
+  tab.store(:local, "turtle-studies", damaged, is_heard: false)
+  tab.reload()
+  expect messages(tab) == ["A saved population couldn’t be read (South beach), so it’s gone."]
+  expect population_names(tab) == ["North beach"] and open_name(tab) == "Loggerhead"
+  tab.click("North beach")
+  expect outlook_of(tab) == ["−2.7%", "347"]
+}
+
 test "the page still works when nothing can be saved" {
   tab = open_tab("/")
   tab.set_storage_full(true)
@@ -204,4 +223,12 @@ test "the page still works when nothing can be saved" {
   tab.press_in(egg, "up")
   tab.press_in(egg, "up")
   expect level_of(tab, egg) == "14.0%"
+}
+
+test "a population can still be made and changed when nothing can be saved" {
+  tab = open_tab("/")
+  tab.set_storage_full(true)
+  helpers.add_population(tab, helpers.north_entries())
+  enter(tab, "Best % surviving", "10")
+  expect open_name(tab) == "North beach" and outlook_of(tab) == ["−4.6%", "347"]
 }
