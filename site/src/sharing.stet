@@ -20,8 +20,8 @@ pub view Sharing() {
 
     if not router.fragment().starts_with(link_prefix) { return }
     if from_fragment(router.fragment()) is some(shared) {
-      workbench.choose(shared.key())
-      if workbench.is_changed and workbench.kept != shared {
+      if workbench.at_stake(shared) is some(mine) {
+        workbench.choose(mine.key())
         @offered = shared
       } else {
         open(shared)
@@ -35,8 +35,10 @@ pub view Sharing() {
   }
 
   fn open(shared: Study) {
-    workbench.choose(shared.key())
-    workbench.keep(shared)
+    _ = workbench.open_shared(shared) catch refused {
+      toasts.show(refused.reason, kind: :error, duration: 0s)
+    }
+
     @offered = none
   }
 
@@ -48,7 +50,12 @@ pub view Sharing() {
       on.close={@offered = none}
     >
       <h2>"Open the shared study?"</h2>
-      <p>"It will replace your own changes to the {shared.subject().label()} study."</p>
+      <p>
+        match shared.subject() {
+          :species(species) => "It will replace your own changes to the {species.label} study."
+          :own(population) => "It will replace your own “{population.name}”, which is different."
+        }
+      </p>
       <div class="confirm-buttons">
         <button on.click={@offered = none}>"Keep mine"</button>
         <button class="primary" on.click={open(shared)}>"Open it"</button>

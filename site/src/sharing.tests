@@ -1,5 +1,8 @@
-import test_tabs { open_tab }
-import ./helpers { level_of }
+import test_tabs { css, open_tab }
+import ./helpers {
+  enter, level_of, messages, open_name, open_north_beach, outlook_of, population_names, save_form,
+  store_beaches,
+}
 
 with test_tabs
 
@@ -43,4 +46,67 @@ test "a link that's been cut short says so, and changes nothing" {
   tab = open_tab(shared_link().first_bytes(400))
   expect tab.is_visible("That link is damaged, so its study couldn’t be opened.")
   expect level_of(tab, egg) == "45.0%"
+}
+
+// A link to North beach, whose egg survival was lowered after its ages had been settled.
+fn population_link() -> Text {
+  tab = open_tab("/", browser: "sender")
+  helpers.add_population(tab, helpers.north_entries())
+  enter(tab, "Best % surviving", "10")
+  helpers.copy_link(tab)
+}
+
+test "a link adds its whole population, once" {
+  link = population_link()
+  tab = open_tab(link)
+  expect open_name(tab) == "North beach" and outlook_of(tab) == ["−4.6%", "347"]
+  tab.click("Green")
+  tab.visit(link)
+  expect population_names(tab) == ["North beach"] and open_name(tab) == "North beach"
+  expect tab.count(css("dialog")) == 0 and tab.is_disabled("Undo")
+}
+
+test "a link asks before it replaces a different population of its name" {
+  (answer, rate) = each(("Open it", "−4.6%"), ("Keep mine", "−2.7%"))
+  link = population_link()
+  tab = open_tab(link)
+  enter(tab, "Best % surviving", "20")
+  tab.visit(link)
+  expect tab.is_visible("It will replace your own “North beach”, which is different.")
+  tab.click(answer)
+  expect population_names(tab) == ["North beach"] and outlook_of(tab) == [rate, "347"]
+}
+
+test "a link goes by the name, ignoring case, and what it replaces can be brought back" {
+  link = population_link()
+  tab = open_north_beach()
+  tab.click("Edit")
+  save_form(tab, [("Name", "NORTH BEACH")])
+  tab.visit(link)
+  tab.click("Open it")
+  expect population_names(tab) == ["North beach"]
+  tab.click("Undo")
+  expect population_names(tab) == ["NORTH BEACH"] and outlook_of(tab) == ["−2.7%", "347"]
+}
+
+test "a link to a population that has since been renamed adds another" {
+  tab = open_north_beach()
+  link = helpers.copy_link(tab)
+  tab.click("Edit")
+  save_form(tab, [("Name", "Cove")])
+  tab.visit(link)
+  enter(tab, "Best % surviving", "10")
+  tab.click("Cove")
+  expect population_names(tab) == ["Cove", "North beach"] and outlook_of(tab) == ["−2.7%", "347"]
+}
+
+test "a link says when there's no room, and all twelve are kept" {
+  link = population_link()
+  tab = open_tab("/")
+  store_beaches(tab, 12)
+  saved = tab.stored(:local, "turtle-studies")
+  tab.visit(link)
+  expect messages(tab)
+    == ["There’s no room for “North beach”. You can keep 12 populations, so delete one first."]
+  expect tab.stored(:local, "turtle-studies") == saved and population_names(tab).size == 12
 }

@@ -28,8 +28,13 @@ pub fn Shelf.study_of(self, key: Key) -> Study? {
 
 pub fn Shelf.populations(self) -> List<OwnPopulation> { @studies.filter_map(study => study.own) }
 
+// The study that a shared one would replace: its species', or that of the population of its name.
+pub fn Shelf.counterpart(self, shared: Study) -> Study? {
+  if shared.own is some(population) { @named(population.name) } else { @study_of(shared.key()) }
+}
+
 // The study of the population that has this name, ignoring case.
-pub fn Shelf.named(self, name: Str) -> Study? { @studies.first_where(it => is_named(it, name)) }
+fn Shelf.named(self, name: Str) -> Study? { @studies.first_where(it => is_named(it, name)) }
 
 fn is_named(study: Study, name: Str) -> Bool {
   study.own is some(population) and name_key(population.name) == name_key(name)

@@ -63,6 +63,12 @@ pub fn Study.new(species: Species) -> Study {
 pub fn Study.subject(self) -> Subject { subject_of(@species, @own) }
 pub fn Study.key(self) -> Key { @subject().key() }
 
+// An id means nothing in another browser, so a shared population is given one there.
+pub fn Study.with_key(self, key: Key) -> Study {
+  (some(own), :own(id)) = (@own, key) else return self
+  Study { ..self, own: OwnPopulation { ..own, id } }
+}
+
 pub fn Study.curves(self) -> Curves { Curves { survival: @survival, breeding: @breeding } }
 
 pub type CurveKind = survival | breeding

@@ -77,8 +77,9 @@ pub fn choose(chosen: Key) {
 }
 
 // Saves a new population and opens it, or fails with a Refusal.
-pub fn add_population(details: Details) {
-  added = details.new_study(Random.below(population_ids))
+pub fn add_population(details: Details) { add(details.new_study(Random.below(population_ids))) }
+
+fn add(added: Study) {
   @shelf.change(it => {
     it.add(added)
     it.damage = none
@@ -91,6 +92,22 @@ pub fn add_population(details: Details) {
 pub fn edit_population(first: Study, details: Details) {
   latest = @shelf.value.study_of(first.key()) else fail deleted_elsewhere()
   try_keep(details.merged(details_of(first), details_of(latest)).applied_to(latest))
+}
+
+// The work that opening a link's study would replace, if there is any.
+pub fn at_stake(shared: Study) -> Study? {
+  mine = try @shelf.value.counterpart(shared)
+  if mine.species is some(species) and mine == Study(species) { return none }
+  if mine == shared.with_key(mine.key()) { none } else { mine }
+}
+
+// Opens a link's study, in place of its counterpart or as a new population, or fails with a Refusal.
+pub fn open_shared(shared: Study) {
+  key = @shelf.value.counterpart(shared)?.key()
+    else return add(shared.with_key(:own(Random.below(population_ids))))
+
+  choose(key)
+  try_keep(shared.with_key(key))
 }
 
 pub fn delete_population(id: PopulationId) {
