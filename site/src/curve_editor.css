@@ -57,6 +57,27 @@ section :global(.plot) { color: var(--tone) }
 .high::before { clip-path: polygon(50% 0, 100% 100%, 0 100%) }
 .low::before { clip-path: polygon(0 0, 100% 0, 50% 100%) }
 
+/* A crowded point is a small dot, whose handle stops halfway to its neighbor's. */
+.crowded { width: var(--room); pointer-events: none }
+.crowded .handle { pointer-events: auto }
+.crowded .best { width: min(100%, var(--size)); border-radius: 0; grid-template-columns: 100% }
+
+.crowded .best::before {
+  width: min(75%, 8px);
+  height: auto;
+  border: none;
+  aspect-ratio: 1;
+  background: var(--tone);
+  justify-self: center;
+}
+
+.crowded .best:hover::before { scale: 2 }
+
+/* The selected one stands out, but is narrow enough for a mouse to reach the next. */
+.crowded.selected .best { z-index: 2; width: clamp(10px, 100%, var(--size)) }
+.crowded.selected .best::before { width: 10px; outline: 2px solid var(--paper); scale: 1 }
+
 @media (pointer: coarse) {
   .point { --size: 30px }
+  .crowded.selected .best { width: var(--size) }
 }

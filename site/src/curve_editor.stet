@@ -5,7 +5,7 @@ import ./chart { Chart, Dashes, Drawing, Ribbon }
 import ./curve { Curve, Estimate, Point, max_level }
 import ./drag { Drag, Gearing }
 import ./plot { Scale, Spot, short }
-import ./point_fields { PointFields, field_id }
+import ./point_fields { PointFields, PointList, field_id }
 import ./protection { protected }
 import ./study { CurveKind, Study }
 import ./wording { age_name, level_name }
@@ -29,6 +29,10 @@ pub view CurveEditor(kind: CurveKind) {
   // The scale goes by the kept curve, so that it holds still under a drag.
   live scale = scale_for(kind, workbench.kept.curve(kind))
   live top = @scale.top().to_int_clamped(0, max_level)
+
+  // So does the crowding.
+  live rooms = crowding(spots(workbench.kept.curve(kind), :best, @scale))
+  live is_crowded = @rooms.any(room => room is not none)
 
   fn moved(index: Size, point: Point) -> Study {
     workbench.study.with_curve(kind, @curve.with_point(index, point))
@@ -88,6 +92,14 @@ pub view CurveEditor(kind: CurveKind) {
           }
         </p>
       </hgroup>
+      if @is_crowded {
+        <PointList
+          title={heading(kind).0}
+          curve={workbench.kept.curve(kind)}
+          index={@selected}
+          on.select={@chosen = value}
+        />
+      }
       <PointFields
         kind={kind}
         title={heading(kind).0}
@@ -122,12 +134,17 @@ pub view CurveEditor(kind: CurveKind) {
         <div
           class="point"
           class.selected={index == @selected}
+          class.crowded={@rooms[index] is not none}
+          style.--room="{@rooms[index] else 0.0}%"
           style.left="{age_axis.across(point.age, @oldest)}%"
           style.--best="{@scale.up(F64(point.best))}%"
         >
           for estimate in [Estimate.best, Estimate.high, Estimate.low] {
             // At zero, the low estimate has nowhere to go, and its handle would cover the axis.
             if estimate == :low and point.best == 0 { continue }
+
+            // In a crowd, only the selected point has arrows.
+            if estimate != :best and index != @selected and @rooms[index] is not none { continue }
             <div
               class="handle {estimate.name}"
               role="slider"
@@ -176,6 +193,22 @@ fn spots(curve: Curve, estimate: Estimate, scale: Scale) -> List<Spot> {
   curve.points.map(point => Spot {
     across: age_axis.across(point.age, curve.last_age()),
     up: scale.up(F64(point.level(estimate))),
+  })
+}
+
+// Two handles would overlap if they were nearer than this, in percent of the plot.
+const handle_reach = Spot { across: 5.0, up: 12.0 }
+
+// For each point whose handle would overlap another's, the width that it can have to itself.
+fn crowding(places: [Spot]) -> List<F64?> {
+  places.map(place => {
+    near = places.filter(other => {
+      other != place
+        and (other.across - place.across).abs() < handle_reach.across
+        and (other.up - place.up).abs() < handle_reach.up
+    })
+
+    near.map(other => (other.across - place.across).abs()).min()
   })
 }
 

@@ -1,5 +1,8 @@
 import test_tabs { BrowserTab, css, open_blank_tab, open_tab }
-import ./helpers { heights, level_of, text_of }
+import ./helpers {
+  add_population, dense_entries, enter, heights, level_of, north_beach, outlook_of, save_form,
+  store_studies, text_of,
+}
 
 with test_tabs
 
@@ -138,4 +141,73 @@ test "a point's handle sits on its curve, above its age" {
 
   // Age 40 is 39 of 53 years along from 11% to 98.5%, and 170 eggs is 32% down from 250.
   expect (tab.attribute(css("#breeding .line"), "d") else "").contains(" 75.39,32.00 ")
+}
+
+test "on a phone, a curve with a point at every age can have any one chosen and changed" {
+  set_time_limit(120s)
+  tab = open_blank_tab()
+  tab.add_touch_screen()
+  tab.resize(360, 740)
+  tab.visit("/")
+  add_population(tab, dense_entries())
+  expect outlook_of(tab) == ["−3.2%", "517"] and tab.texts(css("#range dd")) == ["−3.2%", "−3.2%"]
+  expect tab.texts(css(".finding"))
+    == ["Insufficient on its own", "Insufficient on its own", "Halts the decline at 25%"]
+
+  handle = "Survival, age 57, best estimate"
+  tab.type("Choose a point of Survival", "Age 57")
+  enter(tab, "Best % surviving", "90")
+  expect level_of(tab, handle) == "90.0%"
+
+  // A finger needn't land on the very middle of the chosen point.
+  tab.finger_down(handle, 5.0, 15.0)
+  tab.finger_move(css("#survival .plot"), 150.0, -40.0)
+  tab.finger_up()
+  expect heights(tab, "#survival .line")[56..59] == ["95.0", "100.0", "95.0"]
+  expect not tab.overflows_horizontally(css("html"))
+}
+
+// Typing so long a table is slow, so this puts it straight in storage.
+fn open_every_age(tab: BrowserTab) {
+  store_studies(tab, [dense_entries().read().new_study(1)])
+  tab.click("Every age")
+}
+
+test "a mouse can pick each of a crowd of points, and only the selected one has arrows" {
+  set_time_limit(120s)
+  tab = open_tab("/")
+  tab.resize(1280, 900)
+  expect tab.count(css(".crowded")) == 0 and tab.count(css("select")) == 0
+  open_every_age(tab)
+  for age in [57, 58, 57, 56, 100, 99, 1, 2] {
+    tab.click("Survival, age {age}, best estimate")
+    expect tab.value("Survival point’s age") == "{age}"
+    expect tab.count(css("#survival .crowded .high")) == 1
+  }
+
+  expect tab.is_disabled("Undo")
+  pull(tab, "#survival", "Survival, age 57, best estimate", 0.0, -20.0)
+  tab.point_at(css("#survival .plot"), 400.0, 60.0)
+  tab.point_at(css("#survival .plot"), 400.0, -40.0)
+  tab.pointer_up()
+  expect heights(tab, "#survival .line")[56..59] == ["95.0", "100.0", "95.0"]
+}
+
+test "another tab may shorten or delete a population in the middle of a drag" {
+  set_time_limit(120s)
+  tab = open_tab("/")
+  open_every_age(tab)
+  other = open_tab("/")
+  other.click("Every age")
+  pull(tab, "#survival", egg, 0.0, 20.0)
+  other.click("Edit")
+  save_form(other, [("Table", north_beach), ("Adult age", "25"), ("Adult females today", "600")])
+  tab.pointer_up()
+  expect outlook_of(tab) == ["−2.7%", "347"] and tab.count(css("#survival .point")) == 5
+
+  pull(tab, "#survival", egg, 0.0, 20.0)
+  other.click("Delete")
+  other.click("Delete it")
+  tab.pointer_up()
+  expect outlook_of(tab) == ["−3.6%", "1,930"] and tab.is_disabled("Undo")
 }

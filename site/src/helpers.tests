@@ -126,8 +126,21 @@ pub fn population_names(tab: BrowserTab) -> List<Text> { tab.texts(css(".segment
 
 pub fn open_name(tab: BrowserTab) -> Text { text_of(tab, ".segmented [aria-pressed=true]") }
 
-// Saves this many populations as another tab would, in place of all that's saved.
-pub fn store_beaches(tab: BrowserTab, count: Int) {
-  studies = List.filled_by(count, id => own_study(id, "Beach {id}"))
+// Saves these as another tab would, in place of all that's saved.
+pub fn store_studies(tab: BrowserTab, studies: [Study]) {
   tab.store(:local, "turtle-studies", json.encode(Shelf { studies }))
+}
+
+pub fn store_beaches(tab: BrowserTab, count: Int) {
+  store_studies(tab, List.filled_by(count, id => own_study(id, "Beach {id}")))
+}
+
+// A population with a point at every age from 0 to 100.
+pub fn dense_entries() -> Entries {
+  rows = List.filled_by(101, age => {
+    if age == 0 { "0,10,0" } else if age < 30 { "{age},80,0" } else { "{age},95,120" }
+  })
+
+  table = "age,survival_percent,eggs\n{rows.join("\n")}"
+  Entries { name: "Every age", adult_age: "30", adults_today: "1000", table }
 }

@@ -1,6 +1,8 @@
 .fields { display: flex; align-items: end; gap: 0.35rem }
 
-.fields :global(label) {
+.point-list { margin-left: auto }
+
+.fields :global(label), .point-list {
   gap: 0;
   color: var(--muted-foreground);
   font-size: 0.72rem;
@@ -15,4 +17,5 @@ input {
   font-variant-numeric: tabular-nums;
 }
 
+select { min-height: 1.9rem; padding-block: 0.15rem; font-size: 0.9rem }
 input:invalid { border-color: var(--destructive) }

@@ -3,7 +3,7 @@ import icons { Icon }
 import ./curve { Curve, Estimate, Level, Point, max_age }
 import ./number_label { NumberLabel }
 import ./study { CurveKind }
-import ./wording { accepted_level }
+import ./wording { accepted_level, age_heading }
 
 type Tenths = Decimal(1)
 type TypedPercent = Tenths where 0.0 <= it <= 100.0
@@ -98,4 +98,14 @@ pub view PointFields(
       <Icon name={icons.circle_minus}/>
     </button>
   </div>
+}
+
+// Chooses among points that are too close to pick out with a finger.
+pub view PointList(title: Str, curve: Curve, index: Size, on.select: Size) {
+  <label class="point-list">
+    "Point"
+    <select aria-label="Choose a point of {title}" value={Int(index)} on.change={on.select(value)}>
+      for i, point in curve.points key i { <option value={i}>{age_heading(point.age)}</option> }
+    </select>
+  </label>
 }
