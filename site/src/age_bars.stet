@@ -28,7 +28,7 @@ pub view AgeBars(id: Literal, bars: [Bar], marked: Int, label: Str) {
         aria-label={bar.tip}
         tabindex={if age == min(@last_focused, @oldest) { 0 } else { -1 }}
         style.left="{age_axis.across(age, @oldest)}%"
-        style.width="{age_axis.year_width(@oldest)}%"
+        style.width="{age_axis.bar_width(@oldest)}%"
         data-tip={bar.tip}
         on.focus={@last_focused = age}
         on.keydown.left.prevent={Window.focus("{id}-{(age + @oldest) % bars.size}")}
@@ -39,7 +39,7 @@ pub view AgeBars(id: Literal, bars: [Bar], marked: Int, label: Str) {
 }
 
 fn outline(bar: Bar, age: Int, oldest: Int) -> Text {
-  (middle, reach) = (age_axis.across(age, oldest), age_axis.year_width(oldest) * 0.4)
+  (middle, reach) = (age_axis.across(age, oldest), age_axis.bar_width(oldest) * 0.4)
   line([
     Spot { across: middle - reach, up: 0.0 },
     Spot { across: middle - reach, up: bar.height },

@@ -1,5 +1,6 @@
 import test_tabs { css, open_tab }
-import ./helpers { enter, text_of }
+import ./details { Entries }
+import ./helpers { add_population, enter, text_of }
 
 with test_tabs
 
@@ -66,5 +67,44 @@ test "the wildest boom is still drawn and put into words" {
   for measure in ["Gain from protecting", "Worth of one turtle"] {
     tab.click(measure)
     expect not tab.screen().contains("NaN") and tab.count(css("#importance .bars")) == 1
+  }
+}
+
+test "the shortest life and the longest name fit a phone" {
+  set_time_limit(120s)
+  table = "age,survival_percent,eggs\n0,10,\n1,50,0\n5,50,100"
+  tab = open_tab("/")
+  tab.resize(360, 740)
+  add_population(tab, Entries { name: "W".repeat(40), adult_age: "2", adults_today: "50", table })
+  expect tab.texts(css("#importance dt")) == ["Eggs and hatchlings", "Young, age 1", "Adults, 2–5"]
+  (egg, hatchling) = (tab.bounding_box(css("#reading-0")), tab.bounding_box(css("#reading-1")))
+  expect egg.x + egg.width <= hatchling.x and not tab.overflows_horizontally(css("html"))
+  for (button, answer) in [("Edit", "Cancel"), ("Delete", "Keep it")] {
+    tab.click(button)
+    box = tab.bounding_box(css("dialog"))
+    expect box.x >= 0.0
+      and box.x + box.width <= 360.0
+      and not tab.overflows_horizontally(css("dialog"))
+    tab.click(answer)
+  }
+}
+
+test "nothing that's clicked or typed breaks a population's page" {
+  set_time_limit(120s)
+  helpers.open_north_beach().run_random_steps(120)
+}
+
+test "the wildest population is still drawn and put into words" {
+  table = each(
+    "age,survival_percent,eggs\n0,100,\n1,100,1000\n100,100,1000",
+    "age,survival_percent,eggs\n0,0.1,\n1,100,1\n2,,0\n100,100,0",
+  )
+  tab = open_tab("/")
+  add_population(tab, Entries { name: "Wild", adult_age: "100", adults_today: "10000000", table })
+  tab.type("Years from today", "100")
+  for measure in ["Share of growth", "Gain from protecting", "Worth of one turtle"] {
+    tab.click(measure)
+    expect not tab.screen().contains("NaN") and tab.count(css(".bars")) == 2
+    expect not helpers.heights(tab, "#age-classes .bars").has("NaN")
   }
 }

@@ -63,7 +63,7 @@ section :global(.plot) { color: var(--tone) }
 .crowded .best { width: min(100%, var(--size)); border-radius: 0; grid-template-columns: 100% }
 
 .crowded .best::before {
-  width: min(75%, 8px);
+  width: clamp(4px, 75%, 8px);
   height: auto;
   border: none;
   aspect-ratio: 1;
