@@ -71,6 +71,10 @@ pub fn Details.new_study(self, id: PopulationId) -> Study {
     details_of(result) == self and result.key() == :own(id) and result.settled_from == @curves
   }
 
+  // Any adult age in range is accepted, if the curves settle.
+  claim succeeds
+    == (2 <= @adult_age <= @curves.oldest() and @curves.why_unsettled(@adult_age) is none)
+
   own = @population(id)
   Study {
     own,
@@ -102,6 +106,30 @@ pub fn Details.merged(self, first: Details, latest: Details) -> Details {
 
 // A population's study, once it has been edited to have these details.
 pub fn Details.applied_to(self, study: Study) -> Study {
+  claim if succeeds { details_of(result) == self and result.key() == study.key() }
+
+  // An untouched form changes nothing.
+  claim if self == details_of(study) { succeeds and result == study }
+
+  // Today's ages are settled afresh just when the table's numbers have changed.
+  claim if succeeds {
+    result.past_curves() == (if @curves == study.curves() { study.past_curves() } else { @curves })
+  }
+
+  // No protection is lost, and only where one ends can change.
+  claim if succeeds {
+    result.plan.size == study.plan.size and every i, was in study.plan {
+      ends = result.plan[i].oldest
+      result.plan[i] == Protection { ..was, oldest: ends }
+        and ends
+          == (if was.oldest == study.subject().oldest() {
+            @curves.oldest()
+          } else {
+            min(was.oldest, @curves.oldest())
+          })
+    }
+  }
+
   before = study.own else panic("only a population can be edited")
   own = @population(before.id)
   settled_from = if @curves == study.curves() { study.past_curves() } else { @settled_curves() }

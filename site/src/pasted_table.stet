@@ -180,6 +180,27 @@ table ages_needed(kind: CurveKind) -> Str {
 
 // The point that a row with no problem gives to one curve.
 fn Row.point(self, kind: CurveKind) -> Point? {
+  spec is_accepted = @age_problem() is none
+    and every estimate: Estimate { @level_problem(kind, estimate) is none }
+
+  // There's a point just where the best cell is filled, but for the eggs at age 0.
+  claim if is_accepted {
+    (result is not none)
+      == (not @cell(column_for(kind, :best)).is_empty() and (kind == :survival or @age() != 0))
+  }
+
+  // Each estimate is its own cell's number, or the best if that cell is blank.
+  claim if is_accepted and result is some(point) {
+    @age() == point.age and every estimate: Estimate {
+      cell = @cell(column_for(kind, estimate))
+      if cell.is_empty() {
+        point.level(estimate) == point.best
+      } else {
+        read_level(cell, kind) == point.level(estimate)
+      }
+    }
+  }
+
   (age, best) = (try @age(), try @level(kind, :best))
   if kind == :breeding and age == 0 { return none }
   Point { age, low: @level(kind, :low) else best, best, high: @level(kind, :high) else best }

@@ -44,8 +44,23 @@ fn name_is_taken(name: Str) -> Refusal {
   Refusal { reason: "Another population is called “{name}”." }
 }
 
+spec fn have_own_names(studies: [Study]) -> Bool {
+  every i, study in studies {
+    every j, other in studies {
+      if i != j and other.own is some(population) { not is_named(study, population.name) }
+    }
+  }
+}
+
 // Adds a new population's study, or fails with a Refusal.
 pub fn Shelf.add(edit self, study: Study) {
+  require study.own is not none
+  claim @studies == (if fails { old @studies } else { old @studies + [study] })
+  claim fails
+    == (old @studies.count(it => it.own is not none) >= 12
+      or old @studies.any(it => is_named(it, study.subject().label())))
+  claim if have_own_names(old @studies) { have_own_names(@studies) }
+
   name = study.subject().label()
   if @named(name) is some(other) { fail name_is_taken(other.subject().label()) }
   if @studies.count(it => it.own is not none) >= max_populations {
@@ -59,6 +74,15 @@ pub fn Shelf.add(edit self, study: Study) {
 
 // Saves a change to a study, or fails with a Refusal. It never brings back a deleted population.
 pub fn Shelf.update(edit self, changed: Study) {
+  claim if fails { @studies == old @studies } else { @study_of(changed.key()) == changed }
+  claim every i, other in old @studies {
+    if other.key() != changed.key() { @studies.get(i) == other }
+  }
+
+  // It adds no population, and gives none another's name.
+  claim @studies.count(it => it.own is not none) == old @studies.count(it => it.own is not none)
+  claim if have_own_names(old @studies) { have_own_names(@studies) }
+
   index = @studies.find_where(it => it.key() == changed.key()) else {
     if changed.own is not none { fail deleted_elsewhere() }
     return @studies.push(changed)
@@ -71,7 +95,11 @@ pub fn Shelf.update(edit self, changed: Study) {
   @studies[index] = changed
 }
 
-pub fn Shelf.remove(edit self, id: PopulationId) { @studies.retain(it => it.key() != :own(id)) }
+pub fn Shelf.remove(edit self, id: PopulationId) {
+  claim @studies == old @studies.filter(it => it.key() != :own(id))
+
+  @studies.retain(it => it.key() != :own(id))
+}
 
 pub fn deleted_elsewhere() -> Refusal {
   Refusal { reason: "Another tab has deleted this population." }

@@ -81,7 +81,13 @@ pub fn usual_protections(
 ) -> List<Protection> {
   [
     Protection { id: 0, name: "Guard the nests", youngest: 0, oldest: 0, maximum: nests },
-    Protection { id: 1, name: "Keep adults out of nets", youngest: adult_age, oldest, maximum: nets },
+    Protection {
+      id: 1,
+      name: "Keep adults out of nets",
+      youngest: adult_age,
+      oldest,
+      maximum: nets,
+    },
     Protection {
       id: 2,
       name: "Protect feeding grounds",

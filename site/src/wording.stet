@@ -105,8 +105,18 @@ pub table accepted_level(kind: CurveKind) -> Str {
 pub fn unread_studies(damage: Damage) -> Text {
   labels = damage.species.map(species => Text(species.label))
   sentences = [
-    unread(damage.count, ("study", "studies"), labels, ("it’s back to its first numbers", "they’re back to their first numbers")),
-    unread(damage.populations, ("population", "populations"), damage.names, ("it’s gone", "they’re gone")),
+    unread(
+      damage.count,
+      ("study", "studies"),
+      labels,
+      ("it’s back to its first numbers", "they’re back to their first numbers"),
+    ),
+    unread(
+      damage.populations,
+      ("population", "populations"),
+      damage.names,
+      ("it’s gone", "they’re gone"),
+    ),
   ]
 
   sentences.filter_map(sentence => sentence).join(" ")
@@ -124,5 +134,6 @@ fn unread(number: Int, noun: (Str, Str), names: [Text], outcome: (Str, Str)) -> 
 
 expect unread_studies(Damage { count: 3, species: [:green, :ridley] })
   == "3 saved studies couldn’t be read (Green, Kemp’s ridley), so they’re back to their first numbers."
+
 expect unread_studies(Damage { count: 1, species: [], populations: 2, names: ["Cove"] })
   == "A saved study couldn’t be read, so it’s back to its first numbers. 2 saved populations couldn’t be read (Cove), so they’re gone."

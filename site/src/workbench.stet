@@ -101,7 +101,8 @@ pub fn at_stake(shared: Study) -> Study? {
   if mine == shared.with_key(mine.key()) { none } else { mine }
 }
 
-// Opens a link's study, in place of its counterpart or as a new population, or fails with a Refusal.
+// Opens a link's study, in place of its counterpart or as a new population, or fails with a
+// Refusal.
 pub fn open_shared(shared: Study) {
   key = @shelf.value.counterpart(shared)?.key()
     else return add(shared.with_key(:own(Random.below(population_ids))))
