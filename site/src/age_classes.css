@@ -1,4 +1,4 @@
-section { --plot-height: clamp(4rem, 28vh - 8.25rem, 9rem); display: grid; gap: 0.25rem }
+section { --plot-height: clamp(4rem, 28vh - 8.75rem, 9rem); display: grid; gap: 0.25rem }
 section :global(.plot) { color: color-mix(in srgb, var(--survival) 70%, var(--paper)) }
 
 .today { color: var(--muted-foreground) }

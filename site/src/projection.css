@@ -1,4 +1,4 @@
-section { --plot-height: clamp(5rem, 45vh - 14rem, 13rem); display: grid; gap: 0.25rem }
+section { --plot-height: clamp(5rem, 45vh - 15.5rem, 13rem); display: grid; gap: 0.25rem }
 
 .unprotected { color: var(--unprotected) }
 .protected { color: var(--protected) }
