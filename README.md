@@ -12,7 +12,8 @@ It's written in Stet, whose pages are experimental. It has only been tried in Ch
    make [a population of your own](#your-own-population).
 2. **Pull the curves** for survival and offspring. A circle is the best estimate, and the arrows are
    the high and the low. A circle also moves sideways. You can use the arrow keys, type a point's
-   numbers, and add or remove points. Enter goes from a handle to its number.
+   numbers, and add or remove points. Enter goes from a handle to its number. Points that would
+   overlap are drawn as dots, with arrows only on the selected one, and can be chosen from a list.
 3. **Watch the outlook.** Play the years to follow today's eggs up through the age classes. The
    adults' chart says when a line or the band runs off its top. **Settle today's ages** takes
    today's mix of ages afresh from the present curves, and the page says which mix is in use.
@@ -99,8 +100,10 @@ The brief left these open, so they're choices.
   the number of adults that you enter. Those are a species' first curves or a population's table,
   until you settle them afresh. Pulling a curve changes only the future, and Reset restores a
   species' first mix. Just after settling, the adults change by the growth rate every year.
+  In a near tie that counts as a decline, they follow the exact rate, which is just above zero.
 - Settling is refused if no hatchling lives to lay or to be an adult, and so is a new or changed
-  table.
+  table. Adults that would be under 1 in 10²⁹⁰ of the turtles count as none, and a boom's eggs are
+  counted up to 10³⁰⁰, since a float holds no more. The page says "over a trillion" long before.
 - There's no crowding, chance or cost.
 
 ## The rules, and how they're checked
@@ -120,6 +123,11 @@ These are proved, for every input. It isn't proved that the code never panics.
 | Add puts a point halfway to the next one, rounded down, at the curve's nearest levels, whenever there's a year to spare. Remove takes a point away unless it's an end or at age 1. Neither changes any other point. | `point_after`, `split_after`, `without` |
 | A protection saves its share of the deaths at its ages, to a billionth, and changes nothing else. No plan lowers survival or starts a decline, and one with no effort changes nothing. | `improved`, `protected`, `future`, `an_idle_plan_changes_nothing` |
 | Adding, changing or removing a protection leaves the rest of the study as it was. | `with_protection`, `without_protection` |
+| Pulling a curve never changes today's turtles. Settling takes their mix from the present best estimates, and changes nothing else. | `with_curve`, `settled` |
+| A table's row that has no fault gives a point to just the curves whose best cell is filled, but for the eggs at age 0. Each estimate is its own cell's number, or the best if that's blank. | `Row.point` |
+| A new or edited population has the name, adult age, adults and curves that were read from its form. An edit settles today's ages just when the curves changed, and one that changes none of those four changes nothing. | `new_study`, `applied_to`, `merged` |
+| An edit loses no protection, and changes only where one ends: at the new oldest age if it reached the old one or passes the new one. | `applied_to` |
+| A population is added unless there are twelve or another has its name. No save adds a thirteenth, or makes two names the same. Adding, saving or deleting one study leaves the others, and a refusal leaves them all. | `Shelf.add`, `Shelf.update`, `Shelf.remove` |
 | The growth rate is below zero exactly when a generation doesn't replace itself, and such a rate is never classed as steady or recovering. | `growth_factor`, `trend` |
 | The low, best and high curves never cross, and a lower one never halts a decline that a higher one doesn't, with or without a plan. | `estimates_stay_in_order`, `verdicts_stay_in_order`, `Forecast.new` |
 | Rounding never makes a decline look halted, and only does the reverse within the bounds below. | rounding.stet, `future`, `assess` |
@@ -147,14 +155,19 @@ decline, but the bounds don't include it. One test has curves that leave 1.0023 
 ### Checked as it runs
 
 A study's own shape is checked whenever one is made or read, from storage or a link: its points are
-in order and span the species' life, and no effort is above its maximum.
+in order and span its life, no effort is above its maximum, and today's mix has adults. So are a
+population's ages, and that its name has 1 to 40 characters and isn't a species'.
 
 ### Only tested
 
 - The size of the growth rate, and each age's share, gain and worth. They're compared with cases
   worked separately, and with generated life tables that are stepped forward or nudged.
 - The eggs laid each year. Generated forecasts are compared with a plain Leslie matrix.
-- Today's mix of ages, and that neither the curves nor the plan change it.
+- Today's mix of ages, and when it can't be settled. Generated populations are settled, and their
+  adults have to change by the growth rate every year.
+- Splitting a table into cells, reading their numbers, and the words of each refusal. Generated
+  tables have to give exactly their points, and to read back once they're written out.
+- Which names count as the same.
 - Everything else that the page shows and says, including which result goes with which label. Page
   tests read the figures and the drawings back, and most of their expected numbers came from a
   separate calculation. They check that the verdict and the projection follow the plan, and that the
@@ -168,9 +181,9 @@ in order and span the species' life, and no effort is above its maximum.
 
 It's all in site/src, where a view's styles and a file's tests are beside it.
 
-- **The rules** have no vars or views: life_table, population, growth, curve, protection, species,
-  study, shelf, forecast, assessment and measures. rounding only has proofs, and its lemmas are in
-  proofs/rounding.
+- **The rules** have no vars or views: life_table, population, growth, curve, curves, protection,
+  species, subject, study, shelf, forecast, assessment and measures. pasted_table and details read
+  the population form. rounding only has proofs, and its lemmas are in proofs/rounding.
 - **The state** is in workbench, apart from the chosen year, which is in timeline.
 - **The views** start at app. Their charts share chart, plot and age_axis, and their words are
   mostly in wording and findings. number_label words a number field's refusal.
@@ -179,4 +192,4 @@ It uses Stet's look, data_table, undo, dialog, tabs, toasts, tooltips, shortcuts
 icons. Stet has no part for charts, so those are drawn here. Two parts were left where they might
 have fitted. range_slider has two thumbs on one horizontal track, and a curve's point needs three
 upright ones that lie on the chart. `dialog.confirm` declined its question when a link arrived in an
-open page, so that question is a `dialog.AlertDialog`.
+open page, so that question is a `dialog.AlertDialog`. Delete's is one too, to match it.
