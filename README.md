@@ -6,6 +6,10 @@ each protection would have to do to halt the decline. It runs in the browser, wi
 
 It's written in Stet, whose pages are experimental. It has only been tried in Chromium.
 
+**An open question for the owner:** what should the long run make of a protection that has a last
+year? The ticket doesn't say. Here it counts for nothing there, so that a decline which comes back
+is never called halted. See [A protection's years](#a-protections-years).
+
 ## Using it
 
 1. **Pick a species.** There are four. Their numbers are illustrative, and aren't field data. Or
@@ -18,7 +22,8 @@ It's written in Stet, whose pages are experimental. It has only been tried in Ch
    adults' chart says when a line or the band runs off its top. **Settle today's ages** takes
    today's mix of ages afresh from the present curves, and the page says which mix is in use.
 4. **Compare the protections.** Each says what share of deaths it has to prevent, on all three
-   estimates. Slide several to make a plan, or propose your own, up to six in all.
+   estimates. Slide several to make a plan, or propose your own, up to six in all. Edit one to give
+   it [its years](#a-protections-years).
 5. **See which ages matter,** by their share of growth, the gain from protecting them, or what one
    turtle is worth in eggs. Point at a bar for its number, or tab to the chart and use the arrow
    keys. The life table can be downloaded as CSV.
@@ -40,6 +45,28 @@ the name where that can be told. The next save drops what was damaged.
     stet test           # runs the tests, some of them in Chromium
     stet prove          # proves the claims
     stet release        # writes the site to site/dist
+
+## A protection's years
+
+A protection's form has a **First year** and a **Last year**. Year 1 runs from today to a year from
+today. The first is a whole number from 1 to 100, and blank means 1. The last is a whole number from
+the first to 100, and blank means for good. Anything else is refused: the form stays as typed, says
+what that field accepts, and changes nothing.
+
+- A protection prevents deaths from its first year through its last, both included, and overlaps
+  another only in the years that they share. Until the first one starts, the forecast is the one
+  with no plan. The adults, the turtles drawn and the females by age follow this, on all estimates.
+- In "From egg to old age", the plan's line and its chance of reaching adulthood follow today's
+  eggs, which live through age 0 in year 1, age 1 in year 2, and so on.
+- The long run has just the protections that last for good, however late they start. That goes for
+  the verdict, the growth rates, each protection's need, "Just enough", the comparison chart and the
+  dashed line on the survival curve. So one with a last year, even year 100, can't halt a decline,
+  and its card says why. What it buys shows in the adults' chart.
+- A card gives the years beside the ages, as "from year 11", "years 6–15" or "year 1 only". It gives
+  none for one that starts in year 1 and lasts for good, as each does at first, and in old saves
+  and links. Where they all do, the years change no answer.
+- Changing the years keeps the effort, and is one step to undo. They're saved, go with a link, and
+  outlast an edit of the population.
 
 ## Your own population
 
