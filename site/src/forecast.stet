@@ -3,7 +3,7 @@ import ./curve { Estimate }
 import ./growth { growth_factor }
 import ./life_table { LifeTable, better_odds_never_hurt, is_sustained }
 import ./population { Population, is_projection, project }
-import ./protection { Protection, protected }
+import ./protection { Protection, protected, yearly_lives }
 import ./rounding { is_nearly_exact, the_verdict_is_nearly_exact }
 import ./study { Study, verdicts_stay_in_order }
 
@@ -17,20 +17,20 @@ pub data Future { factor: F64, females: List<Population>, adults: List<F64> }
 pub data Forecast { low: Future, best: Future, high: Future }
 
 // This future starts from the study's population today, and each year follows from the one before
-// by this life table. Its adults and its growth go with them.
-spec fn Future.follows(self, study: Study, life: LifeTable) -> Bool {
-  is_projection(@females, study.today(), life, horizon)
+// by this life table, under the protections in force that year. Its adults go with them.
+spec fn Future.follows(self, study: Study, life: LifeTable, plan: [Protection]) -> Bool {
+  is_projection(@females, study.today(), yearly_lives(life, plan, horizon))
     and @adults.size == horizon + 1
     and (every year in 0..=horizon { identical(@adults[year], study.adults_in(@females[year])) })
-    and identical(@factor, growth_factor(life))
-    and (@factor >= 1.0) == is_sustained(life)
+    and identical(@factor, growth_factor(protected(life, plan)))
+    and (@factor >= 1.0) == is_sustained(protected(life, plan))
 }
 
 pub fn Forecast.new(study: Study, plan: [Protection]) -> Forecast {
   // Each future steps its own estimate, under the plan.
-  claim result.low.follows(study, protected(study.life(:low), plan))
-  claim result.best.follows(study, protected(study.life(:best), plan))
-  claim result.high.follows(study, protected(study.life(:high), plan))
+  claim result.low.follows(study, study.life(:low), plan)
+  claim result.best.follows(study, study.life(:best), plan)
+  claim result.high.follows(study, study.life(:high), plan)
 
   // A lower estimate never gives a happier verdict.
   claim if result.low.factor >= 1.0 { result.best.factor >= 1.0 }
@@ -45,7 +45,7 @@ pub fn Forecast.new(study: Study, plan: [Protection]) -> Forecast {
 }
 
 fn future(study: Study, plan: [Protection], estimate: Estimate) -> Future {
-  claim result.follows(study, protected(study.life(estimate), plan))
+  claim result.follows(study, study.life(estimate), plan)
   claim is_nearly_exact(result.factor >= 1.0, study.life(estimate), plan) by {
     the_verdict_is_nearly_exact(study.life(estimate), plan)
   }
@@ -55,10 +55,10 @@ fn future(study: Study, plan: [Protection], estimate: Estimate) -> Future {
     better_odds_never_hurt(protected(study.life(estimate), plan), study.life(estimate))
   }
 
-  life = protected(study.life(estimate), plan)
-  females = project(study.today(), life, horizon)
+  life = study.life(estimate)
+  females = project(study.today(), yearly_lives(life, plan, horizon))
   adults = females.map(year => study.adults_in(year))
-  Future { factor: growth_factor(life), females, adults }
+  Future { factor: growth_factor(protected(life, plan)), females, adults }
 }
 
 pub table Trend | label: Str {

@@ -4,6 +4,7 @@ import ./measures { Measure, stages }
 import ./protection { Percent, with_effort }
 import ./species { Species }
 import ./study { CurveKind }
+import ./years { PlanYear, Years }
 
 type Place = Int where 0 <= it <= 6
 data Pull { kind: CurveKind, place: Place, estimate: Estimate, level: Level, age: u8 }
@@ -72,6 +73,21 @@ fn with_efforts(study: Study, shares: (Percent, Percent, Percent)) -> Study {
   Study { ..study, plan }
 }
 
+// Two years in either order, or a first year and none.
+type Span = (PlanYear, PlanYear?)
+
+fn with_years(study: Study, spans: [Span; 3]) -> Study {
+  var plan = study.plan
+  for index, (one, other) in spans {
+    plan[index].years = Years {
+      first: min(one, other else one),
+      last: other.map(it => max(it, one)),
+    }
+  }
+
+  Study { ..study, plan }
+}
+
 // The textbook's Leslie matrix. Its first row lays the eggs, and the others move the survivors up.
 fn leslie_matrix(life: LifeTable) -> List<List<F64>> {
   var matrix = List.filled(life.size, List.filled(life.size, 0.0))
@@ -98,6 +114,16 @@ test "every year of a forecast is the Leslie matrix times the year before" (
   expect_leslie_years(with_efforts(pulled(species, pulls), shares), estimate)
 }
 
+test "each year's Leslie matrix has just the protections in force that year" (
+  species: Species,
+  shares: (Percent, Percent, Percent),
+  spans: [Span; 3],
+  estimate: Estimate,
+) {
+  set_time_limit(120s)
+  expect_leslie_years(with_years(with_efforts(Study(species), shares), spans), estimate)
+}
+
 test "a forecast follows the Leslie matrix down to numbers too small to hold" {
   // Each year leaves one egg for every 2,000 of the year before.
   study = pulled(:green, [
@@ -120,13 +146,14 @@ fn agrees(found: F64, expected: F64) -> Bool {
 }
 
 fn expect_leslie_years(study: Study, estimate: Estimate) {
-  matrix = leslie_matrix(protected(study.life(estimate), study.plan))
+  life = study.life(estimate)
   found = future(study, study.plan, estimate)
   var females = study.today()
   for year in 0..=100 {
     adults = females[study.subject().adult_age()..].sum()
     expect agrees(found.females[year][0], females[0])
     expect agrees(found.adults[year], adults)
-    females = times(matrix, females)
+    in_force = study.plan.filter(it => it.years.first <= year + 1 <= (it.years.last else 1000))
+    females = times(leslie_matrix(protected(life, in_force)), females)
   }
 }

@@ -58,7 +58,7 @@ test "stepping forward ends up growing by the factor, with the settled ages" (
 ) {
   life = breeding_life(egg, later)
   factor = growth_factor(life)
-  years = project(List.filled(life.size, 1.0), life, 400)
+  years = project(List.filled(life.size, 1.0), List.filled(400, life))
   expect (years[400][0] / years[399][0] - factor).abs() < 1e-6
   for age, count in settled_ages(life, factor) {
     expect (years[400][age] / years[400][0] - count).abs() < 1e-6
@@ -81,8 +81,7 @@ test "a turtle's worth is her descendants in the far future, over an egg's" (
 fn descendants(life: LifeTable, age: Int) -> F64 {
   project(
     List.filled_by(life.size, other => if other == age { 1.0 } else { 0.0 }),
-    life,
-    400,
+    List.filled(400, life),
   )[400][0]
 }
 

@@ -39,33 +39,31 @@ fn daughters_laid(females: [F64], life: [Rates]) -> F64 {
   daughters
 }
 
-// The history starts today, and each of its years is one step on from the year before.
-pub spec fn is_projection(
-  history: [Population],
-  today: Population,
-  life: LifeTable,
-  years: Size,
-) -> Bool {
-  history.size == years + 1
+// The history starts today, and each of its years is one step on from the year before, by that
+// year's life table.
+pub spec fn is_projection(history: [Population], today: Population, lives: [LifeTable]) -> Bool {
+  history.size == lives.size + 1
     and identical(history[0], today)
-    and (every females in history { females.size == life.size })
-    and every year in 0..years { identical(history[year + 1], next_year(history[year], life)) }
+    and (every females in history { females.size == today.size })
+    and every year, life in lives {
+      life.size == today.size and identical(history[year + 1], next_year(history[year], life))
+    }
 }
 
-// Returns the population today, and after each year up to `years`.
-pub fn project(today: Population, life: LifeTable, years: Size) -> List<Population> {
-  require today.size == life.size
-  claim is_projection(result, today, life, years)
-  claim result.size == years + 1 and identical(result[0], today)
-  claim every year in 0..=years { result[year].size == life.size }
-  claim every year in 0..years {
+// Returns the population today, and after each of the years that has a life table.
+pub fn project(today: Population, lives: [LifeTable]) -> List<Population> {
+  require every life in lives { life.size == today.size }
+  claim is_projection(result, today, lives)
+  claim result.size == lives.size + 1 and identical(result[0], today)
+  claim every year in 0..=lives.size { result[year].size == today.size }
+  claim every year, life in lives {
     every age in 1..life.size {
       identical(result[year + 1][age], result[year][age - 1] * life[age - 1].survival_share())
     }
   }
 
   var history: List<Population> = [today]
-  for year in 0..years { history.push(next_year(history[year], life)) }
+  for year, life in lives { history.push(next_year(history[year], life)) }
   history
 }
 

@@ -5,6 +5,7 @@ import ./curve { Age }
 import ./life_table {
   Chance, LifeTable, Rates, certain, is_no_worse, is_sustained, replaces_itself,
 }
+import ./years { Years }
 
 pub type Percent = Int where 0 <= it <= 100, "Enter a whole number from 0 to 100."
 
@@ -16,6 +17,7 @@ pub data Protection {
   oldest: Age,
   maximum: Percent,
   effort: Percent = 0,
+  years: Years = Years {},
 } where youngest <= oldest and effort <= maximum
 
 pub Protection is Json
@@ -54,7 +56,8 @@ fn planned_survival(plan: [Protection], unprotected: Chance, age: Int) -> Chance
   survival
 }
 
-// The life table once the plan is in force.
+// The life table while the whole of a plan is in force. It takes no notice of the years, so a plan
+// goes through `in_year` first.
 pub fn protected(life: LifeTable, plan: [Protection]) -> LifeTable {
   // A plan never lowers survival, and never changes the eggs.
   claim is_no_worse(result, life)
@@ -66,6 +69,16 @@ pub fn protected(life: LifeTable, plan: [Protection]) -> LifeTable {
   List.filled_by(life.size, age => {
     Rates { ..life[age], survival: planned_survival(plan, life[age].survival, age) }
   })
+}
+
+// The plan as it stands in one year, when a protection that isn't in force prevents nothing.
+pub fn in_year(plan: [Protection], year: Int) -> List<Protection> {
+  plan.map(it => if it.years.has(year) { it } else { Protection { ..it, effort: 0 } })
+}
+
+// The life table of each of the next `count` years, starting with year 1.
+pub fn yearly_lives(life: LifeTable, plan: [Protection], count: Size) -> List<LifeTable> {
+  List.filled_by(count, passed => protected(life, in_year(plan, passed + 1)))
 }
 
 pub fn with_effort(plan: [Protection], index: Size, effort: Percent) -> List<Protection> {

@@ -21,6 +21,16 @@ test "overlapping protections can't save the same turtle twice" {
   expect survival_in_percent(protected(declining(), plan)) == [80, 75, 0]
 }
 
+test "protections are in force from their first year through their last, and overlap only then" {
+  plan = [
+    Protection { ..covering(0, 0, effort: 50), years: Years { first: 2, last: 3 } },
+    Protection { ..covering(0, 0, effort: 25), years: Years { first: 3 } },
+  ]
+
+  expect yearly_lives(declining(), plan, 5).map(life => survival_in_percent(life)[0])
+    == [20, 60, 70, 40, 40]
+}
+
 test "the need is the least effort that halts the decline" {
   // The eggs' survival has to go from 20% to 40%, which is a quarter of their deaths.
   expect need_alone(declining(), covering(0, 0)) == :at_least(25)
