@@ -1,7 +1,9 @@
-// How each of a study's protections measures up.
+// How each of a study's protections measures up in the long run.
 import ./growth { growth_factor }
 import ./life_table { LifeTable, is_sustained }
-import ./protection { Need, Percent, Protection, need_alone, need_within, protected, with_effort }
+import ./protection {
+  Need, Percent, Protection, lasting, need_alone, need_within, protected, with_effort,
+}
 import ./rounding { is_nearly_exact, the_verdict_is_nearly_exact }
 import ./study { Study }
 
@@ -34,7 +36,7 @@ pub fn assess(study: Study) -> List<Assessment> {
     every effort: Percent {
       if effort <= protection.maximum {
         result[i].with_others.is_met_by(effort)
-          == is_sustained(protected(study.life(:best), with_effort(study.plan, i, effort)))
+          == is_sustained(protected(study.life(:best), lasting(with_effort(study.plan, i, effort))))
       }
     }
   }
@@ -46,9 +48,10 @@ pub fn assess(study: Study) -> List<Assessment> {
 
   // The growth at its maximum owes nothing to the rest of the plan.
   claim every i, protection in study.plan {
-    identical(result[i].factor_at_maximum, growth_factor(protected(study.life(:best), [
-      Protection { ..protection, effort: protection.maximum },
-    ])))
+    identical(
+      result[i].factor_at_maximum,
+      growth_factor(protected(study.life(:best), protection.alone(protection.maximum))),
+    )
   }
 
   // A card never says "insufficient" beside a growth that would be enough, or the reverse.
@@ -58,13 +61,13 @@ pub fn assess(study: Study) -> List<Assessment> {
 
   // "Insufficient" is the exact answer too, but for a near tie.
   claim every i, protection in study.plan {
-    fullest = [Protection { ..protection, effort: protection.maximum }]
+    fullest = protection.alone(protection.maximum)
     is_nearly_exact(result[i].low != :insufficient, study.life(:low), fullest)
       and is_nearly_exact(result[i].best != :insufficient, study.life(:best), fullest)
       and is_nearly_exact(result[i].high != :insufficient, study.life(:high), fullest)
   } by {
     // The same bound applies to each estimate's life table.
-    at_maximum = [Protection { ..protection, effort: protection.maximum }]
+    at_maximum = protection.alone(protection.maximum)
     the_verdict_is_nearly_exact(study.life(:low), at_maximum)
     the_verdict_is_nearly_exact(study.life(:best), at_maximum)
     the_verdict_is_nearly_exact(study.life(:high), at_maximum)
@@ -85,5 +88,5 @@ pub fn assess(study: Study) -> List<Assessment> {
 }
 
 pub fn factor_alone(life: LifeTable, protection: Protection, effort: Percent) -> F64 {
-  growth_factor(protected(life, [Protection { ..protection, effort }]))
+  growth_factor(protected(life, protection.alone(effort)))
 }

@@ -6,7 +6,7 @@ import ./curve { Curve, Estimate, Point, max_level }
 import ./drag { Drag, Gearing }
 import ./plot { Scale, Spot, short }
 import ./point_fields { PointFields, PointList, field_id }
-import ./protection { protected }
+import ./protection { lasting, protected }
 import ./study { CurveKind, Study }
 import ./wording { age_name, level_name }
 import ./workbench
@@ -213,7 +213,7 @@ fn crowding(places: [Spot]) -> List<F64?> {
 }
 
 fn planned_survival(study: Study) -> List<Spot> {
-  life = protected(study.life(:best), study.plan)
+  life = protected(study.life(:best), lasting(study.plan))
   List.filled_by(life.size, age => Spot {
     across: age_axis.across(age, study.subject().oldest()),
     up: life[age].survival_share() * 100.0,

@@ -3,7 +3,7 @@ import ./curve { Estimate }
 import ./growth { growth_factor }
 import ./life_table { LifeTable, better_odds_never_hurt, is_sustained }
 import ./population { Population, is_projection, project }
-import ./protection { Protection, protected, yearly_lives }
+import ./protection { Protection, lasting, protected, yearly_lives }
 import ./rounding { is_nearly_exact, the_verdict_is_nearly_exact }
 import ./study { Study, verdicts_stay_in_order }
 
@@ -17,13 +17,14 @@ pub data Future { factor: F64, females: List<Population>, adults: List<F64> }
 pub data Forecast { low: Future, best: Future, high: Future }
 
 // This future starts from the study's population today, and each year follows from the one before
-// by this life table, under the protections in force that year. Its adults go with them.
+// by this life table, under the protections in force that year. Its adults go with them, and its
+// growth is that of the protections that last.
 spec fn Future.follows(self, study: Study, life: LifeTable, plan: [Protection]) -> Bool {
   is_projection(@females, study.today(), yearly_lives(life, plan, horizon))
     and @adults.size == horizon + 1
     and (every year in 0..=horizon { identical(@adults[year], study.adults_in(@females[year])) })
-    and identical(@factor, growth_factor(protected(life, plan)))
-    and (@factor >= 1.0) == is_sustained(protected(life, plan))
+    and identical(@factor, growth_factor(protected(life, lasting(plan))))
+    and (@factor >= 1.0) == is_sustained(protected(life, lasting(plan)))
 }
 
 pub fn Forecast.new(study: Study, plan: [Protection]) -> Forecast {
@@ -36,7 +37,7 @@ pub fn Forecast.new(study: Study, plan: [Protection]) -> Forecast {
   claim if result.low.factor >= 1.0 { result.best.factor >= 1.0 }
   claim if result.best.factor >= 1.0 { result.high.factor >= 1.0 }
 
-  proof verdicts_stay_in_order(study, plan)
+  proof verdicts_stay_in_order(study, lasting(plan))
   Forecast {
     low: future(study, plan, :low),
     best: future(study, plan, :best),
@@ -46,19 +47,19 @@ pub fn Forecast.new(study: Study, plan: [Protection]) -> Forecast {
 
 fn future(study: Study, plan: [Protection], estimate: Estimate) -> Future {
   claim result.follows(study, study.life(estimate), plan)
-  claim is_nearly_exact(result.factor >= 1.0, study.life(estimate), plan) by {
-    the_verdict_is_nearly_exact(study.life(estimate), plan)
+  claim is_nearly_exact(result.factor >= 1.0, study.life(estimate), lasting(plan)) by {
+    the_verdict_is_nearly_exact(study.life(estimate), lasting(plan))
   }
 
   // No plan makes a steady population decline.
   claim if is_sustained(study.life(estimate)) { result.factor >= 1.0 } by {
-    better_odds_never_hurt(protected(study.life(estimate), plan), study.life(estimate))
+    better_odds_never_hurt(protected(study.life(estimate), lasting(plan)), study.life(estimate))
   }
 
   life = study.life(estimate)
   females = project(study.today(), yearly_lives(life, plan, horizon))
   adults = females.map(year => study.adults_in(year))
-  Future { factor: growth_factor(protected(life, plan)), females, adults }
+  Future { factor: growth_factor(protected(life, lasting(plan))), females, adults }
 }
 
 pub table Trend | label: Str {

@@ -157,3 +157,14 @@ fn expect_leslie_years(study: Study, estimate: Estimate) {
     females = times(leslie_matrix(protected(life, in_force)), females)
   }
 }
+
+test "the long-run growth rate is the one that the adults settle into, whatever the years" (
+  shares: (Percent, Percent, Percent),
+  spans: [Span; 3],
+) {
+  set_time_limit(120s)
+  study = with_years(with_efforts(Study(:ridley), shares), spans)
+  females = project(study.today(), yearly_lives(study.life(:best), study.plan, 600))
+  change = study.adults_in(females[600]) / study.adults_in(females[599])
+  expect (change - future(study, study.plan, :best).factor).abs() < 1e-6
+}

@@ -5,7 +5,7 @@ import ./curve { Age }
 import ./life_table {
   Chance, LifeTable, Rates, certain, is_no_worse, is_sustained, replaces_itself,
 }
-import ./years { Years }
+import ./years { Years, latest_year }
 
 pub type Percent = Int where 0 <= it <= 100, "Enter a whole number from 0 to 100."
 
@@ -57,7 +57,7 @@ fn planned_survival(plan: [Protection], unprotected: Chance, age: Int) -> Chance
 }
 
 // The life table while the whole of a plan is in force. It takes no notice of the years, so a plan
-// goes through `in_year` first.
+// goes through `in_year` or `lasting` first.
 pub fn protected(life: LifeTable, plan: [Protection]) -> LifeTable {
   // A plan never lowers survival, and never changes the eggs.
   claim is_no_worse(result, life)
@@ -76,6 +76,10 @@ pub fn in_year(plan: [Protection], year: Int) -> List<Protection> {
   plan.map(it => if it.years.has(year) { it } else { Protection { ..it, effort: 0 } })
 }
 
+// The plan in the long run, once every protection has started and those with a last year have
+// ended.
+pub fn lasting(plan: [Protection]) -> List<Protection> { in_year(plan, latest_year + 1) }
+
 // The life table of each of the next `count` years, starting with year 1.
 pub fn yearly_lives(life: LifeTable, plan: [Protection], count: Size) -> List<LifeTable> {
   List.filled_by(count, passed => protected(life, in_year(plan, passed + 1)))
@@ -93,11 +97,12 @@ pub fn with_effort(plan: [Protection], index: Size, effort: Percent) -> List<Pro
   })
 }
 
-// Says whether the population holds steady when one of the plan's protections has this effort.
+// Says whether the population holds steady in the long run when one of the plan's protections has
+// this effort.
 fn is_enough(life: LifeTable, plan: [Protection], index: Size, effort: Percent) -> Bool {
   require index < plan.size, effort <= plan[index].maximum
 
-  replaces_itself(protected(life, with_effort(plan, index, effort)))
+  replaces_itself(protected(life, lasting(with_effort(plan, index, effort))))
 }
 
 // What one protection needs, while the rest of the plan stays as it is.
@@ -146,19 +151,24 @@ pub fn Need.is_met_by(self, effort: Percent) -> Bool {
   }
 }
 
+// The long run of a plan that has just this protection, at this effort.
+pub fn Protection.alone(self, effort: Percent) -> List<Protection> {
+  lasting([Protection { ..self, effort }])
+}
+
 // What a protection needs with no help from any other.
 pub fn need_alone(life: LifeTable, protection: Protection) -> Need {
   // It's insufficient exactly when the population still declines at its maximum.
   claim (result is :insufficient)
-    == not is_sustained(protected(life, [Protection { ..protection, effort: protection.maximum }]))
+    == not is_sustained(protected(life, protection.alone(protection.maximum)))
   claim (result is :nothing) == is_sustained(life)
   claim if result is :at_least(least) {
     0 < least <= protection.maximum
-      and is_sustained(protected(life, [Protection { ..protection, effort: least }]))
-      and not is_sustained(protected(life, [Protection { ..protection, effort: least - 1 }]))
+      and is_sustained(protected(life, protection.alone(least)))
+      and not is_sustained(protected(life, protection.alone(least - 1)))
   }
 
-  prove protected(life, with_effort([protection], 0, 0)) == life
+  prove protected(life, lasting(with_effort([protection], 0, 0))) == life
 
   need_within(life, [protection], 0)
 }
@@ -213,7 +223,8 @@ proof fn more_effort_never_hurts(
   require index < plan.size, less <= more <= plan[index].maximum
   claim if is_enough(life, plan, index, less) { is_enough(life, plan, index, more) }
 
-  (weaker, stronger) = (with_effort(plan, index, less), with_effort(plan, index, more))
+  weaker = lasting(with_effort(plan, index, less))
+  stronger = lasting(with_effort(plan, index, more))
   prove every age in 0..life.size {
     survival_under(weaker, plan.size, life[age].survival, age)
       <= survival_under(stronger, plan.size, life[age].survival, age)

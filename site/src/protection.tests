@@ -58,3 +58,17 @@ test "two protections that are insufficient alone can be enough together" {
   // With 80% surviving age 1, the eggs need 25%, so 6.25% of their deaths have to be prevented.
   expect need_within(declining(), plan, 0) == :at_least(7)
 }
+
+test "a late start changes no need, but a protection that ends can't halt a decline" {
+  late = Protection { ..covering(0, 0), years: Years { first: each(2, 100) } }
+  expect need_alone(declining(), late) == :at_least(25)
+  ending = Protection { ..covering(0, 0), years: Years { last: each(1, 100) } }
+  expect need_alone(declining(), ending) == :insufficient
+}
+
+test "in the long run, only a protection that lasts is any help to another" {
+  helper = covering(1, 1, maximum: 60, effort: 60)
+  (years, need) = each((Years { first: 100 }, 7), (Years { last: 100 }, 25))
+  plan = [covering(0, 0), Protection { ..helper, years }]
+  expect need_within(declining(), plan, 0) == :at_least(need)
+}
