@@ -2,6 +2,7 @@
 import ./assessment { Assessment }
 import ./protection { Need, Protection }
 import ./wording { yearly_change }
+import ./years { Years }
 
 pub fn title(protection: Protection) -> Text {
   if protection.name.is_blank() { "Protection {protection.id + 1}" } else { protection.name.trim() }
@@ -13,6 +14,16 @@ pub fn ages_covered(youngest: Int, oldest: Int) -> Text {
     (0, _) => "eggs to age {oldest}"
     _ if youngest == oldest => "age {oldest}"
     else => "ages {youngest}–{oldest}"
+  }
+}
+
+// It's none for a protection that starts in year 1 and lasts for good.
+pub fn years_covered(years: Years) -> Text? {
+  match (years.first, years.last) {
+    (1, none) => none
+    (first, none) => "from year {first}"
+    (first, some(last)) if first == last => "year {first} only"
+    (first, some(last)) => "years {first}–{last}"
   }
 }
 

@@ -100,6 +100,11 @@ pub fn save_form(tab: BrowserTab, fields: [(Str, Str)]) {
   tab.click("Save")
 }
 
+pub fn set_years(tab: BrowserTab, protection: Str, first: Str, last: Str) {
+  tab.click("Edit {protection}")
+  save_form(tab, [("First year", first), ("Last year", last)])
+}
+
 // The page behind the form has a field for the adults too.
 pub fn form_field(label: Str) -> Text {
   if label == "Adult females today" { css("dialog .facts label:last-child input") } else { label }

@@ -75,7 +75,7 @@ test "a protection's maximum says what it accepts, and can be put right" {
   tab.click("Edit Guard the nests")
   expect text_of(tab, "dialog label small").ends_with("It’s a whole number from 0 to 100.")
   for maximum in ["101", "100"] {
-    tab.type(css("dialog [inputmode=numeric]"), maximum)
+    tab.type(css("dialog [inputmode][required]"), maximum)
     tab.click("Save")
   }
 

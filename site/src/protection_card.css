@@ -12,6 +12,7 @@ li {
 .heading { display: flex; align-items: center; gap: 0.25rem }
 .heading button { flex: none; margin-block: -0.3rem }
 h3 { overflow-wrap: anywhere }
+.years { white-space: nowrap }
 
 h3::before {
   content: "";

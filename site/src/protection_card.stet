@@ -1,7 +1,7 @@
 // One protection: what it needs, and how much of it is planned.
 import icons { Icon }
 import ./assessment { Assessment }
-import ./findings { ages_covered, explanation, headline, on_other_estimates, title }
+import ./findings { ages_covered, explanation, headline, on_other_estimates, title, years_covered }
 import ./protection { Protection }
 import ./study { Study }
 import ./workbench
@@ -41,7 +41,15 @@ pub view ProtectionCard(found: Assessment, on.open) {
   <li class="ink-{@protection.id}" id="protection-{@protection.id}">
     <div class="about">
       <div class="heading">
-        <h3>"{@name} " <small>{ages_covered(@protection.youngest, @protection.oldest)}</small></h3>
+        <h3>
+          "{@name} "
+          <small>
+            {ages_covered(@protection.youngest, @protection.oldest)}
+            if years_covered(@protection.years) is some(years) {
+              ", " <span class="years">{years}</span>
+            }
+          </small>
+        </h3>
         <button
           class="icon ghost small"
           aria-label="Edit {@name}"

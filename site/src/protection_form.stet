@@ -6,6 +6,7 @@ import ./findings { ages_covered }
 import ./number_label { explain_refusal }
 import ./protection { Percent, Protection }
 import ./workbench
+import ./years { read_years }
 
 const accepted_maximum = "Enter a whole number from 0 to 100."
 
@@ -13,6 +14,9 @@ pub view ProtectionForm(protection: Protection, on.close) {
   var name: Text = protection.name
   var ages = Range { low: protection.youngest, high: protection.oldest }
   var maximum: Percent? = protection.maximum
+  var first_year: Text = if protection.years.first == 1 { "" } else { "{protection.years.first}" }
+  var last_year: Text = protection.years.last.map(year => "{year}") else ""
+  var refusal: Text? = none
   var was_in_plan = workbench.study.plan.has(protection)
 
   // Another tab may change the plan while the form is open. If it changes this protection, the
@@ -33,6 +37,12 @@ pub view ProtectionForm(protection: Protection, on.close) {
   fn save() {
     limit = @maximum else return
     current = @place else return
+    years = read_years(@first_year, @last_year) catch refused {
+      @refusal = refused.reason
+      Window.scroll_to("refusal")
+      return
+    }
+
     workbench.keep(workbench.study.with_protection(Protection {
       id: current.id,
       name: @name.trim(),
@@ -40,6 +50,7 @@ pub view ProtectionForm(protection: Protection, on.close) {
       oldest: @ages.high,
       maximum: limit,
       effort: min(current.effort, limit),
+      years,
     }))
 
     on.close()
@@ -79,6 +90,32 @@ pub view ProtectionForm(protection: Protection, on.close) {
           "The most that it could prevent, of all the deaths at those ages. It’s a whole number from 0 to 100."
         </small>
       </label>
+      <div class="years">
+        <label>
+          "First year"
+          <input
+            inputmode="numeric"
+            placeholder="1"
+            aria-describedby="years-help"
+            value={edit @first_year}
+          />
+        </label>
+        <label>
+          "Last year"
+          <input
+            inputmode="numeric"
+            placeholder="For good"
+            aria-describedby="years-help"
+            value={edit @last_year}
+          />
+        </label>
+        <p class="hint" id="years-help">
+          "Year 1 runs from today to a year from today. Both years are included."
+        </p>
+      </div>
+      if @refusal is some(reason) {
+        <p id="refusal" class="alert danger" role="alert">{reason}</p>
+      }
       if @place is none {
         <p role="alert">
           "Another tab has filled the plan. Remove a protection there to save this one."

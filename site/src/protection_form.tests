@@ -1,5 +1,5 @@
 import test_tabs { BrowserTab, css, open_tab, role }
-import ./helpers { text_of }
+import ./helpers { set_years, text_of }
 
 with test_tabs
 
@@ -15,7 +15,7 @@ test "a proposed protection is assessed like the others" {
   tab.type("Name", " Slow the boats ")
   tab.type("Youngest age", "5")
   tab.type("Oldest age", "30")
-  tab.type(css("dialog [inputmode=numeric]"), "50")
+  tab.type(css("dialog [inputmode][required]"), "50")
   expect text_of(tab, "#covered") == "Protects ages 5–30"
   tab.click("Save")
   expect text_of(tab, "#protection-3 h3") == "Slow the boats ages 5–30"
@@ -26,7 +26,7 @@ test "lowering a maximum below the need makes it insufficient, and lowers the ef
   tab = open_tab("/")
   tab.click("Just enough: 57% for Keep adults out of nets")
   tab.click("Edit Keep adults out of nets")
-  tab.type(css("dialog [inputmode=numeric]"), "56")
+  tab.type(css("dialog [inputmode][required]"), "56")
   tab.click("Save")
   expect text_of(tab, "#protection-1 .finding") == "Insufficient on its own"
   expect text_of(tab, "#protection-1 .effort") == "Prevent 56% of deaths"
@@ -38,7 +38,7 @@ test "a form with no name or a bad maximum isn't saved, and Cancel adds nothing"
   tab = open_tab("/")
   tab.click("Propose a protection")
   tab.type("Name", name)
-  tab.type(css("dialog [inputmode=numeric]"), maximum)
+  tab.type(css("dialog [inputmode][required]"), maximum)
   tab.click("Save")
   expect tab.count(role(:dialog)) == 1
   tab.click("Cancel")
@@ -70,7 +70,7 @@ test "undoing a lower maximum puts the slider back above it" {
   tab = open_tab("/")
   tab.type("Deaths prevented by Guard the nests", "80")
   tab.click("Edit Guard the nests")
-  tab.type(css("dialog [inputmode=numeric]"), "0")
+  tab.type(css("dialog [inputmode][required]"), "0")
   tab.click("Save")
   expect tab.value("Deaths prevented by Guard the nests") == "0"
   tab.click("Undo")
@@ -95,7 +95,7 @@ fn cards(tab: BrowserTab) -> List<Text> {
   List.filled_by(headings.size, i => "{headings[i]}: {plans[i]}")
 }
 
-type Meddling = proposes | slides | edits | removes | replaces
+type Meddling = proposes | slides | edits | delays | removes | replaces
 
 fn meddle(tab: BrowserTab, meddling: Meddling) {
   match meddling {
@@ -106,6 +106,7 @@ fn meddle(tab: BrowserTab, meddling: Meddling) {
       tab.type("Oldest age", "3")
       tab.click("Save")
     }
+    :delays => set_years(tab, nests, "11", "")
     :removes | :replaces => {
       tab.click("Edit {nests}")
       tab.click("Remove")

@@ -68,7 +68,7 @@ test "a protection that falls just short at its maximum is insufficient" {
   enter(tab, "Best number of eggs", "1000")
   tab.click("Propose a protection")
   tab.type("Name", "Boats")
-  tab.type(css("dialog [inputmode=numeric]"), "3")
+  tab.type(css("dialog [inputmode][required]"), "3")
   tab.click("Save")
   tab.type("Deaths prevented by Boats", "3")
   expect text_of(tab, "#protection-3 .finding") == "Insufficient on its own"
