@@ -1,7 +1,8 @@
 import ./assessment { assess }
 import ./curve { Level, Point }
+import ./life_table { shares_from_birth }
 import ./measures { Measure, stages }
-import ./protection { Percent, with_effort }
+import ./protection { Percent, for_todays_eggs, with_effort }
 import ./species { Species }
 import ./study { CurveKind }
 import ./years { PlanYear, Years }
@@ -167,4 +168,17 @@ test "the long-run growth rate is the one that the adults settle into, whatever 
   females = project(study.today(), yearly_lives(study.life(:best), study.plan, 600))
   change = study.adults_in(females[600]) / study.adults_in(females[599])
   expect (change - future(study, study.plan, :best).factor).abs() < 1e-6
+}
+
+test "the plan's share surviving from birth is what the forecast leaves of today's eggs" (
+  species: Species,
+  shares: (Percent, Percent, Percent),
+  spans: [Span; 3],
+) {
+  study = with_years(with_efforts(Study(species), shares), spans)
+  females = future(study, study.plan, :best).females
+  for age, share in shares_from_birth(for_todays_eggs(study.life(:best), study.plan)) {
+    // Each year rounds away less than one of a billion eggs.
+    expect (females[age][age] / females[0][0] - share).abs() <= F64(age) * 1e-9
+  }
 }

@@ -85,6 +85,17 @@ pub fn yearly_lives(life: LifeTable, plan: [Protection], count: Size) -> List<Li
   List.filled_by(count, passed => protected(life, in_year(plan, passed + 1)))
 }
 
+// The life table that today's eggs live by. They go through age 0 in year 1, age 1 in year 2, and
+// so on.
+pub fn for_todays_eggs(life: LifeTable, plan: [Protection]) -> LifeTable {
+  List.filled_by(life.size, age => {
+    Rates {
+      ..life[age],
+      survival: planned_survival(in_year(plan, age + 1), life[age].survival, age),
+    }
+  })
+}
+
 pub fn with_effort(plan: [Protection], index: Size, effort: Percent) -> List<Protection> {
   require index < plan.size, effort <= plan[index].maximum
   claim result.size == plan.size and result[index] == Protection { ..plan[index], effort }

@@ -3,7 +3,7 @@ import ./age_axis
 import ./chart { Chart, Dashes, Drawing, Ribbon }
 import ./life_table { LifeTable, shares_from_birth }
 import ./plot { LogScale, Spot, short }
-import ./protection { protected }
+import ./protection { for_todays_eggs }
 import ./wording { one_in }
 import ./workbench
 
@@ -11,7 +11,7 @@ import ./workbench
 const scale = LogScale { first: -9, last: 0 }
 
 live best = workbench.study.life(:best)
-live planned = protected(@best, workbench.study.plan)
+live planned = for_todays_eggs(@best, workbench.study.plan)
 
 pub view Survivors() {
   live adult_age = workbench.subject.adult_age()
@@ -32,6 +32,8 @@ pub view Survivors() {
         ", or "
         <strong class="planned">{@planned_odds}</strong>
         " with your plan"
+      } else if workbench.plan_has_years {
+        ", with your plan too"
       }
       "."
     </p>
@@ -47,6 +49,11 @@ pub view Survivors() {
         if workbench.has_plan { <g class="planned"><Dashes spots={spots(@planned)}/></g> }
       </Drawing>
     </Chart>
+    if workbench.has_plan {
+      <p class="hint" id="followed">
+        "Your plan’s dashed line and its chance of reaching adulthood follow today’s eggs. At each age, they get the protections in force that year."
+      </p>
+    }
   </section>
 }
 
