@@ -49,6 +49,9 @@ pub view Comparison() {
     </Chart>
     <figcaption class="hint">
       "Share of deaths prevented. Each line ends at the protection’s maximum."
+      if workbench.study.plan.any(protection => protection.years.last is not none) {
+        " One with a last year doesn’t change the long run, so its line is flat."
+      }
     </figcaption>
   </figure>
 }

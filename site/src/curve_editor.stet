@@ -88,7 +88,9 @@ pub view CurveEditor(kind: CurveKind) {
         <p class="hint">
           {heading(kind).1}
           if kind == :survival and workbench.has_plan {
-            <span class="planned">", dashed with your plan"</span>
+            <span class="planned">
+              ", dashed with your plan" if workbench.plan_has_years { " in the long run" }
+            </span>
           }
         </p>
       </hgroup>

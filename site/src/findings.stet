@@ -39,6 +39,10 @@ pub fn headline(need: Need) -> Text {
 
 pub fn explanation(found: Assessment) -> Text {
   (maximum, change) = (found.protection.maximum, yearly_change(found.factor_at_maximum))
+  if found.protection.years.last is some(last) {
+    return "It ends after year {last}, so long-run growth stays at {change} a year, even at its {maximum}% maximum."
+  }
+
   match found.best {
     :nothing => "At its {maximum}% maximum, growth is {change} a year."
     :at_least(least) => "It has to prevent {least}% of the deaths at these ages."

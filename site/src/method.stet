@@ -19,7 +19,11 @@ pub view Method() {
       </li>
       <li>
         <strong>"A protection "</strong>
-        "prevents a share of all the deaths at its ages, from today onward. Where two overlap, the second prevents its share of the deaths that the first left. What one needs is rounded up to a whole percent."
+        "prevents a share of all the deaths at its ages, from its first year through its last, or for good if it has no last year. Year 1 runs from today to a year from today. Where two overlap, in the ages and the years that they share, the second prevents its share of the deaths that the first left. What one needs is rounded up to a whole percent."
+      </li>
+      <li>
+        <strong>"A protection’s years "</strong>
+        "show in the adults, the females by age and what becomes of today’s eggs. The long run has only the protections that last for good, however late they start. So a delay costs turtles without changing the growth rate, and a protection that ends buys time but can’t halt a decline."
       </li>
       <li>
         <strong>"Today’s turtles "</strong>

@@ -5,10 +5,17 @@ import ./workbench
 
 pub view Verdict() {
   live factor = workbench.planned.best.factor
+  live has_an_end = workbench.study.plan.any(it => it.effort > 0 and it.years.last is not none)
 
   <div class="verdict {trend(@factor).name}">
     <p class="premise">
-      if workbench.has_plan { "With your plan" } else { "With no protection" }
+      if @has_an_end {
+        "With what lasts of your plan"
+      } else if workbench.has_plan {
+        "With your plan"
+      } else {
+        "With no protection"
+      }
       ", in the long run"
     </p>
     <h2 id="trend">{trend(@factor).label}</h2>

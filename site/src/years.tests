@@ -1,6 +1,6 @@
 import codec
 import test_tabs { BrowserTab, css, open_tab }
-import ./helpers { messages, save_form, set_years, text_of }
+import ./helpers { heights, messages, save_form, set_years, text_of }
 
 with test_tabs
 
@@ -57,6 +57,42 @@ test "a protection works through its last year, and then stops" {
   expect adults_in(tab, [1, 20]) == ["1,230", "169"]
   set_years(tab, nets, "", "")
   expect adults_in(tab, [20]) == ["639"] and coverage(tab, 1) == "ages 16–45"
+}
+
+test "a decline that comes back when a protection ends is never called halted" {
+  tab = open_with_nets("Loggerhead")
+  set_years(tab, nets, "", each("10", "100"))
+  expect text_of(tab, ".premise") == "With what lasts of your plan, in the long run"
+  expect text_of(tab, "#trend") == "Declining" and text_of(tab, "#rate") == "−3.6%"
+  expect tab.texts(css("#range dd")) == ["−6.8%", "−0.5%"]
+  expect text_of(tab, "#protection-1 .finding") == "Insufficient on its own"
+  expect text_of(tab, "#summary")
+    == "Only “Protect feeding grounds” can halt the decline on its own."
+
+  // The feeding grounds need all that they'd need alone.
+  expect tab.texts(css(".shortcuts button")) == ["Just enough: 28%"]
+}
+
+test "the card and the comparison say why a protection that ends changes nothing in the long run" {
+  tab = open_tab("/")
+  expect not text_of(tab, "#comparison figcaption").contains("flat")
+  set_years(tab, nets, "6", "15")
+  expect text_of(tab, "#protection-1 .explanation")
+    == "It ends after year 15, so long-run growth stays at −3.6% a year, even at its 90% maximum."
+  expect text_of(tab, "#comparison figcaption").ends_with("so its line is flat.")
+  expect Set.of(heights(tab, "#comparison .ink-1 .line")).size == 1
+  expect text_of(tab, ".premise") == "With no protection, in the long run"
+}
+
+test "the survival curve's dashed line is the plan's long run" {
+  tab = open_with_nets("Loggerhead")
+  for_good = heights(tab, "#survival .dashes")
+  expect text_of(tab, "#survival span.planned") == ", dashed with your plan"
+  set_years(tab, nets, "11", "")
+  slide(tab, "Guard the nests", 90)
+  set_years(tab, "Guard the nests", "", "10")
+  expect heights(tab, "#survival .dashes") == for_good
+  expect text_of(tab, "#survival span.planned") == ", dashed with your plan in the long run"
 }
 
 fn open_with_boats() -> BrowserTab {
