@@ -82,7 +82,20 @@ pub fn lasting(plan: [Protection]) -> List<Protection> { in_year(plan, latest_ye
 
 // The life table of each of the next `count` years, starting with year 1.
 pub fn yearly_lives(life: LifeTable, plan: [Protection], count: Size) -> List<LifeTable> {
-  List.filled_by(count, passed => protected(life, in_year(plan, passed + 1)))
+  claim result.size == count
+  claim every passed in 0..count { result[passed] == protected(life, in_year(plan, passed + 1)) }
+
+  // A drag runs this every frame, so a table is only worked out when a protection starts or ends.
+  var lives = List<LifeTable>()
+  for passed in 0..count {
+    if passed > 0 and plan.all(it => it.years.has(passed + 1) == it.years.has(passed)) {
+      lives.push(lives[passed - 1])
+    } else {
+      lives.push(protected(life, in_year(plan, passed + 1)))
+    }
+  }
+
+  lives
 }
 
 // The life table that today's eggs live by. They go through age 0 in year 1, age 1 in year 2, and
