@@ -62,6 +62,11 @@ fn future(study: Study, plan: [Protection], estimate: Estimate) -> Future {
   Future { factor: growth_factor(protected(life, lasting(plan))), females, adults }
 }
 
+// The plan would halt the decline, but every turtle has died before it starts.
+pub fn Future.is_too_late(self) -> Bool {
+  @factor >= 1.0 and @females[horizon].all(count => count == 0.0)
+}
+
 pub table Trend | label: Str {
   doomed        | "Dying out"
   declining     | "Declining"

@@ -1,13 +1,16 @@
 // The headline: which way the population is going, and how sure that is.
-import ./forecast { trend }
+import ./forecast { Trend, trend }
 import ./wording { confidence, pace, yearly_change }
 import ./workbench
+
+live is_too_late = workbench.planned.best.is_too_late()
+live direction: Trend = if @is_too_late { :doomed } else { trend(workbench.planned.best.factor) }
 
 pub view Verdict() {
   live factor = workbench.planned.best.factor
   live has_an_end = workbench.study.plan.any(it => it.effort > 0 and it.years.last is not none)
 
-  <div class="verdict {trend(@factor).name}">
+  <div class="verdict {@direction.name}">
     <p class="premise">
       if @has_an_end {
         "With what lasts of your plan"
@@ -18,9 +21,15 @@ pub view Verdict() {
       }
       ", in the long run"
     </p>
-    <h2 id="trend">{trend(@factor).label}</h2>
+    <h2 id="trend">{@direction.label}</h2>
     <p class="rate"><strong id="rate">{yearly_change(@factor)}</strong>" a year"</p>
-    <p id="pace">"{pace(@factor)} {confidence(workbench.planned)}"</p>
+    <p id="pace">
+      if @is_too_late {
+        "Your plan starts too late. No turtle is left to grow at this rate."
+      } else {
+        "{pace(@factor)} {confidence(workbench.planned)}"
+      }
+    </p>
     <dl id="range">
       <div><dt>"Low"</dt><dd>{yearly_change(workbench.planned.low.factor)}</dd></div>
       <div><dt>"High"</dt><dd>{yearly_change(workbench.planned.high.factor)}</dd></div>
@@ -32,9 +41,9 @@ pub view Verdict() {
 pub view VerdictBar() {
   live factor = workbench.planned.best.factor
 
-  <p class="bar {trend(@factor).name}" id="verdict-bar" aria-hidden="true">
+  <p class="bar {@direction.name}" id="verdict-bar" aria-hidden="true">
     <span>
-      <b>{trend(@factor).label}</b> if workbench.has_plan { " with your plan" }
+      <b>{@direction.label}</b> if workbench.has_plan { " with your plan" }
     </span>
     <span><strong>{yearly_change(@factor)}</strong> " a year"</span>
   </p>

@@ -1,5 +1,5 @@
 import test_tabs { css, open_tab }
-import ./helpers { enter, text_of }
+import ./helpers { enter, set_years, text_of }
 
 with test_tabs
 
@@ -73,4 +73,19 @@ test "a protection that falls just short at its maximum is insufficient" {
   tab.type("Deaths prevented by Boats", "3")
   expect text_of(tab, "#protection-3 .finding") == "Insufficient on its own"
   expect text_of(tab, "#trend") == "Declining" and text_of(tab, "#rate") == "−0.00%"
+}
+
+test "a plan that starts after the last turtle has died isn't called a recovery" {
+  tab = open_tab("/")
+  enter(tab, "Best % surviving", "0")
+  tab.type("Deaths prevented by Guard the nests", "90")
+  tab.type(nets, "90")
+
+  // Today's yearlings lay their last eggs in 53 years, and those hatch in year 54.
+  set_years(tab, "Guard the nests", "54", "")
+  expect text_of(tab, "#trend") == "Recovering"
+  set_years(tab, "Guard the nests", "55", "")
+  expect text_of(tab, "#trend") == "Dying out"
+  expect text_of(tab, "#pace")
+    == "Your plan starts too late. No turtle is left to grow at this rate."
 }
