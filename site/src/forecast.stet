@@ -3,7 +3,7 @@ import ./curve { Estimate }
 import ./growth { growth_factor }
 import ./life_table { LifeTable, better_odds_never_hurt, is_sustained }
 import ./population { Population, is_projection, project }
-import ./protection { Protection, lasting, protected, yearly_lives }
+import ./protection { Protection, in_year, lasting, protected, yearly_lives }
 import ./rounding { is_nearly_exact, the_verdict_is_nearly_exact }
 import ./study { Study, verdicts_stay_in_order }
 
@@ -56,10 +56,37 @@ fn future(study: Study, plan: [Protection], estimate: Estimate) -> Future {
     better_odds_never_hurt(protected(study.life(estimate), lasting(plan)), study.life(estimate))
   }
 
+  // A decline that's said to be halted doesn't come back, however long you wait.
+  claim every year: Int {
+    if year > horizon and result.factor >= 1.0 {
+      is_sustained(protected(study.life(estimate), in_year(plan, year)))
+    }
+  }
+
   life = study.life(estimate)
   females = project(study.today(), yearly_lives(life, plan, horizon))
   adults = females.map(year => study.adults_in(year))
   Future { factor: growth_factor(protected(life, lasting(plan))), females, adults }
+}
+
+// Until the first protection with any effort starts, the forecast is the one with no plan.
+pub proof fn nothing_changes_before_the_start(
+  study: Study,
+  plan: [Protection],
+  estimate: Estimate,
+  year: Year,
+) {
+  require every it in plan { it.effort == 0 or it.years.first > year }
+
+  spec planned = future(study, plan, estimate)
+  spec unplanned = future(study, [], estimate)
+  claim identical(planned.females[year], unplanned.females[year])
+  claim identical(planned.adults[year], unplanned.adults[year])
+
+  if year > 0 {
+    nothing_changes_before_the_start(study, plan, estimate, year - 1)
+    protection.an_idle_plan_changes_nothing(study.life(estimate), in_year(plan, year))
+  }
 }
 
 // The plan would halt the decline, but every turtle has died before it starts.

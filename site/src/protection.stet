@@ -73,12 +73,24 @@ pub fn protected(life: LifeTable, plan: [Protection]) -> LifeTable {
 
 // The plan as it stands in one year, when a protection that isn't in force prevents nothing.
 pub fn in_year(plan: [Protection], year: Int) -> List<Protection> {
+  claim result.size == plan.size and every i, it in plan {
+    has_ended = it.years.last is some(last) and year > last
+    result[i]
+      == (if year < it.years.first or has_ended { Protection { ..it, effort: 0 } } else { it })
+  }
+
   plan.map(it => if it.years.has(year) { it } else { Protection { ..it, effort: 0 } })
 }
 
 // The plan in the long run, once every protection has started and those with a last year have
 // ended.
-pub fn lasting(plan: [Protection]) -> List<Protection> { in_year(plan, latest_year + 1) }
+pub fn lasting(plan: [Protection]) -> List<Protection> {
+  claim result.size == plan.size and every i, it in plan {
+    result[i] == (if it.years.last is none { it } else { Protection { ..it, effort: 0 } })
+  }
+
+  in_year(plan, latest_year + 1)
+}
 
 // The life table of each of the next `count` years, starting with year 1.
 pub fn yearly_lives(life: LifeTable, plan: [Protection], count: Size) -> List<LifeTable> {
@@ -101,6 +113,9 @@ pub fn yearly_lives(life: LifeTable, plan: [Protection], count: Size) -> List<Li
 // The life table that today's eggs live by. They go through age 0 in year 1, age 1 in year 2, and
 // so on.
 pub fn for_todays_eggs(life: LifeTable, plan: [Protection]) -> LifeTable {
+  claim result.size == life.size
+  claim every age in 0..life.size { result[age] == protected(life, in_year(plan, age + 1))[age] }
+
   List.filled_by(life.size, age => {
     Rates {
       ..life[age],
@@ -177,6 +192,8 @@ pub fn Need.is_met_by(self, effort: Percent) -> Bool {
 
 // The long run of a plan that has just this protection, at this effort.
 pub fn Protection.alone(self, effort: Percent) -> List<Protection> {
+  claim result == [Protection { ..self, effort: if @years.last is none { effort } else { 0 } }]
+
   lasting([Protection { ..self, effort }])
 }
 
@@ -192,6 +209,9 @@ pub fn need_alone(life: LifeTable, protection: Protection) -> Need {
       and not is_sustained(protected(life, protection.alone(least - 1)))
   }
 
+  // A protection that ends is never said to halt a decline.
+  claim if protection.years.last is not none { result is not :at_least(_) }
+
   prove protected(life, lasting(with_effort([protection], 0, 0))) == life
 
   need_within(life, [protection], 0)
@@ -205,6 +225,55 @@ pub proof fn an_idle_plan_changes_nothing(life: LifeTable, plan: [Protection]) {
   prove every age in 0..life.size {
     survival_under(plan, plan.size, life[age].survival, age) == life[age].survival
   }
+}
+
+// In a year, survival is what it would be if the plan had only the protections in force that year.
+pub proof fn only_those_in_force_count(life: LifeTable, plan: [Protection], year: Int) {
+  claim protected(life, in_year(plan, year))
+    == protected(life, plan.filter(it => it.years.has(year)))
+
+  in_force = plan.filter(it => it.years.has(year))
+  prove every age in 0..life.size {
+    survival_under(in_year(plan, year), plan.size, life[age].survival, age)
+      == survival_under(in_force, in_force.size, life[age].survival, age)
+  } by {
+    the_rest_save_none(plan, year, plan.size, life[age].survival, age)
+  }
+}
+
+proof fn the_rest_save_none(
+  plan: [Protection],
+  year: Int,
+  count: Size,
+  survival: Chance,
+  age: Int,
+) {
+  require count <= plan.size
+
+  spec in_force = plan.filter(it => it.years.has(year))
+  claim survival_under(in_year(plan, year), count, survival, age)
+    == survival_under(in_force, plan[..count].count(it => it.years.has(year)), survival, age)
+
+  if count > 0 {
+    the_rest_save_none(plan, year, count - 1, survival, age)
+    earlier = plan[..count - 1].count(it => it.years.has(year))
+    if plan[count - 1].years.has(year) {
+      // It comes next among those in force.
+      proof filter_join(plan[..count - 1], plan[count - 1..], it => it.years.has(year))
+      prove plan[..count].count(it => it.years.has(year)) == earlier + 1
+      prove in_force[earlier] == plan[count - 1]
+    } else {
+      prove plan[..count].count(it => it.years.has(year)) == earlier
+      prove in_year(plan, year)[count - 1].effort == 0
+    }
+  }
+}
+
+// If every protection starts in year 1 and lasts for good, all of them count, everywhere.
+pub proof fn a_plan_for_good_is_always_in_force(life: LifeTable, plan: [Protection], year: Size) {
+  require every it in plan { it.years.first == 1 and it.years.last is none }
+  claim in_year(plan, year + 1) == plan and lasting(plan) == plan
+  claim for_todays_eggs(life, plan) == protected(life, plan)
 }
 
 // No plan makes a worse life table come out ahead of a better one.
