@@ -260,7 +260,6 @@ proof fn the_rest_save_none(
     if plan[count - 1].years.has(year) {
       // It comes next among those in force.
       proof filter_join(plan[..count - 1], plan[count - 1..], it => it.years.has(year))
-      prove plan[..count].count(it => it.years.has(year)) == earlier + 1
       prove in_force[earlier] == plan[count - 1]
     } else {
       prove plan[..count].count(it => it.years.has(year)) == earlier
