@@ -62,6 +62,9 @@ what that field accepts, and changes nothing.
   the verdict, the growth rates, each protection's need, "Just enough", the comparison chart and the
   dashed line on the survival curve. So one with a last year, even year 100, can't halt a decline,
   and its card says why. What it buys shows in the adults' chart.
+- The long-run rate doesn't depend on how few turtles a delay leaves. If it leaves none at all, as
+  it can where some age's survival is 0, the verdict is "Dying out", and says that the plan starts
+  too late. The cards still go by the rate.
 - A card gives the years beside the ages, as "from year 11", "years 6–15" or "year 1 only". It gives
   none for one that starts in year 1 and lasts for good, as each does at first, and in old saves
   and links. Where they all do, the years change no answer.
@@ -115,8 +118,8 @@ The brief left these open, so they're choices.
   covers the nest and the first year. Nobody outlives the oldest age.
 - The survival curve that you drag is the chance of living one more year, so it may rise with age.
   The share surviving from birth is worked out from it, and has its own chart.
-- A protection prevents a whole percentage of all the deaths in a range of ages, up to its own
-  maximum. Overlapping protections multiply, so no turtle is saved twice.
+- In its years, a protection prevents a whole percentage of all the deaths in a range of ages, up to
+  its own maximum. Overlapping protections multiply, so no turtle is saved twice.
 - A decline is halted when a generation replaces itself. That's judged by following a billion eggs,
   rounded down to whole turtles each year, so a near tie can count as a decline, but a decline never
   counts as halted. See [How near a tie](#how-near-a-tie).
@@ -135,7 +138,8 @@ The brief left these open, so they're choices.
 
 ## The rules, and how they're checked
 
-These are proved, for every input. It isn't proved that the code never panics.
+These are proved, for every input. It isn't proved that the code never panics. A decline, a need and
+a growth rate are those of the long run.
 
 | Rule | Claims on |
 |-|-|
@@ -144,16 +148,20 @@ These are proved, for every input. It isn't proved that the code never panics.
 | A protection is judged insufficient on its own exactly when the population still declines at its maximum, and only that need is worded "Insufficient on its own". Otherwise its need is the least whole percentage that halts the decline, or nothing if there's no decline. | `need_alone`, `assess`, `headline` |
 | "Just enough" is the least effort that halts the decline on the best estimates, with the rest of the plan as it stands. It's never above the maximum. | `need_within`, `assess` |
 | The growth at a protection's maximum is for that protection alone, on the best estimates. It's a decline exactly when the protection is insufficient. | `assess` |
-| The low, best and high forecasts each start from today's population, and step their own estimate under the plan that they're given. Their adults and growth rates go with them. | `Forecast.new`, `future` |
+| The low, best and high forecasts each start from today's population, and step their own estimate, each year under that year's part of the plan that they're given. Their adults go with them, and their growth rates with the protections that last for good. | `Forecast.new`, `future`, `yearly_lives`, `lasting` |
+| In each year, survival is as if the plan had only the protections in force, each from its first year through its last. Until the first with any effort starts, the females and the adults are those with no plan. | `in_year`, `only_those_in_force_count`, `nothing_changes_before_the_start` |
+| Today's eggs have the survival of year 1 at age 0, of year 2 at age 1, and so on. | `for_todays_eggs` |
+| If every protection starts in year 1 and lasts for good, the whole plan counts in every year, in the long run and for today's eggs. | `a_plan_for_good_is_always_in_force` |
+| A protection that ends is never said to halt a decline on its own. Where the growth rate isn't a decline, no year past the 100th has a life table that is one. | `need_alone`, `future` |
 | A life table is read from its own estimate of each curve, and a curve goes through its points in straight lines. | `Study.life`, `Curve.height` |
 | A moved point takes the levels that it's given, and the nearest age that its neighbors allow, past age 1. The ends and age 1 keep their ages. One estimate pushes the others only to stay in order, but pulling the best carries them. | `with_point`, `is_pinned`, `with_level`, `pulled` |
 | Add puts a point halfway to the next one, rounded down, at the curve's nearest levels, whenever there's a year to spare. Remove takes a point away unless it's an end or at age 1. Neither changes any other point. | `point_after`, `split_after`, `without` |
-| A protection saves its share of the deaths at its ages, to a billionth, and changes nothing else. No plan lowers survival or starts a decline, and one with no effort changes nothing. | `improved`, `protected`, `future`, `an_idle_plan_changes_nothing` |
+| A protection in force saves its share of the deaths at its ages, to a billionth, and changes nothing else. No plan lowers survival or starts a decline, and one with no effort changes nothing. | `improved`, `protected`, `future`, `an_idle_plan_changes_nothing` |
 | Adding, changing or removing a protection leaves the rest of the study as it was. | `with_protection`, `without_protection` |
 | Pulling a curve never changes today's turtles. Settling takes their mix from the present best estimates, and changes nothing else. | `with_curve`, `settled` |
 | A table's row that has no fault gives a point to just the curves whose best cell is filled, but for the eggs at age 0. Each estimate is its own cell's number, or the best if that's blank. | `Row.point` |
 | A new or edited population has the name, adult age, adults and curves that were read from its form. An edit settles today's ages just when the curves changed, and one that changes none of those four changes nothing. | `new_study`, `applied_to`, `merged` |
-| An edit loses no protection, and changes only where one ends: at the new oldest age if it reached the old one or passes the new one. | `applied_to` |
+| An edit loses no protection, and changes only the age at which one ends: the new oldest if it reached the old one or passes the new one. | `applied_to` |
 | A population is added unless there are twelve or another has its name. No save adds a thirteenth, or makes two names the same. Adding, saving or deleting one study leaves the others, and a refusal leaves them all. | `Shelf.add`, `Shelf.update`, `Shelf.remove` |
 | The growth rate is below zero exactly when a generation doesn't replace itself, and such a rate is never classed as steady or recovering. | `growth_factor`, `trend` |
 | The low, best and high curves never cross, and a lower one never halts a decline that a higher one doesn't, with or without a plan. | `estimates_stay_in_order`, `verdicts_stay_in_order`, `Forecast.new` |
@@ -182,14 +190,20 @@ decline, but the bounds don't include it. One test has curves that leave 1.0023 
 ### Checked as it runs
 
 A study's own shape is checked whenever one is made or read, from storage or a link: its points are
-in order and span its life, no effort is above its maximum, and today's mix has adults. So are a
-population's ages, and that its name has 1 to 40 characters and isn't a species'.
+in order and span its life, no effort is above its maximum, each protection's years are in order and
+from 1 to 100, and today's mix has adults. So are a population's ages, and that its name has 1 to 40
+characters and isn't a species'.
 
 ### Only tested
 
 - The size of the growth rate, and each age's share, gain and worth. They're compared with cases
   worked separately, and with generated life tables that are stepped forward or nudged.
-- The eggs laid each year. Generated forecasts are compared with a plain Leslie matrix.
+- The eggs laid each year. Generated forecasts are compared with a plain Leslie matrix for each
+  year.
+- That the adults settle into the long-run rate whatever the years, and that the plan's share
+  surviving from birth is what the forecast leaves of today's eggs. Both are tried on generated plans.
+- Reading a protection's years from its form, the words for them, and the verdict on a plan that
+  starts too late.
 - Today's mix of ages, and when it can't be settled. Generated populations are settled, and their
   adults have to change by the growth rate every year.
 - Splitting a table into cells, reading their numbers, and the words of each refusal. Generated
@@ -209,8 +223,8 @@ population's ages, and that its name has 1 to 40 characters and isn't a species'
 It's all in site/src, where a view's styles and a file's tests are beside it.
 
 - **The rules** have no vars or views: life_table, population, growth, curve, curves, protection,
-  species, subject, study, shelf, forecast, assessment and measures. pasted_table and details read
-  the population form. rounding only has proofs, and its lemmas are in proofs/rounding.
+  years, species, subject, study, shelf, forecast, assessment and measures. pasted_table and details
+  read the population form. rounding only has proofs, and its lemmas are in proofs/rounding.
 - **The state** is in workbench, apart from the chosen year, which is in timeline.
 - **The views** start at app. Their charts share chart, plot and age_axis, and their words are
   mostly in wording and findings. number_label words a number field's refusal.
