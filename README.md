@@ -138,39 +138,51 @@ The brief left these open, so they're choices.
 
 ## The rules, and how they're checked
 
-These are proved, for every input. It isn't proved that the code never panics. A decline, a need and
-a growth rate are those of the long run.
+The rules in these tables are proved, for every input. They share these limits:
 
-| Rule | Claims on |
+- **A decline is judged by the long-run growth rate alone,** which counts just the protections that
+  last for good. So "halts the decline" doesn't prove that any turtles are left when a late
+  protection starts. [REVIEWS.md](REVIEWS.md) has cases where none are.
+- **The proofs are about the numbers.** That the page shows each in the right place is
+  [only tested](#only-tested), and it isn't proved that the code never panics.
+
+| The forecast | Claims on |
 |-|-|
-| The share surviving from birth never rises with age, in the numbers that the chart and the life table are given. | `survivorship`, `shares_from_birth`, `rows_of` |
-| Survivors advance exactly one age class a year: each class is last year's class below it, times that age's survival. | `next_year`, `project` |
-| A protection is judged insufficient on its own exactly when the population still declines at its maximum, and only that need is worded "Insufficient on its own". Otherwise its need is the least whole percentage that halts the decline, or nothing if there's no decline. | `need_alone`, `assess`, `headline` |
+| The share surviving from birth never rises with age. It's counted in whole turtles out of a billion eggs, so a share under about 1 in a million can read too low. | `survivorship`, `shares_from_birth`, `rows_of` |
+| Survivors advance exactly one age class a year, at their age's chance of survival. | `next_year`, `project` |
+| The low, best and high forecasts all start from the same turtles today. Each follows its own estimate, under the protections in force each year. | `Forecast.new`, `future`, `yearly_lives`, `lasting` |
+| Each age's survival and eggs are read from the curves, which go through their points in straight lines. | `Study.life`, `Curve.height` |
+| The growth rate is below zero exactly when a generation doesn't replace itself. Such a rate is never classed as steady or recovering. | `growth_factor`, `trend` |
+| The low, best and high curves never cross. If a higher estimate declines, so does a lower one, with or without a plan. | `estimates_stay_in_order`, `verdicts_stay_in_order`, `Forecast.new` |
+| Rounding never makes a decline look halted. It can make [a near tie](#how-near-a-tie) look like a decline. | rounding.stet, `future`, `assess` |
+
+| The protections | Claims on |
+|-|-|
+| A protection is "Insufficient on its own" exactly when the population still declines at its maximum. Otherwise it needs the least whole percentage that halts the decline, or nothing if there's no decline. | `need_alone`, `assess`, `headline` |
 | "Just enough" is the least effort that halts the decline on the best estimates, with the rest of the plan as it stands. It's never above the maximum. | `need_within`, `assess` |
 | The growth at a protection's maximum is for that protection alone, on the best estimates. It's a decline exactly when the protection is insufficient. | `assess` |
-| The low, best and high forecasts each start from today's population, and step their own estimate, each year under that year's part of the plan that they're given. Their adults go with them, and their growth rates with the protections that last for good. | `Forecast.new`, `future`, `yearly_lives`, `lasting` |
-| In each year, survival is as if the plan had only the protections in force, each from its first year through its last. Until the first with any effort starts, the females and the adults are those with no plan. | `in_year`, `only_those_in_force_count`, `nothing_changes_before_the_start` |
-| Today's eggs have the survival of year 1 at age 0, of year 2 at age 1, and so on. | `for_todays_eggs` |
+| A protection prevents its share of the deaths at its ages, to a billionth, and changes nothing else. No plan lowers survival or starts a decline, and one with no effort changes nothing. | `improved`, `protected`, `future`, `an_idle_plan_changes_nothing` |
+| A protection works only from its first year through its last. Until the first one starts, the forecast is the one with no plan. | `in_year`, `only_those_in_force_count`, `nothing_changes_before_the_start` |
+| Today's eggs get year 1's protections at age 0, year 2's at age 1, and so on. | `for_todays_eggs` |
 | If every protection starts in year 1 and lasts for good, the whole plan counts in every year, in the long run and for today's eggs. | `a_plan_for_good_is_always_in_force` |
-| A protection that ends is never said to halt a decline on its own. Where the growth rate isn't a decline, no year past the 100th has a life table that is one. | `need_alone`, `future` |
-| A life table is read from its own estimate of each curve, and a curve goes through its points in straight lines. | `Study.life`, `Curve.height` |
-| A moved point takes the levels that it's given, and the nearest age that its neighbors allow, past age 1. The ends and age 1 keep their ages. One estimate pushes the others only to stay in order, but pulling the best carries them. | `with_point`, `is_pinned`, `with_level`, `pulled` |
-| Add puts a point halfway to the next one, rounded down, at the curve's nearest levels, whenever there's a year to spare. Remove takes a point away unless it's an end or at age 1. Neither changes any other point. | `point_after`, `split_after`, `without` |
-| A protection in force saves its share of the deaths at its ages, to a billionth, and changes nothing else. No plan lowers survival or starts a decline, and one with no effort changes nothing. | `improved`, `protected`, `future`, `an_idle_plan_changes_nothing` |
+| A protection that ends is never said to halt a decline on its own. If a plan halts one, the growth rate stays at zero or above in every year past the 100th. | `need_alone`, `future` |
+
+| Making changes | Claims on |
+|-|-|
+| A moved point goes as near to the age you choose as its neighbors allow, and stays past age 1. The ends and age 1 keep their ages. | `with_point`, `is_pinned` |
+| An estimate takes the value that you give it, and pushes the other two only to keep them in order. Pulling the best carries them along. | `with_point`, `with_level`, `pulled` |
+| Add puts a point on the curve, halfway to the next, if there's a year to spare. Remove takes one away, unless it's an end or at age 1. Neither changes any other point. | `point_after`, `split_after`, `without` |
 | Adding, changing or removing a protection leaves the rest of the study as it was. | `with_protection`, `without_protection` |
-| Pulling a curve never changes today's turtles. Settling takes their mix from the present best estimates, and changes nothing else. | `with_curve`, `settled` |
-| A table's row that has no fault gives a point to just the curves whose best cell is filled, but for the eggs at age 0. Each estimate is its own cell's number, or the best if that's blank. | `Row.point` |
-| A new or edited population has the name, adult age, adults and curves that were read from its form. An edit settles today's ages just when the curves changed, and one that changes none of those four changes nothing. | `new_study`, `applied_to`, `merged` |
-| An edit loses no protection, and changes only the age at which one ends: the new oldest if it reached the old one or passes the new one. | `applied_to` |
+| Pulling a curve never changes today's turtles. Settling changes only which curves their ages come from, to the present ones. Working out those ages is only tested. | `with_curve`, `settled` |
+| An accepted row of a table gives a point to each curve whose best cell is filled, except for the eggs at age 0. A blank low or high equals the best. Reading the cells is only tested. | `Row.point` |
+| A population that's saved has the name, adult age, adults and curves that were read from its form. An edit settles today's ages just when the curves changed, and an untouched form changes nothing. | `new_study`, `applied_to`, `merged` |
+| Editing a population loses no protection. One that reached the oldest age still does, and the others keep their ages, cut short at the oldest. Their efforts and years stay. | `applied_to` |
 | A population is added unless there are twelve or another has its name. No save adds a thirteenth, or makes two names the same. Adding, saving or deleting one study leaves the others, and a refusal leaves them all. | `Shelf.add`, `Shelf.update`, `Shelf.remove` |
-| The growth rate is below zero exactly when a generation doesn't replace itself, and such a rate is never classed as steady or recovering. | `growth_factor`, `trend` |
-| The low, best and high curves never cross, and a lower one never halts a decline that a higher one doesn't, with or without a plan. | `estimates_stay_in_order`, `verdicts_stay_in_order`, `Forecast.new` |
-| Rounding never makes a decline look halted, and only does the reverse within the bounds below. | rounding.stet, `future`, `assess` |
 
 ### How near a tie
 
-Above, a decline is as the page judges it, with rounding. rounding.stet works out the female eggs
-that each one leaves in exact fractions, where 1 is a tie, and proves this for any curves and plan.
+A population just replaces itself when each female egg leaves exactly 1 in the next generation. The
+page rounds as it works that number out. rounding.stet proves how far off it can be, for any plan.
 
 | The page says | The exact number is | If no female lays over 210 eggs a year, as on the first curves |
 |-|-|-|
@@ -183,9 +195,9 @@ Each year rounds away less than one turtle, which gives the second row. One test
 that leaves 1.00116 and counts as a decline. The turtles that a protection saves are rounded down to
 a billionth, which fits within the same bounds, so a plan doesn't widen them.
 
-These proofs start from the life table. Between a curve's points, that table has already rounded
-survival down to a millionth, and eggs down to a thousandth. That too can only err toward a
-decline, but the bounds don't include it. One test has curves that leave 1.0023 and count as one.
+The bounds leave out one more rounding. Between a curve's points, survival is rounded down to a
+millionth, and eggs down to a thousandth. That too can only err toward a decline. One test has
+curves that leave 1.0023 and count as one.
 
 ### Checked as it runs
 
@@ -204,10 +216,12 @@ characters and isn't a species'.
   surviving from birth is what the forecast leaves of today's eggs. Both are tried on generated plans.
 - Reading a protection's years from its form, the words for them, and the verdict on a plan that
   starts too late.
-- Today's mix of ages, and when it can't be settled. Generated populations are settled, and their
-  adults have to change by the growth rate every year.
-- Splitting a table into cells, reading their numbers, and the words of each refusal. Generated
-  tables have to give exactly their points, and to read back once they're written out.
+- Today's mix of ages, when it can't be settled, and that it has the number of adults you entered.
+  Generated populations are settled, and their adults have to change by the growth rate every year.
+- Reading a table: its cells, their numbers, and which column goes to which curve and estimate.
+  Generated tables have to give exactly their points, and to read back once they're written out.
+- Which tables and edits are accepted, and the words of each refusal.
+- What's saved when a form and another tab have both changed a population.
 - Which names count as the same.
 - Everything else that the page shows and says, including which result goes with which label. Page
   tests read the figures and the drawings back, and most of their expected numbers came from a
