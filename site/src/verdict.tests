@@ -1,8 +1,9 @@
-import test_tabs { css, open_tab }
-import ./helpers { enter, set_years, text_of }
+import test_tabs { BrowserTab, css, open_tab }
+import ./helpers { enter, save_form, set_years, text_of }
 
 with test_tabs
 
+const nests = "Deaths prevented by Guard the nests"
 const nets = "Deaths prevented by Keep adults out of nets"
 
 test "with a plan, the pace and the sentence about the other estimates are the plan's" {
@@ -88,4 +89,78 @@ test "a plan that starts after the last turtle has died isn't called a recovery"
   expect text_of(tab, "#trend") == "Dying out"
   expect text_of(tab, "#pace")
     == "Your plan starts too late. No turtle is left to grow at this rate."
+}
+
+fn verdict_of(tab: BrowserTab) -> List<Text> { [text_of(tab, "#trend"), text_of(tab, "#rate")] }
+
+fn open_greens_with_no_egg_surviving() -> BrowserTab {
+  tab = open_tab("/")
+  tab.click("Green")
+  enter(tab, "Best % surviving", "0")
+  tab.type(nests, "60")
+  tab
+}
+
+test "a protection that starts too late is insufficient, and nothing says that it's enough" {
+  tab = open_greens_with_no_egg_surviving()
+  set_years(tab, "Guard the nests", "71", "")
+  expect verdict_of(tab) == ["Dying out", "+2.4%"]
+  expect text_of(tab, "#protection-0 .finding") == "Insufficient on its own"
+  expect text_of(tab, "#protection-0 .explanation")
+    == "It starts too late. By year 71, no turtle is left who can ever lay."
+  expect text_of(tab, "#protection-0 .estimates")
+    == "Low estimates: insufficient. High estimates: not needed."
+  expect text_of(tab, "#summary") == "No protection can halt the decline on its own."
+  expect tab.count(css(".shortcuts button, .track .mark, .crossing")) == 0
+  expect text_of(tab, "#comparison figcaption").contains("too late")
+
+  // The nets couldn't help in any year, so their card doesn't blame their start.
+  set_years(tab, "Keep adults out of nets", "71", "")
+  expect text_of(tab, "#protection-1 .explanation")
+    == "Even at its 40% maximum, growth is −100.0% a year."
+
+  set_years(tab, "Guard the nests", "70", "")
+  expect verdict_of(tab) == ["Recovering", "+2.4%"]
+  expect text_of(tab, "#protection-0 .finding") == "Halts the decline at 23%"
+  expect tab.texts(css(".crossing, .shortcuts button")) == ["23%", "Just enough: 23%"]
+  expect not text_of(tab, "#comparison figcaption").contains("too late")
+}
+
+test "a plan that's too late is dying out, whatever its rate" {
+  tab = open_greens_with_no_egg_surviving()
+  tab.type(nests, "20")
+  set_years(tab, "Guard the nests", "71", "")
+  expect verdict_of(tab) == ["Dying out", "−0.3%"]
+  expect text_of(tab, "#pace").starts_with("Your plan starts too late.")
+}
+
+test "a plan that's too late on the low estimates alone would still decline there" {
+  tab = open_tab("/")
+  enter(tab, "Low % surviving", "0")
+  tab.type(nests, "90")
+  tab.type(nets, "90")
+  set_years(tab, "Guard the nests", "60", "")
+  expect verdict_of(tab) == ["Recovering", "+4.6%"] and tab.texts(css("#range dd"))[0] == "+2.3%"
+  expect text_of(tab, "#pace").ends_with("On the low estimates it would still decline.")
+}
+
+test "females who are all past laying are no recovery" {
+  tab = open_greens_with_no_egg_surviving()
+  for age in [52, 70] {
+    tab.focus("Offspring, age {age}, best estimate")
+    enter(tab, "Best number of eggs", "0")
+  }
+
+  set_years(tab, "Guard the nests", "", "40")
+  tab.click("Propose a protection")
+  tab.type(css("dialog [inputmode][required]"), "60")
+  save_form(tab, [
+    ("Name", "Patrol"), ("Youngest age", "0"), ("Oldest age", "0"), ("First year", "95"),
+  ])
+  tab.type("Deaths prevented by Patrol", "60")
+  tab.type("Years from today", "100")
+  expect text_of(tab, "#readout .protected strong") == "578"
+  expect verdict_of(tab) == ["Dying out", "+1.2%"]
+  expect text_of(tab, "#pace").starts_with("Your plan starts too late.")
+  expect text_of(tab, "#protection-3 .finding") == "Insufficient on its own"
 }
