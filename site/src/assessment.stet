@@ -1,6 +1,8 @@
 // How each of a study's protections measures up in the long run.
+import ./curve { Estimate }
 import ./growth { growth_factor }
 import ./life_table { LifeTable, is_sustained }
+import ./lineage { never_dies_out }
 import ./protection {
   Need, Percent, Protection, lasting, need_alone, need_within, protected, with_effort,
 }
@@ -17,6 +19,12 @@ pub data Assessment {
   with_others: Need,
   // The growth that it gives on its own at its maximum, on the best estimate.
   factor_at_maximum: F64,
+}
+
+spec fn is_safe(study: Study, estimate: Estimate, is_halted: Bool, plan: [Protection]) -> Bool {
+  if is_halted {
+    never_dies_out(study.life(estimate), study.oldest_today(), plan)
+  }
 }
 
 pub fn assess(study: Study) -> List<Assessment> {
@@ -37,6 +45,24 @@ pub fn assess(study: Study) -> List<Assessment> {
       if effort <= protection.maximum {
         result[i].with_others.is_met_by(effort)
           == is_sustained(protected(study.life(:best), lasting(with_effort(study.plan, i, effort))))
+      }
+    }
+  }
+
+  // No effort is said to halt a decline if the turtles would die out all the same.
+  claim every i, protection in study.plan {
+    every effort: Percent {
+      if effort <= protection.maximum {
+        alone = with_effort([protection], 0, effort)
+        is_safe(study, :low, result[i].low.is_met_by(effort), alone)
+          and is_safe(study, :best, result[i].best.is_met_by(effort), alone)
+          and is_safe(study, :high, result[i].high.is_met_by(effort), alone)
+          and is_safe(
+            study,
+            :best,
+            result[i].with_others.is_met_by(effort),
+            with_effort(study.plan, i, effort),
+          )
       }
     }
   }

@@ -2,6 +2,7 @@
 import ./curve { Estimate }
 import ./growth { growth_factor }
 import ./life_table { LifeTable, better_odds_never_hurt, is_sustained }
+import ./lineage { never_dies_out }
 import ./population { Population, is_projection, project }
 import ./protection { Protection, in_year, lasting, protected, yearly_lives }
 import ./rounding { is_nearly_exact, the_verdict_is_nearly_exact }
@@ -61,6 +62,11 @@ fn future(study: Study, plan: [Protection], estimate: Estimate) -> Future {
     if year > horizon and result.factor >= 1.0 {
       is_sustained(protected(study.life(estimate), in_year(plan, year)))
     }
+  }
+
+  // Nor do its turtles ever die out.
+  claim if result.factor >= 1.0 and not result.is_too_late() {
+    never_dies_out(study.life(estimate), study.oldest_today(), plan)
   }
 
   life = study.life(estimate)

@@ -192,6 +192,11 @@ pub fn Study.past_curves(self) -> Curves {
 
 fn Study.past_life(self) -> LifeTable { @past_curves().life(:best) }
 
+// Today there are females of every age up to this one, and none older.
+pub fn Study.oldest_today(self) -> Size {
+  @past_life().find_where(rates => rates.survival == 0) else @subject().oldest()
+}
+
 // Where today's mix of ages comes from.
 pub type MixSource = first_curves | present_curves | earlier_curves
 
