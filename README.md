@@ -6,10 +6,6 @@ each protection would have to do to halt the decline. It runs in the browser, wi
 
 It's written in Stet, whose pages are experimental. It has only been tried in Chromium.
 
-**An open question for the owner:** what should the long run make of a protection that has a last
-year? The ticket doesn't say. Here it counts for nothing there, so that a decline which comes back
-is never called halted. See [A protection's years](#a-protections-years).
-
 ## Using it
 
 1. **Pick a species.** There are four. Their numbers are illustrative, and aren't field data. Or
@@ -60,11 +56,16 @@ what that field accepts, and changes nothing.
   eggs, which live through age 0 in year 1, age 1 in year 2, and so on.
 - The long run has just the protections that last for good, however late they start. That goes for
   the verdict, the growth rates, each protection's need, "Just enough", the comparison chart and the
-  dashed line on the survival curve. So one with a last year, even year 100, can't halt a decline,
-  and its card says why. What it buys shows in the adults' chart.
-- The long-run rate doesn't depend on how few turtles a delay leaves. If it leaves none at all, as
-  it can where some age's survival is 0, the verdict is "Dying out", and says that the plan starts
-  too late. The cards still go by the rate.
+  dashed line on the survival curve. So one with a last year, even year 100, can't halt a decline on
+  its own, and its card says why. What it buys shows in the adults' chart.
+- A plan doesn't halt the decline on an estimate where it leaves no turtle who can ever lay,
+  whatever its rate. That can happen where some age's survival is 0. Any turtles count, however few.
+  The cards, the summary, "Just enough" and the comparison chart's marks follow this, but the growth
+  rates don't. "Just enough" may be offered for a protection that ends, if it keeps turtles alive
+  until the rest of the plan starts.
+- On the best estimates the verdict is then "Dying out", and says that the plan starts too late. A
+  protection that's too late is insufficient on its own, and its card says why. If no hatchling
+  lives to lay even under what lasts of the plan, the start isn't blamed, and the verdict says that.
 - A card gives the years beside the ages, as "from year 11", "years 6–15" or "year 1 only". It gives
   none for one that starts in year 1 and lasts for good, as each does at first, and in old saves
   and links. Where they all do, the years change no answer.

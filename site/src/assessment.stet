@@ -1,8 +1,7 @@
 // How each of a study's protections measures up in the long run.
-import ./curve { Estimate }
 import ./growth { growth_factor }
-import ./life_table { LifeTable, is_sustained }
-import ./lineage { never_dies_out }
+import ./life_table { LifeTable }
+import ./lineage { is_halted, never_dies_out, starts_too_late }
 import ./protection {
   Need, Percent, Protection, lasting, need_alone, need_within, protected, with_effort,
 }
@@ -19,11 +18,21 @@ pub data Assessment {
   with_others: Need,
   // The growth that it gives on its own at its maximum, on the best estimate.
   factor_at_maximum: F64,
+  // Even then, it leaves no turtle who can ever lay, only because it starts so late.
+  is_too_late: Bool,
 }
 
-spec fn is_safe(study: Study, estimate: Estimate, is_halted: Bool, plan: [Protection]) -> Bool {
-  if is_halted {
-    never_dies_out(study.life(estimate), study.oldest_today(), plan)
+spec fn is_nearly_right(
+  need: Need,
+  life: LifeTable,
+  oldest_today: Size,
+  protection: Protection,
+) -> Bool {
+  fullest = protection.alone(protection.maximum)
+  if never_dies_out(life, oldest_today, fullest) {
+    is_nearly_exact(need != :insufficient, life, lasting(fullest))
+  } else {
+    need == :insufficient
   }
 }
 
@@ -33,9 +42,9 @@ pub fn assess(study: Study) -> List<Assessment> {
   // Each protection is reported with its own need, on the study's unprotected curves.
   claim every i, protection in study.plan {
     result[i].protection == protection
-      and result[i].low == need_alone(study.life(:low), protection)
-      and result[i].best == need_alone(study.life(:best), protection)
-      and result[i].high == need_alone(study.life(:high), protection)
+      and result[i].low == need_alone(study.life(:low), study.oldest_today(), protection)
+      and result[i].best == need_alone(study.life(:best), study.oldest_today(), protection)
+      and result[i].high == need_alone(study.life(:high), study.oldest_today(), protection)
   }
 
   // "Just enough" is just enough. With the other efforts as planned, those of this protection that
@@ -44,25 +53,20 @@ pub fn assess(study: Study) -> List<Assessment> {
     every effort: Percent {
       if effort <= protection.maximum {
         result[i].with_others.is_met_by(effort)
-          == is_sustained(protected(study.life(:best), lasting(with_effort(study.plan, i, effort))))
+          == is_halted(study.life(:best), study.oldest_today(), with_effort(study.plan, i, effort))
       }
     }
   }
 
-  // No effort is said to halt a decline if the turtles would die out all the same.
+  // Likewise on its own, on each estimate. So no effort is said to halt a decline if the turtles
+  // would die out all the same.
   claim every i, protection in study.plan {
     every effort: Percent {
       if effort <= protection.maximum {
-        alone = with_effort([protection], 0, effort)
-        is_safe(study, :low, result[i].low.is_met_by(effort), alone)
-          and is_safe(study, :best, result[i].best.is_met_by(effort), alone)
-          and is_safe(study, :high, result[i].high.is_met_by(effort), alone)
-          and is_safe(
-            study,
-            :best,
-            result[i].with_others.is_met_by(effort),
-            with_effort(study.plan, i, effort),
-          )
+        (oldest_today, alone) = (study.oldest_today(), protection.alone(effort))
+        result[i].low.is_met_by(effort) == is_halted(study.life(:low), oldest_today, alone)
+          and result[i].best.is_met_by(effort) == is_halted(study.life(:best), oldest_today, alone)
+          and result[i].high.is_met_by(effort) == is_halted(study.life(:high), oldest_today, alone)
       }
     }
   }
@@ -76,43 +80,51 @@ pub fn assess(study: Study) -> List<Assessment> {
   claim every i, protection in study.plan {
     identical(
       result[i].factor_at_maximum,
-      growth_factor(protected(study.life(:best), protection.alone(protection.maximum))),
+      growth_factor(protected(study.life(:best), lasting(protection.alone(protection.maximum)))),
     )
   }
 
-  // A card never says "insufficient" beside a growth that would be enough, or the reverse.
-  claim every found in result {
-    (found.best is :insufficient) == not (found.factor_at_maximum >= 1.0)
+  // A card says "insufficient" just when that growth isn't enough, or it's too late.
+  claim every i, protection in study.plan {
+    fullest = protection.alone(protection.maximum)
+    result[i].is_too_late == starts_too_late(study.life(:best), study.oldest_today(), fullest)
+      and (result[i].best is :insufficient)
+        == (result[i].is_too_late or not (result[i].factor_at_maximum >= 1.0))
+  } by {
+    lineage.a_sustained_egg_can_lay(
+      protected(study.life(:best), lasting(protection.alone(protection.maximum)))
+    )
   }
 
   // "Insufficient" is the exact answer too, but for a near tie.
   claim every i, protection in study.plan {
-    fullest = protection.alone(protection.maximum)
-    is_nearly_exact(result[i].low != :insufficient, study.life(:low), fullest)
-      and is_nearly_exact(result[i].best != :insufficient, study.life(:best), fullest)
-      and is_nearly_exact(result[i].high != :insufficient, study.life(:high), fullest)
+    is_nearly_right(result[i].low, study.life(:low), study.oldest_today(), protection)
+      and is_nearly_right(result[i].best, study.life(:best), study.oldest_today(), protection)
+      and is_nearly_right(result[i].high, study.life(:high), study.oldest_today(), protection)
   } by {
     // The same bound applies to each estimate's life table.
-    at_maximum = protection.alone(protection.maximum)
+    at_maximum = lasting(protection.alone(protection.maximum))
     the_verdict_is_nearly_exact(study.life(:low), at_maximum)
     the_verdict_is_nearly_exact(study.life(:best), at_maximum)
     the_verdict_is_nearly_exact(study.life(:high), at_maximum)
   }
 
+  oldest_today = study.oldest_today()
   (low, best, high) = (study.life(:low), study.life(:best), study.life(:high))
   List.filled_by(study.plan.size, i => {
     protection = study.plan[i]
     Assessment {
       protection,
-      low: need_alone(low, protection),
-      best: need_alone(best, protection),
-      high: need_alone(high, protection),
-      with_others: need_within(best, study.plan, i),
+      low: need_alone(low, oldest_today, protection),
+      best: need_alone(best, oldest_today, protection),
+      high: need_alone(high, oldest_today, protection),
+      with_others: need_within(best, oldest_today, study.plan, i),
       factor_at_maximum: factor_alone(best, protection, protection.maximum),
+      is_too_late: starts_too_late(best, oldest_today, protection.alone(protection.maximum)),
     }
   })
 }
 
 pub fn factor_alone(life: LifeTable, protection: Protection, effort: Percent) -> F64 {
-  growth_factor(protected(life, protection.alone(effort)))
+  growth_factor(protected(life, lasting(protection.alone(effort))))
 }

@@ -52,6 +52,9 @@ pub view Comparison() {
       if workbench.study.plan.any(protection => protection.years.last is not none) {
         " One with a last year doesn’t change the long run, so its line is flat."
       }
+      if workbench.assessments.any(found => found.is_too_late) {
+        " One that starts too late can’t halt the decline, however high its line."
+      }
     </figcaption>
   </figure>
 }

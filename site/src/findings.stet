@@ -43,6 +43,10 @@ pub fn explanation(found: Assessment) -> Text {
     return "It ends after year {last}, so long-run growth stays at {change} a year, even at its {maximum}% maximum."
   }
 
+  if found.is_too_late {
+    return "It starts too late. By year {found.protection.years.first}, no turtle is left who can ever lay."
+  }
+
   match found.best {
     :nothing => "At its {maximum}% maximum, growth is {change} a year."
     :at_least(least) => "It has to prevent {least}% of the deaths at these ages."

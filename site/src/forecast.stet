@@ -2,7 +2,7 @@
 import ./curve { Estimate }
 import ./growth { growth_factor }
 import ./life_table { LifeTable, better_odds_never_hurt, is_sustained }
-import ./lineage { never_dies_out }
+import ./lineage { is_halted, never_dies_out, starts_too_late }
 import ./population { Population, is_projection, project }
 import ./protection { Protection, in_year, lasting, protected, yearly_lives }
 import ./rounding { is_nearly_exact, the_verdict_is_nearly_exact }
@@ -13,7 +13,7 @@ pub const horizon = 100
 pub type Year = Int where 0 <= it <= horizon
 
 // `females` and `adults` have an entry for today and for each year up to the horizon.
-pub data Future { factor: F64, females: List<Population>, adults: List<F64> }
+pub data Future { factor: F64, females: List<Population>, adults: List<F64>, is_too_late: Bool }
 
 pub data Forecast { low: Future, best: Future, high: Future }
 
@@ -26,6 +26,8 @@ spec fn Future.follows(self, study: Study, life: LifeTable, plan: [Protection]) 
     and (every year in 0..=horizon { identical(@adults[year], study.adults_in(@females[year])) })
     and identical(@factor, growth_factor(protected(life, lasting(plan))))
     and (@factor >= 1.0) == is_sustained(protected(life, lasting(plan)))
+    and @is_too_late == starts_too_late(life, study.oldest_today(), plan)
+    and @halts_decline() == is_halted(life, study.oldest_today(), plan)
 }
 
 pub fn Forecast.new(study: Study, plan: [Protection]) -> Forecast {
@@ -37,8 +39,24 @@ pub fn Forecast.new(study: Study, plan: [Protection]) -> Forecast {
   // A lower estimate never gives a happier verdict.
   claim if result.low.factor >= 1.0 { result.best.factor >= 1.0 }
   claim if result.best.factor >= 1.0 { result.high.factor >= 1.0 }
+  claim if result.low.halts_decline() { result.best.halts_decline() }
+  claim if result.best.halts_decline() { result.high.halts_decline() }
 
   proof verdicts_stay_in_order(study, lasting(plan))
+  proof lineage.better_odds_leave_turtles(
+    study.life(:best),
+    plan,
+    study.life(:low),
+    plan,
+    study.oldest_today(),
+  )
+  proof lineage.better_odds_leave_turtles(
+    study.life(:high),
+    plan,
+    study.life(:best),
+    plan,
+    study.oldest_today(),
+  )
   Forecast {
     low: future(study, plan, :low),
     best: future(study, plan, :best),
@@ -65,14 +83,20 @@ fn future(study: Study, plan: [Protection], estimate: Estimate) -> Future {
   }
 
   // Nor do its turtles ever die out.
-  claim if result.factor >= 1.0 and not result.is_too_late() {
+  claim if result.halts_decline() {
     never_dies_out(study.life(estimate), study.oldest_today(), plan)
   }
 
   life = study.life(estimate)
   females = project(study.today(), yearly_lives(life, plan, horizon))
   adults = females.map(year => study.adults_in(year))
-  Future { factor: growth_factor(protected(life, lasting(plan))), females, adults }
+  proof lineage.a_sustained_egg_can_lay(protected(life, lasting(plan)))
+  Future {
+    factor: growth_factor(protected(life, lasting(plan))),
+    females,
+    adults,
+    is_too_late: starts_too_late(life, study.oldest_today(), plan),
+  }
 }
 
 // Until the first protection with any effort starts, the forecast is the one with no plan.
@@ -95,10 +119,7 @@ pub proof fn nothing_changes_before_the_start(
   }
 }
 
-// The plan would halt the decline, but every turtle has died before it starts.
-pub fn Future.is_too_late(self) -> Bool {
-  @factor >= 1.0 and @females[horizon].all(count => count == 0.0)
-}
+pub fn Future.halts_decline(self) -> Bool { @factor >= 1.0 and not @is_too_late }
 
 pub table Trend | label: Str {
   doomed        | "Dying out"
@@ -114,4 +135,11 @@ pub fn trend(factor: F64) -> Trend {
   if factor >= 1.001 { return :recovering }
   if factor >= 1.0 { return :steady }
   if factor > 0.0 { :declining } else { :doomed }
+}
+
+pub fn Future.direction(self) -> Trend {
+  claim (result is :steady | :recovering) == @halts_decline()
+  claim if @is_too_late { result is :doomed } else { result == trend(@factor) }
+
+  if @is_too_late { :doomed } else { trend(@factor) }
 }

@@ -1,8 +1,11 @@
 // Whether a plan leaves any turtle who can ever lay. A growth rate can't say, since it's the same
 // however late the plan starts. This goes by which ages have any females at all, and not by the
 // forecast's counts, which a float can round down to none.
-import ./life_table { LifeTable }
-import ./protection { Protection, in_year, protected }
+import ./life_table { LifeTable, alive_at, is_no_worse, is_sustained, laid_before, replaces_itself }
+import ./protection { Protection, can_survive, in_year, lasting, protected }
+import ./years { Years, latest_year }
+
+part proofs/lineage
 
 // There are females of this age after this many years, however few. Today there are some of every
 // age up to `oldest_today`.
@@ -32,4 +35,161 @@ pub spec fn never_dies_out(life: LifeTable, oldest_today: Size, plan: [Protectio
   every year: Size {
     any age in 0..life.size { has_females(life, oldest_today, plan, year, age) }
   }
+}
+
+// A female of this age has some chance of living to an age that lays.
+pub spec fn can_lay(life: LifeTable, age: Int) -> Bool {
+  require 0 <= age < life.size
+  decreases life.size - age
+
+  age + 1 < life.size
+    and life[age].survival > 0
+    and (life[age + 1].eggs > 0 or can_lay(life, age + 1))
+}
+
+fn lives_to_lay(life: LifeTable, age: Size) -> Bool {
+  require age < life.size
+  claim result == can_lay(life, age)
+
+  for older in age + 1..life.size {
+    invariant can_lay(life, age) == can_lay(life, older - 1)
+
+    if life[older - 1].survival == 0 { return false }
+    if life[older].eggs > 0 { return true }
+  }
+
+  false
+}
+
+// Which ages have any females after this many years.
+fn ages_left(life: LifeTable, oldest_today: Size, plan: [Protection], years: Size) -> List<Bool> {
+  claim result.size == life.size
+  claim every age in 0..life.size {
+    result[age] == has_females(life, oldest_today, plan, years, age)
+  }
+
+  var left = List.filled_by(life.size, age => age <= oldest_today)
+  for passed in 0..years {
+    invariant left.size == life.size and every age in 0..life.size {
+      left[age] == has_females(life, oldest_today, plan, passed, age)
+    }
+
+    left = a_year_later(left, life, plan, passed + 1)
+  }
+
+  left
+}
+
+fn a_year_later(left: [Bool], life: LifeTable, plan: [Protection], year: Int) -> List<Bool> {
+  require left.size == life.size
+  claim result.size == life.size
+  claim result[0] == (any mother in 1..life.size { life[mother].eggs > 0 and result[mother] })
+  claim every age in 1..life.size {
+    result[age] == (left[age - 1] and protected(life, in_year(plan, year))[age - 1].survival > 0)
+  }
+
+  var next = List.filled(life.size, false)
+  for age in 1..life.size {
+    next[age] = left[age - 1] and can_survive(life, plan, year, age - 1)
+    if next[age] and life[age].eggs > 0 { next[0] = true }
+  }
+
+  next
+}
+
+// An egg could live to lay under what lasts of the plan, but no turtle who can lay is left for it.
+pub fn starts_too_late(life: LifeTable, oldest_today: Size, plan: [Protection]) -> Bool {
+  claim result
+    == (can_lay(protected(life, lasting(plan)), 0) and not never_dies_out(life, oldest_today, plan))
+
+  // A drag asks this hundreds of times a frame, and it's seldom that an egg needs a plan to get by.
+  if lives_to_lay(life, 0) {
+    proof an_egg_that_can_always_lay_is_enough(life, oldest_today, plan, life)
+    return false
+  }
+
+  long_run = protected(life, lasting(plan))
+  if not lives_to_lay(long_run, 0) { return false }
+  for age, is_left in ages_left(life, oldest_today, plan, latest_year) {
+    if is_left and lives_to_lay(long_run, age) {
+      proof one_who_can_lay_is_enough(life, oldest_today, plan, age)
+      return false
+    }
+  }
+
+  proof with_none_who_can_lay_all_die(life, oldest_today, plan, life.size)
+  true
+}
+
+// In the long run a generation replaces itself, and there are turtles left to do so.
+pub spec fn is_halted(life: LifeTable, oldest_today: Size, plan: [Protection]) -> Bool {
+  is_sustained(protected(life, lasting(plan))) and never_dies_out(life, oldest_today, plan)
+}
+
+pub fn halts_decline(life: LifeTable, oldest_today: Size, plan: [Protection]) -> Bool {
+  require life[0].eggs == 0
+  claim result == is_halted(life, oldest_today, plan)
+
+  long_run = protected(life, lasting(plan))
+  proof a_sustained_egg_can_lay(long_run)
+  replaces_itself(long_run) and not starts_too_late(life, oldest_today, plan)
+}
+
+// If every protection with any effort starts in year 1 and lasts for good, the rate alone decides.
+pub proof fn a_plan_for_good_is_never_too_late(
+  life: LifeTable,
+  oldest_today: Size,
+  plan: [Protection],
+) {
+  require life[0].eggs == 0, every it in plan { it.effort == 0 or it.years == Years {} }
+  claim not starts_too_late(life, oldest_today, plan)
+  claim is_halted(life, oldest_today, plan) == is_sustained(protected(life, plan))
+
+  prove every year: Size { in_year(plan, year + 1) == plan }
+  prove lasting(plan) == plan
+
+  a_sustained_egg_can_lay(protected(life, plan))
+  if can_lay(protected(life, plan), 0) {
+    an_egg_that_can_always_lay_is_enough(life, oldest_today, plan, protected(life, plan))
+  }
+}
+
+// Better odds in every year can't make the turtles die out.
+pub proof fn better_odds_leave_turtles(
+  better: LifeTable,
+  stronger: [Protection],
+  worse: LifeTable,
+  weaker: [Protection],
+  oldest_today: Size,
+) {
+  require is_no_worse(better, worse), is_no_weaker(stronger, weaker)
+  claim if never_dies_out(worse, oldest_today, weaker) {
+    never_dies_out(better, oldest_today, stronger)
+  }
+
+  prove every year: Size {
+    every age in 0..worse.size {
+      if has_females(worse, oldest_today, weaker, year, age) {
+        has_females(better, oldest_today, stronger, year, age)
+      }
+    }
+  } by {
+    better_odds_leave_each_age(better, stronger, worse, weaker, oldest_today, year, age)
+  }
+}
+
+pub spec fn is_no_weaker(stronger: [Protection], weaker: [Protection]) -> Bool {
+  stronger.size == weaker.size and every i, it in weaker {
+    stronger[i].youngest == it.youngest
+      and stronger[i].oldest == it.oldest
+      and stronger[i].years == it.years
+      and stronger[i].effort >= it.effort
+  }
+}
+
+pub proof fn a_sustained_egg_can_lay(life: LifeTable) {
+  require life[0].eggs == 0
+  claim if is_sustained(life) { can_lay(life, 0) }
+
+  if not can_lay(life, 0) { a_barren_cohort_lays_nothing(life, life.size - 1) }
 }

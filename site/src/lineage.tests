@@ -1,9 +1,10 @@
 import ./assessment { assess }
-import ./curve { Estimate }
+import ./curve { Estimate, curve_of }
 import ./forecast { Forecast }
+import ./helpers { life_of }
 import ./life_table { replaces_itself }
 import ./population { next_year }
-import ./protection { Percent, with_effort }
+import ./protection { Percent, need_alone, need_within, with_effort }
 import ./species { Species }
 import ./study { Study }
 import ./wording { confidence }
@@ -66,7 +67,7 @@ fn is_extinct(study: Study, plan: [Protection], estimate: Estimate) -> Bool {
   females.sum() == 0.0
 }
 
-fn is_halted(study: Study, plan: [Protection], estimate: Estimate) -> Bool {
+fn holds_steady(study: Study, plan: [Protection], estimate: Estimate) -> Bool {
   for_good = plan.filter(it => it.years.last is none)
   replaces_itself(protected(study.life(estimate), for_good))
     and not is_extinct(study, plan, estimate)
@@ -82,7 +83,7 @@ test "the verdict's words call a decline halted just where the rate is enough an
     "On the high estimates it wouldn’t decline.",
     "On the low estimates it would still decline.",
     "It holds even on the low estimates.",
-  ][Estimate.all.count(estimate => is_halted(study, study.plan, estimate))]
+  ][Estimate.all.count(estimate => holds_steady(study, study.plan, estimate))]
 
   expect confidence(Forecast(study, study.plan)) == expected
 }
@@ -97,9 +98,42 @@ test "each need is met by just the efforts whose rate is enough and that leave t
     for tried in [effort, 100] {
       alone = [Protection { ..found.protection, effort: tried }]
       expect [found.low, found.best, found.high].map(need => need.is_met_by(tried))
-        == Estimate.all.map(estimate => is_halted(study, alone, estimate))
+        == Estimate.all.map(estimate => holds_steady(study, alone, estimate))
       expect found.with_others.is_met_by(tried)
-        == is_halted(study, with_effort(study.plan, index, tried), :best)
+        == holds_steady(study, with_effort(study.plan, index, tried), :best)
     }
   }
+}
+
+fn guarding(age: Int, years: Years) -> Protection {
+  Protection { id: 0, name: "", youngest: age, oldest: age, maximum: 100, effort: 50, years }
+}
+
+test "a plan is in time if any turtle who can lay is left, wherever the gap in survival is" {
+  // None gets through age 2. Today's 3-year-olds lay in year 1, and their eggs are 2 in year 4.
+  life = life_of([(100, 0), (100, 0), (0, 0), (100, 0), (100, 10), (100, 0)])
+  (oldest_today, last_chance) = each((5, 4), (3, 4), (2, 3))
+  expect not starts_too_late(life, oldest_today, [guarding(2, Years { first: last_chance })])
+  expect starts_too_late(life, oldest_today, [guarding(2, Years { first: last_chance + 1 })])
+}
+
+test "a protection that ends can keep turtles alive until one that lasts has started" {
+  // An egg that hatches in year 48 lays in year 49, and her eggs hatch in year 50.
+  life = life_of([(0, 0), (100, 0), (0, 10)])
+  plan = [guarding(0, Years { first: 50 }), guarding(0, Years { last: 48 })]
+  expect need_alone(life, 2, plan[0]) == :insufficient
+  expect need_within(life, 2, plan, 1) == :at_least(1)
+  expect need_within(life, 2, [plan[0], guarding(0, Years { last: 47 })], 1) == :insufficient
+}
+
+test "turtles that are too few for a float are still left" {
+  // Each year leaves one egg for every 2,000 of the year before.
+  study = Study {
+    ..Study(:loggerhead),
+    survival: curve_of([(0, 1, 1, 1), (1, 0, 0, 0), (54, 0, 0, 0)]),
+    breeding: curve_of([(1, 1, 1, 1), (54, 0, 0, 0)]),
+  }
+
+  best = Forecast(study, []).best
+  expect best.females[100].sum() == 0.0 and best.direction() == :declining
 }

@@ -23,7 +23,11 @@ pub view Method() {
       </li>
       <li>
         <strong>"A protection’s years "</strong>
-        "show in the adults, the females by age and what becomes of today’s eggs. The long run has only the protections that last for good, however late they start. So a delay costs turtles without changing the growth rate, and a protection that ends buys time but can’t halt a decline."
+        "show in the adults, the females by age and what becomes of today’s eggs. The long run has only the protections that last for good, however late they start. So a delay costs turtles without changing the growth rate, and a protection that ends, even in year 100, buys time but can’t halt a decline on its own."
+      </li>
+      <li>
+        <strong>"A plan that starts too late "</strong>
+        "leaves no turtle who can ever lay, which can happen where some age’s survival is 0. On that estimate it doesn’t halt the decline, whatever its growth rate. Any fraction of a turtle counts as some left."
       </li>
       <li>
         <strong>"Today’s turtles "</strong>

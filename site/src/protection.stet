@@ -2,9 +2,8 @@
 // them does, and how much each has to prevent to halt a decline.
 import json { Json }
 import ./curve { Age }
-import ./life_table {
-  Chance, LifeTable, Rates, certain, is_no_worse, is_sustained, replaces_itself,
-}
+import ./life_table { Chance, LifeTable, Rates, certain, is_no_worse, is_sustained }
+import ./lineage { better_odds_leave_turtles, halts_decline, is_halted }
 import ./years { Years, latest_year }
 
 pub type Percent = Int where 0 <= it <= 100, "Enter a whole number from 0 to 100."
@@ -92,6 +91,17 @@ pub fn lasting(plan: [Protection]) -> List<Protection> {
   in_year(plan, latest_year + 1)
 }
 
+// Says whether a turtle of this age has any chance of living through this year.
+pub fn can_survive(life: LifeTable, plan: [Protection], year: Int, age: Size) -> Bool {
+  require age < life.size
+  claim result == (protected(life, in_year(plan, year))[age].survival > 0) by {
+    any_effort_saves_some(in_year(plan, year), plan.size, age)
+  }
+
+  life[age].survival > 0
+    or plan.any(it => it.effort > 0 and it.youngest <= age <= it.oldest and it.years.has(year))
+}
+
 // The life table of each of the next `count` years, starting with year 1.
 pub fn yearly_lives(life: LifeTable, plan: [Protection], count: Size) -> List<LifeTable> {
   claim result.size == count
@@ -136,23 +146,15 @@ pub fn with_effort(plan: [Protection], index: Size, effort: Percent) -> List<Pro
   })
 }
 
-// Says whether the population holds steady in the long run when one of the plan's protections has
-// this effort.
-fn is_enough(life: LifeTable, plan: [Protection], index: Size, effort: Percent) -> Bool {
-  require index < plan.size, effort <= plan[index].maximum
-
-  replaces_itself(protected(life, lasting(with_effort(plan, index, effort))))
-}
-
 // What one protection needs, while the rest of the plan stays as it is.
-pub fn need_within(life: LifeTable, plan: [Protection], index: Size) -> Need {
-  require index < plan.size
+pub fn need_within(life: LifeTable, oldest_today: Size, plan: [Protection], index: Size) -> Need {
+  require index < plan.size, life[0].eggs == 0
 
   // Of the efforts up to its maximum, those that halt the decline are just those that meet the
   // need.
   claim every effort: Percent {
     if effort <= plan[index].maximum {
-      is_enough(life, plan, index, effort) == result.is_met_by(effort)
+      is_halted(life, oldest_today, with_effort(plan, index, effort)) == result.is_met_by(effort)
     }
   }
 
@@ -160,23 +162,31 @@ pub fn need_within(life: LifeTable, plan: [Protection], index: Size) -> Need {
 
   prove every less: Percent {
     every more: Percent {
-      if less <= more <= plan[index].maximum and is_enough(life, plan, index, less) {
-        is_enough(life, plan, index, more)
+      if less <= more <= plan[index].maximum
+          and is_halted(life, oldest_today, with_effort(plan, index, less)) {
+        is_halted(life, oldest_today, with_effort(plan, index, more))
       }
     }
   } by {
-    more_effort_never_hurts(life, plan, index, less, more)
+    more_effort_never_hurts(life, oldest_today, plan, index, less, more)
   }
 
-  if is_enough(life, plan, index, 0) { return :nothing }
+  if halts_decline(life, oldest_today, with_effort(plan, index, 0)) { return :nothing }
   var too_little: Percent = 0, enough = plan[index].maximum
-  if not is_enough(life, plan, index, enough) { return :insufficient }
+  if not halts_decline(life, oldest_today, with_effort(plan, index, enough)) {
+    return :insufficient
+  }
 
   while enough - too_little > 1 {
-    invariant is_enough(life, plan, index, enough) and not is_enough(life, plan, index, too_little)
+    invariant is_halted(life, oldest_today, with_effort(plan, index, enough))
+    invariant not is_halted(life, oldest_today, with_effort(plan, index, too_little))
 
     middle = (too_little + enough) / 2
-    if is_enough(life, plan, index, middle) { enough = middle } else { too_little = middle }
+    if halts_decline(life, oldest_today, with_effort(plan, index, middle)) {
+      enough = middle
+    } else {
+      too_little = middle
+    }
   }
 
   :at_least(enough)
@@ -190,31 +200,41 @@ pub fn Need.is_met_by(self, effort: Percent) -> Bool {
   }
 }
 
-// The long run of a plan that has just this protection, at this effort.
+// A plan that has just this protection, at this effort.
 pub fn Protection.alone(self, effort: Percent) -> List<Protection> {
-  claim result == [Protection { ..self, effort: if @years.last is none { effort } else { 0 } }]
+  require effort <= @maximum
+  claim result == [Protection { ..self, effort }]
 
-  lasting([Protection { ..self, effort }])
+  with_effort([self], 0, effort)
 }
 
 // What a protection needs with no help from any other.
-pub fn need_alone(life: LifeTable, protection: Protection) -> Need {
-  // It's insufficient exactly when the population still declines at its maximum.
+pub fn need_alone(life: LifeTable, oldest_today: Size, protection: Protection) -> Need {
+  require life[0].eggs == 0
+
+  // It's insufficient exactly when the population still declines, or dies out, at its maximum.
   claim (result is :insufficient)
-    == not is_sustained(protected(life, protection.alone(protection.maximum)))
+    == not is_halted(life, oldest_today, protection.alone(protection.maximum))
   claim (result is :nothing) == is_sustained(life)
-  claim if result is :at_least(least) {
-    0 < least <= protection.maximum
-      and is_sustained(protected(life, protection.alone(least)))
-      and not is_sustained(protected(life, protection.alone(least - 1)))
+  claim if result is :at_least(least) { 0 < least <= protection.maximum }
+  claim every effort: Percent {
+    if effort <= protection.maximum {
+      is_halted(life, oldest_today, protection.alone(effort)) == result.is_met_by(effort)
+    }
   }
 
   // A protection that ends is never said to halt a decline.
   claim if protection.years.last is not none { result is not :at_least(_) }
 
-  prove protected(life, lasting(with_effort([protection], 0, 0))) == life
+  proof lineage.a_plan_for_good_is_never_too_late(life, oldest_today, protection.alone(0))
+  proof an_idle_plan_changes_nothing(life, protection.alone(0))
+  prove if protection.years.last is not none {
+    protected(life, lasting(protection.alone(protection.maximum))) == life
+  } by {
+    an_idle_plan_changes_nothing(life, lasting(protection.alone(protection.maximum)))
+  }
 
-  need_within(life, [protection], 0)
+  need_within(life, oldest_today, [protection], 0)
 }
 
 // The page skips a plan whose efforts are all 0.
@@ -305,16 +325,35 @@ proof fn higher_survival_stays_higher(
   }
 }
 
+proof fn any_effort_saves_some(plan: [Protection], count: Size, age: Size) {
+  require count <= plan.size
+  claim (survival_under(plan, count, 0, age) > 0) == (any i in 0..count {
+    plan[i].effort > 0 and plan[i].youngest <= age <= plan[i].oldest
+  })
+
+  if count > 0 { any_effort_saves_some(plan, count - 1, age) }
+}
+
 proof fn more_effort_never_hurts(
   life: LifeTable,
+  oldest_today: Size,
   plan: [Protection],
   index: Size,
   less: Percent,
   more: Percent,
 ) {
   require index < plan.size, less <= more <= plan[index].maximum
-  claim if is_enough(life, plan, index, less) { is_enough(life, plan, index, more) }
+  claim if is_halted(life, oldest_today, with_effort(plan, index, less)) {
+    is_halted(life, oldest_today, with_effort(plan, index, more))
+  }
 
+  better_odds_leave_turtles(
+    life,
+    with_effort(plan, index, more),
+    life,
+    with_effort(plan, index, less),
+    oldest_today,
+  )
   weaker = lasting(with_effort(plan, index, less))
   stronger = lasting(with_effort(plan, index, more))
   prove every age in 0..life.size {

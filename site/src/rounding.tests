@@ -59,5 +59,5 @@ test "a protection that leaves more than 1.00125 isn't called insufficient" {
   nests = Protection { id: 0, name: "", youngest: 0, oldest: 1, maximum: 1 }
 
   // In exact fractions, that leaves 1.0013 female eggs for each.
-  expect protection.need_alone(life, nests) == :at_least(1)
+  expect protection.need_alone(life, 70, nests) == :at_least(1)
 }

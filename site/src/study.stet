@@ -158,6 +158,8 @@ pub fn Study.life(self, estimate: Estimate) -> LifeTable {
 
 // A lower estimate never gives a happier verdict than a higher one, with or without a plan.
 pub proof fn verdicts_stay_in_order(study: Study, plan: [Protection]) {
+  claim is_no_worse(study.life(:best), study.life(:low))
+  claim is_no_worse(study.life(:high), study.life(:best))
   claim if is_sustained(study.life(:low)) { is_sustained(study.life(:best)) }
   claim if is_sustained(study.life(:best)) { is_sustained(study.life(:high)) }
   claim if is_sustained(protected(study.life(:low), plan)) {

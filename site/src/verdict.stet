@@ -1,10 +1,8 @@
 // The headline: which way the population is going, and how sure that is.
-import ./forecast { Trend, trend }
 import ./wording { confidence, pace, yearly_change }
 import ./workbench
 
-live is_too_late = workbench.planned.best.is_too_late()
-live direction: Trend = if @is_too_late { :doomed } else { trend(workbench.planned.best.factor) }
+live direction = workbench.planned.best.direction()
 
 pub view Verdict() {
   live factor = workbench.planned.best.factor
@@ -24,8 +22,8 @@ pub view Verdict() {
     <h2 id="trend">{@direction.label}</h2>
     <p class="rate"><strong id="rate">{yearly_change(@factor)}</strong>" a year"</p>
     <p id="pace">
-      if @is_too_late {
-        "Your plan starts too late. No turtle is left to grow at this rate."
+      if workbench.planned.best.is_too_late {
+        "Your plan starts too late. No turtle is left who can ever lay."
       } else {
         "{pace(@factor)} {confidence(workbench.planned)}"
       }

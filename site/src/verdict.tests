@@ -87,8 +87,7 @@ test "a plan that starts after the last turtle has died isn't called a recovery"
   expect text_of(tab, "#trend") == "Recovering"
   set_years(tab, "Guard the nests", "55", "")
   expect text_of(tab, "#trend") == "Dying out"
-  expect text_of(tab, "#pace")
-    == "Your plan starts too late. No turtle is left to grow at this rate."
+  expect text_of(tab, "#pace") == "Your plan starts too late. No turtle is left who can ever lay."
 }
 
 fn verdict_of(tab: BrowserTab) -> List<Text> { [text_of(tab, "#trend"), text_of(tab, "#rate")] }
@@ -163,4 +162,13 @@ test "females who are all past laying are no recovery" {
   expect verdict_of(tab) == ["Dying out", "+1.2%"]
   expect text_of(tab, "#pace").starts_with("Your plan starts too late.")
   expect text_of(tab, "#protection-3 .finding") == "Insufficient on its own"
+}
+
+test "the high estimates hold out no hope for a protection that's too late on them too" {
+  tab = open_greens_with_no_egg_surviving()
+  enter(tab, "High % surviving", "0")
+  set_years(tab, "Guard the nests", "70", "")
+  expect text_of(tab, "#protection-0 .estimates").contains("High estimates: needs ")
+  set_years(tab, "Guard the nests", "71", "")
+  expect text_of(tab, "#protection-0 .estimates").ends_with("High estimates: insufficient.")
 }

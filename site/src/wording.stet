@@ -66,9 +66,9 @@ expect pace(0.99999999) == "The population halves in over 1,000 years."
 
 // How far the verdict depends on which estimate is right.
 pub fn confidence(outlook: Forecast) -> Str {
-  if outlook.high.factor < 1.0 { return "It declines even on the high estimates." }
-  if outlook.best.factor < 1.0 { return "On the high estimates it wouldn’t decline." }
-  if outlook.low.factor < 1.0 { return "On the low estimates it would still decline." }
+  if not outlook.high.halts_decline() { return "It declines even on the high estimates." }
+  if not outlook.best.halts_decline() { return "On the high estimates it wouldn’t decline." }
+  if not outlook.low.halts_decline() { return "On the low estimates it would still decline." }
   "It holds even on the low estimates."
 }
 

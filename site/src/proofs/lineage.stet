@@ -1,0 +1,170 @@
+// The inductions over the years, behind the claims on whether the turtles die out.
+part of lineage
+
+// After year `from`, no year's odds are worse than these.
+spec fn is_floor(floor: LifeTable, life: LifeTable, plan: [Protection], from: Size) -> Bool {
+  floor.size == life.size and every year: Size {
+    if year > from { is_no_worse(protected(life, in_year(plan, year)), floor) }
+  }
+}
+
+// Follows a female until she lays, then one of her eggs, and so on.
+proof fn a_line_goes_on(
+  life: LifeTable,
+  oldest_today: Size,
+  plan: [Protection],
+  floor: LifeTable,
+  from: Size,
+  age: Size,
+  year: Size,
+) {
+  require from <= year, age < life.size, is_floor(floor, life, plan, from)
+  require has_females(life, oldest_today, plan, from, age), can_lay(floor, age), can_lay(floor, 0)
+  decreases year - from
+  claim any left in 0..life.size { has_females(life, oldest_today, plan, year, left) }
+
+  if from < year {
+    prove is_no_worse(protected(life, in_year(plan, from + 1)), floor)
+    prove has_females(life, oldest_today, plan, from + 1, age + 1)
+    next = if floor[age + 1].eggs > 0 { 0 } else { age + 1 }
+    a_line_goes_on(life, oldest_today, plan, floor, from + 1, next, year)
+  }
+}
+
+proof fn every_female_has_forebears(
+  life: LifeTable,
+  oldest_today: Size,
+  plan: [Protection],
+  later: Size,
+  age: Size,
+  year: Size,
+) {
+  require year <= later, age < life.size, has_females(life, oldest_today, plan, later, age)
+  decreases 2 * later + (if age == 0 { 1 } else { 0 })
+  claim any left in 0..life.size { has_females(life, oldest_today, plan, year, left) }
+
+  if year == later { return }
+  if age > 0 {
+    every_female_has_forebears(life, oldest_today, plan, later - 1, age - 1, year)
+  } else {
+    prove every mother in 1..life.size {
+      if has_females(life, oldest_today, plan, later, mother) {
+        any left in 0..life.size { has_females(life, oldest_today, plan, year, left) }
+      }
+    } by {
+      every_female_has_forebears(life, oldest_today, plan, later, mother, year)
+    }
+  }
+}
+
+proof fn an_egg_that_can_always_lay_is_enough(
+  life: LifeTable,
+  oldest_today: Size,
+  plan: [Protection],
+  floor: LifeTable,
+) {
+  require is_floor(floor, life, plan, 0), can_lay(floor, 0)
+  claim never_dies_out(life, oldest_today, plan)
+
+  prove every year: Size {
+    any age in 0..life.size { has_females(life, oldest_today, plan, year, age) }
+  } by {
+    a_line_goes_on(life, oldest_today, plan, floor, 0, 0, year)
+  }
+}
+
+proof fn one_who_can_lay_is_enough(
+  life: LifeTable,
+  oldest_today: Size,
+  plan: [Protection],
+  age: Size,
+) {
+  spec long_run = protected(life, lasting(plan))
+
+  require age < life.size, has_females(life, oldest_today, plan, latest_year, age)
+  require can_lay(long_run, age), can_lay(long_run, 0)
+
+  claim never_dies_out(life, oldest_today, plan)
+
+  prove every year: Size {
+    if year > latest_year { in_year(plan, year) == lasting(plan) }
+  }
+
+  prove every year: Size {
+    any left in 0..life.size { has_females(life, oldest_today, plan, year, left) }
+  } by {
+    if year < latest_year {
+      every_female_has_forebears(life, oldest_today, plan, latest_year, age, year)
+    } else {
+      a_line_goes_on(life, oldest_today, plan, long_run, latest_year, age, year)
+    }
+  }
+}
+
+// No more eggs are laid, so each year the youngest is a year older.
+proof fn with_none_who_can_lay_all_die(
+  life: LifeTable,
+  oldest_today: Size,
+  plan: [Protection],
+  passed: Size,
+) {
+  spec long_run = protected(life, lasting(plan))
+
+  require passed <= life.size
+  require every age in 0..life.size {
+    not (has_females(life, oldest_today, plan, latest_year, age) and can_lay(long_run, age))
+  }
+
+  claim every age in 0..life.size {
+    if has_females(life, oldest_today, plan, latest_year + passed, age) {
+      age >= passed and not can_lay(long_run, age)
+    }
+  }
+
+  if passed > 0 {
+    with_none_who_can_lay_all_die(life, oldest_today, plan, passed - 1)
+    prove in_year(plan, latest_year + passed) == lasting(plan)
+    prove every age in 1..life.size {
+      if has_females(life, oldest_today, plan, latest_year + passed, age) {
+        age >= passed and life[age].eggs == 0 and not can_lay(long_run, age)
+      }
+    }
+  }
+}
+
+proof fn better_odds_leave_each_age(
+  better: LifeTable,
+  stronger: [Protection],
+  worse: LifeTable,
+  weaker: [Protection],
+  oldest_today: Size,
+  year: Size,
+  age: Size,
+) {
+  require is_no_worse(better, worse), is_no_weaker(stronger, weaker)
+  require age < worse.size, has_females(worse, oldest_today, weaker, year, age)
+  decreases 2 * year + (if age == 0 { 1 } else { 0 })
+  claim has_females(better, oldest_today, stronger, year, age)
+
+  if year == 0 { return }
+  if age > 0 {
+    better_odds_leave_each_age(better, stronger, worse, weaker, oldest_today, year - 1, age - 1)
+    prove can_survive(worse, weaker, year, age - 1)
+    prove can_survive(better, stronger, year, age - 1)
+  } else {
+    prove every mother in 1..worse.size {
+      if has_females(worse, oldest_today, weaker, year, mother) {
+        has_females(better, oldest_today, stronger, year, mother)
+      }
+    } by {
+      better_odds_leave_each_age(better, stronger, worse, weaker, oldest_today, year, mother)
+    }
+  }
+}
+
+proof fn a_barren_cohort_lays_nothing(life: LifeTable, age: Size) {
+  require age < life.size, life[0].eggs == 0, not can_lay(life, 0)
+  claim laid_before(life, age + 1) == 0 and (alive_at(life, age) == 0 or not can_lay(life, age))
+
+  if age > 0 { a_barren_cohort_lays_nothing(life, age - 1) }
+}
