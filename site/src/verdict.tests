@@ -1,5 +1,6 @@
 import test_tabs { BrowserTab, css, open_tab }
 import ./helpers { enter, save_form, set_years, text_of }
+import ./species { Species }
 
 with test_tabs
 
@@ -120,6 +121,8 @@ test "a protection that starts too late is insufficient, and nothing says that i
 
   set_years(tab, "Guard the nests", "70", "")
   expect verdict_of(tab) == ["Recovering", "+2.4%"]
+  expect text_of(tab, "#pace")
+    == "Eventually the population doubles every 30 years. But first the adults fall below one, in 70 years."
   expect text_of(tab, "#protection-0 .finding") == "Halts the decline at 23%"
   expect tab.texts(css(".crossing, .shortcuts button")) == ["23%", "Just enough: 23%"]
   expect not text_of(tab, "#comparison figcaption").contains("too late")
@@ -140,7 +143,8 @@ test "a plan that's too late on the low estimates alone would still decline ther
   tab.type(nets, "90")
   set_years(tab, "Guard the nests", "60", "")
   expect verdict_of(tab) == ["Recovering", "+4.6%"] and tab.texts(css("#range dd"))[0] == "+2.3%"
-  expect text_of(tab, "#pace").ends_with("On the low estimates it would still decline.")
+  expect text_of(tab, "#pace")
+    == "Eventually the population doubles every 15 years. On the low estimates it would still decline."
 }
 
 test "females who are all past laying are no recovery" {
@@ -171,4 +175,56 @@ test "the high estimates hold out no hope for a protection that's too late on th
   expect text_of(tab, "#protection-0 .estimates").contains("High estimates: needs ")
   set_years(tab, "Guard the nests", "71", "")
   expect text_of(tab, "#protection-0 .estimates").ends_with("High estimates: insufficient.")
+}
+
+test "the pace is only the eventual one if a protection starts late or ends" {
+  (first, last, heading, words) = each(
+    (
+      "",
+      "100",
+      "Declining",
+      "Eventually the population halves every 19 years. It declines even on the high estimates.",
+    ),
+    (
+      "40",
+      "",
+      "Recovering",
+      "Eventually the population doubles every 29 years. It holds even on the low estimates.",
+    ),
+    (
+      "",
+      "",
+      "Recovering",
+      "The population doubles in 29 years. It holds even on the low estimates.",
+    ),
+  )
+  tab = open_tab("/")
+  tab.type(nets, "90")
+  set_years(tab, "Keep adults out of nets", first, last)
+
+  // The years of a protection with no effort don't count.
+  set_years(tab, "Guard the nests", "5", "10")
+  expect text_of(tab, "#trend") == heading and text_of(tab, "#pace") == words
+}
+
+fn open_leatherbacks_protected_from(first: Str) -> BrowserTab {
+  tab = open_tab("/")
+  tab.click("Leatherback")
+  for protection in Species.leatherback.protections() {
+    tab.type("Deaths prevented by {protection.name}", "{protection.maximum}")
+    set_years(tab, protection.name, first, "")
+  }
+
+  tab
+}
+
+test "a recovery says if the adults first fall below one" {
+  (first, warning) = each(
+    ("100", "But first the adults fall below one, in 71 years."),
+    ("60", "On the low estimates the adults first fall below one, in 50 years."),
+    ("40", "It holds even on the low estimates."),
+  )
+  tab = open_leatherbacks_protected_from(first)
+  expect verdict_of(tab) == ["Recovering", "+3.1%"]
+  expect text_of(tab, "#pace") == "Eventually the population doubles every 23 years. {warning}"
 }
