@@ -1,6 +1,10 @@
 import test_tabs { BrowserTab, css, open_tab }
-import ./helpers { enter, save_form, set_years, text_of }
+import ./forecast { Forecast }
+import ./helpers { enter, save_form, set_years, store_studies, text_of }
+import ./protection { Percent, Protection }
 import ./species { Species }
+import ./study { Study }
+import ./years { PlanYear, Years }
 
 with test_tabs
 
@@ -227,4 +231,48 @@ test "a recovery says if the adults first fall below one" {
   tab = open_leatherbacks_protected_from(first)
   expect verdict_of(tab) == ["Recovering", "+3.1%"]
   expect text_of(tab, "#pace") == "Eventually the population doubles every 23 years. {warning}"
+}
+
+// `spared` is the percentage of its maximum that a protection leaves undone, so most plans are
+// strong.
+data Schedule { spared: Percent, first: PlanYear, ends: Bool }
+type FewAdults = Int where 1 <= it <= 500
+
+test "whatever the years, the verdict's words agree with the adults' chart" (
+  species: Species,
+  adults_today: FewAdults,
+  schedules: [Schedule; 3],
+) {
+  set_time_limit(120s)
+  var study = Study { ..Study(species), adults_today }
+  for index, schedule in schedules {
+    study = study.with_protection(Protection {
+      ..study.plan[index],
+      effort: study.plan[index].maximum * (100 - schedule.spared) / 100,
+      years: Years { first: schedule.first, last: if schedule.ends { 100 } else { none } },
+    })
+  }
+
+  tab = open_tab("/")
+  store_studies(tab, [study])
+  tab.click(species.label)
+  (heading, words) = (text_of(tab, "#trend"), text_of(tab, "#pace"))
+  has_years =
+    study.plan.any(it => it.effort > 0 and (it.years.first > 1 or it.years.last is not none))
+  expect words.starts_with("Eventually ") == (has_years and heading != "Holding steady")
+
+  outlook = Forecast(study, study.plan)
+  [best, low] = [outlook.best, outlook.low].map(future => {
+    future.adults[1..]
+      .find_where(adults => adults < 1.0)
+      .map(it => (it + 1).with_noun("year", "years"))
+  }) else panic("there are two")
+
+  if has_years and heading != "Declining" and best is some(time) {
+    expect words.ends_with(". But first the adults fall below one, in {time}.")
+  } else if has_years and outlook.low.factor >= 1.0 and low is some(time) {
+    expect words.ends_with(". On the low estimates the adults first fall below one, in {time}.")
+  } else {
+    expect words.ends_with(". {wording.confidence(outlook)}")
+  }
 }
