@@ -66,6 +66,11 @@ what that field accepts, and changes nothing.
 - On the best estimates the verdict is then "Dying out", and says that the plan starts too late. A
   protection that's too late is insufficient on its own, and its card says why. If no hatchling
   lives to lay even under what lasts of the plan, the start isn't blamed, and the verdict says that.
+- Where a protection with any effort starts late or ends, the pace reads "Eventually the population
+  halves every 19 years", or doubles. If the decline is halted, but the best forecast has under one
+  adult in any of years 1 to 100, the verdict gives the first such year in place of its sentence on
+  the estimates. If only the low forecast does, that takes the place of "It holds even on the low
+  estimates".
 - A card gives the years beside the ages, as "from year 11", "years 6–15" or "year 1 only". It gives
   none for one that starts in year 1 and lasts for good, as each does at first, and in old saves
   and links. Where they all do, the years change no answer.

@@ -121,6 +121,20 @@ pub proof fn nothing_changes_before_the_start(
 
 pub fn Future.halts_decline(self) -> Bool { @factor >= 1.0 and not @is_too_late }
 
+// The first year after today with under one adult, if there is one.
+pub fn Future.first_year_under_one(self) -> Size? {
+  claim if result is some(first) { 1 <= first < @adults.size and @adults[first] < 1.0 }
+  claim every year in 1..@adults.size {
+    if @adults[year] < 1.0 { result is some(first) and first <= year }
+  }
+
+  for year in 1..@adults.size {
+    if @adults[year] < 1.0 { return year }
+  }
+
+  none
+}
+
 pub table Trend | label: Str {
   doomed        | "Dying out"
   declining     | "Declining"

@@ -23,7 +23,7 @@ pub view Method() {
       </li>
       <li>
         <strong>"A protection’s years "</strong>
-        "show in the adults, the females by age and what becomes of today’s eggs. The long run has only the protections that last for good, however late they start. So a delay costs turtles without changing the growth rate, and a protection that ends, even in year 100, buys time but can’t halt a decline on its own."
+        "show in the adults, the females by age and what becomes of today’s eggs. The long run has only the protections that last for good, however late they start. So a delay costs turtles without changing the growth rate, and a protection that ends, even in year 100, buys time but can’t halt a decline on its own. With such years, the verdict gives the pace that’s reached eventually, and warns if the adults fall below one before a recovery."
       </li>
       <li>
         <strong>"A plan that starts too late "</strong>

@@ -17,7 +17,12 @@ h2 { color: var(--tone); font-size: 1.75rem; line-height: 1.15 }
 .rate strong { color: var(--tone); font-size: 1.6rem; font-variant-numeric: tabular-nums }
 
 /* There's always room for the longest sentence, so that the charts stay still during a drag. */
-#pace { min-height: 2.7em; font-size: 0.85rem; line-height: 1.35 }
+#pace, .has-years::after { grid-area: 3 / 1; min-height: 2.7em; font-size: 0.85rem; line-height: 1.35 }
+
+.has-years::after {
+  content: "Eventually the population doubles every 100 years. On the low estimates the adults first fall below one, in 100 years.";
+  visibility: hidden;
+}
 
 dl { display: grid; gap: 0; margin: 0; font-size: 0.85rem; line-height: 1.35 }
 dl div { display: flex; justify-content: end; gap: 0.5rem }

@@ -1,6 +1,7 @@
 // The headline: which way the population is going, and how sure that is.
-import ./wording { confidence, pace, yearly_change }
+import ./wording { prospects, yearly_change }
 import ./workbench
+import ./years { Years }
 
 live direction = workbench.planned.best.direction()
 
@@ -8,7 +9,10 @@ pub view Verdict() {
   live factor = workbench.planned.best.factor
   live has_an_end = workbench.study.plan.any(it => it.effort > 0 and it.years.last is not none)
 
-  <div class="verdict {@direction.name}">
+  // This takes no notice of the efforts, so that it doesn't change as one is slid.
+  live has_years = workbench.study.plan.any(it => it.years != Years {})
+
+  <div class="verdict {@direction.name}" class.has-years={@has_years}>
     <p class="premise">
       if @has_an_end {
         "With what lasts of your plan"
@@ -21,13 +25,7 @@ pub view Verdict() {
     </p>
     <h2 id="trend">{@direction.label}</h2>
     <p class="rate"><strong id="rate">{yearly_change(@factor)}</strong>" a year"</p>
-    <p id="pace">
-      if workbench.planned.best.is_too_late {
-        "Your plan starts too late. No turtle is left who can ever lay."
-      } else {
-        "{pace(@factor)} {confidence(workbench.planned)}"
-      }
-    </p>
+    <p id="pace">{prospects(workbench.planned, workbench.plan_has_years)}</p>
     <dl id="range">
       <div><dt>"Low"</dt><dd>{yearly_change(workbench.planned.low.factor)}</dd></div>
       <div><dt>"High"</dt><dd>{yearly_change(workbench.planned.high.factor)}</dd></div>

@@ -276,3 +276,18 @@ test "whatever the years, the verdict's words agree with the adults' chart" (
     expect words.ends_with(". {wording.confidence(outlook)}")
   }
 }
+
+test "the longest sentences don't move what's below them as an effort is slid" {
+  set_time_limit(120s)
+  tab = open_leatherbacks_protected_from("60")
+
+  // On a narrower screen than the page fits, the rate itself wraps beside "Recovering".
+  for width in [360, 390, 480, 700, 1000, 1280, 1440] {
+    tab.resize(width, 900)
+    tab.type(nets, "0")
+    short = tab.bounding_box(css(".verdict")).height
+    tab.type(nets, "60")
+    expect text_of(tab, "#pace").contains("On the low estimates the adults first")
+    expect tab.bounding_box(css(".verdict")).height == short
+  }
+}
