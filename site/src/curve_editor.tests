@@ -1,4 +1,5 @@
 import test_tabs { BrowserTab, css, open_blank_tab, open_tab }
+import ./details { Entries }
 import ./helpers {
   add_population, dense_entries, enter, heights, level_of, north_beach, outlook_of, save_form,
   store_studies, text_of,
@@ -210,4 +211,48 @@ test "another tab may shorten or delete a population in the middle of a drag" {
   other.click("Delete it")
   tab.pointer_up()
   expect outlook_of(tab) == ["−3.6%", "1,930"] and tab.is_disabled("Undo")
+}
+
+// Opens a population on a touch screen of this width.
+fn open_on_phone(width: Int, study: Study) -> BrowserTab {
+  tab = open_blank_tab()
+  tab.add_touch_screen()
+  tab.resize(width, 900)
+  tab.visit("/")
+  store_studies(tab, [study])
+  tab.click(study.subject().label())
+  tab
+}
+
+// A population with a row at every `step` years, as well as at age 1.
+fn evenly_spaced(step: Int, adult_age: Int, oldest: Int) -> Study {
+  ages = List.filled_by(oldest / step + 1, i => i * step).filter(age => age > 1)
+  rows = ages.map(age => "{age},80,{if age < adult_age { 0 } else { 100 }}")
+  table = "age,survival_percent,eggs\n0,20,0\n1,70,0\n{rows.join("\n")}"
+  Entries { name: "Cove", adult_age: "{adult_age}", adults_today: "600", table }.read().new_study(1)
+}
+
+test "on a phone, a finger on the middle of a point drags that one, and not the next" {
+  set_time_limit(120s)
+  tab = open_on_phone(each(360, 375, 390), evenly_spaced(5, 25, 80))
+  handle = "Survival, age 40, best estimate"
+  box = tab.bounding_box(handle)
+  tab.finger_down(handle, box.width / 2.0, box.height / 2.0)
+  tab.finger_move(handle, box.width / 2.0, box.height / 2.0 + 45.0)
+  tab.finger_up()
+  levels = heights(tab, "#survival .line")
+  expect is_about(levels[9], 60.0)
+  expect levels[..9] + levels[10..] == [Text("20.0"), "70.0"] + List.filled(15, Text("80.0"))
+}
+
+test "on a phone, a tap on the middle of any point selects it" {
+  set_time_limit(120s)
+  study = each(evenly_spaced(5, 25, 80), evenly_spaced(1, 10, 18), evenly_spaced(5, 25, 100))
+  tab = open_on_phone(each(360, 375, 390), study)
+  for point in study.survival.points {
+    tab.tap("Survival, {age_name(point.age)}, best estimate")
+    expect tab.value("Survival point’s age") == "{point.age}"
+  }
+
+  expect tab.is_disabled("Undo")
 }
