@@ -1,4 +1,6 @@
+import random
 import test_tabs { BrowserTab, css, open_blank_tab, open_tab }
+import ./curve { Age, Level, curve_of }
 import ./details { Entries }
 import ./helpers {
   add_population, dense_entries, enter, heights, level_of, north_beach, outlook_of, save_form,
@@ -252,6 +254,63 @@ test "on a phone, a tap on the middle of any point selects it" {
   for point in study.survival.points {
     tab.tap("Survival, {age_name(point.age)}, best estimate")
     expect tab.value("Survival point’s age") == "{point.age}"
+  }
+
+  expect tab.is_disabled("Undo")
+}
+
+// A run of points from none to a few years apart, with the steps and bands that would put one's
+// circle or arrow over another's.
+fn bunched(edit rng: random.Rng, first_age: Int, oldest: Int) -> Curve {
+  var points: List<(Age, Level, Level, Level)> = [(1, 500, 500, 500)], age = 10, best = 500
+  if first_age == 0 { points.insert(0, (0, 300, 400, 600)) }
+  for _ in 0..7 {
+    age += 1 + rng.below(oldest / 10)
+    best = (best + rng.below(601) - 300).clamp(50, 850)
+    points.push(
+      (age, max(best - rng.below(3) * 130, 0), best, min(best + rng.below(3) * 130, 1000))
+    )
+  }
+
+  curve_of(points + [(oldest, 500, 500, 500)])
+}
+
+// Touches the middle of the circle or the arrow itself. An arrow is at the inner end of its handle.
+fn tap_mark(tab: BrowserTab, handle: Str, estimate: Estimate) {
+  box = tab.bounding_box(handle)
+  down = match estimate {
+    :best => box.height / 2.0
+    :high => box.height - 4.0
+    :low => 4.0
+  }
+
+  tab.finger_down(handle, box.width / 2.0, down)
+  tab.finger_up()
+}
+
+test "at any width, the middle of a circle or an arrow takes that very one, and a dot is in the list" {
+  set_time_limit(120s)
+  width = each(240, 320, 360, 412, 768, 1280)
+  kind = each(CurveKind.all)
+  var rng = random.new(width + Int(kind))
+  oldest = 40 + rng.below(61)
+  curve = bunched(edit rng, if kind == :survival { 0 } else { 1 }, oldest)
+  tab = open_on_phone(width, evenly_spaced(oldest, 25, oldest).with_curve(kind, curve))
+  title = heading(kind).0
+
+  // Going there and back touches each point while the one on either side of it is selected.
+  indexes = List.filled_by(curve.points.size, index => index)
+  for index in indexes + indexes.reversed()[1..] {
+    point = curve.points[index]
+    if tab.count(css("#{kind.name} .crowded:nth-child({index + 1} of .point)")) == 1 {
+      tab.type("Choose a point of {title}", wording.age_heading(point.age))
+    }
+
+    for estimate in Estimate.all {
+      handle = "{title}, {age_name(point.age)}, {estimate.name} estimate"
+      tap_mark(tab, handle, estimate)
+      expect tab.is_focused(handle) and tab.value("{title} point’s age") == "{point.age}"
+    }
   }
 
   expect tab.is_disabled("Undo")
