@@ -12,8 +12,10 @@ It's written in Stet, whose pages are experimental. It has only been tried in Ch
    make [a population of your own](#your-own-population).
 2. **Pull the curves** for survival and offspring. A circle is the best estimate, and the arrows are
    the high and the low. A circle also moves sideways. You can use the arrow keys, type a point's
-   numbers, and add or remove points. Enter goes from a handle to its number. Points that would
-   overlap are drawn as dots, with arrows only on the selected one, and can be chosen from a list.
+   numbers, and add or remove points. Enter goes from a handle to its number. At any width, the
+   middle of a circle or an arrow takes that very one. Points whose circles or arrows could overlap
+   are drawn as dots, with arrows only on the selected one, and can be chosen from a list. Where dots
+   are too close for a finger to aim at one, a touch near the selected dot takes that.
 3. **Watch the outlook.** Play the years to follow today's eggs up through the age classes. The
    adults' chart says when a line or the band runs off its top. **Settle today's ages** takes
    today's mix of ages afresh from the present curves, and the page says which mix is in use.

@@ -11,33 +11,49 @@ header {
 }
 
 hgroup { display: grid; gap: 0 }
-section :global(.plot) { color: var(--tone) }
+section :global(.plot) { color: var(--tone); container-type: inline-size }
 .guide { font-size: 0.78rem; text-align: center }
 .planned { color: var(--protected) }
 
 .point { --size: 24px; position: absolute; inset-block: 0; border-left: 1px solid transparent }
 
+/*
+ * Handles are larger than their marks, so they can overlap. These layers decide which is taken, from
+ * the top down, and a handle has to stay out of a stacking context of its own for that:
+ *   4. a circle or an arrow itself, which never lies over another's middle
+ *   3. the selected dot's handle
+ *   2. any other dot's
+ *   1. the middle strip of a handle, which is no wider than circles are apart
+ */
 .handle {
   position: absolute;
   display: grid;
   width: var(--size);
   height: var(--size);
+  margin-left: calc(var(--size) / -2);
   border-radius: 50%;
-  translate: -50%;
   cursor: ns-resize;
   touch-action: none;
   justify-content: center;
 }
 
-.handle::before { content: ""; transition: scale 120ms }
+.handle::before { content: ""; z-index: 4; transition: scale 120ms }
 .handle:is(:hover, :focus-visible, :active)::before { scale: 1.3 }
 
-.best { z-index: 1; bottom: calc(var(--at) - var(--size) / 2); align-content: center; cursor: grab }
+.handle::after {
+  content: "";
+  position: absolute;
+  z-index: 1;
+  inset: 0 max(0px, 50% - 2.5cqw);
+  border-radius: 50%;
+}
+
+.best { bottom: calc(var(--at) - var(--size) / 2); align-content: center; cursor: grab }
 .best:active { cursor: grabbing }
 
 .best::before {
-  width: 14px;
-  height: 14px;
+  width: min(14px, 6cqw);
+  aspect-ratio: 1;
   border: 3px solid var(--tone);
   border-radius: 50%;
   background: var(--paper);
@@ -53,20 +69,26 @@ section :global(.plot) { color: var(--tone) }
   align-content: start;
 }
 
-:is(.high, .low)::before { width: 12px; height: 8px; background: var(--tone); opacity: 0.7 }
+:is(.high, .low)::before { width: min(12px, 6cqw); height: 8px; background: var(--tone); opacity: 0.7 }
 .high::before { clip-path: polygon(50% 0, 100% 100%, 0 100%) }
 .low::before { clip-path: polygon(0 0, 100% 0, 50% 100%) }
 
 /* A crowded point is a small dot, whose handle stops halfway to its neighbor's. */
 .crowded { width: var(--room); pointer-events: none }
 .crowded .handle { pointer-events: auto }
-.crowded .best { width: min(100%, var(--size)); border-radius: 0; grid-template-columns: 100% }
+
+.crowded .best {
+  z-index: 2;
+  width: min(100%, var(--size));
+  margin-left: 0;
+  border-radius: 0;
+  translate: -50%;
+  grid-template-columns: 100%;
+}
 
 .crowded .best::before {
   width: clamp(4px, 75%, 8px);
-  height: auto;
   border: none;
-  aspect-ratio: 1;
   background: var(--tone);
   justify-self: center;
 }
@@ -74,10 +96,12 @@ section :global(.plot) { color: var(--tone) }
 .crowded .best:hover::before { scale: 2 }
 
 /* The selected one stands out, but is narrow enough for a mouse to reach the next. */
-.crowded.selected .best { z-index: 2; width: clamp(10px, 100%, var(--size)) }
+.crowded.selected .best { z-index: 3; width: clamp(10px, 100%, var(--size)) }
 .crowded.selected .best::before { width: 10px; outline: 2px solid var(--paper); scale: 1 }
 
 @media (pointer: coarse) {
   .point { --size: 30px }
-  .crowded.selected .best { width: var(--size) }
+
+  /* It stops short of the next dot's middle, unless that's under 8 pixels off, too near to aim at. */
+  .crowded.selected .best { width: min(max(150%, (8px - 100%) * 1000), var(--size)) }
 }

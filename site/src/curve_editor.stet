@@ -2,6 +2,7 @@
 import browser
 import ./age_axis
 import ./chart { Chart, Dashes, Drawing, Ribbon }
+import ./crowding { crowding }
 import ./curve { Curve, Estimate, Point, max_level }
 import ./drag { Drag, Gearing }
 import ./plot { Scale, Spot, short }
@@ -14,6 +15,12 @@ import ./workbench
 table heading(kind: CurveKind) -> (Str, Str) {
   :survival => ("Survival", "The chance of living another year")
   :breeding => ("Offspring", "Eggs per female in an average year")
+}
+
+// The least height that curve_editor.css gives each plot, in pixels.
+table shortest_plot(kind: CurveKind) -> F64 {
+  :survival => 192.0
+  :breeding => 128.0
 }
 
 pub view CurveEditor(kind: CurveKind) {
@@ -31,7 +38,7 @@ pub view CurveEditor(kind: CurveKind) {
   live top = @scale.top().to_int_clamped(0, max_level)
 
   // So does the crowding.
-  live rooms = crowding(spots(workbench.kept.curve(kind), :best, @scale))
+  live rooms = crowding(workbench.kept.curve(kind), @scale, shortest_plot(kind))
   live is_crowded = @rooms.any(room => room is not none)
 
   fn moved(index: Size, point: Point) -> Study {
@@ -195,22 +202,6 @@ fn spots(curve: Curve, estimate: Estimate, scale: Scale) -> List<Spot> {
   curve.points.map(point => Spot {
     across: age_axis.across(point.age, curve.last_age()),
     up: scale.up(F64(point.level(estimate))),
-  })
-}
-
-// Two handles would overlap if they were nearer than this, in percent of the plot.
-const handle_reach = Spot { across: 5.0, up: 12.0 }
-
-// For each point whose handle would overlap another's, the width that it can have to itself.
-fn crowding(places: [Spot]) -> List<F64?> {
-  places.map(place => {
-    near = places.filter(other => {
-      other != place
-        and (other.across - place.across).abs() < handle_reach.across
-        and (other.up - place.up).abs() < handle_reach.up
-    })
-
-    near.map(other => (other.across - place.across).abs()).min()
   })
 }
 
