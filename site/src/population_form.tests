@@ -1,7 +1,7 @@
 import test_tabs { BrowserTab, css, open_tab, role }
 import ./helpers {
-  add_population, eggs_today, enter, form_field, messages, north_beach, north_entries, open_name,
-  open_north_beach, outlook_of, population_names, save_form, store_beaches, text_of,
+  add_population, eggs_today, enter, form_field, level_of, messages, north_beach, north_entries,
+  open_name, open_north_beach, outlook_of, population_names, save_form, store_beaches, text_of,
 }
 
 with test_tabs
@@ -189,6 +189,46 @@ test "an open form doesn't take back what another tab saves meanwhile" {
   first.click("Save")
   expect open_name(second) == (if is_renamed { "North cove" } else { "North beach" })
   expect outlook_of(first) == ["−4.6%", "694"] and outlook_of(second) == ["−4.6%", "694"]
+}
+
+test "a changed table is refused once another tab has changed the curves, until it's reopened" {
+  (first, second) = (open_tab("/"), open_tab("/"))
+  first.click("New population")
+  save_form(first, [("Name", "Cove")])
+  second.click("Cove")
+  first.click("Edit")
+  enter(second, "Best % surviving", "30")
+  table = first.value("Table").replace("27,,,,140,", "27,,,,141,")
+  save_form(first, [("Table", table)])
+  expect first.texts(css("#refusal")) == [
+    "Another tab has changed the curves since this form opened, and saving this table would undo that. Cancel, and press Edit to reopen it with the new curves.",
+  ]
+
+  expect first.value("Table") == table and table.contains(",141,")
+  for tab in [first, second] {
+    expect egg_and_eggs(tab) == ["30.0%", "140 eggs"] and text_of(tab, "#rate") == "−4.9%"
+  }
+
+  first.click("Cancel")
+  first.click("Edit")
+  save_form(first, [("Table", first.value("Table").replace("27,,,,140,", "27,,,,141,"))])
+  for tab in [first, second] { expect egg_and_eggs(tab) == ["30.0%", "141 eggs"] }
+}
+
+fn egg_and_eggs(tab: BrowserTab) -> List<Text> {
+  ["Survival, egg, best estimate", "Offspring, age 27, best estimate"].map(it => level_of(tab, it))
+}
+
+test "a changed table is still saved if another tab has changed only the adults and the plan" {
+  (first, second) = (open_north_beach(), open_tab("/"))
+  first.click("Edit")
+  second.click("North beach")
+  enter(second, "Adult females today", "1200")
+  second.type("Deaths prevented by Guard the nests", "30")
+  save_form(first, [("Table", north_beach.replace("0,20,", "0,21,"))])
+  expect ["Best % surviving", "Adult females today", "Deaths prevented by Guard the nests"].map(
+    it => second.value(it)
+  ) == ["21.0", "1200", "30"]
 }
 
 test "a protection's open form is cut short with a life that another tab shortens" {
