@@ -92,6 +92,10 @@ pub fn Details.merged(self, first: Details, latest: Details) -> Details {
   claim if self == first { result == latest }
   claim if latest == first { result == self }
 
+  // No number on the curves that either tab has changed is lost.
+  claim if succeeds and latest.curves != first.curves { result.curves == latest.curves }
+  claim if succeeds and @curves != first.curves { result.curves == @curves }
+
   Details {
     name: if @name == first.name { latest.name } else { @name },
     adult_age: if @adult_age == first.adult_age { latest.adult_age } else { @adult_age },
