@@ -112,8 +112,10 @@ would start past it, the save is refused. **Delete** asks first, and can't be un
 shows the population goes to the loggerheads.
 
 A refused or untouched form changes nothing. If another tab changes the population while its form is
-open, saving changes only what was changed in the form, and if another tab deletes it, saving is
-refused. So is an Undo or Redo that would bring back a name that another population has taken.
+open, saving changes only what was changed in the form. But if the table's numbers were changed in
+the form, and the other tab has changed the curves, saving is refused, and the form says to reopen
+it. It's refused too if another tab has deleted the population. So is an Undo or Redo that would
+bring back a name that another population has taken.
 
 A link carries the whole population. Opening it adds it, asks before replacing a different one of
 that name, or says that there's no room.

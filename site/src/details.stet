@@ -87,14 +87,21 @@ pub fn Details.new_study(self, id: PopulationId) -> Study {
 }
 
 // Another tab may have changed the population since its form opened on `first`. What the form
-// hasn't changed stays as that tab left it.
+// hasn't changed stays as that tab left it, and if both have changed the curves, it's refused.
 pub fn Details.merged(self, first: Details, latest: Details) -> Details {
-  claim if self == first { result == latest }
-  claim if latest == first { result == self }
+  claim if self == first { succeeds and result == latest }
+  claim if latest == first { succeeds and result == self }
 
   // No number on the curves that either tab has changed is lost.
   claim if succeeds and latest.curves != first.curves { result.curves == latest.curves }
   claim if succeeds and @curves != first.curves { result.curves == @curves }
+  claim fails == (@curves != first.curves and latest.curves != first.curves)
+
+  if @curves != first.curves and latest.curves != first.curves {
+    fail Refusal {
+      reason: "Another tab has changed the curves since this form opened, and saving this table would undo that. Cancel, and press Edit to reopen it with the new curves.",
+    }
+  }
 
   Details {
     name: if @name == first.name { latest.name } else { @name },
