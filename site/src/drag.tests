@@ -161,3 +161,32 @@ test "a number that's still being typed and a slider's drag are both kept" {
   tab.reload()
   expect tab.value("Adult females today") == "1234" and tab.value(slider().name) == "90"
 }
+
+// Slides the nets from 0% to 61% with a finger. The thumb is 18 pixels wide.
+fn slide_nets_by_finger(tab: BrowserTab) {
+  travel = tab.bounding_box(slider().name).width - 18.0
+  press(tab, :finger(1), slider())
+  move(tab, :finger(1), slider(), (9.0 + travel * 61.0 / 90.0, 14.0))
+  let_go(tab, :finger(1))
+  expect tab.value(slider().name) == "61"
+}
+
+test "a typed survival is entered before a finger slides a protection, as a step of its own" {
+  tab = open_page()
+  tab.type("Best % surviving", "20")
+  slide_nets_by_finger(tab)
+  expect text_of(tab, "#trend") == "Declining" and text_of(tab, "#rate") == "−2.0%"
+  expect text_of(tab, "#protection-1 .finding") == "Halts the decline at 87%"
+  tab.tap("Undo")
+  expect tab.value(slider().name) == "0" and text_of(tab, "#rate") == "−6.1%"
+  tab.tap("Undo")
+  expect tab.value("Best % surviving") == "45.0" and text_of(tab, "#rate") == "−3.6%"
+  expect tab.is_disabled("Undo")
+}
+
+test "a typed number of adults is entered before a finger slides a protection" {
+  tab = open_page()
+  tab.type("Adult females today", "8000")
+  slide_nets_by_finger(tab)
+  expect text_of(tab, "#readout .protected strong") == "10,300"
+}
