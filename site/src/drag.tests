@@ -190,3 +190,48 @@ test "a typed number of adults is entered before a finger slides a protection" {
   slide_nets_by_finger(tab)
   expect text_of(tab, "#readout .protected strong") == "10,300"
 }
+
+fn timeline() -> Grip {
+  name = "Years from today"
+  Grip { name, frame: name, first: (80.0, 8.0), second: (120.0, 8.0) }
+}
+
+test "whatever is typed and whatever a finger then moves, it's as if Enter had been pressed first" {
+  set_time_limit(120s)
+  (field, text) = each(
+    ("High % surviving", "60"),
+    ("Offspring point’s age", "39"),
+    ("Best number of eggs", "47"),
+    ("Adult females today", "8000"),
+  )
+  grip = each(handle(), slider(), timeline())
+  var stories = List<List<Text?>>()
+  for presses_enter in [true, false] {
+    tab = open_blank_tab(browser: "{presses_enter}")
+    tab.add_touch_screen()
+    tab.resize(360, 740)
+    tab.visit("/")
+    tab.type(field, text)
+    if presses_enter { tab.press("enter") }
+
+    // What's shown and saved in the drag, at its end, and after each step back.
+    var story = List<Text?>()
+    press(tab, :finger(1), grip)
+    move(tab, :finger(1), grip, grip.first)
+    story.append(figures_of(tab))
+    let_go(tab, :finger(1))
+    story.append(figures_of(tab))
+    while tab.is_enabled("Undo") {
+      tab.click("Undo")
+      story.append(figures_of(tab))
+    }
+
+    stories.push(story)
+  }
+
+  expect stories[1] == stories[0]
+}
+
+fn figures_of(tab: BrowserTab) -> List<Text?> {
+  [text_of(tab, ".verdict"), text_of(tab, "#readout"), tab.stored(:local, "turtle-studies")]
+}
