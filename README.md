@@ -26,7 +26,8 @@ It's written in Stet, whose pages are experimental. It has only been tried in Ch
    turtle is worth in eggs. Point at a bar for its number, or tab to the chart and use the arrow
    keys. The life table can be downloaded as CSV.
 
-A number that's refused changes nothing, and its field says what it accepts.
+A number that's refused changes nothing, and its field says what it accepts. A number that's still
+being typed is entered, as its own step to undo, before a finger moves a handle or a slider.
 
 Escape abandons a drag, of a handle or of a protection's slider, and so does Undo or another tab's
 save. A drag that was abandoned changes nothing, and leaves no step to undo.

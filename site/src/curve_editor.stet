@@ -1,5 +1,4 @@
 // A curve, with a handle to pull for each estimate of each point.
-import browser
 import ./age_axis
 import ./chart { Chart, Dashes, Drawing, Ribbon }
 import ./crowding { crowding }
@@ -9,6 +8,7 @@ import ./plot { Scale, Spot, short }
 import ./point_fields { PointFields, PointList, field_id }
 import ./protection { lasting, protected }
 import ./study { CurveKind, Study }
+import ./typing { finish_typing }
 import ./wording { age_name, level_name }
 import ./workbench
 
@@ -47,7 +47,7 @@ pub view CurveEditor(kind: CurveKind) {
 
   fn grab(index: Size, estimate: Estimate, press: PointerEvent) {
     if press.button != 0 or workbench.is_drafting { return }
-    if press.touch or press.pen { await finish_typing() }
+    await finish_typing(press)
     @chosen = index
     @drag = Drag {
       pointer: press.id,
@@ -182,13 +182,6 @@ pub view CurveEditor(kind: CurveKind) {
       </p>
     }
   </section>
-}
-
-// Unlike a mouse, a finger leaves the focus in a field as it lands. What's typed there has to be
-// entered while the fields still show its own point.
-fn finish_typing() {
-  if browser.document.active_element is some(focused) { focused.blur() }
-  await next_draw()
 }
 
 // The breeding chart always has room above its highest point, so that it can be pulled higher.

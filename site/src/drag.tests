@@ -1,6 +1,6 @@
 import json
 import test_tabs { BrowserTab, css, open_blank_tab }
-import ./helpers { enter, text_of }
+import ./helpers { enter, level_of, text_of }
 import ./shelf { Shelf }
 import ./study { Study }
 
@@ -70,9 +70,6 @@ test "whatever is dragged, and however it's abandoned, the rest of that drag cha
   (grip, pointer) = (each(handle(), slider()), each(Pointer.mouse, Pointer.finger(1)))
   tab = open_page()
   enter(tab, "Adult females today", "1234")
-
-  // A finger on a slider would leave the focus in that field, which has its own Undo.
-  tab.focus("Copy link")
   var before = state_of(tab)
   for way in Way.all {
     press(tab, pointer, grip)
@@ -209,7 +206,7 @@ test "whatever is typed and whatever a finger then moves, it's as if Enter had b
   for presses_enter in [true, false] {
     tab = open_blank_tab(browser: "{presses_enter}")
     tab.add_touch_screen()
-    tab.resize(360, 740)
+    tab.resize(360, 2000)
     tab.visit("/")
     tab.type(field, text)
     if presses_enter { tab.press("enter") }
@@ -234,4 +231,15 @@ test "whatever is typed and whatever a finger then moves, it's as if Enter had b
 
 fn figures_of(tab: BrowserTab) -> List<Text?> {
   [text_of(tab, ".verdict"), text_of(tab, "#readout"), tab.stored(:local, "turtle-studies")]
+}
+
+test "a tap on a slider's track enters a typed number first, and a refused one changes nothing" {
+  (typed, entered) = each(("20", "20.0"), ("lots", "45.0"))
+  tab = open_page()
+  tab.type("Best % surviving", typed)
+  tab.tap(slider().name)
+  expect tab.value(slider().name) == "45"
+  tab.tap("Undo")
+  expect tab.value(slider().name) == "0"
+  expect level_of(tab, handle().name) == "{entered}%"
 }

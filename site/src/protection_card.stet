@@ -4,6 +4,7 @@ import ./assessment { Assessment }
 import ./findings { ages_covered, explanation, headline, on_other_estimates, title, years_covered }
 import ./protection { Protection }
 import ./study { Study }
+import ./typing { finish_typing }
 import ./workbench
 
 pub view ProtectionCard(found: Assessment, on.open) {
@@ -23,6 +24,7 @@ pub view ProtectionCard(found: Assessment, on.open) {
 
   fn grab(press: PointerEvent) {
     if press.button != 0 or @held_by is not none { return }
+    await finish_typing(press)
     @held_by = press.id
     workbench.begin_drag(press.id)
   }
@@ -76,7 +78,7 @@ pub view ProtectionCard(found: Assessment, on.open) {
           min="0"
           max={@protection.maximum}
           value={Int(@protection.effort)}
-          on.pointerdown={grab(event)}
+          on.pointerdown={await grab(event)}
           on.input={slide(value)}
           on.pointerup={release(event.id, true)}
           on.pointercancel={release(event.id, false)}

@@ -1,6 +1,7 @@
 // The year that's being looked at, and the controls that move it.
 import icons { Icon }
 import ./forecast { Year, horizon }
+import ./typing { finish_typing }
 import ./workbench
 
 pub var year: Year = 20
@@ -40,6 +41,7 @@ pub view Timeline() {
       min="0"
       max={horizon}
       value={edit @year}
+      on.pointerdown={await finish_typing(event)}
       on.input={@is_playing = false}
     />
   </div>
