@@ -97,6 +97,15 @@ fn a_year_later(left: [Bool], life: LifeTable, plan: [Protection], year: Int) ->
   next
 }
 
+// Every protection with any effort starts in year 1 and lasts for good.
+pub fn is_for_good(plan: [Protection]) -> Bool {
+  claim result == (every it in plan {
+    it.effort == 0 or (it.years.first == 1 and it.years.last is none)
+  })
+
+  plan.all(it => it.effort == 0 or it.years == Years {})
+}
+
 // An egg could live to lay under what lasts of the plan, but no turtle who can lay is left for it.
 pub fn starts_too_late(life: LifeTable, oldest_today: Size, plan: [Protection]) -> Bool {
   claim result
@@ -110,6 +119,17 @@ pub fn starts_too_late(life: LifeTable, oldest_today: Size, plan: [Protection]) 
 
   long_run = protected(life, lasting(plan))
   if not lives_to_lay(long_run, 0) { return false }
+
+  // Nor is there a year to step through, if the long run starts today.
+  if is_for_good(plan) {
+    prove every year: Size {
+      if year > 0 { in_year(plan, year) == lasting(plan) }
+    }
+
+    proof an_egg_that_can_always_lay_is_enough(life, oldest_today, plan, long_run)
+    return false
+  }
+
   for age, is_left in ages_left(life, oldest_today, plan, latest_year) {
     if is_left and lives_to_lay(long_run, age) {
       proof one_who_can_lay_is_enough(life, oldest_today, plan, age)
@@ -135,13 +155,13 @@ pub fn halts_decline(life: LifeTable, oldest_today: Size, plan: [Protection]) ->
   replaces_itself(long_run) and not starts_too_late(life, oldest_today, plan)
 }
 
-// If every protection with any effort starts in year 1 and lasts for good, the rate alone decides.
+// For a plan that starts in year 1 and lasts for good, the rate alone decides.
 pub proof fn a_plan_for_good_is_never_too_late(
   life: LifeTable,
   oldest_today: Size,
   plan: [Protection],
 ) {
-  require life[0].eggs == 0, every it in plan { it.effort == 0 or it.years == Years {} }
+  require life[0].eggs == 0, is_for_good(plan)
   claim not starts_too_late(life, oldest_today, plan)
   claim is_halted(life, oldest_today, plan) == is_sustained(protected(life, plan))
 

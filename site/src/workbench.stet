@@ -5,12 +5,12 @@ import widgets/toasts
 import ./assessment { assess }
 import ./details { Details, details_of }
 import ./forecast { Forecast }
+import ./lineage { is_for_good }
 import ./shelf { Shelf, deleted_elsewhere, read_shelf }
 import ./species { Species }
 import ./study { Study }
 import ./subject { Key, PopulationId }
 import ./wording { unread_studies }
-import ./years { Years }
 
 // An id is drawn from so many that no two tabs, and no deleted population, will share one.
 const population_ids = 1_000_000_000_000_000
@@ -55,7 +55,7 @@ pub live can_undo = @histories.get(@open_key)?.can_undo() else false
 pub live can_redo = @histories.get(@open_key)?.can_redo() else false
 
 pub live has_plan = @study.plan.any(protection => protection.effort > 0)
-pub live plan_has_years = @study.plan.any(it => it.effort > 0 and it.years != Years {})
+pub live plan_has_years = not is_for_good(@study.plan)
 pub live unprotected = Forecast(@study, [])
 pub live planned = if @has_plan { Forecast(@study, @study.plan) } else { @unprotected }
 pub live assessments = assess(@study)
