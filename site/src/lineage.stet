@@ -52,6 +52,7 @@ fn lives_to_lay(life: LifeTable, age: Size) -> Bool {
   claim result == can_lay(life, age)
 
   for older in age + 1..life.size {
+    // She has come this far without laying, so the answer is the same from here.
     invariant can_lay(life, age) == can_lay(life, older - 1)
 
     if life[older - 1].survival == 0 { return false }
@@ -69,13 +70,7 @@ fn ages_left(life: LifeTable, oldest_today: Size, plan: [Protection], years: Siz
   }
 
   var left = List.filled_by(life.size, age => age <= oldest_today)
-  for passed in 0..years {
-    invariant left.size == life.size and every age in 0..life.size {
-      left[age] == has_females(life, oldest_today, plan, passed, age)
-    }
-
-    left = a_year_later(left, life, plan, passed + 1)
-  }
+  for passed in 0..years { left = a_year_later(left, life, plan, passed + 1) }
 
   left
 }
@@ -122,10 +117,6 @@ pub fn starts_too_late(life: LifeTable, oldest_today: Size, plan: [Protection]) 
 
   // Nor is there a year to step through, if the long run starts today.
   if is_for_good(plan) {
-    prove every year: Size {
-      if year > 0 { in_year(plan, year) == lasting(plan) }
-    }
-
     proof an_egg_that_can_always_lay_is_enough(life, oldest_today, plan, long_run)
     return false
   }
@@ -164,9 +155,6 @@ pub proof fn a_plan_for_good_is_never_too_late(
   require life[0].eggs == 0, is_for_good(plan)
   claim not starts_too_late(life, oldest_today, plan)
   claim is_halted(life, oldest_today, plan) == is_sustained(protected(life, plan))
-
-  prove every year: Size { in_year(plan, year + 1) == plan }
-  prove lasting(plan) == plan
 
   a_sustained_egg_can_lay(protected(life, plan))
   if can_lay(protected(life, plan), 0) {

@@ -228,11 +228,6 @@ pub fn need_alone(life: LifeTable, oldest_today: Size, protection: Protection) -
 
   proof lineage.a_plan_for_good_is_never_too_late(life, oldest_today, protection.alone(0))
   proof an_idle_plan_changes_nothing(life, protection.alone(0))
-  prove if protection.years.last is not none {
-    protected(life, lasting(protection.alone(protection.maximum))) == life
-  } by {
-    an_idle_plan_changes_nothing(life, lasting(protection.alone(protection.maximum)))
-  }
 
   need_within(life, oldest_today, [protection], 0)
 }

@@ -25,7 +25,6 @@ proof fn a_line_goes_on(
 
   if from < year {
     prove is_no_worse(protected(life, in_year(plan, from + 1)), floor)
-    prove has_females(life, oldest_today, plan, from + 1, age + 1)
     next = if floor[age + 1].eggs > 0 { 0 } else { age + 1 }
     a_line_goes_on(life, oldest_today, plan, floor, from + 1, next, year)
   }
@@ -87,10 +86,6 @@ proof fn one_who_can_lay_is_enough(
   claim never_dies_out(life, oldest_today, plan)
 
   prove every year: Size {
-    if year > latest_year { in_year(plan, year) == lasting(plan) }
-  }
-
-  prove every year: Size {
     any left in 0..life.size { has_females(life, oldest_today, plan, year, left) }
   } by {
     if year < latest_year {
@@ -123,12 +118,6 @@ proof fn with_none_who_can_lay_all_die(
 
   if passed > 0 {
     with_none_who_can_lay_all_die(life, oldest_today, plan, passed - 1)
-    prove in_year(plan, latest_year + passed) == lasting(plan)
-    prove every age in 1..life.size {
-      if has_females(life, oldest_today, plan, latest_year + passed, age) {
-        age >= passed and life[age].eggs == 0 and not can_lay(long_run, age)
-      }
-    }
   }
 }
 
