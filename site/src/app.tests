@@ -108,3 +108,15 @@ test "the wildest population is still drawn and put into words" {
     expect not helpers.heights(tab, "#age-classes .bars").has("NaN")
   }
 }
+
+test "a forecast with no turtle in it isn't a recovery, if today's eggs were too few to count" {
+  table = "age,survival_percent,eggs\n0,0.1,\n1,100,1\n2,,0\n100,100,0"
+  tab = open_tab("/")
+  add_population(tab, Entries { name: "Wild", adult_age: "100", adults_today: "10", table })
+  expect text_of(tab, "#trend") == "Declining"
+  enter(tab, "Best % surviving", "100")
+  tab.focus("Offspring, age 1, best estimate")
+  enter(tab, "Best number of eggs", "10")
+  expect text_of(tab, "#trend") == "Dying out" and text_of(tab, "#rate") == "+400.0%"
+  expect text_of(tab, "#pace") == "No turtle is left to grow at this rate."
+}

@@ -2,7 +2,7 @@
 import ./curve { Estimate }
 import ./growth { growth_factor }
 import ./life_table { LifeTable, better_odds_never_hurt, is_sustained }
-import ./lineage { is_halted, never_dies_out, starts_too_late }
+import ./lineage { is_for_good, is_halted, never_dies_out, starts_too_late }
 import ./population { Population, is_projection, project }
 import ./protection { Protection, in_year, lasting, protected, yearly_lives }
 import ./rounding { is_nearly_exact, the_verdict_is_nearly_exact }
@@ -13,7 +13,14 @@ pub const horizon = 100
 pub type Year = Int where 0 <= it <= horizon
 
 // `females` and `adults` have an entry for today and for each year up to the horizon.
-pub data Future { factor: F64, females: List<Population>, adults: List<F64>, is_too_late: Bool }
+pub data Future {
+  factor: F64,
+  females: List<Population>,
+  adults: List<F64>,
+  is_too_late: Bool,
+  // It would grow from today on, but today's young are too few for a float, and leave no turtle.
+  has_vanished: Bool,
+}
 
 pub data Forecast { low: Future, best: Future, high: Future }
 
@@ -87,16 +94,17 @@ fn future(study: Study, plan: [Protection], estimate: Estimate) -> Future {
     never_dies_out(study.life(estimate), study.oldest_today(), plan)
   }
 
+  // Only a forecast that's empty has vanished.
+  claim if result.has_vanished { every count in result.females[horizon] { count == 0.0 } }
+
   life = study.life(estimate)
   females = project(study.today(), yearly_lives(life, plan, horizon))
   adults = females.map(year => study.adults_in(year))
   proof lineage.a_sustained_egg_can_lay(protected(life, lasting(plan)))
-  Future {
-    factor: growth_factor(protected(life, lasting(plan))),
-    females,
-    adults,
-    is_too_late: starts_too_late(life, study.oldest_today(), plan),
-  }
+  factor = growth_factor(protected(life, lasting(plan)))
+  is_too_late = starts_too_late(life, study.oldest_today(), plan)
+  has_vanished = is_for_good(plan) and factor >= 1.0 and females[horizon].all(count => count == 0.0)
+  Future { factor, females, adults, is_too_late, has_vanished }
 }
 
 // Until the first protection with any effort starts, the forecast is the one with no plan.
@@ -152,8 +160,8 @@ pub fn trend(factor: F64) -> Trend {
 }
 
 pub fn Future.direction(self) -> Trend {
-  claim (result is :steady | :recovering) == @halts_decline()
-  claim if @is_too_late { result is :doomed } else { result == trend(@factor) }
+  claim (result is :steady | :recovering) == (@halts_decline() and not @has_vanished)
+  claim if @is_too_late { result is :doomed }
 
-  if @is_too_late { :doomed } else { trend(@factor) }
+  if @is_too_late or @has_vanished { :doomed } else { trend(@factor) }
 }

@@ -51,6 +51,7 @@ pub fn prospects(outlook: Forecast, has_years: Bool) -> Text {
     return "Your plan starts too late. No turtle is left who can ever lay."
   }
 
+  if outlook.best.has_vanished { return "No turtle is left to grow at this rate." }
   caveat = if has_years { collapse(outlook) } else { none }
   "{pace(outlook.best.factor, has_years)} {caveat else confidence(outlook)}"
 }
