@@ -131,9 +131,10 @@ The brief left these open, so they're choices.
   The share surviving from birth is worked out from it, and has its own chart.
 - In its years, a protection prevents a whole percentage of all the deaths in a range of ages, up to
   its own maximum. Overlapping protections multiply, so no turtle is saved twice.
-- A decline is halted when a generation replaces itself. That's judged by following a billion eggs,
-  rounded down to whole turtles each year, so a near tie can count as a decline, but a decline never
-  counts as halted. See [How near a tie](#how-near-a-tie).
+- A decline is halted when a generation replaces itself, and some turtle who can lay is left. The
+  first is judged by following a billion eggs, rounded down to whole turtles each year, so a near
+  tie can count as a decline, but a decline never counts as halted.
+  See [How near a tie](#how-near-a-tie).
 - A turtle's worth is that of what she'll lay, whether or not an egg reaches her age. If no
   hatchling lives to lay, there's nothing to measure it by. Its chart stops at a trillion eggs.
 - The low and high results put every age at its low or its high at once.
@@ -145,15 +146,16 @@ The brief left these open, so they're choices.
 - Settling is refused if no hatchling lives to lay or to be an adult, and so is a new or changed
   table. Adults that would be under 1 in 10²⁹⁰ of the turtles count as none, and a boom's eggs are
   counted up to 10³⁰⁰, since a float holds no more. The page says "over a trillion" long before.
+  If today's young are too few for a float, and that leaves a growing forecast with no turtle, the
+  verdict is "Dying out" although nothing starts late.
 - There's no crowding, chance or cost.
 
 ## The rules, and how they're checked
 
 The rules in these tables are proved, for every input. They share these limits:
 
-- **A decline is judged by the long-run growth rate alone,** which counts just the protections that
-  last for good. So "halts the decline" doesn't prove that any turtles are left when a late
-  protection starts. [REVIEWS.md](REVIEWS.md) has cases where none are.
+- **Whether turtles are left goes by which ages have any females,** however few, and not by the
+  forecast's counts. That the two agree, and which ages have females today, is only tested.
 - **The proofs are about the numbers.** That the page shows each in the right place is
   [only tested](#only-tested), and it isn't proved that the code never panics.
 
@@ -164,18 +166,21 @@ The rules in these tables are proved, for every input. They share these limits:
 | The low, best and high forecasts all start from the same turtles today. Each follows its own estimate, under the protections in force each year. | `Forecast.new`, `future`, `yearly_lives`, `lasting` |
 | Each age's survival and eggs are read from the curves, which go through their points in straight lines. | `Study.life`, `Curve.height` |
 | The growth rate is below zero exactly when a generation doesn't replace itself. Such a rate is never classed as steady or recovering. | `growth_factor`, `trend` |
-| The low, best and high curves never cross. If a higher estimate declines, so does a lower one, with or without a plan. | `estimates_stay_in_order`, `verdicts_stay_in_order`, `Forecast.new` |
+| On each estimate, a decline counts as halted exactly when a generation replaces itself under what lasts of the plan, and the turtles never die out. Nothing else is classed as steady or recovering. | `halts_decline`, `future`, `Future.direction` |
+| A plan is too late exactly when an egg could live to lay under what lasts of it, but the turtles die out. That's classed as dying out. | `starts_too_late`, `future`, `Future.direction` |
+| The year given for the adults falling below one is the first such year after today. | `first_year_under_one` |
+| The low, best and high curves never cross. If a higher estimate declines or dies out, so does a lower one, with or without a plan. | `estimates_stay_in_order`, `verdicts_stay_in_order`, `Forecast.new` |
 | Rounding never makes a decline look halted. It can make [a near tie](#how-near-a-tie) look like a decline. | rounding.stet, `future`, `assess` |
 
 | The protections | Claims on |
 |-|-|
-| A protection is "Insufficient on its own" exactly when the population still declines at its maximum. Otherwise it needs the least whole percentage that halts the decline, or nothing if there's no decline. | `need_alone`, `assess`, `headline` |
+| A protection is "Insufficient on its own" exactly when the population still declines, or dies out, at its maximum. Otherwise it needs the least whole percentage that halts the decline, or nothing if there's no decline. | `need_alone`, `assess`, `headline` |
 | "Just enough" is the least effort that halts the decline on the best estimates, with the rest of the plan as it stands. It's never above the maximum. | `need_within`, `assess` |
-| The growth at a protection's maximum is for that protection alone, on the best estimates. It's a decline exactly when the protection is insufficient. | `assess` |
+| The growth at a protection's maximum is for that protection alone, on the best estimates. The protection is insufficient exactly when that's a decline, or it starts too late. | `assess` |
 | A protection prevents its share of the deaths at its ages, to a billionth, and changes nothing else. No plan lowers survival or starts a decline, and one with no effort changes nothing. | `improved`, `protected`, `future`, `an_idle_plan_changes_nothing` |
 | A protection works only from its first year through its last. Until the first one starts, the forecast is the one with no plan. | `in_year`, `only_those_in_force_count`, `nothing_changes_before_the_start` |
 | Today's eggs get year 1's protections at age 0, year 2's at age 1, and so on. | `for_todays_eggs` |
-| If every protection starts in year 1 and lasts for good, the whole plan counts in every year, in the long run and for today's eggs. | `a_plan_for_good_is_always_in_force` |
+| If every protection starts in year 1 and lasts for good, the whole plan counts in every year, in the long run and for today's eggs. It's never too late, so the rate alone says whether it halts the decline. | `a_plan_for_good_is_always_in_force`, `a_plan_for_good_is_never_too_late` |
 | A protection that ends is never said to halt a decline on its own. If a plan halts one, the growth rate stays at zero or above in every year past the 100th. | `need_alone`, `future` |
 
 | Making changes | Claims on |
@@ -187,6 +192,7 @@ The rules in these tables are proved, for every input. They share these limits:
 | Pulling a curve never changes today's turtles. Settling changes only which curves their ages come from, to the present ones. Working out those ages is only tested. | `with_curve`, `settled` |
 | An accepted row of a table gives a point to each curve whose best cell is filled, except for the eggs at age 0. A blank low or high equals the best. Reading the cells is only tested. | `Row.point` |
 | A population that's saved has the name, adult age, adults and curves that were read from its form. An edit settles today's ages just when the curves changed, and an untouched form changes nothing. | `new_study`, `applied_to`, `merged` |
+| A form is refused for clashing with another tab exactly when both have changed the curves. Otherwise the curves that either changed are the ones that are kept. | `merged` |
 | Editing a population loses no protection. One that reached the oldest age still does, and the others keep their ages, cut short at the oldest. Their efforts and years stay. | `applied_to` |
 | A population is added unless there are twelve or another has its name. No save adds a thirteenth, or makes two names the same. Adding, saving or deleting one study leaves the others, and a refusal leaves them all. | `Shelf.add`, `Shelf.update`, `Shelf.remove` |
 
@@ -198,7 +204,7 @@ page rounds as it works that number out. rounding.stet proves how far off it can
 | The page says | The exact number is | If no female lays over 210 eggs a year, as on the first curves |
 |-|-|-|
 | Not declining, or that a protection halts the decline | at least 1 | at least 1 |
-| Declining, with a plan or without, or insufficient | under 1.00125 | under 1.00027 |
+| Declining, with a plan or without, or insufficient though it isn't too late | under 1.00125 | under 1.00027 |
 
 Past an oldest age of 70, the second row's bounds are 1.0026 and 1.00055.
 
@@ -225,14 +231,18 @@ characters and isn't a species'.
   year.
 - That the adults settle into the long-run rate whatever the years, and that the plan's share
   surviving from birth is what the forecast leaves of today's eggs. Both are tried on generated plans.
-- Reading a protection's years from its form, the words for them, and the verdict on a plan that
-  starts too late.
+- Reading a protection's years from its form, and the words for them.
+- That the turtles who are said to be left are the forecast's. Generated studies with a gap in
+  survival are stepped until long after their plan's last change, and compared with the needs and
+  the sentence on the estimates.
+- Which sentences the verdict has. On generated plans, they're compared with the adults' forecast.
 - Today's mix of ages, when it can't be settled, and that it has the number of adults you entered.
   Generated populations are settled, and their adults have to change by the growth rate every year.
 - Reading a table: its cells, their numbers, and which column goes to which curve and estimate.
   Generated tables have to give exactly their points, and to read back once they're written out.
 - Which tables and edits are accepted, and the words of each refusal.
-- What's saved when a form and another tab have both changed a population.
+- The name, adult age and adults that are saved when a form and another tab have both changed a
+  population.
 - Which names count as the same.
 - Everything else that the page shows and says, including which result goes with which label. Page
   tests read the figures and the drawings back, and most of their expected numbers came from a
@@ -241,18 +251,36 @@ characters and isn't a species'.
 - Reading the saved studies. Their text is damaged at random, and each study that's still whole in
   it has to be read.
 - Dragging, typing, touch, the keyboard, Undo, saving, two tabs at once, links, and the fit on a
-  phone. No test can read the browser's bubble on a refused maximum, so that was checked by hand.
+  phone. The middle of each circle and arrow of some bunched curves is touched, at widths from 240
+  to 1,280 pixels. Touch is emulated, and hasn't been tried on a real phone. No test can read the
+  browser's bubble on a refused maximum, so that was checked by hand.
+
+## Known limits
+
+[REVIEWS.md](REVIEWS.md) has the inputs for all but the last.
+
+- A share surviving from birth, or a chance of reaching adulthood, reads too low once it's under
+  about 1 in a million, sometimes by more than half.
+- The page doesn't fit a phone that's under 360 pixels wide.
+- Ctrl+Z in a number field undoes only its text, so an estimate that the number pushed stays
+  changed. The Undo button restores both.
+- A click beside the population form closes it without asking, and what was typed is lost.
+- In a high-contrast theme, the arrows and the protections' tracks can't be seen, and the comparison
+  chart's legend is all one color.
+- The download can give "Infinity" for the worth of an age that no egg reaches.
 
 ## The code
 
 It's all in site/src, where a view's styles and a file's tests are beside it.
 
-- **The rules** have no vars or views: life_table, population, growth, curve, curves, protection,
-  years, species, subject, study, shelf, forecast, assessment and measures. pasted_table and details
-  read the population form. rounding only has proofs, and its lemmas are in proofs/rounding.
+- **The rules** have no vars or views: life_table, population, growth, lineage, curve, curves,
+  protection, years, species, subject, study, shelf, forecast, assessment and measures. pasted_table
+  and details read the population form. rounding only has proofs. Its lemmas and lineage's are in
+  proofs/.
 - **The state** is in workbench, apart from the chosen year, which is in timeline.
 - **The views** start at app. Their charts share chart, plot and age_axis, and their words are
-  mostly in wording and findings. number_label words a number field's refusal.
+  mostly in wording and findings. crowding says which points are dots. number_label words a number
+  field's refusal, and typing enters a number before a finger's drag.
 
 It uses Stet's look, data_table, undo, dialog, tabs, toasts, tooltips, shortcuts, range_slider and
 icons. Stet has no part for charts, so those are drawn here. Two parts were left where they might
