@@ -95,7 +95,9 @@ fn future(study: Study, plan: [Protection], estimate: Estimate) -> Future {
   }
 
   // Only a forecast that's empty has vanished.
-  claim if result.has_vanished { every count in result.females[horizon] { count == 0.0 } }
+  claim if result.has_vanished {
+    every count in result.females[horizon] { count == 0.0 }
+  }
 
   life = study.life(estimate)
   females = project(study.today(), yearly_lives(life, plan, horizon))
