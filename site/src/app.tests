@@ -1,6 +1,6 @@
 import test_tabs { css, open_tab }
 import ./details { Entries }
-import ./helpers { add_population, enter, text_of }
+import ./helpers { add_population, enter, heights, open_north_beach, text_of }
 
 with test_tabs
 
@@ -77,8 +77,8 @@ test "the shortest life and the longest name fit a phone" {
   tab.resize(360, 740)
   add_population(tab, Entries { name: "W".repeat(40), adult_age: "2", adults_today: "50", table })
   expect tab.texts(css("#importance dt")) == ["Eggs and hatchlings", "Young, age 1", "Adults, 2–5"]
-  (egg, hatchling) = (tab.bounding_box(css("#reading-0")), tab.bounding_box(css("#reading-1")))
-  expect egg.x + egg.width <= hatchling.x and not tab.overflows_horizontally(css("html"))
+  (eggs, hatchlings) = (tab.bounding_box(css("#reading-0")), tab.bounding_box(css("#reading-1")))
+  expect eggs.x + eggs.width <= hatchlings.x and not tab.overflows_horizontally(css("html"))
   for (button, answer) in [("Edit", "Cancel"), ("Delete", "Keep it")] {
     tab.click(button)
     box = tab.bounding_box(css("dialog"))
@@ -91,7 +91,7 @@ test "the shortest life and the longest name fit a phone" {
 
 test "nothing that's clicked or typed breaks a population's page" {
   set_time_limit(120s)
-  helpers.open_north_beach().run_random_steps(120)
+  open_north_beach().run_random_steps(120)
 }
 
 test "the wildest population is still drawn and put into words" {
@@ -105,7 +105,7 @@ test "the wildest population is still drawn and put into words" {
   for measure in ["Share of growth", "Gain from protecting", "Worth of one turtle"] {
     tab.click(measure)
     expect not tab.screen().contains("NaN") and tab.count(css(".bars")) == 2
-    expect not helpers.heights(tab, "#age-classes .bars").has("NaN")
+    expect not heights(tab, "#age-classes .bars").has("NaN")
   }
 }
 

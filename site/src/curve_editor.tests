@@ -3,13 +3,11 @@ import test_tabs { BrowserTab, css, open_blank_tab, open_tab }
 import ./curve { Age, Level, curve_of }
 import ./details { Entries }
 import ./helpers {
-  add_population, dense_entries, enter, heights, level_of, north_beach, outlook_of, save_form,
+  add_population, dense_entries, egg, enter, heights, level_of, north_beach, outlook_of, save_form,
   store_studies, text_of,
 }
 
 with test_tabs
-
-const egg = "Survival, egg, best estimate"
 
 // Presses a handle and moves it by these percentages of the plot, without letting go.
 fn pull(tab: BrowserTab, chart: Str, handle: Str, right: F64, up: F64) {

@@ -1,6 +1,6 @@
 import json
 import test_tabs { BrowserTab, css, open_blank_tab }
-import ./helpers { enter, level_of, text_of }
+import ./helpers { effort_of, egg, enter, level_of, nests, nets, slider_of, text_of }
 import ./shelf { Shelf }
 import ./study { Study }
 
@@ -10,16 +10,11 @@ with test_tabs
 data Grip { name: Text, frame: Text, first: (F64, F64), second: (F64, F64) }
 
 fn handle() -> Grip {
-  Grip {
-    name: "Survival, egg, best estimate",
-    frame: css("#survival .plot"),
-    first: (20.0, 40.0),
-    second: (20.0, 10.0),
-  }
+  Grip { name: egg, frame: css("#survival .plot"), first: (20.0, 40.0), second: (20.0, 10.0) }
 }
 
-fn slider(protection: Str = "Keep adults out of nets") -> Grip {
-  name = "Deaths prevented by {protection}"
+fn slider(protection: Str = nets) -> Grip {
+  name = slider_of(protection)
   Grip { name, frame: name, first: (80.0, 14.0), second: (120.0, 14.0) }
 }
 
@@ -117,8 +112,7 @@ test "a touch that's interrupted changes nothing" {
 
 test "an abandoned drag doesn't come back to life, or end, with another pointer's" {
   set_time_limit(120s)
-  (first, second) =
-    each((handle(), slider()), (slider(), handle()), (slider(), slider("Guard the nests")))
+  (first, second) = each((handle(), slider()), (slider(), handle()), (slider(), slider(nests)))
   tab = open_page()
   before = state_of(tab)
   press(tab, :mouse, first)
@@ -143,9 +137,9 @@ test "a slider's whole drag is one step to undo, wherever it's let go" {
   let_go(tab, pointer)
   tab.press_in(slider().name, "left")
   tab.click("Undo")
-  expect tab.value(slider().name) == "90"
+  expect effort_of(tab, nets) == "90"
   tab.click("Undo")
-  expect tab.value(slider().name) == "0" and tab.is_disabled("Undo")
+  expect effort_of(tab, nets) == "0" and tab.is_disabled("Undo")
 }
 
 test "a number that's still being typed and a slider's drag are both kept" {
@@ -156,7 +150,7 @@ test "a number that's still being typed and a slider's drag are both kept" {
   let_go(tab, pointer)
   tab.focus("Copy link")
   tab.reload()
-  expect tab.value("Adult females today") == "1234" and tab.value(slider().name) == "90"
+  expect tab.value("Adult females today") == "1234" and effort_of(tab, nets) == "90"
 }
 
 // Slides the nets from 0% to 61% with a finger. The thumb is 18 pixels wide.
@@ -165,7 +159,7 @@ fn slide_nets_by_finger(tab: BrowserTab) {
   press(tab, :finger(1), slider())
   move(tab, :finger(1), slider(), (9.0 + travel * 61.0 / 90.0, 14.0))
   let_go(tab, :finger(1))
-  expect tab.value(slider().name) == "61"
+  expect effort_of(tab, nets) == "61"
 }
 
 test "a typed survival is entered before a finger slides a protection, as a step of its own" {
@@ -175,7 +169,7 @@ test "a typed survival is entered before a finger slides a protection, as a step
   expect text_of(tab, "#trend") == "Declining" and text_of(tab, "#rate") == "−2.0%"
   expect text_of(tab, "#protection-1 .finding") == "Halts the decline at 87%"
   tab.tap("Undo")
-  expect tab.value(slider().name) == "0" and text_of(tab, "#rate") == "−6.1%"
+  expect effort_of(tab, nets) == "0" and text_of(tab, "#rate") == "−6.1%"
   tab.tap("Undo")
   expect tab.value("Best % surviving") == "45.0" and text_of(tab, "#rate") == "−3.6%"
   expect tab.is_disabled("Undo")
@@ -238,8 +232,8 @@ test "a tap on a slider's track enters a typed number first, and a refused one c
   tab = open_page()
   tab.type("Best % surviving", typed)
   tab.tap(slider().name)
-  expect tab.value(slider().name) == "45"
+  expect effort_of(tab, nets) == "45"
   tab.tap("Undo")
-  expect tab.value(slider().name) == "0"
+  expect effort_of(tab, nets) == "0"
   expect level_of(tab, handle().name) == "{entered}%"
 }

@@ -25,6 +25,9 @@ pub fn heights(tab: BrowserTab, selector: Str) -> List<Text> {
   })
 }
 
+// The handle of the best estimate of the eggs' survival.
+pub const egg = "Survival, egg, best estimate"
+
 // What a curve's handle says that its level is.
 pub fn level_of(tab: BrowserTab, handle: Str) -> Text {
   tab.attribute(handle, "aria-valuetext") else panic("{handle} isn't a handle")
@@ -51,11 +54,25 @@ pub fn bar_at(tab: BrowserTab, chart: Str, age: Int) -> (Text, Text) {
   (tip else panic("the bar has no tooltip"), heights(tab, "{chart} .bars")[age * 4 + 1])
 }
 
+// The names of the protections that every study starts with.
+pub const nests = "Guard the nests"
+pub const nets = "Keep adults out of nets"
+pub const grounds = "Protect feeding grounds"
+
+// The label of a protection's slider.
+pub fn slider_of(protection: Str) -> Text { "Deaths prevented by {protection}" }
+
+pub fn slide(tab: BrowserTab, protection: Str, effort: Int) {
+  tab.type(slider_of(protection), "{effort}")
+}
+
+pub fn effort_of(tab: BrowserTab, protection: Str) -> Text { tab.value(slider_of(protection)) }
+
 // Gives the loggerheads a plan that halts their decline, with some of each protection.
 pub fn make_plan(tab: BrowserTab) {
-  tab.type("Deaths prevented by Guard the nests", "40")
-  tab.type("Deaths prevented by Keep adults out of nets", "30")
-  tab.type("Deaths prevented by Protect feeding grounds", "10")
+  slide(tab, nests, 40)
+  slide(tab, nets, 30)
+  slide(tab, grounds, 10)
   expect text_of(tab, "#trend") == "Recovering"
 }
 
@@ -94,20 +111,50 @@ pub fn own_study(id: Int, name: Str) -> Study {
   Entries { ..north_entries(), name }.read().new_study(id)
 }
 
-// Saves the population form, once these of its fields have been typed in.
-pub fn save_form(tab: BrowserTab, fields: [(Str, Str)]) {
+// The target for a field of a dialog's form, for the two whose labels won't do.
+pub fn form_field(label: Str) -> Text {
+  match label {
+    // The page behind the form has a field for the adults too.
+    "Adult females today" => css("dialog .facts label:last-child input")
+    // Its label takes in the hint below it.
+    "Maximum" => css("dialog [inputmode][required]")
+    else => label
+  }
+}
+
+// Types in these fields of whichever form is open, a population's or a protection's.
+pub fn fill_form(tab: BrowserTab, fields: [(Str, Str)]) {
   for (field, text) in fields { tab.type(form_field(field), text) }
+}
+
+pub fn save_form(tab: BrowserTab, fields: [(Str, Str)]) {
+  fill_form(tab, fields)
   tab.click("Save")
 }
 
-pub fn set_years(tab: BrowserTab, protection: Str, first: Str, last: Str) {
-  tab.click("Edit {protection}")
-  save_form(tab, [("First year", first), ("Last year", last)])
+// Opens the form for a new protection, and leaves it open with this name in it.
+pub fn begin_proposal(tab: BrowserTab, name: Str) {
+  tab.click("Propose a protection")
+  tab.type("Name", name)
 }
 
-// The page behind the form has a field for the adults too.
-pub fn form_field(label: Str) -> Text {
-  if label == "Adult females today" { css("dialog .facts label:last-child input") } else { label }
+pub fn propose(tab: BrowserTab, name: Str, fields: [(Str, Str)] = []) {
+  begin_proposal(tab, name)
+  save_form(tab, fields)
+}
+
+pub fn edit_protection(tab: BrowserTab, protection: Str, fields: [(Str, Str)]) {
+  tab.click("Edit {protection}")
+  save_form(tab, fields)
+}
+
+pub fn set_years(tab: BrowserTab, protection: Str, first: Str, last: Str) {
+  edit_protection(tab, protection, [("First year", first), ("Last year", last)])
+}
+
+pub fn remove_protection(tab: BrowserTab, protection: Str) {
+  tab.click("Edit {protection}")
+  tab.click("Remove")
 }
 
 pub fn add_population(tab: BrowserTab, entries: Entries) {

@@ -1,5 +1,5 @@
 import test_tabs { BrowserTab, css, open_blank_tab, open_tab, role }
-import ./helpers { enter, level_of, text_of }
+import ./helpers { egg, enter, level_of, nests, save_form, text_of }
 
 with test_tabs
 
@@ -65,19 +65,16 @@ test "a number is still read in the person's own language" {
   tab.set_language("de")
   tab.visit("/")
   enter(tab, "Best % surviving", "47,5")
-  expect level_of(tab, "Survival, egg, best estimate") == "47.5%"
+  expect level_of(tab, egg) == "47.5%"
   enter(tab, adults, "1.234")
   expect notices(tab)[0].contains("That could be two numbers.")
 }
 
 test "a protection's maximum says what it accepts, and can be put right" {
   tab = open_tab("/")
-  tab.click("Edit Guard the nests")
+  tab.click("Edit {nests}")
   expect text_of(tab, "dialog label small").ends_with("It’s a whole number from 0 to 100.")
-  for maximum in ["101", "100"] {
-    tab.type(css("dialog [inputmode][required]"), maximum)
-    tab.click("Save")
-  }
+  for maximum in ["101", "100"] { save_form(tab, [("Maximum", maximum)]) }
 
   expect tab.count(role(:dialog)) == 0
     and text_of(tab, "#protection-0 .caption small") == "at most 100%"

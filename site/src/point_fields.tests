@@ -1,5 +1,5 @@
 import test_tabs { BrowserTab, css, open_blank_tab, open_tab }
-import ./helpers { enter, heights, level_of, press_until }
+import ./helpers { egg, enter, heights, level_of, press_until }
 import ./wording { age_name }
 
 with test_tabs
@@ -27,7 +27,7 @@ test "typing an estimate leaves the others alone, unless it passes them" {
 test "what isn't a percentage changes nothing" {
   tab = open_tab("/")
   enter(tab, "Best % surviving", each("100.1", "-1", "lots", ""))
-  expect level_of(tab, "Survival, egg, best estimate") == "45.0%"
+  expect level_of(tab, egg) == "45.0%"
 }
 
 test "a typed age stops short of the next point" {

@@ -1,7 +1,8 @@
 import test_tabs { BrowserTab, css, open_tab, role }
 import ./helpers {
-  add_population, eggs_today, enter, form_field, level_of, messages, north_beach, north_entries,
-  open_name, open_north_beach, outlook_of, population_names, save_form, store_beaches, text_of,
+  add_population, effort_of, egg, eggs_today, enter, form_field, level_of, messages, nests,
+  north_beach, north_entries, open_name, open_north_beach, outlook_of, population_names, propose,
+  remove_protection, save_form, slide, slider_of, store_beaches, text_of,
 }
 
 with test_tabs
@@ -96,11 +97,11 @@ test "two tabs can each add a population, and keep each other's changes to one" 
   add_population(second, Entries { ..north_entries(), name: "Cove" })
   expect population_names(first) == ["North beach", "Cove"] and open_name(first) == "North beach"
 
-  first.press_in("Survival, egg, best estimate", "up")
+  first.press_in(egg, "up")
   second.click("North beach")
-  second.type("Deaths prevented by Guard the nests", "30")
+  slide(second, nests, 30)
   expect second.value("Best % surviving") == "20.5"
-  expect first.value("Deaths prevented by Guard the nests") == "30" and first.is_disabled("Undo")
+  expect effort_of(first, nests) == "30" and first.is_disabled("Undo")
 }
 
 fn edit_population(tab: BrowserTab, fields: [(Str, Str)]) {
@@ -162,14 +163,12 @@ test "a refused edit says what's wrong, keeps the form as typed, and changes not
 test "a shorter life is refused while a protection starts past it, and is one step to undo" {
   shorter = north_beach.replace("\n80,", "\n40,")
   tab = open_north_beach()
-  tab.click("Propose a protection")
-  save_form(tab, [("Name", "Boats"), ("Youngest age", "50"), ("Oldest age", "60")])
+  propose(tab, "Boats", fields: [("Youngest age", "50"), ("Oldest age", "60")])
   edit_population(tab, [("Table", shorter)])
   expect text_of(tab, "#refusal").starts_with("“Boats” starts at age 50")
   tab.click("Cancel")
 
-  tab.click("Edit Boats")
-  tab.click("Remove")
+  remove_protection(tab, "Boats")
   edit_population(tab, [("Table", shorter)])
   expect outlook_of(tab) == ["−3.4%", "300"]
     and text_of(tab, "#protection-1 h3 small") == "ages 25–40"
@@ -216,7 +215,7 @@ test "a changed table is refused once another tab has changed the curves, until 
 }
 
 fn egg_and_eggs(tab: BrowserTab) -> List<Text> {
-  ["Survival, egg, best estimate", "Offspring, age 27, best estimate"].map(it => level_of(tab, it))
+  [egg, "Offspring, age 27, best estimate"].map(it => level_of(tab, it))
 }
 
 test "a changed table is still saved if another tab has changed only the adults and the plan" {
@@ -224,11 +223,10 @@ test "a changed table is still saved if another tab has changed only the adults 
   first.click("Edit")
   second.click("North beach")
   enter(second, "Adult females today", "1200")
-  second.type("Deaths prevented by Guard the nests", "30")
+  slide(second, nests, 30)
   save_form(first, [("Table", north_beach.replace("0,20,", "0,21,"))])
-  expect ["Best % surviving", "Adult females today", "Deaths prevented by Guard the nests"].map(
-    it => second.value(it)
-  ) == ["21.0", "1200", "30"]
+  expect ["Best % surviving", "Adult females today", slider_of(nests)].map(it => second.value(it))
+    == ["21.0", "1200", "30"]
 }
 
 test "a protection's open form is cut short with a life that another tab shortens" {

@@ -1,5 +1,5 @@
 import test_tabs { BrowserTab, css, open_tab }
-import ./helpers { enter, heights }
+import ./helpers { enter, heights, nests, nets, slide }
 
 with test_tabs
 
@@ -19,7 +19,7 @@ test "the chart follows the adults from today, between their low and high estima
 
 test "with a plan, the band is the plan's" {
   tab = open_tab("/")
-  tab.type("Deaths prevented by Keep adults out of nets", "30")
+  slide(tab, nets, 30)
 
   // In year 50 there are 6,400 adults on the high estimates and 451 on the low, on a scale of
   // 5,000.
@@ -33,8 +33,8 @@ test "the chart says when the high estimate runs off its top" {
   tab = open_tab("/")
   tab.click("Leatherback")
   expect warnings(tab).is_empty()
-  tab.type("Deaths prevented by Guard the nests", "25")
-  tab.type("Deaths prevented by Keep adults out of nets", "60")
+  slide(tab, nests, 25)
+  slide(tab, nets, 60)
   expect warnings(tab) == ["The high estimate runs off the top."]
 }
 
@@ -43,17 +43,17 @@ fn is_over_the_top(drawn: [Text]) -> Bool {
 }
 
 test "the chart names just the lines that are drawn past its top" {
-  (egg, nets, expected) = each(
-    ("13", "0", "The high estimate runs off the top."),
-    ("50", "40", "The best and high estimates run off the top."),
-    ("80", "40", "The best and high estimates run off the top. So does the dashed line."),
-    ("100", "0", "The best and high estimates run off the top."),
-    ("100", "40", "All three estimates run off the top. So does the dashed line."),
+  (survival, effort, expected) = each(
+    ("13", 0, "The high estimate runs off the top."),
+    ("50", 40, "The best and high estimates run off the top."),
+    ("80", 40, "The best and high estimates run off the top. So does the dashed line."),
+    ("100", 0, "The best and high estimates run off the top."),
+    ("100", 40, "All three estimates run off the top. So does the dashed line."),
   )
   tab = open_tab("/")
   tab.click("Green")
-  enter(tab, if egg == "100" { "Low % surviving" } else { "Best % surviving" }, egg)
-  tab.type("Deaths prevented by Keep adults out of nets", nets)
+  enter(tab, if survival == "100" { "Low % surviving" } else { "Best % surviving" }, survival)
+  slide(tab, nets, effort)
   expect warnings(tab) == [Text(expected)]
 
   band = heights(tab, "#projection .band")
@@ -61,7 +61,7 @@ test "the chart names just the lines that are drawn past its top" {
   expect is_over_the_top(band[101..]) == expected.starts_with("All")
   expect is_over_the_top(heights(tab, "#projection .line:not(.dashes)"))
     == not expected.starts_with("The high")
-  if nets != "0" {
+  if effort > 0 {
     expect is_over_the_top(heights(tab, "#projection .dashes")) == expected.contains("dashed")
   }
 }
@@ -72,7 +72,7 @@ test "on a phone, the longest of those words fit, and move nothing" {
   height = tab.bounding_box(css("#projection")).height
   tab.click("Green")
   enter(tab, "Best % surviving", "80")
-  tab.type("Deaths prevented by Keep adults out of nets", "40")
+  slide(tab, nets, 40)
   words = tab.bounding_box(css("#projection .off-the-top span"))
   expect not words.overlaps(tab.bounding_box("Adult females today"))
   expect words.x + words.width <= 360.0 and tab.bounding_box(css("#projection")).height == height

@@ -1,21 +1,15 @@
 import test_tabs { BrowserTab, css, open_tab, role }
-import ./helpers { set_years, text_of }
+import ./helpers {
+  begin_proposal, edit_protection, effort_of, fill_form, grounds, nests, nets, propose,
+  remove_protection, set_years, slide, text_of,
+}
 
 with test_tabs
 
-fn propose(tab: BrowserTab, name: Str) {
-  tab.click("Propose a protection")
-  tab.type("Name", name)
-  tab.click("Save")
-}
-
 test "a proposed protection is assessed like the others" {
   tab = open_tab("/")
-  tab.click("Propose a protection")
-  tab.type("Name", " Slow the boats ")
-  tab.type("Youngest age", "5")
-  tab.type("Oldest age", "30")
-  tab.type(css("dialog [inputmode][required]"), "50")
+  begin_proposal(tab, " Slow the boats ")
+  fill_form(tab, [("Youngest age", "5"), ("Oldest age", "30"), ("Maximum", "50")])
   expect text_of(tab, "#covered") == "Protects ages 5–30"
   tab.click("Save")
   expect text_of(tab, "#protection-3 h3") == "Slow the boats ages 5–30"
@@ -25,9 +19,7 @@ test "a proposed protection is assessed like the others" {
 test "lowering a maximum below the need makes it insufficient, and lowers the effort too" {
   tab = open_tab("/")
   tab.click("Just enough: 57% for Keep adults out of nets")
-  tab.click("Edit Keep adults out of nets")
-  tab.type(css("dialog [inputmode][required]"), "56")
-  tab.click("Save")
+  edit_protection(tab, nets, [("Maximum", "56")])
   expect text_of(tab, "#protection-1 .finding") == "Insufficient on its own"
   expect text_of(tab, "#protection-1 .effort") == "Prevent 56% of deaths"
   expect text_of(tab, "#trend") == "Declining"
@@ -36,10 +28,7 @@ test "lowering a maximum below the need makes it insufficient, and lowers the ef
 test "a form with no name or a bad maximum isn't saved, and Cancel adds nothing" {
   (name, maximum) = each(("", "50"), ("Boats", ""), ("Boats", "101"), ("Boats", "half"))
   tab = open_tab("/")
-  tab.click("Propose a protection")
-  tab.type("Name", name)
-  tab.type(css("dialog [inputmode][required]"), maximum)
-  tab.click("Save")
+  propose(tab, name, fields: [("Maximum", maximum)])
   expect tab.count(role(:dialog)) == 1
   tab.click("Cancel")
   expect tab.count(role(:dialog)) == 0 and tab.count(css(".finding")) == 3
@@ -49,8 +38,7 @@ test "there's room for six protections, and removing one makes room again" {
   tab = open_tab("/")
   for name in ["Boats", "Lights", "Plastic"] { propose(tab, name) }
   expect tab.is_disabled("Propose a protection")
-  tab.click("Edit Guard the nests")
-  tab.click("Remove")
+  remove_protection(tab, nests)
   propose(tab, "Foxes")
   expect tab.texts(css("#protections li h3")).map(heading => Text(heading.cut(' ').0))
     == ["Keep", "Protect", "Boats", "Lights", "Plastic", "Foxes"]
@@ -58,35 +46,27 @@ test "there's room for six protections, and removing one makes room again" {
 
 test "with every protection removed, the page says so" {
   tab = open_tab("/")
-  for name in ["Guard the nests", "Keep adults out of nets", "Protect feeding grounds"] {
-    tab.click("Edit {name}")
-    tab.click("Remove")
-  }
+  for name in [nests, nets, grounds] { remove_protection(tab, name) }
 
   expect tab.is_visible("There are no protections to compare. Propose one below.")
 }
 
 test "undoing a lower maximum puts the slider back above it" {
   tab = open_tab("/")
-  tab.type("Deaths prevented by Guard the nests", "80")
-  tab.click("Edit Guard the nests")
-  tab.type(css("dialog [inputmode][required]"), "0")
-  tab.click("Save")
-  expect tab.value("Deaths prevented by Guard the nests") == "0"
+  slide(tab, nests, 80)
+  edit_protection(tab, nests, [("Maximum", "0")])
+  expect effort_of(tab, nests) == "0"
   tab.click("Undo")
-  expect tab.value("Deaths prevented by Guard the nests") == "80"
+  expect effort_of(tab, nests) == "80"
 }
 
 test "two tabs that propose at the same time each keep their protection" {
   (first, second) = (open_tab("/"), open_tab("/"))
-  first.click("Propose a protection")
-  first.type("Name", "Boats")
+  begin_proposal(first, "Boats")
   propose(second, "Lights")
   first.click("Save")
   expect second.texts(css("#protections li h3"))[3..] == ["Lights ages 1–54", "Boats ages 1–54"]
 }
-
-const nests = "Guard the nests"
 
 // Each card's name and ages, with its effort and its maximum.
 fn cards(tab: BrowserTab) -> List<Text> {
@@ -100,16 +80,11 @@ type Meddling = proposes | slides | edits | delays | removes | replaces
 fn meddle(tab: BrowserTab, meddling: Meddling) {
   match meddling {
     :proposes => propose(tab, "Lights")
-    :slides => tab.type("Deaths prevented by {nests}", "40")
-    :edits => {
-      tab.click("Edit {nests}")
-      tab.type("Oldest age", "3")
-      tab.click("Save")
-    }
+    :slides => slide(tab, nests, 40)
+    :edits => edit_protection(tab, nests, [("Oldest age", "3")])
     :delays => set_years(tab, nests, "11", "")
     :removes | :replaces => {
-      tab.click("Edit {nests}")
-      tab.click("Remove")
+      remove_protection(tab, nests)
       if meddling == :replaces { propose(tab, "Lights") }
     }
   }
@@ -146,8 +121,7 @@ test "a form can't remove a protection that another tab has changed or put in it
 
 test "if another tab fills the plan, a form says so and keeps what was typed" {
   (first, second) = (open_tab("/"), open_tab("/"))
-  first.click("Propose a protection")
-  first.type("Name", "Boats")
+  begin_proposal(first, "Boats")
   for name in ["Lights", "Plastic", "Foxes"] { propose(second, name) }
   expect first.is_disabled("Save")
   expect text_of(first, "dialog [role=alert]")

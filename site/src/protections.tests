@@ -1,10 +1,7 @@
 import test_tabs { BrowserTab, css, open_tab }
-import ./helpers { enter, heights, make_plan, text_of }
+import ./helpers { effort_of, enter, heights, make_plan, nests, nets, slide, slider_of, text_of }
 
 with test_tabs
-
-const nests = "Deaths prevented by Guard the nests"
-const nets = "Deaths prevented by Keep adults out of nets"
 
 fn findings(tab: BrowserTab) -> List<Text> { tab.texts(css(".finding")) }
 
@@ -28,13 +25,13 @@ test "just enough halts the decline, and one point less doesn't" {
   tab.click("Just enough: 57% for Keep adults out of nets")
   expect text_of(tab, "#trend") == "Holding steady" and text_of(tab, "#rate") == "+0.05%"
   expect text_of(tab, "#protection-0 .help") == "The rest of your plan is enough."
-  tab.type(nets, "56")
+  slide(tab, nets, 56)
   expect text_of(tab, "#trend") == "Declining" and text_of(tab, "#rate") == "−0.01%"
 }
 
 test "a plan lowers what the other protections need, but not what they need on their own" {
   tab = open_tab("/")
-  tab.type(nests, "90")
+  slide(tab, nests, 90)
   expect text_of(tab, "#rate") == "−1.1%"
   expect tab.texts(css(".shortcuts button")) == ["Just enough: 20%", "Just enough: 9%"]
   expect findings(tab)
@@ -59,7 +56,7 @@ test "leatherbacks need two protections at once" {
   tab = open_tab("/")
   tab.click("Leatherback")
   expect findings(tab) == List.filled(3, Text("Insufficient on its own"))
-  tab.type(nests, "25")
+  slide(tab, nests, 25)
   tab.click("Just enough: 60% for Keep adults out of nets")
   expect text_of(tab, "#trend") == "Holding steady"
 }
@@ -75,7 +72,7 @@ test "a population that isn't declining needs nothing" {
 
 test "the projection shows the plan beside doing nothing" {
   tab = open_tab("/")
-  tab.type(nets, "90")
+  slide(tab, nets, 90)
   expect text_of(tab, "#trend") == "Recovering"
   expect tab.texts(css("#range dd")) == ["+0.10%", "+4.8%"]
 
@@ -101,7 +98,7 @@ test "the comparison runs each protection from doing nothing to its maximum, wha
 
 test "the survival chart shows what the plan does, at just the ages that it covers" {
   tab = open_tab("/")
-  tab.type(nets, "50")
+  slide(tab, nets, 50)
   planned = heights(tab, "#survival .dashes")
   expect [planned[0], planned[20], planned[24], planned[54]] == ["45.0", "80.0", "90.5", "90.0"]
 }
@@ -114,26 +111,27 @@ fn thumb_at(tab: BrowserTab, slider: Str, effort: Int) -> F64 {
 
 // Presses the nets' slider at 0% and drags it to this effort, without letting go.
 fn slide_nets(tab: BrowserTab, effort: Int) {
-  tab.hover(nets)
-  tab.point_at(nets, thumb_at(tab, nets, 0), 14.0)
+  tab.hover(slider_of(nets))
+  tab.point_at(slider_of(nets), thumb_at(tab, slider_of(nets), 0), 14.0)
   tab.pointer_down()
-  tab.point_at(nets, thumb_at(tab, nets, effort), 14.0)
-  expect tab.value(nets) == "{effort}"
+  tab.point_at(slider_of(nets), thumb_at(tab, slider_of(nets), effort), 14.0)
+  expect effort_of(tab, nets) == "{effort}"
 }
 
 test "Escape abandons a slider's drag, and the next drag is kept" {
   tab = open_tab("/")
   slide_nets(tab, 45)
   tab.press("escape")
-  tab.point_at(nets, thumb_at(tab, nets, 45) + 4.0, 14.0)
+  tab.point_at(slider_of(nets), thumb_at(tab, slider_of(nets), 45) + 4.0, 14.0)
   tab.pointer_up()
-  expect tab.value(nets) == "0" and text_of(tab, "#protection-1 .effort") == "Prevent 0% of deaths"
+  expect effort_of(tab, nets) == "0"
+    and text_of(tab, "#protection-1 .effort") == "Prevent 0% of deaths"
   expect text_of(tab, "#rate") == "−3.6%" and tab.is_disabled("Undo")
   tab.reload()
-  expect tab.value(nets) == "0"
+  expect effort_of(tab, nets) == "0"
 
   slide_nets(tab, 57)
   tab.pointer_up()
   tab.reload()
-  expect tab.value(nets) == "57" and text_of(tab, "#rate") == "+0.05%"
+  expect effort_of(tab, nets) == "57" and text_of(tab, "#rate") == "+0.05%"
 }

@@ -1,5 +1,5 @@
 import test_tabs { css, open_tab }
-import ./helpers { text_of }
+import ./helpers { nets, slide, text_of }
 
 with test_tabs
 
@@ -16,7 +16,7 @@ test "the school has as many turtles as its caption says" {
 
 test "a boom fills the school, and its caption says that there are more" {
   tab = open_tab("/")
-  tab.type("Deaths prevented by Keep adults out of nets", "90")
+  slide(tab, nets, 90)
   expect text_of(tab, "#school figcaption") == "Adults in 20 years: over 40 for every 20 today"
   expect tab.count(css(".turtle.alive")) == 40
 }

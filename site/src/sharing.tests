@@ -1,27 +1,24 @@
 import test_tabs { css, open_tab }
 import ./helpers {
-  enter, level_of, messages, open_name, open_north_beach, outlook_of, population_names, save_form,
-  store_beaches,
+  add_population, copy_link, effort_of, egg, enter, level_of, messages, nets, north_entries,
+  open_name, open_north_beach, outlook_of, population_names, save_form, slide, store_beaches,
 }
 
 with test_tabs
-
-const egg = "Survival, egg, best estimate"
-const nets = "Deaths prevented by Keep adults out of nets"
 
 // A link to green turtles with an egg survival of 13.5%, and a plan.
 fn shared_link() -> Text {
   tab = open_tab("/", browser: "sender")
   tab.click("Green")
   tab.press_in(egg, "up")
-  tab.type(nets, "30")
-  helpers.copy_link(tab)
+  slide(tab, nets, 30)
+  copy_link(tab)
 }
 
 test "a link opens the same species, curves and plan elsewhere" {
   tab = open_tab(shared_link())
   expect tab.attribute("Green", "aria-pressed") == "true"
-  expect level_of(tab, egg) == "13.5%" and tab.value(nets) == "30"
+  expect level_of(tab, egg) == "13.5%" and effort_of(tab, nets) == "30"
 }
 
 test "a reload doesn't bring the link's study back over later changes" {
@@ -51,9 +48,9 @@ test "a link that's been cut short says so, and changes nothing" {
 // A link to North beach, whose egg survival was lowered after its ages had been settled.
 fn population_link() -> Text {
   tab = open_tab("/", browser: "sender")
-  helpers.add_population(tab, helpers.north_entries())
+  add_population(tab, north_entries())
   enter(tab, "Best % surviving", "10")
-  helpers.copy_link(tab)
+  copy_link(tab)
 }
 
 test "a link adds its whole population, once" {
@@ -91,7 +88,7 @@ test "a link goes by the name, ignoring case, and what it replaces can be brough
 
 test "a link to a population that has since been renamed adds another" {
   tab = open_north_beach()
-  link = helpers.copy_link(tab)
+  link = copy_link(tab)
   tab.click("Edit")
   save_form(tab, [("Name", "Cove")])
   tab.visit(link)

@@ -1,5 +1,5 @@
 import test_tabs { css, open_tab }
-import ./helpers { enter, heights, make_plan, set_years, text_of }
+import ./helpers { bar_at, enter, grounds, heights, make_plan, nests, set_years, slide, text_of }
 
 with test_tabs
 
@@ -19,7 +19,7 @@ test "the curve and the odds of reaching adulthood" {
 
 test "a plan raises the odds" {
   tab = open_tab("/")
-  tab.type("Deaths prevented by Guard the nests", "90")
+  slide(tab, nests, 90)
   expect text_of(tab, "#odds")
     == "An egg’s chance of reaching adulthood, at 22, is 1 in 714, or 1 in 340 with your plan."
   expect heights(tab, "#survivors .dashes")[22] == "71.9"
@@ -28,20 +28,19 @@ test "a plan raises the odds" {
 test "today's eggs miss a nest guard that starts next year" {
   tab = open_tab("/")
   expect tab.count(css("#followed")) == 0
-  tab.type("Deaths prevented by Guard the nests", "90")
+  slide(tab, nests, 90)
   expect text_of(tab, "#followed").contains("follow today’s eggs")
   expect text_of(tab, "#cohort") == "Of today’s 201,000 female eggs, 921 reach age 20."
   tab.type("Years from today", "23")
   expect text_of(tab, "#readout .protected strong") == "2,280"
 
-  set_years(tab, "Guard the nests", "2", "")
+  set_years(tab, nests, "2", "")
   expect text_of(tab, "#readout .protected strong") == "2,030"
   tab.type("Years from today", "20")
   expect text_of(tab, "#cohort") == "Of today’s 201,000 female eggs, 438 reach age 20."
 
   // Next year's eggs are guarded, and are a year behind.
-  expect [19, 20].map(age => helpers.bar_at(tab, "#age-classes", age).0)
-    == ["Age 19: 1,110", "Age 20: 438"]
+  expect [19, 20].map(age => bar_at(tab, "#age-classes", age).0) == ["Age 19: 1,110", "Age 20: 438"]
   expect text_of(tab, "#odds")
     == "An egg’s chance of reaching adulthood, at 22, is 1 in 714, with your plan too."
   expect heights(tab, "#survivors .dashes") == heights(tab, "#survivors .natural .line")
@@ -49,8 +48,8 @@ test "today's eggs miss a nest guard that starts next year" {
 
 test "today's eggs get a late protection from the age that they've reached by then" {
   tab = open_tab("/")
-  tab.type("Deaths prevented by Protect feeding grounds", "35")
-  set_years(tab, "Protect feeding grounds", "13", "")
+  slide(tab, grounds, 35)
+  set_years(tab, grounds, "13", "")
   expect text_of(tab, "#cohort") == "Of today’s 201,000 female eggs, 910 reach age 20."
   expect text_of(tab, "#odds").ends_with("is 1 in 714, or 1 in 291 with your plan.")
   expect text_of(tab, "#readout .protected strong") == "2,810"

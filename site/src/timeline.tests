@@ -1,5 +1,5 @@
 import test_tabs { BrowserTab, css, open_tab, wait }
-import ./helpers { bar_at, enter, heights, text_of }
+import ./helpers { bar_at, enter, heights, nests, nets, slide, text_of }
 
 with test_tabs
 
@@ -10,7 +10,7 @@ test "the readout gives the adults in the chosen year" {
   expect text_of(tab, "#readout")
     == "1,930 in 20 years, or 1,220 to 3,010 on the low and high estimates"
   tab.type(years, "50")
-  tab.type("Deaths prevented by Keep adults out of nets", "90")
+  slide(tab, nets, 90)
   expect text_of(tab, "#readout")
     == "19,200 with your plan in 50 years (7,340 to 48,500), 645 without"
 }
@@ -54,7 +54,7 @@ test "today's eggs advance one class a year, until they're past the oldest" {
 
 test "the age classes follow the plan" {
   tab = open_tab("/")
-  tab.type("Deaths prevented by Guard the nests", "90")
+  slide(tab, nests, 90)
   tab.type(years, "1")
   expect bar_at(tab, "#age-classes", 1).0 == "Age 1: 190,000"
 }

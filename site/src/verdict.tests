@@ -1,6 +1,6 @@
 import test_tabs { BrowserTab, css, open_tab }
 import ./forecast { Forecast }
-import ./helpers { enter, save_form, set_years, store_studies, text_of }
+import ./helpers { enter, grounds, nests, nets, propose, set_years, slide, store_studies, text_of }
 import ./protection { Percent, Protection }
 import ./species { Species }
 import ./study { Study }
@@ -8,34 +8,25 @@ import ./years { PlanYear, Years }
 
 with test_tabs
 
-const nests = "Deaths prevented by Guard the nests"
-const nets = "Deaths prevented by Keep adults out of nets"
-
 test "with a plan, the pace and the sentence about the other estimates are the plan's" {
   (effort, low, high, time, doubt) = each(
-    ("9", "−6.2%", "−0.02%", "halves in 22 years", "It declines even on the high estimates."),
-    ("10", "−6.1%", "+0.04%", "halves in 23 years", "On the high estimates it wouldn’t decline."),
-    (
-      "88",
-      "−0.07%",
-      "+4.6%",
-      "doubles in 30 years",
-      "On the low estimates it would still decline.",
-    ),
-    ("89", "+0.01%", "+4.7%", "doubles in 29 years", "It holds even on the low estimates."),
+    (9, "−6.2%", "−0.02%", "halves in 22 years", "It declines even on the high estimates."),
+    (10, "−6.1%", "+0.04%", "halves in 23 years", "On the high estimates it wouldn’t decline."),
+    (88, "−0.07%", "+4.6%", "doubles in 30 years", "On the low estimates it would still decline."),
+    (89, "+0.01%", "+4.7%", "doubles in 29 years", "It holds even on the low estimates."),
   )
   tab = open_tab("/")
-  tab.type(nets, effort)
+  slide(tab, nets, effort)
   expect tab.texts(css("#range dd")) == [low, high]
   expect text_of(tab, "#pace") == "The population {time}. {doubt}"
 }
 
 test "the sentence turns from the high estimates to the low just as the decline is halted" {
   tab = open_tab("/")
-  tab.type(nets, "56")
+  slide(tab, nets, 56)
   expect text_of(tab, "#pace")
     == "The population halves in over 1,000 years. On the high estimates it wouldn’t decline."
-  tab.type(nets, "57")
+  slide(tab, nets, 57)
   expect text_of(tab, "#pace")
     == "Each generation just replaces itself. On the low estimates it would still decline."
 }
@@ -43,7 +34,7 @@ test "the sentence turns from the high estimates to the low just as the decline 
 test "the smallest effort counts as a plan" {
   tab = open_tab("/")
   expect text_of(tab, ".premise") == "With no protection, in the long run"
-  tab.type(nets, "1")
+  slide(tab, nets, 1)
   expect text_of(tab, ".premise") == "With your plan, in the long run"
   expect text_of(tab, "#rate") == "−3.5%"
 }
@@ -52,7 +43,7 @@ test "a near tie that counts as a decline is called one by the verdict and the c
   // With nothing rounded, this leaves 1.000016 female eggs for each one.
   tab = open_tab("/")
   enter(tab, "Best % surviving", "50.2")
-  tab.type("Deaths prevented by Protect feeding grounds", "25")
+  slide(tab, grounds, 25)
   expect text_of(tab, "#trend") == "Declining" and text_of(tab, "#rate") == "−0.00%"
   expect text_of(tab, "#protection-2 .finding") == "Halts the decline at 26%"
 }
@@ -72,11 +63,8 @@ test "a protection that falls just short at its maximum is insufficient" {
   }
 
   enter(tab, "Best number of eggs", "1000")
-  tab.click("Propose a protection")
-  tab.type("Name", "Boats")
-  tab.type(css("dialog [inputmode][required]"), "3")
-  tab.click("Save")
-  tab.type("Deaths prevented by Boats", "3")
+  propose(tab, "Boats", fields: [("Maximum", "3")])
+  slide(tab, "Boats", 3)
   expect text_of(tab, "#protection-3 .finding") == "Insufficient on its own"
   expect text_of(tab, "#trend") == "Declining" and text_of(tab, "#rate") == "−0.00%"
 }
@@ -84,13 +72,13 @@ test "a protection that falls just short at its maximum is insufficient" {
 test "a plan that starts after the last turtle has died isn't called a recovery" {
   tab = open_tab("/")
   enter(tab, "Best % surviving", "0")
-  tab.type("Deaths prevented by Guard the nests", "90")
-  tab.type(nets, "90")
+  slide(tab, nests, 90)
+  slide(tab, nets, 90)
 
   // Today's yearlings lay their last eggs in 53 years, and those hatch in year 54.
-  set_years(tab, "Guard the nests", "54", "")
+  set_years(tab, nests, "54", "")
   expect text_of(tab, "#trend") == "Recovering"
-  set_years(tab, "Guard the nests", "55", "")
+  set_years(tab, nests, "55", "")
   expect text_of(tab, "#trend") == "Dying out"
   expect text_of(tab, "#pace") == "Your plan starts too late. No turtle is left who can ever lay."
 }
@@ -101,13 +89,13 @@ fn open_greens_with_no_egg_surviving() -> BrowserTab {
   tab = open_tab("/")
   tab.click("Green")
   enter(tab, "Best % surviving", "0")
-  tab.type(nests, "60")
+  slide(tab, nests, 60)
   tab
 }
 
 test "a protection that starts too late is insufficient, and nothing says that it's enough" {
   tab = open_greens_with_no_egg_surviving()
-  set_years(tab, "Guard the nests", "71", "")
+  set_years(tab, nests, "71", "")
   expect verdict_of(tab) == ["Dying out", "+2.4%"]
   expect text_of(tab, "#protection-0 .finding") == "Insufficient on its own"
   expect text_of(tab, "#protection-0 .explanation")
@@ -119,11 +107,11 @@ test "a protection that starts too late is insufficient, and nothing says that i
   expect text_of(tab, "#comparison figcaption").contains("too late")
 
   // The nets couldn't help in any year, so their card doesn't blame their start.
-  set_years(tab, "Keep adults out of nets", "71", "")
+  set_years(tab, nets, "71", "")
   expect text_of(tab, "#protection-1 .explanation")
     == "Even at its 40% maximum, growth is −100.0% a year."
 
-  set_years(tab, "Guard the nests", "70", "")
+  set_years(tab, nests, "70", "")
   expect verdict_of(tab) == ["Recovering", "+2.4%"]
   expect text_of(tab, "#pace")
     == "Eventually the population doubles every 30 years. But first the adults fall below one, in 70 years."
@@ -134,8 +122,8 @@ test "a protection that starts too late is insufficient, and nothing says that i
 
 test "a plan that's too late is dying out, whatever its rate" {
   tab = open_greens_with_no_egg_surviving()
-  tab.type(nests, "20")
-  set_years(tab, "Guard the nests", "71", "")
+  slide(tab, nests, 20)
+  set_years(tab, nests, "71", "")
   expect verdict_of(tab) == ["Dying out", "−0.3%"]
   expect text_of(tab, "#pace").starts_with("Your plan starts too late.")
 }
@@ -143,9 +131,9 @@ test "a plan that's too late is dying out, whatever its rate" {
 test "a plan that's too late on the low estimates alone would still decline there" {
   tab = open_tab("/")
   enter(tab, "Low % surviving", "0")
-  tab.type(nests, "90")
-  tab.type(nets, "90")
-  set_years(tab, "Guard the nests", "60", "")
+  slide(tab, nests, 90)
+  slide(tab, nets, 90)
+  set_years(tab, nests, "60", "")
   expect verdict_of(tab) == ["Recovering", "+4.6%"] and tab.texts(css("#range dd"))[0] == "+2.3%"
   expect text_of(tab, "#pace")
     == "Eventually the population doubles every 15 years. On the low estimates it would still decline."
@@ -158,13 +146,11 @@ test "females who are all past laying are no recovery" {
     enter(tab, "Best number of eggs", "0")
   }
 
-  set_years(tab, "Guard the nests", "", "40")
-  tab.click("Propose a protection")
-  tab.type(css("dialog [inputmode][required]"), "60")
-  save_form(tab, [
-    ("Name", "Patrol"), ("Youngest age", "0"), ("Oldest age", "0"), ("First year", "95"),
+  set_years(tab, nests, "", "40")
+  propose(tab, "Patrol", fields: [
+    ("Maximum", "60"), ("Youngest age", "0"), ("Oldest age", "0"), ("First year", "95"),
   ])
-  tab.type("Deaths prevented by Patrol", "60")
+  slide(tab, "Patrol", 60)
   tab.type("Years from today", "100")
   expect text_of(tab, "#readout .protected strong") == "578"
   expect verdict_of(tab) == ["Dying out", "+1.2%"]
@@ -175,9 +161,9 @@ test "females who are all past laying are no recovery" {
 test "the high estimates hold out no hope for a protection that's too late on them too" {
   tab = open_greens_with_no_egg_surviving()
   enter(tab, "High % surviving", "0")
-  set_years(tab, "Guard the nests", "70", "")
+  set_years(tab, nests, "70", "")
   expect text_of(tab, "#protection-0 .estimates").contains("High estimates: needs ")
-  set_years(tab, "Guard the nests", "71", "")
+  set_years(tab, nests, "71", "")
   expect text_of(tab, "#protection-0 .estimates").ends_with("High estimates: insufficient.")
 }
 
@@ -203,11 +189,11 @@ test "the pace is only the eventual one if a protection starts late or ends" {
     ),
   )
   tab = open_tab("/")
-  tab.type(nets, "90")
-  set_years(tab, "Keep adults out of nets", first, last)
+  slide(tab, nets, 90)
+  set_years(tab, nets, first, last)
 
   // The years of a protection with no effort don't count.
-  set_years(tab, "Guard the nests", "5", "10")
+  set_years(tab, nests, "5", "10")
   expect text_of(tab, "#trend") == heading and text_of(tab, "#pace") == words
 }
 
@@ -215,7 +201,7 @@ fn open_leatherbacks_protected_from(first: Str) -> BrowserTab {
   tab = open_tab("/")
   tab.click("Leatherback")
   for protection in Species.leatherback.protections() {
-    tab.type("Deaths prevented by {protection.name}", "{protection.maximum}")
+    slide(tab, protection.name, protection.maximum)
     set_years(tab, protection.name, first, "")
   }
 
@@ -284,9 +270,9 @@ test "the longest sentences don't move what's below them as an effort is slid" {
   // On a narrower screen than the page fits, the rate itself wraps beside "Recovering".
   for width in [360, 390, 480, 700, 1000, 1280, 1440] {
     tab.resize(width, 900)
-    tab.type(nets, "0")
+    slide(tab, nets, 0)
     short = tab.bounding_box(css(".verdict")).height
-    tab.type(nets, "60")
+    slide(tab, nets, 60)
     expect text_of(tab, "#pace").contains("On the low estimates the adults first")
     expect tab.bounding_box(css(".verdict")).height == short
   }

@@ -1,35 +1,32 @@
 import random
 import test_tabs { BrowserTab, open_tab, wait }
 import ./helpers {
-  enter, level_of, messages, open_name, open_north_beach, outlook_of, population_names, save_form,
-  text_of,
+  effort_of, egg, enter, level_of, messages, nets, north_entries, open_name, open_north_beach,
+  outlook_of, population_names, save_form, slide, text_of,
 }
 
 with test_tabs
-
-const egg = "Survival, egg, best estimate"
-const nets = "Deaths prevented by Keep adults out of nets"
 
 test "the species, its curves and its plan outlast a reload" {
   tab = open_tab("/")
   tab.click("Green")
   tab.press_in(egg, "up")
-  tab.type(nets, "30")
+  slide(tab, nets, 30)
   tab.reload()
-  expect level_of(tab, egg) == "13.5%" and tab.value(nets) == "30"
+  expect level_of(tab, egg) == "13.5%" and effort_of(tab, nets) == "30"
 }
 
 test "Undo and Redo go through the changes, by button or by key" {
   tab = open_tab("/")
   tab.press_in(egg, "up")
-  tab.type(nets, "30")
+  slide(tab, nets, 30)
   tab.click("Undo")
-  expect level_of(tab, egg) == "45.5%" and tab.value(nets) == "0"
+  expect level_of(tab, egg) == "45.5%" and effort_of(tab, nets) == "0"
   tab.press("ctrl+z")
   expect level_of(tab, egg) == "45.0%" and tab.is_disabled("Undo")
   tab.press("ctrl+shift+z")
   tab.click("Redo")
-  expect level_of(tab, egg) == "45.5%" and tab.value(nets) == "30" and tab.is_disabled("Redo")
+  expect level_of(tab, egg) == "45.5%" and effort_of(tab, nets) == "30" and tab.is_disabled("Redo")
 }
 
 test "each species has its own history" {
@@ -64,8 +61,8 @@ test "undoing a new point leaves a point selected" {
 test "two tabs keep each other's work, and Undo can't erase the other's" {
   (first, second) = (open_tab("/"), open_tab("/"))
   first.press_in(egg, "up")
-  second.type(nets, "30")
-  expect level_of(second, egg) == "45.5%" and first.value(nets) == "30"
+  slide(second, nets, 30)
+  expect level_of(second, egg) == "45.5%" and effort_of(first, nets) == "30"
   expect first.is_disabled("Undo")
 
   second.click("Green")
@@ -228,7 +225,7 @@ test "the page still works when nothing can be saved" {
 test "a population can still be made and changed when nothing can be saved" {
   tab = open_tab("/")
   tab.set_storage_full(true)
-  helpers.add_population(tab, helpers.north_entries())
+  helpers.add_population(tab, north_entries())
   enter(tab, "Best % surviving", "10")
   expect open_name(tab) == "North beach" and outlook_of(tab) == ["−4.6%", "347"]
 }

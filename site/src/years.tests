@@ -1,14 +1,10 @@
 import codec
 import test_tabs { BrowserTab, css, open_tab }
-import ./helpers { heights, messages, save_form, set_years, text_of }
+import ./helpers {
+  copy_link, grounds, heights, messages, nests, nets, propose, save_form, set_years, slide, text_of,
+}
 
 with test_tabs
-
-const nets = "Keep adults out of nets"
-
-fn slide(tab: BrowserTab, protection: Str, effort: Int) {
-  tab.type("Deaths prevented by {protection}", "{effort}")
-}
 
 fn open_with_nets(species: Str) -> BrowserTab {
   tab = open_tab("/")
@@ -89,8 +85,8 @@ test "the survival curve's dashed line is the plan's long run" {
   for_good = heights(tab, "#survival .dashes")
   expect text_of(tab, "#survival span.planned") == ", dashed with your plan"
   set_years(tab, nets, "11", "")
-  slide(tab, "Guard the nests", 90)
-  set_years(tab, "Guard the nests", "", "10")
+  slide(tab, nests, 90)
+  set_years(tab, nests, "", "10")
   expect heights(tab, "#survival .dashes") == for_good
   expect text_of(tab, "#survival span.planned") == ", dashed with your plan in the long run"
 }
@@ -98,10 +94,8 @@ test "the survival curve's dashed line is the plan's long run" {
 fn open_with_boats() -> BrowserTab {
   tab = open_with_nets("Leatherback")
   set_years(tab, nets, "1", "10")
-  tab.click("Propose a protection")
-  tab.type(css("dialog [inputmode][required]"), "20")
-  save_form(tab, [
-    ("Name", "Boats"), ("Youngest age", "16"), ("First year", "6"), ("Last year", "15"),
+  propose(tab, "Boats", fields: [
+    ("Maximum", "20"), ("Youngest age", "16"), ("First year", "6"), ("Last year", "15"),
   ])
   slide(tab, "Boats", 20)
   tab
@@ -112,7 +106,7 @@ test "protections overlap in the years that they share, after a reload and by a 
   expect_boats(tab)
   tab.reload()
   expect_boats(tab)
-  expect_boats(open_tab(helpers.copy_link(tab), browser: "another"))
+  expect_boats(open_tab(copy_link(tab), browser: "another"))
 }
 
 fn expect_boats(tab: BrowserTab) {
