@@ -1,10 +1,11 @@
 import random
-import test_tabs { BrowserTab, css, open_blank_tab, open_tab }
+import test_tabs { BrowserTab, css, open_tab }
 import ./curve { Age, Level, curve_of }
 import ./details { Entries }
+import ./gestures { open_touch_screen }
 import ./helpers {
-  add_population, dense_entries, egg, enter, heights, level_of, north_beach, outlook_of, save_form,
-  store_studies, text_of,
+  add_population, dense_entries, egg, enter, heights, level_of, north_beach, open_study, outlook_of,
+  save_form, text_of,
 }
 
 with test_tabs
@@ -72,9 +73,7 @@ test "Escape abandons a drag, and the rest of that drag does nothing" {
 }
 
 test "a touch that's interrupted is abandoned, and the next one works" {
-  tab = open_blank_tab()
-  tab.add_touch_screen()
-  tab.visit("/")
+  tab = open_touch_screen()
   tab.finger_down(egg, 12.0, 12.0)
   tab.finger_move(css("#survival .plot"), 20.0, -40.0)
   expect level_of(tab, egg) == "100.0%"
@@ -146,10 +145,7 @@ test "a point's handle sits on its curve, above its age" {
 
 test "on a phone, a curve with a point at every age can have any one chosen and changed" {
   set_time_limit(120s)
-  tab = open_blank_tab()
-  tab.add_touch_screen()
-  tab.resize(360, 740)
-  tab.visit("/")
+  tab = open_touch_screen(width: 360, height: 740)
   add_population(tab, dense_entries())
   expect outlook_of(tab) == ["−3.2%", "517"] and tab.texts(css("#range dd")) == ["−3.2%", "−3.2%"]
   expect tab.texts(css(".finding"))
@@ -168,18 +164,12 @@ test "on a phone, a curve with a point at every age can have any one chosen and 
   expect not tab.overflows_horizontally(css("html"))
 }
 
-// Typing so long a table is slow, so this puts it straight in storage.
-fn open_every_age(tab: BrowserTab) {
-  store_studies(tab, [dense_entries().read().new_study(1)])
-  tab.click("Every age")
-}
-
 test "a mouse can pick each of a crowd of points, and only the selected one has arrows" {
   set_time_limit(120s)
   tab = open_tab("/")
   tab.resize(1280, 900)
   expect tab.count(css(".crowded")) == 0 and tab.count(css("select")) == 0
-  open_every_age(tab)
+  open_study(tab, dense_entries().read().new_study(1))
   for age in [57, 58, 57, 56, 100, 99, 1, 2] {
     tab.click("Survival, age {age}, best estimate")
     expect tab.value("Survival point’s age") == "{age}"
@@ -197,7 +187,7 @@ test "a mouse can pick each of a crowd of points, and only the selected one has 
 test "another tab may shorten or delete a population in the middle of a drag" {
   set_time_limit(120s)
   tab = open_tab("/")
-  open_every_age(tab)
+  open_study(tab, dense_entries().read().new_study(1))
   other = open_tab("/")
   other.click("Every age")
   pull(tab, "#survival", egg, 0.0, 20.0)
@@ -213,17 +203,6 @@ test "another tab may shorten or delete a population in the middle of a drag" {
   expect outlook_of(tab) == ["−3.6%", "1,930"] and tab.is_disabled("Undo")
 }
 
-// Opens a population on a touch screen of this width.
-fn open_on_phone(width: Int, study: Study) -> BrowserTab {
-  tab = open_blank_tab()
-  tab.add_touch_screen()
-  tab.resize(width, 900)
-  tab.visit("/")
-  store_studies(tab, [study])
-  tab.click(study.subject().label())
-  tab
-}
-
 // A population with a row at every `step` years, as well as at age 1.
 fn evenly_spaced(step: Int, adult_age: Int, oldest: Int) -> Study {
   ages = List.filled_by(oldest / step + 1, i => i * step).filter(age => age > 1)
@@ -234,7 +213,8 @@ fn evenly_spaced(step: Int, adult_age: Int, oldest: Int) -> Study {
 
 test "on a phone, a finger on the middle of a point drags that one, and not the next" {
   set_time_limit(120s)
-  tab = open_on_phone(each(360, 375, 390), evenly_spaced(5, 25, 80))
+  tab = open_touch_screen(width: each(360, 375, 390), height: 900)
+  open_study(tab, evenly_spaced(5, 25, 80))
   handle = "Survival, age 40, best estimate"
   box = tab.bounding_box(handle)
   tab.finger_down(handle, box.width / 2.0, box.height / 2.0)
@@ -248,7 +228,8 @@ test "on a phone, a finger on the middle of a point drags that one, and not the 
 test "on a phone, a tap on the middle of any point selects it" {
   set_time_limit(120s)
   study = each(evenly_spaced(5, 25, 80), evenly_spaced(1, 10, 18), evenly_spaced(5, 25, 100))
-  tab = open_on_phone(each(360, 375, 390), study)
+  tab = open_touch_screen(width: each(360, 375, 390), height: 900)
+  open_study(tab, study)
   for point in study.survival.points {
     tab.tap("Survival, {age_name(point.age)}, best estimate")
     expect tab.value("Survival point’s age") == "{point.age}"
@@ -293,7 +274,8 @@ test "at any width, the middle of a circle or an arrow takes that very one, and 
   var rng = random.new(width + Int(kind))
   oldest = 40 + rng.below(61)
   curve = bunched(edit rng, if kind == :survival { 0 } else { 1 }, oldest)
-  tab = open_on_phone(width, evenly_spaced(oldest, 25, oldest).with_curve(kind, curve))
+  tab = open_touch_screen(width: width, height: 900)
+  open_study(tab, evenly_spaced(oldest, 25, oldest).with_curve(kind, curve))
   title = heading(kind).0
 
   // Going there and back touches each point while the one on either side of it is selected.

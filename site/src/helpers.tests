@@ -183,6 +183,12 @@ pub fn store_studies(tab: BrowserTab, studies: [Study]) {
   tab.store(:local, "turtle-studies", json.encode(Shelf { studies }))
 }
 
+// Puts a study straight in storage and opens it, which is quicker than typing it in.
+pub fn open_study(tab: BrowserTab, study: Study) {
+  store_studies(tab, [study])
+  tab.click(study.subject().label())
+}
+
 pub fn store_beaches(tab: BrowserTab, count: Int) {
   store_studies(tab, List.filled_by(count, id => own_study(id, "Beach {id}")))
 }

@@ -1,4 +1,4 @@
-import test_tabs { BrowserTab, css, open_blank_tab, open_tab }
+import test_tabs { BrowserTab, css, open_tab }
 import ./helpers { egg, enter, heights, level_of, press_until }
 import ./wording { age_name }
 
@@ -70,60 +70,6 @@ test "the egg's point can't be moved sideways, removed or split from age 1" {
   expect tab.is_disabled("Survival point’s age")
   expect tab.is_disabled("Remove this point from Survival")
   expect tab.is_disabled("Add a point to Survival")
-}
-
-fn open_touch_screen() -> BrowserTab {
-  tab = open_blank_tab()
-  tab.add_touch_screen()
-  tab.visit("/")
-  tab
-}
-
-test "a typed number stays with its own point when a finger taps another" {
-  tab = open_touch_screen()
-  tab.tap("Offspring, age 21, best estimate")
-  tab.type("Best number of eggs", "47")
-  tab.tap("Offspring, age 1, best estimate")
-  expect level_of(tab, "Offspring, age 1, best estimate") == "0 eggs"
-  expect level_of(tab, "Offspring, age 21, best estimate") == "47 eggs"
-}
-
-type Gesture = click | tap | finger_drag
-
-fn make_gesture(tab: BrowserTab, gesture: Gesture, handle: Str) {
-  match gesture {
-    :click => tab.click(handle)
-    :tap => tab.tap(handle)
-    :finger_drag => {
-      tab.finger_down(handle, 15.0, 15.0)
-      tab.finger_move(css("#breeding .plot"), 300.0, -200.0)
-      tab.finger_up()
-    }
-  }
-}
-
-fn drawn_eggs(tab: BrowserTab) -> List<Text?> {
-  [".line", ".band"].map(path => tab.attribute(css("#breeding {path}"), "d"))
-}
-
-test "going straight from a field to any handle is the same as pressing Enter first" {
-  set_time_limit(120s)
-  (field, text) = each(("Best number of eggs", "47"), ("Offspring point’s age", "12"))
-  handle = each("Offspring, age 1, best estimate", "Offspring, age 40, high estimate")
-  gesture = each(Gesture.all)
-  tab = open_touch_screen()
-  var outcomes = List<List<Text?>>()
-  for presses_enter in [true, false] {
-    tab.tap("Offspring, age 21, best estimate")
-    tab.type(field, text)
-    if presses_enter { tab.press("enter") }
-    make_gesture(tab, gesture, handle)
-    tab.focus("Copy link")
-    outcomes.push(drawn_eggs(tab))
-    tab.click("Reset")
-  }
-
-  expect outcomes[1] == outcomes[0]
 }
 
 test "a point can be removed with the keyboard alone" {

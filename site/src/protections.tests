@@ -1,4 +1,5 @@
 import test_tabs { BrowserTab, css, open_tab }
+import ./gestures { drag_nets, thumb_at }
 import ./helpers { effort_of, enter, heights, make_plan, nests, nets, slide, slider_of, text_of }
 
 with test_tabs
@@ -103,26 +104,12 @@ test "the survival chart shows what the plan does, at just the ages that it cove
   expect [planned[0], planned[20], planned[24], planned[54]] == ["45.0", "80.0", "90.5", "90.0"]
 }
 
-// Where a slider's thumb is at this effort, in pixels from its left. The thumb is 18 wide.
-fn thumb_at(tab: BrowserTab, slider: Str, effort: Int) -> F64 {
-  maximum = tab.attribute(slider, "max")?.to_float() else panic("{slider} has no maximum")
-  9.0 + (tab.bounding_box(slider).width - 18.0) * F64(effort) / maximum
-}
-
-// Presses the nets' slider at 0% and drags it to this effort, without letting go.
-fn slide_nets(tab: BrowserTab, effort: Int) {
-  tab.hover(slider_of(nets))
-  tab.point_at(slider_of(nets), thumb_at(tab, slider_of(nets), 0), 14.0)
-  tab.pointer_down()
-  tab.point_at(slider_of(nets), thumb_at(tab, slider_of(nets), effort), 14.0)
-  expect effort_of(tab, nets) == "{effort}"
-}
-
 test "Escape abandons a slider's drag, and the next drag is kept" {
   tab = open_tab("/")
-  slide_nets(tab, 45)
+  drag_nets(tab, :mouse, 45)
   tab.press("escape")
-  tab.point_at(slider_of(nets), thumb_at(tab, slider_of(nets), 45) + 4.0, 14.0)
+  (x, y) = thumb_at(tab, nets, 45)
+  tab.point_at(slider_of(nets), x + 4.0, y)
   tab.pointer_up()
   expect effort_of(tab, nets) == "0"
     and text_of(tab, "#protection-1 .effort") == "Prevent 0% of deaths"
@@ -130,7 +117,7 @@ test "Escape abandons a slider's drag, and the next drag is kept" {
   tab.reload()
   expect effort_of(tab, nets) == "0"
 
-  slide_nets(tab, 57)
+  drag_nets(tab, :mouse, 57)
   tab.pointer_up()
   tab.reload()
   expect effort_of(tab, nets) == "57" and text_of(tab, "#rate") == "+0.05%"

@@ -1,6 +1,6 @@
 import test_tabs { BrowserTab, css, open_tab }
 import ./forecast { Forecast }
-import ./helpers { enter, grounds, nests, nets, propose, set_years, slide, store_studies, text_of }
+import ./helpers { enter, grounds, nests, nets, open_study, propose, set_years, slide, text_of }
 import ./protection { Percent, Protection }
 import ./species { Species }
 import ./study { Study }
@@ -240,8 +240,7 @@ test "whatever the years, the verdict's words agree with the adults' chart" (
   }
 
   tab = open_tab("/")
-  store_studies(tab, [study])
-  tab.click(species.label)
+  open_study(tab, study)
   (heading, words) = (text_of(tab, "#trend"), text_of(tab, "#pace"))
   has_years =
     study.plan.any(it => it.effort > 0 and (it.years.first > 1 or it.years.last is not none))
