@@ -1,5 +1,6 @@
 import test_tabs { css, open_tab }
-import ./helpers { enter, make_plan }
+import ./details { Entries }
+import ./helpers { add_population, enter, make_plan, text_of }
 
 with test_tabs
 
@@ -55,4 +56,15 @@ test "an age that no egg reaches has its worth in the table and the download, bu
     .has("50 60.0% less than 1 in a billion 163 0.0% 216")
   tab.click("Download CSV")
   expect tab.downloads()[0].text().lines()[51] == "50,60,0,162.857,0,216.14"
+}
+
+// This is one of the README's known limits.
+test "the download gives Infinity for a worth that's too vast for a float" {
+  table = "age,survival_percent,eggs\n0,0.1,\n1,0.1,0\n2,0,1\n3,100,1\n100,100,1000"
+  tab = open_tab("/")
+  add_population(tab, Entries { name: "Cove", adult_age: "2", adults_today: "10", table })
+  expect text_of(tab, "#rate") == "−99.9%"
+  tab.click("The life table")
+  tab.click("Download CSV")
+  expect tab.downloads()[0].text().lines()[3..5] == ["2,0,0.000001,1,0,0.5", "3,100,0,1,0,Infinity"]
 }

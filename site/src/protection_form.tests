@@ -16,6 +16,19 @@ test "a proposed protection is assessed like the others" {
   expect text_of(tab, "#protection-3 .finding") == "Halts the decline at 18%"
 }
 
+test "the cards word a protection's ages, and the summary counts those that are proposed" {
+  tab = open_tab("/")
+  propose(tab, "Lights", fields: [("Youngest age", "0"), ("Oldest age", "5"), ("Maximum", "40")])
+  propose(tab, "Boats", fields: [("Youngest age", "30"), ("Oldest age", "30"), ("Maximum", "100")])
+  expect tab.texts(css("#protections li h3 small"))[3..] == ["eggs to age 5", "age 30"]
+  expect text_of(tab, "#protection-3 .finding") == "Halts the decline at 38%"
+  expect text_of(tab, "#protection-4 .explanation")
+    == "Even at its 100% maximum, growth is −3.3% a year."
+  expect text_of(tab, "#summary") == "3 of the 5 protections can each halt the decline alone."
+  for name in [nests, nets, grounds, "Lights", "Boats"] { remove_protection(tab, name) }
+  expect text_of(tab, "#summary") == "No protection has been proposed."
+}
+
 test "lowering a maximum below the need makes it insufficient, and lowers the effort too" {
   tab = open_tab("/")
   tab.click("Just enough: 57% for Keep adults out of nets")

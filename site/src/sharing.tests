@@ -2,6 +2,7 @@ import test_tabs { css, open_tab }
 import ./helpers {
   add_population, copy_link, effort_of, egg, enter, level_of, messages, nets, north_entries,
   open_name, open_north_beach, outlook_of, population_names, save_form, slide, store_beaches,
+  text_of,
 }
 
 with test_tabs
@@ -37,6 +38,26 @@ test "a link asks before it replaces someone's own changes" {
   tab.visit(link)
   tab.click(answer)
   expect level_of(tab, egg) == expected
+}
+
+test "Escape declines the question about a link, and the one about deleting" {
+  sender = open_tab("/", browser: "sender")
+  slide(sender, nets, 60)
+  tab = open_tab("/")
+  slide(tab, nets, 30)
+  tab.visit(copy_link(sender))
+  expect tab.texts(css("dialog h2")) == ["Open the shared study?"]
+  tab.press("escape")
+  expect tab.count(css("dialog")) == 0 and text_of(tab, "#rate") == "−1.8%"
+  tab.reload()
+  expect tab.count(css("dialog")) == 0 and text_of(tab, "#rate") == "−1.8%"
+
+  tab.click("New population")
+  save_form(tab, [("Name", "Cove")])
+  tab.click("Delete")
+  expect tab.texts(css("dialog h2")) == ["Delete “Cove”?"]
+  tab.press("escape")
+  expect tab.count(css("dialog")) == 0 and open_name(tab) == "Cove"
 }
 
 test "a link that's been cut short says so, and changes nothing" {

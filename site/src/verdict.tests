@@ -120,6 +120,36 @@ test "a protection that starts too late is insufficient, and nothing says that i
   expect not text_of(tab, "#comparison figcaption").contains("too late")
 }
 
+test "a protection that ends is just enough if it keeps turtles alive until a late one starts" {
+  tab = open_greens_with_no_egg_surviving()
+  set_years(tab, nests, "71", "")
+  propose(tab, "Bridge", fields: [
+    ("Maximum", "20"), ("Youngest age", "0"), ("Oldest age", "0"), ("First year", "1"),
+    ("Last year", "10"),
+  ])
+  expect text_of(tab, "#trend") == "Dying out"
+  expect tab.texts(css(".shortcuts button")) == ["Just enough: 1%"]
+  expect text_of(tab, "#protection-3 .help") == "with the rest of your plan"
+
+  tab.click("Just enough: 1% for Bridge")
+  expect text_of(tab, "#trend") == "Recovering"
+  expect text_of(tab, "#pace")
+    == "Eventually the population doubles every 30 years. But first the adults fall below one, in 79 years."
+  expect text_of(tab, "#protection-0 .shortcuts button") == "Just enough: 23%"
+  expect tab.texts(css(".finding")) == List.filled(4, Text("Insufficient on its own"))
+}
+
+test "a late start isn't blamed if no hatchling would live to lay under the plan anyway" {
+  tab = open_tab("/")
+  enter(tab, "Best % surviving", "0")
+  slide(tab, nets, 90)
+  set_years(tab, nets, "60", "")
+  expect verdict_of(tab) == ["Dying out", "−100.0%"]
+  expect text_of(tab, "#pace")
+    == "No hatchling lives to lay an egg. On the high estimates it wouldn’t decline."
+  expect text_of(tab, "#protection-0 .shortcuts button") == "Just enough: 19%"
+}
+
 test "a plan that's too late is dying out, whatever its rate" {
   tab = open_greens_with_no_egg_surviving()
   slide(tab, nests, 20)
@@ -217,6 +247,28 @@ test "a recovery says if the adults first fall below one" {
   tab = open_leatherbacks_protected_from(first)
   expect verdict_of(tab) == ["Recovering", "+3.1%"]
   expect text_of(tab, "#pace") == "Eventually the population doubles every 23 years. {warning}"
+}
+
+test "a population that holds steady says so too, if the adults first fall below one" {
+  tab = open_tab("/")
+  enter(tab, "Adult females today", "10")
+  slide(tab, nets, 57)
+  set_years(tab, nets, "80", "")
+  expect verdict_of(tab) == ["Holding steady", "+0.05%"]
+  expect text_of(tab, "#pace")
+    == "Each generation just replaces itself. But first the adults fall below one, in 64 years."
+}
+
+test "there's no warning of under one adult until a protection with some effort has years" {
+  tab = open_tab("/")
+  enter(tab, "Adult females today", "1")
+  slide(tab, grounds, 35)
+  expect text_of(tab, "#pace")
+    == "The population doubles in 77 years. On the low estimates it would still decline."
+  slide(tab, nests, 1)
+  set_years(tab, nests, "", "100")
+  expect text_of(tab, "#pace")
+    == "Eventually the population doubles every 77 years. But first the adults fall below one, in 1 year."
 }
 
 // `spared` is the percentage of its maximum that a protection leaves undone, so most plans are
