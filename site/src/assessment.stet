@@ -2,9 +2,9 @@
 import ./growth { growth_factor }
 import ./life_table { LifeTable }
 import ./lineage { is_halted, never_dies_out, starts_too_late }
-import ./protection {
-  Need, Percent, Protection, lasting, need_alone, need_within, protected, with_effort,
-}
+import ./need { Need, need_alone, need_within }
+import ./plan { lasting, protected, with_effort }
+import ./protection { Percent, Protection }
 import ./rounding { is_nearly_exact, the_verdict_is_nearly_exact }
 import ./study { Study }
 

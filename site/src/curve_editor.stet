@@ -4,9 +4,9 @@ import ./chart { Chart, Dashes, Drawing, Ribbon }
 import ./crowding { crowding }
 import ./curve { Curve, Estimate, Point, max_level }
 import ./drag { Drag, Gearing }
+import ./plan { lasting, protected }
 import ./plot { Scale, Spot, short }
 import ./point_fields { PointFields, PointList, field_id }
-import ./protection { lasting, protected }
 import ./study { CurveKind, Study }
 import ./typing { finish_typing }
 import ./wording { age_name, level_name }

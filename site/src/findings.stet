@@ -1,6 +1,7 @@
 // What the assessments of the protections come to, in words.
 import ./assessment { Assessment }
-import ./protection { Need, Protection }
+import ./need { Need }
+import ./protection { Protection }
 import ./wording { yearly_change }
 import ./years { Years }
 

@@ -2,9 +2,12 @@
 import ./curve { Estimate }
 import ./growth { growth_factor }
 import ./life_table { LifeTable, better_odds_never_hurt, is_sustained }
-import ./lineage { is_for_good, is_halted, never_dies_out, starts_too_late }
+import ./lineage { is_halted, never_dies_out, starts_too_late }
+import ./plan {
+  an_idle_plan_changes_nothing, in_year, is_for_good, lasting, protected, yearly_lives,
+}
 import ./population { Population, is_projection, project }
-import ./protection { Protection, in_year, lasting, protected, yearly_lives }
+import ./protection { Protection }
 import ./rounding { is_nearly_exact, the_verdict_is_nearly_exact }
 import ./study { Study, verdicts_stay_in_order }
 
@@ -125,7 +128,7 @@ pub proof fn nothing_changes_before_the_start(
 
   if year > 0 {
     nothing_changes_before_the_start(study, plan, estimate, year - 1)
-    protection.an_idle_plan_changes_nothing(study.life(estimate), in_year(plan, year))
+    an_idle_plan_changes_nothing(study.life(estimate), in_year(plan, year))
   }
 }
 

@@ -2,7 +2,8 @@ import ./assessment { assess }
 import ./curve { Level, Point }
 import ./life_table { shares_from_birth }
 import ./measures { Measure, stages }
-import ./protection { Percent, for_todays_eggs, with_effort }
+import ./plan { for_todays_eggs, with_effort }
+import ./protection { Percent }
 import ./species { Species }
 import ./study { CurveKind }
 import ./years { PlanYear, Years }

@@ -1,13 +1,27 @@
 import json
 import test_tabs { BrowserTab, css, open_tab }
+import ./curve { Age }
 import ./details { Entries }
 import ./life_table { LifeTable, Rates }
+import ./protection { Percent, Protection }
 import ./shelf { Shelf }
 import ./study { Study }
 
 // Builds a life table from each age's survival, in percent, and its eggs.
 pub fn life_of(rows: [(Int, Int)]) -> LifeTable {
   rows.map(((percent, eggs)) => Rates { survival: percent * 10_000_000, eggs: eggs * 1000 })
+}
+
+// An egg has to have a chance of 1 in 5 to reach age 2, and has 1 in 10.
+pub fn declining_life() -> LifeTable { life_of([(20, 0), (50, 0), (0, 10)]) }
+
+pub fn covering(
+  youngest: Age,
+  oldest: Age,
+  maximum: Percent = 100,
+  effort: Percent = 0,
+) -> Protection {
+  Protection { id: 0, name: "", youngest, oldest, maximum, effort }
 }
 
 // The text of the one element that a selector matches.

@@ -2,8 +2,9 @@
 // however late the plan starts. This goes by which ages have any females at all, and not by the
 // forecast's counts, which a float can round down to none.
 import ./life_table { LifeTable, alive_at, is_no_worse, is_sustained, laid_before, replaces_itself }
-import ./protection { Protection, can_survive, in_year, lasting, protected }
-import ./years { Years, latest_year }
+import ./plan { can_survive, in_year, is_for_good, lasting, protected }
+import ./protection { Protection }
+import ./years { latest_year }
 
 part proofs/lineage
 
@@ -92,15 +93,6 @@ fn a_year_later(left: [Bool], life: LifeTable, plan: [Protection], year: Int) ->
   next
 }
 
-// Every protection with any effort starts in year 1 and lasts for good.
-pub fn is_for_good(plan: [Protection]) -> Bool {
-  claim result == (every it in plan {
-    it.effort == 0 or (it.years.first == 1 and it.years.last is none)
-  })
-
-  plan.all(it => it.effort == 0 or it.years == Years {})
-}
-
 // An egg could live to lay under what lasts of the plan, but no turtle who can lay is left for it.
 pub fn starts_too_late(life: LifeTable, oldest_today: Size, plan: [Protection]) -> Bool {
   claim result
@@ -144,60 +136,4 @@ pub fn halts_decline(life: LifeTable, oldest_today: Size, plan: [Protection]) ->
   long_run = protected(life, lasting(plan))
   proof a_sustained_egg_can_lay(long_run)
   replaces_itself(long_run) and not starts_too_late(life, oldest_today, plan)
-}
-
-// For a plan that starts in year 1 and lasts for good, the rate alone decides.
-pub proof fn a_plan_for_good_is_never_too_late(
-  life: LifeTable,
-  oldest_today: Size,
-  plan: [Protection],
-) {
-  require life[0].eggs == 0, is_for_good(plan)
-  claim not starts_too_late(life, oldest_today, plan)
-  claim is_halted(life, oldest_today, plan) == is_sustained(protected(life, plan))
-
-  a_sustained_egg_can_lay(protected(life, plan))
-  if can_lay(protected(life, plan), 0) {
-    an_egg_that_can_always_lay_is_enough(life, oldest_today, plan, protected(life, plan))
-  }
-}
-
-// Better odds in every year can't make the turtles die out.
-pub proof fn better_odds_leave_turtles(
-  better: LifeTable,
-  stronger: [Protection],
-  worse: LifeTable,
-  weaker: [Protection],
-  oldest_today: Size,
-) {
-  require is_no_worse(better, worse), is_no_weaker(stronger, weaker)
-  claim if never_dies_out(worse, oldest_today, weaker) {
-    never_dies_out(better, oldest_today, stronger)
-  }
-
-  prove every year: Size {
-    every age in 0..worse.size {
-      if has_females(worse, oldest_today, weaker, year, age) {
-        has_females(better, oldest_today, stronger, year, age)
-      }
-    }
-  } by {
-    better_odds_leave_each_age(better, stronger, worse, weaker, oldest_today, year, age)
-  }
-}
-
-pub spec fn is_no_weaker(stronger: [Protection], weaker: [Protection]) -> Bool {
-  stronger.size == weaker.size and every i, it in weaker {
-    stronger[i].youngest == it.youngest
-      and stronger[i].oldest == it.oldest
-      and stronger[i].years == it.years
-      and stronger[i].effort >= it.effort
-  }
-}
-
-pub proof fn a_sustained_egg_can_lay(life: LifeTable) {
-  require life[0].eggs == 0
-  claim if is_sustained(life) { can_lay(life, 0) }
-
-  if not can_lay(life, 0) { a_barren_cohort_lays_nothing(life, life.size - 1) }
 }

@@ -3,8 +3,10 @@ import ./curve { Estimate, curve_of }
 import ./forecast { Forecast }
 import ./helpers { life_of }
 import ./life_table { replaces_itself }
+import ./need { need_alone, need_within }
+import ./plan { with_effort }
 import ./population { next_year }
-import ./protection { Percent, need_alone, need_within, with_effort }
+import ./protection { Percent }
 import ./species { Species }
 import ./study { Study }
 import ./wording { confidence }

@@ -4,7 +4,8 @@
 import ./life_table {
   Chance, Eggs, LifeTable, alive_at, certain, cohort, is_sustained, laid_before,
 }
-import ./protection { Protection, protected, survival_under }
+import ./plan { protected, survival_under }
+import ./protection { Protection }
 
 part proofs/rounding
 

@@ -1,5 +1,6 @@
 import ./curve { curve_of }
 import ./life_table { Rates, replaces_itself }
+import ./need { need_alone }
 import ./study { Study }
 
 // The female eggs that each one leaves, in floating point, with a share of all deaths prevented.
@@ -59,5 +60,5 @@ test "a protection that leaves more than 1.00125 isn't called insufficient" {
   nests = Protection { id: 0, name: "", youngest: 0, oldest: 1, maximum: 1 }
 
   // In exact fractions, that leaves 1.0013 female eggs for each.
-  expect protection.need_alone(life, 70, nests) == :at_least(1)
+  expect need_alone(life, 70, nests) == :at_least(1)
 }

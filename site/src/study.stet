@@ -4,8 +4,9 @@ import ./curve { Curve, Estimate }
 import ./curves { Curves }
 import ./growth { settled_mix }
 import ./life_table { LifeTable, better_odds_never_hurt, is_no_worse, is_sustained }
+import ./plan { a_plan_keeps_the_order, protected }
 import ./population { Population, count_from }
-import ./protection { Protection, a_plan_keeps_the_order, protected }
+import ./protection { Protection }
 import ./species { Adults, Species }
 import ./subject { Key, OwnPopulation, Subject }
 

@@ -1,7 +1,7 @@
 import ./growth { growth_factor }
 import ./helpers
+import ./need { Need, need_alone }
 import ./population { next_year }
-import ./protection { Need, need_alone }
 
 // The expected numbers in this file come from a separate calculation, in floating point.
 

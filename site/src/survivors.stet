@@ -2,8 +2,8 @@
 import ./age_axis
 import ./chart { Chart, Dashes, Drawing, Ribbon }
 import ./life_table { LifeTable, shares_from_birth }
+import ./plan { for_todays_eggs }
 import ./plot { LogScale, Spot, short }
-import ./protection { for_todays_eggs }
 import ./wording { one_in }
 import ./workbench
 

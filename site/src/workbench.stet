@@ -5,7 +5,7 @@ import widgets/toasts
 import ./assessment { assess }
 import ./details { Details, details_of }
 import ./forecast { Forecast }
-import ./lineage { is_for_good }
+import ./plan { is_for_good }
 import ./shelf { Shelf, deleted_elsewhere, read_shelf }
 import ./species { Species }
 import ./study { Study }

@@ -1,5 +1,61 @@
-// The inductions over the years, behind the claims on whether the turtles die out.
+// When the turtles die out and when they can't, with the inductions over the years.
 part of lineage
+
+// For a plan that starts in year 1 and lasts for good, the rate alone decides.
+pub proof fn a_plan_for_good_is_never_too_late(
+  life: LifeTable,
+  oldest_today: Size,
+  plan: [Protection],
+) {
+  require life[0].eggs == 0, is_for_good(plan)
+  claim not starts_too_late(life, oldest_today, plan)
+  claim is_halted(life, oldest_today, plan) == is_sustained(protected(life, plan))
+
+  a_sustained_egg_can_lay(protected(life, plan))
+  if can_lay(protected(life, plan), 0) {
+    an_egg_that_can_always_lay_is_enough(life, oldest_today, plan, protected(life, plan))
+  }
+}
+
+// Better odds in every year can't make the turtles die out.
+pub proof fn better_odds_leave_turtles(
+  better: LifeTable,
+  stronger: [Protection],
+  worse: LifeTable,
+  weaker: [Protection],
+  oldest_today: Size,
+) {
+  require is_no_worse(better, worse), is_no_weaker(stronger, weaker)
+  claim if never_dies_out(worse, oldest_today, weaker) {
+    never_dies_out(better, oldest_today, stronger)
+  }
+
+  prove every year: Size {
+    every age in 0..worse.size {
+      if has_females(worse, oldest_today, weaker, year, age) {
+        has_females(better, oldest_today, stronger, year, age)
+      }
+    }
+  } by {
+    better_odds_leave_each_age(better, stronger, worse, weaker, oldest_today, year, age)
+  }
+}
+
+pub spec fn is_no_weaker(stronger: [Protection], weaker: [Protection]) -> Bool {
+  stronger.size == weaker.size and every i, it in weaker {
+    stronger[i].youngest == it.youngest
+      and stronger[i].oldest == it.oldest
+      and stronger[i].years == it.years
+      and stronger[i].effort >= it.effort
+  }
+}
+
+pub proof fn a_sustained_egg_can_lay(life: LifeTable) {
+  require life[0].eggs == 0
+  claim if is_sustained(life) { can_lay(life, 0) }
+
+  if not can_lay(life, 0) { a_barren_cohort_lays_nothing(life, life.size - 1) }
+}
 
 // After year `from`, no year's odds are worse than these.
 spec fn is_floor(floor: LifeTable, life: LifeTable, plan: [Protection], from: Size) -> Bool {
