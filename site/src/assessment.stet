@@ -1,7 +1,7 @@
 // How each of a study's protections measures up in the long run.
 import ./growth { growth_factor }
 import ./life_table { LifeTable }
-import ./lineage { is_halted, never_dies_out, starts_too_late }
+import ./lineage { Lineage, is_halted, never_dies_out, starts_too_late }
 import ./need { Need, need_alone, need_within }
 import ./plan { lasting, protected, with_effort }
 import ./protection { Percent, Protection }
@@ -22,15 +22,10 @@ pub data Assessment {
   is_too_late: Bool,
 }
 
-spec fn is_nearly_right(
-  need: Need,
-  life: LifeTable,
-  oldest_today: Size,
-  protection: Protection,
-) -> Bool {
+spec fn is_nearly_right(need: Need, lineage: Lineage, protection: Protection) -> Bool {
   fullest = protection.alone(protection.maximum)
-  if never_dies_out(life, oldest_today, fullest) {
-    is_nearly_exact(need != :insufficient, life, lasting(fullest))
+  if never_dies_out(lineage, fullest) {
+    is_nearly_exact(need != :insufficient, lineage.life, lasting(fullest))
   } else {
     need == :insufficient
   }
@@ -42,9 +37,9 @@ pub fn assess(study: Study) -> List<Assessment> {
   // Each protection is reported with its own need, on the study's unprotected curves.
   claim every i, protection in study.plan {
     result[i].protection == protection
-      and result[i].low == need_alone(study.life(:low), study.oldest_today(), protection)
-      and result[i].best == need_alone(study.life(:best), study.oldest_today(), protection)
-      and result[i].high == need_alone(study.life(:high), study.oldest_today(), protection)
+      and result[i].low == need_alone(study.lineage(:low), protection)
+      and result[i].best == need_alone(study.lineage(:best), protection)
+      and result[i].high == need_alone(study.lineage(:high), protection)
   }
 
   // "Just enough" is just enough. With the other efforts as planned, those of this protection that
@@ -53,7 +48,7 @@ pub fn assess(study: Study) -> List<Assessment> {
     every effort: Percent {
       if effort <= protection.maximum {
         result[i].with_others.is_met_by(effort)
-          == is_halted(study.life(:best), study.oldest_today(), with_effort(study.plan, i, effort))
+          == is_halted(study.lineage(:best), with_effort(study.plan, i, effort))
       }
     }
   }
@@ -63,10 +58,10 @@ pub fn assess(study: Study) -> List<Assessment> {
   claim every i, protection in study.plan {
     every effort: Percent {
       if effort <= protection.maximum {
-        (oldest_today, alone) = (study.oldest_today(), protection.alone(effort))
-        result[i].low.is_met_by(effort) == is_halted(study.life(:low), oldest_today, alone)
-          and result[i].best.is_met_by(effort) == is_halted(study.life(:best), oldest_today, alone)
-          and result[i].high.is_met_by(effort) == is_halted(study.life(:high), oldest_today, alone)
+        alone = protection.alone(effort)
+        result[i].low.is_met_by(effort) == is_halted(study.lineage(:low), alone)
+          and result[i].best.is_met_by(effort) == is_halted(study.lineage(:best), alone)
+          and result[i].high.is_met_by(effort) == is_halted(study.lineage(:high), alone)
       }
     }
   }
@@ -87,7 +82,7 @@ pub fn assess(study: Study) -> List<Assessment> {
   // A card says "insufficient" just when that growth isn't enough, or it's too late.
   claim every i, protection in study.plan {
     fullest = protection.alone(protection.maximum)
-    result[i].is_too_late == starts_too_late(study.life(:best), study.oldest_today(), fullest)
+    result[i].is_too_late == starts_too_late(study.lineage(:best), fullest)
       and (result[i].best is :insufficient)
         == (result[i].is_too_late or not (result[i].factor_at_maximum >= 1.0))
   } by {
@@ -98,9 +93,9 @@ pub fn assess(study: Study) -> List<Assessment> {
 
   // "Insufficient" is the exact answer too, but for a near tie.
   claim every i, protection in study.plan {
-    is_nearly_right(result[i].low, study.life(:low), study.oldest_today(), protection)
-      and is_nearly_right(result[i].best, study.life(:best), study.oldest_today(), protection)
-      and is_nearly_right(result[i].high, study.life(:high), study.oldest_today(), protection)
+    is_nearly_right(result[i].low, study.lineage(:low), protection)
+      and is_nearly_right(result[i].best, study.lineage(:best), protection)
+      and is_nearly_right(result[i].high, study.lineage(:high), protection)
   } by {
     // The same bound applies to each estimate's life table.
     at_maximum = lasting(protection.alone(protection.maximum))
@@ -109,18 +104,17 @@ pub fn assess(study: Study) -> List<Assessment> {
     the_verdict_is_nearly_exact(study.life(:high), at_maximum)
   }
 
-  oldest_today = study.oldest_today()
-  (low, best, high) = (study.life(:low), study.life(:best), study.life(:high))
+  (low, best, high) = (study.lineage(:low), study.lineage(:best), study.lineage(:high))
   List.filled_by(study.plan.size, i => {
     protection = study.plan[i]
     Assessment {
       protection,
-      low: need_alone(low, oldest_today, protection),
-      best: need_alone(best, oldest_today, protection),
-      high: need_alone(high, oldest_today, protection),
-      with_others: need_within(best, oldest_today, study.plan, i),
-      factor_at_maximum: factor_alone(best, protection, protection.maximum),
-      is_too_late: starts_too_late(best, oldest_today, protection.alone(protection.maximum)),
+      low: need_alone(low, protection),
+      best: need_alone(best, protection),
+      high: need_alone(high, protection),
+      with_others: need_within(best, study.plan, i),
+      factor_at_maximum: factor_alone(best.life, protection, protection.maximum),
+      is_too_late: starts_too_late(best, protection.alone(protection.maximum)),
     }
   })
 }

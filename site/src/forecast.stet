@@ -2,7 +2,9 @@
 import ./curve { Estimate }
 import ./growth { growth_factor }
 import ./life_table { LifeTable, better_odds_never_hurt, is_sustained }
-import ./lineage { is_halted, never_dies_out, starts_too_late }
+import ./lineage {
+  a_sustained_egg_can_lay, better_odds_leave_turtles, is_halted, never_dies_out, starts_too_late,
+}
 import ./plan {
   an_idle_plan_changes_nothing, in_year, is_for_good, lasting, protected, yearly_lives,
 }
@@ -28,23 +30,24 @@ pub data Future {
 pub data Forecast { low: Future, best: Future, high: Future }
 
 // This future starts from the study's population today, and each year follows from the one before
-// by this life table, under the protections in force that year. Its adults go with them, and its
+// by this estimate, under the protections in force that year. Its adults go with them, and its
 // growth is that of the protections that last.
-spec fn Future.follows(self, study: Study, life: LifeTable, plan: [Protection]) -> Bool {
+spec fn Future.follows(self, study: Study, estimate: Estimate, plan: [Protection]) -> Bool {
+  life = study.life(estimate)
   is_projection(@females, study.today(), yearly_lives(life, plan, horizon))
     and @adults.size == horizon + 1
     and (every year in 0..=horizon { identical(@adults[year], study.adults_in(@females[year])) })
     and identical(@factor, growth_factor(protected(life, lasting(plan))))
     and (@factor >= 1.0) == is_sustained(protected(life, lasting(plan)))
-    and @is_too_late == starts_too_late(life, study.oldest_today(), plan)
-    and @halts_decline() == is_halted(life, study.oldest_today(), plan)
+    and @is_too_late == starts_too_late(study.lineage(estimate), plan)
+    and @halts_decline() == is_halted(study.lineage(estimate), plan)
 }
 
 pub fn Forecast.new(study: Study, plan: [Protection]) -> Forecast {
   // Each future steps its own estimate, under the plan.
-  claim result.low.follows(study, study.life(:low), plan)
-  claim result.best.follows(study, study.life(:best), plan)
-  claim result.high.follows(study, study.life(:high), plan)
+  claim result.low.follows(study, :low, plan)
+  claim result.best.follows(study, :best, plan)
+  claim result.high.follows(study, :high, plan)
 
   // A lower estimate never gives a happier verdict.
   claim if result.low.factor >= 1.0 { result.best.factor >= 1.0 }
@@ -53,20 +56,8 @@ pub fn Forecast.new(study: Study, plan: [Protection]) -> Forecast {
   claim if result.best.halts_decline() { result.high.halts_decline() }
 
   proof verdicts_stay_in_order(study, lasting(plan))
-  proof lineage.better_odds_leave_turtles(
-    study.life(:best),
-    plan,
-    study.life(:low),
-    plan,
-    study.oldest_today(),
-  )
-  proof lineage.better_odds_leave_turtles(
-    study.life(:high),
-    plan,
-    study.life(:best),
-    plan,
-    study.oldest_today(),
-  )
+  proof better_odds_leave_turtles(study.lineage(:best), plan, study.lineage(:low), plan)
+  proof better_odds_leave_turtles(study.lineage(:high), plan, study.lineage(:best), plan)
   Forecast {
     low: future(study, plan, :low),
     best: future(study, plan, :best),
@@ -75,7 +66,7 @@ pub fn Forecast.new(study: Study, plan: [Protection]) -> Forecast {
 }
 
 fn future(study: Study, plan: [Protection], estimate: Estimate) -> Future {
-  claim result.follows(study, study.life(estimate), plan)
+  claim result.follows(study, estimate, plan)
   claim is_nearly_exact(result.factor >= 1.0, study.life(estimate), lasting(plan)) by {
     the_verdict_is_nearly_exact(study.life(estimate), lasting(plan))
   }
@@ -93,21 +84,20 @@ fn future(study: Study, plan: [Protection], estimate: Estimate) -> Future {
   }
 
   // Nor do its turtles ever die out.
-  claim if result.halts_decline() {
-    never_dies_out(study.life(estimate), study.oldest_today(), plan)
-  }
+  claim if result.halts_decline() { never_dies_out(study.lineage(estimate), plan) }
 
   // Only a forecast that's empty has vanished.
   claim if result.has_vanished {
     every count in result.females[horizon] { count == 0.0 }
   }
 
-  life = study.life(estimate)
-  females = project(study.today(), yearly_lives(life, plan, horizon))
+  lineage = study.lineage(estimate)
+  females = project(study.today(), yearly_lives(lineage.life, plan, horizon))
   adults = females.map(year => study.adults_in(year))
-  proof lineage.a_sustained_egg_can_lay(protected(life, lasting(plan)))
-  factor = growth_factor(protected(life, lasting(plan)))
-  is_too_late = starts_too_late(life, study.oldest_today(), plan)
+  long_run = protected(lineage.life, lasting(plan))
+  proof a_sustained_egg_can_lay(long_run)
+  factor = growth_factor(long_run)
+  is_too_late = starts_too_late(lineage, plan)
   has_vanished = is_for_good(plan) and factor >= 1.0 and females[horizon].all(count => count == 0.0)
   Future { factor, females, adults, is_too_late, has_vanished }
 }

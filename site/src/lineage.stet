@@ -8,33 +8,30 @@ import ./years { latest_year }
 
 part proofs/lineage
 
-// There are females of this age after this many years, however few. Today there are some of every
-// age up to `oldest_today`.
-pub spec fn has_females(
-  life: LifeTable,
-  oldest_today: Size,
-  plan: [Protection],
-  year: Int,
-  age: Int,
-) -> Bool {
-  require year >= 0, 0 <= age < life.size
+// Today's turtles and their descendants, who live by this life table where no plan protects them.
+// Today there are females of every age up to `oldest_today`, and none older.
+pub data Lineage { life: LifeTable, oldest_today: Size }
+
+// There are females of this age after this many years, however few.
+pub spec fn has_females(lineage: Lineage, plan: [Protection], year: Int, age: Int) -> Bool {
+  require year >= 0, 0 <= age < lineage.life.size
   decreases 2 * year + (if age == 0 { 1 } else { 0 })
 
-  if year == 0 { return age <= oldest_today }
+  if year == 0 { return age <= lineage.oldest_today }
   if age == 0 {
-    return any mother in 1..life.size {
-      life[mother].eggs > 0 and has_females(life, oldest_today, plan, year, mother)
+    return any mother in 1..lineage.life.size {
+      lineage.life[mother].eggs > 0 and has_females(lineage, plan, year, mother)
     }
   }
 
-  has_females(life, oldest_today, plan, year - 1, age - 1)
-    and protected(life, in_year(plan, year))[age - 1].survival > 0
+  has_females(lineage, plan, year - 1, age - 1)
+    and protected(lineage.life, in_year(plan, year))[age - 1].survival > 0
 }
 
 // However long you wait, some turtle is alive.
-pub spec fn never_dies_out(life: LifeTable, oldest_today: Size, plan: [Protection]) -> Bool {
+pub spec fn never_dies_out(lineage: Lineage, plan: [Protection]) -> Bool {
   every year: Size {
-    any age in 0..life.size { has_females(life, oldest_today, plan, year, age) }
+    any age in 0..lineage.life.size { has_females(lineage, plan, year, age) }
   }
 }
 
@@ -64,14 +61,12 @@ fn lives_to_lay(life: LifeTable, age: Size) -> Bool {
 }
 
 // Which ages have any females after this many years.
-fn ages_left(life: LifeTable, oldest_today: Size, plan: [Protection], years: Size) -> List<Bool> {
-  claim result.size == life.size
-  claim every age in 0..life.size {
-    result[age] == has_females(life, oldest_today, plan, years, age)
-  }
+fn ages_left(lineage: Lineage, plan: [Protection], years: Size) -> List<Bool> {
+  claim result.size == lineage.life.size
+  claim every age in 0..lineage.life.size { result[age] == has_females(lineage, plan, years, age) }
 
-  var left = List.filled_by(life.size, age => age <= oldest_today)
-  for passed in 0..years { left = a_year_later(left, life, plan, passed + 1) }
+  var left = List.filled_by(lineage.life.size, age => age <= lineage.oldest_today)
+  for passed in 0..years { left = a_year_later(left, lineage.life, plan, passed + 1) }
 
   left
 }
@@ -94,46 +89,46 @@ fn a_year_later(left: [Bool], life: LifeTable, plan: [Protection], year: Int) ->
 }
 
 // An egg could live to lay under what lasts of the plan, but no turtle who can lay is left for it.
-pub fn starts_too_late(life: LifeTable, oldest_today: Size, plan: [Protection]) -> Bool {
+pub fn starts_too_late(lineage: Lineage, plan: [Protection]) -> Bool {
   claim result
-    == (can_lay(protected(life, lasting(plan)), 0) and not never_dies_out(life, oldest_today, plan))
+    == (can_lay(protected(lineage.life, lasting(plan)), 0) and not never_dies_out(lineage, plan))
 
   // A drag asks this hundreds of times a frame, and it's seldom that an egg needs a plan to get by.
-  if lives_to_lay(life, 0) {
-    proof an_egg_that_can_always_lay_is_enough(life, oldest_today, plan, life)
+  if lives_to_lay(lineage.life, 0) {
+    proof an_egg_that_can_always_lay_is_enough(lineage, plan, lineage.life)
     return false
   }
 
-  long_run = protected(life, lasting(plan))
+  long_run = protected(lineage.life, lasting(plan))
   if not lives_to_lay(long_run, 0) { return false }
 
   // Nor is there a year to step through, if the long run starts today.
   if is_for_good(plan) {
-    proof an_egg_that_can_always_lay_is_enough(life, oldest_today, plan, long_run)
+    proof an_egg_that_can_always_lay_is_enough(lineage, plan, long_run)
     return false
   }
 
-  for age, is_left in ages_left(life, oldest_today, plan, latest_year) {
+  for age, is_left in ages_left(lineage, plan, latest_year) {
     if is_left and lives_to_lay(long_run, age) {
-      proof one_who_can_lay_is_enough(life, oldest_today, plan, age)
+      proof one_who_can_lay_is_enough(lineage, plan, age)
       return false
     }
   }
 
-  proof with_none_who_can_lay_all_die(life, oldest_today, plan, life.size)
+  proof with_none_who_can_lay_all_die(lineage, plan, lineage.life.size)
   true
 }
 
 // In the long run a generation replaces itself, and there are turtles left to do so.
-pub spec fn is_halted(life: LifeTable, oldest_today: Size, plan: [Protection]) -> Bool {
-  is_sustained(protected(life, lasting(plan))) and never_dies_out(life, oldest_today, plan)
+pub spec fn is_halted(lineage: Lineage, plan: [Protection]) -> Bool {
+  is_sustained(protected(lineage.life, lasting(plan))) and never_dies_out(lineage, plan)
 }
 
-pub fn halts_decline(life: LifeTable, oldest_today: Size, plan: [Protection]) -> Bool {
-  require life[0].eggs == 0
-  claim result == is_halted(life, oldest_today, plan)
+pub fn halts_decline(lineage: Lineage, plan: [Protection]) -> Bool {
+  require lineage.life[0].eggs == 0
+  claim result == is_halted(lineage, plan)
 
-  long_run = protected(life, lasting(plan))
+  long_run = protected(lineage.life, lasting(plan))
   proof a_sustained_egg_can_lay(long_run)
-  replaces_itself(long_run) and not starts_too_late(life, oldest_today, plan)
+  replaces_itself(long_run) and not starts_too_late(lineage, plan)
 }

@@ -115,17 +115,18 @@ test "a plan is in time if any turtle who can lay is left, wherever the gap in s
   // None gets through age 2. Today's 3-year-olds lay in year 1, and their eggs are 2 in year 4.
   life = life_of([(100, 0), (100, 0), (0, 0), (100, 0), (100, 10), (100, 0)])
   (oldest_today, last_chance) = each((5, 4), (3, 4), (2, 3))
-  expect not starts_too_late(life, oldest_today, [guarding(2, Years { first: last_chance })])
-  expect starts_too_late(life, oldest_today, [guarding(2, Years { first: last_chance + 1 })])
+  lineage = Lineage { life, oldest_today }
+  expect not starts_too_late(lineage, [guarding(2, Years { first: last_chance })])
+  expect starts_too_late(lineage, [guarding(2, Years { first: last_chance + 1 })])
 }
 
 test "a protection that ends can keep turtles alive until one that lasts has started" {
   // An egg that hatches in year 48 lays in year 49, and her eggs hatch in year 50.
-  life = life_of([(0, 0), (100, 0), (0, 10)])
+  lineage = Lineage { life: life_of([(0, 0), (100, 0), (0, 10)]), oldest_today: 2 }
   plan = [guarding(0, Years { first: 50 }), guarding(0, Years { last: 48 })]
-  expect need_alone(life, 2, plan[0]) == :insufficient
-  expect need_within(life, 2, plan, 1) == :at_least(1)
-  expect need_within(life, 2, [plan[0], guarding(0, Years { last: 47 })], 1) == :insufficient
+  expect need_alone(lineage, plan[0]) == :insufficient
+  expect need_within(lineage, plan, 1) == :at_least(1)
+  expect need_within(lineage, [plan[0], guarding(0, Years { last: 47 })], 1) == :insufficient
 }
 
 test "turtles that are too few for a float are still left" {

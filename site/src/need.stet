@@ -1,6 +1,8 @@
 // How much a protection has to prevent to halt a decline.
-import ./life_table { Chance, LifeTable, is_sustained }
-import ./lineage { better_odds_leave_turtles, halts_decline, is_halted }
+import ./life_table { Chance, is_sustained }
+import ./lineage {
+  Lineage, a_plan_for_good_is_never_too_late, better_odds_leave_turtles, halts_decline, is_halted,
+}
 import ./plan { an_idle_plan_changes_nothing, lasting, protected, survival_under, with_effort }
 import ./protection { Percent, Protection }
 
@@ -18,14 +20,14 @@ pub fn Need.is_met_by(self, effort: Percent) -> Bool {
 }
 
 // What one protection needs, while the rest of the plan stays as it is.
-pub fn need_within(life: LifeTable, oldest_today: Size, plan: [Protection], index: Size) -> Need {
-  require index < plan.size, life[0].eggs == 0
+pub fn need_within(lineage: Lineage, plan: [Protection], index: Size) -> Need {
+  require index < plan.size, lineage.life[0].eggs == 0
 
   // Of the efforts up to its maximum, those that halt the decline are just those that meet the
   // need.
   claim every effort: Percent {
     if effort <= plan[index].maximum {
-      is_halted(life, oldest_today, with_effort(plan, index, effort)) == result.is_met_by(effort)
+      is_halted(lineage, with_effort(plan, index, effort)) == result.is_met_by(effort)
     }
   }
 
@@ -34,26 +36,24 @@ pub fn need_within(life: LifeTable, oldest_today: Size, plan: [Protection], inde
   prove every less: Percent {
     every more: Percent {
       if less <= more <= plan[index].maximum
-          and is_halted(life, oldest_today, with_effort(plan, index, less)) {
-        is_halted(life, oldest_today, with_effort(plan, index, more))
+          and is_halted(lineage, with_effort(plan, index, less)) {
+        is_halted(lineage, with_effort(plan, index, more))
       }
     }
   } by {
-    more_effort_never_hurts(life, oldest_today, plan, index, less, more)
+    more_effort_never_hurts(lineage, plan, index, less, more)
   }
 
-  if halts_decline(life, oldest_today, with_effort(plan, index, 0)) { return :nothing }
+  if halts_decline(lineage, with_effort(plan, index, 0)) { return :nothing }
   var too_little: Percent = 0, enough = plan[index].maximum
-  if not halts_decline(life, oldest_today, with_effort(plan, index, enough)) {
-    return :insufficient
-  }
+  if not halts_decline(lineage, with_effort(plan, index, enough)) { return :insufficient }
 
   while enough - too_little > 1 {
-    invariant is_halted(life, oldest_today, with_effort(plan, index, enough))
-    invariant not is_halted(life, oldest_today, with_effort(plan, index, too_little))
+    invariant is_halted(lineage, with_effort(plan, index, enough))
+    invariant not is_halted(lineage, with_effort(plan, index, too_little))
 
     middle = (too_little + enough) / 2
-    if halts_decline(life, oldest_today, with_effort(plan, index, middle)) {
+    if halts_decline(lineage, with_effort(plan, index, middle)) {
       enough = middle
     } else {
       too_little = middle
@@ -64,25 +64,24 @@ pub fn need_within(life: LifeTable, oldest_today: Size, plan: [Protection], inde
 }
 
 // What a protection needs with no help from any other.
-pub fn need_alone(life: LifeTable, oldest_today: Size, protection: Protection) -> Need {
-  require life[0].eggs == 0
+pub fn need_alone(lineage: Lineage, protection: Protection) -> Need {
+  require lineage.life[0].eggs == 0
 
   // It's insufficient exactly when the population still declines, or dies out, at its maximum.
-  claim (result is :insufficient)
-    == not is_halted(life, oldest_today, protection.alone(protection.maximum))
-  claim (result is :nothing) == is_sustained(life)
+  claim (result is :insufficient) == not is_halted(lineage, protection.alone(protection.maximum))
+  claim (result is :nothing) == is_sustained(lineage.life)
   claim if result is :at_least(least) { 0 < least <= protection.maximum }
   claim every effort: Percent {
     if effort <= protection.maximum {
-      is_halted(life, oldest_today, protection.alone(effort)) == result.is_met_by(effort)
+      is_halted(lineage, protection.alone(effort)) == result.is_met_by(effort)
     }
   }
 
   // A protection that ends is never said to halt a decline.
   claim if protection.years.last is not none { result is not :at_least(_) }
 
-  proof lineage.a_plan_for_good_is_never_too_late(life, oldest_today, protection.alone(0))
-  proof an_idle_plan_changes_nothing(life, protection.alone(0))
+  proof a_plan_for_good_is_never_too_late(lineage, protection.alone(0))
+  proof an_idle_plan_changes_nothing(lineage.life, protection.alone(0))
 
-  need_within(life, oldest_today, [protection], 0)
+  need_within(lineage, [protection], 0)
 }

@@ -126,11 +126,11 @@ pub proof fn a_halt_is_exact(life: LifeTable, plan: [Protection]) {
   scaled(cohort * 2000, laid_before(rounded, life.size), denominator(plan, life.size))
 }
 
-// What a verdict says about the exact answer, for any study. Where there's said to be no decline,
-// each female egg leaves at least 1. Where there is, it leaves under 1.00125, with a plan or
-// without, or under 1.0026 if the oldest age is past 70.
-pub spec fn is_nearly_exact(is_halted: Bool, life: LifeTable, plan: [Protection]) -> Bool {
-  if is_halted { return leaves_at_least(life, plan, 1_000_000_000) }
+// What a growth rate says about the exact answer, for any study. Where the rate is said to be
+// enough, each female egg leaves at least 1. Where it isn't, she leaves under 1.00125, with a plan
+// or without, or under 1.0026 if the oldest age is past 70.
+pub spec fn is_nearly_exact(is_rate_enough: Bool, life: LifeTable, plan: [Protection]) -> Bool {
+  if is_rate_enough { return leaves_at_least(life, plan, 1_000_000_000) }
   not leaves_at_least(life, plan, if life.size <= 71 { 1_001_250_000 } else { 1_002_600_000 })
 }
 

@@ -1,5 +1,6 @@
 import ./curve { curve_of }
 import ./life_table { Rates, replaces_itself }
+import ./lineage { Lineage }
 import ./need { need_alone }
 import ./study { Study }
 
@@ -60,5 +61,5 @@ test "a protection that leaves more than 1.00125 isn't called insufficient" {
   nests = Protection { id: 0, name: "", youngest: 0, oldest: 1, maximum: 1 }
 
   // In exact fractions, that leaves 1.0013 female eggs for each.
-  expect need_alone(life, 70, nests) == :at_least(1)
+  expect need_alone(Lineage { life, oldest_today: 70 }, nests) == :at_least(1)
 }

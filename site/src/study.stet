@@ -4,6 +4,7 @@ import ./curve { Curve, Estimate }
 import ./curves { Curves }
 import ./growth { settled_mix }
 import ./life_table { LifeTable, better_odds_never_hurt, is_no_worse, is_sustained }
+import ./lineage { Lineage }
 import ./plan { a_plan_keeps_the_order, protected }
 import ./population { Population, count_from }
 import ./protection { Protection }
@@ -195,8 +196,13 @@ pub fn Study.past_curves(self) -> Curves {
 
 fn Study.past_life(self) -> LifeTable { @past_curves().life(:best) }
 
-// Today there are females of every age up to this one, and none older.
-pub fn Study.oldest_today(self) -> Size {
+// Today's turtles, with the life table of one estimate.
+pub fn Study.lineage(self, estimate: Estimate) -> Lineage {
+  Lineage { life: @life(estimate), oldest_today: @oldest_today() }
+}
+
+// Today's turtles stop at the first age that none of them got through.
+fn Study.oldest_today(self) -> Size {
   @past_life().find_where(rates => rates.survival == 0) else @subject().oldest()
 }
 

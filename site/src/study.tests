@@ -20,7 +20,7 @@ test "each species' growth at its low, best and high estimates" {
 
 fn needs(species: Species) -> List<Need> {
   study = Study(species)
-  study.plan.map(protection => need_alone(study.life(:best), study.oldest_today(), protection))
+  study.plan.map(protection => need_alone(study.lineage(:best), protection))
 }
 
 test "each species has a different answer" {

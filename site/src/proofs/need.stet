@@ -2,25 +2,24 @@
 part of need
 
 proof fn more_effort_never_hurts(
-  life: LifeTable,
-  oldest_today: Size,
+  lineage: Lineage,
   plan: [Protection],
   index: Size,
   less: Percent,
   more: Percent,
 ) {
   require index < plan.size, less <= more <= plan[index].maximum
-  claim if is_halted(life, oldest_today, with_effort(plan, index, less)) {
-    is_halted(life, oldest_today, with_effort(plan, index, more))
+  claim if is_halted(lineage, with_effort(plan, index, less)) {
+    is_halted(lineage, with_effort(plan, index, more))
   }
 
   better_odds_leave_turtles(
-    life,
+    lineage,
     with_effort(plan, index, more),
-    life,
+    lineage,
     with_effort(plan, index, less),
-    oldest_today,
   )
+  life = lineage.life
   weaker = lasting(with_effort(plan, index, less))
   stronger = lasting(with_effort(plan, index, more))
   prove every age in 0..life.size {
