@@ -96,7 +96,7 @@ pub view CurveEditor(kind: CurveKind) {
           {heading(kind).1}
           if kind == :survival and workbench.has_plan {
             <span class="planned">
-              ", dashed with your plan" if workbench.plan_has_years { " in the long run" }
+              ", dashed with your plan" if workbench.planned.has_years { " in the long run" }
             </span>
           }
         </p>

@@ -6,7 +6,7 @@ import ./lineage {
   a_sustained_egg_can_lay, better_odds_leave_turtles, is_halted, never_dies_out, starts_too_late,
 }
 import ./plan {
-  an_idle_plan_changes_nothing, in_year, is_for_good, lasting, protected, yearly_lives,
+  an_idle_plan_changes_nothing, has_years, in_year, lasting, protected, yearly_lives,
 }
 import ./population { Population, is_projection, project }
 import ./protection { Protection }
@@ -27,7 +27,7 @@ pub data Future {
   has_vanished: Bool,
 }
 
-pub data Forecast { low: Future, best: Future, high: Future }
+pub data Forecast { low: Future, best: Future, high: Future, has_years: Bool }
 
 // This future starts from the study's population today, and each year follows from the one before
 // by this estimate, under the protections in force that year. Its adults go with them, and its
@@ -48,6 +48,7 @@ pub fn Forecast.new(study: Study, plan: [Protection]) -> Forecast {
   claim result.low.follows(study, :low, plan)
   claim result.best.follows(study, :best, plan)
   claim result.high.follows(study, :high, plan)
+  claim result.has_years == has_years(plan)
 
   // A lower estimate never gives a happier verdict.
   claim if result.low.factor >= 1.0 { result.best.factor >= 1.0 }
@@ -62,6 +63,7 @@ pub fn Forecast.new(study: Study, plan: [Protection]) -> Forecast {
     low: future(study, plan, :low),
     best: future(study, plan, :best),
     high: future(study, plan, :high),
+    has_years: has_years(plan),
   }
 }
 
@@ -98,7 +100,7 @@ fn future(study: Study, plan: [Protection], estimate: Estimate) -> Future {
   proof a_sustained_egg_can_lay(long_run)
   factor = growth_factor(long_run)
   is_too_late = starts_too_late(lineage, plan)
-  has_vanished = is_for_good(plan) and factor >= 1.0 and females[horizon].all(count => count == 0.0)
+  has_vanished = not has_years(plan) and factor >= 1.0 and females[horizon].all(count => count == 0.0)
   Future { factor, females, adults, is_too_late, has_vanished }
 }
 

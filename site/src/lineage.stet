@@ -2,7 +2,7 @@
 // however late the plan starts. This goes by which ages have any females at all, and not by the
 // forecast's counts, which a float can round down to none.
 import ./life_table { LifeTable, alive_at, is_no_worse, is_sustained, laid_before, replaces_itself }
-import ./plan { can_survive, in_year, is_for_good, lasting, protected }
+import ./plan { can_survive, has_years, in_year, lasting, protected }
 import ./protection { Protection }
 import ./years { latest_year }
 
@@ -103,7 +103,7 @@ pub fn starts_too_late(lineage: Lineage, plan: [Protection]) -> Bool {
   if not lives_to_lay(long_run, 0) { return false }
 
   // Nor is there a year to step through, if the long run starts today.
-  if is_for_good(plan) {
+  if not has_years(plan) {
     proof an_egg_that_can_always_lay_is_enough(lineage, plan, long_run)
     return false
   }

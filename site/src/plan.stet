@@ -1,7 +1,7 @@
 // A plan is a list of protections. This works out what one does to a life table, year by year.
 import ./life_table { Chance, LifeTable, Rates, is_no_worse, is_sustained }
 import ./protection { Percent, Protection }
-import ./years { Years, latest_year }
+import ./years { latest_year }
 
 part proofs/plan
 
@@ -38,13 +38,14 @@ pub fn protected(life: LifeTable, plan: [Protection]) -> LifeTable {
   })
 }
 
-// Every protection with any effort starts in year 1 and lasts for good.
-pub fn is_for_good(plan: [Protection]) -> Bool {
-  claim result == (every it in plan {
-    it.effort == 0 or (it.years.first == 1 and it.years.last is none)
+// Some protection with any effort starts late or ends. The long run can then be far off, and
+// nothing like the years before it.
+pub fn has_years(plan: [Protection]) -> Bool {
+  claim result == (any it in plan {
+    it.effort > 0 and (it.years.first > 1 or it.years.last is not none)
   })
 
-  plan.all(it => it.effort == 0 or it.years == Years {})
+  plan.any(it => it.effort > 0 and not it.years.is_always())
 }
 
 // The plan as it stands in one year, when a protection that isn't in force prevents nothing.

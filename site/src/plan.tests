@@ -1,4 +1,5 @@
 import ./helpers { covering, declining_life, life_of }
+import ./years { Years }
 
 fn survival_in_percent(life: LifeTable) -> List<Int> {
   life.map(rates => rates.survival / 10_000_000)

@@ -32,7 +32,7 @@ pub view Survivors() {
         ", or "
         <strong class="planned">{@planned_odds}</strong>
         " with your plan"
-      } else if workbench.plan_has_years {
+      } else if workbench.planned.has_years {
         ", with your plan too"
       }
       "."

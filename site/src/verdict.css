@@ -17,9 +17,9 @@ h2 { color: var(--tone); font-size: 1.75rem; line-height: 1.15 }
 .rate strong { color: var(--tone); font-size: 1.6rem; font-variant-numeric: tabular-nums }
 
 /* There's always room for the longest sentence, so that the charts stay still during a drag. */
-#pace, .has-years::after { grid-area: 3 / 1; min-height: 2.7em; font-size: 0.85rem; line-height: 1.35 }
+#pace, .roomy::after { grid-area: 3 / 1; min-height: 2.7em; font-size: 0.85rem; line-height: 1.35 }
 
-.has-years::after {
+.roomy::after {
   content: "Eventually the population doubles every 100 years. On the low estimates the adults first fall below one, in 100 years.";
   visibility: hidden;
 }

@@ -1,7 +1,6 @@
 // The headline: which way the population is going, and how sure that is.
 import ./wording { prospects, yearly_change }
 import ./workbench
-import ./years { Years }
 
 live direction = workbench.planned.best.direction()
 
@@ -9,10 +8,11 @@ pub view Verdict() {
   live factor = workbench.planned.best.factor
   live has_an_end = workbench.study.plan.any(it => it.effort > 0 and it.years.last is not none)
 
-  // This takes no notice of the efforts, so that it doesn't change as one is slid.
-  live has_years = workbench.study.plan.any(it => it.years != Years {})
+  // Sliding a protection that has years can bring in the longer sentences. Their room is kept even
+  // while it has no effort, so that nothing moves under that drag.
+  live needs_room = workbench.study.plan.any(it => not it.years.is_always())
 
-  <div class="verdict {@direction.name}" class.has-years={@has_years}>
+  <div class="verdict {@direction.name}" class.roomy={@needs_room}>
     <p class="premise">
       if @has_an_end {
         "With what lasts of your plan"
@@ -25,7 +25,7 @@ pub view Verdict() {
     </p>
     <h2 id="trend">{@direction.label}</h2>
     <p class="rate"><strong id="rate">{yearly_change(@factor)}</strong>" a year"</p>
-    <p id="pace">{prospects(workbench.planned, workbench.plan_has_years)}</p>
+    <p id="pace">{prospects(workbench.planned)}</p>
     <dl id="range">
       <div><dt>"Low"</dt><dd>{yearly_change(workbench.planned.low.factor)}</dd></div>
       <div><dt>"High"</dt><dd>{yearly_change(workbench.planned.high.factor)}</dd></div>

@@ -44,16 +44,15 @@ pub fn one_in(share: F64) -> Text {
 
 expect [0.7, 0.001, 0.0].map(one_in) == ["70.0%", "1 in 1,000", "less than 1 in a billion"]
 
-// The sentences under the verdict. `has_years` says that some of the plan starts late or ends, so
-// that the long run can be far off, and nothing like the years before it.
-pub fn prospects(outlook: Forecast, has_years: Bool) -> Text {
+// The sentences under the verdict.
+pub fn prospects(outlook: Forecast) -> Text {
   if outlook.best.is_too_late {
     return "Your plan starts too late. No turtle is left who can ever lay."
   }
 
   if outlook.best.has_vanished { return "No turtle is left to grow at this rate." }
-  caveat = if has_years { collapse(outlook) } else { none }
-  "{pace(outlook.best.factor, has_years)} {caveat else confidence(outlook)}"
+  caveat = if outlook.has_years { collapse(outlook) } else { none }
+  "{pace(outlook.best.factor, outlook.has_years)} {caveat else confidence(outlook)}"
 }
 
 fn pace(factor: F64, is_eventual: Bool) -> Text {

@@ -5,7 +5,6 @@ import widgets/toasts
 import ./assessment { assess }
 import ./details { Details, details_of }
 import ./forecast { Forecast }
-import ./plan { is_for_good }
 import ./shelf { Shelf, deleted_elsewhere, read_shelf }
 import ./species { Species }
 import ./study { Study }
@@ -55,7 +54,6 @@ pub live can_undo = @histories.get(@open_key)?.can_undo() else false
 pub live can_redo = @histories.get(@open_key)?.can_redo() else false
 
 pub live has_plan = @study.plan.any(protection => protection.effort > 0)
-pub live plan_has_years = not is_for_good(@study.plan)
 pub live unprotected = Forecast(@study, [])
 pub live planned = if @has_plan { Forecast(@study, @study.plan) } else { @unprotected }
 pub live assessments = assess(@study)

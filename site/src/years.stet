@@ -15,6 +15,8 @@ pub Years is Json
 
 pub fn Years.has(self, year: Int) -> Bool { @first <= year and year <= (@last else year) }
 
+pub fn Years.is_always(self) -> Bool { @first == 1 and @last is none }
+
 // Reads the form's two fields, or fails with a Refusal that says what the first bad one accepts.
 pub fn read_years(typed_first: Str, typed_last: Str) -> Years {
   first = (if is_blank(typed_first) { some(1) } else { read_year(typed_first) }) else fail Refusal {

@@ -3,7 +3,7 @@ part of lineage
 
 // For a plan that starts in year 1 and lasts for good, the rate alone decides.
 pub proof fn a_plan_for_good_is_never_too_late(lineage: Lineage, plan: [Protection]) {
-  require lineage.life[0].eggs == 0, is_for_good(plan)
+  require lineage.life[0].eggs == 0, not has_years(plan)
   claim not starts_too_late(lineage, plan)
   claim is_halted(lineage, plan) == is_sustained(protected(lineage.life, plan))
 
