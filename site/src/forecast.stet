@@ -1,31 +1,23 @@
 // What becomes of a study's population under a plan.
 import ./curve { Estimate }
 import ./growth { growth_factor }
-import ./life_table { LifeTable, better_odds_never_hurt, is_sustained }
+import ./life_table { better_odds_never_hurt, is_sustained }
 import ./lineage {
   a_sustained_egg_can_lay, better_odds_leave_turtles, is_halted, never_dies_out, starts_too_late,
 }
-import ./plan {
-  an_idle_plan_changes_nothing, has_years, in_year, lasting, protected, yearly_lives,
-}
+import ./plan { an_idle_plan_changes_nothing, has_years, in_year, lasting, protected, yearly_lives }
 import ./population { Population, is_projection, project }
 import ./protection { Protection }
 import ./rounding { is_nearly_exact, the_verdict_is_nearly_exact }
 import ./study { Study, verdicts_stay_in_order }
+import ./trend { Trend, trend }
 
 pub const horizon = 100
 
 pub type Year = Int where 0 <= it <= horizon
 
 // `females` and `adults` have an entry for today and for each year up to the horizon.
-pub data Future {
-  factor: F64,
-  females: List<Population>,
-  adults: List<F64>,
-  is_too_late: Bool,
-  // It would grow from today on, but today's young are too few for a float, and leave no turtle.
-  has_vanished: Bool,
-}
+pub data Future { factor: F64, trend: Trend, females: List<Population>, adults: List<F64> }
 
 pub data Forecast { low: Future, best: Future, high: Future, has_years: Bool }
 
@@ -39,8 +31,8 @@ spec fn Future.follows(self, study: Study, estimate: Estimate, plan: [Protection
     and (every year in 0..=horizon { identical(@adults[year], study.adults_in(@females[year])) })
     and identical(@factor, growth_factor(protected(life, lasting(plan))))
     and (@factor >= 1.0) == is_sustained(protected(life, lasting(plan)))
-    and @is_too_late == starts_too_late(study.lineage(estimate), plan)
-    and @halts_decline() == is_halted(study.lineage(estimate), plan)
+    and (@trend is :doomed(:too_late)) == starts_too_late(study.lineage(estimate), plan)
+    and @trend.halts_decline() == is_halted(study.lineage(estimate), plan)
 }
 
 pub fn Forecast.new(study: Study, plan: [Protection]) -> Forecast {
@@ -53,8 +45,8 @@ pub fn Forecast.new(study: Study, plan: [Protection]) -> Forecast {
   // A lower estimate never gives a happier verdict.
   claim if result.low.factor >= 1.0 { result.best.factor >= 1.0 }
   claim if result.best.factor >= 1.0 { result.high.factor >= 1.0 }
-  claim if result.low.halts_decline() { result.best.halts_decline() }
-  claim if result.best.halts_decline() { result.high.halts_decline() }
+  claim if result.low.trend.halts_decline() { result.best.trend.halts_decline() }
+  claim if result.best.trend.halts_decline() { result.high.trend.halts_decline() }
 
   proof verdicts_stay_in_order(study, lasting(plan))
   proof better_odds_leave_turtles(study.lineage(:best), plan, study.lineage(:low), plan)
@@ -86,10 +78,10 @@ fn future(study: Study, plan: [Protection], estimate: Estimate) -> Future {
   }
 
   // Nor do its turtles ever die out.
-  claim if result.halts_decline() { never_dies_out(study.lineage(estimate), plan) }
+  claim if result.trend.halts_decline() { never_dies_out(study.lineage(estimate), plan) }
 
   // Only a forecast that's empty has vanished.
-  claim if result.has_vanished {
+  claim if result.trend is :doomed(:vanished) {
     every count in result.females[horizon] { count == 0.0 }
   }
 
@@ -100,8 +92,8 @@ fn future(study: Study, plan: [Protection], estimate: Estimate) -> Future {
   proof a_sustained_egg_can_lay(long_run)
   factor = growth_factor(long_run)
   is_too_late = starts_too_late(lineage, plan)
-  has_vanished = not has_years(plan) and factor >= 1.0 and females[horizon].all(count => count == 0.0)
-  Future { factor, females, adults, is_too_late, has_vanished }
+  is_emptied = not has_years(plan) and females[horizon].all(count => count == 0.0)
+  Future { factor, trend: trend(factor, is_too_late, is_emptied), females, adults }
 }
 
 // Until the first protection with any effort starts, the forecast is the one with no plan.
@@ -124,8 +116,6 @@ pub proof fn nothing_changes_before_the_start(
   }
 }
 
-pub fn Future.halts_decline(self) -> Bool { @factor >= 1.0 and not @is_too_late }
-
 // The first year after today with under one adult, if there is one.
 pub fn Future.first_year_under_one(self) -> Size? {
   claim if result is some(first) { 1 <= first < @adults.size and @adults[first] < 1.0 }
@@ -138,27 +128,4 @@ pub fn Future.first_year_under_one(self) -> Size? {
   }
 
   none
-}
-
-pub table Trend | label: Str {
-  doomed        | "Dying out"
-  declining     | "Declining"
-  steady        | "Holding steady"
-  recovering    | "Recovering"
-}
-
-// However slow a decline is, it's never called steady.
-pub fn trend(factor: F64) -> Trend {
-  claim (result is :steady | :recovering) == (factor >= 1.0)
-
-  if factor >= 1.001 { return :recovering }
-  if factor >= 1.0 { return :steady }
-  if factor > 0.0 { :declining } else { :doomed }
-}
-
-pub fn Future.direction(self) -> Trend {
-  claim (result is :steady | :recovering) == (@halts_decline() and not @has_vanished)
-  claim if @is_too_late { result is :doomed }
-
-  if @is_too_late or @has_vanished { :doomed } else { trend(@factor) }
 }

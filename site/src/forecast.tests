@@ -1,6 +1,6 @@
 import ./assessment { assess }
 import ./curve { Level, Point }
-import ./life_table { shares_from_birth }
+import ./life_table { LifeTable, shares_from_birth }
 import ./measures { Measure, stages }
 import ./plan { for_todays_eggs, with_effort }
 import ./protection { Percent }

@@ -6,10 +6,10 @@ import ./life_table { replaces_itself }
 import ./need { need_alone, need_within }
 import ./plan { with_effort }
 import ./population { next_year }
+import ./prospects { confidence }
 import ./protection { Percent }
 import ./species { Species }
 import ./study { Study }
-import ./wording { confidence }
 import ./years { PlanYear, Years }
 
 // A plan can only be too late where some age's survival is 0, so every study here has such a gap.
@@ -138,5 +138,5 @@ test "turtles that are too few for a float are still left" {
   }
 
   best = Forecast(study, []).best
-  expect best.females[100].sum() == 0.0 and best.direction() == :declining
+  expect best.females[100].sum() == 0.0 and best.trend == :declining
 }

@@ -1,8 +1,20 @@
 // The headline: which way the population is going, and how sure that is.
-import ./wording { prospects, yearly_change }
+import ./prospects { prospects }
+import ./trend { Trend }
+import ./wording { yearly_change }
 import ./workbench
 
-live direction = workbench.planned.best.direction()
+// `tone` is the class that colors the verdict.
+data Look { heading: Str, tone: Literal }
+
+table look_of(trend: Trend) -> Look {
+  :doomed(_)  => Look { heading: "Dying out", tone: "doomed" }
+  :declining  => Look { heading: "Declining", tone: "declining" }
+  :steady     => Look { heading: "Holding steady", tone: "steady" }
+  :recovering => Look { heading: "Recovering", tone: "recovering" }
+}
+
+live look = look_of(workbench.planned.best.trend)
 
 pub view Verdict() {
   live factor = workbench.planned.best.factor
@@ -12,7 +24,7 @@ pub view Verdict() {
   // while it has no effort, so that nothing moves under that drag.
   live needs_room = workbench.study.plan.any(it => not it.years.is_always())
 
-  <div class="verdict {@direction.name}" class.roomy={@needs_room}>
+  <div class="verdict {@look.tone}" class.roomy={@needs_room}>
     <p class="premise">
       if @has_an_end {
         "With what lasts of your plan"
@@ -23,7 +35,7 @@ pub view Verdict() {
       }
       ", in the long run"
     </p>
-    <h2 id="trend">{@direction.label}</h2>
+    <h2 id="trend">{@look.heading}</h2>
     <p class="rate"><strong id="rate">{yearly_change(@factor)}</strong>" a year"</p>
     <p id="pace">{prospects(workbench.planned)}</p>
     <dl id="range">
@@ -37,9 +49,9 @@ pub view Verdict() {
 pub view VerdictBar() {
   live factor = workbench.planned.best.factor
 
-  <p class="bar {@direction.name}" id="verdict-bar" aria-hidden="true">
+  <p class="bar {@look.tone}" id="verdict-bar" aria-hidden="true">
     <span>
-      <b>{@direction.label}</b> if workbench.has_plan { " with your plan" }
+      <b>{@look.heading}</b> if workbench.has_plan { " with your plan" }
     </span>
     <span><strong>{yearly_change(@factor)}</strong> " a year"</span>
   </p>

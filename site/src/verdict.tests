@@ -310,7 +310,7 @@ test "whatever the years, the verdict's words agree with the adults' chart" (
   } else if has_years and outlook.low.factor >= 1.0 and low is some(time) {
     expect words.ends_with(". On the low estimates the adults first fall below one, in {time}.")
   } else {
-    expect words.ends_with(". {wording.confidence(outlook)}")
+    expect words.ends_with(". {prospects.confidence(outlook)}")
   }
 }
 

@@ -1,8 +1,6 @@
 // Numbers and findings, put into words.
 import ./curve { Level }
 import ./curves { Unsettled }
-import ./forecast { Forecast, trend }
-import ./growth { years_to_halve_or_double }
 import ./shelf { Damage }
 import ./study { CurveKind }
 
@@ -43,80 +41,6 @@ pub fn one_in(share: F64) -> Text {
 }
 
 expect [0.7, 0.001, 0.0].map(one_in) == ["70.0%", "1 in 1,000", "less than 1 in a billion"]
-
-// The sentences under the verdict.
-pub fn prospects(outlook: Forecast) -> Text {
-  if outlook.best.is_too_late {
-    return "Your plan starts too late. No turtle is left who can ever lay."
-  }
-
-  if outlook.best.has_vanished { return "No turtle is left to grow at this rate." }
-  caveat = if outlook.has_years { collapse(outlook) } else { none }
-  "{pace(outlook.best.factor, outlook.has_years)} {caveat else confidence(outlook)}"
-}
-
-fn pace(factor: F64, is_eventual: Bool) -> Text {
-  change = match trend(factor) {
-    :doomed => return "No hatchling lives to lay an egg."
-    :declining => "halves"
-    :steady => return "Each generation just replaces itself."
-    :recovering => "doubles"
-  }
-
-  years = years_to_halve_or_double(factor)
-  if is_eventual {
-    "Eventually the population {change} {frequency(years)}."
-  } else {
-    "The population {change} {interval(years)}."
-  }
-}
-
-fn interval(years: F64) -> Text {
-  if years > 1000.0 { return "in over 1,000 years" }
-  if years < 1.0 { return "in under a year" }
-  "in {years.round().to_int_clamped().with_noun("year", "years")}"
-}
-
-fn frequency(years: F64) -> Text {
-  if years > 1000.0 { return "every 1,000 years or more" }
-  if years < 1.0 { return "more than once a year" }
-  if years < 1.5 {
-    "every year"
-  } else {
-    "every {years.round().to_int_clamped().with_commas()} years"
-  }
-}
-
-test pace {
-  0.9, false        => "The population halves in 7 years."
-  3.0, false        => "The population doubles in under a year."
-  0.99999999, false => "The population halves in over 1,000 years."
-  0.9, true         => "Eventually the population halves every 7 years."
-  1.9, true         => "Eventually the population doubles every year."
-  3.0, true         => "Eventually the population doubles more than once a year."
-  0.99999999, true  => "Eventually the population halves every 1,000 years or more."
-  1.0, true         => "Each generation just replaces itself."
-}
-
-// Warns of a decline that's only halted once the adults have all but gone.
-fn collapse(outlook: Forecast) -> Text? {
-  if not outlook.best.halts_decline() { return none }
-  if outlook.best.first_year_under_one() is some(year) {
-    return "But first the adults fall below one, {year_name(year)}."
-  }
-
-  if not outlook.low.halts_decline() { return none }
-  year = try outlook.low.first_year_under_one()
-  "On the low estimates the adults first fall below one, {year_name(year)}."
-}
-
-// How far the verdict depends on which estimate is right.
-pub fn confidence(outlook: Forecast) -> Str {
-  if not outlook.high.halts_decline() { return "It declines even on the high estimates." }
-  if not outlook.best.halts_decline() { return "On the high estimates it wouldn’t decline." }
-  if not outlook.low.halts_decline() { return "On the low estimates it would still decline." }
-  "It holds even on the low estimates."
-}
 
 pub table why_unsettled(reason: Unsettled) -> Str {
   :none_lays      => "On the best estimates, no hatchling lives to lay an egg."
