@@ -1,17 +1,14 @@
-// The saved studies, and how they're read back.
+// The saved studies, and the rules for adding, changing and deleting one.
 import json { Json }
+import ./damage { Damage }
 import ./refusal { Refusal }
-import ./species { Species }
 import ./study { Study }
 import ./subject { Key, OwnPopulation, PopulationId, name_key }
 
 pub const max_populations = 12
 
-// The saved studies that couldn't be read. `populations` of them were of populations, and `count`
-// weren't. Each kind is named where that can be told.
-pub data Damage { count: Int, species: List<Species>, populations: Int = 0, names: List<Text> = [] }
-
 // The populations, oldest first, and the species that someone has changed. Each has one study.
+// `damage` is what couldn't be read from the text that this shelf came from.
 pub data Shelf { studies: List<Study> = [], damage: Damage? = none }
 
 pub Shelf is Json {
@@ -103,79 +100,4 @@ pub fn Shelf.remove(edit self, id: PopulationId) {
 
 pub fn deleted_elsewhere() -> Refusal {
   Refusal { reason: "Another tab has deleted this population." }
-}
-
-pub fn read_shelf(text: Str) -> Shelf {
-  whole = json.decode_saved<Shelf>(text) catch _ { return salvage(text) }
-
-  // A missing list reads as an empty one, and that may be damage too.
-  if whole.studies.is_empty() { salvage(text) } else { whole }
-}
-
-// Each study is found and read by itself, since damage to one can stop the whole being JSON.
-fn salvage(text: Str) -> Shelf {
-  var studies = List<Study>(), unread = List<u8>(), at = 0
-  while at < text.size {
-    if object_at(text, at) is some(object) and json.try_decode<Study>(object) is some(study) {
-      studies.push(study)
-      at += object.size
-    } else {
-      unread.push(text[at])
-      at += 1
-    }
-  }
-
-  Shelf { studies, damage: damage_in(unread.utf8_lossy(), studies) }
-}
-
-// The text from a brace at `start` to the one that closes it.
-fn object_at(text: Str, start: Size) -> Str? {
-  if text[start] != '{' { return none }
-  var depth = 0, is_quoted = false, is_escaped = false
-  for at in start..text.size {
-    match text[at] {
-      _ if is_escaped => is_escaped = false
-      '\\' => is_escaped = true
-      '"' => is_quoted = not is_quoted
-      '{' if not is_quoted => depth += 1
-      '}' if not is_quoted => depth -= 1
-      else => {}
-    }
-
-    if depth == 0 { return text[start..at + 1] }
-  }
-
-  none
-}
-
-// `unread` is what's left of the text once `studies` have been taken out.
-fn damage_in(unread: Str, studies: [Study]) -> Damage? {
-  packed = unread.words().list().join("")
-  if packed.replace(",", "") == json.encode(Shelf {}) { return none }
-  species = Species.all.filter(it => {
-    packed.contains("\"species\":\"{it.name}\"") and not studies.any(study => study.species == it)
-  })
-
-  // A study whose name is lost may still be counted by its other fields.
-  names = what_follows(unread, `"population":`).filter_map(rest => string_at(rest.trim()))
-  populations = max(what_follows(packed, `"adult_age":`).size, names.size)
-  count = max(what_follows(packed, `"survival":`).size - populations, species.size)
-  Damage {
-    count: if populations == 0 { max(count, 1) } else { count },
-    species,
-    populations,
-    names,
-  }
-}
-
-// The text after each place where a field is named.
-fn what_follows(text: Str, field: Str) -> List<Str> { text.split_text(field).list()[1..] }
-
-// The JSON string that some text starts with.
-fn string_at(text: Str) -> Text? {
-  for at in 1..text.size {
-    if text[at] == '"' and json.unquote(text[..at + 1]) is some(string) { return string }
-  }
-
-  none
 }

@@ -1,7 +1,6 @@
 // Numbers and findings, put into words.
 import ./curve { Level }
 import ./curves { Unsettled }
-import ./shelf { Damage }
 import ./study { CurveKind }
 
 // A small change gets a second decimal, and keeps its sign even if it rounds to nothing.
@@ -71,39 +70,3 @@ pub table accepted_level(kind: CurveKind) -> Str {
   :survival => "Enter a percentage from 0 to 100, with one decimal place at most."
   :breeding => "Enter a whole number of eggs from 0 to 1,000."
 }
-
-pub fn unread_studies(damage: Damage) -> Text {
-  labels = damage.species.map(species => Text(species.label))
-  sentences = [
-    unread(
-      damage.count,
-      ("study", "studies"),
-      labels,
-      ("it’s back to its first numbers", "they’re back to their first numbers"),
-    ),
-    unread(
-      damage.populations,
-      ("population", "populations"),
-      damage.names,
-      ("it’s gone", "they’re gone"),
-    ),
-  ]
-
-  sentences.filter_map(sentence => sentence).join(" ")
-}
-
-// Each pair of words is for one and for several.
-fn unread(number: Int, noun: (Str, Str), names: [Text], outcome: (Str, Str)) -> Text? {
-  which = if names.is_empty() { "" } else { " ({names.join(", ")})" }
-  match number {
-    0 => none
-    1 => "A saved {noun.0} couldn’t be read{which}, so {outcome.0}."
-    else => "{number} saved {noun.1} couldn’t be read{which}, so {outcome.1}."
-  }
-}
-
-expect unread_studies(Damage { count: 3, species: [:green, :ridley] })
-  == "3 saved studies couldn’t be read (Green, Kemp’s ridley), so they’re back to their first numbers."
-
-expect unread_studies(Damage { count: 1, species: [], populations: 2, names: ["Cove"] })
-  == "A saved study couldn’t be read, so it’s back to its first numbers. 2 saved populations couldn’t be read (Cove), so they’re gone."

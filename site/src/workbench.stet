@@ -5,11 +5,11 @@ import widgets/toasts
 import ./assessment { assess }
 import ./details { Details, details_of }
 import ./forecast { Forecast }
-import ./shelf { Shelf, deleted_elsewhere, read_shelf }
+import ./salvage { read_shelf }
+import ./shelf { Shelf, deleted_elsewhere }
 import ./species { Species }
 import ./study { Study }
 import ./subject { Key, PopulationId }
-import ./wording { unread_studies }
 
 // An id is drawn from so many that no two tabs, and no deleted population, will share one.
 const population_ids = 1_000_000_000_000_000
@@ -62,7 +62,7 @@ task report_damage {
   restart on @shelf.value.damage
 
   damage = @shelf.value.damage else return
-  toasts.show(unread_studies(damage), kind: :error, duration: 0s)
+  toasts.show(damage.message(), kind: :error, duration: 0s)
 }
 
 pub fn choose(chosen: Key) {
@@ -80,11 +80,7 @@ pub fn choose(chosen: Key) {
 pub fn add_population(details: Details) { add(details.new_study(Random.below(population_ids))) }
 
 fn add(added: Study) {
-  @shelf.change(it => {
-    it.add(added)
-    it.damage = none
-  })
-
+  change_shelf(it => it.add(added))
   choose(added.key())
 }
 
@@ -114,10 +110,7 @@ pub fn open_shared(shared: Study) {
 pub fn delete_population(id: PopulationId) {
   drop_draft()
   _ = @histories.swap_remove(:own(id))
-  @shelf.change(it => {
-    it.remove(id)
-    it.damage = none
-  })
+  change_shelf(it => it.remove(id))
 }
 
 // Saves a change to a study as one step to undo, or says why it can't.
@@ -187,12 +180,16 @@ fn step(edit history: undo.History<Study>, direction: Direction, edit value: Stu
 }
 
 fn save(changed: Study) {
+  change_shelf(it => it.update(changed))
+  @last_saved_here[changed.key()] = changed
+}
+
+// Every save goes through here. It writes over whatever was damaged, so that's forgotten.
+fn change_shelf<E>(change: fn(edit Shelf) fails E) {
   @shelf.change(it => {
-    it.update(changed)
+    change(edit it)
     it.damage = none
   })
-
-  @last_saved_here[changed.key()] = changed
 }
 
 // Undo would erase what another tab has saved, so its change starts that study's history afresh.
