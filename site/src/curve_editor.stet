@@ -3,11 +3,12 @@ import ./age_axis
 import ./chart { Chart, Dashes, Drawing, Ribbon }
 import ./crowding { crowding }
 import ./curve { Curve, Estimate, Point, max_level }
+import ./curves { CurveKind }
 import ./drag { Drag, Gearing }
 import ./plan { lasting, protected }
 import ./plot { Scale, Spot, short }
 import ./point_fields { PointFields, PointList, field_id }
-import ./study { CurveKind, Study }
+import ./study { Study }
 import ./typing { finish_typing }
 import ./wording { age_name, level_name }
 import ./workbench
@@ -27,18 +28,18 @@ pub view CurveEditor(kind: CurveKind) {
   var drag: Drag? = none
   var chosen: Size = if kind == :survival { 0 } else { 2 }
 
-  live curve = workbench.study.curve(kind)
+  live curve = workbench.study.curves.curve(kind)
 
   // Undo can take away the point that was chosen.
   live selected: Size = min(@chosen, @curve.points.size - 1)
   live oldest = workbench.subject.oldest()
 
   // The scale goes by the kept curve, so that it holds still under a drag.
-  live scale = scale_for(kind, workbench.kept.curve(kind))
+  live scale = scale_for(kind, workbench.kept.curves.curve(kind))
   live top = @scale.top().to_int_clamped(0, max_level)
 
   // So does the crowding.
-  live rooms = crowding(workbench.kept.curve(kind), @scale, shortest_plot(kind))
+  live rooms = crowding(workbench.kept.curves.curve(kind), @scale, shortest_plot(kind))
   live is_crowded = @rooms.any(room => room is not none)
 
   fn moved(index: Size, point: Point) -> Study {
@@ -104,7 +105,7 @@ pub view CurveEditor(kind: CurveKind) {
       if @is_crowded {
         <PointList
           title={heading(kind).0}
-          curve={workbench.kept.curve(kind)}
+          curve={workbench.kept.curves.curve(kind)}
           index={@selected}
           on.select={@chosen = value}
         />
@@ -201,7 +202,7 @@ fn spots(curve: Curve, estimate: Estimate, scale: Scale) -> List<Spot> {
 fn planned_survival(study: Study) -> List<Spot> {
   life = protected(study.life(:best), lasting(study.plan))
   List.filled_by(life.size, age => Spot {
-    across: age_axis.across(age, study.subject().oldest()),
+    across: age_axis.across(age, study.subject.oldest()),
     up: life[age].survival_share() * 100.0,
   })
 }

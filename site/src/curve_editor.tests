@@ -230,7 +230,7 @@ test "on a phone, a tap on the middle of any point selects it" {
   study = each(evenly_spaced(5, 25, 80), evenly_spaced(1, 10, 18), evenly_spaced(5, 25, 100))
   tab = open_touch_screen(width: each(360, 375, 390), height: 900)
   open_study(tab, study)
-  for point in study.survival.points {
+  for point in study.curves.survival.points {
     tab.tap("Survival, {age_name(point.age)}, best estimate")
     expect tab.value("Survival point’s age") == "{point.age}"
   }

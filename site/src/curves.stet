@@ -11,18 +11,31 @@ const billionths_per_step = 1000
 // With a smaller share of adults than this, a float couldn't hold the number of today's young.
 const least_adult_share = 1e-290
 
-pub data Curves { survival: Curve, breeding: Curve }
-  where survival.first_age() == 0
+pub data Curves { survival: Curve, breeding: Curve } where span_one_life(survival, breeding)
+
+pub fn span_one_life(survival: Curve, breeding: Curve) -> Bool {
+  survival.first_age() == 0
     and breeding.first_age() == 1
     and breeding.last_age() == survival.last_age()
+}
 
-// They're saved only as the source of today's ages. Damaged studies are counted by "survival".
+// Only those that today's ages came from are saved like this, since saved_study.stet writes out a
+// study's present ones. The names differ, because damaged studies are counted by "survival".
 pub Curves is Json {
   survival as "past_survival"
   breeding as "past_breeding"
 }
 
 pub fn Curves.oldest(self) -> Age { @survival.last_age() }
+
+pub type CurveKind = survival | breeding
+
+pub fn Curves.curve(self, kind: CurveKind) -> Curve {
+  match kind {
+    :survival => @survival
+    :breeding => @breeding
+  }
+}
 
 pub fn Curves.life(self, estimate: Estimate) -> LifeTable {
   claim result.size == @oldest() + 1 and result[0].eggs == 0

@@ -19,10 +19,10 @@ pub data Entries { name: Text, adult_age: Text, adults_today: Text, table: Text 
 
 pub fn details_of(study: Study) -> Details {
   Details {
-    name: study.subject().label(),
-    adult_age: study.subject().adult_age(),
+    name: study.subject.label(),
+    adult_age: study.subject.adult_age(),
     adults_today: study.adults_today,
-    curves: study.curves(),
+    curves: study.curves,
   }
 }
 
@@ -77,9 +77,8 @@ pub fn Details.new_study(self, id: PopulationId) -> Study {
 
   own = @population(id)
   Study {
-    own,
-    survival: @curves.survival,
-    breeding: @curves.breeding,
+    subject: :own(own),
+    curves: @curves,
     adults_today: @adults_today,
     plan: usual_protections(1, own.adult_age, own.oldest),
     settled_from: @settled_curves(),
@@ -124,7 +123,7 @@ pub fn Details.applied_to(self, study: Study) -> Study {
 
   // Today's ages are settled afresh just when the table's numbers have changed.
   claim if succeeds {
-    result.past_curves() == (if @curves == study.curves() { study.past_curves() } else { @curves })
+    result.past_curves() == (if @curves == study.curves { study.past_curves() } else { @curves })
   }
 
   // No protection is lost, and only where one ends can change.
@@ -133,7 +132,7 @@ pub fn Details.applied_to(self, study: Study) -> Study {
       ends = result.plan[i].oldest
       result.plan[i] == Protection { ..was, oldest: ends }
         and ends
-          == (if was.oldest == study.subject().oldest() {
+          == (if was.oldest == study.subject.oldest() {
             @curves.oldest()
           } else {
             min(was.oldest, @curves.oldest())
@@ -141,9 +140,9 @@ pub fn Details.applied_to(self, study: Study) -> Study {
     }
   }
 
-  before = study.own else panic("only a population can be edited")
+  :own(before) = study.subject else panic("only a population can be edited")
   own = @population(before.id)
-  settled_from = if @curves == study.curves() { study.past_curves() } else { @settled_curves() }
+  settled_from = if @curves == study.curves { study.past_curves() } else { @settled_curves() }
   if settled_from.why_unsettled(@adult_age) is not none {
     fail Refusal {
       reason: "An adult age of {@adult_age} leaves no adults today, since none of today’s turtles is that old.",
@@ -157,9 +156,8 @@ pub fn Details.applied_to(self, study: Study) -> Study {
   }
 
   Study {
-    own,
-    survival: @curves.survival,
-    breeding: @curves.breeding,
+    subject: :own(own),
+    curves: @curves,
     adults_today: @adults_today,
     plan: study.plan.map(protection => refitted(protection, before.oldest, own.oldest)),
     settled_from,

@@ -15,7 +15,8 @@ fn table_of(rows: [Str]) -> Text { "age,survival_percent,eggs\n{rows.join("\n")}
 test "a new population has what was entered, and the usual protections" {
   study =
     Entries { ..north_entries(), name: " Cove\u{a0}", adults_today: " 1,200" }.read().new_study(7)
-  expect study.own.map(it => (it.id, it.name, it.adult_age, it.oldest)) == some((7, "Cove", 25, 80))
+  expect study.subject.population().map(it => (it.id, it.name, it.adult_age, it.oldest))
+    == some((7, "Cove", 25, 80))
   expect study.adults_today == 1200
   expect study.plan.map(it => (it.youngest, it.oldest, it.maximum, it.effort))
     == [(0, 0, 50, 0), (25, 80, 50, 0), (1, 24, 50, 0)]
@@ -67,7 +68,7 @@ fn expect_steady_change(study: Study) {
     if best.adults[year + 1] < 1e-290 { break }
 
     // Adults that come of more eggs than are counted are only said to be over a trillion.
-    hatched = year + 1 - study.subject().adult_age()
+    hatched = year + 1 - study.subject.adult_age()
     if hatched >= 0 and best.females[hatched][0] == most_eggs_counted {
       expect best.adults[year + 1..].all(adults => adults >= 1e12)
       break
@@ -83,11 +84,13 @@ fn expect_steady_change(study: Study) {
 
 // However the curves are pulled afterward, no figure is lost to an overflow.
 fn expect_finite_figures(study: Study) {
-  oldest = study.subject().oldest()
+  oldest = study.subject.oldest()
   boom = Study {
     ..study,
-    survival: curve.curve_of([(0, 0, 1000, 1000), (oldest, 0, 1000, 1000)]),
-    breeding: curve.curve_of([(1, 0, 0, 1000), (oldest, 0, 0, 1000)]),
+    curves: Curves {
+      survival: curve.curve_of([(0, 0, 1000, 1000), (oldest, 0, 1000, 1000)]),
+      breeding: curve.curve_of([(1, 0, 0, 1000), (oldest, 0, 0, 1000)]),
+    },
   }
 
   outlook = Forecast(boom, [])
@@ -95,7 +98,7 @@ fn expect_finite_figures(study: Study) {
     expect future.females.all(year => year.all(count => count.is_finite() and count >= 0.0))
   }
 
-  shares = Measure.share.read(study.life(:best), stages(study.subject())) else panic("it breeds")
+  shares = Measure.share.read(study.life(:best), stages(study.subject)) else panic("it breeds")
   expect (shares.by_stage.sum() - 100.0).abs() < 1e-6
 }
 
@@ -173,7 +176,7 @@ test "a new adult age keeps today's mix and the protections, unless it leaves no
   study = Entries { ..north_entries(), table }.read().new_study(1)
 
   // Now they live past 30, but none of today's turtles did.
-  pulled = study.with_curve(:survival, own_study(1, "Cove").survival)
+  pulled = study.with_curve(:survival, own_study(1, "Cove").curves.survival)
   changed = Details { ..details_of(pulled), adult_age: 30 }.applied_to(pulled)
   expect changed.settled_from == study.settled_from and changed.plan == study.plan
   expect (changed.today()[30] - 600.0).abs() < 1e-9

@@ -1,11 +1,11 @@
 import ./assessment { assess }
 import ./curve { Level, Point }
+import ./curves { CurveKind }
 import ./life_table { LifeTable, shares_from_birth }
 import ./measures { Measure, stages }
 import ./plan { for_todays_eggs, with_effort }
 import ./protection { Percent }
 import ./species { Species }
-import ./study { CurveKind }
 import ./years { PlanYear, Years }
 
 type Place = Int where 0 <= it <= 6
@@ -15,7 +15,7 @@ data Pull { kind: CurveKind, place: Place, estimate: Estimate, level: Level, age
 fn pulled(species: Species, pulls: [Pull]) -> Study {
   var study = Study(species)
   for pull in pulls {
-    curve = study.curve(pull.kind)
+    curve = study.curves.curve(pull.kind)
     index = pull.place % curve.points.size
     point = Point {
       ..curve.points[index].pulled(pull.estimate, pull.level),
@@ -38,7 +38,7 @@ test "however the curves are pulled, every figure is a number and the estimates 
   expect outlook.low.factor <= outlook.best.factor <= outlook.high.factor
   expect outlook.high.adults.all(adults => adults.is_finite() and adults >= 0.0)
   for measure in [Measure.share, Measure.worth] {
-    readings = measure.read(study.life(:best), stages(study.subject())) else continue
+    readings = measure.read(study.life(:best), stages(study.subject)) else continue
     expect readings.by_age.all(value => value.is_finite() and value >= 0.0)
     if measure == :share { expect (readings.by_stage.sum() - 100.0).abs() < 1e-6 }
   }
@@ -152,7 +152,7 @@ fn expect_leslie_years(study: Study, estimate: Estimate) {
   found = future(study, study.plan, estimate)
   var females = study.today()
   for year in 0..=100 {
-    adults = females[study.subject().adult_age()..].sum()
+    adults = females[study.subject.adult_age()..].sum()
     expect agrees(found.females[year][0], females[0])
     expect agrees(found.adults[year], adults)
     in_force = study.plan.filter(it => it.years.first <= year + 1 <= (it.years.last else 1000))

@@ -200,7 +200,7 @@ pub fn store_studies(tab: BrowserTab, studies: [Study]) {
 // Puts a study straight in storage and opens it, which is quicker than typing it in.
 pub fn open_study(tab: BrowserTab, study: Study) {
   store_studies(tab, [study])
-  tab.click(study.subject().label())
+  tab.click(study.subject.label())
 }
 
 pub fn store_beaches(tab: BrowserTab, count: Int) {

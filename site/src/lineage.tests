@@ -1,5 +1,6 @@
 import ./assessment { assess }
 import ./curve { Estimate, curve_of }
+import ./curves { Curves }
 import ./forecast { Forecast }
 import ./helpers { life_of }
 import ./life_table { replaces_itself }
@@ -19,9 +20,9 @@ data Timing { is_idle: Bool, first: PlanYear, length: PlanYear? }
 data Draw { species: Species, gap: Gap, old_are_barren: Bool, past_gap: u8?, timings: [Timing; 3] }
 
 fn with_gap(study: Study, place: Int, estimate: Estimate) -> Study {
-  index = place % study.survival.points.size
-  point = study.survival.points[index].with_level(estimate, 0)
-  study.with_curve(:survival, study.survival.with_point(index, point))
+  index = place % study.curves.survival.points.size
+  point = study.curves.survival.points[index].with_level(estimate, 0)
+  study.with_curve(:survival, study.curves.survival.with_point(index, point))
 }
 
 fn Draw.study(self) -> Study {
@@ -29,15 +30,15 @@ fn Draw.study(self) -> Study {
 
   // Then today's turtles stop short of the oldest age.
   if @past_gap is some(place) {
-    study.settled_from = with_gap(study, 4 + place % 3, :best).curves()
+    study.settled_from = with_gap(study, 4 + place % 3, :best).curves
   }
 
   // Most of the places are ages that a turtle has to get through before she lays.
   study = with_gap(study, [0, 0, 0, 2, 3, 3, 4, 5][@gap.place % 8], @gap.estimate)
   if @old_are_barren {
     for index in [3, 4] {
-      point = study.breeding.points[index].with_level(:high, 0)
-      study = study.with_curve(:breeding, study.breeding.with_point(index, point))
+      point = study.curves.breeding.points[index].with_level(:high, 0)
+      study = study.with_curve(:breeding, study.curves.breeding.with_point(index, point))
     }
   }
 
@@ -133,8 +134,10 @@ test "turtles that are too few for a float are still left" {
   // Each year leaves one egg for every 2,000 of the year before.
   study = Study {
     ..Study(:loggerhead),
-    survival: curve_of([(0, 1, 1, 1), (1, 0, 0, 0), (54, 0, 0, 0)]),
-    breeding: curve_of([(1, 1, 1, 1), (54, 0, 0, 0)]),
+    curves: Curves {
+      survival: curve_of([(0, 1, 1, 1), (1, 0, 0, 0), (54, 0, 0, 0)]),
+      breeding: curve_of([(1, 1, 1, 1), (54, 0, 0, 0)]),
+    },
   }
 
   best = Forecast(study, []).best

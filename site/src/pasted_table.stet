@@ -1,9 +1,8 @@
 // A population's curves as a table of text, to paste or to edit. No number is rounded or repaired.
 import unicode
 import ./curve { Age, Curve, Estimate, Level, Point, max_level }
-import ./curves { Curves }
+import ./curves { CurveKind, Curves }
 import ./refusal { Refusal }
-import ./study { CurveKind }
 import ./subject { longest_life, shortest_life }
 import ./wording { accepted_level }
 

@@ -25,7 +25,7 @@ test "North beach's table is its curves' points, and is written back as it was" 
 }
 
 test "each species' table reads back" (species: Species) {
-  expect read_table(write_table(Study(species).curves())) == Study(species).curves()
+  expect read_table(write_table(Study(species).curves)) == Study(species).curves
 }
 
 test "a table may be spelled in other ways" {

@@ -1,8 +1,8 @@
 // The selected point of a curve, as numbers to type.
 import icons { Icon }
 import ./curve { Curve, Estimate, Level, Point, max_age }
+import ./curves { CurveKind }
 import ./number_label { NumberLabel }
-import ./study { CurveKind }
 import ./wording { accepted_level, age_heading }
 
 type Tenths = Decimal(1)

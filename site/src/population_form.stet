@@ -8,7 +8,7 @@ import ./workbench
 pub view PopulationForm(from: Study, is_new: Bool, on.close) {
   var typed = Entries {
     ..details_of(from).entries(),
-    name: if is_new { "" } else { from.subject().label() },
+    name: if is_new { "" } else { from.subject.label() },
   }
 
   var refusal: Text? = none

@@ -53,7 +53,8 @@ fn damage_in(unread: Str, studies: [Study]) -> Damage? {
   packed = unread.words().list().join("")
   if packed.replace(",", "") == json.encode(Shelf {}) { return none }
   species = Species.all.filter(it => {
-    packed.contains("\"species\":\"{it.name}\"") and not studies.any(study => study.species == it)
+    packed.contains("\"species\":\"{it.name}\"")
+      and not studies.any(study => study.key() == :species(it))
   })
 
   // A study whose name is lost may still be counted by its other fields.

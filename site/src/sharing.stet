@@ -51,7 +51,7 @@ pub view Sharing() {
     >
       <h2>"Open the shared study?"</h2>
       <p>
-        match shared.subject() {
+        match shared.subject {
           :species(species) => "It will replace your own changes to the {species.label} study."
           :own(population) => "It will replace your own “{population.name}”, which is different."
         }

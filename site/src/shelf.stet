@@ -23,18 +23,20 @@ pub fn Shelf.study_of(self, key: Key) -> Study? {
   Study(species)
 }
 
-pub fn Shelf.populations(self) -> List<OwnPopulation> { @studies.filter_map(study => study.own) }
+pub fn Shelf.populations(self) -> List<OwnPopulation> {
+  @studies.filter_map(study => study.subject.population())
+}
 
 // The study that a shared one would replace: its species', or that of the population of its name.
 pub fn Shelf.counterpart(self, shared: Study) -> Study? {
-  if shared.own is some(population) { @named(population.name) } else { @study_of(shared.key()) }
+  if shared.subject is :own(population) { @named(population.name) } else { @study_of(shared.key()) }
 }
 
 // The study of the population that has this name, ignoring case.
 fn Shelf.named(self, name: Str) -> Study? { @studies.first_where(it => is_named(it, name)) }
 
 fn is_named(study: Study, name: Str) -> Bool {
-  study.own is some(population) and name_key(population.name) == name_key(name)
+  study.subject is :own(population) and name_key(population.name) == name_key(name)
 }
 
 fn name_is_taken(name: Str) -> Refusal {
@@ -44,23 +46,23 @@ fn name_is_taken(name: Str) -> Refusal {
 spec fn have_own_names(studies: [Study]) -> Bool {
   every i, study in studies {
     every j, other in studies {
-      if i != j and other.own is some(population) { not is_named(study, population.name) }
+      if i != j and other.subject is :own(population) { not is_named(study, population.name) }
     }
   }
 }
 
 // Adds a new population's study, or fails with a Refusal.
 pub fn Shelf.add(edit self, study: Study) {
-  require study.own is not none
+  require study.subject is :own(_)
   claim @studies == (if fails { old @studies } else { old @studies + [study] })
   claim fails
-    == (old @studies.count(it => it.own is not none) >= 12
-      or old @studies.any(it => is_named(it, study.subject().label())))
+    == (old @studies.count(it => it.subject is :own(_)) >= 12
+      or old @studies.any(it => is_named(it, study.subject.label())))
   claim if have_own_names(old @studies) { have_own_names(@studies) }
 
-  name = study.subject().label()
-  if @named(name) is some(other) { fail name_is_taken(other.subject().label()) }
-  if @studies.count(it => it.own is not none) >= max_populations {
+  name = study.subject.label()
+  if @named(name) is some(other) { fail name_is_taken(other.subject.label()) }
+  if @studies.count(it => it.subject is :own(_)) >= max_populations {
     fail Refusal {
       reason: "There’s no room for “{name}”. You can keep {max_populations} populations, so delete one first.",
     }
@@ -77,16 +79,17 @@ pub fn Shelf.update(edit self, changed: Study) {
   }
 
   // It adds no population, and gives none another's name.
-  claim @studies.count(it => it.own is not none) == old @studies.count(it => it.own is not none)
+  claim @studies.count(it => it.subject is :own(_))
+    == old @studies.count(it => it.subject is :own(_))
   claim if have_own_names(old @studies) { have_own_names(@studies) }
 
   index = @studies.find_where(it => it.key() == changed.key()) else {
-    if changed.own is not none { fail deleted_elsewhere() }
+    if changed.subject is :own(_) { fail deleted_elsewhere() }
     return @studies.push(changed)
   }
 
-  if changed.own is some(population) and not is_named(@studies[index], population.name) {
-    if @named(population.name) is some(other) { fail name_is_taken(other.subject().label()) }
+  if changed.subject is :own(population) and not is_named(@studies[index], population.name) {
+    if @named(population.name) is some(other) { fail name_is_taken(other.subject.label()) }
   }
 
   @studies[index] = changed

@@ -2,6 +2,7 @@
 // aren't field data.
 import json { Json }
 import ./curve { Age, Curve, curve_of }
+import ./curves { Curves }
 import ./protection { Percent, Protection }
 
 pub type Adults = Int where 1 <= it <= 10_000_000, "Enter a whole number from 1 to 10,000,000."
@@ -22,7 +23,9 @@ pub table story(species: Species) -> Str {
   :leatherback => "They’re losing eggs, young and adults all at once."
 }
 
-pub fn Species.survival(self) -> Curve {
+pub fn Species.curves(self) -> Curves { Curves { survival: @survival(), breeding: @breeding() } }
+
+fn Species.survival(self) -> Curve {
   match self {
     :loggerhead => curve_of([
       (0, 400, 450, 500), (1, 670, 700, 730), (8, 735, 750, 765), (16, 775, 790, 805),
@@ -43,7 +46,7 @@ pub fn Species.survival(self) -> Curve {
   }
 }
 
-pub fn Species.breeding(self) -> Curve {
+fn Species.breeding(self) -> Curve {
   match self {
     :loggerhead => curve_of([
       (1, 0, 0, 0), (21, 0, 0, 0), (27, 120, 140, 160), (40, 140, 170, 200), (54, 120, 160, 200),

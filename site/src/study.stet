@@ -1,7 +1,7 @@
 // A study is all that a team can change about one species or population.
 import json { Json }
 import ./curve { Curve, Estimate }
-import ./curves { Curves }
+import ./curves { CurveKind, Curves, span_one_life }
 import ./growth { settled_mix }
 import ./life_table { LifeTable, better_odds_never_hurt, is_no_worse, is_sustained }
 import ./lineage { Lineage }
@@ -11,33 +11,28 @@ import ./protection { Protection }
 import ./species { Adults, Species }
 import ./subject { Key, OwnPopulation, Subject }
 
+part saved_study
+
 // Each protection has a color of its own, which goes by its id.
 pub const max_protections = 6
 
+// Storage and links have it in another shape, which only saved_study.stet knows.
 pub data Study {
-  // It has just one of these two, which `subject` gives.
-  species: Species? = none,
-  own: OwnPopulation? = none,
-  survival: Curve,
-  breeding: Curve,
+  subject: Subject,
+  curves: Curves,
   adults_today: Adults,
   plan: List<Protection>,
   // The curves that today's ages were settled from, or none for a species' first.
   settled_from: Curves? = none,
-}
-  where (species is none) != (own is none)
-    and survival.first_age() == 0
-    and survival.last_age() == subject_of(species, own).oldest()
-    and breeding.first_age() == 1
-    and breeding.last_age() == subject_of(species, own).oldest()
-    and fits(plan, subject_of(species, own))
-    and has_adults(settled_from, subject_of(species, own))
+} where go_together(subject, curves, plan, settled_from)
 
-pub Study is Json
-
-fn subject_of(species: Species?, own: OwnPopulation?) -> Subject {
-  if own is some(population) { return :own(population) }
-  :species(species else panic("a study is of a species or a population"))
+fn go_together(
+  subject: Subject,
+  curves: Curves,
+  plan: [Protection],
+  settled_from: Curves?,
+) -> Bool {
+  curves.oldest() == subject.oldest() and fits(plan, subject) and has_adults(settled_from, subject)
 }
 
 fn fits(plan: [Protection], subject: Subject) -> Bool {
@@ -54,48 +49,36 @@ fn has_adults(settled_from: Curves?, subject: Subject) -> Bool {
 
 pub fn Study.new(species: Species) -> Study {
   Study {
-    species,
-    survival: species.survival(),
-    breeding: species.breeding(),
+    subject: :species(species),
+    curves: species.curves(),
     adults_today: species.adults,
     plan: species.protections(),
   }
 }
 
-pub fn Study.subject(self) -> Subject { subject_of(@species, @own) }
-pub fn Study.key(self) -> Key { @subject().key() }
+pub fn Study.key(self) -> Key { @subject.key() }
 
 // An id means nothing in another browser, so a shared population is given one there.
 pub fn Study.with_key(self, key: Key) -> Study {
-  (some(own), :own(id)) = (@own, key) else return self
-  Study { ..self, own: OwnPopulation { ..own, id } }
-}
-
-pub fn Study.curves(self) -> Curves { Curves { survival: @survival, breeding: @breeding } }
-
-pub type CurveKind = survival | breeding
-
-pub fn Study.curve(self, kind: CurveKind) -> Curve {
-  match kind {
-    :survival => @survival
-    :breeding => @breeding
-  }
+  (:own(population), :own(id)) = (@subject, key) else return self
+  Study { ..self, subject: :own(OwnPopulation { ..population, id }) }
 }
 
 pub fn Study.with_curve(self, kind: CurveKind, changed: Curve) -> Study {
   // Pulling a curve changes only the future.
   claim identical(result.today(), @today())
 
-  match kind {
-    :survival => Study { ..self, survival: changed }
-    :breeding => Study { ..self, breeding: changed }
+  curves = match kind {
+    :survival => Curves { ..@curves, survival: changed }
+    :breeding => Curves { ..@curves, breeding: changed }
   }
+
+  Study { ..self, curves }
 }
 
 spec fn Study.differs_only_in_plan(self, other: Study) -> Bool {
-  @subject() == other.subject()
-    and @survival == other.survival
-    and @breeding == other.breeding
+  @subject == other.subject
+    and @curves == other.curves
     and @adults_today == other.adults_today
     and @settled_from == other.settled_from
 }
@@ -140,7 +123,7 @@ pub fn Study.latest(self, known: Protection) -> Protection? {
 pub fn Study.blank_protection(self) -> Protection? {
   for id in 0..max_protections {
     if @plan.any(protection => protection.id == id) { continue }
-    return Protection { id, name: "", youngest: 1, oldest: @subject().oldest(), maximum: 25 }
+    return Protection { id, name: "", youngest: 1, oldest: @subject.oldest(), maximum: 25 }
   }
 
   none
@@ -148,14 +131,14 @@ pub fn Study.blank_protection(self) -> Protection? {
 
 // The life table with no protections, when every age is at its low, best or high estimate.
 pub fn Study.life(self, estimate: Estimate) -> LifeTable {
-  claim result.size == @subject().oldest() + 1 and result[0].eggs == 0
+  claim result.size == @subject.oldest() + 1 and result[0].eggs == 0
   claim every age in 0..result.size {
-    result[age].survival == @survival.height(age, estimate) * 1000
+    result[age].survival == @curves.survival.height(age, estimate) * 1000
   }
 
-  claim every age in 1..result.size { result[age].eggs == @breeding.height(age, estimate) }
+  claim every age in 1..result.size { result[age].eggs == @curves.breeding.height(age, estimate) }
 
-  @curves().life(estimate)
+  @curves.life(estimate)
 }
 
 // A lower estimate never gives a happier verdict than a higher one, with or without a plan.
@@ -178,8 +161,8 @@ pub proof fn verdicts_stay_in_order(study: Study, plan: [Protection]) {
       and low[age].eggs <= best[age].eggs <= high[age].eggs
   } by {
     // The life table is read from both curves, and each keeps its estimates in order.
-    curve.estimates_stay_in_order(study.survival, age)
-    curve.estimates_stay_in_order(study.breeding, age)
+    curve.estimates_stay_in_order(study.curves.survival, age)
+    curve.estimates_stay_in_order(study.curves.breeding, age)
   }
 
   // Each estimate is compared with the next, first with no plan and then under it.
@@ -191,7 +174,9 @@ pub proof fn verdicts_stay_in_order(study: Study, plan: [Protection]) {
 
 // The curves whose settled mix of ages is today's.
 pub fn Study.past_curves(self) -> Curves {
-  @settled_from else Study(@species else panic("a population's ages are always settled")).curves()
+  if @settled_from is some(past) { return past }
+  :species(species) = @subject else panic("a population's ages are always settled")
+  species.curves()
 }
 
 fn Study.past_life(self) -> LifeTable { @past_curves().life(:best) }
@@ -203,7 +188,7 @@ pub fn Study.lineage(self, estimate: Estimate) -> Lineage {
 
 // Today's turtles stop at the first age that none of them got through.
 fn Study.oldest_today(self) -> Size {
-  @past_life().find_where(rates => rates.survival == 0) else @subject().oldest()
+  @past_life().find_where(rates => rates.survival == 0) else @subject.oldest()
 }
 
 // Where today's mix of ages comes from.
@@ -221,15 +206,15 @@ pub fn Study.settled(self) -> Study {
       and result == Study { ..self, settled_from: result.settled_from }
   }
 
-  claim fails == (@curves().why_unsettled(@subject().adult_age()) is not none)
+  claim fails == (@curves.why_unsettled(@subject.adult_age()) is not none)
 
-  if @curves().why_unsettled(@subject().adult_age()) is some(reason) { fail reason }
-  if @past_life() == @life(:best) { self } else { Study { ..self, settled_from: @curves() } }
+  if @curves.why_unsettled(@subject.adult_age()) is some(reason) { fail reason }
+  if @past_life() == @life(:best) { self } else { Study { ..self, settled_from: @curves } }
 }
 
 // Pulling a curve changes the future of today's females, and not who is alive now.
 pub fn Study.today(self) -> Population {
-  claim result.size == @subject().oldest() + 1
+  claim result.size == @subject.oldest() + 1
 
   mix = settled_mix(@past_life())
   scale = F64(@adults_today) / @adults_in(mix)
@@ -237,7 +222,7 @@ pub fn Study.today(self) -> Population {
 }
 
 pub fn Study.adults_in(self, females: [F64]) -> F64 {
-  claim identical(result, females[@subject().adult_age()..].sum())
+  claim identical(result, females[@subject.adult_age()..].sum())
 
-  count_from(females, @subject().adult_age())
+  count_from(females, @subject.adult_age())
 }

@@ -45,10 +45,11 @@ test "today's population has the adults that were counted, and its ages have set
 
 test "neither the curves nor the plan change who is alive today" {
   study = Study(each(Species.all))
-  flat = curve.curve_of([(0, 500, 600, 700), (study.subject().oldest(), 500, 600, 700)])
-  fertile = curve.curve_of([(1, 5, 6, 7), (study.subject().oldest(), 5, 6, 7)])
+  flat = curve.curve_of([(0, 500, 600, 700), (study.subject.oldest(), 500, 600, 700)])
+  fertile = curve.curve_of([(1, 5, 6, 7), (study.subject.oldest(), 5, 6, 7)])
   plan = study.plan.map(protection => Protection { ..protection, effort: protection.maximum })
-  expect Study { ..study, survival: flat, breeding: fertile, plan }.today() == study.today()
+  expect Study { ..study, curves: Curves { survival: flat, breeding: fertile }, plan }.today()
+    == study.today()
 }
 
 test "a study reads back from JSON" (species: Species) {
@@ -61,6 +62,9 @@ test "a study that breaks a rule isn't read" {
     (`"high":500`, `"high":1001`),
     (`"age":8`, `"age":16`),
     (`"age":54`, `"age":60`),
+    (`"age":54,"low":120`, `"age":55,"low":120`),
+    (`{"age":0,"low":400,"best":450,"high":500},`, ""),
+    (`"age":1,"low":0`, `"age":0,"low":0`),
     (`"id":1`, `"id":0`),
     (`"id":2`, `"id":6`),
     (`"effort":0`, `"effort":91`),
@@ -77,7 +81,24 @@ test "a study that was saved before there were populations reads as it did" {
     \{"age":36,"low":7,"best":8,"high":9}]},"adults_today":5500,"plan":[]}
     """
   study = json.decode<Study>(saved)
-  expect study.subject() == :species(:ridley) and study.today() == Study(:ridley).today()
+  expect study.subject == :species(:ridley) and study.today() == Study(:ridley).today()
+  expect json.encode(study) == saved.replace("\n", "")
+}
+
+test "a population is read and written in the shape that old saves and links have" {
+  saved = """
+    \{"own":\{"id":7,"population":"Cove","adult_age":2,"oldest":5},
+    "survival":\{"points":[\{"age":0,"low":1,"best":2,"high":3},\{"age":5,"low":4,"best":5,"high":6}]},
+    "breeding":\{"points":[\{"age":1,"low":0,"best":0,"high":0},\{"age":5,"low":7,"best":8,"high":9}]},
+    "adults_today":60,"plan":[],"settled_from":\{
+    "past_survival":\{"points":[\{"age":0,"low":0,"best":90,"high":90},\{"age":5,"low":0,"best":70,"high":70}]},
+    "past_breeding":\{"points":[\{"age":1,"low":0,"best":0,"high":0},\{"age":5,"low":0,"best":50,"high":50}]}}}
+    """
+  study = json.decode<Study>(saved)
+  expect study.subject.population().map(it => (it.id, it.name, it.adult_age, it.oldest))
+    == some((7, "Cove", 2, 5))
+  expect study.life(:best)[5] == life_table.Rates { survival: 5_000_000, eggs: 8000 }
+  expect study.past_life()[5] == life_table.Rates { survival: 70_000_000, eggs: 50_000 }
   expect json.encode(study) == saved.replace("\n", "")
 }
 

@@ -31,6 +31,11 @@ pub fn Subject.key(self) -> Key {
   }
 }
 
+// It's none for a species.
+pub fn Subject.population(self) -> OwnPopulation? {
+  if self is :own(population) { population } else { none }
+}
+
 pub fn Subject.label(self) -> Str {
   match self {
     :species(species) => species.label

@@ -1,7 +1,6 @@
 // Numbers and findings, put into words.
 import ./curve { Level }
-import ./curves { Unsettled }
-import ./study { CurveKind }
+import ./curves { CurveKind, Unsettled }
 
 // A small change gets a second decimal, and keeps its sign even if it rounds to nothing.
 pub fn yearly_change(factor: F64) -> Text {

@@ -45,7 +45,7 @@ pub live kept = @shelf.value.study_of(@chosen_key)
   else panic("every species has a study")
 
 pub live populations = @shelf.value.populations()
-pub live subject = @kept.subject()
+pub live subject = @kept.subject
 pub live open_key = @subject.key()
 pub live study = @draft?.study else @kept
 pub live is_drafting = @draft is not none
@@ -93,7 +93,7 @@ pub fn edit_population(first: Study, details: Details) {
 // The work that opening a link's study would replace, if there is any.
 pub fn at_stake(shared: Study) -> Study? {
   mine = try @shelf.value.counterpart(shared)
-  if mine.species is some(species) and mine == Study(species) { return none }
+  if mine.subject is :species(species) and mine == Study(species) { return none }
   if mine == shared.with_key(mine.key()) { none } else { mine }
 }
 
