@@ -15,8 +15,6 @@ textarea {
   field-sizing: fixed;
 }
 
-.alert { overflow-wrap: anywhere }
-
 @media (width < 36rem) {
   .facts { grid-template-columns: 1fr 1.5fr }
   .name { grid-column: 1 / -1 }

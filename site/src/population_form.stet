@@ -1,6 +1,8 @@
 // A dialog in which to enter a new population, or to edit one.
 import widgets/dialog
 import ./details { Entries, details_of }
+import ./refusal { Refusal }
+import ./refusal_alert { RefusalAlert, attempt }
 import ./study { Study }
 import ./workbench
 
@@ -11,31 +13,23 @@ pub view PopulationForm(from: Study, is_new: Bool, on.close) {
     name: if is_new { "" } else { from.subject.label() },
   }
 
-  var refusal: Text? = none
+  var refusal: Refusal? = none
 
   live heading = if is_new { "New population" } else { "Edit the population" }
 
-  fn submit() {
+  fn save() {
     details = @typed.read()
     if is_new {
       workbench.add_population(details)
     } else {
       workbench.edit_population(from, details)
     }
-  }
-
-  fn save() {
-    _ = submit() catch refused {
-      @refusal = refused.reason
-      Window.scroll_to("refusal")
-      return
-    }
 
     on.close()
   }
 
   <dialog.Dialog class="population" aria-label={@heading} on.close={on.close()}>
-    <form on.submit={save()}>
+    <form on.submit={@refusal = attempt(() => save())}>
       <h2>{@heading}</h2>
       <div class="facts">
         <label class="name">"Name" <input autocomplete="off" value={edit @typed.name}/></label>
@@ -57,9 +51,7 @@ pub view PopulationForm(from: Study, is_new: Bool, on.close) {
       <p class="hint" id="table-help">
         "Paste it with tabs or commas. It needs the columns age, survival_percent and eggs, and rows for ages 0, 1 and the oldest, which is from 5 to 100. The low and high columns are optional, and a blank one equals the best."
       </p>
-      if @refusal is some(reason) {
-        <p id="refusal" class="alert danger" role="alert">{reason}</p>
-      }
+      <RefusalAlert refusal={@refusal}/>
       <footer>
         <button type="button" on.click={on.close()}>"Cancel"</button>
         <button class="primary">"Save"</button>

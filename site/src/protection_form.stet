@@ -5,6 +5,8 @@ import widgets/range_slider { Range, Slider }
 import ./findings { ages_covered }
 import ./number_label { explain_refusal }
 import ./protection { Percent, Protection }
+import ./refusal { Refusal }
+import ./refusal_alert { RefusalAlert, attempt }
 import ./workbench
 import ./years { read_years }
 
@@ -16,7 +18,7 @@ pub view ProtectionForm(protection: Protection, on.close) {
   var maximum: Percent? = protection.maximum
   var first_year: Text = if protection.years.first == 1 { "" } else { "{protection.years.first}" }
   var last_year: Text = protection.years.last.map(year => "{year}") else ""
-  var refusal: Text? = none
+  var refusal: Refusal? = none
   var was_in_plan = workbench.study.plan.has(protection)
 
   // Another tab may change the plan while the form is open. If it changes this protection, the
@@ -37,12 +39,7 @@ pub view ProtectionForm(protection: Protection, on.close) {
   fn save() {
     limit = @maximum else return
     current = @place else return
-    years = read_years(@first_year, @last_year) catch refused {
-      @refusal = refused.reason
-      Window.scroll_to("refusal")
-      return
-    }
-
+    years = read_years(@first_year, @last_year)
     workbench.keep(workbench.study.with_protection(Protection {
       id: current.id,
       name: @name.trim(),
@@ -62,7 +59,7 @@ pub view ProtectionForm(protection: Protection, on.close) {
   }
 
   <dialog.Dialog aria-label={@heading} on.close={on.close()}>
-    <form on.submit={save()}>
+    <form on.submit={@refusal = attempt(() => save())}>
       <h2>{@heading}</h2>
       <label>
         "Name"
@@ -113,9 +110,7 @@ pub view ProtectionForm(protection: Protection, on.close) {
           "Year 1 runs from today to a year from today. Both years are included."
         </p>
       </div>
-      if @refusal is some(reason) {
-        <p id="refusal" class="alert danger" role="alert">{reason}</p>
-      }
+      <RefusalAlert refusal={@refusal}/>
       if @place is none {
         <p role="alert">
           "Another tab has filled the plan. Remove a protection there to save this one."

@@ -1,2 +1,2 @@
-// Why a change to a population wasn't made, in words for whoever asked for it.
+// Why an entry or a change wasn't accepted, in words for whoever asked for it.
 pub data Refusal { reason: Text }

@@ -2,17 +2,16 @@
 import browser
 import icons { Icon }
 import router
-import widgets/dialog
 import widgets/toasts
 import ./link { from_fragment, link_prefix, to_fragment }
+import ./question { Question }
 import ./study { Study }
 import ./workbench
 
 const damaged = "That link is damaged, so its study couldn’t be opened."
 
 pub view Sharing() {
-  // A link's study, while the person decides whether it may replace their own. This doesn't use
-  // `dialog.confirm`, which declines its question as the link arrives in an open page.
+  // A link's study, while the person decides whether it may replace their own.
   var offered: Study? = none
 
   task open_link {
@@ -44,23 +43,19 @@ pub view Sharing() {
 
   <button class="ghost" on.click={copy_link()}><Icon name={icons.link}/>"Copy link"</button>
   if @offered is some(shared) {
-    <dialog.AlertDialog
-      class="confirm"
-      aria-label="Open the shared study?"
-      on.close={@offered = none}
+    <Question
+      label="Open the shared study?"
+      heading="Open the shared study?"
+      decline="Keep mine"
+      accept="Open it"
+      on.decline={@offered = none}
+      on.accept={open(shared)}
     >
-      <h2>"Open the shared study?"</h2>
-      <p>
-        match shared.subject {
-          :species(species) => "It will replace your own changes to the {species.label} study."
-          :own(population) => "It will replace your own “{population.name}”, which is different."
-        }
-      </p>
-      <div class="confirm-buttons">
-        <button on.click={@offered = none}>"Keep mine"</button>
-        <button class="primary" on.click={open(shared)}>"Open it"</button>
-      </div>
-    </dialog.AlertDialog>
+      match shared.subject {
+        :species(species) => "It will replace your own changes to the {species.label} study."
+        :own(population) => "It will replace your own “{population.name}”, which is different."
+      }
+    </Question>
   }
 }
 

@@ -9,7 +9,6 @@
 
 .segmented button { flex: none; max-width: 100%; white-space: normal; overflow-wrap: anywhere }
 .actions { display: flex; gap: 0.15rem; margin-left: auto }
-h2 { overflow-wrap: anywhere }
 .hint { flex: 1 1 18rem; overflow-wrap: anywhere }
 
 @media (width < 30rem) {

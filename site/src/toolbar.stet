@@ -1,7 +1,7 @@
 // The choice of species or population, and the buttons that act on the whole study.
 import icons { Icon }
-import widgets/dialog
 import ./population_form { PopulationForm }
+import ./question { Question }
 import ./sharing { Sharing }
 import ./shelf { max_populations }
 import ./species { Species, story }
@@ -94,20 +94,17 @@ view DeleteButton(population: OwnPopulation) {
 
   <button class="ghost" on.click={@is_asking = true}>"Delete"</button>
   if @is_asking {
-    <dialog.AlertDialog
-      class="confirm"
-      aria-label="Delete the population?"
-      on.close={@is_asking = false}
+    <Question
+      label="Delete the population?"
+      heading="Delete “{population.name}”?"
+      decline="Keep it"
+      accept="Delete it"
+      is_destructive={true}
+      on.decline={@is_asking = false}
+      on.accept={workbench.delete_population(population.id)}
     >
-      <h2>"Delete “{population.name}”?"</h2>
-      <p>"Its curves and its plan will go, and this can’t be undone."</p>
-      <div class="confirm-buttons">
-        <button on.click={@is_asking = false}>"Keep it"</button>
-        <button class="danger" on.click={workbench.delete_population(population.id)}>
-          "Delete it"
-        </button>
-      </div>
-    </dialog.AlertDialog>
+      "Its curves and its plan will go, and this can’t be undone."
+    </Question>
   }
 }
 

@@ -1,0 +1,1 @@
+.alert { overflow-wrap: anywhere }

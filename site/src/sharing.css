@@ -1,1 +1,0 @@
-p { overflow-wrap: anywhere }
