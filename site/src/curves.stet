@@ -30,6 +30,11 @@ pub fn Curves.oldest(self) -> Age { @survival.last_age() }
 
 pub type CurveKind = survival | breeding
 
+pub table accepted_level(kind: CurveKind) -> Str {
+  :survival => "Enter a percentage from 0 to 100, with one decimal place at most."
+  :breeding => "Enter a whole number of eggs from 0 to 1,000."
+}
+
 pub fn Curves.curve(self, kind: CurveKind) -> Curve {
   match kind {
     :survival => @survival
@@ -53,6 +58,12 @@ pub fn Curves.life(self, estimate: Estimate) -> LifeTable {
 
 // Why some curves give no mix of ages that could be scaled to a number of adults.
 pub type Unsettled = none_lays | no_adults | too_few_adults
+
+pub table unsettled_in_words(reason: Unsettled) -> Str {
+  :none_lays      => "On the best estimates, no hatchling lives to lay an egg."
+  :no_adults      => "On the best estimates, no hatchling lives to be an adult."
+  :too_few_adults => "On the best estimates, too few hatchlings live to be adults: under 1 turtle in 10²⁹⁰."
+}
 
 // It's none if the best estimates settle into a mix that has adults.
 pub fn Curves.why_unsettled(self, adult_age: Age) -> Unsettled? {

@@ -2,15 +2,14 @@
 // a Refusal.
 import unicode
 import ./curve { Age }
-import ./curves { Curves }
+import ./curves { Curves, unsettled_in_words }
 import ./findings { title }
 import ./pasted_table { read_table, read_whole, write_table }
 import ./protection { Protection }
 import ./refusal { Refusal }
-import ./species { Adults, usual_protections }
+import ./species { Adults, accepted_adults, usual_protections }
 import ./study { Study }
 import ./subject { OwnPopulation, PopulationId, name_problem }
-import ./wording { why_unsettled }
 
 pub data Details { name: Text, adult_age: Age, adults_today: Adults, curves: Curves }
 
@@ -41,7 +40,7 @@ pub fn Entries.read(self) -> Details {
   curves = read_table(@table)
   adult_age = read_age(@adult_age) else fail wrong_adult_age(curves)
   adults_today = read_adults(@adults_today)
-    else fail Refusal { reason: "Adult females today: Enter a whole number from 1 to 10,000,000." }
+    else fail Refusal { reason: "Adult females today: {accepted_adults}" }
 
   Details { name, adult_age, adults_today, curves }
 }
@@ -60,7 +59,7 @@ fn Details.population(self, id: PopulationId) -> OwnPopulation {
 
 fn Details.settled_curves(self) -> Curves {
   if @curves.why_unsettled(@adult_age) is some(reason) {
-    fail Refusal { reason: why_unsettled(reason) }
+    fail Refusal { reason: unsettled_in_words(reason) }
   }
 
   @curves

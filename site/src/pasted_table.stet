@@ -1,10 +1,9 @@
 // A population's curves as a table of text, to paste or to edit. No number is rounded or repaired.
 import unicode
 import ./curve { Age, Curve, Estimate, Level, Point, max_level }
-import ./curves { CurveKind, Curves }
+import ./curves { CurveKind, Curves, accepted_level }
 import ./refusal { Refusal }
 import ./subject { longest_life, shortest_life }
-import ./wording { accepted_level }
 
 type Column = age | survival_percent | survival_low | survival_high | eggs | eggs_low | eggs_high
 

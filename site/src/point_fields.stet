@@ -1,9 +1,9 @@
 // The selected point of a curve, as numbers to type.
 import icons { Icon }
 import ./curve { Curve, Estimate, Level, Point, max_age }
-import ./curves { CurveKind }
+import ./curves { CurveKind, accepted_level }
 import ./number_label { NumberLabel }
-import ./wording { accepted_level, age_heading }
+import ./wording { age_heading }
 
 type Tenths = Decimal(1)
 type TypedPercent = Tenths where 0.0 <= it <= 100.0

@@ -3,6 +3,7 @@ import ./chart { Chart, Dashes, Drawing, OffTheTop, Ribbon }
 import ./forecast { Future, horizon }
 import ./number_label { NumberLabel }
 import ./plot { Scale, Spot, Tick, short }
+import ./species { accepted_adults }
 import ./study { Study }
 import ./timeline { Timeline }
 import ./wording { count, year_name }
@@ -41,7 +42,7 @@ pub view Projection() {
   <section id="projection">
     <header>
       <h3>"Adult females " <small>"aged {workbench.subject.adult_age()}+"</small></h3>
-      <NumberLabel accepts="Enter a whole number from 1 to 10,000,000.">
+      <NumberLabel accepts={accepted_adults}>
         "Today"
         <input
           aria-label="Adult females today"

@@ -4,7 +4,9 @@ import ./curve { Age }
 import ./life_table { Chance, certain }
 import ./years { Years }
 
-pub type Percent = Int where 0 <= it <= 100, "Enter a whole number from 0 to 100."
+pub type Percent = Int where 0 <= it <= 100
+
+pub const percent_in_words = "a whole number from 0 to 100"
 
 // `effort` is the share of deaths that the team plans to prevent, and `maximum` the most it could.
 pub data Protection {

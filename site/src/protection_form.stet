@@ -4,13 +4,11 @@ import widgets/dialog
 import widgets/range_slider { Range, Slider }
 import ./findings { ages_covered }
 import ./number_label { explain_refusal }
-import ./protection { Percent, Protection }
+import ./protection { Percent, Protection, percent_in_words }
 import ./refusal { Refusal }
 import ./refusal_alert { RefusalAlert, attempt }
 import ./workbench
 import ./years { read_years }
-
-const accepted_maximum = "Enter a whole number from 0 to 100."
 
 pub view ProtectionForm(protection: Protection, on.close) {
   var name: Text = protection.name
@@ -81,10 +79,10 @@ pub view ProtectionForm(protection: Protection, on.close) {
           required
           inputmode="numeric"
           value={edit @maximum}
-          on.invalid={explain_refusal(browser.event_of(event.handle), accepted_maximum)}
+          on.invalid={explain_refusal(browser.event_of(event.handle), "Enter {percent_in_words}.")}
         />
         <small>
-          "The most that it could prevent, of all the deaths at those ages. It’s a whole number from 0 to 100."
+          "The most that it could prevent, of all the deaths at those ages. It’s {percent_in_words}."
         </small>
       </label>
       <div class="years">

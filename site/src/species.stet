@@ -5,7 +5,9 @@ import ./curve { Age, Curve, curve_of }
 import ./curves { Curves }
 import ./protection { Percent, Protection }
 
-pub type Adults = Int where 1 <= it <= 10_000_000, "Enter a whole number from 1 to 10,000,000."
+pub type Adults = Int where 1 <= it <= 10_000_000
+
+pub const accepted_adults = "Enter a whole number from 1 to 10,000,000."
 
 pub table Species | label: Str      | adult_age: Age | oldest: Age | adults: Adults {
   loggerhead      | "Loggerhead"    | 22             | 54          | 4000

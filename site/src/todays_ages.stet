@@ -1,7 +1,7 @@
 // Says which mix of ages today's turtles have, and takes it afresh from the present curves.
 import widgets/toasts
+import ./curves { unsettled_in_words }
 import ./study { MixSource }
-import ./wording { why_unsettled }
 import ./workbench
 
 table description(source: MixSource) -> Str {
@@ -26,7 +26,7 @@ pub view TodaysAges() {
 
 fn settle() {
   settled = workbench.kept.settled() catch reason {
-    toasts.show("Today’s ages can’t be settled. {why_unsettled(reason)}", kind: :error)
+    toasts.show("Today’s ages can’t be settled. {unsettled_in_words(reason)}", kind: :error)
     return
   }
 

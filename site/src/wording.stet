@@ -1,6 +1,6 @@
-// Numbers and findings, put into words.
+// How the page writes a rate, a count, an age, a year and the height of a point.
 import ./curve { Level }
-import ./curves { CurveKind, Unsettled }
+import ./curves { CurveKind }
 
 // A small change gets a second decimal, and keeps its sign even if it rounds to nothing.
 pub fn yearly_change(factor: F64) -> Text {
@@ -40,12 +40,6 @@ pub fn one_in(share: F64) -> Text {
 
 expect [0.7, 0.001, 0.0].map(one_in) == ["70.0%", "1 in 1,000", "less than 1 in a billion"]
 
-pub table why_unsettled(reason: Unsettled) -> Str {
-  :none_lays      => "On the best estimates, no hatchling lives to lay an egg."
-  :no_adults      => "On the best estimates, no hatchling lives to be an adult."
-  :too_few_adults => "On the best estimates, too few hatchlings live to be adults: under 1 turtle in 10²⁹⁰."
-}
-
 pub fn age_name(age: Int) -> Text {
   if age == 0 { "egg" } else { "age {age}" }
 }
@@ -63,9 +57,4 @@ pub fn level_name(kind: CurveKind, level: Level) -> Text {
     :survival => "{level / 10}.{level % 10}%"
     :breeding => level.with_noun("egg", "eggs")
   }
-}
-
-pub table accepted_level(kind: CurveKind) -> Str {
-  :survival => "Enter a percentage from 0 to 100, with one decimal place at most."
-  :breeding => "Enter a whole number of eggs from 0 to 1,000."
 }
