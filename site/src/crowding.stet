@@ -2,7 +2,16 @@
 // plot isn't measured, so this allows for any size that curve_editor.css can give it.
 import ./age_axis
 import ./curve { Curve, Point }
+import ./curves { CurveKind }
 import ./plot { Scale, Spot }
+
+// These sizes have to match curve_editor.css, which marks the rules that each one goes by.
+
+// The least height of each plot, in pixels.
+table shortest_plot(kind: CurveKind) -> F64 {
+  :survival => 192.0
+  :breeding => 128.0
+}
 
 // Two circles would overlap if they were nearer than this, in percent of the plot. No arrow is
 // wider than a circle.
@@ -39,9 +48,10 @@ fn marks_of(point: Point, oldest: Int, scale: Scale, pixel: F64) -> Marks {
 }
 
 // For each point whose circle or arrows could overlap another's, the width that its dot can have to
-// itself, in percent. `shortest_plot` is in pixels.
-pub fn crowding(curve: Curve, scale: Scale, shortest_plot: F64) -> List<F64?> {
-  all = curve.points.map(point => marks_of(point, curve.last_age(), scale, 100.0 / shortest_plot))
+// itself, in percent.
+pub fn crowding(curve: Curve, scale: Scale, kind: CurveKind) -> List<F64?> {
+  pixel = 100.0 / shortest_plot(kind)
+  all = curve.points.map(point => marks_of(point, curve.last_age(), scale, pixel))
   all.map(marks => {
     near = all.filter(other => {
       0.0 < (other.across - marks.across).abs() < circle_size.across and other.overlap(marks)

@@ -1,4 +1,12 @@
+/*
+ * crowding.stet works out which points would overlap without measuring the page, so it has its own
+ * copy of some sizes here. Each is marked "crowding", with its name there. Change the two together,
+ * or a finger on one point can take another.
+ */
+
 section { gap: 0.35rem; padding-block: 0.75rem 0.6rem }
+
+/* crowding: the least heights are shortest_plot, at 16 pixels to a rem. */
 .survival { --tone: var(--survival); --plot-height: clamp(12rem, 25vh, 20rem) }
 .breeding { --tone: var(--eggs); --plot-height: clamp(8rem, 17vh, 13rem) }
 
@@ -40,6 +48,7 @@ section :global(.plot) { color: var(--tone); container-type: inline-size }
 .handle::before { content: ""; z-index: 4; transition: scale 120ms }
 .handle:is(:hover, :focus-visible, :active)::before { scale: 1.3 }
 
+/* crowding: this strip is circle_size.across wide, which is 2.5% of the plot on each side. */
 .handle::after {
   content: "";
   position: absolute;
@@ -51,6 +60,7 @@ section :global(.plot) { color: var(--tone); container-type: inline-size }
 .best { bottom: calc(var(--at) - var(--size) / 2); align-content: center; cursor: grab }
 .best:active { cursor: grabbing }
 
+/* crowding: a circle has to fit in circle_size.up of the shortest plot. */
 .best::before {
   width: min(14px, 6cqw);
   aspect-ratio: 1;
@@ -62,13 +72,17 @@ section :global(.plot) { color: var(--tone); container-type: inline-size }
 .selected { border-left: 1px dashed color-mix(in srgb, var(--tone) 55%, transparent) }
 .selected .best::before { background: var(--tone) }
 
-/* The arrows stand clear of the circle, so that each can be grabbed however close the estimates are. */
+/*
+ * The arrows stand clear of the circle, so that each can be grabbed however close the estimates are.
+ * crowding: half the largest --size, less these 2 pixels, is arrow_clearance.
+ */
 .high { bottom: max(var(--at), var(--best) + var(--size) / 2 - 2px); align-content: end }
 .low {
   bottom: calc(min(var(--at), var(--best) - var(--size) / 2 + 2px) - var(--size));
   align-content: start;
 }
 
+/* crowding: the height is arrow_height, and no arrow may be wider than a circle. */
 :is(.high, .low)::before { width: min(12px, 6cqw); height: 8px; background: var(--tone); opacity: 0.7 }
 .high::before { clip-path: polygon(50% 0, 100% 100%, 0 100%) }
 .low::before { clip-path: polygon(0 0, 100% 0, 50% 100%) }
@@ -100,8 +114,18 @@ section :global(.plot) { color: var(--tone); container-type: inline-size }
 .crowded.selected .best::before { width: 10px; outline: 2px solid var(--paper); scale: 1 }
 
 @media (pointer: coarse) {
+  /* crowding: this is the largest --size, which sets arrow_clearance. */
   .point { --size: 30px }
 
-  /* It stops short of the next dot's middle, unless that's under 8 pixels off, too near to aim at. */
-  .crowded.selected .best { width: min(max(150%, (8px - 100%) * 1000), var(--size)) }
+  /*
+   * The selected dot's handle stops short of the next dot's middle, unless that's under 8 pixels off,
+   * too near to aim at. Here 100% is the distance to that dot. CSS can't test a length, so the
+   * shortfall is multiplied up. It's vast if the dot is too near, and negative if it isn't, so the
+   * width is either the full size or the one that stops short.
+   */
+  .crowded.selected .best {
+    --stopping-short: 150%;
+    --vast-if-too-near: calc((8px - 100%) * 1000);
+    width: min(max(var(--stopping-short), var(--vast-if-too-near)), var(--size));
+  }
 }

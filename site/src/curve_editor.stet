@@ -18,12 +18,6 @@ table heading(kind: CurveKind) -> (Str, Str) {
   :breeding => ("Offspring", "Eggs per female in an average year")
 }
 
-// The least height that curve_editor.css gives each plot, in pixels.
-table shortest_plot(kind: CurveKind) -> F64 {
-  :survival => 192.0
-  :breeding => 128.0
-}
-
 pub view CurveEditor(kind: CurveKind) {
   var drag: Drag? = none
   var chosen: Size = if kind == :survival { 0 } else { 2 }
@@ -39,7 +33,7 @@ pub view CurveEditor(kind: CurveKind) {
   live top = @scale.top().to_int_clamped(0, max_level)
 
   // So does the crowding.
-  live rooms = crowding(workbench.kept.curves.curve(kind), @scale, shortest_plot(kind))
+  live rooms = crowding(workbench.kept.curves.curve(kind), @scale, kind)
   live is_crowded = @rooms.any(room => room is not none)
 
   fn moved(index: Size, point: Point) -> Study {
@@ -168,6 +162,8 @@ pub view CurveEditor(kind: CurveKind) {
               style.--at="{@scale.up(F64(point.level(estimate)))}%"
               on.focus={@chosen = index}
               on.pointerdown={await grab(index, estimate, event)}
+              // Stet only has an element hold on to the pointer if it hears moves as well as the
+              // press. They then bubble to the Chart, which follows them even outside the plot.
               on.pointermove={}
               on.keydown={nudge(index, estimate, event)}
               // Tabbing back to the fields would select every point on the way.
