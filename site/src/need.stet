@@ -80,8 +80,10 @@ pub fn need_alone(lineage: Lineage, protection: Protection) -> Need {
   // A protection that ends is never said to halt a decline.
   claim if protection.years.last is not none { result is not :at_least(_) }
 
-  proof a_plan_for_good_is_never_too_late(lineage, protection.alone(0))
-  proof an_idle_plan_changes_nothing(lineage.life, protection.alone(0))
+  // With no effort, it's as if there were no plan.
+  spec idle = with_effort([protection], 0, 0)
+  proof a_plan_for_good_is_never_too_late(lineage, idle)
+  proof an_idle_plan_changes_nothing(lineage.life, idle)
 
   need_within(lineage, [protection], 0)
 }
