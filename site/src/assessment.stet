@@ -104,7 +104,10 @@ pub fn assess(study: Study) -> List<Assessment> {
     the_verdict_is_nearly_exact(study.life(:high), at_maximum)
   }
 
-  (low, best, high) = (study.lineage(:low), study.lineage(:best), study.lineage(:high))
+  // Today's turtles are the same on each estimate, so a drag only has to find them once.
+  best = study.lineage(:best)
+  (low, high) =
+    (Lineage { ..best, life: study.life(:low) }, Lineage { ..best, life: study.life(:high) })
   List.filled_by(study.plan.size, i => {
     protection = study.plan[i]
     Assessment {

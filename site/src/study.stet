@@ -183,6 +183,8 @@ fn Study.past_life(self) -> LifeTable { @past_curves().life(:best) }
 
 // Today's turtles, with the life table of one estimate.
 pub fn Study.lineage(self, estimate: Estimate) -> Lineage {
+  claim result.life == @life(estimate)
+
   Lineage { life: @life(estimate), oldest_today: @oldest_today() }
 }
 
