@@ -75,13 +75,8 @@ pub fn Details.new_study(self, id: PopulationId) -> Study {
     == (2 <= @adult_age <= @curves.oldest() and @curves.why_unsettled(@adult_age) is none)
 
   own = @population(id)
-  Study {
-    subject: :own(own),
-    curves: @curves,
-    adults_today: @adults_today,
-    plan: usual_protections(1, own.adult_age, own.oldest),
-    settled_from: @settled_curves(),
-  }
+  plan = usual_protections(1, own.adult_age, own.oldest)
+  Study.of_population(own, @curves, @adults_today, plan, @settled_curves())
 }
 
 // Another tab may have changed the population since its form opened on `first`. What the form
@@ -154,13 +149,8 @@ pub fn Details.applied_to(self, study: Study) -> Study {
     }
   }
 
-  Study {
-    subject: :own(own),
-    curves: @curves,
-    adults_today: @adults_today,
-    plan: study.plan.map(protection => refitted(protection, before.oldest, own.oldest)),
-    settled_from,
-  }
+  plan = study.plan.map(protection => refitted(protection, before.oldest, own.oldest))
+  Study.of_population(own, @curves, @adults_today, plan, settled_from)
 }
 
 fn refitted(protection: Protection, oldest_was: Age, oldest: Age) -> Protection {

@@ -85,13 +85,9 @@ fn expect_steady_change(study: Study) {
 // However the curves are pulled afterward, no figure is lost to an overflow.
 fn expect_finite_figures(study: Study) {
   oldest = study.subject.oldest()
-  boom = Study {
-    ..study,
-    curves: Curves {
-      survival: curve.curve_of([(0, 0, 1000, 1000), (oldest, 0, 1000, 1000)]),
-      breeding: curve.curve_of([(1, 0, 0, 1000), (oldest, 0, 0, 1000)]),
-    },
-  }
+  boom = study
+    .with_curve(:survival, curve.curve_of([(0, 0, 1000, 1000), (oldest, 0, 1000, 1000)]))
+    .with_curve(:breeding, curve.curve_of([(1, 0, 0, 1000), (oldest, 0, 0, 1000)]))
 
   outlook = Forecast(boom, [])
   for future in [outlook.low, outlook.best, outlook.high] {

@@ -31,7 +31,7 @@ test "whatever is dragged, and however it's abandoned, the rest of that drag cha
       :escape | :escape_at_once => tab.press("escape")
       :undo => tab.press("ctrl+z")
       :other_tab => {
-        loggerheads = Study { ..Study(:loggerhead), adults_today: 1234 }
+        loggerheads = Study(:loggerhead).with_adults(1234)
         before.1 = json.encode(Shelf { studies: [loggerheads, Study(:green)] })
         tab.store(:local, "turtle-studies", before.1)
       }

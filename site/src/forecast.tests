@@ -66,28 +66,26 @@ fn factor_with(study: Study, index: Size, effort: Int) -> F64 {
 }
 
 // Gives each of the study's three protections a percentage of its maximum.
-fn with_efforts(study: Study, shares: (Percent, Percent, Percent)) -> Study {
-  var plan = study.plan
+fn with_efforts(take study: Study, shares: (Percent, Percent, Percent)) -> Study {
   for index, share in [shares.0, shares.1, shares.2] {
-    plan = with_effort(plan, index, plan[index].maximum * share / 100)
+    study.plan = with_effort(study.plan, index, study.plan[index].maximum * share / 100)
   }
 
-  Study { ..study, plan }
+  study
 }
 
 // Two years in either order, or a first year and none.
 type Span = (PlanYear, PlanYear?)
 
-fn with_years(study: Study, spans: [Span; 3]) -> Study {
-  var plan = study.plan
+fn with_years(take study: Study, spans: [Span; 3]) -> Study {
   for index, (one, other) in spans {
-    plan[index].years = Years {
+    study.plan[index].years = Years {
       first: min(one, other else one),
       last: other.map(it => max(it, one)),
     }
   }
 
-  Study { ..study, plan }
+  study
 }
 
 // The textbook's Leslie matrix. Its first row lays the eggs, and the others move the survivors up.

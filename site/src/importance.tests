@@ -1,6 +1,5 @@
 import test_tabs { css, open_tab, role, wait }
 import ./curve { Level, curve_of }
-import ./curves { Curves }
 import ./helpers { bar_at, enter, heights, make_plan, press_until, text_of }
 import ./link { to_fragment }
 import ./study { Study }
@@ -95,7 +94,8 @@ fn greens_with(survival: [(Int, Level)], breeding: [(Int, Level)]) -> Text {
     curve_of(points.map(((age, level)) => (age, level, level, level)))
   }) else panic("there are two curves")
 
-  "/#{to_fragment(Study { ..Study(:green), curves: Curves { survival: lives, breeding: lays } })}"
+  greens = Study(:green).with_curve(:survival, lives).with_curve(:breeding, lays)
+  "/#{to_fragment(greens)}"
 }
 
 test "a worth too vast to write out is put into words, on a chart whose labels fit" {

@@ -1,6 +1,5 @@
 import ./assessment { assess }
 import ./curve { Estimate, curve_of }
-import ./curves { Curves }
 import ./forecast { Forecast }
 import ./helpers { life_of }
 import ./life_table { replaces_itself }
@@ -30,7 +29,8 @@ fn Draw.study(self) -> Study {
 
   // Then today's turtles stop short of the oldest age.
   if @past_gap is some(place) {
-    study.settled_from = with_gap(study, 4 + place % 3, :best).curves
+    study = with_gap(study, 4 + place % 3, :best).settled()
+    study.curves = @species.curves()
   }
 
   // Most of the places are ages that a turtle has to get through before she lays.
@@ -132,13 +132,9 @@ test "a protection that ends can keep turtles alive until one that lasts has sta
 
 test "turtles that are too few for a float are still left" {
   // Each year leaves one egg for every 2,000 of the year before.
-  study = Study {
-    ..Study(:loggerhead),
-    curves: Curves {
-      survival: curve_of([(0, 1, 1, 1), (1, 0, 0, 0), (54, 0, 0, 0)]),
-      breeding: curve_of([(1, 1, 1, 1), (54, 0, 0, 0)]),
-    },
-  }
+  study = Study(:loggerhead)
+    .with_curve(:survival, curve_of([(0, 1, 1, 1), (1, 0, 0, 0), (54, 0, 0, 0)]))
+    .with_curve(:breeding, curve_of([(1, 1, 1, 1), (54, 0, 0, 0)]))
 
   best = Forecast(study, []).best
   expect best.females[100].sum() == 0.0 and best.trend == :declining

@@ -4,7 +4,6 @@ import ./forecast { Future, horizon }
 import ./number_label { NumberLabel }
 import ./plot { Scale, Spot, Tick, short }
 import ./species { accepted_adults }
-import ./study { Study }
 import ./timeline { Timeline }
 import ./wording { count, year_name }
 import ./workbench
@@ -48,7 +47,7 @@ pub view Projection() {
           aria-label="Adult females today"
           inputmode="numeric"
           value={workbench.study.adults_today}
-          on.change={workbench.keep(Study { ..workbench.study, adults_today: value })}
+          on.change={workbench.keep(workbench.study.with_adults(value))}
         />
       </NumberLabel>
     </header>

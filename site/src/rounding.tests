@@ -1,5 +1,4 @@
 import ./curve { curve_of }
-import ./curves { Curves }
 import ./life_table { Rates, replaces_itself }
 import ./lineage { Lineage }
 import ./need { need_alone }
@@ -49,9 +48,8 @@ test "a life table's own rounding can turn a wider margin into a decline" {
   // The eggs rise by a fifty-third each year, which the table rounds down to a thousandth.
   survival = curve_of([(0, 984, 984, 984), (1, 910, 910, 910), (54, 910, 910, 910)])
   breeding = curve_of([(1, 0, 0, 0), (54, 1, 1, 1)])
-  expect not replaces_itself(
-    Study { ..Study(:loggerhead), curves: Curves { survival, breeding } }.life(:best)
-  )
+  study = Study(:loggerhead).with_curve(:survival, survival).with_curve(:breeding, breeding)
+  expect not replaces_itself(study.life(:best))
 
   eggs = List.filled_by(54, years => 0.984 * (0.91).powi(years) * F64(years) / 53.0)
   expect (eggs.sum() / 2.0).to_fixed(4) == "1.0023"

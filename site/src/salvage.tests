@@ -13,7 +13,7 @@ fn spelled(chosen: [Mark]) -> Text { chosen.map(mark => marks[mark]).join("") }
 // A changed study of each species, whose first protection has this name.
 fn all_studies(adults_today: Adults = 77, name: Str = "Boats") -> List<Study> {
   Species.all.map(species => {
-    study = Study { ..Study(species), adults_today }
+    study = Study(species).with_adults(adults_today)
     study.with_protection(Protection { ..study.plan[0], name })
   })
 }

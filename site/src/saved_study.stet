@@ -39,7 +39,8 @@ pub Study is StandIn {
 
     if not span_one_life(survival, breeding) { return none }
     curves = Curves { survival, breeding }
-    if not go_together(subject, curves, plan, settled_from) { return none }
+    if curves.oldest() != subject.oldest() or not fits(plan, subject) { return none }
+    if not has_adults(settled_from, subject) { return none }
     Study { subject, curves, adults_today, plan, settled_from }
   }
 }

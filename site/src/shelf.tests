@@ -3,9 +3,7 @@ import ./salvage { read_shelf }
 import ./species { Species }
 
 test "there's room for twelve populations, however many species have been changed" {
-  var shelf = Shelf {
-    studies: Species.all.map(species => Study { ..Study(species), adults_today: 77 }),
-  }
+  var shelf = Shelf { studies: Species.all.map(species => Study(species).with_adults(77)) }
 
   for id in 0..12 { shelf.add(own_study(id, "Beach {id}")) }
   expect shelf.add(own_study(12, "Beach 12")) fails Refusal { .. }

@@ -17,23 +17,16 @@ part saved_study
 pub const max_protections = 6
 
 // Storage and links have it in another shape, which only saved_study.stet knows.
-pub data Study {
-  subject: Subject,
-  curves: Curves,
-  adults_today: Adults,
-  plan: List<Protection>,
+pub type Study {
+  pub readonly subject: Subject,
+  pub curves: Curves,
+  pub adults_today: Adults,
+  pub plan: List<Protection>,
   // The curves that today's ages were settled from, or none for a species' first.
-  settled_from: Curves? = none,
-} where go_together(subject, curves, plan, settled_from)
-
-fn go_together(
-  subject: Subject,
-  curves: Curves,
-  plan: [Protection],
-  settled_from: Curves?,
-) -> Bool {
-  curves.oldest() == subject.oldest() and fits(plan, subject) and has_adults(settled_from, subject)
-}
+  pub readonly settled_from: Curves? = none,
+} where curves.oldest() == subject.oldest() and fits(plan, subject)
+  // This is slow to test, so it's proved, and not tested again at each change.
+  claim has_adults(@settled_from, @subject)
 
 fn fits(plan: [Protection], subject: Subject) -> Bool {
   plan.all(protection => protection.id < max_protections and protection.oldest <= subject.oldest())
@@ -56,6 +49,18 @@ pub fn Study.new(species: Species) -> Study {
   }
 }
 
+pub fn Study.of_population(
+  population: OwnPopulation,
+  curves: Curves,
+  adults_today: Adults,
+  plan: List<Protection>,
+  settled_from: Curves,
+) -> Study {
+  require has_adults(settled_from, :own(population))
+
+  Study { subject: :own(population), curves, adults_today, plan, settled_from }
+}
+
 pub fn Study.key(self) -> Key { @subject.key() }
 
 // An id means nothing in another browser, so a shared population is given one there.
@@ -63,6 +68,8 @@ pub fn Study.with_key(self, key: Key) -> Study {
   (:own(population), :own(id)) = (@subject, key) else return self
   Study { ..self, subject: :own(OwnPopulation { ..population, id }) }
 }
+
+pub fn Study.with_adults(self, adults_today: Adults) -> Study { Study { ..self, adults_today } }
 
 pub fn Study.with_curve(self, kind: CurveKind, changed: Curve) -> Study {
   // Pulling a curve changes only the future.

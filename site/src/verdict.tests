@@ -282,7 +282,7 @@ test "whatever the years, the verdict's words agree with the adults' chart" (
   schedules: [Schedule; 3],
 ) {
   set_time_limit(120s)
-  var study = Study { ..Study(species), adults_today }
+  var study = Study(species).with_adults(adults_today)
   for index, schedule in schedules {
     study = study.with_protection(Protection {
       ..study.plan[index],
