@@ -1,6 +1,8 @@
 import test_tabs { css, open_tab }
 import ./details { Entries }
-import ./helpers { add_population, enter, heights, open_north_beach, text_of }
+import ./helpers {
+  add_population, enter, heights, nests, nets, open_north_beach, slide, text_of, verdict_of,
+}
 
 with test_tabs
 
@@ -12,6 +14,23 @@ test "the page opens on the loggerhead's decline" {
   expect tab.texts(css("#range dd")) == ["−6.8%", "−0.5%"]
   expect text_of(tab, "#pace")
     == "The population halves in 19 years. It declines even on the high estimates."
+}
+
+test "the README's example goes from that decline to a plan that halts it" {
+  tab = open_tab("/")
+  tab.click("Compare")
+  expect tab.texts(css(".finding"))[..2] == ["Insufficient on its own", "Halts the decline at 57%"]
+  slide(tab, nests, 90)
+  expect verdict_of(tab) == ["Declining", "−1.1%"]
+  tab.click("Just enough: 20% for {nets}")
+  expect verdict_of(tab) == ["Holding steady", "+0.01%"]
+  expect text_of(tab, "#pace").ends_with("On the low estimates it would still decline.")
+  slide(tab, nets, 60)
+  expect verdict_of(tab) == ["Recovering", "+2.5%"]
+  expect text_of(tab, "#pace").ends_with("It holds even on the low estimates.")
+  expect tab.texts(css("#readout strong")) == ["5,030", "1,930"]
+  tab.click("Reset")
+  expect verdict_of(tab) == ["Declining", "−3.6%"]
 }
 
 test "each species has its own verdict" {

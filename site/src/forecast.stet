@@ -19,6 +19,7 @@ pub type Year = Int where 0 <= it <= horizon
 // `females` and `adults` have an entry for today and for each year up to the horizon.
 pub data Future { factor: F64, trend: Trend, females: List<Population>, adults: List<F64> }
 
+// `has_years` says that some of its plan starts late or ends.
 pub data Forecast { low: Future, best: Future, high: Future, has_years: Bool }
 
 // This future starts from the study's population today, and each year follows from the one before

@@ -94,6 +94,8 @@ pub fn messages(tab: BrowserTab) -> List<Text> {
   tab.texts(css("[data-kind=error]")).map(text => Text(text.replace("×", "").trim()))
 }
 
+pub fn verdict_of(tab: BrowserTab) -> List<Text> { [text_of(tab, "#trend"), text_of(tab, "#rate")] }
+
 // The growth rate, and the adults in 20 years, on the best estimates.
 pub fn outlook_of(tab: BrowserTab) -> List<Text> {
   [text_of(tab, "#rate"), text_of(tab, "#readout strong")]

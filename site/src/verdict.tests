@@ -1,6 +1,6 @@
 import test_tabs { BrowserTab, css, open_tab }
 import ./forecast { Forecast }
-import ./helpers { enter, grounds, nests, nets, open_study, propose, set_years, slide, text_of }
+import ./helpers { enter, grounds, nests, nets, open_study, propose, set_years, slide, text_of, verdict_of }
 import ./protection { Percent, Protection }
 import ./species { Species }
 import ./study { Study }
@@ -82,8 +82,6 @@ test "a plan that starts after the last turtle has died isn't called a recovery"
   expect text_of(tab, "#trend") == "Dying out"
   expect text_of(tab, "#pace") == "Your plan starts too late. No turtle is left who can ever lay."
 }
-
-fn verdict_of(tab: BrowserTab) -> List<Text> { [text_of(tab, "#trend"), text_of(tab, "#rate")] }
 
 fn open_greens_with_no_egg_surviving() -> BrowserTab {
   tab = open_tab("/")
