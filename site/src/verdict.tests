@@ -1,6 +1,8 @@
 import test_tabs { BrowserTab, css, open_tab }
 import ./forecast { Forecast }
-import ./helpers { enter, grounds, nests, nets, open_study, propose, set_years, slide, text_of, verdict_of }
+import ./helpers {
+  enter, grounds, nests, nets, open_study, propose, set_years, slide, text_of, verdict_of,
+}
 import ./protection { Percent, Protection }
 import ./species { Species }
 import ./study { Study }
